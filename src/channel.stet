@@ -1,0 +1,77 @@
+// The snow-fed channel through one cycle: how much it carries in each minute, and when it's night.
+//
+// A cycle begins at dawn, and a time is a count of minutes since then. Water is counted in
+// milliliters, so that rounding loses nothing that a farmer could measure.
+
+pub const minutes_per_hour = 60
+pub const minutes_per_day = 1440
+
+// These two limits are far beyond any village's, and keep a cycle's water within an Int.
+pub const max_days = 366
+pub const max_liters_per_second = 100_000
+
+pub type Days = Int where 1 <= it <= max_days
+pub type Hour = Int where 0 <= it < 24
+pub type Milliliters = Int where 0 <= it
+
+// Milliliters in one second.
+pub type Flow = Int where 0 <= it <= max_liters_per_second * 1000
+
+pub data Night { dusk: Hour, dawn: Hour } where dusk != dawn
+
+pub data Channel {
+  days: Days,
+  night: Night,
+  flow_by_hour: [Flow; 24],  // The first is the hour after midnight.
+}
+
+pub fn Channel.cycle_minutes(self) -> Int { @days * minutes_per_day }
+
+pub fn Channel.clock_hour(self, minute: Int) -> Hour {
+  (@night.dawn + minute.floor_div(minutes_per_hour)).floor_mod(24)
+}
+
+// The water that the channel brings in one minute of the cycle.
+pub fn Channel.water_in(self, minute: Int) -> Milliliters {
+  @flow_by_hour[@clock_hour(minute)] * 60
+}
+
+pub fn Channel.water_between(self, start: Int, end: Int) -> Milliliters {
+  var total = 0
+  for minute in start..end { total += @water_in(minute) }
+  total
+}
+
+// The water in one minute of the highest flow. Turns are whole minutes, so this is how closely a
+// plot's share can be measured out.
+pub fn Channel.peak_minute(self) -> Milliliters {
+  claim every flow in @flow_by_hour { flow * 60 <= result }
+  claim any flow in @flow_by_hour { flow * 60 == result }
+
+  (@flow_by_hour.max() else panic("a day has hours")) * 60
+}
+
+pub fn Channel.daylight_minutes(self) -> Int {
+  (@night.dusk - @night.dawn).floor_mod(24) * minutes_per_hour
+}
+
+pub fn Channel.is_night(self, minute: Int) -> Bool {
+  minute.floor_mod(minutes_per_day) >= @daylight_minutes()
+}
+
+pub fn start_of_next_hour(minute: Int) -> Int {
+  (minute.floor_div(minutes_per_hour) + 1) * minutes_per_hour
+}
+
+// The first minute from `start` on in which the channel is dry, or else the end of the cycle.
+pub fn Channel.flows_until(self, start: Int) -> Int {
+  var minute = start
+
+  // Every day has the same flows, so a channel that runs for a whole day never stops.
+  for _ in 0..24 {
+    if @water_in(minute) == 0 { return min(minute, @cycle_minutes()) }
+    minute = start_of_next_hour(minute)
+  }
+
+  @cycle_minutes()
+}
