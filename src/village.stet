@@ -1,0 +1,111 @@
+// A village's ditches, plots and households. Each is known by its position in its list.
+import unicode
+import ./channel { Channel, Milliliters }
+
+// Like the channel's limits, these only keep the arithmetic within an Int.
+pub const max_minutes = channel.max_days * channel.minutes_per_day
+pub const max_share = 10_000
+
+pub type FillMinutes = Int where 1 <= it <= max_minutes
+pub type Share = Int where 1 <= it <= max_share
+pub type Need = Int where 1 <= it  // in milliliters
+
+// The thousandths of its water that a ditch loses on the way.
+pub type Seepage = Int where 0 <= it < 1000
+
+// A ditch has a gate at its top. Its plots and its branches all draw from its lower end.
+pub data Ditch { name: Text, fill_minutes: FillMinutes, drain_minutes: Size, seepage: Seepage }
+  where drain_minutes <= fill_minutes
+
+pub type Kind = field | garden | pond
+
+pub data Plot {
+  name: Text,
+  kind: Kind,
+  share: Share,
+  need: Need? = none,  // the most that it can use in one cycle
+}
+
+// A plot, with the household that holds it and the ditches that lead to it from the channel.
+pub data Holding { plot: Plot, household: Size, route: List<Size> }
+
+pub data Household { name: Text }
+
+pub type Village {
+  pub readonly channel: Channel,
+  pub readonly ditches: List<Ditch> = [],
+  pub readonly holdings: List<Holding> = [],
+  pub readonly households: List<Household> = [],
+  ditch_routes: List<List<Size>> = [],  // Each ends with the ditch itself.
+}
+
+pub type Problem = name_is_taken(Text) | unknown_ditch(Text)
+
+Problem is Shown {
+  fn text(self) -> Text {
+    match self {
+      :name_is_taken(name) => "there's already a ditch or a plot named {name}"
+      :unknown_ditch(name) => "no ditch named {name} has been listed yet"
+    }
+  }
+}
+
+pub fn Village.new(channel: Channel) -> Village { Village { channel } }
+
+// Adds a ditch that branches from the one named `source`, or from the channel if that's none. The
+// source has to be added first, so ditches can't form a loop.
+pub fn Village.add_ditch(edit self, take ditch: Ditch, source: Str? = none) {
+  @check_name_is_free(ditch.name)
+  var route = @route_through(source)
+  route.push(@ditches.size)
+  @ditch_routes.push(route)
+  @ditches.push(ditch)
+}
+
+// Adds a plot that draws from the ditch named `source`, or from the channel if that's none.
+pub fn Village.add_plot(edit self, take plot: Plot, holder: Str, source: Str? = none) {
+  @check_name_is_free(plot.name)
+  route = @route_through(source)
+  known = @find_household(holder)
+  household = known else @households.size
+  if known is none { @households.push(Household { name: holder }) }
+  @holdings.push(Holding { plot, household, route })
+}
+
+pub fn is_same_name(a: Str, b: Str) -> Bool { unicode.name_key(a) == unicode.name_key(b) }
+
+fn Village.find_household(self, name: Str) -> Size? {
+  @households.find_where(household => is_same_name(household.name, name))
+}
+
+// A gate is named for its ditch or its plot, so no two of those may have the same name.
+fn Village.check_name_is_free(self, name: Str) {
+  is_taken = @ditches.any(ditch => is_same_name(ditch.name, name))
+    or @holdings.any(holding => is_same_name(holding.plot.name, name))
+  if is_taken { fail Problem.name_is_taken(name) }
+}
+
+fn Village.route_through(self, source: Str?) -> List<Size> {
+  name = source else return []
+  ditch = @ditches.find_where(ditch => is_same_name(ditch.name, name))
+    else fail Problem.unknown_ditch(name)
+  @ditch_routes[ditch]
+}
+
+// What's left of `water` when it has run through these ditches.
+pub fn Village.after_seepage(self, water: Milliliters, ditches: [Size]) -> Milliliters {
+  claim result <= water
+
+  var left = water
+  for ditch in ditches { left = left * (1000 - @ditches[ditch].seepage) / 1000 }
+  left
+}
+
+// The plots in the order that the water visits them: down each ditch before its branches, and
+// through one branch before the next, so that no ditch has to be filled twice.
+pub fn Village.plots_head_to_tail(self) -> List<Size> {
+  var plots = List<Size>()
+  for plot in 0..@holdings.size { plots.push(plot) }
+  plots.sort_with((a, b) => @holdings[a].route < @holdings[b].route)
+  plots
+}

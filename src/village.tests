@@ -1,0 +1,38 @@
+import ./samples { ditch, field, steady_channel }
+
+fn branching() -> Village {
+  var place = Village(steady_channel())
+  place.add_ditch(ditch("Upper", 10, seepage: 100))
+  place.add_ditch(ditch("Lower", 10))
+  place.add_ditch(ditch("Spur", 10, seepage: 500), "upper")
+  place.add_plot(field("Peas"), "Dolma", "Lower")
+  place.add_plot(field("Barley"), "Tashi", "Spur")
+  place.add_plot(field("Wheat"), "DOLMA", "Upper")
+  place.add_plot(field("Willows"), "Tashi")
+  place
+}
+
+test "a plot's route leads from the channel to its ditch" {
+  expect branching().holdings.map(holding => holding.route) == [[1], [0, 2], [0], []]
+}
+
+test "a household is the same whatever the case of its name" {
+  expect branching().holdings.map(holding => holding.household) == [0, 1, 0, 1]
+}
+
+test "each ditch loses its part of what enters it" {
+  expect branching().after_seepage(1000, [0, 2]) == 450
+}
+
+test "the water finishes one branch before it starts another" {
+  expect branching().plots_head_to_tail() == [3, 2, 1, 0]
+}
+
+test "a name that's taken or a ditch that's unknown changes nothing" {
+  var place = branching()
+  expect place.add_ditch(ditch("peas", 5)) fails :name_is_taken("peas")
+  expect place.add_plot(field("Spur"), "Padma") fails :name_is_taken("Spur")
+  expect place.add_ditch(ditch("Loop", 5), "Loop") fails :unknown_ditch("Loop")
+  expect place.add_plot(field("Oats"), "Padma", "Far") fails :unknown_ditch("Far")
+  expect place == branching()
+}
