@@ -1,0 +1,111 @@
+// Lays out one cycle's turns, given how much each plot is due and the order of the plots.
+//
+// The whole channel goes to one plot at a time. Its turn begins by filling those of its ditches
+// that are dry, and ends with the first whole minute that brings it its due. If the channel runs
+// dry first, the plot has another turn when the water comes back.
+import ./channel { Milliliters, start_of_next_hour }
+import ./timetable { Timetable, Watering }
+import ./village { Village }
+
+// The cycle ended before this plot had its due.
+pub data OutOfTime { plot: Size }
+
+type Layout {
+  village: read Village,
+  dues: [Milliliters],
+  line: [Size],  // the plots in order, less those at the front that have had their due
+  received: List<Milliliters>,
+  wet: List<Size> = [],  // the ditches that have water in them, from the channel down
+  timetable: Timetable,
+}
+
+// `dues` has an amount for each of the village's plots. Every ditch is dry at the start.
+pub fn lay_out(village: Village, dues: [Milliliters], order: [Size]) -> Timetable {
+  require dues.size == village.holdings.size
+
+  var layout = Layout {
+    village,
+    dues,
+    line: order,
+    received: List.filled(dues.size, Milliliters(0)),
+    timetable: Timetable(),
+  }
+
+  var next = layout.next_turn(0)
+  while layout.timetable.end < village.channel.cycle_minutes() {
+    next = if next is some(plot) { layout.take_turn(plot) } else { layout.wait() }
+  }
+
+  if layout.line.first() is some(plot) { fail OutOfTime { plot } }
+  layout.timetable
+}
+
+fn Layout.is_owed(self, plot: Size) -> Bool { @received[plot] < @dues[plot] }
+
+fn Layout.route(self, plot: Size) -> [Size] { @village.holdings[plot].route }
+
+// The plot whose turn begins at `now`. That's none if the first in line would get no water once its
+// ditches were full. `after` is the plot whose turn is just ending.
+fn Layout.next_turn(self, now: Size, after: Size? = none) -> Size? {
+  plot = try @line.first_where(plot => plot != after and @is_owed(plot))
+  filling = @route(plot)[@wet_on_way_to(plot)..].sum(ditch => @village.ditches[ditch].fill_minutes)
+  if now + filling < @village.channel.flows_until(now) { plot } else { none }
+}
+
+// How many of the wet ditches also lead to this plot.
+fn Layout.wet_on_way_to(self, plot: Size?) -> Size {
+  route = @route(plot else return 0)
+  var count = 0
+  while count < @wet.size and count < route.size and @wet[count] == route[count] { count += 1 }
+  count
+}
+
+// Stays idle until a turn can begin, and returns whose it is. What stops a turn only changes on the
+// hour.
+fn Layout.wait(edit self) -> Size? {
+  cycle_end = @village.channel.cycle_minutes()
+  var end = start_of_next_hour(@timetable.end)
+  while end < cycle_end and @next_turn(end) is none { end = start_of_next_hour(end) }
+  @timetable.add(end, :idle)
+  @next_turn(end)
+}
+
+// Adds one turn, and returns whose is next.
+fn Layout.take_turn(edit self, plot: Size) -> Size? {
+  @fill_dry_ditches(plot)
+  start = @timetable.end
+  owed = @dues[plot] - @received[plot]
+  (end, poured) = pour(@village, plot, start, @village.channel.flows_until(start), owed)
+
+  next = @next_turn(end, after: plot)
+  @wet.truncate(@wet_on_way_to(next))
+  @timetable.add(end, :watering(Watering { plot, poured }))
+  @received[plot] += poured
+  while @line.first() is some(first) and not @is_owed(first) { @line = @line[1..] }
+  next
+}
+
+fn Layout.fill_dry_ditches(edit self, plot: Size) {
+  for ditch in @village.holdings[plot].route[@wet.size..] {
+    @timetable.add(@timetable.end + @village.ditches[ditch].fill_minutes, :filling(plot, ditch))
+    @wet.push(ditch)
+  }
+}
+
+// Waters a plot from `start` until it has what's wanted, or else until `limit`. Returns when that
+// is, and how much arrived.
+fn pour(village: Village, plot: Size, start: Size, limit: Int, wanted: Int) -> (Size, Milliliters) {
+  var now = start, poured = 0
+  while now < limit and poured < wanted {
+    per_minute = village.after_seepage(village.channel.water_in(now), village.holdings[plot].route)
+    var minutes = min(start_of_next_hour(now), limit) - now
+    if per_minute > 0 {
+      minutes = min(minutes, (wanted - poured).ceil_div(per_minute))
+    }
+
+    now += minutes
+    poured += minutes * per_minute
+  }
+
+  (now, poured)
+}

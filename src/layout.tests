@@ -1,0 +1,69 @@
+import ./samples { ditch, field, steady_channel }
+
+// Lays out the plots from head to tail, with a line for each slot. Amounts are in liters.
+fn turns(place: Village, liters: [Int]) -> List<Text> {
+  dues = liters.map(amount => Milliliters(amount * 1000))
+  lay_out(place, dues, place.plots_head_to_tail()).slots.map(slot => {
+    use = match slot.use {
+      :idle => "idle"
+      :filling(_, ditch) => "fill {place.ditches[ditch].name}"
+      :watering(turn) => "{place.holdings[turn.plot].plot.name} {turn.poured / 1000}"
+    }
+
+    "{slot.start}-{slot.end} {use}"
+  })
+}
+
+test "a ditch is filled once, and nobody is charged for that" {
+  var place = Village(steady_channel())
+  place.add_ditch(ditch("Upper", 20))
+  place.add_ditch(ditch("Spur", 5, seepage: 500), "Upper")
+  place.add_plot(field("Peas"), "Dolma", "Upper")
+  place.add_plot(field("Barley"), "Tashi", "Spur")
+  expect turns(place, [6000, 6000]) == [
+    "0-20 fill Upper",
+    "20-30 Peas 6000",
+    "30-35 fill Spur",
+    "35-55 Barley 6000",
+    "55-1440 idle",
+  ]
+}
+
+test "a turn is shorter when the meltwater is higher" {
+  var stream = steady_channel()
+  stream.flow_by_hour[7] = 30_000
+  var place = Village(stream)
+  place.add_plot(field("Peas"), "Dolma")
+  place.add_plot(field("Barley"), "Tashi")
+  expect turns(place, [36_000, 36_000]) == ["0-60 Peas 36000", "60-80 Barley 36000", "80-1440 idle"]
+}
+
+test "a ditch has to be filled again after the channel runs dry" {
+  var stream = steady_channel()
+  stream.flow_by_hour[7] = 0
+  var place = Village(stream)
+  place.add_ditch(ditch("Upper", 20))
+  place.add_plot(field("Peas"), "Dolma", "Upper")
+  expect turns(place, [30_000]) == [
+    "0-20 fill Upper",
+    "20-60 Peas 24000",
+    "60-120 idle",
+    "120-140 fill Upper",
+    "140-150 Peas 6000",
+    "150-1440 idle",
+  ]
+
+  // An hour's water would only just fill this one, so it waits.
+  place = Village(stream)
+  place.add_ditch(ditch("Long", 60))
+  place.add_plot(field("Peas"), "Dolma", "Long")
+  expect turns(place, [1])
+    == ["0-120 idle", "120-180 fill Long", "180-181 Peas 600", "181-1440 idle"]
+}
+
+test "the last minute of the cycle can be used, and no more" {
+  var place = Village(steady_channel())
+  place.add_plot(field("Peas"), "Dolma")
+  expect turns(place, [864_000]) == ["0-1440 Peas 864000"]
+  expect turns(place, [864_001]) fails OutOfTime { plot: 0 }
+}

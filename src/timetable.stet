@@ -1,0 +1,44 @@
+// What the channel's water is used for, minute by minute. Plots and ditches are given by their
+// positions in the village's lists.
+import ./channel { Milliliters }
+
+// `poured` is what reaches the plot, after seepage.
+pub data Watering { plot: Size, poured: Milliliters }
+
+pub type Use =
+  | idle  // The water runs on down the channel, if there is any.
+  | filling(plot: Size, ditch: Size)
+  | watering(Watering)
+
+// A slot includes the minute `start`, and stops before `end`.
+pub data Slot { start: Size, end: Size, use: Use } where start < end
+
+// The water that a plot is charged for in this slot.
+pub fn Slot.charge_to(self, plot: Size) -> Milliliters {
+  // Nobody is charged while a ditch fills.
+  claim if @use is :filling(_, _) { result == 0 }
+
+  match @use {
+    :watering(turn) => if turn.plot == plot { turn.poured } else { 0 }
+    :filling(_, _) | :idle => 0
+  }
+}
+
+pub type Timetable { pub readonly slots: List<Slot> = [], pub readonly end: Size = 0 }
+  // Each minute before the end is in exactly one slot.
+  claim every minute: Int {
+    @slots.count(slot => slot.start <= minute < slot.end) == if 0 <= minute < @end { 1 } else { 0 }
+  }
+  claim every slot in @slots { slot.end <= @end }
+
+pub fn Timetable.new() -> Timetable { Timetable {} }
+
+// Gives the next minutes, up to `end`, to one use.
+pub fn Timetable.add(edit self, end: Size, take use: Use) {
+  require end > @end
+
+  @slots.push(Slot { start: @end, end, use })
+  @end = end
+}
+
+pub fn Timetable.received_by(self, plot: Size) -> Int { @slots.sum(slot => slot.charge_to(plot)) }
