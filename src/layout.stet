@@ -1,21 +1,25 @@
 // Lays out one cycle's turns, given how much each plot is due and the order of the plots.
 //
 // The whole channel goes to one plot at a time. Its turn begins by filling those of its ditches
-// that are dry, and ends with the first whole minute that brings it its due. If the channel runs
-// dry first, the plot has another turn when the water comes back.
+// that are dry, and ends with the first whole minute that brings it its due, counting what will
+// drain into it afterward. If the channel runs dry first, the plot has another turn when the water
+// comes back.
 import ./channel { Milliliters, start_of_next_hour }
-import ./timetable { Timetable, Watering }
+import ./timetable { Drainage, Timetable, Watering }
 import ./village { Village }
 
 // The cycle ended before this plot had its due.
 pub data OutOfTime { plot: Size }
+
+// A ditch with water in it, and how much of the channel's water went into filling it.
+type WetDitch { ditch: Size, water: Milliliters }
 
 type Layout {
   village: read Village,
   dues: [Milliliters],
   line: [Size],  // the plots in order, less those at the front that have had their due
   received: List<Milliliters>,
-  wet: List<Size> = [],  // the ditches that have water in them, from the channel down
+  wet: List<WetDitch> = [],  // from the channel down
   timetable: Timetable,
 }
 
@@ -44,10 +48,15 @@ fn Layout.is_owed(self, plot: Size) -> Bool { @received[plot] < @dues[plot] }
 
 fn Layout.route(self, plot: Size) -> [Size] { @village.holdings[plot].route }
 
-// The plot whose turn begins at `now`. That's none if the first in line would get no water once its
-// ditches were full. `after` is the plot whose turn is just ending.
+// `after` is the plot whose turn is just ending.
+fn Layout.next_in_line(self, after: Size?) -> Size? {
+  @line.first_where(plot => plot != after and @is_owed(plot))
+}
+
+// The plot whose turn begins at `now`. That's none if the next in line would get no water once its
+// ditches were full.
 fn Layout.next_turn(self, now: Size, after: Size? = none) -> Size? {
-  plot = try @line.first_where(plot => plot != after and @is_owed(plot))
+  plot = try @next_in_line(after)
   filling = @route(plot)[@wet_on_way_to(plot)..].sum(ditch => @village.ditches[ditch].fill_minutes)
   if now + filling < @village.channel.flows_until(now) { plot } else { none }
 }
@@ -56,7 +65,10 @@ fn Layout.next_turn(self, now: Size, after: Size? = none) -> Size? {
 fn Layout.wet_on_way_to(self, plot: Size?) -> Size {
   route = @route(plot else return 0)
   var count = 0
-  while count < @wet.size and count < route.size and @wet[count] == route[count] { count += 1 }
+  while count < @wet.size and count < route.size and @wet[count].ditch == route[count] {
+    count += 1
+  }
+
   count
 }
 
@@ -74,22 +86,57 @@ fn Layout.wait(edit self) -> Size? {
 fn Layout.take_turn(edit self, plot: Size) -> Size? {
   @fill_dry_ditches(plot)
   start = @timetable.end
+  limit = @village.channel.flows_until(start)
   owed = @dues[plot] - @received[plot]
-  (end, poured) = pour(@village, plot, start, @village.channel.flows_until(start), owed)
+
+  // The turn is cut short by what will drain from the ditches that the next in line doesn't use.
+  expected = @drainage(plot, @next_in_line(after: plot))
+  (end, poured) = pour(@village, plot, start, limit, max(owed - expected.water, 1))
 
   next = @next_turn(end, after: plot)
+  drainage = at_most(@drainage(plot, next), owed - poured + @village.channel.peak_minute())
   @wet.truncate(@wet_on_way_to(next))
-  @timetable.add(end, :watering(Watering { plot, poured }))
-  @received[plot] += poured
+  @received[plot] += poured + drainage.water
+  @timetable.add(end, :watering(Watering { plot, poured, drainage }))
   while @line.first() is some(first) and not @is_owed(first) { @line = @line[1..] }
   next
 }
 
 fn Layout.fill_dry_ditches(edit self, plot: Size) {
   for ditch in @village.holdings[plot].route[@wet.size..] {
-    @timetable.add(@timetable.end + @village.ditches[ditch].fill_minutes, :filling(plot, ditch))
-    @wet.push(ditch)
+    start = @timetable.end
+    end = start + @village.ditches[ditch].fill_minutes
+    @timetable.add(end, :filling(plot, ditch))
+    @wet.push(WetDitch { ditch, water: @village.channel.water_between(start, end) })
   }
+}
+
+// All that drains into `plot` when the water is turned to `next`. A ditch gives back a part of the
+// water that filled it, so one that was filled by a dawn trickle isn't credited with a noon flood.
+fn Layout.drainage(self, plot: Size, next: Size?) -> Drainage {
+  var ditches = List<Size>(), minutes = 0, water = 0
+  for wet in @wet[@wet_on_way_to(next)..] {
+    ditch = @village.ditches[wet.ditch]
+    ditches.push(wet.ditch)
+    minutes += ditch.drain_minutes
+    water += part_of(wet.water, ditch.drain_minutes, ditch.fill_minutes)
+  }
+
+  Drainage { ditches, minutes, water: @village.after_seepage(water, @route(plot)) }
+}
+
+// Shuts the plot's gate early if it would otherwise take more than `room`. Without that, a small
+// share at the end of a long ditch would gain by where it lies.
+fn at_most(take drainage: Drainage, room: Milliliters) -> Drainage {
+  if drainage.water <= room { return drainage }
+  minutes = part_of(drainage.minutes, room, drainage.water)
+  Drainage { ..drainage, minutes, water: part_of(drainage.water, minutes, drainage.minutes) }
+}
+
+fn part_of(amount: Int, part: Int, whole: Int) -> Int {
+  require 0 <= amount and 0 <= part <= whole and 0 < whole
+
+  amount.mul_div(part, whole, :floor) else never
 }
 
 // Waters a plot from `start` until it has what's wanted, or else until `limit`. Returns when that

@@ -7,7 +7,11 @@ fn turns(place: Village, liters: [Int]) -> List<Text> {
     use = match slot.use {
       :idle => "idle"
       :filling(_, ditch) => "fill {place.ditches[ditch].name}"
-      :watering(turn) => "{place.holdings[turn.plot].plot.name} {turn.poured / 1000}"
+      :watering(turn) => {
+        poured = "{place.holdings[turn.plot].plot.name} {turn.poured / 1000}"
+        drained = " + {turn.drainage.water / 1000} in {turn.drainage.minutes} min"
+        if turn.drainage.water > 0 { poured + drained } else { poured }
+      }
     }
 
     "{slot.start}-{slot.end} {use}"
@@ -66,4 +70,41 @@ test "the last minute of the cycle can be used, and no more" {
   place.add_plot(field("Peas"), "Dolma")
   expect turns(place, [864_000]) == ["0-1440 Peas 864000"]
   expect turns(place, [864_001]) fails OutOfTime { plot: 0 }
+}
+
+test "the last plot on a ditch is credited with what drains from it" {
+  var place = Village(steady_channel())
+  place.add_ditch(ditch("Upper", 20, drain: 10))
+  place.add_ditch(ditch("Spur", 5, drain: 4), "Upper")
+  place.add_ditch(ditch("Fork", 5, drain: 2), "Upper")
+  place.add_plot(field("Peas"), "Dolma", "Spur")
+  place.add_plot(field("Barley"), "Tashi", "Spur")
+  place.add_plot(field("Wheat"), "Padma", "Fork")
+  expect turns(place, [12_000, 12_000, 12_000]) == [
+    "0-20 fill Upper",
+    "20-25 fill Spur",
+    "25-45 Peas 12000",
+    "45-61 Barley 9600 + 2400 in 4 min",
+    "61-66 fill Fork",
+    "66-74 Wheat 4800 + 7200 in 12 min",
+    "74-1440 idle",
+  ]
+}
+
+test "a small share at the end of a long ditch doesn't get all that drains" {
+  var place = Village(steady_channel())
+  place.add_ditch(ditch("Long", 60, drain: 50))
+  place.add_plot(field("Peas"), "Dolma", "Long")
+  expect turns(place, [3100])
+    == ["0-60 fill Long", "60-61 Peas 600 + 3000 in 5 min", "61-1440 idle"]
+}
+
+test "no more drains from a ditch than went into it" {
+  var stream = steady_channel()
+  stream.flow_by_hour[6] = 1000
+  var place = Village(stream)
+  place.add_ditch(ditch("Long", 60, drain: 60))
+  place.add_plot(field("Peas"), "Dolma", "Long")
+  expect turns(place, [9600])
+    == ["0-60 fill Long", "60-70 Peas 6000 + 3600 in 60 min", "70-1440 idle"]
 }

@@ -2,8 +2,16 @@
 // positions in the village's lists.
 import ./channel { Milliliters }
 
-// `poured` is what reaches the plot, after seepage.
-pub data Watering { plot: Size, poured: Milliliters }
+// What goes on draining into a plot after its turn, from the ditches that are shut then. The
+// channel has gone elsewhere, so this takes none of the cycle's time.
+pub data Drainage {
+  ditches: List<Size>,  // from the top down
+  minutes: Size,        // how long the plot's own gate stays open
+  water: Milliliters,
+}
+
+// The amounts are what reaches the plot, after seepage.
+pub data Watering { plot: Size, poured: Milliliters, drainage: Drainage }
 
 pub type Use =
   | idle  // The water runs on down the channel, if there is any.
@@ -19,7 +27,7 @@ pub fn Slot.charge_to(self, plot: Size) -> Milliliters {
   claim if @use is :filling(_, _) { result == 0 }
 
   match @use {
-    :watering(turn) => if turn.plot == plot { turn.poured } else { 0 }
+    :watering(turn) => if turn.plot == plot { turn.poured + turn.drainage.water } else { 0 }
     :filling(_, _) | :idle => 0
   }
 }
