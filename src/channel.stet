@@ -6,9 +6,9 @@
 pub const minutes_per_hour = 60
 pub const minutes_per_day = 1440
 
-// These two limits are far beyond any village's, and keep a cycle's water within an Int.
+// These two limits are far beyond any village's, and keep sums of water within an Int.
 pub const max_days = 366
-pub const max_liters_per_second = 100_000
+pub const max_liters_per_second = 10_000
 
 pub type Days = Int where 1 <= it <= max_days
 pub type Hour = Int where 0 <= it < 24

@@ -1,0 +1,21 @@
+// Turns the agreed shares into amounts of water. Where a plot lies has no part in this.
+import ./channel { Milliliters }
+import ./village { Plot }
+
+// The milliliters that one share is worth in a cycle. The limit is above any cycle's whole flow.
+pub type Level = Int where 1 <= it <= 400_000_000_000_000
+
+pub fn due(plot: Plot, level: Level) -> Milliliters {
+  claim result > 0
+
+  entitled = level * plot.share
+  if plot.need is some(need) { min(need, entitled) } else { entitled }
+}
+
+// A plot that goes short is due at least as much for each share as any other plot. So two that both
+// go short are due the same for each share.
+pub proof fn nobody_is_put_before_a_plot_that_goes_short(short: Plot, other: Plot, level: Level) {
+  require short.need != due(short, level)
+
+  claim due(other, level) * short.share <= due(short, level) * other.share
+}
