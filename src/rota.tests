@@ -1,4 +1,4 @@
-import ./samples { ditch, field, steady_channel }
+import ./samples { Sketch, ditch, field, steady_channel }
 
 // What each plot receives in the village's next rota.
 fn liters(place: Village) -> List<Int> {
@@ -49,4 +49,19 @@ test "a plot that the water can't reach is named, and not left out" {
   place.add_plot(field("Near"), "Dolma")
   place.add_plot(field("Far"), "Tashi", "Long")
   expect plan(place) fails Unreachable { plot: "Far" }
+}
+
+test "every plot gets its due to within a minute's flow, out of water that came" (sketch: Sketch) {
+  set_time_limit(120s)
+  place = sketch.village()
+  rota = plan(place) catch Unreachable(_) { return }
+  minute_at_peak = (place.channel.flow_by_hour.max() else 0) * 60
+  var total = 0
+  for at, holding in place.holdings {
+    due = min(rota.level * holding.plot.share, holding.plot.need else Int.max_value())
+    expect due <= rota.timetable.received_by(at) <= due + minute_at_peak
+    total += rota.timetable.received_by(at)
+  }
+
+  expect total <= place.channel.flow_by_hour.sum() * 3600 * place.channel.days
 }

@@ -1,6 +1,6 @@
 // Small villages for the tests of every module.
-import ./channel { Channel, Days, Flow, Night }
-import ./village { Ditch, FillMinutes, Plot, Seepage, Share }
+import ./channel { Channel, Days, Flow, Hour, Night }
+import ./village { Ditch, FillMinutes, Kind, Plot, Seepage, Share, Village }
 
 // A channel that brings 600 liters in every minute, with night from 20:00 to 06:00.
 pub fn steady_channel(days: Days = 1) -> Channel {
@@ -13,4 +13,54 @@ pub fn ditch(name: Str, fill: FillMinutes, drain: Size = 0, seepage: Seepage = 0
 
 pub fn field(name: Str, share: Share = 1, liters: Int? = none) -> Plot {
   Plot { name, kind: :field, share, need: if liters is some(n) { n * 1000 } else { none } }
+}
+
+// The makings of a generated village. The ranges are narrow, so that plots often share a ditch.
+pub data Sketch {
+  days: SketchDays,
+  night: Night,
+  spells: List<Spell>,
+  ditches: List<DitchSketch>,
+  plots: List<PlotSketch>,
+}
+
+pub type SketchDays = Int where 1 <= it <= 3
+pub type Small = Int where 0 <= it <= 9
+pub type Minutes = Int where 0 <= it <= 90
+
+// Some hours of one flow.
+pub data Spell { hour: Hour, hours: Small, strength: Small }
+pub data DitchSketch { source: Small, drain: Minutes, more_to_fill: Minutes, seepage: Small }
+pub data PlotSketch { source: Small, holder: Small, kind: Kind, share: Share, need: Small }
+
+pub fn Sketch.village(self) -> Village {
+  var stream = Channel { ..steady_channel(@days), night: @night }
+  for spell in @spells {
+    flow = spell.strength.pow(3) * 97
+    for hour in spell.hour..=spell.hour + spell.hours { stream.flow_by_hour[hour % 24] = flow }
+  }
+
+  var place = Village(stream)
+  for at, drawn in @ditches.first_items(8) {
+    fill = max(drawn.drain + drawn.more_to_fill, 1)
+    source = source_name(drawn.source, at)
+    place.add_ditch(ditch("ditch {at}", fill, drawn.drain, drawn.seepage * 73), source) catch e {
+      panic("{e}")
+    }
+  }
+
+  for at, drawn in @plots.first_items(8) {
+    liters = if drawn.need == 9 { none } else { some(drawn.need.pow(4) * 111 + 1) }
+    plot = Plot { ..field("plot {at}", drawn.share, liters), kind: drawn.kind }
+    source = source_name(drawn.source, place.ditches.size)
+    place.add_plot(plot, "house {drawn.holder}", source) catch e { panic("{e}") }
+  }
+
+  place
+}
+
+// One of the ditches so far, or none for the channel.
+fn source_name(choice: Small, ditches: Size) -> Text? {
+  at = choice % (ditches + 1)
+  if at == ditches { none } else { "ditch {at}" }
 }

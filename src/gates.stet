@@ -1,0 +1,48 @@
+// Turns a timetable into the openings and shuttings of gates that carry it out. Every ditch and
+// every plot has one gate, and all of them are shut before the cycle and after it.
+import ./timetable { Drainage, Timetable, Watering }
+import ./village { Village }
+
+pub type Action =
+  | open_ditch(ditch: Size)
+  | open_plot(minutes: Size, poured: Int)
+  | shut_ditch(ditch: Size)
+  | shut_plot(Drainage)
+
+// One thing for the household that holds `plot` to do.
+pub data Move { minute: Size, plot: Size, action: Action }
+
+// The moves in order of time. The last turn's ditches may go on draining past the cycle's end.
+pub fn moves(village: Village, timetable: Timetable) -> List<Move> {
+  var all = List<Move>()
+  for slot in timetable.slots {
+    match slot.use {
+      :idle => {}
+      :filling(plot, ditch) =>
+        all.push(Move { minute: slot.start, plot, action: :open_ditch(ditch) })
+      :watering(turn) => {
+        action: Action = :open_plot(slot.end - slot.start, turn.poured)
+        all.push(Move { minute: slot.start, plot: turn.plot, action })
+        all.append(closing_moves(village, turn, slot.end))
+      }
+    }
+  }
+
+  // The sort is stable, so within a minute one turn's gates are shut before the next one's open.
+  all.sort_by(move => move.minute)
+  all
+}
+
+// The top gate is shut first, and each gate below it once the ditch above has drained. A ditch
+// drains at least as fast as it fills, so a later turn's water never finds one of these still open.
+fn closing_moves(village: Village, turn: Watering, end: Size) -> List<Move> {
+  var closing = List<Move>(), minute = end
+  for ditch in turn.drainage.ditches {
+    closing.push(Move { minute, plot: turn.plot, action: :shut_ditch(ditch) })
+    minute += village.ditches[ditch].drain_minutes
+  }
+
+  action: Action = :shut_plot(turn.drainage)
+  closing.push(Move { minute: end + turn.drainage.minutes, plot: turn.plot, action })
+  closing
+}
