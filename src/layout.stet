@@ -4,7 +4,7 @@
 // that are dry, and ends with the first whole minute that brings it its due, counting what will
 // drain into it afterward. If the channel runs dry first, the plot has another turn when the water
 // comes back.
-import ./channel { Milliliters, start_of_next_hour }
+import ./channel { Milliliters, minutes_per_day, start_of_next_hour }
 import ./timetable { Drainage, Timetable, Watering }
 import ./village { Village }
 
@@ -14,9 +14,18 @@ pub data OutOfTime { plot: Size }
 // A ditch with water in it, and how much of the channel's water went into filling it.
 type WetDitch { ditch: Size, water: Milliliters }
 
+pub data Arrangement {
+  order: List<Size>,  // the plots in the order of their turns, with any ponds last
+
+  // How many nights are worked, from the first on. In each later one, a turn stops at dusk and goes
+  // on at dawn, and the water goes to the ponds, which need nobody to stand by.
+  working_nights: Size,
+}
+
 type Layout {
   village: read Village,
   dues: [Milliliters],
+  working_nights: Size,
   line: [Size],  // the plots in order, less those at the front that have had their due
   received: List<Milliliters>,
   wet: List<WetDitch> = [],  // from the channel down
@@ -24,13 +33,14 @@ type Layout {
 }
 
 // `dues` has an amount for each of the village's plots. Every ditch is dry at the start.
-pub fn lay_out(village: Village, dues: [Milliliters], order: [Size]) -> Timetable {
+pub fn lay_out(village: Village, dues: [Milliliters], arrangement: Arrangement) -> Timetable {
   require dues.size == village.holdings.size
 
   var layout = Layout {
     village,
     dues,
-    line: order,
+    working_nights: arrangement.working_nights,
+    line: arrangement.order,
     received: List.filled(dues.size, Milliliters(0)),
     timetable: Timetable(),
   }
@@ -48,17 +58,38 @@ fn Layout.is_owed(self, plot: Size) -> Bool { @received[plot] < @dues[plot] }
 
 fn Layout.route(self, plot: Size) -> [Size] { @village.holdings[plot].route }
 
+fn Layout.is_quiet_night(self, minute: Size) -> Bool {
+  @village.channel.is_night(minute) and minute / minutes_per_day >= @working_nights
+}
+
 // `after` is the plot whose turn is just ending.
-fn Layout.next_in_line(self, after: Size?) -> Size? {
-  @line.first_where(plot => plot != after and @is_owed(plot))
+fn Layout.next_in_line(self, now: Size, after: Size?) -> Size? {
+  ponds_only = @is_quiet_night(now)
+  @line.first_where(
+    plot => plot != after and @is_owed(plot) and (@village.is_pond(plot) or not ponds_only)
+  )
+}
+
+// When a turn that's under way at `now` has to stop, even if the plot is still owed water.
+fn Layout.turn_limit(self, plot: Size, now: Size) -> Int {
+  today = now / minutes_per_day
+  flow_ends = @village.channel.flows_until(now)
+  if not @village.is_pond(plot) {
+    first_quiet_night = max(today, @working_nights)
+    return min(flow_ends, first_quiet_night * minutes_per_day + @village.channel.daylight_minutes())
+  }
+
+  others_are_waiting = @line.first() is some(first) and not @village.is_pond(first)
+  gives_way_at_dawn = @is_quiet_night(now) and others_are_waiting
+  if gives_way_at_dawn { min(flow_ends, (today + 1) * minutes_per_day) } else { flow_ends }
 }
 
 // The plot whose turn begins at `now`. That's none if the next in line would get no water once its
 // ditches were full.
 fn Layout.next_turn(self, now: Size, after: Size? = none) -> Size? {
-  plot = try @next_in_line(after)
+  plot = try @next_in_line(now, after)
   filling = @route(plot)[@wet_on_way_to(plot)..].sum(ditch => @village.ditches[ditch].fill_minutes)
-  if now + filling < @village.channel.flows_until(now) { plot } else { none }
+  if now + filling < @turn_limit(plot, now) { plot } else { none }
 }
 
 // How many of the wet ditches also lead to this plot.
@@ -86,11 +117,11 @@ fn Layout.wait(edit self) -> Size? {
 fn Layout.take_turn(edit self, plot: Size) -> Size? {
   @fill_dry_ditches(plot)
   start = @timetable.end
-  limit = @village.channel.flows_until(start)
+  limit = @turn_limit(plot, start)
   owed = @dues[plot] - @received[plot]
 
   // The turn is cut short by what will drain from the ditches that the next in line doesn't use.
-  expected = @drainage(plot, @next_in_line(after: plot))
+  expected = @drainage(plot, @next_in_line(start, after: plot))
   (end, poured) = pour(@village, plot, start, limit, max(owed - expected.water, 1))
 
   next = @next_turn(end, after: plot)

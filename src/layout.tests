@@ -1,9 +1,10 @@
-import ./samples { ditch, field, steady_channel }
+import ./samples { ditch, field, pond, steady_channel }
 
 // Lays out the plots from head to tail, with a line for each slot. Amounts are in liters.
-fn turns(place: Village, liters: [Int]) -> List<Text> {
+fn turns(place: Village, liters: [Int], working_nights: Size = 1) -> List<Text> {
   dues = liters.map(amount => Milliliters(amount * 1000))
-  lay_out(place, dues, place.plots_head_to_tail()).slots.map(slot => {
+  arrangement = Arrangement { order: place.plots_head_to_tail(), working_nights }
+  lay_out(place, dues, arrangement).slots.map(slot => {
     use = match slot.use {
       :idle => "idle"
       :filling(_, ditch) => "fill {place.ditches[ditch].name}"
@@ -107,4 +108,22 @@ test "no more drains from a ditch than went into it" {
   place.add_plot(field("Peas"), "Dolma", "Long")
   expect turns(place, [9600])
     == ["0-60 fill Long", "60-70 Peas 6000 + 3600 in 60 min", "70-1440 idle"]
+}
+
+test "in a quiet night the pond has the water, and a ditch that it shares stays wet" {
+  var place = Village(steady_channel(days: 2))
+  place.add_ditch(ditch("Upper", 20, drain: 10))
+  place.add_ditch(ditch("Spur", 5), "Upper")
+  place.add_plot(field("Peas"), "Dolma", "Upper")
+  place.add_plot(pond("Zing"), "Nunnery", "Spur")
+  expect turns(place, [552_000, 393_000], working_nights: 0) == [
+    "0-20 fill Upper",
+    "20-840 Peas 492000",
+    "840-845 fill Spur",
+    "845-1440 Zing 357000",
+    "1440-1540 Peas 60000",
+    "1540-1545 fill Spur",
+    "1545-1595 Zing 30000 + 6000 in 10 min",
+    "1595-2880 idle",
+  ]
 }

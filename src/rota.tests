@@ -1,4 +1,4 @@
-import ./samples { Sketch, ditch, field, steady_channel }
+import ./samples { Sketch, ditch, field, pond, steady_channel }
 
 // What each plot receives in the village's next rota.
 fn liters(place: Village) -> List<Int> {
@@ -64,4 +64,33 @@ test "every plot gets its due to within a minute's flow, out of water that came"
   }
 
   expect total <= place.channel.flow_by_hour.sum() * 3600 * place.channel.days
+}
+
+fn spans(place: Village) -> List<(Size, Size, Size)> {
+  plan(place).timetable.slots.filter_map(slot => {
+    if slot.use is :watering(turn) { some((turn.plot, slot.start, slot.end)) } else { none }
+  })
+}
+
+test "nights are worked only when the days aren't enough" {
+  var place = Village(steady_channel(days: 3))
+  place.add_plot(field("Barley", liters: 3 * 840 * 600), "Dolma")
+  expect spans(place) == [(0, 0, 840), (0, 1440, 2280), (0, 2880, 3720)]
+
+  place.add_plot(field("Peas", liters: 600), "Tashi")
+  expect spans(place) == [(0, 0, 2280), (0, 2880, 3120), (1, 3120, 3121)]
+}
+
+test "a large pond takes the nights and what's left of the days" {
+  var place = Village(steady_channel(days: 2))
+  place.add_plot(pond("Zing", liters: 9_000_000), "Nunnery")
+  place.add_plot(field("Barley", share: 5, liters: 900 * 600), "Dolma")
+  expect spans(place) == [(1, 0, 840), (0, 840, 1440), (1, 1440, 1500), (0, 1500, 2880)]
+}
+
+test "in a shortage the pond has its share, in the last night" {
+  var place = Village(steady_channel())
+  place.add_plot(pond("Zing", liters: 9_000_000), "Nunnery")
+  place.add_plot(field("Barley", share: 2, liters: 9_000_000), "Dolma")
+  expect spans(place) == [(1, 0, 960), (0, 960, 1440)]
 }

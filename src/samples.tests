@@ -15,6 +15,10 @@ pub fn field(name: Str, share: Share = 1, liters: Int? = none) -> Plot {
   Plot { name, kind: :field, share, need: if liters is some(n) { n * 1000 } else { none } }
 }
 
+pub fn pond(name: Str, share: Share = 1, liters: Int? = none) -> Plot {
+  Plot { ..field(name, share, liters), kind: :pond }
+}
+
 // The makings of a generated village. The ranges are narrow, so that plots often share a ditch.
 pub data Sketch {
   days: SketchDays,

@@ -12,6 +12,13 @@ pub fn due(plot: Plot, level: Level) -> Milliliters {
   if plot.need is some(need) { min(need, entitled) } else { entitled }
 }
 
+// The lowest level at which all of these plots have what they need, if there is one.
+pub fn level_that_satisfies(plots: [Plot]) -> Level? {
+  var level = 1
+  for plot in plots { level = max(level, (try plot.need).ceil_div(plot.share)) }
+  Level.of(level)
+}
+
 // A plot that goes short is due at least as much for each share as any other plot. So two that both
 // go short are due the same for each share.
 pub proof fn nobody_is_put_before_a_plot_that_goes_short(short: Plot, other: Plot, level: Level) {

@@ -92,6 +92,8 @@ fn Village.route_through(self, source: Str?) -> List<Size> {
   @ditch_routes[ditch]
 }
 
+pub fn Village.is_pond(self, plot: Size) -> Bool { @holdings[plot].plot.kind == :pond }
+
 // What's left of `water` when it has run through these ditches.
 pub fn Village.after_seepage(self, water: Milliliters, ditches: [Size]) -> Milliliters {
   claim result <= water
