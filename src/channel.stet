@@ -59,6 +59,15 @@ pub fn Channel.is_night(self, minute: Int) -> Bool {
   minute.floor_mod(minutes_per_day) >= @daylight_minutes()
 }
 
+pub fn Channel.night_minutes_between(self, start: Size, end: Size) -> Int {
+  @night_minutes_before(end) - @night_minutes_before(start)
+}
+
+fn Channel.night_minutes_before(self, minute: Size) -> Int {
+  whole_nights = minute / minutes_per_day * (minutes_per_day - @daylight_minutes())
+  whole_nights + max(minute % minutes_per_day - @daylight_minutes(), 0)
+}
+
 pub fn start_of_next_hour(minute: Int) -> Int {
   (minute.floor_div(minutes_per_hour) + 1) * minutes_per_hour
 }

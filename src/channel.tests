@@ -28,3 +28,14 @@ test "the channel flows until its first dry minute" (start: u16, dry_hours: List
   while end < channel.cycle_minutes() and channel.water_in(end) > 0 { end += 1 }
   expect channel.flows_until(from) == end
 }
+
+test "night minutes are the minutes that are night" (night: Night, start: u16, length: u16) {
+  channel = Channel { ..rising(), night }
+  end = Int(start) + Int(length) % 4000
+  var count = 0
+  for minute in Int(start)..end {
+    if channel.is_night(minute) { count += 1 }
+  }
+
+  expect channel.night_minutes_between(Int(start), end) == count
+}

@@ -1,5 +1,6 @@
-// Plans a cycle: finds the most that a share can be worth, and the turns that deliver it.
+// Plans a cycle: chooses who goes first, and finds the most that a share can be worth.
 import ./layout { Arrangement, OutOfTime }
+import ./night_duty
 import ./shares { Level }
 import ./timetable { Timetable }
 import ./village { Village }
@@ -15,12 +16,41 @@ Unreachable is Shown {
   }
 }
 
+// Plans the village's next cycle. The plots keep their order from head to tail, as a ring, and the
+// cycle begins at whichever of them spreads the night work most evenly.
 pub fn plan(village: Village) -> Rota {
-  var order = village.plots_head_to_tail()
-  order.sort_by(plot => village.is_pond(plot))
-  plan_in_order(village, order) catch OutOfTime(late) {
-    fail Unreachable { plot: village.holdings[late.plot].plot.name }
+  plots = village.plots_head_to_tail()
+  ring = plots.filter(plot => not village.is_pond(plot))
+  ponds = plots.filter(plot => village.is_pond(plot))
+
+  var best: Rota? = none, left_out: Size? = none
+  for first in 0..max(ring.size, 1) {
+    rota = plan_in_order(village, ring[first..] + ring[..first] + ponds) catch OutOfTime(late) {
+      left_out = left_out else late.plot
+      continue
+    }
+
+    if best is some(earlier) and cost(village, earlier) <= cost(village, rota) { continue }
+    best = rota
   }
+
+  best else {
+    plot = left_out else panic("an order that doesn't fit leaves out a plot")
+    fail Unreachable { plot: village.holdings[plot].plot.name }
+  }
+}
+
+// Records a cycle's night work, so that the next plan makes up for it.
+pub fn carry_forward(edit village: Village, rota: Rota) {
+  for household, minutes in night_duty.minutes_by_household(village, rota.timetable) {
+    village.add_night_minutes(household, minutes)
+  }
+}
+
+// Night work comes first. Where that's equal, more water is better.
+fn cost(village: Village, rota: Rota) -> (F64, Int) {
+  minutes = night_duty.minutes_by_household(village, rota.timetable)
+  (night_duty.strain(village, minutes), -rota.level)
 }
 
 // Works as few nights as it takes to give the fields and gardens all that they need, or every night

@@ -29,7 +29,10 @@ pub data Plot {
 // A plot, with the household that holds it and the ditches that lead to it from the channel.
 pub data Holding { plot: Plot, household: Size, route: List<Size> }
 
-pub data Household { name: Text }
+pub data Household {
+  name: Text,
+  night_minutes: Size = 0,  // worked in earlier cycles
+}
 
 pub type Village {
   pub readonly channel: Channel,
@@ -72,9 +75,14 @@ pub fn Village.add_plot(edit self, take plot: Plot, holder: Str, source: Str? = 
   @holdings.push(Holding { plot, household, route })
 }
 
+// Adds to the night work that a household has done, which later rotas make up for.
+pub fn Village.add_night_minutes(edit self, household: Size, minutes: Size) {
+  @households[household].night_minutes += minutes
+}
+
 pub fn is_same_name(a: Str, b: Str) -> Bool { unicode.name_key(a) == unicode.name_key(b) }
 
-fn Village.find_household(self, name: Str) -> Size? {
+pub fn Village.find_household(self, name: Str) -> Size? {
   @households.find_where(household => is_same_name(household.name, name))
 }
 
