@@ -15,7 +15,7 @@ pub data OutOfTime { plot: Size }
 type WetDitch { ditch: Size, water: Milliliters }
 
 pub data Arrangement {
-  order: List<Size>,  // the plots in the order of their turns, with any ponds last
+  order: [Size],  // the plots in the order of their turns, with any ponds last
 
   // How many nights are worked, from the first on. In each later one, a turn stops at dusk and goes
   // on at dawn, and the water goes to the ponds, which need nobody to stand by.

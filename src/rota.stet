@@ -25,7 +25,10 @@ pub fn plan(village: Village) -> Rota {
 
   var best: Rota? = none, left_out: Size? = none
   for first in 0..max(ring.size, 1) {
-    rota = plan_in_order(village, ring[first..] + ring[..first] + ponds) catch OutOfTime(late) {
+    rota = plan_in_order(
+      village,
+      ring[first..] + ring[..first] + copy ponds,
+    ) catch OutOfTime(late) {
       left_out = left_out else late.plot
       continue
     }
