@@ -74,6 +74,8 @@ pub fn start_of_next_hour(minute: Int) -> Int {
 
 // The first minute from `start` on in which the channel is dry, or else the end of the cycle.
 pub fn Channel.flows_until(self, start: Int) -> Int {
+  claim result <= @cycle_minutes()
+
   var minute = start
 
   // Every day has the same flows, so a channel that runs for a whole day never stops.

@@ -31,10 +31,23 @@ type Layout {
   wet: List<WetDitch> = [],  // from the channel down
   timetable: Timetable,
 }
+  claim @received.size == @dues.size
+  claim every plot, water in @received { water == @timetable.charged_to(plot) }
+  claim every plot, water in @received { water <= @dues[plot] + @village.channel.peak_minute() }
+  claim every plot, water in @received { water >= @dues[plot] or @line.has(plot) }
+  claim every method { identical(@village, old @village) and @dues == old @dues }
 
 // `dues` has an amount for each of the village's plots. Every ditch is dry at the start.
 pub fn lay_out(village: Village, dues: [Milliliters], arrangement: Arrangement) -> Timetable {
   require dues.size == village.holdings.size
+  proved require every plot in 0..dues.size { arrangement.order.has(plot) }
+
+  claim if succeeds { result.end == village.channel.cycle_minutes() }
+  claim if succeeds {
+    every plot, due in dues {
+      due <= result.charged_to(plot) <= due + village.channel.peak_minute()
+    }
+  }
 
   var layout = Layout {
     village,
@@ -106,6 +119,9 @@ fn Layout.wet_on_way_to(self, plot: Size?) -> Size {
 // Stays idle until a turn can begin, and returns whose it is. What stops a turn only changes on the
 // hour.
 fn Layout.wait(edit self) -> Size? {
+  proved require @timetable.end < @village.channel.cycle_minutes()
+  claim @timetable.end <= @village.channel.cycle_minutes()
+
   cycle_end = @village.channel.cycle_minutes()
   var end = start_of_next_hour(@timetable.end)
   while end < cycle_end and @next_turn(end) is none { end = start_of_next_hour(end) }
@@ -115,6 +131,8 @@ fn Layout.wait(edit self) -> Size? {
 
 // Adds one turn, and returns whose is next.
 fn Layout.take_turn(edit self, plot: Size) -> Size? {
+  claim @timetable.end <= @village.channel.cycle_minutes()
+
   @fill_dry_ditches(plot)
   start = @timetable.end
   limit = @turn_limit(plot, start)
@@ -159,6 +177,8 @@ fn Layout.drainage(self, plot: Size, next: Size?) -> Drainage {
 // Shuts the plot's gate early if it would otherwise take more than `room`. Without that, a small
 // share at the end of a long ditch would gain by where it lies.
 fn at_most(take drainage: Drainage, room: Milliliters) -> Drainage {
+  claim result.water <= room
+
   if drainage.water <= room { return drainage }
   minutes = part_of(drainage.minutes, room, drainage.water)
   Drainage { ..drainage, minutes, water: part_of(drainage.water, minutes, drainage.minutes) }
@@ -173,6 +193,8 @@ fn part_of(amount: Int, part: Int, whole: Int) -> Int {
 // Waters a plot from `start` until it has what's wanted, or else until `limit`. Returns when that
 // is, and how much arrived.
 fn pour(village: Village, plot: Size, start: Size, limit: Int, wanted: Int) -> (Size, Milliliters) {
+  claim result.0 <= max(start, limit)
+
   var now = start, poured = 0
   while now < limit and poured < wanted {
     per_minute = village.after_seepage(village.channel.water_in(now), village.holdings[plot].route)

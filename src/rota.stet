@@ -16,19 +16,35 @@ Unreachable is Shown {
   }
 }
 
+spec fn covers_the_cycle(village: Village, rota: Rota) -> Bool {
+  rota.timetable.end == village.channel.days * 24 * 60
+}
+
+// Each plot gets the same for each of its shares, or else all that it needs, and at most a minute
+// of the peak flow more.
+spec fn is_fair(village: Village, rota: Rota) -> Bool {
+  every at, holding in village.holdings {
+    entitled = rota.level * holding.plot.share
+    due = min(entitled, holding.plot.need else entitled)
+    due <= rota.timetable.charged_to(at) <= due + village.channel.peak_minute()
+  }
+}
+
 // Plans the village's next cycle. The plots keep their order from head to tail, as a ring, and the
 // cycle begins at whichever of them spreads the night work most evenly.
 pub fn plan(village: Village) -> Rota {
+  claim if succeeds {
+    covers_the_cycle(village, result) and is_fair(village, result)
+  }
+
   plots = village.plots_head_to_tail()
   ring = plots.filter(plot => not village.is_pond(plot))
   ponds = plots.filter(plot => village.is_pond(plot))
 
   var best: Rota? = none, left_out: Size? = none
   for first in 0..max(ring.size, 1) {
-    rota = plan_in_order(
-      village,
-      ring[first..] + ring[..first] + copy ponds,
-    ) catch OutOfTime(late) {
+    order = ring[first..] + ring[..first] + copy ponds
+    rota = plan_in_order(village, order) catch OutOfTime(late) {
       left_out = left_out else late.plot
       continue
     }
@@ -59,6 +75,11 @@ fn cost(village: Village, rota: Rota) -> (F64, Int) {
 // Works as few nights as it takes to give the fields and gardens all that they need, or every night
 // if they go short even so.
 fn plan_in_order(village: Village, order: [Size]) -> Rota {
+  proved require every plot in 0..village.holdings.size { order.has(plot) }
+  claim if succeeds {
+    covers_the_cycle(village, result) and is_fair(village, result)
+  }
+
   crops = village.holdings.map(holding => holding.plot).filter(plot => plot.kind != :pond)
   if shares.level_that_satisfies(crops) is some(enough) {
     for working_nights in 0..village.channel.days {
@@ -73,6 +94,11 @@ fn plan_in_order(village: Village, order: [Size]) -> Rota {
 // Searches by halves for a level that fits in the cycle, where the next one up doesn't. It fails if
 // `lowest` doesn't fit.
 fn best_from(village: Village, arrangement: Arrangement, lowest: Level) -> Rota {
+  proved require every plot in 0..village.holdings.size { arrangement.order.has(plot) }
+  claim if succeeds {
+    covers_the_cycle(village, result) and is_fair(village, result)
+  }
+
   var best = at_level(village, arrangement, lowest)
 
   // No plot can get more than the channel brings, so only needs that are all met allow this level.
@@ -87,6 +113,11 @@ fn best_from(village: Village, arrangement: Arrangement, lowest: Level) -> Rota 
 }
 
 fn at_level(village: Village, arrangement: Arrangement, level: Level) -> Rota {
+  proved require every plot in 0..village.holdings.size { arrangement.order.has(plot) }
+  claim if succeeds {
+    covers_the_cycle(village, result) and is_fair(village, result)
+  }
+
   dues = village.holdings.map(holding => shares.due(holding.plot, level))
   Rota { level, timetable: layout.lay_out(village, dues, arrangement) }
 }

@@ -49,4 +49,19 @@ pub fn Timetable.add(edit self, end: Size, take use: Use) {
   @end = end
 }
 
-pub fn Timetable.received_by(self, plot: Size) -> Int { @slots.sum(slot => slot.charge_to(plot)) }
+// All that the turns bring to a plot, for use in claims.
+pub spec fn Timetable.charged_to(self, plot: Int) -> Int {
+  @slots.sum(slot => {
+    if slot.use is :watering(turn) and turn.plot == plot {
+      turn.poured + turn.drainage.water
+    } else {
+      0
+    }
+  })
+}
+
+pub fn Timetable.received_by(self, plot: Size) -> Int {
+  claim result == @charged_to(plot)
+
+  @slots.sum(slot => slot.charge_to(plot))
+}

@@ -114,6 +114,8 @@ pub fn Village.after_seepage(self, water: Milliliters, ditches: [Size]) -> Milli
 // The plots in the order that the water visits them: down each ditch before its branches, and
 // through one branch before the next, so that no ditch has to be filled twice.
 pub fn Village.plots_head_to_tail(self) -> List<Size> {
+  claim every plot in 0..@holdings.size { result.has(plot) }
+
   var plots = List<Size>()
   for plot in 0..@holdings.size { plots.push(plot) }
   plots.sort_with((a, b) => @holdings[a].route < @holdings[b].route)
