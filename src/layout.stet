@@ -5,7 +5,7 @@
 // drain into it afterward. If the channel runs dry first, the plot has another turn when the water
 // comes back.
 import ./channel { Milliliters, minutes_per_day, start_of_next_hour }
-import ./timetable { Drainage, Timetable, Watering }
+import ./timetable { Drainage, Slot, Timetable, Watering }
 import ./village { Village }
 
 // The cycle ended before this plot had its due.
@@ -22,6 +22,31 @@ pub data Arrangement {
   working_nights: Size,
 }
 
+// A turn's poured water is what arrives in its own minutes of watering, and in no others.
+pub spec fn is_charged_for_its_own_minutes(village: Village, slot: Slot) -> Bool {
+  :watering(turn) = slot.use else return true
+  turn.plot < village.holdings.size
+    and turn.poured
+      == arrives_between(village, village.holdings[turn.plot].route, slot.start, slot.end)
+}
+
+spec fn arrives_between(village: Village, route: [Size], start: Int, end: Int) -> Int {
+  decreases max(end - start, 0)
+
+  if end <= start { return 0 }
+  arrives_between(village, route, start, end - 1) + village.arriving(route, end - 1)
+}
+
+// The flow is the same all through an hour, so `pour` can take an hour's minutes together.
+proof fn flow_is_steady(village: Village, route: [Size], start: Int, now: Int, minutes: Int) {
+  require 0 <= start <= now and 0 <= minutes <= 60 - now % 60
+
+  claim arrives_between(village, route, start, now + minutes)
+    == arrives_between(village, route, start, now) + minutes * village.arriving(route, now)
+
+  if minutes > 0 { flow_is_steady(village, route, start, now, minutes - 1) }
+}
+
 type Layout {
   village: read Village,
   dues: [Milliliters],
@@ -35,12 +60,17 @@ type Layout {
   claim every plot, water in @received { water == @timetable.charged_to(plot) }
   claim every plot, water in @received { water <= @dues[plot] + @village.channel.peak_minute() }
   claim every plot, water in @received { water >= @dues[plot] or @line.has(plot) }
+  claim every slot in @timetable.slots { is_charged_for_its_own_minutes(@village, slot) }
   claim every method { identical(@village, old @village) and @dues == old @dues }
 
 // `dues` has an amount for each of the village's plots. Every ditch is dry at the start.
 pub fn lay_out(village: Village, dues: [Milliliters], arrangement: Arrangement) -> Timetable {
   require dues.size == village.holdings.size
   proved require every plot in 0..dues.size { arrangement.order.has(plot) }
+
+  claim if succeeds {
+    every slot in result.slots { is_charged_for_its_own_minutes(village, slot) }
+  }
 
   claim if succeeds { result.end == village.channel.cycle_minutes() }
   claim if succeeds {
@@ -60,6 +90,8 @@ pub fn lay_out(village: Village, dues: [Milliliters], arrangement: Arrangement) 
 
   var next = layout.next_turn(0)
   while layout.timetable.end < village.channel.cycle_minutes() {
+    invariant if next is some(plot) { plot < dues.size and layout.received[plot] < dues[plot] }
+
     next = if next is some(plot) { layout.take_turn(plot) } else { layout.wait() }
   }
 
@@ -131,6 +163,8 @@ fn Layout.wait(edit self) -> Size? {
 
 // Adds one turn, and returns whose is next.
 fn Layout.take_turn(edit self, plot: Size) -> Size? {
+  proved require plot < @dues.size and @received[plot] < @dues[plot]
+  claim if result is some(next) { next < @dues.size and @received[next] < @dues[next] }
   claim @timetable.end <= @village.channel.cycle_minutes()
 
   @fill_dry_ditches(plot)
@@ -140,7 +174,7 @@ fn Layout.take_turn(edit self, plot: Size) -> Size? {
 
   // The turn is cut short by what will drain from the ditches that the next in line doesn't use.
   expected = @drainage(plot, @next_in_line(start, after: plot))
-  (end, poured) = pour(@village, plot, start, limit, max(owed - expected.water, 1))
+  (end, poured) = pour(@village, @route(plot), start, limit, max(owed - expected.water, 1))
 
   next = @next_turn(end, after: plot)
   drainage = at_most(@drainage(plot, next), owed - poured + @village.channel.peak_minute())
@@ -176,7 +210,8 @@ fn Layout.drainage(self, plot: Size, next: Size?) -> Drainage {
 
 // Shuts the plot's gate early if it would otherwise take more than `room`. Without that, a small
 // share at the end of a long ditch would gain by where it lies.
-fn at_most(take drainage: Drainage, room: Milliliters) -> Drainage {
+fn at_most(take drainage: Drainage, room: Int) -> Drainage {
+  proved require room >= 0
   claim result.water <= room
 
   if drainage.water <= room { return drainage }
@@ -190,19 +225,32 @@ fn part_of(amount: Int, part: Int, whole: Int) -> Int {
   amount.mul_div(part, whole, :floor) else never
 }
 
-// Waters a plot from `start` until it has what's wanted, or else until `limit`. Returns when that
-// is, and how much arrived.
-fn pour(village: Village, plot: Size, start: Size, limit: Int, wanted: Int) -> (Size, Milliliters) {
+// Waters the plot at the end of `route` from `start` until it has what's wanted, or else until
+// `limit`. Returns when that is, and how much arrived.
+fn pour(
+  village: Village,
+  route: [Size],
+  start: Size,
+  limit: Int,
+  wanted: Int,
+) -> (Size, Milliliters) {
+  proved require wanted > 0
   claim result.0 <= max(start, limit)
+  claim result.1 < wanted + village.channel.peak_minute()
+  claim result.1 == arrives_between(village, route, start, result.0)
 
   var now = start, poured = 0
   while now < limit and poured < wanted {
-    per_minute = village.after_seepage(village.channel.water_in(now), village.holdings[plot].route)
+    invariant start <= now and poured == arrives_between(village, route, start, now)
+    invariant poured < wanted + village.channel.peak_minute()
+
+    per_minute = village.after_seepage(village.channel.water_in(now), route)
     var minutes = min(start_of_next_hour(now), limit) - now
     if per_minute > 0 {
       minutes = min(minutes, (wanted - poured).ceil_div(per_minute))
     }
 
+    proof flow_is_steady(village, route, start, now, minutes)
     now += minutes
     poured += minutes * per_minute
   }

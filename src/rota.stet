@@ -16,6 +16,12 @@ Unreachable is Shown {
   }
 }
 
+spec fn keeps_the_rules(village: Village, rota: Rota) -> Bool {
+  covers_the_cycle(village, rota)
+    and is_fair(village, rota)
+    and every slot in rota.timetable.slots { layout.is_charged_for_its_own_minutes(village, slot) }
+}
+
 spec fn covers_the_cycle(village: Village, rota: Rota) -> Bool {
   rota.timetable.end == village.channel.days * 24 * 60
 }
@@ -33,9 +39,7 @@ spec fn is_fair(village: Village, rota: Rota) -> Bool {
 // Plans the village's next cycle. The plots keep their order from head to tail, as a ring, and the
 // cycle begins at whichever of them spreads the night work most evenly.
 pub fn plan(village: Village) -> Rota {
-  claim if succeeds {
-    covers_the_cycle(village, result) and is_fair(village, result)
-  }
+  claim if succeeds { keeps_the_rules(village, result) }
 
   plots = village.plots_head_to_tail()
   ring = plots.filter(plot => not village.is_pond(plot))
@@ -76,9 +80,7 @@ fn cost(village: Village, rota: Rota) -> (F64, Int) {
 // if they go short even so.
 fn plan_in_order(village: Village, order: [Size]) -> Rota {
   proved require every plot in 0..village.holdings.size { order.has(plot) }
-  claim if succeeds {
-    covers_the_cycle(village, result) and is_fair(village, result)
-  }
+  claim if succeeds { keeps_the_rules(village, result) }
 
   crops = village.holdings.map(holding => holding.plot).filter(plot => plot.kind != :pond)
   if shares.level_that_satisfies(crops) is some(enough) {
@@ -95,9 +97,7 @@ fn plan_in_order(village: Village, order: [Size]) -> Rota {
 // `lowest` doesn't fit.
 fn best_from(village: Village, arrangement: Arrangement, lowest: Level) -> Rota {
   proved require every plot in 0..village.holdings.size { arrangement.order.has(plot) }
-  claim if succeeds {
-    covers_the_cycle(village, result) and is_fair(village, result)
-  }
+  claim if succeeds { keeps_the_rules(village, result) }
 
   var best = at_level(village, arrangement, lowest)
 
@@ -114,9 +114,7 @@ fn best_from(village: Village, arrangement: Arrangement, lowest: Level) -> Rota 
 
 fn at_level(village: Village, arrangement: Arrangement, level: Level) -> Rota {
   proved require every plot in 0..village.holdings.size { arrangement.order.has(plot) }
-  claim if succeeds {
-    covers_the_cycle(village, result) and is_fair(village, result)
-  }
+  claim if succeeds { keeps_the_rules(village, result) }
 
   dues = village.holdings.map(holding => shares.due(holding.plot, level))
   Rota { level, timetable: layout.lay_out(village, dues, arrangement) }

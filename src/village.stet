@@ -102,12 +102,30 @@ fn Village.route_through(self, source: Str?) -> List<Size> {
 
 pub fn Village.is_pond(self, plot: Size) -> Bool { @holdings[plot].plot.kind == :pond }
 
+// What reaches the end of a route out of the channel's flow in one minute, for use in claims.
+pub spec fn Village.arriving(self, route: [Size], minute: Int) -> Int {
+  hour = (@channel.night.dawn + minute.floor_div(60)).floor_mod(24)
+  left_after(@ditches, route, @channel.flow_by_hour[hour] * 60)
+}
+
+spec fn left_after(ditches: [Ditch], route: [Size], water: Int) -> Int {
+  last = route.last() else return water
+  entering = left_after(ditches, route[..route.size - 1], water)
+  if last < ditches.size { entering * (1000 - ditches[last].seepage) / 1000 } else { 0 }
+}
+
 // What's left of `water` when it has run through these ditches.
 pub fn Village.after_seepage(self, water: Milliliters, ditches: [Size]) -> Milliliters {
   claim result <= water
+  claim result == left_after(@ditches, ditches, water)
 
   var left = water
-  for ditch in ditches { left = left * (1000 - @ditches[ditch].seepage) / 1000 }
+  for at, ditch in ditches {
+    invariant left <= water and left == left_after(@ditches, ditches[..at], water)
+
+    left = left * (1000 - @ditches[ditch].seepage) / 1000
+  }
+
   left
 }
 
