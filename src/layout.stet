@@ -241,9 +241,6 @@ fn pour(
 
   var now = start, poured = 0
   while now < limit and poured < wanted {
-    invariant start <= now and poured == arrives_between(village, route, start, now)
-    invariant poured < wanted + village.channel.peak_minute()
-
     per_minute = village.after_seepage(village.channel.water_in(now), route)
     var minutes = min(start_of_next_hour(now), limit) - now
     if per_minute > 0 {

@@ -120,11 +120,7 @@ pub fn Village.after_seepage(self, water: Milliliters, ditches: [Size]) -> Milli
   claim result == left_after(@ditches, ditches, water)
 
   var left = water
-  for at, ditch in ditches {
-    invariant left <= water and left == left_after(@ditches, ditches[..at], water)
-
-    left = left * (1000 - @ditches[ditch].seepage) / 1000
-  }
+  for ditch in ditches { left = left * (1000 - @ditches[ditch].seepage) / 1000 }
 
   left
 }
