@@ -109,10 +109,12 @@ fn Layout.is_quiet_night(self, minute: Size) -> Bool {
 
 // `after` is the plot whose turn is just ending.
 fn Layout.next_in_line(self, now: Size, after: Size?) -> Size? {
-  ponds_only = @is_quiet_night(now)
-  @line.first_where(
-    plot => plot != after and @is_owed(plot) and (@village.is_pond(plot) or not ponds_only)
-  )
+  if @is_quiet_night(now) { return @next_pond(after) }
+  @line.first_where(plot => plot != after and @is_owed(plot))
+}
+
+fn Layout.next_pond(self, after: Size?) -> Size? {
+  @line.first_where(plot => @village.is_pond(plot) and plot != after and @is_owed(plot))
 }
 
 // When a turn that's under way at `now` has to stop, even if the plot is still owed water.
@@ -125,16 +127,23 @@ fn Layout.turn_limit(self, plot: Size, now: Size) -> Int {
   }
 
   others_are_waiting = @line.first() is some(first) and not @village.is_pond(first)
-  gives_way_at_dawn = @is_quiet_night(now) and others_are_waiting
+  gives_way_at_dawn = today >= @working_nights and others_are_waiting
   if gives_way_at_dawn { min(flow_ends, (today + 1) * minutes_per_day) } else { flow_ends }
 }
 
-// The plot whose turn begins at `now`. That's none if the next in line would get no water once its
-// ditches were full.
+// The plot whose turn begins at `now`. If it's too late in the day for the next in line, a pond has
+// the water meanwhile.
 fn Layout.next_turn(self, now: Size, after: Size? = none) -> Size? {
   plot = try @next_in_line(now, after)
+  if @can_begin(plot, now) { return plot }
+  pond = try @next_pond(after)
+  if @can_begin(pond, now) { pond } else { none }
+}
+
+// Whether the plot would get some water once its ditches were full.
+fn Layout.can_begin(self, plot: Size, now: Size) -> Bool {
   filling = @route(plot)[@wet_on_way_to(plot)..].sum(ditch => @village.ditches[ditch].fill_minutes)
-  if now + filling < @turn_limit(plot, now) { plot } else { none }
+  now + filling < @turn_limit(plot, now)
 }
 
 // How many of the wet ditches also lead to this plot.

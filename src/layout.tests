@@ -127,3 +127,19 @@ test "in a quiet night the pond has the water, and a ditch that it shares stays 
     "1595-2880 idle",
   ]
 }
+
+test "the pond has the end of a day that's too short to fill the next ditch" {
+  var place = Village(steady_channel(days: 2))
+  place.add_ditch(ditch("Upper", 34))
+  place.add_plot(field("Peas"), "Dolma")
+  place.add_plot(field("Herbs"), "Nunnery", "Upper")
+  place.add_plot(pond("Zing"), "Nunnery", "Upper")
+  expect turns(place, [486_000, 6000, 360_000], working_nights: 0) == [
+    "0-810 Peas 486000",
+    "810-844 fill Upper",
+    "844-1440 Zing 357600",
+    "1440-1450 Herbs 6000",
+    "1450-1454 Zing 2400",
+    "1454-2880 idle",
+  ]
+}

@@ -1,3 +1,4 @@
+import ./channel { Channel }
 import ./samples { Sketch, ditch, field, pond, steady_channel }
 
 // What each plot receives in the village's next rota.
@@ -93,4 +94,28 @@ test "in a shortage the pond has its share, in the last night" {
   place.add_plot(pond("Zing", liters: 9_000_000), "Nunnery")
   place.add_plot(field("Barley", share: 2, liters: 9_000_000), "Dolma")
   expect spans(place) == [(1, 0, 960), (0, 960, 1440)]
+}
+
+// Giving everybody almost nothing would be fair too, and so would refusing to plan.
+test "in a shortage, a steady channel is idle only for minutes too few to share" (sketch: Sketch) {
+  place = Sketch { ..sketch, days: 3, spells: [] }.village()
+  rota = plan(place)
+
+  // If only a pond is short, nights may be quiet, and one that's too brief to fill its ditch is
+  // idle.
+  crops = place.holdings.map(holding => holding.plot).filter(plot => plot.kind != :pond)
+  if crops.all(plot => plot.need == shares.due(plot, rota.level)) { return }
+
+  // One more milliliter for each share would take at most this long.
+  step = place.holdings.sum(
+    holding => holding.plot.share.ceil_div(place.after_seepage(600_000, holding.route))
+  )
+  idle = rota.timetable.slots.sum(slot => if slot.use is :idle { slot.end - slot.start } else { 0 })
+  expect idle < step
+}
+
+test "a channel that never runs is reported" {
+  var place = Village(Channel { ..steady_channel(), flow_by_hour: [0; 24] })
+  place.add_plot(field("Peas"), "Dolma")
+  expect plan(place) fails Unreachable { plot: "Peas" }
 }
