@@ -2,13 +2,16 @@
 
 ## Open questions
 - **What is "shared by weights"?** Here the water that arrives is in proportion to the shares, and
-  no plot gets more than it needs. The other reading divides the missing water by the shares.
+  no plot is due more than it needs. The other reading divides the missing water by the shares.
 - **What is night duty?** Here it's the minutes that a household's own turns take at night, and not
-  a separate watch on the channel.
+  a separate watch on the channel. It's evened out in proportion to shares.
+- **What may rotation cost?** Here even nights come first. Starting at another plot changes the gap
+  between a plot's turns, which can be nearly two cycles, and starting partway down a branch costs a
+  second filling of it.
 - **How much drains after a gate closes?** The spec lists no input for it, so the keeper gives each
   ditch a draining time beside its filling time.
 - **Does the pond share in a shortage?** Here it has a share like any plot. Letting its water out
-  again isn't scheduled.
+  again isn't scheduled, and its room is the same in each cycle until the keeper changes it.
 
 ## Rules that must always hold
 1. Every minute of the cycle belongs to exactly one turn, filling or idle spell.
@@ -19,3 +22,25 @@
    promises water that the channel didn't bring.
 5. If we open and shut the gates as printed, each plot gets what's printed.
 6. Night work goes round, and doesn't stay with one household.
+
+## Other rules
+- The whole channel goes to one plot at a time, so the whole village bears seepage and filling.
+- Turns go from head to tail, one branch at a time, in the file's order. Ponds come last.
+- A ditch takes its stated time to fill at any flow. It's dry at the start of a cycle, and once the
+  water has left it.
+- A ditch gives back `drain / fill` of the water that filled it, less seepage, to the last plot that
+  it served. The last turn's ditches may drain into the first minutes of the next cycle.
+- If that would put a plot more than a minute's peak flow over its due, its gate is shut early, and
+  the rest runs to waste.
+- Turns are rounded up to whole minutes, so a need or a pond's room can be exceeded by up to a
+  minute's peak flow. Minutes that are too few to share are idle.
+- An hour with no flow is idle. A turn that it interrupts goes on afterward, with a new filling.
+- If the fields and gardens can get all that they need, they work as few nights as that takes, from
+  the first night on. The pond has the other nights, and any time when the next plot can't begin.
+- Filling one's ditches at night is night duty. Filling the pond and waiting for drainage aren't.
+- If some plot can't be given even a minute's water, there's no rota, and the message names it.
+- "Night 2" runs from the dusk of day 2 to the next dawn. Printed liters are rounded down.
+- Names are compared without regard to case. No two ditches or plots have the same name, and none is
+  named "channel".
+- To keep the arithmetic exact, a cycle is at most 366 days, a flow 10,000 L a second, a share
+  10,000, and a need 100 billion liters.
