@@ -4,7 +4,8 @@
 - **What is "shared by weights"?** Here the water that arrives is in proportion to the shares, and
   no plot is due more than it needs. The other reading divides the missing water by the shares.
 - **What is night duty?** Here it's the minutes that a household's own turns take at night, and not
-  a separate watch on the channel. It's evened out in proportion to shares.
+  a separate watch on the channel. It's evened out in proportion to shares, as far as choosing who
+  goes first allows, so a household whose turns are short has less of it.
 - **What may rotation cost?** Here even nights come first. Starting at another plot changes the gap
   between a plot's turns, which can be nearly two cycles, and starting partway down a branch costs a
   second filling of it.
