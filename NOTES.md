@@ -11,6 +11,9 @@
   second filling of it.
 - **How much drains after a gate closes?** The spec lists no input for it, so the keeper gives each
   ditch a draining time beside its filling time.
+- **Does a ditch stay wet from one cycle to the next?** Here it doesn't. If one cycle ends on a ditch
+  and the next begins on it, its gate is shut and opened again in the same minute, and the whole
+  filling time is allowed. A real ditch would fill sooner, and would spill until the next gate opens.
 - **Does the pond share in a shortage?** Here it has a share like any plot. Letting its water out
   again isn't scheduled, and its room is the same in each cycle until the keeper changes it.
 
@@ -31,7 +34,8 @@
   water has left it.
 - A ditch gives back `drain / fill` of the water that filled it, less seepage, to the last plot that
   it served. The last turn's ditches may drain into the first minutes of the next cycle.
-- If that would put a plot more than a minute's peak flow over its due, its gate is shut early, and
+- Gates that move in the same minute move in the printed order, and the older cycle's go first.
+- If drainage would put a plot more than a minute's peak flow over its due, its gate is shut early, and
   the rest runs to waste.
 - Turns are rounded up to whole minutes, so a need or a pond's room can be exceeded by up to a
   minute's peak flow. Minutes that are too few to share are idle.

@@ -68,6 +68,10 @@ pub fn Ground.run_until(edit self, minute: Int) {
 }
 
 fn Ground.run_a_minute(edit self) {
+  // NOTES.md takes every ditch to be dry at the start of a cycle, even if its gate has only just
+  // been shut.
+  if @fates.size % (@place.channel.days * 1440) == 0 { @drain_all_but([]) }
+
   water = brought(@place, @fates.size)
   var fed = List<Size>(), fate = Fate.ran_past
   loop {

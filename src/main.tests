@@ -1,5 +1,7 @@
 // These tests run the real command on a simulated machine.
 import server/scenarios { CommandResult, run_command, start_command, write_file }
+import ./printout
+import ./samples { Sketch }
 
 // The channel brings 600 liters in every minute.
 const channel_lines = """
@@ -102,6 +104,35 @@ test "copying the night duty into the file gives the next cycle" with scenarios 
     expect second != first
     expect run_command("village --cycles 2").stdout
       == first + "\n" + second.replace("Cycle 1", "Cycle 2")
+  })
+}
+
+test "moving the gates as printed, cycle after cycle, brings what's printed" (drawn: Sketch)
+    with scenarios {
+  set_time_limit(120s)
+  sketch = drawn.with_finite_ponds()
+  place = sketch.village()
+  var is_refused = place.holdings.is_empty()
+  _ = rota.plan(place) catch rota.Unreachable(_) { is_refused = true }
+  with_tool(() => {
+    ran = run_command("--cycles 3", input: sketch.file_text())
+    expect ran.exit_code == if is_refused { 1 } else { 0 }
+    if not is_refused { printout.expect_it_comes_true(place, ran.stdout, cycles: 3) }
+  })
+}
+
+// Each ditch drains for as long as it fills, so a gate is shut in the very minute that the next
+// cycle opens it again.
+test "a cycle's last ditches drain while the next cycle fills them" with scenarios {
+  input = channel_lines + """
+    ditch Upper: from channel, fill 30 min, drain 30 min, seepage 10%
+    ditch Spur: from Upper, fill 20 min, drain 20 min, seepage 5%
+    field Peas: holder Dolma, from Spur, share 1
+    """
+  with_tool(() => {
+    output = run_command("--cycles 3", input: input).stdout
+    expect output.contains("Day 2  06:50  Dolma  shuts Peas")
+    printout.expect_it_comes_true(village_file.parse(input), output, cycles: 3)
   })
 }
 

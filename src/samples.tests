@@ -63,6 +63,43 @@ pub fn Sketch.village(self) -> Village {
   place
 }
 
+// The same village, as its keeper would write it.
+pub fn Sketch.file_text(self) -> Text {
+  place = @village()
+  flows = place.channel.flow_by_hour.map(flow => "{flow / 1000}.{(flow % 1000).zero_pad(3)}")
+  var text = "cycle: {@days} days\nnight: {@night.dusk}:00 to {@night.dawn}:00\n"
+  text.add("flow: {flows.join(" ")}\n")
+  for at, built in place.ditches {
+    source = source_name(@ditches[at].source, at) else "channel"
+    text.add("ditch {built.name}: from {source}, fill {built.fill_minutes} min, ")
+    text.add(
+      "drain {built.drain_minutes} min, seepage {built.seepage / 10}.{built.seepage % 10}%\n"
+    )
+  }
+
+  for at, holding in place.holdings {
+    (plot, drawn) = (holding.plot, @plots[at])
+    source = source_name(drawn.source, place.ditches.size) else "channel"
+    text.add("{plot.kind.name} {plot.name}: holder house {drawn.holder}, from {source}, ")
+    limit = if plot.kind == :pond { "room" } else { "need" }
+    if plot.need is some(need) { text.add("{limit} {need / 1000} L, ") }
+    text.add("share {plot.share}\n")
+  }
+
+  text
+}
+
+// A village file has to give each pond its room.
+pub fn Sketch.with_finite_ponds(self) -> Sketch {
+  plots = @plots.map(drawn => if drawn.kind == :pond {
+    PlotSketch { ..drawn, need: min(drawn.need, 8) }
+  } else {
+    drawn
+  })
+
+  Sketch { ..self, plots }
+}
+
 // One of the ditches so far, or none for the channel.
 fn source_name(choice: Small, ditches: Size) -> Text? {
   at = choice % (ditches + 1)

@@ -1,0 +1,205 @@
+// Reads the command's output as a villager would, and carries it out on the model of the ditches.
+// It knows the village, and nothing of the planner or its timetable.
+import ./ground { Fate, Gate, Ground, Turn, is_dark, received_by }
+import ./village { Village }
+
+// A row of the table of gates. Its minute is counted from the first cycle's dawn.
+data Row { cycle: Size, minute: Int, who: Text, gate: Text, water: Text }
+
+// One cycle's part of the output, and what happened on the ground in that cycle.
+data Sheet { text: Str, rows: List<Row>, start: Int, fates: [Fate], turns: List<Turn> }
+
+// Moves the gates as printed, through all of the cycles without a break, and expects every printed
+// name, time and amount to be what happens.
+pub fn expect_it_comes_true(place: Village, output: Str, cycles: Size) {
+  texts = output.split_text("Cycle ").list()[1..].map(text => "Cycle {text}")
+  expect texts.size == cycles
+
+  var rows = List<Row>()
+  for cycle, text in texts { rows.append(read_rows(place, cycle, text)) }
+
+  // The last gates of one cycle are shut among the first moves of the next.
+  var land = Ground(place)
+  for row in rows.sorted_by(row => row.minute) {
+    if row.gate.is_empty() { continue }
+    land.move_gate(row.minute, gate_in(place, row), opens: row.gate.starts_with("opens "))
+  }
+
+  length = place.channel.days * 1440
+  land.run_until(max(land.fates.size, cycles * length))
+  expect land.open.is_empty()
+  expect land.fates[cycles * length..].all(fate => fate == :ran_past)
+
+  for cycle, text in texts {
+    start = cycle * length
+    sheet = Sheet {
+      text,
+      rows: rows.filter(row => row.cycle == cycle),
+      start,
+      fates: land.fates[start..start + length],
+      turns: land.turns.filter(turn => start <= turn.start < start + length),
+    }
+
+    expect_rows(place, sheet)
+    expect_shares(place, sheet, cycle)
+    expect_use_of_time(place, sheet)
+    expect_night_duty(place, sheet)
+  }
+}
+
+// The cells of each line of one of a sheet's paragraphs, below its heading.
+fn table_in(text: Str, paragraph: Size) -> List<List<Text>> {
+  lines = text.split_text("\n\n").list()[paragraph].lines()
+  lines[1..].map(
+    line => line.split_text("  ").list().map(cell => "{cell.trim()}").filter(cell => cell != "")
+  )
+}
+
+fn read_rows(place: Village, cycle: Size, text: Str) -> List<Row> {
+  var rows = List<Row>()
+  for cells in table_in(text, 1) {
+    (part, some(day)) = cells[0].cut(' ') else panic("expected a day in {cells}")
+    (hour, some(past)) = cells[1].cut(':') else panic("expected a time in {cells}")
+    day_starts = (cycle * place.channel.days + number(day) - 1) * 1440
+    minute =
+      day_starts + (number(hour) - place.channel.night.dawn).floor_mod(24) * 60 + number(past)
+    expect part == if is_dark(place, minute) { "Night" } else { "Day" }
+    rows.push(
+      if cells.size == 3 {
+        Row { cycle, minute, who: "", gate: "", water: cells[2] }
+      } else {
+        Row { cycle, minute, who: cells[2], gate: cells[3], water: cells.get(4) else "" }
+      }
+    )
+  }
+
+  expect rows.map(row => row.minute).is_sorted()
+  rows
+}
+
+fn gate_in(place: Village, row: Row) -> Gate {
+  ("opens" | "shuts", some(name)) = row.gate.cut(' ') else panic("expected a move in {row}")
+  if place.ditches.find_where(ditch => ditch.name == name) is some(at) { return :ditch(at) }
+  :plot(place.holdings.find_where(holding => holding.plot.name == name) else panic("no {name}"))
+}
+
+fn number(text: Str) -> Int {
+  text.trim_suffix(" L").replace(",", "").to_int() else panic("expected a number in {text}")
+}
+
+fn liters(milliliters: Int) -> Text { "{(milliliters / 1000).with_commas()} L" }
+
+fn span(minutes: Int) -> Text {
+  var parts = List<Text>()
+  if minutes >= 60 { parts.push("{minutes / 60} h") }
+  if minutes % 60 > 0 { parts.push("{minutes % 60} min") }
+  parts.join(" ")
+}
+
+// How long the water went on as it did in this minute.
+fn Sheet.lasts(self, minute: Int) -> Int {
+  rest = @fates[minute - @start..]
+  rest.find_where(fate => fate != rest[0]) else rest.size
+}
+
+// The turn that a ditch is being filled for, or that's under way.
+fn Sheet.turn_at(self, minute: Int) -> Turn {
+  @turns.first_where(turn => minute < turn.start + turn.minutes) else panic("no turn follows")
+}
+
+fn expect_rows(place: Village, sheet: Sheet) {
+  var idle = 0
+  for row in sheet.rows {
+    if row.gate.is_empty() {
+      expect sheet.fates[row.minute - sheet.start] == :ran_past
+      expect row.water == "idle for {span(sheet.lasts(row.minute))}"
+      idle += sheet.lasts(row.minute)
+      continue
+    }
+
+    opens = row.gate.starts_with("opens ")
+    gate = gate_in(place, row)
+    turn = if opens { sheet.turn_at(row.minute) } else { sheet.turn_ended_by(place, row, gate) }
+    expect row.who == place.households[place.holdings[turn.plot].household].name
+    expect row.water == match (gate, opens) {
+      (:ditch(_), true) => "ditch fills for {span(sheet.lasts(row.minute))}"
+      (:plot(_), true) => "{liters(turn.poured)} in {span(turn.minutes)}"
+      (:plot(_), false) if turn.drain_minutes > 0 =>
+        "{liters(turn.drained)} drained in {span(turn.drain_minutes)}"
+      (_, false) => ""
+    }
+  }
+
+  expect idle == sheet.fates.count(fate => fate == :ran_past)
+}
+
+// The last turn whose water came through the gate that's being shut.
+fn Sheet.turn_ended_by(self, place: Village, row: Row, gate: Gate) -> Turn {
+  @turns.last_where(
+    turn => turn.start < row.minute and match gate {
+      :ditch(ditch) => place.holdings[turn.plot].route.has(ditch)
+      :plot(plot) => turn.plot == plot
+    }
+  ) else panic("no water came through {row}")
+}
+
+// The totals are what arrived, and that's what the first line says that the shares are worth.
+fn expect_shares(place: Village, sheet: Sheet, cycle: Size) {
+  (opening, some(promise)) = sheet.text.lines()[0].cut_text(". ") else panic("expected a promise")
+  days = place.channel.days.with_noun("day")
+  expect opening == "Cycle {cycle + 1}: {days} from {place.channel.night.dawn.zero_pad(2)}:00"
+
+  minute_at_peak = (place.channel.flow_by_hour.max() else 0) * 60
+  totals = table_in(sheet.text, 2)
+  expect totals.size == place.holdings.size
+  for at, holding in place.holdings {
+    plot = holding.plot
+    received = received_by(sheet.turns, at)
+    var cells: List<Text> = [plot.name, place.households[holding.household].name, "{plot.share}"]
+    if plot.need is some(need) { cells.push(liters(need)) }
+    expect totals[at] == cells + [liters(received), liters(received / plot.share)]
+
+    if promise == "Every plot gets what it needs." {
+      expect plot.need is some(need) and need <= received <= need + minute_at_peak
+    } else {
+      // The worth is printed rounded down to a liter.
+      worth = number(promise.trim_prefix("One share is worth ").trim_suffix(".")) * 1000
+      most = plot.need else Int.max_value()
+      expect min(worth * plot.share, most) <= received
+      expect received <= min((worth + 999) * plot.share, most) + minute_at_peak
+    }
+  }
+}
+
+fn expect_use_of_time(place: Village, sheet: Sheet) {
+  ponds = sheet.turns.sum(turn => if is_pond(place, turn) { turn.minutes } else { 0 })
+  expect table_in(sheet.text, 3).map(cells => (cells[0], number(cells[1]))) == [
+    ("Watering", sheet.fates.count(fate => fate is :watered(_)) - ponds),
+    ("Filling the pond", ponds),
+    ("Filling ditches", sheet.fates.count(fate => fate is :filled(_))),
+    ("Idle", sheet.fates.count(fate => fate == :ran_past)),
+    ("Whole cycle", sheet.fates.size),
+  ]
+}
+
+fn is_pond(place: Village, turn: Turn) -> Bool { place.holdings[turn.plot].plot.kind == :pond }
+
+fn expect_night_duty(place: Village, sheet: Sheet) {
+  var worked = List.filled(place.households.size, 0)
+  for at, fate in sheet.fates {
+    if fate == :ran_past or not is_dark(place, at) { continue }
+    turn = sheet.turn_at(sheet.start + at)
+    if not is_pond(place, turn) { worked[place.holdings[turn.plot].household] += 1 }
+  }
+
+  var lines = List<Text>()
+  for at, minutes in worked {
+    if minutes > 0 {
+      lines.push("worked {place.households[at].name}: {minutes} min")
+    }
+  }
+
+  expect sheet.text.lines().filter(line => line.starts_with("worked ")).join("\n")
+    == lines.join("\n")
+  expect sheet.text.contains("Nobody waters at night.") == lines.is_empty()
+}
