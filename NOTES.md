@@ -40,8 +40,8 @@
 - Turns are rounded up to whole minutes, so a need or a pond's room can be exceeded by up to a
   minute's peak flow. Minutes that are too few to share are idle.
 - An hour with no flow is idle. A turn that it interrupts goes on afterward, with a new filling.
-- If the fields and gardens can get all that they need, they work as few nights as that takes, from
-  the first night on. The pond has the other nights, and any time when the next plot can't begin.
+- If the fields and gardens can get all that they need, they work as few nights as that takes, and
+  those are the cycle's last. The pond has the other nights, and any time when the next plot can't begin.
 - Filling one's ditches at night is night duty. Filling the pond and waiting for drainage aren't.
 - If some plot can't be given even a minute's water, there's no rota, and the message names it.
 - "Night 2" runs from the dusk of day 2 to the next dawn. Printed liters are rounded down.

@@ -17,9 +17,10 @@ type WetDitch { ditch: Size, water: Milliliters }
 pub data Arrangement {
   order: [Size],  // the plots in the order of their turns, with any ponds last
 
-  // How many nights are worked, from the first on. In each later one, a turn stops at dusk and goes
-  // on at dawn, and the water goes to the ponds, which need nobody to stand by.
-  working_nights: Size,
+  // How many nights aren't worked, from the first on. In those, a turn stops at dusk and goes on at
+  // dawn, and the water goes to the ponds, which need nobody to stand by. They come first so that
+  // the days are used up first, and what's left for the night falls to whoever goes last.
+  quiet_nights: Size,
 }
 
 // A turn's poured water is what arrives in its own minutes of watering, and in no others.
@@ -50,7 +51,7 @@ proof fn flow_is_steady(village: Village, route: [Size], start: Int, now: Int, m
 type Layout {
   village: read Village,
   dues: [Milliliters],
-  working_nights: Size,
+  quiet_nights: Size,
   line: [Size],  // the plots in order, less those at the front that have had their due
   received: List<Milliliters>,
   wet: List<WetDitch> = [],  // from the channel down
@@ -82,7 +83,7 @@ pub fn lay_out(village: Village, dues: [Milliliters], arrangement: Arrangement) 
   var layout = Layout {
     village,
     dues,
-    working_nights: arrangement.working_nights,
+    quiet_nights: arrangement.quiet_nights,
     line: arrangement.order,
     received: List.filled(dues.size, Milliliters(0)),
     timetable: Timetable(),
@@ -104,7 +105,7 @@ fn Layout.is_owed(self, plot: Size) -> Bool { @received[plot] < @dues[plot] }
 fn Layout.route(self, plot: Size) -> [Size] { @village.holdings[plot].route }
 
 fn Layout.is_quiet_night(self, minute: Size) -> Bool {
-  @village.channel.is_night(minute) and minute / minutes_per_day >= @working_nights
+  @village.channel.is_night(minute) and minute / minutes_per_day < @quiet_nights
 }
 
 // `after` is the plot whose turn is just ending.
@@ -121,14 +122,13 @@ fn Layout.next_pond(self, after: Size?) -> Size? {
 fn Layout.turn_limit(self, plot: Size, now: Size) -> Int {
   today = now / minutes_per_day
   flow_ends = @village.channel.flows_until(now)
+  if today >= @quiet_nights { return flow_ends }
   if not @village.is_pond(plot) {
-    first_quiet_night = max(today, @working_nights)
-    return min(flow_ends, first_quiet_night * minutes_per_day + @village.channel.daylight_minutes())
+    return min(flow_ends, today * minutes_per_day + @village.channel.daylight_minutes())
   }
 
   others_are_waiting = @line.first() is some(first) and not @village.is_pond(first)
-  gives_way_at_dawn = today >= @working_nights and others_are_waiting
-  if gives_way_at_dawn { min(flow_ends, (today + 1) * minutes_per_day) } else { flow_ends }
+  if others_are_waiting { min(flow_ends, (today + 1) * minutes_per_day) } else { flow_ends }
 }
 
 // The plot whose turn begins at `now`. If it's too late in the day for the next in line, a pond has

@@ -1,9 +1,9 @@
 import ./samples { ditch, field, pond, steady_channel }
 
 // Lays out the plots from head to tail, with a line for each slot. Amounts are in liters.
-fn turns(place: Village, liters: [Int], working_nights: Size = 1) -> List<Text> {
+fn turns(place: Village, liters: [Int], quiet_nights: Size = 0) -> List<Text> {
   dues = liters.map(amount => Milliliters(amount * 1000))
-  arrangement = Arrangement { order: place.plots_head_to_tail(), working_nights }
+  arrangement = Arrangement { order: place.plots_head_to_tail(), quiet_nights }
   lay_out(place, dues, arrangement).slots.map(slot => {
     use = match slot.use {
       :idle => "idle"
@@ -116,7 +116,7 @@ test "in a quiet night the pond has the water, and a ditch that it shares stays 
   place.add_ditch(ditch("Spur", 5), "Upper")
   place.add_plot(field("Peas"), "Dolma", "Upper")
   place.add_plot(pond("Zing"), "Nunnery", "Spur")
-  expect turns(place, [552_000, 393_000], working_nights: 0) == [
+  expect turns(place, [552_000, 393_000], quiet_nights: 2) == [
     "0-20 fill Upper",
     "20-840 Peas 492000",
     "840-845 fill Spur",
@@ -134,7 +134,7 @@ test "the pond has the end of a day that's too short to fill the next ditch" {
   place.add_plot(field("Peas"), "Dolma")
   place.add_plot(field("Herbs"), "Nunnery", "Upper")
   place.add_plot(pond("Zing"), "Nunnery", "Upper")
-  expect turns(place, [486_000, 6000, 360_000], working_nights: 0) == [
+  expect turns(place, [486_000, 6000, 360_000], quiet_nights: 2) == [
     "0-810 Peas 486000",
     "810-844 fill Upper",
     "844-1440 Zing 357600",

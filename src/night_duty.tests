@@ -60,3 +60,14 @@ test "over a season, night work follows the shares" {
     expect (place.households[at].night_minutes - 4800 * share).abs() <= 600
   }
 }
+
+// The days are two hours too short for the two of them.
+test "a long turn doesn't keep the only night that's worked" {
+  var place = Village(steady_channel(days: 2))
+  place.add_plot(field("Barley", liters: 900_000), "Dolma")
+  place.add_plot(field("Peas", liters: 180_000), "Tashi")
+  for _ in 0..10 {
+    expect work_a_cycle(edit place) == [0, 120]
+    expect work_a_cycle(edit place) == [120, 0]
+  }
+}

@@ -84,13 +84,13 @@ fn plan_in_order(village: Village, order: [Size]) -> Rota {
 
   crops = village.holdings.map(holding => holding.plot).filter(plot => plot.kind != :pond)
   if shares.level_that_satisfies(crops) is some(enough) {
-    for working_nights in 0..village.channel.days {
-      arrangement = Arrangement { order, working_nights }
+    for quiet_nights in reverse 1..village.channel.days + 1 {
+      arrangement = Arrangement { order, quiet_nights }
       return best_from(village, arrangement, enough) catch OutOfTime(_) { continue }
     }
   }
 
-  best_from(village, Arrangement { order, working_nights: village.channel.days }, 1)
+  best_from(village, Arrangement { order, quiet_nights: 0 }, 1)
 }
 
 // Searches by halves for a level that fits in the cycle, where the next one up doesn't. It fails if

@@ -79,7 +79,7 @@ test "nights are worked only when the days aren't enough" {
   expect spans(place) == [(0, 0, 840), (0, 1440, 2280), (0, 2880, 3720)]
 
   place.add_plot(field("Peas", liters: 600), "Tashi")
-  expect spans(place) == [(0, 0, 2280), (0, 2880, 3120), (1, 3120, 3121)]
+  expect spans(place) == [(0, 0, 840), (0, 1440, 2280), (0, 2880, 3720), (1, 3720, 3721)]
 }
 
 test "a large pond takes the nights and what's left of the days" {
