@@ -4,11 +4,13 @@
 - **What is "shared by weights"?** Here the water that arrives is in proportion to the shares, and
   no plot is due more than it needs. The other reading divides the missing water by the shares.
 - **What is night duty?** Here it's the minutes that a household's own turns take at night, and not
-  a separate watch on the channel. It's evened out in proportion to shares, as far as choosing who
-  goes first allows, so a household whose turns are short has less of it.
+  a separate watch on the channel. It's evened out in proportion to shares, as far as the turns
+  allow, so a household whose turns are short has less of it. It may have none, if moving its turn to
+  the night would add more filling to the busy households' nights than it gives to its own.
 - **What may rotation cost?** Here even nights come first. Starting at another plot changes the gap
   between a plot's turns, which can be nearly two cycles, and starting partway down a branch costs a
-  second filling of it.
+  second filling of it. Moving a turn to dusk costs the filling of its ditches, and of those of the
+  turn that it interrupts.
 - **How much drains after a gate closes?** The spec lists no input for it, so the keeper gives each
   ditch a draining time beside its filling time.
 - **Does a ditch stay wet from one cycle to the next?** Here it doesn't. If one cycle ends on a ditch
@@ -42,6 +44,10 @@
 - An hour with no flow is idle. A turn that it interrupts goes on afterward, with a new filling.
 - If the fields and gardens can get all that they need, they work as few nights as that takes, and
   those are the cycle's last. The pond has the other nights, and any time when the next plot can't begin.
+- If a household is more than a night behind the busiest, share for share, and the best choice of
+  who goes first leaves its turn mostly by day, that turn is moved to the first dusk that's worked.
+  Those furthest behind go first, up to about a night's worth. It's only done if the nights come out
+  more even.
 - Filling one's ditches at night is night duty. Filling the pond and waiting for drainage aren't.
 - If some plot can't be given even a minute's water, there's no rota, and the message names it.
 - "Night 2" runs from the dusk of day 2 to the next dawn. Printed liters are rounded down.

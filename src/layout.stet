@@ -15,12 +15,16 @@ pub data OutOfTime { plot: Size }
 type WetDitch { ditch: Size, water: Milliliters }
 
 pub data Arrangement {
-  order: [Size],  // the plots in the order of their turns, with any ponds last
+  order: List<Size>,  // the plots in the order of their turns, with any ponds last
 
   // How many nights aren't worked, from the first on. In those, a turn stops at dusk and goes on at
   // dawn, and the water goes to the ponds, which need nobody to stand by. They come first so that
   // the days are used up first, and what's left for the night falls to whoever goes last.
   quiet_nights: Size,
+
+  // Plots that go ahead of the rest from the first dusk that's worked, if they're still waiting
+  // then.
+  from_dusk: List<Size> = [],
 }
 
 // A turn's poured water is what arrives in its own minutes of watering, and in no others.
@@ -52,6 +56,7 @@ type Layout {
   village: read Village,
   dues: [Milliliters],
   quiet_nights: Size,
+  from_dusk: [Size],
   line: [Size],  // the plots in order, less those at the front that have had their due
   received: List<Milliliters>,
   wet: List<WetDitch> = [],  // from the channel down
@@ -84,6 +89,7 @@ pub fn lay_out(village: Village, dues: [Milliliters], arrangement: Arrangement) 
     village,
     dues,
     quiet_nights: arrangement.quiet_nights,
+    from_dusk: arrangement.from_dusk,
     line: arrangement.order,
     received: List.filled(dues.size, Milliliters(0)),
     timetable: Timetable(),
@@ -108,10 +114,19 @@ fn Layout.is_quiet_night(self, minute: Size) -> Bool {
   @village.channel.is_night(minute) and minute / minutes_per_day < @quiet_nights
 }
 
+fn Layout.first_working_dusk(self) -> Int {
+  @quiet_nights * minutes_per_day + @village.channel.daylight_minutes()
+}
+
 // `after` is the plot whose turn is just ending.
 fn Layout.next_in_line(self, now: Size, after: Size?) -> Size? {
   if @is_quiet_night(now) { return @next_pond(after) }
-  @line.first_where(plot => plot != after and @is_owed(plot))
+  called_out = if now >= @first_working_dusk() { @first_owed(@from_dusk, after) } else { none }
+  called_out else @first_owed(@line, after)
+}
+
+fn Layout.first_owed(self, plots: [Size], after: Size?) -> Size? {
+  plots.first_where(plot => plot != after and @is_owed(plot))
 }
 
 fn Layout.next_pond(self, after: Size?) -> Size? {
@@ -122,7 +137,13 @@ fn Layout.next_pond(self, after: Size?) -> Size? {
 fn Layout.turn_limit(self, plot: Size, now: Size) -> Int {
   today = now / minutes_per_day
   flow_ends = @village.channel.flows_until(now)
-  if today >= @quiet_nights { return flow_ends }
+  if today >= @quiet_nights {
+    gives_way_at_dusk = now < @first_working_dusk()
+      and not @from_dusk.has(plot)
+      and @from_dusk.any(other => @is_owed(other))
+    return if gives_way_at_dusk { min(flow_ends, @first_working_dusk()) } else { flow_ends }
+  }
+
   if not @village.is_pond(plot) {
     return min(flow_ends, today * minutes_per_day + @village.channel.daylight_minutes())
   }

@@ -1,4 +1,5 @@
 // Counts who is out at night, and measures how evenly that falls.
+import ./channel { minutes_per_day }
 import ./timetable { Timetable }
 import ./village { Village }
 
@@ -25,11 +26,7 @@ pub fn minutes_by_household(village: Village, timetable: Timetable) -> List<Size
 // worked. Squaring makes a minute weigh more for a household that has had many, so this is least
 // when the nights are few, and are divided in proportion to the shares.
 pub fn strain(village: Village, minutes: [Size]) -> F64 {
-  var shares = List.filled(village.households.size, 0)
-  for plot, holding in village.holdings {
-    if not village.is_pond(plot) { shares[holding.household] += holding.plot.share }
-  }
-
+  shares = shares_by_household(village)
   var total = 0.0
   for at, household in village.households {
     worked = F64(household.night_minutes + minutes[at])
@@ -37,4 +34,60 @@ pub fn strain(village: Village, minutes: [Size]) -> F64 {
   }
 
   total
+}
+
+// The part of the strain that comes from how the nights are divided, and not from how many there
+// are.
+pub fn unevenness(village: Village, timetable: Timetable) -> F64 {
+  minutes = minutes_by_household(village, timetable)
+  shares = shares_by_household(village)
+  var total = 0
+  for at, household in village.households {
+    if shares[at] > 0 { total += household.night_minutes + minutes[at] }
+  }
+
+  strain(village, minutes) - F64(total) * F64(total) / F64(max(shares.sum(), 1))
+}
+
+// A pond's share brings no night duty.
+fn shares_by_household(village: Village) -> List<Int> {
+  var shares = List.filled(village.households.size, 0)
+  for plot, holding in village.holdings {
+    if not village.is_pond(plot) { shares[holding.household] += holding.plot.share }
+  }
+
+  shares
+}
+
+// The fields and gardens of households that are more than a night behind, and whose turns this
+// timetable keeps mostly out of the night. It lists those furthest behind first, and stops when
+// they would fill a night.
+pub fn overdue_plots(village: Village, timetable: Timetable) -> List<Size> {
+  night = minutes_per_day - village.channel.daylight_minutes()
+  shares = shares_by_household(village)
+  per_share = List.filled_by(shares.size, at => {
+    if shares[at] > 0 { F64(village.households[at].night_minutes) / F64(shares[at]) } else { 0.0 }
+  })
+
+  most = per_share.max_by(minutes => minutes) else return []
+  var crops = village.plots_head_to_tail().filter(plot => not village.is_pond(plot))
+  crops.sort_by(plot => per_share[village.holdings[plot].household])
+
+  // A household with a very short turn may never catch up, so calling out only one isn't enough.
+  var overdue = List<Size>(), taken = 0
+  for plot in crops {
+    holding = village.holdings[plot]
+    behind = (most - per_share[holding.household]) * F64(shares[holding.household])
+    if behind <= F64(night) or taken >= night { continue }
+
+    turns = timetable.slots.filter(slot => slot.use is :watering(turn) and turn.plot == plot)
+    minutes = turns.sum(slot => slot.end - slot.start)
+    at_night = turns.sum(slot => village.channel.night_minutes_between(slot.start, slot.end))
+    if at_night * 2 >= min(minutes, night) { continue }
+
+    overdue.push(plot)
+    taken += minutes + holding.route.sum(ditch => village.ditches[ditch].fill_minutes)
+  }
+
+  overdue
 }

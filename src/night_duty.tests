@@ -1,5 +1,5 @@
 import ./rota
-import ./samples { ditch, field, pond, steady_channel }
+import ./samples { Sketch, ditch, field, melting_channel, pond, steady_channel }
 import ./village { Share }
 
 // Plans one cycle and records it. Returns the night minutes that it gave to each household.
@@ -69,5 +69,89 @@ test "a long turn doesn't keep the only night that's worked" {
   for _ in 0..10 {
     expect work_a_cycle(edit place) == [0, 120]
     expect work_a_cycle(edit place) == [120, 0]
+  }
+}
+
+// Whoever goes first, the first night falls within Dolma's turn and the pond has the second.
+test "a household that no order brings to the night is called out at dusk" {
+  var place = Village(steady_channel(days: 2))
+  place.add_plot(field("Barley", share: 6), "Dolma")
+  place.add_plot(field("Peas", share: 1), "Tashi")
+  place.add_plot(pond("Zing", share: 3), "Nunnery")
+  for _ in 0..7 { expect work_a_cycle(edit place) == [600, 0, 0] }
+
+  // Dolma has now worked 700 minutes for each share, so Tashi is more than a night behind.
+  expect work_a_cycle(edit place) == [312, 288, 0]
+  expect work_a_cycle(edit place) == [600, 0, 0]
+}
+
+test "a household with a very short turn doesn't shield the next one from the night" {
+  var place = Village(steady_channel(days: 2))
+  place.add_plot(field("Barley"), "Dolma")
+  place.add_plot(field("Herbs", liters: 600), "Nunnery")
+  place.add_plot(field("Peas", liters: 120_000), "Tashi")
+  place.add_plot(pond("Zing", liters: 480_000), "Dolma")
+  place.add_night_minutes(0, 6000)
+  place.add_night_minutes(2, 200)
+  for _ in 0..5 { expect work_a_cycle(edit place) == [399, 1, 200] }
+}
+
+test "nobody is called out if that would only add to the night work" {
+  var place = Village(steady_channel(days: 2))
+  place.add_ditch(ditch("Long", 100))
+  place.add_plot(field("Barley", liters: 1_400_000), "Dolma", "Long")
+  place.add_plot(field("Herbs", liters: 600), "Nunnery")
+  place.add_plot(pond("Zing", liters: 120_000), "Dolma")
+  place.add_night_minutes(0, 6000)
+  expect rota.plan(place).arrangement.from_dusk.is_empty()
+}
+
+// The night minutes of each household that has a field or a garden, after some cycles.
+fn season(take place: Village, cycles: Size) -> List<Size> {
+  for _ in 0..cycles { _ = work_a_cycle(edit place) }
+  var worked = List<Size>()
+  for at, shares in shares_by_household(place) {
+    if shares > 0 { worked.push(place.households[at].night_minutes) }
+  }
+
+  worked
+}
+
+test "with ditches, needs, a pond and a daily rise, every household takes some nights" {
+  set_time_limit(120s)
+  days = each(1..4)
+  var place =
+    Village(each(steady_channel(days), melting_channel(days), melting_channel(days, true)))
+  place.add_ditch(ditch("Upper", 25, drain: 15, seepage: 60))
+  place.add_ditch(ditch("Spur", 10, drain: 6, seepage: 40), "Upper")
+  place.add_ditch(ditch("Lower", 40, drain: 25, seepage: 120))
+
+  // One large field needs from most of the days' water to more than the whole cycle's.
+  percent = each(45, 60, 80, 120)
+  part = place.channel.flow_by_hour.sum() * 3600 * days / 1000 / 100
+  place.add_plot(field("Barley", share: 3, liters: percent * part), "Dolma", "Upper")
+  place.add_plot(field("Herbs", liters: 8 * part), "Nunnery", "Spur")
+  place.add_plot(field("Peas", liters: 12 * part), "Tashi", "Lower")
+  room = each(0, 5, 20)
+  if room > 0 {
+    place.add_plot(pond("Zing", liters: room * part), "Nunnery", "Upper")
+  }
+
+  // Dolma has three shares of five. A season of fewer than ten nights is too short to judge.
+  worked = season(place, cycles: 30)
+  if worked.sum() < 10 * 600 { return }
+  expect worked.all(minutes => minutes * 20 >= worked.sum())
+  expect worked[0] * 5 <= worked.sum() * 4
+}
+
+// Without ditches, moving a turn costs no filling, so there's no excuse.
+test "night work never stays with one household" (sketch: Sketch) {
+  set_time_limit(120s)
+  plots = sketch.plots.map(drawn => samples.PlotSketch { ..drawn, share: drawn.share % 3 + 1 })
+  place = Sketch { ..sketch, ditches: [], plots }.village()
+  worked = season(place, cycles: 20) catch rota.Unreachable(_) { return }
+  night = 1440 - place.channel.daylight_minutes()
+  if worked.size > 1 and worked.sum() > 15 * night {
+    expect worked.count(minutes => minutes > 0) > 1
   }
 }

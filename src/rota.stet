@@ -5,7 +5,7 @@ import ./shares { Level }
 import ./timetable { Timetable }
 import ./village { Village }
 
-pub data Rota { level: Level, timetable: Timetable }
+pub data Rota { level: Level, arrangement: Arrangement, timetable: Timetable }
 
 // The water doesn't run long enough to fill the ditches and give this plot even a minute's turn.
 pub data Unreachable { plot: Text }
@@ -37,8 +37,27 @@ spec fn is_fair(village: Village, rota: Rota) -> Bool {
 }
 
 // Plans the village's next cycle. The plots keep their order from head to tail, as a ring, and the
-// cycle begins at whichever of them spreads the night work most evenly.
+// cycle begins at whichever of them spreads the night work most evenly. If that still leaves
+// households well behind with their nights, their turns are moved to dusk.
 pub fn plan(village: Village) -> Rota {
+  claim if succeeds { keeps_the_rules(village, result) }
+
+  rotated = best_rotation(village)
+  from_dusk = night_duty.overdue_plots(village, rotated.timetable)
+  if from_dusk.is_empty() { return rotated }
+
+  // They wait behind the other crops, so that they don't have their water before dusk.
+  waits = rotated.arrangement.order.filter(plot => not from_dusk.has(plot))
+  order = waits.filter(plot => not village.is_pond(plot))
+    + copy from_dusk
+    + waits.filter(plot => village.is_pond(plot))
+  moved = plan_in_order(village, order, from_dusk) catch OutOfTime(_) { return rotated }
+  is_more_even = night_duty.unevenness(village, moved.timetable)
+    < night_duty.unevenness(village, rotated.timetable)
+  if is_more_even { moved } else { rotated }
+}
+
+fn best_rotation(village: Village) -> Rota {
   claim if succeeds { keeps_the_rules(village, result) }
 
   plots = village.plots_head_to_tail()
@@ -78,19 +97,21 @@ fn cost(village: Village, rota: Rota) -> (F64, Int) {
 
 // Works as few nights as it takes to give the fields and gardens all that they need, or every night
 // if they go short even so.
-fn plan_in_order(village: Village, order: [Size]) -> Rota {
+fn plan_in_order(village: Village, order: [Size], from_dusk: [Size] = []) -> Rota {
   proved require every plot in 0..village.holdings.size { order.has(plot) }
   claim if succeeds { keeps_the_rules(village, result) }
 
+  var arrangement = Arrangement { order: copy order, quiet_nights: 0, from_dusk: copy from_dusk }
   crops = village.holdings.map(holding => holding.plot).filter(plot => plot.kind != :pond)
   if shares.level_that_satisfies(crops) is some(enough) {
     for quiet_nights in reverse 1..village.channel.days + 1 {
-      arrangement = Arrangement { order, quiet_nights }
+      arrangement.quiet_nights = quiet_nights
       return best_from(village, arrangement, enough) catch OutOfTime(_) { continue }
     }
   }
 
-  best_from(village, Arrangement { order, quiet_nights: 0 }, 1)
+  arrangement.quiet_nights = 0
+  best_from(village, arrangement, 1)
 }
 
 // Searches by halves for a level that fits in the cycle, where the next one up doesn't. It fails if
@@ -117,5 +138,5 @@ fn at_level(village: Village, arrangement: Arrangement, level: Level) -> Rota {
   claim if succeeds { keeps_the_rules(village, result) }
 
   dues = village.holdings.map(holding => shares.due(holding.plot, level))
-  Rota { level, timetable: layout.lay_out(village, dues, arrangement) }
+  Rota { level, arrangement, timetable: layout.lay_out(village, dues, arrangement) }
 }

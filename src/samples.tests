@@ -7,6 +7,17 @@ pub fn steady_channel(days: Days = 1) -> Channel {
   Channel { days, night: Night { dusk: 20, dawn: 6 }, flow_by_hour: [Flow(10_000); 24] }
 }
 
+// The melt arrives in the afternoon. If `freezes`, nothing flows from 03:00 to 08:00.
+pub fn melting_channel(days: Days, freezes: Bool = false) -> Channel {
+  liters = [9, 8, 7, 6, 6, 5, 5, 5, 6, 7, 9, 12, 15, 18, 21, 23, 24, 23, 21, 18, 15, 13, 11, 10]
+  var stream = steady_channel(days)
+  for hour, flow in liters {
+    stream.flow_by_hour[hour] = if freezes and 3 <= hour < 8 { 0 } else { flow * 1000 }
+  }
+
+  stream
+}
+
 pub fn ditch(name: Str, fill: FillMinutes, drain: Size = 0, seepage: Seepage = 0) -> Ditch {
   Ditch { name, fill_minutes: fill, drain_minutes: drain, seepage }
 }
