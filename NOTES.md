@@ -49,6 +49,10 @@
   Those furthest behind go first, up to about a night's worth. It's only done if the nights come out
   more even.
 - Filling one's ditches at night is night duty. Filling the pond and waiting for drainage aren't.
+- Crops keep their order, so if the next can't fill its ditches before the water stops, those behind
+  it wait too. A turn that stopped at dawn or dusk to make way goes on if nobody else can begin, and
+  its gate is then printed as shut and opened in the same minute.
+- A share's worth is one that fits where a milliliter more doesn't. Rarely, a higher one would fit.
 - If some plot can't be given even a minute's water, there's no rota, and the message names it.
 - "Night 2" runs from the dusk of day 2 to the next dawn. Printed liters are rounded down.
 - Names are compared without regard to case. No two ditches or plots have the same name, and none is

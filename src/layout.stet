@@ -206,7 +206,9 @@ fn Layout.take_turn(edit self, plot: Size) -> Size? {
   expected = @drainage(plot, @next_in_line(start, after: plot))
   (end, poured) = pour(@village, @route(plot), start, limit, max(owed - expected.water, 1))
 
-  next = @next_turn(end, after: plot)
+  // A turn that stopped to make way goes on, if it turns out that nobody else can begin.
+  goes_on = end == limit and poured + @drainage(plot, none).water < owed and @can_begin(plot, end)
+  next = @next_turn(end, after: plot) else if goes_on { some(plot) } else { none }
   drainage = at_most(@drainage(plot, next), owed - poured + @village.channel.peak_minute())
   @wet.truncate(@wet_on_way_to(next))
   @received[plot] += poured + drainage.water

@@ -143,3 +143,27 @@ test "the pond has the end of a day that's too short to fill the next ditch" {
     "1454-2880 idle",
   ]
 }
+
+test "the pond keeps the water at dawn if the next ditch can't be filled before the flow stops" {
+  var stream = steady_channel(days: 2)
+  stream.flow_by_hour[8] = 0
+  var place = Village(stream)
+  place.add_ditch(ditch("Long", 120))
+  place.add_ditch(ditch("Short", 10))
+  place.add_plot(field("Peas"), "Dolma", "Long")
+  place.add_plot(pond("Zing"), "Nunnery", "Short")
+  expect turns(place, [330_000, 492_000], quiet_nights: 2) == [
+    "0-10 fill Short",
+    "10-120 Zing 66000",
+    "120-180 idle",
+    "180-300 fill Long",
+    "300-840 Peas 324000",
+    "840-850 fill Short",
+    "850-1440 Zing 354000",
+    "1440-1560 Zing 72000",
+    "1560-1620 idle",
+    "1620-1740 fill Long",
+    "1740-1750 Peas 6000",
+    "1750-2880 idle",
+  ]
+}

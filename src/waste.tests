@@ -1,0 +1,137 @@
+// Giving everybody almost nothing would be fair too, and so would refusing to plan. These tests say
+// that the water is used, whatever the flow does and whether or not the nights are quiet.
+import ./ground { brought, is_dark }
+import ./layout { Arrangement }
+import ./rota { Rota }
+import ./samples { PlotSketch, Sketch, Spell }
+import ./village { Holding, Village }
+
+fn filling_time(place: Village, holding: Holding) -> Int {
+  holding.route.sum(ditch => place.ditches[ditch].fill_minutes)
+}
+
+fn is_quiet(place: Village, plan: Arrangement, minute: Int) -> Bool {
+  is_dark(place, minute) and minute / 1440 < plan.quiet_nights
+}
+
+// The cycle, cut wherever a turn may have to stop: at a dry hour, at each end of a quiet night, and
+// at the dusk when somebody is called out. It leaves out the dry hours.
+fn stretches(place: Village, plan: Arrangement) -> List<(Int, Int)> {
+  var all = List<(Int, Int)>()
+  for start in 0..place.channel.days * 1440 by 60 {
+    if brought(place, start) == 0 { continue }
+    if edit all.last() is some(last) and last.1 == start {
+      is_dusk = is_dark(place, start) and not is_dark(place, start - 1)
+      is_call_out = is_dusk and start / 1440 == plan.quiet_nights and not plan.from_dusk.is_empty()
+      if not is_call_out and is_quiet(place, plan, start) == is_quiet(place, plan, start - 1) {
+        last.1 += 60
+        continue
+      }
+    }
+
+    all.push((start, start + 60))
+  }
+
+  all
+}
+
+// The plan of a later cycle, in which one household has been out far more than the rest.
+fn with_history(take place: Village, has_history: Bool) -> Village {
+  if has_history and not place.households.is_empty() { place.add_night_minutes(0, 100_000_000) }
+  place
+}
+
+test "while a plot waits, water is idle only if there's no time to fill its ditches" (
+  sketch: Sketch,
+  has_history: Bool,
+) {
+  set_time_limit(120s)
+  place = with_history(sketch.village(), has_history)
+  planned = rota.plan(place) catch rota.Unreachable(_) { return }
+  slots = planned.timetable.slots
+  for (start, end) in stretches(place, planned.arrangement) {
+    for idle in slots {
+      from = max(idle.start, start)
+      if idle.use != :idle or from >= min(idle.end, end) { continue }
+      waiting = slots.filter_map(slot => {
+        if slot.start > from and slot.use is :watering(turn) { some(turn.plot) } else { none }
+      })
+
+      // Crops keep their order, and so do ponds, so one that can't begin holds up its own kind.
+      ponds = waiting.filter(plot => place.is_pond(plot))
+      is_quiet_now = is_quiet(place, planned.arrangement, from)
+      crops = waiting.filter(plot => not place.is_pond(plot) and not is_quiet_now)
+      for line in [crops, ponds] {
+        longest = line.map(plot => filling_time(place, place.holdings[plot])).max() else continue
+        expect longest >= end - from
+      }
+    }
+  }
+}
+
+// Whether the channel is sure to bring every plot its due at this level, by counting water alone.
+// It allows for the longest filling at both ends of each stretch, and for each plot's own filling
+// and last minute at the peak flow. With no ditches, that's only a minute for each plot.
+fn is_sure_to_fit(place: Village, open: [(Int, Int)], level: Int) -> Bool {
+  longest = place.holdings.map(holding => filling_time(place, holding)).max() else 0
+  var usable = 0
+  for (start, end) in open {
+    for minute in start + longest..end - longest { usable += brought(place, minute) }
+  }
+
+  flows = place.channel.flow_by_hour.filter(flow => flow > 0).map(flow => flow * 60)
+  peak = flows.max() else return false
+  var wanted = 0.0
+  for holding in place.holdings {
+    arriving = flows.map(flow => F64(place.after_seepage(flow, holding.route)) / F64(flow))
+    due = min(level * holding.plot.share, holding.plot.need else Int.max_value())
+    wanted += F64(due) / (arriving.min_by(part => part) else 0.0)
+    wanted += F64(peak * (filling_time(place, holding) + 1))
+  }
+
+  wanted <= F64(usable)
+}
+
+// The channel is dry but for a spell or two, so that some villages are refused.
+fn in_drought(sketch: Sketch) -> Sketch {
+  dry = [0, 8, 16].map(hour => Spell { hour, hours: 7, strength: 0 })
+  Sketch { ..sketch, spells: dry + copy sketch.spells.first_items(2) }
+}
+
+fn goes_short(planned: Rota, plot: Size, holding: Holding) -> Bool {
+  planned.timetable.received_by(plot) < (holding.plot.need else Int.max_value())
+}
+
+test "a plot goes short, or a village is refused, only if the water isn't there" (
+  sketch: Sketch,
+  has_history: Bool,
+) {
+  set_time_limit(120s)
+  drawn = each(sketch, Sketch { ..sketch, ditches: [] }, in_drought(sketch))
+  place = with_history(drawn.village(), has_history)
+  planned = rota.plan(place) catch rota.Unreachable(_) {
+    every_night = Arrangement { order: [], quiet_nights: 0 }
+    expect not is_sure_to_fit(place, stretches(place, every_night), level: 1)
+    return
+  }
+
+  for plot, holding in place.holdings {
+    if not goes_short(planned, plot, holding) { continue }
+    expect not is_sure_to_fit(place, stretches(place, planned.arrangement), planned.level + 1)
+    expect place.is_pond(plot) or planned.arrangement.quiet_nights == 0
+  }
+}
+
+test "a night is worked only if the crops couldn't do without it" (sketch: Sketch) {
+  set_time_limit(120s)
+  crops = sketch.plots.map(drawn => PlotSketch { ..drawn, kind: :field })
+  place = Sketch { ..sketch, plots: crops }.village()
+  planned = rota.plan(place) catch rota.Unreachable(_) { return }
+  if planned.arrangement.quiet_nights == place.channel.days { return }
+
+  fewer = Arrangement { ..planned.arrangement, quiet_nights: planned.arrangement.quiet_nights + 1 }
+  open = stretches(place, fewer).filter(((start, _)) => not is_quiet(place, fewer, start))
+
+  // No need is above this level, and a plot with no need would take more than the channel brings.
+  expect not is_sure_to_fit(place, open, level: 100_000_000_000)
+}
