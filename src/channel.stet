@@ -31,12 +31,32 @@ pub fn Channel.clock_hour(self, minute: Int) -> Hour {
   (@night.dawn + minute.floor_div(minutes_per_hour)).floor_mod(24)
 }
 
+// These three say what the channel does, for use in claims.
+pub spec fn Channel.brings(self, minute: Int) -> Int {
+  @flow_by_hour[(@night.dawn + minute.floor_div(60)).floor_mod(24)] * 60
+}
+
+pub spec fn Channel.brought(self, start: Int, end: Int) -> Int {
+  decreases max(end - start, 0)
+  claim result >= 0
+
+  if end <= start { 0 } else { @brought(start, end - 1) + @brings(end - 1) }
+}
+
+pub spec fn Channel.runs(self, start: Int, end: Int) -> Bool {
+  every minute in start..end { @brings(minute) > 0 }
+}
+
 // The water that the channel brings in one minute of the cycle.
 pub fn Channel.water_in(self, minute: Int) -> Milliliters {
+  claim result == @brings(minute)
+
   @flow_by_hour[@clock_hour(minute)] * 60
 }
 
 pub fn Channel.water_between(self, start: Int, end: Int) -> Milliliters {
+  claim result == @brought(start, end)
+
   var total = 0
   for minute in start..end { total += @water_in(minute) }
   total
@@ -75,13 +95,24 @@ pub fn start_of_next_hour(minute: Int) -> Int {
 // The first minute from `start` on in which the channel is dry, or else the end of the cycle.
 pub fn Channel.flows_until(self, start: Int) -> Int {
   claim result <= @cycle_minutes()
+  claim @runs(start, result)
 
   var minute = start
 
   // Every day has the same flows, so a channel that runs for a whole day never stops.
-  for _ in 0..24 {
+  for hours in 0..24 {
+    invariant minute.floor_div(60) == start.floor_div(60) + hours
+    invariant minute == start or minute.floor_mod(60) == 0
+    invariant @runs(start, minute)
+
     if @water_in(minute) == 0 { return min(minute, @cycle_minutes()) }
     minute = start_of_next_hour(minute)
+  }
+
+  prove every later in start..@cycle_minutes() { @brings(later) > 0 } by {
+    same_hour = start.floor_div(60) + (later.floor_div(60) - start.floor_div(60)).floor_mod(24)
+    prove start <= max(same_hour * 60, start) < minute
+    prove @brings(later) == @brings(max(same_hour * 60, start))
   }
 
   @cycle_minutes()

@@ -5,6 +5,7 @@
 // drain into it afterward. If the channel runs dry first, the plot has another turn when the water
 // comes back.
 import ./channel { Milliliters, minutes_per_day, start_of_next_hour }
+import ./ditch_rules { follows_the_water, wet_after }
 import ./timetable { Drainage, Slot, Timetable, Watering }
 import ./village { Village }
 
@@ -62,12 +63,43 @@ type Layout {
   wet: List<WetDitch> = [],  // from the channel down
   timetable: Timetable,
 }
-  claim @received.size == @dues.size
+  claim @received.size == @dues.size == @village.holdings.size
+  claim follows_the_water(@village, @timetable.slots)
+  claim is_the_same(@wet, wet_after(@village, @timetable.slots))
   claim every plot, water in @received { water == @timetable.charged_to(plot) }
   claim every plot, water in @received { water <= @dues[plot] + @village.channel.peak_minute() }
   claim every plot, water in @received { water >= @dues[plot] or @line.has(plot) }
   claim every slot in @timetable.slots { is_charged_for_its_own_minutes(@village, slot) }
   claim every method { identical(@village, old @village) and @dues == old @dues }
+
+spec fn is_the_same(wet: [WetDitch], really: [ditch_rules.Wet]) -> Bool {
+  wet.size == really.size and every at in 0..wet.size {
+    wet[at].ditch == really[at].ditch and wet[at].water == really[at].water
+  }
+}
+
+// The wet ditches are the first ones of the route.
+spec fn leads_to(wet: [WetDitch], route: [Size]) -> Bool {
+  wet.size <= route.size and every at in 0..wet.size { wet[at].ditch == route[at] }
+}
+
+spec fn filling_time(village: Village, ditch: Size) -> Int {
+  if ditch < village.ditches.size { village.ditches[ditch].fill_minutes } else { 0 }
+}
+
+// From `now`, the channel runs for long enough to fill all of these ditches.
+spec fn can_fill(village: Village, ditches: [Size], now: Int) -> Bool {
+  village.channel.runs(now, now + ditches.sum(ditch => filling_time(village, ditch)))
+}
+
+// The plot's turn can begin at once. With no plot, all of the ditches are shut.
+spec fn Layout.is_ready_for(self, next: Size?) -> Bool {
+  plot = next else return @wet.size == 0
+  plot < @dues.size
+    and @received[plot] < @dues[plot]
+    and leads_to(@wet, @village.holdings[plot].route)
+    and can_fill(@village, @village.holdings[plot].route[@wet.size..], @timetable.end)
+}
 
 // `dues` has an amount for each of the village's plots. Every ditch is dry at the start.
 pub fn lay_out(village: Village, dues: [Milliliters], arrangement: Arrangement) -> Timetable {
@@ -78,6 +110,8 @@ pub fn lay_out(village: Village, dues: [Milliliters], arrangement: Arrangement) 
     every slot in result.slots { is_charged_for_its_own_minutes(village, slot) }
   }
 
+  claim if succeeds { follows_the_water(village, result.slots) }
+  claim if succeeds { wet_after(village, result.slots).size == 0 }
   claim if succeeds { result.end == village.channel.cycle_minutes() }
   claim if succeeds {
     every plot, due in dues {
@@ -97,7 +131,7 @@ pub fn lay_out(village: Village, dues: [Milliliters], arrangement: Arrangement) 
 
   var next = layout.next_turn(0)
   while layout.timetable.end < village.channel.cycle_minutes() {
-    invariant if next is some(plot) { plot < dues.size and layout.received[plot] < dues[plot] }
+    invariant layout.is_ready_for(next)
 
     next = if next is some(plot) { layout.take_turn(plot) } else { layout.wait() }
   }
@@ -135,6 +169,8 @@ fn Layout.next_pond(self, after: Size?) -> Size? {
 
 // When a turn that's under way at `now` has to stop, even if the plot is still owed water.
 fn Layout.turn_limit(self, plot: Size, now: Size) -> Int {
+  claim result <= @village.channel.cycle_minutes() and @village.channel.runs(now, result)
+
   today = now / minutes_per_day
   flow_ends = @village.channel.flows_until(now)
   if today >= @quiet_nights {
@@ -155,6 +191,10 @@ fn Layout.turn_limit(self, plot: Size, now: Size) -> Int {
 // The plot whose turn begins at `now`. If it's too late in the day for the next in line, a pond has
 // the water meanwhile.
 fn Layout.next_turn(self, now: Size, after: Size? = none) -> Size? {
+  claim if result is some(plot) {
+    plot != after and plot < @dues.size and @received[plot] < @dues[plot] and @can_begin(plot, now)
+  }
+
   plot = try @next_in_line(now, after)
   if @can_begin(plot, now) { return plot }
   pond = try @next_pond(after)
@@ -163,12 +203,20 @@ fn Layout.next_turn(self, now: Size, after: Size? = none) -> Size? {
 
 // Whether the plot would get some water once its ditches were full.
 fn Layout.can_begin(self, plot: Size, now: Size) -> Bool {
+  claim if result {
+    can_fill(@village, @route(plot)[@wet_on_way_to(plot)..], now)
+  }
+
   filling = @route(plot)[@wet_on_way_to(plot)..].sum(ditch => @village.ditches[ditch].fill_minutes)
   now + filling < @turn_limit(plot, now)
 }
 
 // How many of the wet ditches also lead to this plot.
 fn Layout.wet_on_way_to(self, plot: Size?) -> Size {
+  claim result <= @wet.size
+  claim if plot is some(at) { leads_to(@wet[..result], @route(at)) } else { result == 0 }
+  claim if plot is some(at) and leads_to(@wet, @route(at)) { result == @wet.size }
+
   route = @route(plot else return 0)
   var count = 0
   while count < @wet.size and count < route.size and @wet[count].ditch == route[count] {
@@ -181,7 +229,8 @@ fn Layout.wet_on_way_to(self, plot: Size?) -> Size {
 // Stays idle until a turn can begin, and returns whose it is. What stops a turn only changes on the
 // hour.
 fn Layout.wait(edit self) -> Size? {
-  proved require @timetable.end < @village.channel.cycle_minutes()
+  proved require @timetable.end < @village.channel.cycle_minutes() and @wet.size == 0
+  claim @is_ready_for(result)
   claim @timetable.end <= @village.channel.cycle_minutes()
 
   cycle_end = @village.channel.cycle_minutes()
@@ -193,8 +242,8 @@ fn Layout.wait(edit self) -> Size? {
 
 // Adds one turn, and returns whose is next.
 fn Layout.take_turn(edit self, plot: Size) -> Size? {
-  proved require plot < @dues.size and @received[plot] < @dues[plot]
-  claim if result is some(next) { next < @dues.size and @received[next] < @dues[next] }
+  proved require @is_ready_for(plot)
+  claim @is_ready_for(result)
   claim @timetable.end <= @village.channel.cycle_minutes()
 
   @fill_dry_ditches(plot)
@@ -203,34 +252,82 @@ fn Layout.take_turn(edit self, plot: Size) -> Size? {
   owed = @dues[plot] - @received[plot]
 
   // The turn is cut short by what will drain from the ditches that the next in line doesn't use.
-  expected = @drainage(plot, @next_in_line(start, after: plot))
+  expected = @drainage(plot, @wet_on_way_to(@next_in_line(start, after: plot)))
   (end, poured) = pour(@village, @route(plot), start, limit, max(owed - expected.water, 1))
 
   // A turn that stopped to make way goes on, if it turns out that nobody else can begin.
-  goes_on = end == limit and poured + @drainage(plot, none).water < owed and @can_begin(plot, end)
-  next = @next_turn(end, after: plot) else if goes_on { some(plot) } else { none }
-  drainage = at_most(@drainage(plot, next), owed - poured + @village.channel.peak_minute())
-  @wet.truncate(@wet_on_way_to(next))
-  @received[plot] += poured + drainage.water
-  @timetable.add(end, :watering(Watering { plot, poured, drainage }))
-  while @line.first() is some(first) and not @is_owed(first) { @line = @line[1..] }
+  var next = @next_turn(end, after: plot)
+  if next is none
+      and end == limit
+      and poured + @drainage(plot, 0).water < owed
+      and @can_begin(plot, end) {
+    next = plot
+  }
+
+  @end_turn(plot, end, poured, kept: @wet_on_way_to(next))
   next
 }
 
 fn Layout.fill_dry_ditches(edit self, plot: Size) {
-  for ditch in @village.holdings[plot].route[@wet.size..] {
-    start = @timetable.end
-    end = start + @village.ditches[ditch].fill_minutes
-    @timetable.add(end, :filling(plot, ditch))
-    @wet.push(WetDitch { ditch, water: @village.channel.water_between(start, end) })
+  proved require @is_ready_for(plot)
+  claim @received == old @received
+  claim @wet.size == @route(plot).size and leads_to(@wet, @route(plot))
+
+  route = @village.holdings[plot].route
+  while @wet.size < route.size {
+    invariant @is_ready_for(plot) and @received == old @received
+
+    @fill(plot, route[@wet.size])
   }
 }
 
-// All that drains into `plot` when the water is turned to `next`. A ditch gives back a part of the
-// water that filled it, so one that was filled by a dawn trickle isn't credited with a noon flood.
-fn Layout.drainage(self, plot: Size, next: Size?) -> Drainage {
+fn Layout.fill(edit self, plot: Size, ditch: Size) {
+  proved require @village.channel.runs(
+    @timetable.end,
+    @timetable.end + filling_time(@village, ditch),
+  )
+  claim @timetable.end == old @timetable.end + filling_time(@village, ditch)
+  claim @received == old @received
+  claim @wet.size == old @wet.size + 1 and @wet[..@wet.size - 1] == old @wet
+  claim @wet[@wet.size - 1].ditch == ditch
+
+  start = @timetable.end
+  end = start + @village.ditches[ditch].fill_minutes
+  @timetable.add(end, :filling(plot, ditch))
+  @wet.push(WetDitch { ditch, water: @village.channel.water_between(start, end) })
+}
+
+// Records the plot's watering up to `end`, and shuts all but the top `kept` of its ditches.
+fn Layout.end_turn(edit self, plot: Size, end: Size, poured: Milliliters, kept: Size) {
+  proved require plot < @dues.size
+  proved require kept <= @wet.size == @route(plot).size and leads_to(@wet, @route(plot))
+  proved require @village.channel.runs(@timetable.end, end)
+  proved require poured == arrives_between(@village, @route(plot), @timetable.end, end)
+  proved require @received[plot] + poured <= @dues[plot] + @village.channel.peak_minute()
+  claim @timetable.end == end > old @timetable.end and @wet == (old @wet)[..kept]
+  claim every other in 0..@dues.size {
+    if other != plot { @received[other] == old @received[other] }
+  }
+
+  claim if kept == old @wet.size { @received[plot] == old @received[plot] + poured }
+
+  room = @dues[plot] - @received[plot] - poured + @village.channel.peak_minute()
+  drainage = at_most(@drainage(plot, kept), room)
+  @wet.truncate(kept)
+  @received[plot] += poured + drainage.water
+  @timetable.add(end, :watering(Watering { plot, poured, drainage }))
+  while @line.first() is some(first) and not @is_owed(first) { @line = @line[1..] }
+}
+
+// All that drains into `plot` if only the top `kept` ditches stay open. A ditch gives back a part
+// of the water that filled it, so one that was filled by a dawn trickle isn't credited with a noon
+// flood.
+fn Layout.drainage(self, plot: Size, kept: Size) -> Drainage {
+  claim result.ditches == @wet[kept..].map(wet => wet.ditch)
+  claim if kept == @wet.size { result.water == 0 }
+
   var ditches = List<Size>(), minutes = 0, water = 0
-  for wet in @wet[@wet_on_way_to(next)..] {
+  for wet in @wet[kept..] {
     ditch = @village.ditches[wet.ditch]
     ditches.push(wet.ditch)
     minutes += ditch.drain_minutes
@@ -244,7 +341,8 @@ fn Layout.drainage(self, plot: Size, next: Size?) -> Drainage {
 // share at the end of a long ditch would gain by where it lies.
 fn at_most(take drainage: Drainage, room: Int) -> Drainage {
   proved require room >= 0
-  claim result.water <= room
+  claim result.water <= room and result.water <= (old drainage).water
+  claim result.ditches == (old drainage).ditches
 
   if drainage.water <= room { return drainage }
   minutes = part_of(drainage.minutes, room, drainage.water)

@@ -1,4 +1,5 @@
 // Plans a cycle: chooses who goes first, and finds the most that a share can be worth.
+import ./ditch_rules
 import ./layout { Arrangement, OutOfTime }
 import ./night_duty
 import ./shares { Level }
@@ -18,7 +19,10 @@ Unreachable is Shown {
 
 spec fn keeps_the_rules(village: Village, rota: Rota) -> Bool {
   covers_the_cycle(village, rota)
+    and (every plot in 0..village.holdings.size { rota.arrangement.order.has(plot) })
     and is_fair(village, rota)
+    and ditch_rules.follows_the_water(village, rota.timetable.slots)
+    and ditch_rules.wet_after(village, rota.timetable.slots).size == 0
     and every slot in rota.timetable.slots { layout.is_charged_for_its_own_minutes(village, slot) }
 }
 
@@ -47,10 +51,7 @@ pub fn plan(village: Village) -> Rota {
   if from_dusk.is_empty() { return rotated }
 
   // They wait behind the other crops, so that they don't have their water before dusk.
-  waits = rotated.arrangement.order.filter(plot => not from_dusk.has(plot))
-  order = waits.filter(plot => not village.is_pond(plot))
-    + copy from_dusk
-    + waits.filter(plot => village.is_pond(plot))
+  order = rotated.arrangement.order.sorted_by(plot => (village.is_pond(plot), from_dusk.has(plot)))
   moved = plan_in_order(village, order, from_dusk) catch OutOfTime(_) { return rotated }
   is_more_even = night_duty.unevenness(village, moved.timetable)
     < night_duty.unevenness(village, rotated.timetable)

@@ -38,6 +38,7 @@ pub type Timetable { pub readonly slots: List<Slot> = [], pub readonly end: Size
     @slots.count(slot => slot.start <= minute < slot.end) == if 0 <= minute < @end { 1 } else { 0 }
   }
   claim every slot in @slots { slot.end <= @end }
+  claim @end == if @slots.last() is some(slot) { slot.end } else { 0 }
 
 pub fn Timetable.new() -> Timetable { Timetable {} }
 

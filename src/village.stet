@@ -104,8 +104,7 @@ pub fn Village.is_pond(self, plot: Size) -> Bool { @holdings[plot].plot.kind == 
 
 // What reaches the end of a route out of the channel's flow in one minute, for use in claims.
 pub spec fn Village.arriving(self, route: [Size], minute: Int) -> Int {
-  hour = (@channel.night.dawn + minute.floor_div(60)).floor_mod(24)
-  left_after(@ditches, route, @channel.flow_by_hour[hour] * 60)
+  left_after(@ditches, route, @channel.brings(minute))
 }
 
 spec fn left_after(ditches: [Ditch], route: [Size], water: Int) -> Int {

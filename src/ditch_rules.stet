@@ -1,0 +1,57 @@
+// What a timetable has to do about the ditches, for use in claims. It reads only the village and
+// the slots, and calls none of the planner's code.
+import ./timetable { Slot }
+import ./village { Village }
+
+// A ditch with water in it, and how much of the channel's water went into filling it.
+pub spec data Wet { ditch: Int, water: Int }
+
+// The ditches that are wet after these slots, from the channel down. All are dry at first. One gets
+// wet only by a slot of filling, and is dry again once a turn has shut it.
+pub spec fn wet_after(village: Village, slots: [Slot]) -> [Wet] {
+  slot = slots.last() else return []
+  wet = wet_after(village, slots[..slots.size - 1])
+  match slot.use {
+    :idle => []
+    :filling(_, ditch) =>
+      wet + [Wet { ditch, water: village.channel.brought(slot.start, slot.end) }]
+    :watering(turn) => wet[..max(wet.size - turn.drainage.ditches.size, 0)]
+  }
+}
+
+// Each slot begins where the last one ended, and can be carried out with the ditches that are wet
+// by then.
+pub spec fn follows_the_water(village: Village, slots: [Slot]) -> Bool {
+  slot = slots.last() else return true
+  earlier = slots[..slots.size - 1]
+  follows_the_water(village, earlier)
+    and slot.start == end_of(earlier)
+    and can_follow(village, wet_after(village, earlier), slot)
+}
+
+pub spec fn end_of(slots: [Slot]) -> Int {
+  if slots.last() is some(slot) { slot.end } else { 0 }
+}
+
+pub spec fn can_follow(village: Village, wet: [Wet], slot: Slot) -> Bool {
+  match slot.use {
+    :idle => wet.size == 0
+
+    // A ditch has its whole filling time, with water in every minute.
+    :filling(_, ditch) => ditch < village.ditches.size
+      and slot.end - slot.start == village.ditches[ditch].fill_minutes
+      and village.channel.runs(slot.start, slot.end)
+
+    // A plot is watered only when just the ditches on its way are wet, and they can't dry out
+    // during its turn. Those that it shuts are the lowest of them.
+    :watering(turn) => turn.plot < village.holdings.size
+      and is_route(wet, village.holdings[turn.plot].route)
+      and village.channel.runs(slot.start, slot.end)
+      and turn.drainage.ditches.size <= wet.size
+      and is_route(wet[wet.size - turn.drainage.ditches.size..], turn.drainage.ditches)
+  }
+}
+
+pub spec fn is_route(wet: [Wet], route: [Size]) -> Bool {
+  wet.size == route.size and every at in 0..route.size { wet[at].ditch == route[at] }
+}
