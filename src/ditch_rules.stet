@@ -1,7 +1,7 @@
 // What a timetable has to do about the ditches, for use in claims. It reads only the village and
 // the slots, and calls none of the planner's code.
-import ./timetable { Slot }
-import ./village { Village }
+import ./timetable { Drainage, Slot }
+import ./village { Village, left_after }
 
 // A ditch with water in it, and how much of the channel's water went into filling it.
 pub spec data Wet { ditch: Int, water: Int }
@@ -49,7 +49,40 @@ pub spec fn can_follow(village: Village, wet: [Wet], slot: Slot) -> Bool {
       and village.channel.runs(slot.start, slot.end)
       and turn.drainage.ditches.size <= wet.size
       and is_route(wet[wet.size - turn.drainage.ditches.size..], turn.drainage.ditches)
+      and is_what_drains(
+        village,
+        village.holdings[turn.plot].route,
+        wet[wet.size - turn.drainage.ditches.size..],
+        turn.drainage,
+      )
   }
+}
+
+// The plot gets all that the shut ditches give back, less seepage. If its own gate is shut before
+// they have drained, it gets only that part.
+pub spec fn is_what_drains(
+  village: Village,
+  route: [Size],
+  shut: [Wet],
+  drainage: Drainage,
+) -> Bool {
+  minutes = shut.sum(wet => drain_minutes(village, wet))
+  water = left_after(village.ditches, route, shut.sum(wet => given_back(village, wet)))
+  if drainage.minutes < minutes {
+    drainage.water == water * drainage.minutes / minutes
+  } else {
+    drainage.minutes == minutes and drainage.water == water
+  }
+}
+
+pub spec fn drain_minutes(village: Village, wet: Wet) -> Int {
+  ditch = village.ditches.get(wet.ditch) else return 0
+  ditch.drain_minutes
+}
+
+pub spec fn given_back(village: Village, wet: Wet) -> Int {
+  ditch = village.ditches.get(wet.ditch) else return 0
+  wet.water * ditch.drain_minutes / ditch.fill_minutes
 }
 
 pub spec fn is_route(wet: [Wet], route: [Size]) -> Bool {

@@ -5,9 +5,9 @@
 // drain into it afterward. If the channel runs dry first, the plot has another turn when the water
 // comes back.
 import ./channel { Milliliters, minutes_per_day, start_of_next_hour }
-import ./ditch_rules { follows_the_water, wet_after }
+import ./ditch_rules { drain_minutes, follows_the_water, given_back, is_what_drains, wet_after }
 import ./timetable { Drainage, Slot, Timetable, Watering }
-import ./village { Village }
+import ./village { Village, left_after }
 
 // The cycle ended before this plot had its due.
 pub data OutOfTime { plot: Size }
@@ -323,11 +323,20 @@ fn Layout.end_turn(edit self, plot: Size, end: Size, poured: Milliliters, kept: 
 // of the water that filled it, so one that was filled by a dawn trickle isn't credited with a noon
 // flood.
 fn Layout.drainage(self, plot: Size, kept: Size) -> Drainage {
+  spec shut = wet_after(@village, @timetable.slots)[kept..]
+
+  proved require kept <= @wet.size
   claim result.ditches == @wet[kept..].map(wet => wet.ditch)
   claim if kept == @wet.size { result.water == 0 }
+  claim result.minutes == shut.sum(wet => drain_minutes(@village, wet))
+  claim result.water
+    == left_after(@village.ditches, @route(plot), shut.sum(wet => given_back(@village, wet)))
 
   var ditches = List<Size>(), minutes = 0, water = 0
-  for wet in @wet[kept..] {
+  for at, wet in @wet[kept..] {
+    invariant minutes == shut[..at].sum(each => drain_minutes(@village, each))
+    invariant water == shut[..at].sum(each => given_back(@village, each))
+
     ditch = @village.ditches[wet.ditch]
     ditches.push(wet.ditch)
     minutes += ditch.drain_minutes
@@ -343,6 +352,12 @@ fn at_most(take drainage: Drainage, room: Int) -> Drainage {
   proved require room >= 0
   claim result.water <= room and result.water <= (old drainage).water
   claim result.ditches == (old drainage).ditches
+  claim if (old drainage).water <= room {
+    result == old drainage
+  } else {
+    result.minutes < (old drainage).minutes
+      and result.water == (old drainage).water * result.minutes / (old drainage).minutes
+  }
 
   if drainage.water <= room { return drainage }
   minutes = part_of(drainage.minutes, room, drainage.water)
@@ -351,6 +366,7 @@ fn at_most(take drainage: Drainage, room: Int) -> Drainage {
 
 fn part_of(amount: Int, part: Int, whole: Int) -> Int {
   require 0 <= amount and 0 <= part <= whole and 0 < whole
+  claim result == amount * part / whole
 
   amount.mul_div(part, whole, :floor) else never
 }

@@ -107,7 +107,7 @@ pub spec fn Village.arriving(self, route: [Size], minute: Int) -> Int {
   left_after(@ditches, route, @channel.brings(minute))
 }
 
-spec fn left_after(ditches: [Ditch], route: [Size], water: Int) -> Int {
+pub spec fn left_after(ditches: [Ditch], route: [Size], water: Int) -> Int {
   last = route.last() else return water
   entering = left_after(ditches, route[..route.size - 1], water)
   if last < ditches.size { entering * (1000 - ditches[last].seepage) / 1000 } else { 0 }
