@@ -36,7 +36,7 @@ pub spec fn is_charged_for_its_own_minutes(village: Village, slot: Slot) -> Bool
       == arrives_between(village, village.holdings[turn.plot].route, slot.start, slot.end)
 }
 
-spec fn arrives_between(village: Village, route: [Size], start: Int, end: Int) -> Int {
+pub spec fn arrives_between(village: Village, route: [Size], start: Int, end: Int) -> Int {
   decreases max(end - start, 0)
 
   if end <= start { return 0 }

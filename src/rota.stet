@@ -5,6 +5,7 @@ import ./night_duty
 import ./shares { Level }
 import ./timetable { Timetable }
 import ./village { Village }
+import ./water_balance
 
 pub data Rota { level: Level, arrangement: Arrangement, timetable: Timetable }
 
@@ -21,6 +22,7 @@ spec fn keeps_the_rules(village: Village, rota: Rota) -> Bool {
   covers_the_cycle(village, rota)
     and (every plot in 0..village.holdings.size { rota.arrangement.order.has(plot) })
     and is_fair(village, rota)
+    and promises_only_what_comes(village, rota)
     and ditch_rules.follows_the_water(village, rota.timetable.slots)
     and ditch_rules.wet_after(village, rota.timetable.slots).size == 0
     and every slot in rota.timetable.slots { layout.is_charged_for_its_own_minutes(village, slot) }
@@ -28,6 +30,11 @@ spec fn keeps_the_rules(village: Village, rota: Rota) -> Bool {
 
 spec fn covers_the_cycle(village: Village, rota: Rota) -> Bool {
   rota.timetable.end == village.channel.days * 24 * 60
+}
+
+spec fn promises_only_what_comes(village: Village, rota: Rota) -> Bool {
+  range_list(0, village.holdings.size).sum(plot => rota.timetable.charged_to(plot))
+    <= village.channel.brought(0, village.channel.days * 24 * 60)
 }
 
 // Each plot gets the same for each of its shares, or else all that it needs, and at most a minute
@@ -139,5 +146,7 @@ fn at_level(village: Village, arrangement: Arrangement, level: Level) -> Rota {
   claim if succeeds { keeps_the_rules(village, result) }
 
   dues = village.holdings.map(holding => shares.due(holding.plot, level))
-  Rota { level, arrangement, timetable: layout.lay_out(village, dues, arrangement) }
+  timetable = layout.lay_out(village, dues, arrangement)
+  proof water_balance.nothing_comes_from_nowhere(village, timetable)
+  Rota { level, arrangement, timetable }
 }

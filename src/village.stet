@@ -108,6 +108,8 @@ pub spec fn Village.arriving(self, route: [Size], minute: Int) -> Int {
 }
 
 pub spec fn left_after(ditches: [Ditch], route: [Size], water: Int) -> Int {
+  claim if water >= 0 { 0 <= result <= water }
+
   last = route.last() else return water
   entering = left_after(ditches, route[..route.size - 1], water)
   if last < ditches.size { entering * (1000 - ditches[last].seepage) / 1000 } else { 0 }
