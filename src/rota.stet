@@ -2,7 +2,7 @@
 import ./ditch_rules
 import ./layout { Arrangement, OutOfTime }
 import ./night_duty
-import ./shares { Level }
+import ./shares { Level, has_its_need }
 import ./timetable { Timetable }
 import ./village { Village }
 import ./water_balance
@@ -47,11 +47,31 @@ spec fn is_fair(village: Village, rota: Rota) -> Bool {
   }
 }
 
+// Fairness alone would allow a share to be worth almost nothing.
+spec fn holds_nothing_back(village: Village, rota: Rota) -> Bool {
+  is_as_high_as_fits(village, rota)
+    and (rota.arrangement.quiet_nights == 0 or every holding in village.holdings {
+      holding.plot.kind == :pond or has_its_need(holding.plot, rota.level)
+    })
+}
+
+// Unless every need is met, a milliliter more for each share wouldn't fit in the cycle.
+spec fn is_as_high_as_fits(village: Village, rota: Rota) -> Bool {
+  (every holding in village.holdings { has_its_need(holding.plot, rota.level) })
+    or (Level.of(rota.level + 1) is some(higher) and runs_out(village, rota.arrangement, higher))
+}
+
+spec fn runs_out(village: Village, arrangement: Arrangement, level: Level) -> Bool {
+  (every plot in 0..village.holdings.size { arrangement.order.has(plot) })
+    and at_level(village, arrangement, level) fails OutOfTime
+}
+
 // Plans the village's next cycle. The plots keep their order from head to tail, as a ring, and the
 // cycle begins at whichever of them spreads the night work most evenly. If that still leaves
 // households well behind with their nights, their turns are moved to dusk.
 pub fn plan(village: Village) -> Rota {
   claim if succeeds { keeps_the_rules(village, result) }
+  claim if succeeds { holds_nothing_back(village, result) }
 
   rotated = best_rotation(village)
   from_dusk = night_duty.overdue_plots(village, rotated.timetable)
@@ -67,6 +87,7 @@ pub fn plan(village: Village) -> Rota {
 
 fn best_rotation(village: Village) -> Rota {
   claim if succeeds { keeps_the_rules(village, result) }
+  claim if succeeds { holds_nothing_back(village, result) }
 
   plots = village.plots_head_to_tail()
   ring = plots.filter(plot => not village.is_pond(plot))
@@ -108,6 +129,7 @@ fn cost(village: Village, rota: Rota) -> (F64, Int) {
 fn plan_in_order(village: Village, order: [Size], from_dusk: [Size] = []) -> Rota {
   proved require every plot in 0..village.holdings.size { order.has(plot) }
   claim if succeeds { keeps_the_rules(village, result) }
+  claim if succeeds { holds_nothing_back(village, result) }
 
   var arrangement = Arrangement { order: copy order, quiet_nights: 0, from_dusk: copy from_dusk }
   crops = village.holdings.map(holding => holding.plot).filter(plot => plot.kind != :pond)
@@ -127,6 +149,8 @@ fn plan_in_order(village: Village, order: [Size], from_dusk: [Size] = []) -> Rot
 fn best_from(village: Village, arrangement: Arrangement, lowest: Level) -> Rota {
   proved require every plot in 0..village.holdings.size { arrangement.order.has(plot) }
   claim if succeeds { keeps_the_rules(village, result) }
+  claim if succeeds { result.arrangement == arrangement and result.level >= lowest }
+  claim if succeeds { is_as_high_as_fits(village, result) }
 
   var best = at_level(village, arrangement, lowest)
 
@@ -134,8 +158,20 @@ fn best_from(village: Village, arrangement: Arrangement, lowest: Level) -> Rota 
   ceiling = village.channel.water_between(0, village.channel.cycle_minutes()) + 1
   var too_high = ceiling + 1, level = ceiling
   while level > best.level {
+    invariant keeps_the_rules(village, best)
+    invariant best.arrangement == arrangement and best.level >= lowest
+    invariant too_high == ceiling + 1
+      or (Level.of(too_high) is some(tried) and runs_out(village, arrangement, tried))
+    invariant best.level >= ceiling or (best.level < too_high <= ceiling + 1 and level < too_high)
+    invariant best.level >= ceiling or level > best.level or too_high == best.level + 1
+    invariant level <= max(ceiling, best.level)
+
     { best = at_level(village, arrangement, level) } catch OutOfTime(_) { too_high = level }
     level = (best.level + too_high) / 2
+  }
+
+  prove if best.level >= ceiling {
+    every holding in village.holdings { has_its_need(holding.plot, best.level) }
   }
 
   best
@@ -144,6 +180,7 @@ fn best_from(village: Village, arrangement: Arrangement, lowest: Level) -> Rota 
 fn at_level(village: Village, arrangement: Arrangement, level: Level) -> Rota {
   proved require every plot in 0..village.holdings.size { arrangement.order.has(plot) }
   claim if succeeds { keeps_the_rules(village, result) }
+  claim if succeeds { result.arrangement == arrangement and result.level == level }
 
   dues = village.holdings.map(holding => shares.due(holding.plot, level))
   timetable = layout.lay_out(village, dues, arrangement)

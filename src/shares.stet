@@ -12,8 +12,16 @@ pub fn due(plot: Plot, level: Level) -> Milliliters {
   if plot.need is some(need) { min(need, entitled) } else { entitled }
 }
 
+pub spec fn has_its_need(plot: Plot, level: Int) -> Bool {
+  plot.need is some(need) and need <= level * plot.share
+}
+
 // The lowest level at which all of these plots have what they need, if there is one.
 pub fn level_that_satisfies(plots: [Plot]) -> Level? {
+  claim if result is some(level) {
+    every plot in plots { has_its_need(plot, level) }
+  }
+
   var level = 1
   for plot in plots { level = max(level, (try plot.need).ceil_div(plot.share)) }
   Level.of(level)
