@@ -121,6 +121,18 @@ test "moving the gates as printed, cycle after cycle, brings what's printed" (dr
   })
 }
 
+const example: [u8] = embed "../examples/village.txt"
+
+// Within these cycles, the nunnery falls behind with its nights and is called out at dusk.
+test "the example village's season comes true as printed" with scenarios {
+  text = example.utf8() else panic("the example is text")
+  with_tool(() => {
+    output = run_command("--cycles 12", input: text).stdout
+    expect output.contains("Night 1  20:00  Nunnery  opens")
+    printout.expect_it_comes_true(village_file.parse(text), output, cycles: 12)
+  })
+}
+
 // Each ditch drains for as long as it fills, so a gate is shut in the very minute that the next
 // cycle opens it again.
 test "a cycle's last ditches drain while the next cycle fills them" with scenarios {

@@ -1,4 +1,4 @@
-import ./samples { ditch, field, steady_channel }
+import ./samples { Sketch, ditch, field, steady_channel }
 
 fn branching() -> Village {
   var place = Village(steady_channel())
@@ -14,6 +14,22 @@ fn branching() -> Village {
 
 test "a plot's route leads from the channel to its ditch" {
   expect branching().holdings.map(holding => holding.route) == [[1], [0, 2], [0], []]
+}
+
+// The proofs and the model of the ditches both take the routes as given.
+test "each ditch on a route draws from the one before it" (sketch: Sketch) {
+  place = sketch.village()
+  for at, holding in place.holdings {
+    // In a sketch, a source that's one past the ditches so far is the channel.
+    var route = List<Size>(), below = place.ditches.size, choice = sketch.plots[at].source
+    while choice % (below + 1) != below {
+      below = choice % (below + 1)
+      route.insert(0, below)
+      choice = sketch.ditches[below].source
+    }
+
+    expect holding.route == route
+  }
 }
 
 test "a household is the same whatever the case of its name" {
