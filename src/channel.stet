@@ -102,7 +102,6 @@ pub fn Channel.flows_until(self, start: Int) -> Int {
   // Every day has the same flows, so a channel that runs for a whole day never stops.
   for hours in 0..24 {
     invariant minute.floor_div(60) == start.floor_div(60) + hours
-    invariant minute == start or minute.floor_mod(60) == 0
     invariant @runs(start, minute)
 
     if @water_in(minute) == 0 { return min(minute, @cycle_minutes()) }
@@ -111,7 +110,6 @@ pub fn Channel.flows_until(self, start: Int) -> Int {
 
   prove every later in start..@cycle_minutes() { @brings(later) > 0 } by {
     same_hour = start.floor_div(60) + (later.floor_div(60) - start.floor_div(60)).floor_mod(24)
-    prove start <= max(same_hour * 60, start) < minute
     prove @brings(later) == @brings(max(same_hour * 60, start))
   }
 

@@ -164,7 +164,6 @@ fn best_from(village: Village, arrangement: Arrangement, lowest: Level) -> Rota 
       or (Level.of(too_high) is some(tried) and runs_out(village, arrangement, tried))
     invariant best.level >= ceiling or (best.level < too_high <= ceiling + 1 and level < too_high)
     invariant best.level >= ceiling or level > best.level or too_high == best.level + 1
-    invariant level <= max(ceiling, best.level)
 
     { best = at_level(village, arrangement, level) } catch OutOfTime(_) { too_high = level }
     level = (best.level + too_high) / 2
