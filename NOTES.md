@@ -5,17 +5,18 @@
   no plot is due more than it needs. The other reading divides the missing water by the shares.
 - **What is night duty?** Here it's the minutes that a household's own turns take at night, and not
   a separate watch on the channel. It's evened out in proportion to shares, as far as the turns
-  allow, so a household whose turns are short has less of it. It may have none, if moving its turn to
-  the night would add more filling to the busy households' nights than it gives to its own.
+  allow, so a household whose turns are short has less of it. It may have none, if moving its turn
+  to the night would make the busier households' nights longer still.
 - **What may rotation cost?** Here even nights come first. Starting at another plot changes the gap
   between a plot's turns, which can be nearly two cycles, and starting partway down a branch costs a
-  second filling of it. Moving a turn to dusk costs the filling of its ditches, and of those of the
-  turn that it interrupts.
+  second filling of it. Moving a turn to dusk costs a filling of its ditches, and of those of the
+  turn that it interrupts. With a one-day cycle and long ditches, that can halve what a share is
+  worth in that cycle to the plots that go short.
 - **How much drains after a gate closes?** The spec lists no input for it, so the keeper gives each
   ditch a draining time beside its filling time.
-- **Does a ditch stay wet from one cycle to the next?** Here it doesn't. If one cycle ends on a ditch
-  and the next begins on it, its gate is shut and opened again in the same minute, and the whole
-  filling time is allowed. A real ditch would fill sooner, and would spill until the next gate opens.
+- **Does a ditch stay wet from one cycle to the next?** Here it doesn't. If one cycle ends on a
+  ditch and the next begins on it, its gate is shut and opened again in the same minute, and the
+  whole filling time is allowed. A real ditch would fill sooner, and spill until the next gate opens.
 - **Does the pond share in a shortage?** Here it has a share like any plot. Letting its water out
   again isn't scheduled, and its room is the same in each cycle until the keeper changes it.
 
@@ -37,8 +38,8 @@
 - A ditch gives back `drain / fill` of the water that filled it, less seepage, to the last plot that
   it served. The last turn's ditches may drain into the first minutes of the next cycle.
 - Gates that move in the same minute move in the printed order, and the older cycle's go first.
-- If drainage would put a plot more than a minute's peak flow over its due, its gate is shut early, and
-  the rest runs to waste.
+- If drainage would put a plot more than a minute's peak flow over its due, its gate is shut early,
+  and the rest runs to waste.
 - Turns are rounded up to whole minutes, so a need or a pond's room can be exceeded by up to a
   minute's peak flow. Minutes that are too few to share are idle.
 - An hour with no flow is idle. A turn that it interrupts goes on afterward, with a new filling.
