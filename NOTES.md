@@ -44,14 +44,15 @@
   minute's peak flow. Minutes that are too few to share are idle.
 - An hour with no flow is idle. A turn that it interrupts goes on afterward, with a new filling.
 - If the fields and gardens can get all that they need, they work as few nights as that takes, and
-  those are the cycle's last. The pond has the other nights, and any time when the next plot can't begin.
+  those are the cycle's last. The pond has the other nights, and any time when the next plot can't
+  begin.
 - If a household is more than a night behind the busiest, share for share, and the best choice of
   who goes first leaves its turn mostly by day, that turn is moved to the first dusk that's worked.
   Those furthest behind go first, up to about a night's worth. It's only done if the nights come out
   more even.
 - Filling one's ditches at night is night duty. Filling the pond and waiting for drainage aren't.
 - Crops keep their order, so if the next can't fill its ditches before the water stops, those behind
-  it wait too. A turn that stopped at dawn or dusk to make way goes on if nobody else can begin, and
+  it wait too. A turn that stopped at dawn or dusk to make way goes on if the next can't begin, and
   its gate is then printed as shut and opened in the same minute.
 - A share's worth is one that fits where a milliliter more doesn't. Rarely, a higher one would fit.
 - If some plot can't be given even a minute's water, there's no rota, and the message names it.
