@@ -1,5 +1,5 @@
 import ./channel { Channel }
-import ./samples { Sketch, ditch, field, pond, steady_channel }
+import ./samples { Sketch, afternoon_channel, ditch, field, pond, steady_channel }
 
 // What each plot receives in the village's next rota.
 fn liters(place: Village) -> List<Int> {
@@ -118,4 +118,16 @@ test "a channel that never runs is reported" {
   var place = Village(Channel { ..steady_channel(), flow_by_hour: [0; 24] })
   place.add_plot(field("Peas"), "Dolma")
   expect plan(place) fails Unreachable { plot: "Peas" }
+}
+
+// Another order fills a ditch once more, and leaves Tashi's hour after dusk idle.
+test "the crops don't lose water so that one household can have all the nights" {
+  var place = Village(afternoon_channel(days: 2))
+  place.add_ditch(ditch("Long", 120))
+  place.add_ditch(ditch("Spur", 120), "Long")
+  place.add_plot(field("Barley"), "Dolma")
+  place.add_plot(field("Peas", share: 2), "Tashi", "Long")
+  place.add_plot(field("Oats"), "Dolma", "Spur")
+  expect liters(place) == [126_000, 252_000, 126_000]
+  expect night_duty.minutes_by_household(place, plan(place).timetable) == [60, 60]
 }

@@ -18,6 +18,13 @@ pub fn melting_channel(days: Days, freezes: Bool = false) -> Channel {
   stream
 }
 
+// The melt brings 600 liters a minute from 11:00, and stops an hour after dusk.
+pub fn afternoon_channel(days: Days = 1) -> Channel {
+  var stream = Channel { ..steady_channel(days), flow_by_hour: [0; 24] }
+  for hour in 11..21 { stream.flow_by_hour[hour] = 10_000 }
+  stream
+}
+
 pub fn ditch(name: Str, fill: FillMinutes, drain: Size = 0, seepage: Seepage = 0) -> Ditch {
   Ditch { name, fill_minutes: fill, drain_minutes: drain, seepage }
 }
