@@ -131,3 +131,42 @@ test "the crops don't lose water so that one household can have all the nights" 
   expect liters(place) == [126_000, 252_000, 126_000]
   expect night_duty.minutes_by_household(place, plan(place).timetable) == [60, 60]
 }
+
+fn due_to_crops(place: Village, rota: Rota) -> Int {
+  crops = place.holdings.map(holding => holding.plot).filter(plot => plot.kind != :pond)
+  crops.sum(plot => min(rota.level * plot.share, plot.need else Int.max_value()))
+}
+
+// How far the households would be from having worked the same for each share, after this rota.
+fn spread_after(take place: Village, rota: Rota) -> F64 {
+  carry_forward(edit place, rota)
+  crops = place.holdings.filter(holding => holding.plot.kind != :pond)
+  worked = place.households.map(household => household.night_minutes)
+  mean = F64(worked.sum()) / F64(crops.sum(crop => crop.plot.share))
+  var spread = 0.0
+  for crop in crops {
+    held = crops.sum(other => if other.household == crop.household { other.plot.share } else { 0 })
+    spread += (F64(worked[crop.household]) / F64(held) - mean).powi(2) * F64(crop.plot.share)
+  }
+
+  spread
+}
+
+test "an order with more water is passed over only for more even nights" (sketch: Sketch) {
+  set_time_limit(120s)
+  var place = each(sketch, sketch.on_afternoon_water()).village()
+  crops = place.plots_head_to_tail().filter(plot => not place.is_pond(plot))
+  ponds = place.plots_head_to_tail().filter(plot => place.is_pond(plot))
+  rounding = 1e-6
+  for _ in 0..3 {
+    chosen = best_rotation(place) catch Unreachable(_) { return }
+    for first in 0..crops.size {
+      order = crops[first..] + crops[..first] + copy ponds
+      other = plan_in_order(place, order) catch OutOfTime(_) { continue }
+      expect due_to_crops(place, chosen) >= due_to_crops(place, other)
+        or spread_after(place, chosen) < spread_after(place, other) + rounding
+    }
+
+    carry_forward(edit place, chosen)
+  }
+}

@@ -118,6 +118,13 @@ pub fn Sketch.with_finite_ponds(self) -> Sketch {
   Sketch { ..self, plots }
 }
 
+// The same ditches and plots, on the flow of `afternoon_channel`, with every plot going short.
+pub fn Sketch.on_afternoon_water(self) -> Sketch {
+  spells = [21, 4].map(hour => Spell { hour, hours: 6, strength: 0 })
+  plots = @plots.map(drawn => PlotSketch { ..drawn, share: drawn.share % 6 + 1, need: 9 })
+  Sketch { ..self, night: steady_channel().night, spells, plots }
+}
+
 // One of the ditches so far, or none for the channel.
 fn source_name(choice: Small, ditches: Size) -> Text? {
   at = choice % (ditches + 1)
