@@ -46,6 +46,8 @@
 - If the fields and gardens can get all that they need, they work as few nights as that takes, and
   those are the cycle's last. The pond has the other nights, and any time when the next plot can't
   begin.
+- No rota is used if simply beginning at another plot would bring the crops more water, with nights
+  that are at least as even.
 - If a household is more than a night behind the busiest, share for share, and the best choice of
   who goes first leaves its turn mostly by day, that turn is moved to the first dusk that's worked.
   Those furthest behind go first, up to about a night's worth. It's only done if the nights come out

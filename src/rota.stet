@@ -73,7 +73,8 @@ pub fn plan(village: Village) -> Rota {
   claim if succeeds { keeps_the_rules(village, result) }
   claim if succeeds { holds_nothing_back(village, result) }
 
-  rotated = best_rotation(village)
+  starts = starts_that_fit(village)
+  rotated = plan_from(village, best_start(starts) else 0)
   from_dusk = night_duty.overdue_plots(village, rotated.timetable)
   if from_dusk.is_empty() { return rotated }
 
@@ -82,33 +83,69 @@ pub fn plan(village: Village) -> Rota {
   moved = plan_in_order(village, order, from_dusk) catch OutOfTime(_) { return rotated }
   is_more_even = night_duty.unevenness(village, moved.timetable)
     < night_duty.unevenness(village, rotated.timetable)
-  if is_more_even { moved } else { rotated }
+  if not is_more_even { return rotated }
+
+  // Beginning at another plot may even the nights out as well, and cost less water.
+  by_moving = Outcome(village, moved)
+  cheaper = starts.filter(start => start.outcome.outdoes(by_moving))
+  if best_start(cheaper) is some(first) { plan_from(village, first) } else { moved }
 }
 
-fn best_rotation(village: Village) -> Rota {
-  claim if succeeds { keeps_the_rules(village, result) }
-  claim if succeeds { holds_nothing_back(village, result) }
+// The order of a cycle that begins at this place in the ring.
+fn order_from(village: Village, first: Size) -> List<Size> {
+  claim every plot in 0..village.holdings.size { result.has(plot) }
 
   plots = village.plots_head_to_tail()
   ring = plots.filter(plot => not village.is_pond(plot))
   ponds = plots.filter(plot => village.is_pond(plot))
+  ring[first..] + ring[..first] + ponds
+}
 
-  var best: Rota? = none, left_out: Size? = none
-  for first in 0..max(ring.size, 1) {
-    order = ring[first..] + ring[..first] + copy ponds
-    rota = plan_in_order(village, order) catch OutOfTime(late) {
-      left_out = left_out else late.plot
-      continue
-    }
+fn plan_from(village: Village, first: Size) -> Rota {
+  claim if succeeds { keeps_the_rules(village, result) }
+  claim if succeeds { holds_nothing_back(village, result) }
 
-    if best is some(earlier) and cost(village, earlier) <= cost(village, rota) { continue }
-    best = rota
+  plan_in_order(village, order_from(village, first)) catch OutOfTime(late) {
+    fail Unreachable { plot: village.holdings[late.plot].plot.name }
+  }
+}
+
+// A place in the ring, and what comes of beginning the cycle there.
+type Start { first: Size, outcome: Outcome }
+
+fn starts_that_fit(village: Village) -> List<Start> {
+  var starts = List<Start>()
+  for first in 0..village.holdings.count(holding => holding.plot.kind != :pond) {
+    rota = plan_in_order(village, order_from(village, first)) catch OutOfTime(_) { continue }
+    starts.push(Start { first, outcome: Outcome(village, rota) })
   }
 
-  best else {
-    plot = left_out else panic("an order that doesn't fit leaves out a plot")
-    fail Unreachable { plot: village.holdings[plot].plot.name }
+  starts
+}
+
+// Night work comes first, and where that's equal, more water is better. But wasting the night's
+// water would ease the strain too, so a start that's outdone is never chosen.
+fn best_start(starts: [Start]) -> Size? {
+  worthwhile = starts.filter(start => not starts.any(other => other.outcome.outdoes(start.outcome)))
+  worthwhile.min_by(start => (start.outcome.strain, -start.outcome.level))?.first
+}
+
+// What rotas are compared by.
+type Outcome { level: Level, due_to_crops: Int, strain: F64, unevenness: F64 }
+
+fn Outcome.new(village: Village, rota: Rota) -> Outcome {
+  Outcome {
+    level: rota.level,
+    due_to_crops: village.holdings.sum(holding => {
+      if holding.plot.kind == :pond { 0 } else { shares.due(holding.plot, rota.level) }
+    }),
+    strain: night_duty.strain(village, night_duty.minutes_by_household(village, rota.timetable)),
+    unevenness: night_duty.unevenness(village, rota.timetable),
   }
+}
+
+fn Outcome.outdoes(self, other: Outcome) -> Bool {
+  @due_to_crops > other.due_to_crops and @unevenness <= other.unevenness
 }
 
 // Records a cycle's night work, so that the next plan makes up for it.
@@ -116,12 +153,6 @@ pub fn carry_forward(edit village: Village, rota: Rota) {
   for household, minutes in night_duty.minutes_by_household(village, rota.timetable) {
     village.add_night_minutes(household, minutes)
   }
-}
-
-// Night work comes first. Where that's equal, more water is better.
-fn cost(village: Village, rota: Rota) -> (F64, Int) {
-  minutes = night_duty.minutes_by_household(village, rota.timetable)
-  (night_duty.strain(village, minutes), -rota.level)
 }
 
 // Works as few nights as it takes to give the fields and gardens all that they need, or every night

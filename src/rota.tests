@@ -158,8 +158,14 @@ test "an order with more water is passed over only for more even nights" (sketch
   crops = place.plots_head_to_tail().filter(plot => not place.is_pond(plot))
   ponds = place.plots_head_to_tail().filter(plot => place.is_pond(plot))
   rounding = 1e-6
+
+  // If one household has been out far more than the rest, some of them are called out at dusk.
+  if not crops.is_empty() {
+    place.add_night_minutes(place.holdings[crops[0]].household, each(0, 6000))
+  }
+
   for _ in 0..3 {
-    chosen = best_rotation(place) catch Unreachable(_) { return }
+    chosen = plan(place) catch Unreachable(_) { return }
     for first in 0..crops.size {
       order = crops[first..] + crops[..first] + copy ponds
       other = plan_in_order(place, order) catch OutOfTime(_) { continue }
