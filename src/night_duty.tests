@@ -1,5 +1,5 @@
 import ./rota
-import ./samples { Sketch, ditch, field, melting_channel, pond, steady_channel }
+import ./samples { Sketch, afternoon_channel, ditch, field, melting_channel, pond, steady_channel }
 import ./village { Share }
 
 // Plans one cycle and records it. Returns the night minutes that it gave to each household.
@@ -83,6 +83,19 @@ test "a household that no order brings to the night is called out at dusk" {
   // Dolma has now worked 700 minutes for each share, so Tashi is more than a night behind.
   expect work_a_cycle(edit place) == [312, 288, 0]
   expect work_a_cycle(edit place) == [600, 0, 0]
+}
+
+// The water stops an hour after dusk, which is just as long as Tashi's ditch takes to fill.
+test "a household whose ditch can't be filled after dusk still takes its nights" {
+  var place = Village(afternoon_channel(days: 3))
+  place.add_ditch(ditch("Long", 60))
+  place.add_plot(field("Barley", share: 6), "Dolma")
+  place.add_plot(field("Oats", share: 6), "Padma")
+  place.add_plot(field("Peas", share: 1), "Tashi", "Long")
+  place.add_plot(pond("Zing", share: 3), "Nunnery")
+  place.add_night_minutes(0, 6000)
+  place.add_night_minutes(1, 6000)
+  expect work_a_cycle(edit place)[2] == 60
 }
 
 test "a household with a very short turn doesn't shield the next one from the night" {
