@@ -51,7 +51,8 @@
 - If a household is more than a night behind the busiest, share for share, and the best choice of
   who goes first leaves its turn mostly by day, that turn is moved to the first dusk that's worked.
   Those furthest behind go first, up to about a night's worth. It's only done if the nights come out
-  more even.
+  more even. If the water would stop before the first one's ditches were full, it's called out
+  earlier, by as few whole hours as will do.
 - Filling one's ditches at night is night duty. Filling the pond and waiting for drainage aren't.
 - Crops keep their order, so if the next can't fill its ditches before the water stops, those behind
   it wait too. A turn that stopped at dawn or dusk to make way goes on if the next can't begin, and

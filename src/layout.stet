@@ -4,7 +4,7 @@
 // that are dry, and ends with the first whole minute that brings it its due, counting what will
 // drain into it afterward. If the channel runs dry first, the plot has another turn when the water
 // comes back.
-import ./channel { Milliliters, minutes_per_day, start_of_next_hour }
+import ./channel { Milliliters, minutes_per_day, minutes_per_hour, start_of_next_hour }
 import ./ditch_rules { drain_minutes, follows_the_water, given_back, is_what_drains, wet_after }
 import ./timetable { Drainage, Slot, Timetable, Watering }
 import ./village { Village, left_after }
@@ -26,6 +26,9 @@ pub data Arrangement {
   // Plots that go ahead of the rest from the first dusk that's worked, if they're still waiting
   // then.
   from_dusk: List<Size> = [],
+
+  // How long before that dusk they go ahead, so as to fill their ditches.
+  hours_early: Size = 0,
 }
 
 // A turn's poured water is what arrives in its own minutes of watering, and in no others.
@@ -58,7 +61,8 @@ type Layout {
   dues: [Milliliters],
   quiet_nights: Size,
   from_dusk: [Size],
-  line: [Size],  // the plots in order, less those at the front that have had their due
+  call_out: Int,  // the minute from which those go ahead
+  line: [Size],   // the plots in order, less those at the front that have had their due
   received: List<Milliliters>,
   wet: List<WetDitch> = [],  // from the channel down
   timetable: Timetable,
@@ -119,11 +123,13 @@ pub fn lay_out(village: Village, dues: [Milliliters], arrangement: Arrangement) 
     }
   }
 
+  dusk = arrangement.quiet_nights * minutes_per_day + village.channel.daylight_minutes()
   var layout = Layout {
     village,
     dues,
     quiet_nights: arrangement.quiet_nights,
     from_dusk: arrangement.from_dusk,
+    call_out: dusk - arrangement.hours_early * minutes_per_hour,
     line: arrangement.order,
     received: List.filled(dues.size, Milliliters(0)),
     timetable: Timetable(),
@@ -148,14 +154,10 @@ fn Layout.is_quiet_night(self, minute: Size) -> Bool {
   @village.channel.is_night(minute) and minute / minutes_per_day < @quiet_nights
 }
 
-fn Layout.first_working_dusk(self) -> Int {
-  @quiet_nights * minutes_per_day + @village.channel.daylight_minutes()
-}
-
 // `after` is the plot whose turn is just ending.
 fn Layout.next_in_line(self, now: Size, after: Size?) -> Size? {
   if @is_quiet_night(now) { return @next_pond(after) }
-  called_out = if now >= @first_working_dusk() { @first_owed(@from_dusk, after) } else { none }
+  called_out = if now >= @call_out { @first_owed(@from_dusk, after) } else { none }
   called_out else @first_owed(@line, after)
 }
 
@@ -174,10 +176,9 @@ fn Layout.turn_limit(self, plot: Size, now: Size) -> Int {
   today = now / minutes_per_day
   flow_ends = @village.channel.flows_until(now)
   if today >= @quiet_nights {
-    gives_way_at_dusk = now < @first_working_dusk()
-      and not @from_dusk.has(plot)
-      and @from_dusk.any(other => @is_owed(other))
-    return if gives_way_at_dusk { min(flow_ends, @first_working_dusk()) } else { flow_ends }
+    gives_way =
+      now < @call_out and not @from_dusk.has(plot) and @from_dusk.any(other => @is_owed(other))
+    return if gives_way { min(flow_ends, @call_out) } else { flow_ends }
   }
 
   if not @village.is_pond(plot) {

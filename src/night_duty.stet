@@ -1,5 +1,5 @@
 // Counts who is out at night, and measures how evenly that falls.
-import ./channel { minutes_per_day }
+import ./channel { minutes_per_day, minutes_per_hour }
 import ./timetable { Timetable }
 import ./village { Village }
 
@@ -86,8 +86,21 @@ pub fn overdue_plots(village: Village, timetable: Timetable) -> List<Size> {
     if at_night * 2 >= min(minutes, night) { continue }
 
     overdue.push(plot)
-    taken += minutes + holding.route.sum(ditch => village.ditches[ditch].fill_minutes)
+    taken += minutes + filling_time(village, plot)
   }
 
   overdue
+}
+
+// How long before dusk this plot may have to be called out, if the water would stop before its
+// ditches were full. Even if all are dry, that fills them within the night's first hour.
+pub fn most_hours_early(village: Village, plot: Size) -> Size {
+  dusk = village.channel.daylight_minutes()
+  filling = filling_time(village, plot)
+  stops_too_soon = dusk < village.channel.flows_until(dusk) <= dusk + filling
+  if stops_too_soon { min(filling, dusk) / minutes_per_hour } else { 0 }
+}
+
+fn filling_time(village: Village, plot: Size) -> Int {
+  village.holdings[plot].route.sum(ditch => village.ditches[ditch].fill_minutes)
 }

@@ -75,20 +75,42 @@ pub fn plan(village: Village) -> Rota {
 
   starts = starts_that_fit(village)
   rotated = plan_from(village, best_start(starts) else 0)
-  from_dusk = night_duty.overdue_plots(village, rotated.timetable)
-  if from_dusk.is_empty() { return rotated }
-
-  // They wait behind the other crops, so that they don't have their water before dusk.
-  order = rotated.arrangement.order.sorted_by(plot => (village.is_pond(plot), from_dusk.has(plot)))
-  moved = plan_in_order(village, order, from_dusk) catch OutOfTime(_) { return rotated }
-  is_more_even = night_duty.unevenness(village, moved.timetable)
-    < night_duty.unevenness(village, rotated.timetable)
-  if not is_more_even { return rotated }
+  moved = with_call_out(village, rotated) else return rotated
 
   // Beginning at another plot may even the nights out as well, and cost less water.
   by_moving = Outcome(village, moved)
   cheaper = starts.filter(start => start.outcome.outdoes(by_moving))
   if best_start(cheaper) is some(first) { plan_from(village, first) } else { moved }
+}
+
+// The rota with the overdue turns moved to dusk, if that makes the nights more even.
+fn with_call_out(village: Village, rotated: Rota) -> Rota? {
+  proved require every plot in 0..village.holdings.size { rotated.arrangement.order.has(plot) }
+  claim if result is some(rota) { keeps_the_rules(village, rota) }
+  claim if result is some(rota) { holds_nothing_back(village, rota) }
+
+  from_dusk = night_duty.overdue_plots(village, rotated.timetable)
+  first_out = try from_dusk.first()
+  household = village.holdings[first_out].household
+  minutes_out = night_duty.minutes_by_household(village, rotated.timetable)[household]
+  unevenness = night_duty.unevenness(village, rotated.timetable)
+
+  // They wait behind the other crops, so that they don't have their water before dusk.
+  order = rotated.arrangement.order.sorted_by(plot => (village.is_pond(plot), from_dusk.has(plot)))
+
+  // How early is early enough depends on which ditches are wet by then.
+  var best: Rota? = none
+  for hours_early in 0..=night_duty.most_hours_early(village, first_out) {
+    moved = plan_in_order(village, order, from_dusk, hours_early) catch OutOfTime(_) { continue }
+    if night_duty.unevenness(village, moved.timetable) >= unevenness { continue }
+    if night_duty.minutes_by_household(village, moved.timetable)[household] > minutes_out {
+      return moved
+    }
+
+    best = best else moved
+  }
+
+  best
 }
 
 // The order of a cycle that begins at this place in the ring.
@@ -157,12 +179,23 @@ pub fn carry_forward(edit village: Village, rota: Rota) {
 
 // Works as few nights as it takes to give the fields and gardens all that they need, or every night
 // if they go short even so.
-fn plan_in_order(village: Village, order: [Size], from_dusk: [Size] = []) -> Rota {
+fn plan_in_order(
+  village: Village,
+  order: [Size],
+  from_dusk: [Size] = [],
+  hours_early: Size = 0,
+) -> Rota {
   proved require every plot in 0..village.holdings.size { order.has(plot) }
   claim if succeeds { keeps_the_rules(village, result) }
   claim if succeeds { holds_nothing_back(village, result) }
 
-  var arrangement = Arrangement { order: copy order, quiet_nights: 0, from_dusk: copy from_dusk }
+  var arrangement = Arrangement {
+    order: copy order,
+    quiet_nights: 0,
+    from_dusk: copy from_dusk,
+    hours_early,
+  }
+
   crops = village.holdings.map(holding => holding.plot).filter(plot => plot.kind != :pond)
   if shares.level_that_satisfies(crops) is some(enough) {
     for quiet_nights in reverse 1..village.channel.days + 1 {

@@ -15,13 +15,14 @@ fn is_quiet(place: Village, plan: Arrangement, minute: Int) -> Bool {
 }
 
 // The cycle, cut wherever a turn may have to stop: at a dry hour, at each end of a quiet night, and
-// at the dusk when somebody is called out. It leaves out the dry hours.
+// when somebody is called out. It leaves out the dry hours.
 fn stretches(place: Village, plan: Arrangement) -> List<(Int, Int)> {
   var all = List<(Int, Int)>()
   for start in 0..place.channel.days * 1440 by 60 {
     if brought(place, start) == 0 { continue }
     if edit all.last() is some(last) and last.1 == start {
-      is_dusk = is_dark(place, start) and not is_dark(place, start - 1)
+      due_out = start + plan.hours_early * 60
+      is_dusk = is_dark(place, due_out) and not is_dark(place, due_out - 1)
       is_call_out = is_dusk and start / 1440 == plan.quiet_nights and not plan.from_dusk.is_empty()
       if not is_call_out and is_quiet(place, plan, start) == is_quiet(place, plan, start - 1) {
         last.1 += 60
