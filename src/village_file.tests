@@ -30,6 +30,10 @@ test "every kind of line is read" {
   expect parse("\u{feff}" + sample.replace("\n", "\r\n")) == place
 }
 
+test "a tab is read as a space, even inside a name" {
+  expect parse(sample.replace(" ", "\t")) == parse(sample)
+}
+
 // The message for the sample with one piece of it changed.
 fn complaint(from: Str, to: Str) -> Text {
   _ = parse(sample.replace(from, to)) catch mistake { return mistake.text() }
