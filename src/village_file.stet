@@ -26,7 +26,8 @@ type Tenths = Decimal(1)
 type Entry { line: Int, keyword: Str, name: Str, rest: Str }
 
 pub fn parse(text: Str) -> Village {
-  entries = split_entries(text)
+  spaced = text.replace("\t", " ")
+  entries = split_entries(spaced)
   var place = Village(read_channel(entries))
   for entry in entries {
     add_entry(edit place, entry) catch village.Problem(problem) { fail entry.mistake("{problem}") }
@@ -46,7 +47,7 @@ fn split_entries(text: Str) -> List<Entry> {
     line = index + 1
     content = unicode.trim(whole.cut('#').0)
     if content.is_empty() { continue }
-    if content.char_list().any(c => c != '\t' and c.is_unsafe_to_print()) {
+    if content.char_list().any(c => c.is_unsafe_to_print()) {
       fail Mistake { line, message: "there's a control character in this line" }
     }
 
@@ -61,7 +62,7 @@ fn split_entries(text: Str) -> List<Entry> {
 // Returns the first word, and what follows it.
 fn first_word(text: Str) -> (Str, Str) {
   trimmed = unicode.trim(text)
-  end = trimmed.find_in(ascii_set(" \t")) else trimmed.size
+  end = trimmed.find_or_end(' ')
   (trimmed[..end], unicode.trim(trimmed[end..]))
 }
 
