@@ -1,0 +1,33 @@
+#!/bin/sh
+# Adds the library to a new program, as a user would, and plans a village with it.
+set -eu
+
+library=$(cd "$(dirname "$0")/.." && pwd)
+scratch=$(mktemp -d)
+trap 'rm -rf "$scratch"' EXIT
+cd "$scratch"
+stet new user tool empty
+cd user
+stet add "$library" village/meltwater
+
+cat > src/main.stet <<'END'
+import village/meltwater { Channel, Ditch, Flow, Night, Plot, Village }
+
+fn main() {
+  night = Night { dusk: 20, dawn: 6 }
+  var place = Village(Channel { days: 1, night, flow_by_hour: [Flow(10_000); 24] })
+  place.add_ditch(Ditch { name: "Upper", fill_minutes: 40, drain_minutes: 0, seepage: 0 })
+  place.add_plot(Plot { name: "Peas", kind: :field, share: 1 }, "Dolma", "Upper")
+  place.add_plot(Plot { name: "Oats", kind: :field, share: 1 }, "Tashi", "Upper")
+  for _ in 0..2 {
+    rota = meltwater.plan(place)
+    first = meltwater.moves(place, rota)[0]
+    Console.print("{place.holdings[first.plot].plot.name} {rota.timetable.received_by(first.plot)}")
+    meltwater.carry_forward(edit place, rota)
+  }
+}
+END
+
+# Each has half of the 1,400 minutes that the filling leaves, and they take turns to go first.
+stet run > printed
+printf 'Peas 420000000\nOats 420000000\n' | diff - printed
