@@ -57,7 +57,7 @@ pub fn Village.new(channel: Channel) -> Village { Village { channel } }
 
 // Adds a ditch that branches from the one named `source`, or from the channel if that's none. The
 // source has to be added first, so ditches can't form a loop.
-pub fn Village.add_ditch(edit self, take ditch: Ditch, source: Str? = none) {
+pub fn Village.add_ditch(edit self, take ditch: Ditch, source: Str? = none) fails Problem {
   @check_name_is_free(ditch.name)
   var route = @route_through(source)
   route.push(@ditches.size)
@@ -66,7 +66,8 @@ pub fn Village.add_ditch(edit self, take ditch: Ditch, source: Str? = none) {
 }
 
 // Adds a plot that draws from the ditch named `source`, or from the channel if that's none.
-pub fn Village.add_plot(edit self, take plot: Plot, holder: Str, source: Str? = none) {
+pub fn Village.add_plot(edit self, take plot: Plot, holder: Str, source: Str? = none)
+    fails Problem {
   @check_name_is_free(plot.name)
   route = @route_through(source)
   known = @find_household(holder)

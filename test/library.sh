@@ -2,7 +2,7 @@
 # Adds the library to a new program, as a user would, and plans a village with it.
 set -eu
 
-library=$(cd "$(dirname "$0")/.." && pwd)
+library=$PWD
 scratch=$(mktemp -d)
 trap 'rm -rf "$scratch"' EXIT
 cd "$scratch"

@@ -3,6 +3,10 @@
 # branching ditches, through a cycle of 30 days.
 set -eu
 
+scratch=$(mktemp -d)
+trap 'rm -rf "$scratch"' EXIT
+cd "$scratch"
+
 awk 'BEGIN {
   print "cycle: 30 days"
   print "night: 20:00 to 06:00"

@@ -1,7 +1,7 @@
 // These tests run the real command on a simulated machine.
 import server/scenarios { CommandResult, run_command, start_command, write_file }
-import ./printout
-import ./samples { Sketch }
+import ../printout
+import ../samples { Sketch }
 
 // The channel brings 600 liters in every minute.
 const channel_lines = """
@@ -113,7 +113,7 @@ test "moving the gates as printed, cycle after cycle, brings what's printed" (dr
   sketch = drawn.with_finite_ponds()
   place = sketch.village()
   var is_refused = place.holdings.is_empty()
-  _ = rota.plan(place) catch rota.Unreachable(_) { is_refused = true }
+  _ = meltwater.plan(place) catch meltwater.Unreachable(_) { is_refused = true }
   with_tool(() => {
     ran = run_command("--cycles 3", input: sketch.file_text())
     expect ran.exit_code == if is_refused { 1 } else { 0 }
@@ -121,7 +121,7 @@ test "moving the gates as printed, cycle after cycle, brings what's printed" (dr
   })
 }
 
-const example: [u8] = embed "../examples/village.txt"
+const example: [u8] = embed "../../examples/village.txt"
 
 // Within these cycles, the nunnery falls behind with its nights and is called out at dusk.
 test "the example village's season comes true as printed" with scenarios {
@@ -129,7 +129,7 @@ test "the example village's season comes true as printed" with scenarios {
   with_tool(() => {
     output = run_command("--cycles 12", input: text).stdout
     expect output.contains("Night 1  20:00  Nunnery  opens")
-    printout.expect_it_comes_true(village_file.parse(text), output, cycles: 12)
+    printout.expect_it_comes_true(meltwater.parse(text), output, cycles: 12)
   })
 }
 
@@ -144,7 +144,7 @@ test "a cycle's last ditches drain while the next cycle fills them" with scenari
   with_tool(() => {
     output = run_command("--cycles 3", input: input).stdout
     expect output.contains("Day 2  06:50  Dolma  shuts Peas")
-    printout.expect_it_comes_true(village_file.parse(input), output, cycles: 3)
+    printout.expect_it_comes_true(meltwater.parse(input), output, cycles: 3)
   })
 }
 

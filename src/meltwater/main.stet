@@ -1,10 +1,8 @@
 // The command: reads a village file, and prints its rota.
 import cli
 import io
+import meltwater
 import system
-import ./report
-import ./rota
-import ./village_file
 
 type Cycles = Int where it >= 1, "has to be at least 1"
 
@@ -27,15 +25,15 @@ fn read_input(file: cli.File?) -> List<u8> {
 fn run(options: Options) {
   input = read_input(options.file) catch e { fail Failure.unreadable("{e}") }
   text = input.utf8() else fail Failure.unreadable("the village file isn't UTF-8 text")
-  var village = village_file.parse(text)
+  var village = meltwater.parse(text)
   for cycle in 1..=options.cycles {
-    planned = rota.plan(village)
+    planned = meltwater.plan(village)
     gap = if cycle > 1 { "\n" } else { "" }
-    io.write_stdout("{gap}Cycle {cycle}: {report.render(village, planned)}") catch e {
+    io.write_stdout("{gap}Cycle {cycle}: {meltwater.render(village, planned)}") catch e {
       fail Failure.output_lost("the output is incomplete: {e}")
     }
 
-    rota.carry_forward(edit village, planned)
+    meltwater.carry_forward(edit village, planned)
   }
 }
 
@@ -47,8 +45,8 @@ fn main() -> u8 {
   options = cli.read<Options>("meltwater") catch e { return cli.report(e) }
   run(options) catch e {
     return match e {
-      village_file.Mistake(mistake) => report_error(1, mistake.text())
-      rota.Unreachable(unreachable) => report_error(1, unreachable.text())
+      meltwater.Mistake(mistake) => report_error(1, mistake.text())
+      meltwater.Unreachable(unreachable) => report_error(1, unreachable.text())
       Failure(:unreadable(message)) => report_error(2, message)
       Failure(:output_lost(message)) => report_error(3, message)
     }
