@@ -312,6 +312,10 @@ fn Layout.end_turn(edit self, plot: Size, end: Size, poured: Milliliters, kept: 
 
   claim if kept == old @wet.size { @received[plot] == old @received[plot] + poured }
 
+  // Drainage that the plot is owed is never let go.
+  spec with_drainage = old @received[plot] + poured + (old self).drainage(plot, kept).water
+  claim if with_drainage <= @dues[plot] { @received[plot] == with_drainage }
+
   room = @dues[plot] - @received[plot] - poured + @village.channel.peak_minute()
   drainage = at_most(@drainage(plot, kept), room)
   @wet.truncate(kept)

@@ -136,3 +136,19 @@ test "a night is worked only if the crops couldn't do without it" (sketch: Sketc
   // No need is above this level, and a plot with no need would take more than the channel brings.
   expect not is_sure_to_fit(place, open, level: 100_000_000_000)
 }
+
+// The claims on a whole rota let a plot's gate be shut at any time during its drainage.
+test "drainage is let go only by a plot that has its due" (sketch: Sketch, has_history: Bool) {
+  set_time_limit(120s)
+  place = with_history(each(sketch, sketch.on_afternoon_water()).village(), has_history)
+  planned = rota.plan(place) catch rota.Unreachable(_) { return }
+  var received = List.filled(place.holdings.size, 0)
+  for slot in planned.timetable.slots {
+    :watering(turn) = slot.use else continue
+    received[turn.plot] += turn.poured + turn.drainage.water
+    plot = place.holdings[turn.plot].plot
+    draining_time = turn.drainage.ditches.sum(ditch => place.ditches[ditch].drain_minutes)
+    expect turn.drainage.minutes == draining_time
+      or received[turn.plot] >= min(planned.level * plot.share, plot.need else Int.max_value())
+  }
+}
