@@ -6,12 +6,21 @@
 - **What is night duty?** Here it's the minutes that a household's own turns take at night, and not
   a separate watch on the channel. It's evened out in proportion to shares, as far as the turns
   allow, so a household whose turns are short has less of it. It may have none, if moving its turn
-  to the night would make the busier households' nights longer still.
+  to the night would make the busier households' nights longer still. Where the water runs for
+  only an hour or two after dusk, a call-out can be thirty cycles in coming, since being "a night
+  behind" is measured from dusk to dawn.
+- **Is moving a gate at night a duty?** Here it isn't, for the pond's gates or after drainage. So a
+  rota can say "Nobody waters at night" and still have the pond's holder up at 03:00 in every cycle.
 - **What may rotation cost?** Here even nights come first. Starting at another plot changes the gap
   between a plot's turns, which can be nearly two cycles, and starting partway down a branch costs a
   second filling of it. Moving a turn to dusk costs a filling of its ditches, and of those of the
   turn that it interrupts. With a one-day cycle and long ditches, that can halve what a share is
-  worth in that cycle to the plots that go short.
+  worth in that cycle to the plots that go short. It can also leave crops short when another order
+  would meet every need. The alternative is a limit on the water that may be given up.
+- **Should the village lose water to stay in at night?** Here no night work counts as even nights, so
+  an order that keeps everybody in can win in every cycle. With a one-day cycle, long ditches and
+  water that stops soon after dusk, that can cost nearly half of the season's water. Putting the
+  water first would leave the evenings to the one or two households whose turns can reach them.
 - **How much drains after a gate closes?** The spec lists no input for it, so the keeper gives each
   ditch a draining time beside its filling time.
 - **Does a ditch stay wet from one cycle to the next?** Here it doesn't. If one cycle ends on a
@@ -59,6 +68,8 @@
   its gate is then printed as shut and opened in the same minute.
 - A share's worth is one that fits where a milliliter more doesn't. Rarely, a higher one would fit.
 - If some plot can't be given even a minute's water, there's no rota, and the message names it.
+  Only the orders of the ring are tried, so where filling takes nearly all of the water, listing the
+  ditches in another order may give a rota.
 - "Night 2" runs from the dusk of day 2 to the next dawn. Printed liters are rounded down.
 - Names are compared without regard to case. No two ditches or plots have the same name, and none is
   named "channel".
