@@ -1,33 +1,9 @@
 # Notes
 
 ## Open questions
-- **What is "shared by weights"?** Here the water that arrives is in proportion to the shares, and
-  no plot is due more than it needs. The other reading divides the missing water by the shares.
-- **What is night duty?** Here it's the minutes that a household's own turns take at night, and not
-  a separate watch on the channel. It's evened out in proportion to shares, as far as the turns
-  allow, so a household whose turns are short has less of it. It may have none, if moving its turn
-  to the night would make the busier households' nights longer still. Where the water runs for
-  only an hour or two after dusk, a call-out can be thirty cycles in coming, since being "a night
-  behind" is measured from dusk to dawn.
-- **Is moving a gate at night a duty?** Here it isn't, for the pond's gates or after drainage. So a
-  rota can say "Nobody waters at night" and still have the pond's holder up at 03:00 in every cycle.
-- **What may rotation cost?** Here even nights come first. Starting at another plot changes the gap
-  between a plot's turns, which can be nearly two cycles, and starting partway down a branch costs a
-  second filling of it. Moving a turn to dusk costs a filling of its ditches, and of those of the
-  turn that it interrupts. With a one-day cycle and long ditches, that can halve what a share is
-  worth in that cycle to the plots that go short. It can also leave crops short when another order
-  would meet every need. The alternative is a limit on the water that may be given up.
-- **Should the village lose water to stay in at night?** Here no night work counts as even nights, so
-  an order that keeps everybody in can win in every cycle. With a one-day cycle, long ditches and
-  water that stops soon after dusk, that can cost nearly half of the season's water. Putting the
-  water first would leave the evenings to the one or two households whose turns can reach them.
-- **How much drains after a gate closes?** The spec lists no input for it, so the keeper gives each
-  ditch a draining time beside its filling time.
-- **Does a ditch stay wet from one cycle to the next?** Here it doesn't. If one cycle ends on a
-  ditch and the next begins on it, its gate is shut and opened again in the same minute, and the
-  whole filling time is allowed. A real ditch would fill sooner, and spill until the next gate opens.
-- **Does the pond share in a shortage?** Here it has a share like any plot. Letting its water out
-  again isn't scheduled, and its room is the same in each cycle until the keeper changes it.
+- **Which is "the first pond whose gates move that night"?** It matters only in a village with
+  several ponds and no field or garden. Here it's the pond with the night's earliest move, and not
+  the one that's listed first.
 
 ## Rules that must always hold
 1. Every minute of the cycle belongs to exactly one turn, filling or idle spell.
@@ -37,13 +13,19 @@
 4. Water that drains into my plot after the gate closes counts toward my share, and the rota never
    promises water that the channel didn't bring.
 5. If we open and shut the gates as printed, each plot gets what's printed.
-6. Night work goes round, and doesn't stay with one household.
+6. Night work goes round as far as rule 7 allows. Where they clash, the water wins.
+7. Sparing or sharing the nights never costs the crops more than a tenth of their water.
+8. Whoever gets up for the pond is credited for it, and that duty goes round.
 
 ## Other rules
+- Shares divide the water that arrives, and no plot is due more than it needs.
+- The pond has its share in a shortage, like any plot. Letting its water out again isn't scheduled,
+  and its room is the same in each cycle until the keeper changes it.
 - The whole channel goes to one plot at a time, so the whole village bears seepage and filling.
 - Turns go from head to tail, one branch at a time, in the file's order. Ponds come last.
-- A ditch takes its stated time to fill at any flow. It's dry at the start of a cycle, and once the
-  water has left it.
+- The keeper gives each ditch's draining time, beside its filling time.
+- A ditch takes its stated time to fill at any flow. It's dry once the water has left it, and when a
+  cycle begins, even if the last cycle ended on it.
 - A ditch gives back `drain / fill` of the water that filled it, less seepage, to the last plot that
   it served. The last turn's ditches may drain into the first minutes of the next cycle.
 - Gates that move in the same minute move in the printed order, and the older cycle's go first.
@@ -55,6 +37,8 @@
 - If the fields and gardens can get all that they need, they work as few nights as that takes, and
   those are the cycle's last. The pond has the other nights, and any time when the next plot can't
   begin.
+- Among the rotas that keep rule 7, even nights come first, and no night work counts as even.
+  Beginning at another plot changes the gap between a plot's turns, which can be nearly two cycles.
 - No rota is used if simply beginning at another plot would bring the crops more water, with nights
   that are at least as even.
 - If a household is more than a night behind the busiest, share for share, and the best choice of
@@ -62,7 +46,10 @@
   Those furthest behind go first, up to about a night's worth. It's only done if the nights come out
   more even. If the water would stop before the first one's ditches were full, it's called out
   earlier, by as few whole hours as will do.
-- Filling one's ditches at night is night duty. Filling the pond and waiting for drainage aren't.
+- Night work on crops is a household's own minutes of filling and watering. Its moves after drainage
+  add nothing. It's evened out in proportion to field and garden shares, as far as the turns allow,
+  so a household whose turns are short has less of it, and may have none. Being "a night behind" is
+  measured from dusk to dawn, so where the water stops soon after dusk, a call-out is slow in coming.
 - Crops keep their order, so if the next can't fill its ditches before the water stops, those behind
   it wait too. A turn that stopped at dawn or dusk to make way goes on if the next can't begin, and
   its gate is then printed as shut and opened in the same minute.
