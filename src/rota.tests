@@ -132,6 +132,44 @@ test "the crops don't lose water so that one household can have all the nights" 
   expect night_duty.minutes_by_household(place, plan(place).timetable) == [60, 60]
 }
 
+// Beginning at Oats keeps everybody in, but fills both ditches twice.
+test "two thirds of the water isn't given up to save six minutes after dusk" {
+  var place = samples.with_long_spur()
+  place.add_plot(field("Barley"), "Dolma", "Spur")
+  place.add_plot(field("Peas", share: 2), "Tashi")
+  place.add_plot(field("Oats", share: 3), "Padma")
+  place.add_plot(pond("Zing", liters: 600_000), "Nunnery", "Spur")
+  expect plan(place).level == 30_600_000
+  expect night_duty.minutes_by_household(place, plan(place).timetable) == [6, 0, 0, 0]
+}
+
+// Tashi's turn comes last only if the cycle begins at Oats, which fills both ditches twice.
+fn three_neighbors() -> Village {
+  var place = samples.with_long_spur()
+  place.add_plot(field("Barley"), "Dolma")
+  place.add_plot(field("Peas"), "Tashi", "Spur")
+  place.add_plot(field("Oats"), "Padma", "Spur")
+  place
+}
+
+test "two thirds of the water isn't given up to put the next household out" {
+  var place = three_neighbors()
+  place.add_night_minutes(0, 60)
+  place.add_night_minutes(2, 60)
+  expect liters(place) == [72_000, 72_000, 72_000]
+}
+
+test "over a season, the nights go round without costing a tenth of the water" {
+  var place = three_neighbors()
+  for _ in 0..60 {
+    rota = plan(place)
+    expect rota.level >= 64_800_000
+    carry_forward(edit place, rota)
+  }
+
+  expect place.households.all(household => household.night_minutes > 0)
+}
+
 fn due_to_crops(place: Village, rota: Rota) -> Int {
   crops = place.holdings.map(holding => holding.plot).filter(plot => plot.kind != :pond)
   crops.sum(plot => min(rota.level * plot.share, plot.need else Int.max_value()))

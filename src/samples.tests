@@ -37,6 +37,14 @@ pub fn pond(name: Str, share: Share = 1, liters: Int? = none) -> Plot {
   Plot { ..field(name, share, liters), kind: :pond }
 }
 
+// One day of afternoon water, with two ditches in a row that take four of its ten hours to fill.
+pub fn with_long_spur() -> Village {
+  var place = Village(afternoon_channel())
+  place.add_ditch(ditch("Long", 120))
+  place.add_ditch(ditch("Spur", 120), "Long")
+  place
+}
+
 // The makings of a generated village. The ranges are narrow, so that plots often share a ditch.
 pub data Sketch {
   days: SketchDays,
