@@ -66,12 +66,28 @@ spec fn runs_out(village: Village, arrangement: Arrangement, level: Level) -> Bo
     and at_level(village, arrangement, level) fails OutOfTime
 }
 
+// Beginning at any plot of the ring would make the crops due at most a ninth more.
+spec fn costs_at_most_a_tenth(village: Village, rota: Rota) -> Bool {
+  every first in 0..village.holdings.count(holding => holding.plot.kind != :pond) {
+    plan_from(village, first) fails Unreachable
+      or 10 * crop_water(village, rota) >= 9 * crop_water(village, plan_from(village, first))
+  }
+}
+
+spec fn crop_water(village: Village, rota: Rota) -> Int {
+  village.holdings.sum(holding => {
+    entitled = rota.level * holding.plot.share
+    if holding.plot.kind == :pond { 0 } else { min(entitled, holding.plot.need else entitled) }
+  })
+}
+
 // Plans the village's next cycle. The plots keep their order from head to tail, as a ring, and the
 // cycle begins at whichever of them spreads the night work most evenly. If that still leaves
 // households well behind with their nights, their turns are moved to dusk.
 pub fn plan(village: Village) -> Rota {
   claim if succeeds { keeps_the_rules(village, result) }
   claim if succeeds { holds_nothing_back(village, result) }
+  claim if succeeds { costs_at_most_a_tenth(village, result) }
 
   starts = starts_that_fit(village)
   rotated = plan_from(village, best_start(starts) else 0)

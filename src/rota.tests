@@ -190,7 +190,9 @@ fn spread_after(take place: Village, rota: Rota) -> F64 {
   spread
 }
 
-test "an order with more water is passed over only for more even nights" (sketch: Sketch) {
+test "more water is passed over only for more even nights, and never over a tenth of it" (
+  sketch: Sketch,
+) {
   set_time_limit(120s)
   var place = each(sketch, sketch.on_afternoon_water()).village()
   crops = place.plots_head_to_tail().filter(plot => not place.is_pond(plot))
@@ -207,6 +209,7 @@ test "an order with more water is passed over only for more even nights" (sketch
     for first in 0..crops.size {
       order = crops[first..] + crops[..first] + copy ponds
       other = plan_in_order(place, order) catch OutOfTime(_) { continue }
+      expect 10 * due_to_crops(place, chosen) >= 9 * due_to_crops(place, other)
       expect due_to_crops(place, chosen) >= due_to_crops(place, other)
         or spread_after(place, chosen) < spread_after(place, other) + rounding
     }
