@@ -4,6 +4,9 @@
 - **Which is "the first pond whose gates move that night"?** It matters only in a village with
   several ponds and no field or garden. Here it's the pond with the night's earliest move, and not
   the one that's listed first.
+- **Should a call-out that costs too much be tried with fewer plots?** Here it isn't, since rotas
+  are to be chosen as before. So a household whose call-out always breaks rule 7 can keep another in
+  with it, whose own call-out wouldn't.
 
 ## Rules that must always hold
 1. Every minute of the cycle belongs to exactly one turn, filling or idle spell.
@@ -44,8 +47,8 @@
 - If a household is more than a night behind the busiest, share for share, and the best choice of
   who goes first leaves its turn mostly by day, that turn is moved to the first dusk that's worked.
   Those furthest behind go first, up to about a night's worth. It's only done if the nights come out
-  more even. If the water would stop before the first one's ditches were full, it's called out
-  earlier, by as few whole hours as will do.
+  more even, and rule 7 is kept. If the water would stop before the first one's ditches were full,
+  it's called out earlier, by as few whole hours as will do.
 - Night work on crops is a household's own minutes of filling and watering. Its moves after drainage
   add nothing. It's evened out in proportion to field and garden shares, as far as the turns allow,
   so a household whose turns are short has less of it, and may have none. Being "a night behind" is

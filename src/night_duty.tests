@@ -168,27 +168,3 @@ test "night work never stays with one household" (sketch: Sketch) {
     expect worked.count(minutes => minutes > 0) > 1
   }
 }
-
-type HoursAfterDusk = Int where 1 <= it <= 4
-type HalfOfFilling = Int where 1 <= it <= 120
-
-test "a household that's far behind is out at night, however long its ditches take to fill" (
-  hours: HoursAfterDusk,
-  upper: HalfOfFilling,
-  spur: HalfOfFilling,
-) {
-  var stream = afternoon_channel(days: each(3..6))
-  for hour in 20..20 + hours { stream.flow_by_hour[hour] = 10_000 }
-
-  var place = Village(stream)
-  place.add_ditch(ditch("Upper", upper))
-  place.add_ditch(ditch("Spur", spur), "Upper")
-  place.add_plot(field("Barley", share: 6), "Dolma")
-  share: Share = each(3, 6)
-  place.add_plot(field("Oats", share), "Padma")
-  place.add_plot(field("Peas"), "Tashi", "Spur")
-  place.add_plot(pond("Zing", share: 3), "Nunnery")
-  place.add_night_minutes(0, 6000)
-  place.add_night_minutes(1, 1000 * share)
-  expect work_a_cycle(edit place)[2] > 0
-}

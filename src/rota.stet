@@ -68,13 +68,18 @@ spec fn runs_out(village: Village, arrangement: Arrangement, level: Level) -> Bo
 
 // Beginning at any plot of the ring would make the crops due at most a ninth more.
 spec fn costs_at_most_a_tenth(village: Village, rota: Rota) -> Bool {
-  every first in 0..village.holdings.count(holding => holding.plot.kind != :pond) {
-    plan_from(village, first) fails Unreachable
-      or 10 * crop_water(village, rota) >= 9 * crop_water(village, plan_from(village, first))
+  every first in 0..ring_size(village) {
+    10 * crop_water(village, rota) >= 9 * crop_water_from(village, first)
   }
 }
 
+spec fn crop_water_from(village: Village, first: Size) -> Int {
+  crop_water(village, plan_from(village, first) catch Unreachable(_) { return 0 })
+}
+
 spec fn crop_water(village: Village, rota: Rota) -> Int {
+  claim result >= 0
+
   village.holdings.sum(holding => {
     entitled = rota.level * holding.plot.share
     if holding.plot.kind == :pond { 0 } else { min(entitled, holding.plot.need else entitled) }
@@ -83,27 +88,42 @@ spec fn crop_water(village: Village, rota: Rota) -> Int {
 
 // Plans the village's next cycle. The plots keep their order from head to tail, as a ring, and the
 // cycle begins at whichever of them spreads the night work most evenly. If that still leaves
-// households well behind with their nights, their turns are moved to dusk.
+// households well behind with their nights, their turns are moved to dusk. Neither may cost the
+// crops more than a tenth of the most that any beginning would bring them.
 pub fn plan(village: Village) -> Rota {
   claim if succeeds { keeps_the_rules(village, result) }
   claim if succeeds { holds_nothing_back(village, result) }
   claim if succeeds { costs_at_most_a_tenth(village, result) }
 
-  starts = starts_that_fit(village)
-  rotated = plan_from(village, best_start(starts) else 0)
-  moved = with_call_out(village, rotated) else return rotated
+  all_starts = starts_that_fit(village)
+  most_due = all_starts.map(start => start.outcome.due_to_crops).max() else 0
+  least_due = (most_due * 9).ceil_div(10)
+  starts = all_starts.filter(start => start.outcome.due_to_crops >= least_due)
+  prove every first in 0..ring_size(village) { crop_water_from(village, first) <= most_due }
+  prove all_starts.is_empty() or not starts.is_empty()
+  rotated = plan_from(village, best_start(starts)?.first else 0)
+  prove crop_water(village, rotated) >= least_due
+  moved = with_call_out(village, rotated, least_due) else return rotated
 
   // Beginning at another plot may even the nights out as well, and cost less water.
   by_moving = Outcome(village, moved)
   cheaper = starts.filter(start => start.outcome.outdoes(by_moving))
-  if best_start(cheaper) is some(first) { plan_from(village, first) } else { moved }
+  instead = best_start(cheaper) else return moved
+  prove any other in cheaper { identical(other, instead) }
+  prove any other in starts { identical(other, instead) }
+  prove any other in all_starts { identical(other, instead) }
+  prove instead.outcome.due_to_crops >= least_due
+  prove crop_water_from(village, instead.first) >= least_due
+  plan_from(village, instead.first)
 }
 
-// The rota with the overdue turns moved to dusk, if that makes the nights more even.
-fn with_call_out(village: Village, rotated: Rota) -> Rota? {
+// The rota with the overdue turns moved to dusk, if that makes the nights more even and leaves the
+// crops due at least `least_due`.
+fn with_call_out(village: Village, rotated: Rota, least_due: Int) -> Rota? {
   proved require every plot in 0..village.holdings.size { rotated.arrangement.order.has(plot) }
   claim if result is some(rota) { keeps_the_rules(village, rota) }
   claim if result is some(rota) { holds_nothing_back(village, rota) }
+  claim if result is some(rota) { crop_water(village, rota) >= least_due }
 
   from_dusk = night_duty.overdue_plots(village, rotated.timetable)
   first_out = try from_dusk.first()
@@ -118,7 +138,8 @@ fn with_call_out(village: Village, rotated: Rota) -> Rota? {
   var best: Rota? = none
   for hours_early in 0..=night_duty.most_hours_early(village, first_out) {
     moved = plan_in_order(village, order, from_dusk, hours_early) catch OutOfTime(_) { continue }
-    if night_duty.unevenness(village, moved.timetable) >= unevenness { continue }
+    outcome = Outcome(village, moved)
+    if outcome.due_to_crops < least_due or outcome.unevenness >= unevenness { continue }
     if night_duty.minutes_by_household(village, moved.timetable)[household] > minutes_out {
       return moved
     }
@@ -127,6 +148,10 @@ fn with_call_out(village: Village, rotated: Rota) -> Rota? {
   }
 
   best
+}
+
+fn ring_size(village: Village) -> Size {
+  village.holdings.count(holding => holding.plot.kind != :pond)
 }
 
 // The order of a cycle that begins at this place in the ring.
@@ -152,9 +177,17 @@ fn plan_from(village: Village, first: Size) -> Rota {
 type Start { first: Size, outcome: Outcome }
 
 fn starts_that_fit(village: Village) -> List<Start> {
+  claim every start in result {
+    start.outcome.due_to_crops == crop_water_from(village, start.first)
+  }
+
+  claim every first in 0..ring_size(village) {
+    crop_water_from(village, first) == 0 or any start in result { start.first == first }
+  }
+
   var starts = List<Start>()
-  for first in 0..village.holdings.count(holding => holding.plot.kind != :pond) {
-    rota = plan_in_order(village, order_from(village, first)) catch OutOfTime(_) { continue }
+  for first in 0..ring_size(village) {
+    rota = plan_from(village, first) catch Unreachable(_) { continue }
     starts.push(Start { first, outcome: Outcome(village, rota) })
   }
 
@@ -163,15 +196,28 @@ fn starts_that_fit(village: Village) -> List<Start> {
 
 // Night work comes first, and where that's equal, more water is better. But wasting the night's
 // water would ease the strain too, so a start that's outdone is never chosen.
-fn best_start(starts: [Start]) -> Size? {
+fn best_start(starts: [Start]) -> Start? {
+  claim if result is some(best) {
+    any start in starts { identical(start, best) }
+  }
+
+  claim starts.is_empty() or result is not none
+
+  // Nothing outdoes the start with the most water.
+  prove if starts.max_by(start => start.outcome.due_to_crops) is some(richest) {
+    not starts.any(other => other.outcome.outdoes(richest.outcome))
+  }
+
   worthwhile = starts.filter(start => not starts.any(other => other.outcome.outdoes(start.outcome)))
-  worthwhile.min_by(start => (start.outcome.strain, -start.outcome.level))?.first
+  worthwhile.min_by(start => (start.outcome.strain, -start.outcome.level))
 }
 
 // What rotas are compared by.
 type Outcome { level: Level, due_to_crops: Int, strain: F64, unevenness: F64 }
 
 fn Outcome.new(village: Village, rota: Rota) -> Outcome {
+  claim result.due_to_crops == crop_water(village, rota)
+
   Outcome {
     level: rota.level,
     due_to_crops: village.holdings.sum(holding => {

@@ -1,5 +1,6 @@
 import ./channel { Channel }
 import ./samples { Sketch, afternoon_channel, ditch, field, pond, steady_channel }
+import ./village { Share }
 
 // What each plot receives in the village's next rota.
 fn liters(place: Village) -> List<Int> {
@@ -216,4 +217,42 @@ test "more water is passed over only for more even nights, and never over a tent
 
     carry_forward(edit place, chosen)
   }
+}
+
+type HoursAfterDusk = Int where 1 <= it <= 4
+type HalfOfFilling = Int where 1 <= it <= 120
+
+test "a household far behind is out at night, however long its ditches, if the water allows" (
+  hours: HoursAfterDusk,
+  upper: HalfOfFilling,
+  spur: HalfOfFilling,
+) {
+  var stream = afternoon_channel(days: each(3..6))
+  for hour in 20..20 + hours { stream.flow_by_hour[hour] = 10_000 }
+
+  var place = Village(stream)
+  place.add_ditch(ditch("Upper", upper))
+  place.add_ditch(ditch("Spur", spur), "Upper")
+  place.add_plot(field("Barley", share: 6), "Dolma")
+  share: Share = each(3, 6)
+  place.add_plot(field("Oats", share), "Padma")
+  place.add_plot(field("Peas"), "Tashi", "Spur")
+  place.add_plot(pond("Zing", share: 3), "Nunnery")
+  place.add_night_minutes(0, 6000)
+  place.add_night_minutes(1, 1000 * share)
+  if night_duty.minutes_by_household(place, plan(place).timetable)[2] > 0 { return }
+
+  // It stays in only if there's a way to call it out, and each way costs over a tenth of the water.
+  orders: List<List<Size>> = [[0, 1, 2, 3], [1, 2, 0, 3], [2, 0, 1, 3]]
+  most = orders.map(order => due_to_crops(place, plan_in_order(place, order))).max() else never
+  order = plan(place).arrangement.order.sorted_by(plot => (plot == 3, plot == 2))
+  var ways = 0
+  for hours_early in 0..=night_duty.most_hours_early(place, 2) {
+    moved = plan_in_order(place, order, [2], hours_early)
+    if night_duty.minutes_by_household(place, moved.timetable)[2] == 0 { continue }
+    expect 10 * due_to_crops(place, moved) < 9 * most
+    ways += 1
+  }
+
+  expect ways > 0
 }
