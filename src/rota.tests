@@ -115,6 +115,19 @@ test "in a shortage, a steady channel is idle only for minutes too few to share"
   expect idle < step
 }
 
+// With a little more than 108,000 L a share, Tashi fills his ditch for a few minutes' water. With a
+// tenth more, it's too late for that, and the pond has the evening instead.
+test "a worth that fits is found beyond some that don't" {
+  var place = Village(afternoon_channel(days: 2))
+  place.add_ditch(ditch("Long", 90))
+  place.add_ditch(ditch("Spur", 120))
+  place.add_plot(field("Barley", share: 2), "Dolma", "Spur")
+  place.add_plot(field("Peas", share: 2), "Tashi", "Long")
+  place.add_plot(pond("Zing", liters: 600_000), "Nunnery")
+  expect plan(place).level == 118_800_000
+  expect liters(place) == [237_600, 237_600, 118_800]
+}
+
 test "a channel that never runs is reported" {
   var place = Village(Channel { ..steady_channel(), flow_by_hour: [0; 24] })
   place.add_plot(field("Peas"), "Dolma")
