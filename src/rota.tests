@@ -128,6 +128,35 @@ test "a worth that fits is found beyond some that don't" {
   expect liters(place) == [237_600, 237_600, 118_800]
 }
 
+// Tries each percent up to ten times the worth, or until the plots are due more than ever comes.
+fn expect_no_higher_percent_fits(place: Village, rota: Rota) {
+  if place.holdings.all(holding => holding.plot.need == shares.due(holding.plot, rota.level)) {
+    return
+  }
+
+  brought = place.channel.flow_by_hour.sum() * 3600 * place.channel.days
+  for percent in 101..=1000 {
+    higher = max(rota.level * percent / 100, rota.level + 1)
+    if place.holdings.sum(holding => shares.due(holding.plot, higher)) > brought { return }
+    expect at_level(place, rota.arrangement, higher) fails OutOfTime { .. }
+  }
+}
+
+// A higher worth can fit where a lower one doesn't if a pond can use the end of a day.
+test "no worth that's some percent higher fits with the same order and nights" (
+  sketch: Sketch,
+  pond_share: samples.Small,
+) {
+  set_time_limit(120s)
+  var place = each(sketch, Sketch { ..sketch.on_afternoon_water(), days: 2 }).village()
+  if pond_share > 0 { place.add_plot(pond("Zing", pond_share), "Nunnery") }
+  if not place.households.is_empty() { place.add_night_minutes(0, each(0, 6000)) }
+  expect_no_higher_percent_fits(place, plan(place) catch Unreachable(_) { return })
+  for first in 0..ring_size(place) {
+    expect_no_higher_percent_fits(place, plan_from(place, first) catch Unreachable(_) { continue })
+  }
+}
+
 test "a channel that never runs is reported" {
   var place = Village(Channel { ..steady_channel(), flow_by_hour: [0; 24] })
   place.add_plot(field("Peas"), "Dolma")
