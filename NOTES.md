@@ -56,7 +56,6 @@
 - Crops keep their order, so if the next can't fill its ditches before the water stops, those behind
   it wait too. A turn that stopped at dawn or dusk to make way goes on if the next can't begin, and
   its gate is then printed as shut and opened in the same minute.
-- A share's worth is one that fits where a milliliter more doesn't. Rarely, a higher one would fit.
 - If some plot can't be given even a minute's water, there's no rota, and the message names it.
   Only the orders of the ring are tried, so where filling takes nearly all of the water, listing the
   ditches in another order may give a rota.

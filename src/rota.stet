@@ -3,6 +3,7 @@ import ./ditch_rules
 import ./layout { Arrangement, OutOfTime }
 import ./night_duty
 import ./shares { Level, has_its_need }
+import ./supply
 import ./timetable { Timetable }
 import ./village { Village }
 import ./water_balance
@@ -50,6 +51,7 @@ spec fn is_fair(village: Village, rota: Rota) -> Bool {
 // Fairness alone would allow a share to be worth almost nothing.
 spec fn holds_nothing_back(village: Village, rota: Rota) -> Bool {
   is_as_high_as_fits(village, rota)
+    and no_higher_percent_fits(village, rota)
     and (rota.arrangement.quiet_nights == 0 or every holding in village.holdings {
       holding.plot.kind == :pond or has_its_need(holding.plot, rota.level)
     })
@@ -59,6 +61,16 @@ spec fn holds_nothing_back(village: Village, rota: Rota) -> Bool {
 spec fn is_as_high_as_fits(village: Village, rota: Rota) -> Bool {
   (every holding in village.holdings { has_its_need(holding.plot, rota.level) })
     or (Level.of(rota.level + 1) is some(higher) and runs_out(village, rota.arrangement, higher))
+}
+
+// Nor would any whole number of percent more, as far as a count of the water says is worth trying.
+spec fn no_higher_percent_fits(village: Village, rota: Rota) -> Bool {
+  every percent: Int {
+    higher = rota.level * percent / 100
+    if percent > 100 and rota.level < higher <= supply.ceiling(village) {
+      Level.of(higher) is some(level) and runs_out(village, rota.arrangement, level)
+    }
+  }
 }
 
 spec fn runs_out(village: Village, arrangement: Arrangement, level: Level) -> Bool {
@@ -270,9 +282,48 @@ fn plan_in_order(
   best_from(village, arrangement, 1)
 }
 
+// Finds a level that fits in the cycle, where no whole number of percent more does. One can fit
+// above some that don't, as when a longer turn leaves the evening to a pond and so saves a filling.
+// It fails if `lowest` doesn't fit.
+fn best_from(village: Village, arrangement: Arrangement, lowest: Level) -> Rota {
+  proved require every plot in 0..village.holdings.size { arrangement.order.has(plot) }
+  claim if succeeds { keeps_the_rules(village, result) }
+  claim if succeeds { result.arrangement == arrangement and result.level >= lowest }
+  claim if succeeds { is_as_high_as_fits(village, result) }
+  claim if succeeds { no_higher_percent_fits(village, result) }
+
+  var best = by_halves(village, arrangement, lowest)
+  ceiling = supply.ceiling(village)
+  while percent_higher(village, best, ceiling) is some(level) {
+    best = by_halves(village, arrangement, level)
+  }
+
+  best
+}
+
+// The first level that's a whole number of percent above the rota's, and fits as well.
+fn percent_higher(village: Village, rota: Rota, ceiling: Int) -> Level? {
+  proved require every plot in 0..village.holdings.size { rota.arrangement.order.has(plot) }
+  proved require ceiling == supply.ceiling(village)
+  claim if result is some(level) {
+    level > rota.level
+  } else {
+    no_higher_percent_fits(village, rota)
+  }
+
+  var percent = 100
+  loop {
+    percent += 1
+    level = rota.level * percent / 100
+    if level > ceiling { return none }
+    if level == rota.level { continue }
+    return (at_level(village, rota.arrangement, level) catch OutOfTime(_) { continue }).level
+  }
+}
+
 // Searches by halves for a level that fits in the cycle, where the next one up doesn't. It fails if
 // `lowest` doesn't fit.
-fn best_from(village: Village, arrangement: Arrangement, lowest: Level) -> Rota {
+fn by_halves(village: Village, arrangement: Arrangement, lowest: Level) -> Rota {
   proved require every plot in 0..village.holdings.size { arrangement.order.has(plot) }
   claim if succeeds { keeps_the_rules(village, result) }
   claim if succeeds { result.arrangement == arrangement and result.level >= lowest }
