@@ -1,5 +1,5 @@
 import ./layout { Arrangement, OutOfTime }
-import ./samples { Sketch, ditch, field, steady_channel }
+import ./samples { Sketch, afternoon_channel, ditch, field, steady_channel }
 
 test "the ceiling allows for seepage" {
   var place = Village(steady_channel())
@@ -7,6 +7,24 @@ test "the ceiling allows for seepage" {
   place.add_plot(field("Near"), "Dolma")
   place.add_plot(field("Far"), "Tashi", "Leaky")
   expect ceiling(place) == 288_000_000
+}
+
+test "the ceiling allows for filling a ditch each day, less what drains from it" {
+  var place = Village(afternoon_channel(days: 3))
+  place.add_ditch(ditch("Long", 500, drain: 50))
+  place.add_plot(field("Peas"), "Dolma", "Long")
+  expect ceiling(place) == 3 * 150 * 600_000
+}
+
+test "the ceiling leaves out a flood that's over before the ditch is full" {
+  var stream = afternoon_channel()
+  stream.flow_by_hour[11] = 10_000_000
+  var place = Village(stream)
+  place.add_ditch(ditch("Long", 60))
+  place.add_plot(field("Peas"), "Dolma", "Long")
+
+  // The count allows for a filling in each of the nine weak hours, and still falls far short of it.
+  expect ceiling(place) == 9 * 540 * 600_000
 }
 
 test "the ceiling is no higher than it takes to meet every need" {
