@@ -57,9 +57,27 @@ pub fn Channel.water_in(self, minute: Int) -> Milliliters {
 pub fn Channel.water_between(self, start: Int, end: Int) -> Milliliters {
   claim result == @brought(start, end)
 
-  var total = 0
-  for minute in start..end { total += @water_in(minute) }
+  var total = 0, now = start
+  while now < end {
+    invariant total == @brought(start, now) and start <= now <= max(start, end)
+
+    minutes = min(start_of_next_hour(now), end) - now
+    proof flow_is_steady(self, start, now, minutes)
+    total += minutes * @water_in(now)
+    now += minutes
+  }
+
   total
+}
+
+// The flow is the same all through an hour, so its minutes can be taken together.
+proof fn flow_is_steady(stream: Channel, start: Int, now: Int, minutes: Int) {
+  require start <= now and 0 <= minutes <= 60 - now.floor_mod(60)
+
+  claim stream.brought(start, now + minutes)
+    == stream.brought(start, now) + minutes * stream.brings(now)
+
+  if minutes > 0 { flow_is_steady(stream, start, now, minutes - 1) }
 }
 
 // The water in one minute of the highest flow. Turns are whole minutes, so this is how closely a
@@ -97,21 +115,10 @@ pub fn Channel.flows_until(self, start: Int) -> Int {
   claim result <= @cycle_minutes()
   claim @runs(start, result)
 
-  var minute = start
-
-  // Every day has the same flows, so a channel that runs for a whole day never stops.
-  for hours in 0..24 {
-    invariant minute.floor_div(60) == start.floor_div(60) + hours
-    invariant @runs(start, minute)
-
-    if @water_in(minute) == 0 { return min(minute, @cycle_minutes()) }
-    minute = start_of_next_hour(minute)
-  }
-
-  prove every later in start..@cycle_minutes() { @brings(later) > 0 } by {
-    same_hour = start.floor_div(60) + (later.floor_div(60) - start.floor_div(60)).floor_mod(24)
-    prove @brings(later) == @brings(max(same_hour * 60, start))
-  }
-
-  @cycle_minutes()
+  // Every day has the same flows, so a dry hour comes later today, or else it's tomorrow's first.
+  now = @clock_hour(start)
+  first_dry = @flow_by_hour.find(0) else return @cycle_minutes()
+  hours = @flow_by_hour[now..].find(0) else (24 - now + first_dry)
+  stops = (start.floor_div(minutes_per_hour) + hours) * minutes_per_hour
+  min(max(stops, start), @cycle_minutes())
 }

@@ -63,6 +63,7 @@ type Layout {
   from_dusk: [Size],
   call_out: Int,  // the minute from which those go ahead
   line: [Size],   // the plots in order, less those at the front that have had their due
+  ponds: [Size],  // in the same order
   received: List<Milliliters>,
   wet: List<WetDitch> = [],  // from the channel down
   timetable: Timetable,
@@ -124,6 +125,7 @@ pub fn lay_out(village: Village, dues: [Milliliters], arrangement: Arrangement) 
   }
 
   dusk = arrangement.quiet_nights * minutes_per_day + village.channel.daylight_minutes()
+  ponds = arrangement.order.filter(plot => village.is_pond(plot))
   var layout = Layout {
     village,
     dues,
@@ -131,6 +133,7 @@ pub fn lay_out(village: Village, dues: [Milliliters], arrangement: Arrangement) 
     from_dusk: arrangement.from_dusk,
     call_out: dusk - arrangement.hours_early * minutes_per_hour,
     line: arrangement.order,
+    ponds,
     received: List.filled(dues.size, Milliliters(0)),
     timetable: Timetable(),
   }
@@ -156,17 +159,13 @@ fn Layout.is_quiet_night(self, minute: Size) -> Bool {
 
 // `after` is the plot whose turn is just ending.
 fn Layout.next_in_line(self, now: Size, after: Size?) -> Size? {
-  if @is_quiet_night(now) { return @next_pond(after) }
+  if @is_quiet_night(now) { return @first_owed(@ponds, after) }
   called_out = if now >= @call_out { @first_owed(@from_dusk, after) } else { none }
   called_out else @first_owed(@line, after)
 }
 
 fn Layout.first_owed(self, plots: [Size], after: Size?) -> Size? {
   plots.first_where(plot => plot != after and @is_owed(plot))
-}
-
-fn Layout.next_pond(self, after: Size?) -> Size? {
-  @line.first_where(plot => @village.is_pond(plot) and plot != after and @is_owed(plot))
 }
 
 // When a turn that's under way at `now` has to stop, even if the plot is still owed water.
@@ -198,7 +197,7 @@ fn Layout.next_turn(self, now: Size, after: Size? = none) -> Size? {
 
   plot = try @next_in_line(now, after)
   if @can_begin(plot, now) { return plot }
-  pond = try @next_pond(after)
+  pond = try @first_owed(@ponds, after)
   if @can_begin(pond, now) { pond } else { none }
 }
 
