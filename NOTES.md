@@ -1,6 +1,11 @@
 # Notes
 
 ## Open questions
+- **Must every percent be tried for the orders that aren't chosen?** For 300 plots that can take
+  minutes, if nearly all of them have their needs. So while orders are compared, the search gives up
+  on one after 10 million ÷ plots² percents in a row don't fit, or 100 if that's more. That's a
+  thousand times the worth for 10 plots, and about twice for 300. An order that fitted only beyond
+  there would be undervalued, for rule 7 too. The chosen order has every percent tried.
 - **Which is "the first pond whose gates move that night"?** It matters only in a village with
   several ponds and no field or garden. Here it's the pond with the night's earliest move, and not
   the one that's listed first.

@@ -51,7 +51,6 @@ spec fn is_fair(village: Village, rota: Rota) -> Bool {
 // Fairness alone would allow a share to be worth almost nothing.
 spec fn holds_nothing_back(village: Village, rota: Rota) -> Bool {
   is_as_high_as_fits(village, rota)
-    and no_higher_percent_fits(village, rota)
     and (rota.arrangement.quiet_nights == 0 or every holding in village.holdings {
       holding.plot.kind == :pond or has_its_need(holding.plot, rota.level)
     })
@@ -65,12 +64,19 @@ spec fn is_as_high_as_fits(village: Village, rota: Rota) -> Bool {
 
 // Nor would any whole number of percent more, as far as a count of the water says is worth trying.
 spec fn no_higher_percent_fits(village: Village, rota: Rota) -> Bool {
-  every percent: Int {
-    higher = rota.level * percent / 100
-    if percent > 100 and rota.level < higher <= supply.ceiling(village) {
-      Level.of(higher) is some(level) and runs_out(village, rota.arrangement, level)
+  every more: Int {
+    if more >= 1 and plus_percent(rota.level, more) <= supply.ceiling(village) {
+      is_ruled_out(village, rota, more)
     }
   }
+}
+
+spec fn plus_percent(level: Int, more: Int) -> Int { level * (100 + more) / 100 }
+
+// Rounding down can leave a tiny level as it was.
+spec fn is_ruled_out(village: Village, rota: Rota, more: Int) -> Bool {
+  Level.of(plus_percent(rota.level, more)) is some(higher)
+    and (higher == rota.level or runs_out(village, rota.arrangement, higher))
 }
 
 spec fn runs_out(village: Village, arrangement: Arrangement, level: Level) -> Bool {
@@ -98,11 +104,30 @@ spec fn crop_water(village: Village, rota: Rota) -> Int {
   })
 }
 
-// Plans the village's next cycle. The plots keep their order from head to tail, as a ring, and the
-// cycle begins at whichever of them spreads the night work most evenly. If that still leaves
-// households well behind with their nights, their turns are moved to dusk. Neither may cost the
-// crops more than a tenth of the most that any beginning would bring them.
+// Plans the village's next cycle.
 pub fn plan(village: Village) -> Rota {
+  claim if succeeds { keeps_the_rules(village, result) }
+  claim if succeeds { holds_nothing_back(village, result) }
+  claim if succeeds { no_higher_percent_fits(village, result) }
+  claim if succeeds { costs_at_most_a_tenth(village, result) }
+
+  chosen = choose(village)
+  rota = raised(village, chosen, most_tries: none)
+  proof a_higher_level_brings_no_less(village, chosen, rota)
+  rota
+}
+
+proof fn a_higher_level_brings_no_less(village: Village, low: Rota, high: Rota) {
+  require low.level <= high.level
+
+  claim crop_water(village, low) <= crop_water(village, high)
+}
+
+// The plots keep their order from head to tail, as a ring, and the cycle begins at whichever of
+// them spreads the night work most evenly. If that still leaves households well behind with their
+// nights, their turns are moved to dusk. Neither may cost the crops more than a tenth of the most
+// that any beginning would bring them.
+fn choose(village: Village) -> Rota {
   claim if succeeds { keeps_the_rules(village, result) }
   claim if succeeds { holds_nothing_back(village, result) }
   claim if succeeds { costs_at_most_a_tenth(village, result) }
@@ -282,42 +307,43 @@ fn plan_in_order(
   best_from(village, arrangement, 1)
 }
 
-// Finds a level that fits in the cycle, where no whole number of percent more does. One can fit
-// above some that don't, as when a longer turn leaves the evening to a pond and so saves a filling.
-// It fails if `lowest` doesn't fit.
+// About how many turns may be laid out in trying percents for the orders that are compared. If
+// nearly every plot has its need, each order has thousands to try, which for hundreds of plots
+// would take minutes. The order that's chosen has all of its own tried.
+const turns_for_comparing = 10_000_000
+
+// The rota by which this arrangement is compared with others. It fails if `lowest` doesn't fit.
 fn best_from(village: Village, arrangement: Arrangement, lowest: Level) -> Rota {
   proved require every plot in 0..village.holdings.size { arrangement.order.has(plot) }
   claim if succeeds { keeps_the_rules(village, result) }
   claim if succeeds { result.arrangement == arrangement and result.level >= lowest }
   claim if succeeds { is_as_high_as_fits(village, result) }
-  claim if succeeds { no_higher_percent_fits(village, result) }
 
-  var best = by_halves(village, arrangement, lowest)
-  ceiling = supply.ceiling(village)
-  while percent_higher(village, best, ceiling) is some(level) {
-    best = by_halves(village, arrangement, level)
-  }
-
-  best
+  most_tries = max(turns_for_comparing / max(village.holdings.size, 1).pow(2), 100)
+  raised(village, by_halves(village, arrangement, lowest), most_tries)
 }
 
-// The first level that's a whole number of percent above the rota's, and fits as well.
-fn percent_higher(village: Village, rota: Rota, ceiling: Int) -> Level? {
-  proved require every plot in 0..village.holdings.size { rota.arrangement.order.has(plot) }
-  proved require ceiling == supply.ceiling(village)
-  claim if result is some(level) {
-    level > rota.level
-  } else {
-    no_higher_percent_fits(village, rota)
-  }
+// Raises the level until no whole number of percent more fits. One can fit above some that don't,
+// as when a longer turn leaves the evening to a pond, and so saves a filling.
+fn raised(village: Village, rota: Rota, most_tries: Int?) -> Rota {
+  proved require keeps_the_rules(village, rota) and is_as_high_as_fits(village, rota)
+  claim keeps_the_rules(village, result) and is_as_high_as_fits(village, result)
+  claim result.arrangement == rota.arrangement and result.level >= rota.level
+  claim if most_tries is none { no_higher_percent_fits(village, result) }
 
-  var percent = 100
+  ceiling = supply.ceiling(village)
+  var best = copy rota, more = 1
   loop {
-    percent += 1
-    level = rota.level * percent / 100
-    if level > ceiling { return none }
-    if level == rota.level { continue }
-    return (at_level(village, rota.arrangement, level) catch OutOfTime(_) { continue }).level
+    invariant keeps_the_rules(village, best) and is_as_high_as_fits(village, best)
+    invariant best.arrangement == rota.arrangement and best.level >= rota.level and more >= 1
+    invariant every tried in 1..more { is_ruled_out(village, best, tried) }
+
+    level = best.level * (100 + more) / 100
+    if level > ceiling or (most_tries is some(most) and more > most) { return best }
+    more += 1
+    if level == best.level { continue }
+    best = by_halves(village, rota.arrangement, level) catch OutOfTime(_) { continue }
+    more = 1
   }
 }
 
@@ -328,6 +354,7 @@ fn by_halves(village: Village, arrangement: Arrangement, lowest: Level) -> Rota 
   claim if succeeds { keeps_the_rules(village, result) }
   claim if succeeds { result.arrangement == arrangement and result.level >= lowest }
   claim if succeeds { is_as_high_as_fits(village, result) }
+  claim if fails { runs_out(village, arrangement, lowest) }
 
   var best = at_level(village, arrangement, lowest)
 
