@@ -30,6 +30,7 @@ pub fn expect_it_comes_true(place: Village, output: Str, cycles: Size) {
   expect land.open.is_empty()
   expect land.fates[cycles * length..].all(fate => fate == :ran_past)
 
+  var earlier = place.households.map(household => Int(household.night_minutes))
   for cycle, text in texts {
     start = cycle * length
     sheet = Sheet {
@@ -40,10 +41,12 @@ pub fn expect_it_comes_true(place: Village, output: Str, cycles: Size) {
       turns: land.turns.filter(turn => start <= turn.start < start + length),
     }
 
-    expect_rows(place, sheet)
+    duty = sheet.duty(place, earlier)
+    expect_rows(place, sheet, duty)
     expect_shares(place, sheet, cycle)
     expect_use_of_time(place, sheet)
-    expect_night_duty(place, sheet)
+    expect_night_duty(place, sheet, duty)
+    for at, minutes in duty.minutes { earlier[at] += minutes }
   }
 }
 
@@ -107,7 +110,7 @@ fn Sheet.turn_at(self, minute: Int) -> Turn {
   @turns.first_where(turn => minute < turn.start + turn.minutes) else panic("no turn follows")
 }
 
-fn expect_rows(place: Village, sheet: Sheet) {
+fn expect_rows(place: Village, sheet: Sheet, duty: Duty) {
   var idle = 0
   for row in sheet.rows {
     if row.gate.is_empty() {
@@ -119,8 +122,14 @@ fn expect_rows(place: Village, sheet: Sheet) {
 
     opens = row.gate.starts_with("opens ")
     gate = gate_in(place, row)
-    turn = if opens { sheet.turn_at(row.minute) } else { sheet.turn_ended_by(place, row, gate) }
-    expect row.who == place.households[place.holdings[turn.plot].household].name
+    turn = sheet.turn_served_by(place, row)
+    who = if is_pond(place, turn) and is_dark(place, row.minute) {
+      duty.pond_nights[row.minute / 1440]
+    } else {
+      place.holdings[turn.plot].household
+    }
+
+    expect row.who == place.households[who].name
     expect row.water == match (gate, opens) {
       (:ditch(_), true) => "ditch fills for {span(sheet.lasts(row.minute))}"
       (:plot(_), true) => "{liters(turn.poured)} in {span(turn.minutes)}"
@@ -133,8 +142,10 @@ fn expect_rows(place: Village, sheet: Sheet) {
   expect idle == sheet.fates.count(fate => fate == :ran_past)
 }
 
-// The last turn whose water came through the gate that's being shut.
-fn Sheet.turn_ended_by(self, place: Village, row: Row, gate: Gate) -> Turn {
+// The turn that a gate is opened for, or else the last one whose water came through it.
+fn Sheet.turn_served_by(self, place: Village, row: Row) -> Turn {
+  if row.gate.starts_with("opens ") { return @turn_at(row.minute) }
+  gate = gate_in(place, row)
   @turns.last_where(
     turn => turn.start < row.minute and match gate {
       :ditch(ditch) => place.holdings[turn.plot].route.has(ditch)
@@ -184,16 +195,44 @@ fn expect_use_of_time(place: Village, sheet: Sheet) {
 
 fn is_pond(place: Village, turn: Turn) -> Bool { place.holdings[turn.plot].plot.kind == :pond }
 
-fn expect_night_duty(place: Village, sheet: Sheet) {
-  var worked = List.filled(place.households.size, 0)
-  for at, fate in sheet.fates {
+// Each household's night duty in one cycle, and who should be out for the ponds in each night.
+data Duty { minutes: List<Int>, pond_nights: Map<Int, Size> }
+
+fn Sheet.duty(self, place: Village, earlier: [Int]) -> Duty {
+  var minutes = List.filled(place.households.size, 0)
+  for at, fate in @fates {
     if fate == :ran_past or not is_dark(place, at) { continue }
-    turn = sheet.turn_at(sheet.start + at)
-    if not is_pond(place, turn) { worked[place.holdings[turn.plot].household] += 1 }
+    turn = @turn_at(@start + at)
+    if not is_pond(place, turn) { minutes[place.holdings[turn.plot].household] += 1 }
   }
 
+  var pond_nights = Map<Int, Size>()
+  for row in @rows {
+    night = row.minute / 1440
+    if row.gate.is_empty() or not is_dark(place, row.minute) or pond_nights.has(night) { continue }
+    turn = @turn_served_by(place, row)
+    if not is_pond(place, turn) { continue }
+
+    // The holders, in the order that the file names them.
+    holders = place.holdings.map(holding => holding.household)
+    who = holders.filter(at => crop_shares(place, at) > 0)
+      .min_by(at => F64(earlier[at] + minutes[at]) / F64(crop_shares(place, at)))
+      else holders[turn.plot]
+    pond_nights[night] = who
+    minutes[who] += 60
+  }
+
+  Duty { minutes, pond_nights }
+}
+
+fn crop_shares(place: Village, household: Size) -> Int {
+  crops = place.holdings.filter(holding => holding.plot.kind != :pond)
+  crops.sum(crop => if crop.household == household { crop.plot.share } else { 0 })
+}
+
+fn expect_night_duty(place: Village, sheet: Sheet, duty: Duty) {
   var lines = List<Text>()
-  for at, minutes in worked {
+  for at, minutes in duty.minutes {
     if minutes > 0 {
       lines.push("worked {place.households[at].name}: {minutes} min")
     }
