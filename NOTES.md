@@ -58,6 +58,10 @@
   add nothing. It's evened out in proportion to field and garden shares, as far as the turns allow,
   so a household whose turns are short has less of it, and may have none. Being "a night behind" is
   measured from dusk to dawn, so where the water stops soon after dusk, a call-out is slow in coming.
+- Pond nights are handed out once the turns are settled, and change no time or amount in their own
+  cycle. Once they're in the `worked` lines, later rotas make up for them like any night work.
+- If a pond's ditches drain for so long that a gate is moved in a night after the cycle's end, that's
+  a pond night of the older cycle. The next rota may name another household for its own moves then.
 - Crops keep their order, so if the next can't fill its ditches before the water stops, those behind
   it wait too. A turn that stopped at dawn or dusk to make way goes on if the next can't begin, and
   its gate is then printed as shut and opened in the same minute.

@@ -9,6 +9,7 @@ pub module
 import ./src/channel
 import ./src/gates
 import ./src/layout
+import ./src/pond_duty
 import ./src/report
 import ./src/rota
 import ./src/shares
@@ -45,6 +46,7 @@ pub type Slot = timetable.Slot
 pub type Use = timetable.Use
 pub type Watering = timetable.Watering
 pub type Drainage = timetable.Drainage
+pub type PondNight = pond_duty.PondNight
 pub type Move = gates.Move
 pub type Action = gates.Action
 
@@ -60,10 +62,12 @@ pub fn parse(text: Str) -> Village fails Mistake { village_file.parse(text) }
 pub fn plan(place: Village) -> Rota fails Unreachable { rota.plan(place) }
 
 // Who opens and shuts which gate, in order of time.
-pub fn moves(place: Village, planned: Rota) -> List<Move> { gates.moves(place, planned.timetable) }
+pub fn moves(place: Village, planned: Rota) -> List<Move> {
+  pond_duty.moves(place, planned.timetable, planned.pond_nights)
+}
 
 // The rota, written out for the village to read.
 pub fn render(place: Village, planned: Rota) -> Text { report.render(place, planned) }
 
-// Records a cycle's night work, so that the next plan makes up for it.
+// Records a cycle's night duty, on crops and for ponds, so that the next plan makes up for it.
 pub fn carry_forward(edit place: Village, planned: Rota) { rota.carry_forward(edit place, planned) }

@@ -9,20 +9,24 @@ pub type Action =
   | shut_ditch(ditch: Size)
   | shut_plot(Drainage)
 
-// One thing for the household that holds `plot` to do.
-pub data Move { minute: Size, plot: Size, action: Action }
+// One thing for a household to do, for the turn of `plot`.
+pub data Move { minute: Size, plot: Size, household: Size, action: Action }
 
-// The moves in order of time. The last turn's ditches may go on draining past the cycle's end.
+fn by_holder(village: Village, minute: Size, plot: Size, take action: Action) -> Move {
+  Move { minute, plot, household: village.holdings[plot].household, action }
+}
+
+// The moves in order of time, each by its plot's holder until pond_duty hands out the pond's
+// nights. The last turn's ditches may go on draining past the cycle's end.
 pub fn moves(village: Village, timetable: Timetable) -> List<Move> {
   var all = List<Move>()
   for slot in timetable.slots {
     match slot.use {
       :idle => {}
-      :filling(plot, ditch) =>
-        all.push(Move { minute: slot.start, plot, action: :open_ditch(ditch) })
+      :filling(plot, ditch) => all.push(by_holder(village, slot.start, plot, :open_ditch(ditch)))
       :watering(turn) => {
         action: Action = :open_plot(slot.end - slot.start, turn.poured)
-        all.push(Move { minute: slot.start, plot: turn.plot, action })
+        all.push(by_holder(village, slot.start, turn.plot, action))
         all.append(closing_moves(village, turn, slot.end))
       }
     }
@@ -38,11 +42,11 @@ pub fn moves(village: Village, timetable: Timetable) -> List<Move> {
 fn closing_moves(village: Village, turn: Watering, end: Size) -> List<Move> {
   var closing = List<Move>(), minute = end
   for ditch in turn.drainage.ditches {
-    closing.push(Move { minute, plot: turn.plot, action: :shut_ditch(ditch) })
+    closing.push(by_holder(village, minute, turn.plot, :shut_ditch(ditch)))
     minute += village.ditches[ditch].drain_minutes
   }
 
   action: Action = :shut_plot(turn.drainage)
-  closing.push(Move { minute: end + turn.drainage.minutes, plot: turn.plot, action })
+  closing.push(by_holder(village, end + turn.drainage.minutes, turn.plot, action))
   closing
 }

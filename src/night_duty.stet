@@ -4,7 +4,7 @@ import ./timetable { Timetable }
 import ./village { Village }
 
 // Each household's minutes of filling and watering between dusk and dawn. A pond fills unattended,
-// so its turns aren't counted.
+// so its turns aren't counted here. Moving its gates is pond_duty's business.
 pub fn minutes_by_household(village: Village, timetable: Timetable) -> List<Size> {
   var minutes = List.filled(village.households.size, Size(0))
   for slot in timetable.slots {
@@ -50,7 +50,7 @@ pub fn unevenness(village: Village, timetable: Timetable) -> F64 {
 }
 
 // A pond's share brings no night duty.
-fn shares_by_household(village: Village) -> List<Int> {
+pub fn shares_by_household(village: Village) -> List<Int> {
   var shares = List.filled(village.households.size, 0)
   for plot, holding in village.holdings {
     if not village.is_pond(plot) { shares[holding.household] += holding.plot.share }

@@ -2,7 +2,7 @@ import ./rota
 import ./samples { Sketch, afternoon_channel, ditch, field, melting_channel, pond, steady_channel }
 import ./village { Share }
 
-// Plans one cycle and records it. Returns the night minutes that it gave to each household.
+// Plans one cycle and records it. Returns each household's night minutes on crops in it.
 fn work_a_cycle(edit place: Village) -> List<Size> {
   planned = rota.plan(place)
   rota.carry_forward(edit place, planned)

@@ -215,8 +215,9 @@ fn Sheet.duty(self, place: Village, earlier: [Int]) -> Duty {
 
     // The holders, in the order that the file names them.
     holders = place.holdings.map(holding => holding.household)
-    who = holders.filter(at => crop_shares(place, at) > 0)
-      .min_by(at => F64(earlier[at] + minutes[at]) / F64(crop_shares(place, at)))
+    who = holders
+        .filter(at => crop_shares(place, at) > 0)
+        .min_by(at => F64(earlier[at] + minutes[at]) / F64(crop_shares(place, at)))
       else holders[turn.plot]
     pond_nights[night] = who
     minutes[who] += 60

@@ -2,7 +2,7 @@
 import unicode
 import ./channel { Channel, minutes_per_day, minutes_per_hour }
 import ./gates { Move }
-import ./night_duty
+import ./pond_duty
 import ./rota { Rota }
 import ./shares
 import ./timetable { Timetable }
@@ -11,10 +11,10 @@ import ./village { Village }
 pub fn render(village: Village, rota: Rota) -> Text {
   [
     summary(village, rota),
-    gate_table(village, rota.timetable),
+    gate_table(village, rota),
     plot_table(village, rota.timetable),
     time_table(village, rota.timetable),
-    night_work(village, rota.timetable),
+    night_work(village, rota),
   ].join("\n")
 }
 
@@ -27,9 +27,10 @@ fn summary(village: Village, rota: Rota) -> Text {
   }
 }
 
-fn gate_table(village: Village, timetable: Timetable) -> Text {
-  var timed = gates.moves(village, timetable).map(move => (move.minute, move_cells(village, move)))
-  for slot in timetable.slots {
+fn gate_table(village: Village, rota: Rota) -> Text {
+  moves = pond_duty.moves(village, rota.timetable, rota.pond_nights)
+  var timed = moves.map(move => (move.minute, move_cells(village, move)))
+  for slot in rota.timetable.slots {
     if slot.use is :idle {
       timed.push((slot.start, ["", "", "idle for {duration(slot.end - slot.start)}"]))
     }
@@ -48,7 +49,7 @@ fn gate_table(village: Village, timetable: Timetable) -> Text {
 
 fn move_cells(village: Village, move: Move) -> List<Text> {
   holding = village.holdings[move.plot]
-  who = village.households[holding.household].name
+  who = village.households[move.household].name
   match move.action {
     :open_ditch(at) => {
       ditch = village.ditches[at]
@@ -109,9 +110,9 @@ fn time_table(village: Village, timetable: Timetable) -> Text {
 }
 
 // These lines are in the village file's format, so that the keeper can copy them into it.
-fn night_work(village: Village, timetable: Timetable) -> Text {
+fn night_work(village: Village, rota: Rota) -> Text {
   var lines = ""
-  for at, minutes in night_duty.minutes_by_household(village, timetable) {
+  for at, minutes in pond_duty.total_minutes(village, rota.timetable, rota.pond_nights) {
     if minutes > 0 {
       lines.add("worked {village.households[at].name}: {minutes} min\n")
     }

@@ -2,13 +2,19 @@
 import ./ditch_rules
 import ./layout { Arrangement, OutOfTime }
 import ./night_duty
+import ./pond_duty { PondNight }
 import ./shares { Level, has_its_need }
 import ./supply
 import ./timetable { Timetable }
 import ./village { Village }
 import ./water_balance
 
-pub data Rota { level: Level, arrangement: Arrangement, timetable: Timetable }
+pub data Rota {
+  level: Level,
+  arrangement: Arrangement,
+  timetable: Timetable,
+  pond_nights: List<PondNight> = [],  // handed out last, to the rota that's chosen
+}
 
 // The water doesn't run long enough to fill the ditches and give this plot even a minute's turn.
 pub data Unreachable { plot: Text }
@@ -114,7 +120,7 @@ pub fn plan(village: Village) -> Rota {
   chosen = choose(village)
   rota = raised(village, chosen, most_tries: none)
   proof a_higher_level_brings_no_less(village, chosen, rota)
-  rota
+  Rota { ..rota, pond_nights: pond_duty.hand_out(village, rota.timetable) }
 }
 
 proof fn a_higher_level_brings_no_less(village: Village, low: Rota, high: Rota) {
@@ -269,9 +275,9 @@ fn Outcome.outdoes(self, other: Outcome) -> Bool {
   @due_to_crops > other.due_to_crops and @unevenness <= other.unevenness
 }
 
-// Records a cycle's night work, so that the next plan makes up for it.
+// Records a cycle's night duty, so that the next plan makes up for it.
 pub fn carry_forward(edit village: Village, rota: Rota) {
-  for household, minutes in night_duty.minutes_by_household(village, rota.timetable) {
+  for household, minutes in pond_duty.total_minutes(village, rota.timetable, rota.pond_nights) {
     village.add_night_minutes(household, minutes)
   }
 }

@@ -218,9 +218,10 @@ fn due_to_crops(place: Village, rota: Rota) -> Int {
   crops.sum(plot => min(rota.level * plot.share, plot.need else Int.max_value()))
 }
 
-// How far the households would be from having worked the same for each share, after this rota.
+// How far the households would be from having worked the same for each share, after this rota's
+// work on crops. Its pond nights have no part in choosing it.
 fn spread_after(take place: Village, rota: Rota) -> F64 {
-  carry_forward(edit place, rota)
+  carry_forward(edit place, Rota { ..rota, pond_nights: [] })
   crops = place.holdings.filter(holding => holding.plot.kind != :pond)
   worked = place.households.map(household => household.night_minutes)
   mean = F64(worked.sum()) / F64(crops.sum(crop => crop.plot.share))

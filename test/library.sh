@@ -25,9 +25,16 @@ fn main() {
     Console.print("{place.holdings[first.plot].plot.name} {rota.timetable.received_by(first.plot)}")
     meltwater.carry_forward(edit place, rota)
   }
+
+  place.add_plot(Plot { name: "Zing", kind: :pond, share: 1, need: 60_000_000 }, "Nunnery")
+  rota = meltwater.plan(place)
+  for move in meltwater.moves(place, rota) {
+    if move.plot == 2 { Console.print("Zing {place.households[move.household].name}") }
+  }
 }
 END
 
 # Each has half of the 1,400 minutes that the filling leaves, and they take turns to go first.
+# Then the pond is opened at 04:20 by whoever watered by day, and shut at dawn by its holder.
 stet run > printed
-printf 'Peas 420000000\nOats 420000000\n' | diff - printed
+printf 'Peas 420000000\nOats 420000000\nZing Dolma\nZing Nunnery\n' | diff - printed

@@ -74,7 +74,7 @@ test "a rota with water to spare" with scenarios {
     Day 1    06:00  Dolma    opens Peas  60,000 L in 1 h 40 min
     Day 1    07:40  Dolma    shuts Peas
     Day 1    07:40  Nunnery  opens Zing  540,000 L in 15 h
-    Night 1  22:40  Nunnery  shuts Zing
+    Night 1  22:40  Dolma    shuts Zing
     Night 1  22:40                       idle for 7 h 20 min
 
     Plot  Holder   Shares      Needs   Receives  Per share
@@ -88,11 +88,16 @@ test "a rota with water to spare" with scenarios {
     Idle                  440
     Whole cycle         1,440
 
-    Nobody waters at night.
+    Night duty, to add to the village file when this cycle is over:
+    worked Dolma: 60 min
 
     """
   with_tool(() => {
     expect run_command("", input: input) == CommandResult { stdout: expected }
+
+    // A smaller pond is full before dusk.
+    expect run_command("", input: input.replace("540000 L", "54000 L")).stdout
+      .ends_with("\nNobody waters at night.\n")
   })
 }
 
