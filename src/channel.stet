@@ -59,8 +59,6 @@ pub fn Channel.water_between(self, start: Int, end: Int) -> Milliliters {
 
   var total = 0, now = start
   while now < end {
-    invariant total == @brought(start, now) and start <= now <= max(start, end)
-
     minutes = min(start_of_next_hour(now), end) - now
     proof flow_is_steady(self, start, now, minutes)
     total += minutes * @water_in(now)

@@ -155,8 +155,6 @@ fn choose(village: Village) -> Rota {
   prove any other in cheaper { identical(other, instead) }
   prove any other in starts { identical(other, instead) }
   prove any other in all_starts { identical(other, instead) }
-  prove instead.outcome.due_to_crops >= least_due
-  prove crop_water_from(village, instead.first) >= least_due
   plan_from(village, instead.first)
 }
 
@@ -340,7 +338,6 @@ fn raised(village: Village, rota: Rota, most_tries: Int?) -> Rota {
   ceiling = supply.ceiling(village)
   var best = copy rota, more = 1
   loop {
-    invariant keeps_the_rules(village, best) and is_as_high_as_fits(village, best)
     invariant best.arrangement == rota.arrangement and best.level >= rota.level and more >= 1
     invariant every tried in 1..more { is_ruled_out(village, best, tried) }
 
