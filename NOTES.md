@@ -6,6 +6,10 @@
   on one after 10 million ÷ plots² percents in a row don't fit, or 100 if that's more. That's a
   thousand times the worth for 10 plots, and about twice for 300. An order that fitted only beyond
   there would be undervalued, for rule 7 too. The chosen order has every percent tried.
+- **May the chosen order's search give up too?** Here it doesn't, so it's slow where the worth is
+  under a thousandth of what a count of the water allows. That's 10 to 20 seconds for 300 plots that
+  lose most of their water to filling and nearly all have a `need`. It's minutes for any village
+  whose filling swallows a flood a million times the rest of its flow.
 - **Which is "the first pond whose gates move that night"?** It matters only in a village with
   several ponds and no field or garden. Here it's the pond with the night's earliest move, and not
   the one that's listed first.
@@ -57,10 +61,10 @@
 - Night work on crops is a household's own minutes of filling and watering. Its moves after drainage
   add nothing. It's evened out in proportion to field and garden shares, as far as the turns allow,
   so a household whose turns are short has less of it, and may have none. Being "a night behind" is
-  measured from dusk to dawn, so where the water stops soon after dusk, a call-out is slow in coming.
+  measured from dusk to dawn, so if the water stops soon after dusk, a call-out is slow to come.
 - Pond nights are handed out once the turns are settled, and change no time or amount in their own
   cycle. Once they're in the `worked` lines, later rotas make up for them like any night work.
-- If a pond's ditches drain for so long that a gate is moved in a night after the cycle's end, that's
+- If a pond's ditches drain for so long that a gate is moved in a night after the cycle's end, it's
   a pond night of the older cycle. The next rota may name another household for its own moves then.
 - Crops keep their order, so if the next can't fill its ditches before the water stops, those behind
   it wait too. A turn that stopped at dawn or dusk to make way goes on if the next can't begin, and
