@@ -1,38 +1,42 @@
 # Notes
 
 ## Open questions
-- **Must every percent be tried for the orders that aren't chosen?** For 300 plots that can take
-  minutes, if nearly all of them have their needs. So while orders are compared, the search gives up
-  on one after 10 million ÷ plots² percents in a row don't fit, or 100 if that's more. That's a
-  thousand times the worth for 10 plots, and about twice for 300. An order that fitted only beyond
-  there would be undervalued, for rule 7 too. The chosen order has every percent tried.
-- **May the chosen order's search give up too?** Here it doesn't, so it's slow where the worth is
-  under a thousandth of what a count of the water allows. That's 10 to 20 seconds for 300 plots that
-  lose most of their water to filling and nearly all have a `need`. It's minutes for any village
-  whose filling swallows a flood a million times the rest of its flow.
-- **Which is "the first pond whose gates move that night"?** It matters only in a village with
-  several ponds and no field or garden. Here it's the pond with the night's earliest move, and not
-  the one that's listed first.
-- **Should a call-out that costs too much be tried with fewer plots?** Here it isn't, since rotas
-  are to be chosen as before. So a household whose call-out always breaks rule 7 can keep another in
-  with it, whose own call-out wouldn't.
+- **May a pond with an outlet have the water that's left when every crop has had its turn?** The
+  ticket gives it more than its share only in quiet nights, and when the next crop can't begin. So
+  here it doesn't, and minutes that are too few to share stay idle.
+- **What does "the crops can have all that they need by day" allow for?** Here it means that some
+  order of the ring does it with every night quiet and every outlet shut, while each pond still has
+  its share and its quiet nights. So a pond with a very large share can cause the outlets to open.
+- **Which pond fills first, once none is short of its due?** Here a pond that has just reached its
+  due goes on until it's full, and the rest follow from head to tail. That's so even if a later one
+  would be of more use to the crops that are waiting.
 
 ## Rules that must always hold
 1. Every minute of the cycle belongs to exactly one turn, filling or idle spell.
 2. Nobody is charged for the time that it takes to fill a dry ditch.
 3. In a shortage we all get the same water for each share, at the head of the channel or at its
-   tail, to within one minute's flow.
+   tail, and whether or not a pond can reach us, to within one minute's flow. That flow includes the
+   outlets. A pond with an outlet ends the cycle holding at least its shares' worth, or full.
 4. Water that drains into my plot after the gate closes counts toward my share, and the rota never
-   promises water that the channel didn't bring.
-5. If we open and shut the gates as printed, each plot gets what's printed.
+   promises water that the channel didn't bring or a pond didn't hold.
+5. If we open and shut the gates as printed, each plot and pond gets what's printed.
 6. Night work goes round as far as rule 7 allows. Where they clash, the water wins.
 7. Sparing or sharing the nights never costs the crops more than a tenth of their water.
 8. Whoever gets up for the pond is credited for it, and that duty goes round.
+9. A pond never lets out water that it doesn't hold. It ends with what it began with, plus what came
+   in, less what went out or spilled.
 
 ## Other rules
 - Shares divide the water that arrives, and no plot is due more than it needs.
-- The pond has its share in a shortage, like any plot. Letting its water out again isn't scheduled,
-  and its room is the same in each cycle until the keeper changes it.
+- A pond with no outlet has its share in a shortage, like any plot, and its room is the same in each
+  cycle until the keeper changes it.
+- An outlet stays open from one crop's turn to the next, if it serves both and no ditch is filled
+  between them. It's shut by the holder of the last crop that it served.
+- Seepage is taken from the channel's water and from each outlet's separately, rounding down to a
+  milliliter in each minute.
+- In a village with an outlet, a pond that can't begin doesn't hold up the other ponds in a quiet
+  night, or when the next crop can't begin.
+- A pond with an outlet keeps all the drainage that it has room for, even beyond its share.
 - The whole channel goes to one plot at a time, so the whole village bears seepage and filling.
 - Turns go from head to tail, one branch at a time, in the file's order. Ponds come last.
 - The keeper gives each ditch's draining time, beside its filling time.
@@ -62,6 +66,17 @@
   add nothing. It's evened out in proportion to field and garden shares, as far as the turns allow,
   so a household whose turns are short has less of it, and may have none. Being "a night behind" is
   measured from dusk to dawn, so if the water stops soon after dusk, a call-out is slow to come.
+- A call-out that costs too much isn't tried again with fewer plots. So a household whose call-out
+  always breaks rule 7 can keep another in with it.
+- While orders are compared, the search for a share's worth gives up on one after 10 million ÷
+  plots² percents in a row don't fit, or 100 if that's more. An order that fitted only beyond there
+  is undervalued, for rule 7 too.
+- The chosen order has every percent tried, so it's slow where the worth is under a thousandth of
+  what a count of the water allows. That's 10 to 20 seconds for 300 plots that lose most of their
+  water to filling and nearly all have a `need`. It's minutes for any village whose filling swallows
+  a flood a million times the rest of its flow.
+- "The first pond whose gates move that night" is the one with the earliest move, and not the one
+  that's listed first.
 - Pond nights are handed out once the turns are settled, and change no time or amount in their own
   cycle. Once they're in the `worked` lines, later rotas make up for them like any night work.
 - If a pond's ditches drain for so long that a gate is moved in a night after the cycle's end, it's
@@ -72,8 +87,9 @@
 - If some plot can't be given even a minute's water, there's no rota, and the message names it.
   Only the orders of the ring are tried, so where filling takes nearly all of the water, listing the
   ditches in another order may give a rota.
-- "Night 2" runs from the dusk of day 2 to the next dawn. Printed liters are rounded down.
+- "Night 2" runs from the dusk of day 2 to the next dawn. Printed liters are rounded down, each
+  by itself, so a pond's five figures may miss adding up by a liter or two.
 - Names are compared without regard to case. No two ditches or plots have the same name, and none is
   named "channel".
 - To keep the arithmetic exact, a cycle is at most 366 days, a flow 10,000 L a second, a share
-  10,000, and a need 100 billion liters.
+  10,000, and a need or a room 100 billion liters.
