@@ -34,6 +34,7 @@ pub type Plot = village.Plot
 pub type Kind = village.Kind
 pub type Share = village.Share
 pub type Need = village.Need
+pub type Outflow = village.Outflow
 pub type Holding = village.Holding
 pub type Household = village.Household
 

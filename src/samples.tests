@@ -1,6 +1,6 @@
 // Small villages for the tests of every module.
 import ./channel { Channel, Days, Flow, Hour, Night }
-import ./village { Ditch, FillMinutes, Kind, Plot, Seepage, Share, Village }
+import ./village { Ditch, FillMinutes, Kind, Outflow, Plot, Seepage, Share, Village }
 
 // A channel that brings 600 liters in every minute, with night from 20:00 to 06:00.
 pub fn steady_channel(days: Days = 1) -> Channel {
@@ -37,6 +37,11 @@ pub fn pond(name: Str, share: Share = 1, liters: Int? = none) -> Plot {
   Plot { ..field(name, share, liters), kind: :pond }
 }
 
+// A pond whose outlet lets out this many liters in a second.
+pub fn pond_with_outlet(name: Str, room: Int, outflow: Int = 10, share: Share = 1) -> Plot {
+  Plot { ..pond(name, share, room), outlet: Outflow(outflow * 1000) }
+}
+
 // One day of afternoon water, with two ditches in a row that take four of its ten hours to fill.
 pub fn with_long_spur() -> Village {
   var place = Village(afternoon_channel())
@@ -61,7 +66,16 @@ pub type Minutes = Int where 0 <= it <= 90
 // Some hours of one flow.
 pub data Spell { hour: Hour, hours: Small, strength: Small }
 pub data DitchSketch { source: Small, drain: Minutes, more_to_fill: Minutes, seepage: Small }
-pub data PlotSketch { source: Small, holder: Small, kind: Kind, share: Share, need: Small }
+pub data OutletSketch { strength: Small, ninths_full: Small }
+
+pub data PlotSketch {
+  source: Small,
+  holder: Small,
+  kind: Kind,
+  share: Share,
+  need: Small,
+  outlet: OutletSketch?,  // It's left out unless the plot is a pond with a `need` below 9.
+}
 
 pub fn Sketch.village(self) -> Village {
   var stream = Channel { ..steady_channel(@days), night: @night }
@@ -81,9 +95,18 @@ pub fn Sketch.village(self) -> Village {
 
   for at, drawn in @plots.first_items(8) {
     liters = if drawn.need == 9 { none } else { some(drawn.need.pow(4) * 111 + 1) }
-    plot = Plot { ..field("plot {at}", drawn.share, liters), kind: drawn.kind }
+    outlet = if drawn.kind == :pond and liters is not none { drawn.outlet } else { none }
+    plot = Plot {
+      ..field("plot {at}", drawn.share, liters),
+      kind: drawn.kind,
+      outlet: outlet.map(gate => Outflow((gate.strength + 1).pow(3) * 89)),
+    }
+
     source = source_name(drawn.source, place.ditches.size)
     place.add_plot(plot, "house {drawn.holder}", source) catch e { panic("{e}") }
+    if outlet is some(gate) and liters is some(room) {
+      place.set_stored(at, room * gate.ninths_full / 9 * 1000)
+    }
   }
 
   place
@@ -92,7 +115,7 @@ pub fn Sketch.village(self) -> Village {
 // The same village, as its keeper would write it.
 pub fn Sketch.file_text(self) -> Text {
   place = @village()
-  flows = place.channel.flow_by_hour.map(flow => "{flow / 1000}.{(flow % 1000).zero_pad(3)}")
+  flows = place.channel.flow_by_hour.map(flow => liters_a_second(flow))
   var text = "cycle: {@days} days\nnight: {@night.dusk}:00 to {@night.dawn}:00\n"
   text.add("flow: {flows.join(" ")}\n")
   for at, built in place.ditches {
@@ -109,11 +132,15 @@ pub fn Sketch.file_text(self) -> Text {
     text.add("{plot.kind.name} {plot.name}: holder house {drawn.holder}, from {source}, ")
     limit = if plot.kind == :pond { "room" } else { "need" }
     if plot.need is some(need) { text.add("{limit} {need / 1000} L, ") }
+    if plot.outlet is some(outflow) { text.add("outlet {liters_a_second(outflow)} L/s, ") }
     text.add("share {plot.share}\n")
+    if holding.stored > 0 { text.add("stored {plot.name}: {holding.stored / 1000} L\n") }
   }
 
   text
 }
+
+fn liters_a_second(flow: Int) -> Text { "{flow / 1000}.{(flow % 1000).zero_pad(3)}" }
 
 // A village file has to give each pond its room.
 pub fn Sketch.with_finite_ponds(self) -> Sketch {

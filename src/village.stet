@@ -5,10 +5,14 @@ import ./channel { Channel, Milliliters }
 // Like the channel's limits, these only keep the arithmetic within an Int.
 pub const max_minutes = channel.max_days * channel.minutes_per_day
 pub const max_share = 10_000
+pub const max_liters = 100_000_000_000
 
 pub type FillMinutes = Int where 1 <= it <= max_minutes
 pub type Share = Int where 1 <= it <= max_share
 pub type Need = Int where 1 <= it  // in milliliters
+
+// The milliliters that leave a pond in each second that its outlet is open.
+pub type Outflow = Int where 1 <= it <= channel.max_liters_per_second * 1000
 
 // The thousandths of its water that a ditch loses on the way.
 pub type Seepage = Int where 0 <= it < 1000
@@ -23,11 +27,24 @@ pub data Plot {
   name: Text,
   kind: Kind,
   share: Share,
-  need: Need? = none,  // the most that it can use in one cycle
+  need: Need? = none,  // the most that it can use in one cycle, or a pond's room
+  outlet: Outflow? = none,
+} where outlet is none or (kind == :pond and need is some(room) and room <= max_liters * 1000)
+
+// The most that a pond can keep from one cycle to the next. Without an outlet, that isn't recorded.
+pub fn Plot.storage(self) -> Milliliters {
+  if @outlet is not none and @need is some(room) { room } else { 0 }
 }
 
+pub fn Plot.outlet_name(self) -> Text { "{@name} outlet" }
+
 // A plot, with the household that holds it and the ditches that lead to it from the channel.
-pub data Holding { plot: Plot, household: Size, route: List<Size> }
+pub data Holding {
+  plot: Plot,
+  household: Size,
+  route: List<Size>,
+  stored: Milliliters = 0,  // what a pond with an outlet holds as the cycle begins
+} where stored <= plot.storage()
 
 pub data Household {
   name: Text,
@@ -42,12 +59,18 @@ pub type Village {
   ditch_routes: List<List<Size>> = [],  // Each ends with the ditch itself.
 }
 
-pub type Problem = name_is_taken(Text) | unknown_ditch(Text)
+pub type Problem =
+  | name_is_taken(Text)
+  | name_is_an_outlets(Text)
+  | outlet_name_is_taken(Text)
+  | unknown_ditch(Text)
 
 Problem is Shown {
   fn text(self) -> Text {
     match self {
       :name_is_taken(name) => "there's already a ditch or a plot named {name}"
+      :name_is_an_outlets(name) => "there's already an outlet named {name}"
+      :outlet_name_is_taken(name) => "this pond's outlet needs the name {name}, which is taken"
       :unknown_ditch(name) => "no ditch named {name} has been listed yet"
     }
   }
@@ -69,6 +92,10 @@ pub fn Village.add_ditch(edit self, take ditch: Ditch, source: Str? = none) fail
 pub fn Village.add_plot(edit self, take plot: Plot, holder: Str, source: Str? = none)
     fails Problem {
   @check_name_is_free(plot.name)
+  if plot.outlet is not none and @has_ditch_or_plot(plot.outlet_name()) {
+    fail Problem.outlet_name_is_taken(plot.outlet_name())
+  }
+
   route = @route_through(source)
   known = @find_household(holder)
   household = known else @households.size
@@ -81,17 +108,35 @@ pub fn Village.add_night_minutes(edit self, household: Size, minutes: Size) {
   @households[household].night_minutes += minutes
 }
 
+// Sets what a pond with an outlet holds as the next cycle begins.
+pub fn Village.set_stored(edit self, pond: Size, water: Milliliters) {
+  require water <= @holdings[pond].plot.storage()
+
+  @holdings[pond].stored = water
+}
+
 pub fn is_same_name(a: Str, b: Str) -> Bool { unicode.name_key(a) == unicode.name_key(b) }
 
 pub fn Village.find_household(self, name: Str) -> Size? {
   @households.find_where(household => is_same_name(household.name, name))
 }
 
-// A gate is named for its ditch or its plot, so no two of those may have the same name.
+pub fn Village.find_plot(self, name: Str) -> Size? {
+  @holdings.find_where(holding => is_same_name(holding.plot.name, name))
+}
+
+// A gate is named for its ditch, its plot or its outlet, so no two of those may have the same name.
 fn Village.check_name_is_free(self, name: Str) {
-  is_taken = @ditches.any(ditch => is_same_name(ditch.name, name))
-    or @holdings.any(holding => is_same_name(holding.plot.name, name))
-  if is_taken { fail Problem.name_is_taken(name) }
+  if @has_ditch_or_plot(name) { fail Problem.name_is_taken(name) }
+  for holding in @holdings {
+    if holding.plot.outlet is not none and is_same_name(holding.plot.outlet_name(), name) {
+      fail Problem.name_is_an_outlets(name)
+    }
+  }
+}
+
+fn Village.has_ditch_or_plot(self, name: Str) -> Bool {
+  @ditches.any(ditch => is_same_name(ditch.name, name)) or @find_plot(name) is not none
 }
 
 fn Village.route_through(self, source: Str?) -> List<Size> {
@@ -102,6 +147,8 @@ fn Village.route_through(self, source: Str?) -> List<Size> {
 }
 
 pub fn Village.is_pond(self, plot: Size) -> Bool { @holdings[plot].plot.kind == :pond }
+
+pub fn Village.has_outlet(self, plot: Size) -> Bool { @holdings[plot].plot.outlet is not none }
 
 // What reaches the end of a route out of the channel's flow in one minute, for use in claims.
 pub spec fn Village.arriving(self, route: [Size], minute: Int) -> Int {

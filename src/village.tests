@@ -1,4 +1,4 @@
-import ./samples { Sketch, ditch, field, steady_channel }
+import ./samples { Sketch, ditch, field, pond_with_outlet, steady_channel }
 
 fn branching() -> Village {
   var place = Village(steady_channel())
@@ -51,4 +51,16 @@ test "a name that's taken or a ditch that's unknown changes nothing" {
   expect place.add_ditch(ditch("Loop", 5), "Loop") fails :unknown_ditch("Loop")
   expect place.add_plot(field("Oats"), "Padma", "Far") fails :unknown_ditch("Far")
   expect place == branching()
+}
+
+test "an outlet's name can't be a ditch's or a plot's, whichever is added first" {
+  var place = branching()
+  place.add_plot(pond_with_outlet("Zing", room: 600), "Nunnery")
+  place.add_ditch(ditch("Tso outlet", 5))
+  before = copy place
+  expect place.add_plot(field("zing outlet"), "Padma") fails :name_is_an_outlets("zing outlet")
+  expect place.add_plot(pond_with_outlet("Tso", room: 600), "Padma") fails :outlet_name_is_taken(
+    "Tso outlet"
+  )
+  expect place == before
 }

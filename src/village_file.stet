@@ -1,7 +1,9 @@
 // Reads a village from the text that its keeper writes. README.md describes the format.
 import unicode
 import ./channel { Channel, Days, Flow, Hour, Night }
-import ./village { Ditch, FillMinutes, Kind, Need, Plot, Seepage, Share, Village }
+import ./village {
+  Ditch, FillMinutes, Kind, Need, Outflow, Plot, Seepage, Share, Village, max_liters,
+}
 
 // `line` is none if something is missing from the file as a whole.
 pub data Mistake { line: Int?, message: Text }
@@ -15,8 +17,7 @@ Mistake is Shown {
 // The name by which a ditch or a plot draws straight from the channel.
 const channel_name = "channel"
 
-// These limits only keep sums within an Int.
-const max_liters = 100_000_000_000
+// This limit only keeps sums within an Int.
 const max_worked_minutes = 1_000_000_000
 
 type Thousandths = Decimal(3)
@@ -30,11 +31,22 @@ pub fn parse(text: Str) -> Village {
   entries = split_entries(spaced)
   var place = Village(read_channel(entries))
   for entry in entries {
-    add_entry(edit place, entry) catch village.Problem(problem) { fail entry.mistake("{problem}") }
+    add_entry(edit place, entry) catch village.Problem(problem) {
+      fail entry.mistake(explain(problem, entries))
+    }
   }
 
   if place.holdings.is_empty() { fail missing("there's no field, garden or pond") }
   place
+}
+
+// A pond's line doesn't show its outlet's name, so the line that has taken it is given as well.
+fn explain(problem: village.Problem, entries: [Entry]) -> Text {
+  :outlet_name_is_taken(name) = problem else return "{problem}"
+  taker = entries.first_where(
+    entry => entry.keyword != "worked" and village.is_same_name(entry.name, name)
+  ) else panic("every gate has a line")
+  "{problem} on line {taker.line}"
 }
 
 fn missing(message: Str) -> Mistake { Mistake { line: none, message } }
@@ -125,9 +137,11 @@ fn add_entry(edit place: Village, entry: Entry) {
     "cycle" | "night" | "flow" => {}
     "ditch" => add_ditch(edit place, entry)
     "worked" => add_worked(edit place, entry)
+    "stored" => set_stored(edit place, entry)
     else => {
-      kind = Kind.from_name(entry.keyword)
-        else fail entry.mistake("expected cycle, night, flow, ditch, field, garden, pond or worked")
+      kind = Kind.from_name(entry.keyword) else fail entry.mistake(
+        "expected cycle, night, flow, ditch, field, garden, pond, worked or stored"
+      )
       add_plot(edit place, entry, kind)
     }
   }
@@ -158,7 +172,9 @@ fn read_seepage(entry: Entry) -> Seepage {
 
 fn add_plot(edit place: Village, entry: Entry, kind: Kind) {
   need_key = if kind == :pond { "room" } else { "need" }
-  entry.check_details(["holder", "from", "share", need_key])
+  var keys: List<Str> = ["holder", "from", "share", need_key]
+  if kind == :pond { keys.push("outlet") }
+  entry.check_details(keys)
   name = entry.gate_name()
   holder = entry.required("holder")
   if holder.has(':') { fail entry.mistake("a name can't have a colon in it") }
@@ -167,7 +183,30 @@ fn add_plot(edit place: Village, entry: Entry, kind: Kind) {
   has_need = kind == :pond or entry.detail(need_key) is not none
   need: Need? = if has_need { entry.number(need_key, "L", 1, max_liters) * 1000 } else { none }
   share = entry.number("share", "", 1, village.max_share)
-  place.add_plot(Plot { name, kind, share, need }, holder, entry.source())
+  outlet = read_outlet(entry)
+  place.add_plot(Plot { name, kind, share, need, outlet }, holder, entry.source())
+}
+
+fn read_outlet(entry: Entry) -> Outflow? {
+  text = try entry.detail("outlet")
+  if text.strip_suffix("L/s") is some(digits)
+      and Thousandths.read(digits.trim()) is some(liters)
+      and Outflow.of(liters.units) is some(outflow) {
+    return outflow
+  }
+
+  limit = channel.max_liters_per_second
+  fail entry.mistake("expected outlet from 0.001 to {limit}, to three decimals, followed by `L/s`")
+}
+
+fn set_stored(edit place: Village, entry: Entry) {
+  if place.find_plot(entry.name) is some(pond) and place.has_outlet(pond) {
+    room = place.holdings[pond].plot.storage() / 1000
+    place.set_stored(pond, entry.whole_number("stored water", entry.rest, "L", 0, room) * 1000)
+    return
+  }
+
+  fail entry.mistake("{entry.name} isn't a pond with an outlet that's listed above")
 }
 
 fn add_worked(edit place: Village, entry: Entry) {

@@ -1,5 +1,5 @@
 import ./rota
-import ./samples { ditch, field, pond, steady_channel }
+import ./samples { Sketch, ditch, field, pond, steady_channel }
 
 const sample = """
   cycle: 2 days
@@ -13,6 +13,9 @@ const sample = """
   garden Herbs: holder Ani Padma, from channel, share 1, need 4000 L
   pond Zing: holder Ani Padma, from Upper yura, share 2, room 90000 L
   worked Dolma: 340 min
+  pond Tso: holder Dolma, from Spur, share 1, room 5000 L, outlet 2.5 L/s
+  stored Tso: 5000 L
+  stored tso: 70 L
   """
 
 test "every kind of line is read" {
@@ -26,8 +29,15 @@ test "every kind of line is read" {
   place.add_plot(Plot { ..field("Herbs", liters: 4000), kind: :garden }, "Ani Padma")
   place.add_plot(pond("Zing", share: 2, liters: 90_000), "Ani Padma", "Upper yura")
   place.add_night_minutes(0, 340)
+  place.add_plot(Plot { ..pond("Tso", liters: 5000), outlet: 2500 }, "Dolma", "Spur")
+  place.set_stored(3, 70_000)
   expect parse(sample) == place
   expect parse("\u{feff}" + sample.replace("\n", "\r\n")) == place
+}
+
+test "any village reads back as it was written" (drawn: Sketch) {
+  sketch = drawn.with_finite_ponds()
+  if not sketch.plots.is_empty() { expect parse(sketch.file_text()) == sketch.village() }
 }
 
 test "a tab is read as a space, even inside a name" {
@@ -70,13 +80,59 @@ test "a mistake is reported with its line" {
     ("Peas", "", "line 8: expected a name after field"),
     ("Peas", "spur", "line 8: there's already a ditch or a plot named spur"),
     ("Peas", "Pe\u{1b}as", "line 8: there's a control character in this line"),
-    ("field", "feld", "line 8: expected cycle, night, flow, ditch, field, garden, pond or worked"),
+    (
+      "field",
+      "feld",
+      "line 8: expected cycle, night, flow, ditch, field, garden, pond, worked or stored",
+    ),
     ("holder Dolma", "holder A: B", "line 8: a name can't have a colon in it"),
     ("share 3", "share 0", "line 8: expected share as a whole number from 1 to 10000"),
     ("share 3", "share 3, share 4", "line 8: share is given twice"),
     ("4000 L", "4,000 L", "line 9: expected one of holder, from, share, need, and not 000"),
     (", room 90000 L", "", "line 10: room is missing"),
     ("worked Dolma", "worked Tashi", "line 11: no plot that's held by Tashi has been listed yet"),
+  ] {
+    expect complaint(from, to) == message
+  }
+}
+
+test "a mistake in an outlet or in what's stored is reported with its line" {
+  bad_outlet = "line 12: expected outlet from 0.001 to 10000, to three decimals, followed by `L/s`"
+  for outlet in ["0 L/s", "-1 L/s", "0.0001 L/s", "10000.001 L/s", "2.5", "2.5 L", ""] {
+    expect complaint("2.5 L/s", outlet) == bad_outlet
+  }
+
+  bad_amount = "line 13: expected stored water as a whole number from 0 to 5000, followed by `L`"
+  for amount in ["5001 L", "-1 L", "0.5 L", "70"] {
+    expect complaint("Tso: 5000 L", "Tso: {amount}") == bad_amount
+  }
+
+  for (from, to, message) in [
+    ("2.5 L/s", "10000 L/s", "accepted"),
+    ("70 L", "0 L", "accepted"),
+    ("Peas", "Zing outlet", "accepted"),
+    ("stored Tso", "stored Peas", "line 13: Peas isn't a pond with an outlet that's listed above"),
+    ("stored Tso", "stored Zing", "line 13: Zing isn't a pond with an outlet that's listed above"),
+    (
+      "worked Dolma: 340 min",
+      "stored Tso: 0 L",
+      "line 11: Tso isn't a pond with an outlet that's listed above",
+    ),
+    (
+      "share 3",
+      "share 3, outlet 1 L/s",
+      "line 8: expected one of holder, from, share, need, and not outlet",
+    ),
+    (
+      "Peas",
+      "tso Outlet",
+      "line 12: this pond's outlet needs the name Tso outlet, which is taken on line 8",
+    ),
+    (
+      "stored tso: 70 L",
+      "ditch tso outlet: from channel, fill 1 min, drain 0 min, seepage 0%",
+      "line 14: there's already an outlet named tso outlet",
+    ),
   ] {
     expect complaint(from, to) == message
   }

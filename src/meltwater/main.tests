@@ -278,3 +278,30 @@ test "in the example, shutting a ditch a minute before dawn is a pond night" wit
     ]
   })
 }
+
+const village_e = channel_lines + """
+  field Barley: holder Dolma, from channel, share 1
+  field Peas: holder Tashi, from channel, share 1
+  pond Zing: holder Nunnery, from channel, share 1, room 600000 L, outlet 10 L/s
+
+  """
+
+test "a mistake about an outlet names its line" with scenarios {
+  namesake = "field Zing outlet: holder Tashi, from channel, share 1\n"
+  with_tool(() => {
+    for (input, line) in [
+      (village_e + "stored Zing: 600001 L", 7),
+      (village_e + "stored Barley: 0 L", 7),
+      (village_e.replace("pond Zing", "stored Zing: 0 L\npond Zing"), 6),
+      (village_e.replace(", outlet 10 L/s", "") + "stored Zing: 0 L", 7),
+      (village_e.replace("outlet 10", "outlet 0"), 6),
+      (village_e.replace("Tashi,", "Tashi, outlet 10 L/s,"), 5),
+      (village_e.replace("pond Zing", namesake + "pond Zing"), 7),
+      (village_e + namesake, 7),
+    ] {
+      ran = run_command("", input: input)
+      expect ran.exit_code == 1 and ran.stdout == ""
+      expect ran.stderr.starts_with("meltwater: line {line}: ")
+    }
+  })
+}
