@@ -1,8 +1,8 @@
 // Shares one snow-fed channel among a village's fields, gardens and storage pond.
 //
 // Read a village with `parse`, or build one with `Village.new`. Then `plan` a cycle, `render` it,
-// and `carry_forward` its night work before planning the next. Water is counted in milliliters, and
-// time in minutes from the cycle's first dawn.
+// and `carry_forward` its night work and stored water before planning the next. Water is counted in
+// milliliters, and time in minutes from the cycle's first dawn.
 
 pub module
 
@@ -13,6 +13,7 @@ import ./src/pond_duty
 import ./src/report
 import ./src/rota
 import ./src/shares
+import ./src/storage
 import ./src/timetable
 import ./src/village
 import ./src/village_file
@@ -48,6 +49,7 @@ pub type Use = timetable.Use
 pub type Watering = timetable.Watering
 pub type Drainage = timetable.Drainage
 pub type PondNight = pond_duty.PondNight
+pub type PondAccount = storage.PondAccount
 pub type Move = gates.Move
 pub type Action = gates.Action
 
@@ -70,5 +72,6 @@ pub fn moves(place: Village, planned: Rota) -> List<Move> {
 // The rota, written out for the village to read.
 pub fn render(place: Village, planned: Rota) -> Text { report.render(place, planned) }
 
-// Records a cycle's night duty, on crops and for ponds, so that the next plan makes up for it.
+// Records a cycle's night duty, on crops and for ponds, so that the next plan makes up for it, and
+// what each pond with an outlet ends with.
 pub fn carry_forward(edit place: Village, planned: Rota) { rota.carry_forward(edit place, planned) }

@@ -15,6 +15,7 @@ pub data Turn {
   poured: Int = 0,
   drain_minutes: Int = 0,
   drained: Int = 0,
+  spilled: Int = 0,
 }
 
 data Filling { minutes: Int = 0, water: Int = 0 }
@@ -25,11 +26,15 @@ pub type Ground {
   pub readonly open: List<Gate> = [],
   pub readonly fates: List<Fate> = [],  // one for each minute so far
   pub readonly turns: List<Turn> = [],
+  pub readonly held: List<Int>,  // by each pond with an outlet
   wet: Map<Size, Filling> = Map(),
   draining: Map<Size, Draining> = Map(),  // by the plot that it runs to
+  to_round: Set<Size> = Set(),
 }
 
-pub fn Ground.new(place: Village) -> Ground { Ground { place } }
+pub fn Ground.new(place: Village) -> Ground {
+  Ground { place, held: place.holdings.map(holding => Int(holding.stored)) }
+}
 
 // The water that the channel brings in a minute that's counted from the first dawn.
 pub fn brought(place: Village, minute: Int) -> Int {
@@ -59,7 +64,18 @@ pub fn Ground.move_gate(edit self, minute: Int, gate: Gate, opens: Bool) {
     turn.drain_minutes = minute - tail.since
     expect turn.drain_minutes <= tail.minutes
     turn.drained = Int(i128(tail.water) * i128(turn.drain_minutes) / i128(tail.minutes))
+    @arrive(plot, turn.drained)
   }
+}
+
+// Water comes in through the plot's gate.
+fn Ground.arrive(edit self, plot: Size, water: Int) {
+  pond = @place.holdings[plot].plot
+  if pond.outlet is none { return }
+  kept = min(water, (pond.need else never) - @held[plot])
+  @held[plot] += kept
+  edit turn = @turns.last_where(turn => turn.plot == plot) else panic("it was never opened")
+  turn.spilled += water - kept
 }
 
 pub fn Ground.run_until(edit self, minute: Int) {
@@ -70,7 +86,17 @@ pub fn Ground.run_until(edit self, minute: Int) {
 fn Ground.run_a_minute(edit self) {
   // NOTES.md takes every ditch to be dry at the start of a cycle, even if its gate has only just
   // been shut.
-  if @fates.size % (@place.channel.days * 1440) == 0 { @drain_all_but([]) }
+  if @fates.size % (@place.channel.days * 1440) == 0 {
+    @drain_all_but([])
+    if @fates.size > 0 { @to_round = Set.of(@place.ponds_with_outlets()) }
+  }
+
+  // A cycle begins from whole liters, which are counted once the last drainage is in.
+  for pond in @to_round {
+    if not @draining.has(pond) { @held[pond] -= @held[pond] % 1000 }
+  }
+
+  @to_round.retain(pond => @draining.has(pond))
 
   water = brought(@place, @fates.size)
   var fed = List<Size>(), fate = Fate.ran_past
@@ -86,6 +112,7 @@ fn Ground.run_a_minute(edit self) {
         edit turn = @turns.last_where(turn => turn.plot == plot) else panic("it was never opened")
         turn.minutes += 1
         turn.poured += arrived
+        @arrive(plot, arrived)
         fate = :watered(plot)
         break
       }

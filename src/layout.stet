@@ -4,6 +4,8 @@
 // that are dry, and ends with the first whole minute that brings it its due, counting what will
 // drain into it afterward. If the channel runs dry first, the plot has another turn when the water
 // comes back.
+//
+// A pond with an outlet is due what it has to end the cycle with, so what it holds already counts.
 import ./channel { Milliliters, minutes_per_day, minutes_per_hour, start_of_next_hour }
 import ./ditch_rules { drain_minutes, follows_the_water, given_back, is_what_drains, wet_after }
 import ./timetable { Drainage, Slot, Timetable, Watering }
@@ -62,9 +64,9 @@ type Layout {
   quiet_nights: Size,
   from_dusk: [Size],
   call_out: Int,  // the minute from which those go ahead
-  line: [Size],   // the plots in order, less those at the front that have had their due
+  line: [Size],  // the plots in order, less those at the front that have had their due
   ponds: [Size],  // in the same order
-  received: List<Milliliters>,
+  received: List<Milliliters>,  // For a pond with an outlet, this is what it holds.
   wet: List<WetDitch> = [],  // from the channel down
   timetable: Timetable,
 }
@@ -134,10 +136,11 @@ pub fn lay_out(village: Village, dues: [Milliliters], arrangement: Arrangement) 
     call_out: dusk - arrangement.hours_early * minutes_per_hour,
     line: arrangement.order,
     ponds,
-    received: List.filled(dues.size, Milliliters(0)),
+    received: village.holdings.map(holding => holding.stored),
     timetable: Timetable(),
   }
 
+  layout.drop_those_served()
   var next = layout.next_turn(0)
   while layout.timetable.end < village.channel.cycle_minutes() {
     invariant layout.is_ready_for(next)
@@ -207,8 +210,13 @@ fn Layout.can_begin(self, plot: Size, now: Size) -> Bool {
     can_fill(@village, @route(plot)[@wet_on_way_to(plot)..], now)
   }
 
+  now < @too_late_for(plot, now)
+}
+
+// The first minute at which the plot's ditches would be full only when its turn had to stop.
+fn Layout.too_late_for(self, plot: Size, now: Size) -> Int {
   filling = @route(plot)[@wet_on_way_to(plot)..].sum(ditch => @village.ditches[ditch].fill_minutes)
-  now + filling < @turn_limit(plot, now)
+  @turn_limit(plot, now) - filling
 }
 
 // How many of the wet ditches also lead to this plot.
@@ -247,25 +255,53 @@ fn Layout.take_turn(edit self, plot: Size) -> Size? {
   claim @timetable.end <= @village.channel.cycle_minutes()
 
   @fill_dry_ditches(plot)
-  start = @timetable.end
-  limit = @turn_limit(plot, start)
+  limit = @turn_limit(plot, @timetable.end)
   owed = @dues[plot] - @received[plot]
-
-  // The turn is cut short by what will drain from the ditches that the next in line doesn't use.
-  expected = @drainage(plot, @wet_on_way_to(@next_in_line(start, after: plot)))
-  (end, poured) = pour(@village, @route(plot), start, limit, max(owed - expected.water, 1))
+  var ending = @find_ending(plot, owed, limit)
 
   // A turn that stopped to make way goes on, if it turns out that nobody else can begin.
-  var next = @next_turn(end, after: plot)
-  if next is none
-      and end == limit
-      and poured + @drainage(plot, 0).water < owed
-      and @can_begin(plot, end) {
-    next = plot
+  if ending.next is none
+      and ending.end == limit
+      and @brings(plot, ending) < owed
+      and @can_begin(plot, limit) {
+    ending.next = plot
   }
 
-  @end_turn(plot, end, poured, kept: @wet_on_way_to(next))
-  next
+  @end_turn(plot, ending.end, ending.poured, kept: @wet_on_way_to(ending.next))
+  ending.next
+}
+
+// When a turn would end, what would have been poured by then, and whose turn would follow.
+type Ending { end: Size, poured: Milliliters, next: Size? }
+
+// What a turn brings, with the drainage of the ditches that the next one doesn't use.
+fn Layout.brings(self, plot: Size, ending: Ending) -> Int {
+  ending.poured + @drainage(plot, @wet_on_way_to(ending.next)).water
+}
+
+// Waters the plot until it has what's wanted, counting drainage, or else until `limit`.
+//
+// What drains depends on whose turn is next, and that depends on when this one ends. Most turns
+// just suppose that it's the next in line. A pond with an outlet has to stop at the very minute
+// that fills it, so it supposes that every ditch drains, and goes on for as long as that was too
+// hopeful. So does a turn that such a pond follows.
+fn Layout.find_ending(self, plot: Size, wanted: Int, limit: Int) -> Ending {
+  start = @timetable.end
+  var is_exact = @village.has_outlet(plot)
+  var expected = if is_exact { none } else { @next_in_line(start, after: plot) }
+  var until = limit
+  loop {
+    draining = @drainage(plot, @wet_on_way_to(expected)).water
+    (end, poured) = pour(@village, @route(plot), start, until, max(wanted - draining, 1))
+    ending = Ending { end, poured, next: @next_turn(end, after: plot) }
+    is_exact = is_exact or (ending.next is some(next) and @village.has_outlet(next))
+    if not is_exact or end == limit or @brings(plot, ending) >= wanted { return ending }
+
+    // Until then, nobody else can become the next.
+    expected = ending.next
+    until = min(limit, start_of_next_hour(end))
+    if expected is some(next) { until = min(until, @too_late_for(next, end)) }
+  }
 }
 
 fn Layout.fill_dry_ditches(edit self, plot: Size) {
@@ -315,11 +351,18 @@ fn Layout.end_turn(edit self, plot: Size, end: Size, poured: Milliliters, kept: 
   spec with_drainage = old @received[plot] + poured + (old self).drainage(plot, kept).water
   claim if with_drainage <= @dues[plot] { @received[plot] == with_drainage }
 
-  room = @dues[plot] - @received[plot] - poured + @village.channel.peak_minute()
+  storage = @village.holdings[plot].plot.storage()
+  room = max(@dues[plot], storage) - @received[plot] - poured + @village.channel.peak_minute()
   drainage = at_most(@drainage(plot, kept), room)
+  total = @received[plot] + poured + drainage.water
+  spilled = if @village.has_outlet(plot) { max(total - storage, 0) } else { 0 }
   @wet.truncate(kept)
-  @received[plot] += poured + drainage.water
-  @timetable.add(end, :watering(Watering { plot, poured, drainage }))
+  @received[plot] = total - spilled
+  @timetable.add(end, :watering(Watering { plot, poured, drainage, spilled }))
+  @drop_those_served()
+}
+
+fn Layout.drop_those_served(edit self) {
   while @line.first() is some(first) and not @is_owed(first) { @line = @line[1..] }
 }
 

@@ -1,4 +1,4 @@
-import ./samples { ditch, field, pond, steady_channel }
+import ./samples { ditch, field, pond, pond_with_outlet, steady_channel }
 
 // Lays out the plots from head to tail, with a line for each slot. Amounts are in liters.
 fn turns(place: Village, liters: [Int], quiet_nights: Size = 0) -> List<Text> {
@@ -11,7 +11,9 @@ fn turns(place: Village, liters: [Int], quiet_nights: Size = 0) -> List<Text> {
       :watering(turn) => {
         poured = "{place.holdings[turn.plot].plot.name} {turn.poured / 1000}"
         drained = " + {turn.drainage.water / 1000} in {turn.drainage.minutes} min"
-        if turn.drainage.water > 0 { poured + drained } else { poured }
+        var text = if turn.drainage.water > 0 { poured + drained } else { poured }
+        if turn.spilled > 0 { text.add(", spills {turn.spilled / 1000}") }
+        text
       }
     }
 
@@ -166,4 +168,38 @@ test "the pond keeps the water at dawn if the next ditch can't be filled before 
     "1740-1750 Peas 6000",
     "1750-2880 idle",
   ]
+}
+
+test "a pond with an outlet is given only what it lacks" {
+  var place = Village(steady_channel())
+  place.add_plot(pond_with_outlet("Zing", room: 9000), "Nunnery")
+  place.set_stored(0, 6_000_000)
+  expect turns(place, [6000]) == ["0-1440 idle"]
+  expect turns(place, [7000]) == ["0-2 Zing 1200", "2-1440 idle"]
+}
+
+test "a pond with an outlet keeps the drainage that it has room for, and the rest spills" {
+  var place = Village(steady_channel())
+  place.add_ditch(ditch("Long", 60, drain: 50))
+  place.add_plot(pond_with_outlet("Zing", room: 10_000), "Nunnery", "Long")
+  expect turns(place, [100])
+    == ["0-60 fill Long", "60-61 Zing 600 + 9600 in 16 min, spills 200", "61-1440 idle"]
+}
+
+// The channel runs for two hours. Tso's ditch can be filled in time only if it's opened by 06:59.
+test "a pond stops at the minute that fills it, whichever ditches turn out to drain" {
+  var stream = steady_channel()
+  stream.flow_by_hour[8] = 0
+  for (room, expected) in [
+    (22_800, ["0-20 fill Upper", "20-58 Zing 22800", "58-118 fill Spur"]),
+    (25_000, ["0-20 fill Upper", "20-60 Zing 24000 + 1200 in 2 min, spills 200", "60-180 idle"]),
+    (42_000, ["0-20 fill Upper", "20-80 Zing 36000 + 6000 in 10 min", "80-180 idle"]),
+  ] {
+    var place = Village(stream)
+    place.add_ditch(ditch("Upper", 20, drain: 10))
+    place.add_ditch(ditch("Spur", 60), "Upper")
+    place.add_plot(pond_with_outlet("Zing", room), "Nunnery", "Upper")
+    place.add_plot(pond("Tso"), "Nunnery", "Spur")
+    expect turns(place, [room, 600])[..3].join(", ") == expected.join(", ")
+  }
 }

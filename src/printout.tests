@@ -1,7 +1,7 @@
 // Reads the command's output as a villager would, and carries it out on the model of the ditches.
 // It knows the village, and nothing of the planner or its timetable.
 import ./ground { Fate, Gate, Ground, Turn, is_dark, received_by }
-import ./village { Village }
+import ./village { Plot, Village }
 
 // A row of the table of gates. Its minute is counted from the first cycle's dawn.
 data Row { cycle: Size, minute: Int, who: Text, gate: Text, water: Text }
@@ -31,6 +31,7 @@ pub fn expect_it_comes_true(place: Village, output: Str, cycles: Size) {
   expect land.fates[cycles * length..].all(fate => fate == :ran_past)
 
   var earlier = place.households.map(household => Int(household.night_minutes))
+  var stored = place.holdings.map(holding => Int(holding.stored))
   for cycle, text in texts {
     start = cycle * length
     sheet = Sheet {
@@ -44,15 +45,17 @@ pub fn expect_it_comes_true(place: Village, output: Str, cycles: Size) {
     duty = sheet.duty(place, earlier)
     expect_rows(place, sheet, duty)
     expect_shares(place, sheet, cycle)
+    expect_ponds(place, sheet, edit stored)
     expect_use_of_time(place, sheet)
     expect_night_duty(place, sheet, duty)
     for at, minutes in duty.minutes { earlier[at] += minutes }
   }
 }
 
-// The cells of each line of one of a sheet's paragraphs, below its heading.
-fn table_in(text: Str, paragraph: Size) -> List<List<Text>> {
-  lines = text.split_text("\n\n").list()[paragraph].lines()
+// The cells of each line of one of a sheet's tables, below its heading.
+fn table_in(text: Str, heading: Str) -> List<List<Text>> {
+  table = text.split_text("\n\n").first_where(part => part.starts_with(heading)) else return []
+  lines = table.lines()
   lines[1..].map(
     line => line.split_text("  ").list().map(cell => "{cell.trim()}").filter(cell => cell != "")
   )
@@ -60,7 +63,7 @@ fn table_in(text: Str, paragraph: Size) -> List<List<Text>> {
 
 fn read_rows(place: Village, cycle: Size, text: Str) -> List<Row> {
   var rows = List<Row>()
-  for cells in table_in(text, 1) {
+  for cells in table_in(text, "When") {
     (part, some(day)) = cells[0].cut(' ') else panic("expected a day in {cells}")
     (hour, some(past)) = cells[1].cut(':') else panic("expected a time in {cells}")
     day_starts = (cycle * place.channel.days + number(day) - 1) * 1440
@@ -156,35 +159,67 @@ fn Sheet.turn_served_by(self, place: Village, row: Row) -> Turn {
 
 // The totals are what arrived, and that's what the first line says that the shares are worth.
 fn expect_shares(place: Village, sheet: Sheet, cycle: Size) {
-  (opening, some(promise)) = sheet.text.lines()[0].cut_text(". ") else panic("expected a promise")
+  opening = sheet.text.cut_text(". ").0
   days = place.channel.days.with_noun("day")
   expect opening == "Cycle {cycle + 1}: {days} from {place.channel.night.dawn.zero_pad(2)}:00"
 
   minute_at_peak = (place.channel.flow_by_hour.max() else 0) * 60
-  totals = table_in(sheet.text, 2)
-  expect totals.size == place.holdings.size
+  var totals = List<List<Text>>()
   for at, holding in place.holdings {
     plot = holding.plot
+    if plot.outlet is not none { continue }
     received = received_by(sheet.turns, at)
     var cells: List<Text> = [plot.name, place.households[holding.household].name, "{plot.share}"]
     if plot.need is some(need) { cells.push(liters(need)) }
-    expect totals[at] == cells + [liters(received), liters(received / plot.share)]
+    totals.push(cells + [liters(received), liters(received / plot.share)])
 
-    if promise == "Every plot gets what it needs." {
-      expect plot.need is some(need) and need <= received <= need + minute_at_peak
-    } else {
-      // The worth is printed rounded down to a liter.
-      worth = number(promise.trim_prefix("One share is worth ").trim_suffix(".")) * 1000
-      most = plot.need else Int.max_value()
-      expect min(worth * plot.share, most) <= received
-      expect received <= min((worth + 999) * plot.share, most) + minute_at_peak
-    }
+    (least, most) = sheet.promised(plot)
+    expect least <= received <= most + minute_at_peak
   }
+
+  expect table_in(sheet.text, "Plot") == totals
+}
+
+// The least and the most that the first line can mean that a plot is due.
+fn Sheet.promised(self, plot: Plot) -> (Int, Int) {
+  promise = @text.lines()[0].cut_text(". ").1 else panic("expected a promise")
+  if promise == "Every plot gets what it needs." {
+    need = plot.need else panic("{plot.name} has no need to meet")
+    return (need, need)
+  }
+
+  // The worth is printed rounded down to a liter.
+  worth = number(promise.trim_prefix("One share is worth ").trim_suffix(".")) * 1000
+  most = plot.need else Int.max_value()
+  (min(worth * plot.share, most), min((worth + 999) * plot.share, most))
+}
+
+// Each pond with an outlet keeps its share, and its figures are what happened. `stored` goes from
+// what the ponds begin this cycle with to what they begin the next with.
+fn expect_ponds(place: Village, sheet: Sheet, edit stored: List<Int>) {
+  var rows = List<List<Text>>(), lines = ""
+  for at, holding in place.holdings {
+    if holding.plot.outlet is none { continue }
+    takes_in = received_by(sheet.turns, at)
+    lets_out = 0
+    spills = sheet.turns.sum(turn => if turn.plot == at { turn.spilled } else { 0 })
+    ends_with = stored[at] + takes_in - lets_out - spills
+    expect sheet.promised(holding.plot).0 <= ends_with <= (holding.plot.need else never)
+
+    figures = [stored[at], takes_in, lets_out, spills, ends_with].map(water => liters(water))
+    rows.push([holding.plot.name] + figures)
+    lines.add("stored {holding.plot.name}: {ends_with / 1000} L\n")
+    stored[at] = ends_with - ends_with % 1000
+  }
+
+  expect table_in(sheet.text, "Pond") == rows
+  expect sheet.text.trim_end().ends_with(lines.trim_end())
+  expect sheet.text.count("\nstored ") == rows.size
 }
 
 fn expect_use_of_time(place: Village, sheet: Sheet) {
   ponds = sheet.turns.sum(turn => if is_pond(place, turn) { turn.minutes } else { 0 })
-  expect table_in(sheet.text, 3).map(cells => (cells[0], number(cells[1]))) == [
+  expect table_in(sheet.text, "Time").map(cells => (cells[0], number(cells[1]))) == [
     ("Watering", sheet.fates.count(fate => fate is :watered(_)) - ponds),
     ("Filling the pond", ponds),
     ("Filling ditches", sheet.fates.count(fate => fate is :filled(_))),

@@ -9,13 +9,15 @@ import ./timetable { Timetable }
 import ./village { Village }
 
 pub fn render(village: Village, rota: Rota) -> Text {
-  [
+  var parts: List<Text> = [
     summary(village, rota),
     gate_table(village, rota),
     plot_table(village, rota.timetable),
-    time_table(village, rota.timetable),
-    night_work(village, rota),
-  ].join("\n")
+  ]
+  if not rota.pond_accounts.is_empty() { parts.push(pond_table(village, rota)) }
+  parts.push(time_table(village, rota.timetable))
+  parts.push(lines_to_copy(village, rota))
+  parts.join("\n")
 }
 
 fn summary(village: Village, rota: Rota) -> Text {
@@ -72,6 +74,7 @@ fn move_cells(village: Village, move: Move) -> List<Text> {
 fn plot_table(village: Village, timetable: Timetable) -> Text {
   var rows: List<List<Text>> = [["Plot", "Holder", "Shares", "Needs", "Receives", "Per share"]]
   for at, holding in village.holdings {
+    if village.has_outlet(at) { continue }
     received = timetable.received_by(at)
     rows.push([
       holding.plot.name,
@@ -84,6 +87,24 @@ fn plot_table(village: Village, timetable: Timetable) -> Text {
   }
 
   unicode.format_table(rows, [:left, :left, :right, :right, :right, :right])
+}
+
+fn pond_table(village: Village, rota: Rota) -> Text {
+  var rows: List<List<Text>> = [
+    ["Pond", "Begins with", "Takes in", "Lets out", "Spills", "Ends with"],
+  ]
+  for account in rota.pond_accounts {
+    rows.push([
+      village.holdings[account.pond].plot.name,
+      liters(account.begins_with),
+      liters(account.takes_in),
+      liters(account.lets_out),
+      liters(account.spills),
+      liters(account.ends_with()),
+    ])
+  }
+
+  unicode.format_table(rows, [:left, :right, :right, :right, :right, :right])
 }
 
 fn time_table(village: Village, timetable: Timetable) -> Text {
@@ -110,16 +131,26 @@ fn time_table(village: Village, timetable: Timetable) -> Text {
 }
 
 // These lines are in the village file's format, so that the keeper can copy them into it.
-fn night_work(village: Village, rota: Rota) -> Text {
-  var lines = ""
+fn lines_to_copy(village: Village, rota: Rota) -> Text {
+  var worked = "", stored = ""
   for at, minutes in pond_duty.total_minutes(village, rota.timetable, rota.pond_nights) {
     if minutes > 0 {
-      lines.add("worked {village.households[at].name}: {minutes} min\n")
+      worked.add("worked {village.households[at].name}: {minutes} min\n")
     }
   }
 
-  if lines.is_empty() { return "Nobody waters at night.\n" }
-  "Night duty, to add to the village file when this cycle is over:\n" + lines
+  for account in rota.pond_accounts {
+    name = village.holdings[account.pond].plot.name
+    stored.add("stored {name}: {account.carried_forward() / 1000} L\n")
+  }
+
+  to_add = "add to the village file when this cycle is over:"
+  match (worked.is_empty(), stored.is_empty()) {
+    (true, true) => "Nobody waters at night.\n"
+    (true, false) => "Nobody waters at night.\nTo {to_add}\n{stored}"
+    (false, true) => "Night duty, to {to_add}\n{worked}"
+    (false, false) => "Night duty and pond water, to {to_add}\n{worked}{stored}"
+  }
 }
 
 // A night has the number of the day before it, even after midnight.

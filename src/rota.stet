@@ -4,6 +4,7 @@ import ./layout { Arrangement, OutOfTime }
 import ./night_duty
 import ./pond_duty { PondNight }
 import ./shares { Level, has_its_need }
+import ./storage { PondAccount }
 import ./supply
 import ./timetable { Timetable }
 import ./village { Village }
@@ -13,7 +14,8 @@ pub data Rota {
   level: Level,
   arrangement: Arrangement,
   timetable: Timetable,
-  pond_nights: List<PondNight> = [],  // handed out last, to the rota that's chosen
+  pond_nights: List<PondNight> = [],      // handed out last, to the rota that's chosen
+  pond_accounts: List<PondAccount> = [],  // likewise, for each pond with an outlet
 }
 
 // The water doesn't run long enough to fill the ditches and give this plot even a minute's turn.
@@ -120,7 +122,11 @@ pub fn plan(village: Village) -> Rota {
   chosen = choose(village)
   rota = raised(village, chosen, most_tries: none)
   proof a_higher_level_brings_no_less(village, chosen, rota)
-  Rota { ..rota, pond_nights: pond_duty.hand_out(village, rota.timetable) }
+  Rota {
+    ..rota,
+    pond_nights: pond_duty.hand_out(village, rota.timetable),
+    pond_accounts: storage.accounts(village, rota.timetable),
+  }
 }
 
 proof fn a_higher_level_brings_no_less(village: Village, low: Rota, high: Rota) {
@@ -273,11 +279,13 @@ fn Outcome.outdoes(self, other: Outcome) -> Bool {
   @due_to_crops > other.due_to_crops and @unevenness <= other.unevenness
 }
 
-// Records a cycle's night duty, so that the next plan makes up for it.
+// Records a cycle's night duty, so that the next plan makes up for it, and what the ponds hold.
 pub fn carry_forward(edit village: Village, rota: Rota) {
   for household, minutes in pond_duty.total_minutes(village, rota.timetable, rota.pond_nights) {
     village.add_night_minutes(household, minutes)
   }
+
+  for account in rota.pond_accounts { village.set_stored(account.pond, account.carried_forward()) }
 }
 
 // Works as few nights as it takes to give the fields and gardens all that they need, or every night
@@ -361,8 +369,7 @@ fn by_halves(village: Village, arrangement: Arrangement, lowest: Level) -> Rota 
 
   var best = at_level(village, arrangement, lowest)
 
-  // No plot can get more than the channel brings, so only needs that are all met allow this level.
-  ceiling = village.channel.water_between(0, village.channel.cycle_minutes()) + 1
+  ceiling = shares.most_worth_trying(village) + 1
   var too_high = ceiling + 1, level = ceiling
   while level > best.level {
     invariant keeps_the_rules(village, best)

@@ -61,8 +61,13 @@ test "every plot gets its due to within a minute's flow, out of water that came"
   var total = 0
   for at, holding in place.holdings {
     due = min(rota.level * holding.plot.share, holding.plot.need else Int.max_value())
-    expect due <= rota.timetable.received_by(at) <= due + minute_at_peak
-    total += rota.timetable.received_by(at)
+    if rota.pond_accounts.first_where(account => account.pond == at) is some(account) {
+      expect due <= account.ends_with() <= (holding.plot.need else never)
+      total += account.ends_with() + account.spills - holding.stored
+    } else {
+      expect due <= rota.timetable.received_by(at) <= due + minute_at_peak
+      total += rota.timetable.received_by(at)
+    }
   }
 
   expect total <= place.channel.flow_by_hour.sum() * 3600 * place.channel.days
@@ -108,9 +113,18 @@ test "in a shortage, a steady channel is idle only for minutes too few to share"
   if crops.all(plot => plot.need == shares.due(plot, rota.level)) { return }
 
   // One more milliliter for each share would take at most this long.
-  step = place.holdings.sum(
+  var step = place.holdings.sum(
     holding => holding.plot.share.ceil_div(place.after_seepage(600_000, holding.route))
   )
+
+  // A pond that holds just enough has no turn, and its ditches would have to be filled for one.
+  for account in rota.pond_accounts {
+    pond = place.holdings[account.pond]
+    if account.takes_in == 0 and account.ends_with() < shares.due(pond.plot, rota.level + 1) {
+      step += pond.route.sum(ditch => place.ditches[ditch].fill_minutes)
+    }
+  }
+
   idle = rota.timetable.slots.sum(slot => if slot.use is :idle { slot.end - slot.start } else { 0 })
   expect idle < step
 }
@@ -135,6 +149,7 @@ fn expect_no_higher_percent_fits(place: Village, rota: Rota) {
   }
 
   brought = place.channel.flow_by_hour.sum() * 3600 * place.channel.days
+    + place.holdings.sum(holding => holding.stored)
   for percent in 101..=1000 {
     higher = max(rota.level * percent / 100, rota.level + 1)
     if place.holdings.sum(holding => shares.due(holding.plot, higher)) > brought { return }

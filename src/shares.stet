@@ -1,6 +1,6 @@
 // Turns the agreed shares into amounts of water. Where a plot lies has no part in this.
 import ./channel { Milliliters }
-import ./village { Plot }
+import ./village { Plot, Village }
 
 // The milliliters that one share is worth in a cycle. The limit is above any cycle's whole flow.
 pub type Level = Int where 1 <= it <= 400_000_000_000_000
@@ -25,6 +25,15 @@ pub fn level_that_satisfies(plots: [Plot]) -> Level? {
   var level = 1
   for plot in plots { level = max(level, (try plot.need).ceil_div(plot.share)) }
   Level.of(level)
+}
+
+// Above this level, every pond with an outlet has to end the cycle full, so it has nothing to
+// spare, and no plot can get more than the channel brings. Only needs that are all met allow such a
+// level.
+pub fn most_worth_trying(village: Village) -> Int {
+  var most = village.channel.water_between(0, village.channel.cycle_minutes())
+  for holding in village.holdings { most = max(most, holding.plot.storage()) }
+  most
 }
 
 // A plot that goes short is due at least as much for each share as any other plot. So two that both

@@ -11,7 +11,8 @@ pub fn ceiling(village: Village) -> Int {
   brought = water_less_weakest(village.channel, 0)
   carried = most_from_one_filling(village)
   plots = village.holdings.map(holding => holding.plot)
-  var highest = 0, too_high = min(shares.level_that_satisfies(plots) else brought, brought) + 1
+  most = shares.most_worth_trying(village)
+  var highest = 0, too_high = min(shares.level_that_satisfies(plots) else most, most) + 1
   while highest + 1 < too_high {
     level = (highest + too_high) / 2
     if might_fit(village, level, brought, carried) { highest = level } else { too_high = level }
@@ -25,7 +26,7 @@ fn might_fit(village: Village, level: Level, brought: Int, carried: [Int]) -> Bo
   // These are amounts of the channel's water, before any has seeped away.
   var wanted = 0, through = List.filled(village.ditches.size, 0)
   for holding in village.holdings {
-    due = shares.due(holding.plot, level)
+    due = max(shares.due(holding.plot, level) - holding.stored, 0)
     water = before_seepage(village, due, holding.route, brought - wanted) else return false
     wanted += water
     for ditch in holding.route { through[ditch] += water }

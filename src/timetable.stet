@@ -11,7 +11,12 @@ pub data Drainage {
 }
 
 // The amounts are what reaches the plot, after seepage.
-pub data Watering { plot: Size, poured: Milliliters, drainage: Drainage }
+pub data Watering {
+  plot: Size,
+  poured: Milliliters,
+  drainage: Drainage,
+  spilled: Milliliters = 0,  // the part of those that a pond with an outlet has no room for
+}
 
 pub type Use =
   | idle  // The water runs on down the channel, if there is any.
@@ -65,4 +70,12 @@ pub fn Timetable.received_by(self, plot: Size) -> Int {
   claim result == @charged_to(plot)
 
   @slots.sum(slot => slot.charge_to(plot))
+}
+
+pub fn Timetable.spilled_from(self, pond: Size) -> Int {
+  @slots.sum(slot => if slot.use is :watering(turn) and turn.plot == pond {
+    turn.spilled
+  } else {
+    0
+  })
 }

@@ -150,6 +150,15 @@ pub fn Village.is_pond(self, plot: Size) -> Bool { @holdings[plot].plot.kind == 
 
 pub fn Village.has_outlet(self, plot: Size) -> Bool { @holdings[plot].plot.outlet is not none }
 
+pub fn Village.ponds_with_outlets(self) -> List<Size> {
+  var ponds = List<Size>()
+  for plot in 0..@holdings.size {
+    if @has_outlet(plot) { ponds.push(plot) }
+  }
+
+  ponds
+}
+
 // What reaches the end of a route out of the channel's flow in one minute, for use in claims.
 pub spec fn Village.arriving(self, route: [Size], minute: Int) -> Int {
   left_after(@ditches, route, @channel.brings(minute))

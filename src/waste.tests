@@ -100,7 +100,9 @@ fn in_drought(sketch: Sketch) -> Sketch {
 }
 
 fn goes_short(planned: Rota, plot: Size, holding: Holding) -> Bool {
-  planned.timetable.received_by(plot) < (holding.plot.need else Int.max_value())
+  has = planned.pond_accounts.first_where(account => account.pond == plot)?.ends_with()
+    else planned.timetable.received_by(plot)
+  has < (holding.plot.need else Int.max_value())
 }
 
 test "a plot goes short, or a village is refused, only if the water isn't there" (
@@ -142,7 +144,7 @@ test "drainage is let go only by a plot that has its due" (sketch: Sketch, has_h
   set_time_limit(120s)
   place = with_history(each(sketch, sketch.on_afternoon_water()).village(), has_history)
   planned = rota.plan(place) catch rota.Unreachable(_) { return }
-  var received = List.filled(place.holdings.size, 0)
+  var received = place.holdings.map(holding => Int(holding.stored))
   for slot in planned.timetable.slots {
     :watering(turn) = slot.use else continue
     received[turn.plot] += turn.poured + turn.drainage.water

@@ -305,3 +305,56 @@ test "a mistake about an outlet names its line" with scenarios {
     }
   })
 }
+
+// The lines of the command's output, with single spaces between their words.
+fn lines_of(input: Str, cycles: Size = 1) -> List<Text> {
+  ran = run_command("--cycles {cycles}", input: input)
+  expect ran.exit_code == 0
+  printout.expect_it_comes_true(meltwater.parse(input), ran.stdout, cycles)
+  ran.stdout.lines().map(line => line.words().list().join(" "))
+}
+
+// The rows of the tables of gates.
+fn moves_in(lines: [Text]) -> List<Text> {
+  lines
+    .filter(line => line.words().get(2)?.has(':') else false)
+    .filter(line => line.starts_with("Day") or line.starts_with("Night"))
+}
+
+test "less than a minute's outflow stays in the pond, and counts toward its share" with scenarios {
+  with_tool(() => {
+    lines = lines_of(village_e + "stored Zing: 216000 L\nstored Zing: 599 L")
+    expect lines[0].ends_with("One share is worth 288,000 L.")
+    expect not lines.any(line => line.contains("outlet"))
+    expect lines.last() == "stored Zing: 288599 L"
+  })
+}
+
+test "a pond fills up once, and stays full while the crops don't need it" with scenarios {
+  village_h = channel_lines + """
+    field Barley: holder Dolma, from channel, share 1, need 180000 L
+    field Peas: holder Tashi, from channel, share 1, need 180000 L
+    pond Zing: holder Nunnery, from channel, share 1, room 100000 L, outlet 10 L/s
+    """
+  crops: List<Text> = [
+    "Day 1 06:00 Dolma opens Barley 180,000 L in 5 h",
+    "Day 1 11:00 Dolma shuts Barley",
+    "Day 1 11:00 Tashi opens Peas 180,000 L in 5 h",
+    "Day 1 16:00 Tashi shuts Peas",
+  ]
+  pond: List<Text> = [
+    "Day 1 16:00 Nunnery opens Zing 100,200 L in 2 h 47 min",
+    "Day 1 18:47 Nunnery shuts Zing",
+    "Day 1 18:47 idle for 11 h 13 min",
+  ]
+  with_tool(() => {
+    lines = lines_of(village_h, cycles: 2)
+    expect moves_in(lines) == crops + pond + crops + ["Day 1 16:00 idle for 14 h"]
+    expect lines.filter(line => line.starts_with("Zing") or line.starts_with("stored")) == [
+      "Zing 0 L 100,200 L 0 L 200 L 100,000 L",
+      "stored Zing: 100000 L",
+      "Zing 100,000 L 0 L 0 L 0 L 100,000 L",
+      "stored Zing: 100000 L",
+    ]
+  })
+}
