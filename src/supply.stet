@@ -23,60 +23,70 @@ pub fn ceiling(village: Village) -> Int {
 
 // Once this is false, it's false for every higher level.
 fn might_fit(village: Village, level: Level, brought: Int, carried: [Int]) -> Bool {
-  // These are amounts of the channel's water, before any has seeped away.
-  var wanted = 0, through = List.filled(village.ditches.size, 0)
+  // What has to come down to each place where plots draw, once the ponds there and below have given
+  // all that they can spare.
+  var wanted = List.filled(village.ditches.size + 1, 0)
+  all_water = brought + village.holdings.sum(holding => holding.stored)
+  hours_running = village.channel.flow_by_hour.count(flow => flow > 0) * village.channel.days
   for holding in village.holdings {
-    due = max(shares.due(holding.plot, level) - holding.stored, 0)
-    water = before_seepage(village, due, holding.route, brought - wanted) else return false
-    wanted += water
-    for ditch in holding.route { through[ditch] += water }
+    most_let_out = holding.plot.outflow() * hours_running * minutes_per_hour
+    edit there = wanted[place_at_end(holding.route)]
+    there += max(shares.due(holding.plot, level) - holding.stored, -most_let_out)
+    if there > all_water { return false }
   }
 
-  // Each filling takes some minutes of the water, less those that drain back.
+  // Each filling takes some minutes of the water, less those that drain back. A branch is listed
+  // after its source, so this goes up toward the channel.
   var lost_minutes = 0
-  for at, ditch in village.ditches {
-    if through[at] == 0 { continue }
+  for at, route in reverse village.ditch_routes {
+    (ditch, through) = (village.ditches[at], wanted[place_at_end(route)])
+    if through <= 0 { continue }
     if carried[at] == 0 { return false }
-    fillings = through[at].ceil_div(carried[at])
+    fillings = through.ceil_div(carried[at])
     if fillings > village.channel.cycle_minutes() / ditch.fill_minutes { return false }
     lost_minutes += fillings * (ditch.fill_minutes - ditch.drain_minutes)
+
+    entering = through.mul_div(1000, 1000 - ditch.seepage, :ceiling) else return false
+    edit above = wanted[place_at_end(route[..route.size - 1])]
+    if entering > all_water - above { return false }
+    above += entering
   }
 
-  wanted <= water_less_weakest(village.channel, lost_minutes)
+  wanted[place_at_end([])] <= water_less_weakest(village.channel, lost_minutes)
 }
 
-// How much has to enter these ditches for `water` to come out, unless that's more than `limit`.
-fn before_seepage(village: Village, water: Int, route: [Size], limit: Int) -> Int? {
-  var entering = water
-  for ditch in reverse route {
-    if entering > limit { return none }
-    entering = (entering * 1000).ceil_div(1000 - village.ditches[ditch].seepage)
-  }
-
-  if entering > limit { none } else { entering }
+// Numbers the places where plots draw: the channel, and then each ditch's lower end.
+fn place_at_end(route: [Size]) -> Size {
+  if route.last() is some(ditch) { ditch + 1 } else { 0 }
 }
 
-// For each ditch, the most that the plots below it can have before the channel runs dry and it has
-// to be filled again. That's what comes once it's full, and what drains afterward.
+// For each ditch, the most that can reach its lower end before the channel runs dry and it has to
+// be filled again. That's what comes once it's full, from the channel and from every outlet above
+// it, and what drains afterward.
 fn most_from_one_filling(village: Village) -> List<Int> {
   stream = village.channel
-  var most = List.filled(village.ditches.size, 0)
+  var most = List.filled(village.ditches.size, 0), outflows = List.filled(most.size + 1, 0)
+  for holding in village.holdings {
+    outflows[place_at_end(holding.route)] += holding.plot.outflow()
+  }
 
   // Every day has the same flows, so it's enough to look at the spells that begin on the first.
   for start in 0..minutes_per_day by minutes_per_hour {
     if stream.water_in(start) == 0 or (start > 0 and stream.water_in(start - 1) > 0) { continue }
     end = stream.flows_until(start)
     spell = stream.water_between(start, end)
-    for holding in village.holdings {
-      var full = start, water = spell
-      for at in holding.route {
-        ditch = village.ditches[at]
-        if full + ditch.fill_minutes >= end { break }
-        water -= stream.water_between(full, full + ditch.fill_minutes)
-        water += ditch.drain_minutes * stream.peak_minute()
-        full += ditch.fill_minutes
-        most[at] = max(most[at], water)
+    for at, route in village.ditch_routes {
+      full = start + route.sum(ditch => village.ditches[ditch].fill_minutes)
+      if full >= end { continue }
+      draining = route.sum(ditch => village.ditches[ditch].drain_minutes) * stream.peak_minute()
+      water = spell - stream.water_between(start, full) + draining
+      var let_out = 0
+      for depth in 0..route.size {
+        entering = let_out + outflows[place_at_end(route[..depth])]
+        let_out = village.after_seepage(entering, route[depth..depth + 1])
       }
+
+      most[at] = max(most[at], village.after_seepage(water, route) + let_out * (end - full))
     }
   }
 

@@ -1,5 +1,5 @@
 import ./layout { Arrangement, OutOfTime }
-import ./samples { Sketch, afternoon_channel, ditch, field, steady_channel }
+import ./samples { Sketch, afternoon_channel, ditch, field, pond_with_outlet, steady_channel }
 
 test "the ceiling allows for seepage" {
   var place = Village(steady_channel())
@@ -31,6 +31,35 @@ test "the ceiling is no higher than it takes to meet every need" {
   var place = Village(steady_channel())
   place.add_plot(field("Herbs", share: 2, liters: 600), "Nunnery")
   expect ceiling(place) == 300_000
+}
+
+test "the ceiling counts what a pond can spare, as far as its outlet and its crops allow" {
+  for (outflow, source, liters) in [
+    (10, "Upper", 864_000),
+    (1, "Upper", 475_200),
+    (10, "Lower", 432_000),
+  ] {
+    var place = Village(steady_channel())
+    place.add_ditch(ditch("Upper", 1, drain: 1))
+    place.add_ditch(ditch("Lower", 1, drain: 1))
+    place.add_plot(field("Barley"), "Dolma")
+    place.add_plot(field("Peas"), "Tashi", "Upper")
+    place.add_plot(pond_with_outlet("Zing", room: 9_000_000, outflow), "Nunnery", source)
+    place.set_stored(2, 9_000_000_000)
+    expect ceiling(place) == liters * 1000
+  }
+}
+
+test "the ceiling allows for a ditch carrying the water of an outlet above it" {
+  var place = Village(afternoon_channel())
+  place.add_ditch(ditch("Long", 300, drain: 0, seepage: 500))
+  place.add_plot(field("Peas"), "Dolma", "Long")
+  place.add_plot(pond_with_outlet("Zing", room: 9_000_000, outflow: 30), "Nunnery")
+  place.set_stored(1, 9_000_000_000)
+
+  // One filling carries 300 minutes of 1,200 L. The count allows for a second, which leaves none of
+  // the channel's water, and for the outlet's 900 L in each minute that the channel runs.
+  expect ceiling(place) == 600 * 900_000
 }
 
 type Nudge = Int where 0 <= it <= 100

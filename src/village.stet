@@ -36,6 +36,11 @@ pub fn Plot.storage(self) -> Milliliters {
   if @outlet is not none and @need is some(room) { room } else { 0 }
 }
 
+// What leaves a pond in one minute through its outlet, if it has one.
+pub fn Plot.outflow(self) -> Milliliters {
+  if @outlet is some(flow) { flow * 60 } else { 0 }
+}
+
 pub fn Plot.outlet_name(self) -> Text { "{@name} outlet" }
 
 // A plot, with the household that holds it and the ditches that lead to it from the channel.
@@ -56,7 +61,7 @@ pub type Village {
   pub readonly ditches: List<Ditch> = [],
   pub readonly holdings: List<Holding> = [],
   pub readonly households: List<Household> = [],
-  ditch_routes: List<List<Size>> = [],  // Each ends with the ditch itself.
+  pub readonly ditch_routes: List<List<Size>> = [],  // Each ends with the ditch itself.
 }
 
 pub type Problem =
