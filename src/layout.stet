@@ -64,10 +64,11 @@ type Layout {
   quiet_nights: Size,
   from_dusk: [Size],
   call_out: Int,  // the minute from which those go ahead
-  line: [Size],  // the plots in order, less those at the front that have had their due
+  line: [Size],   // the plots in order, less those at the front that have had their due
   ponds: [Size],  // in the same order
+  has_outlets: Bool,
   received: List<Milliliters>,  // For a pond with an outlet, this is what it holds.
-  wet: List<WetDitch> = [],  // from the channel down
+  wet: List<WetDitch> = [],     // from the channel down
   timetable: Timetable,
 }
   claim @received.size == @dues.size == @village.holdings.size
@@ -136,6 +137,7 @@ pub fn lay_out(village: Village, dues: [Milliliters], arrangement: Arrangement) 
     call_out: dusk - arrangement.hours_early * minutes_per_hour,
     line: arrangement.order,
     ponds,
+    has_outlets: ponds.any(pond => village.has_outlet(pond)),
     received: village.holdings.map(holding => holding.stored),
     timetable: Timetable(),
   }
@@ -153,6 +155,8 @@ pub fn lay_out(village: Village, dues: [Milliliters], arrangement: Arrangement) 
 }
 
 fn Layout.is_owed(self, plot: Size) -> Bool { @received[plot] < @dues[plot] }
+
+fn Layout.storage(self, plot: Size) -> Milliliters { @village.holdings[plot].plot.storage() }
 
 fn Layout.route(self, plot: Size) -> [Size] { @village.holdings[plot].route }
 
@@ -198,10 +202,35 @@ fn Layout.next_turn(self, now: Size, after: Size? = none) -> Size? {
     plot != after and plot < @dues.size and @received[plot] < @dues[plot] and @can_begin(plot, now)
   }
 
-  plot = try @next_in_line(now, after)
-  if @can_begin(plot, now) { return plot }
-  pond = try @first_owed(@ponds, after)
-  if @can_begin(pond, now) { pond } else { none }
+  if @next_in_line(now, after) is some(plot) {
+    if @can_begin(plot, now) { return plot }
+    if @first_owed(@ponds, after) is some(pond) and @can_begin(pond, now) { return pond }
+  }
+
+  if @is_spare(now, after) { @pond_for_spare_water(now, after) } else { none }
+}
+
+// Whether the ponds with outlets may take all that they have room for. That's in a quiet night, and
+// when the next crop can't begin.
+fn Layout.is_spare(self, now: Size, after: Size?) -> Bool {
+  if not @has_outlets or @village.channel.water_in(now) == 0 { return false }
+  if @is_quiet_night(now) { return true }
+  @next_in_line(now, after) is some(next)
+    and not @village.is_pond(next)
+    and not @can_begin(next, now)
+}
+
+// Of the ponds that can begin, the first that's short of its due, or else the first that has room.
+fn Layout.pond_for_spare_water(self, now: Size, after: Size?) -> Size? {
+  var with_room: Size? = none
+  for pond in @ponds {
+    held = @received[pond]
+    if pond == after { continue }
+    if held < @dues[pond] and @can_begin(pond, now) { return pond }
+    if with_room is none and held < @storage(pond) and @can_begin(pond, now) { with_room = pond }
+  }
+
+  with_room
 }
 
 // Whether the plot would get some water once its ditches were full.
@@ -256,19 +285,32 @@ fn Layout.take_turn(edit self, plot: Size) -> Size? {
 
   @fill_dry_ditches(plot)
   limit = @turn_limit(plot, @timetable.end)
-  owed = @dues[plot] - @received[plot]
-  var ending = @find_ending(plot, owed, limit)
+  var wanted = @dues[plot] - @received[plot]
+  var ending = @find_ending(plot, wanted, limit)
+
+  // With spare water, a pond with an outlet goes on until it's full, unless another is short.
+  if @village.has_outlet(plot)
+      and (wanted <= 0 or @is_spare(ending.end, after: plot))
+      and not @must_make_way(plot, ending.next) {
+    wanted = @storage(plot) - @received[plot]
+    ending = @find_ending(plot, wanted, limit)
+  }
 
   // A turn that stopped to make way goes on, if it turns out that nobody else can begin.
-  if ending.next is none
-      and ending.end == limit
-      and @brings(plot, ending) < owed
+  if ending.end == limit
+      and not @must_make_way(plot, ending.next)
+      and @brings(plot, ending) < wanted
       and @can_begin(plot, limit) {
     ending.next = plot
   }
 
   @end_turn(plot, ending.end, ending.poured, kept: @wet_on_way_to(ending.next))
   ending.next
+}
+
+// A pond doesn't make way for another that has its due already.
+fn Layout.must_make_way(self, plot: Size, next: Size?) -> Bool {
+  next is some(other) and (@is_owed(other) or not @village.is_pond(plot))
 }
 
 // When a turn would end, what would have been poured by then, and whose turn would follow.
@@ -351,11 +393,11 @@ fn Layout.end_turn(edit self, plot: Size, end: Size, poured: Milliliters, kept: 
   spec with_drainage = old @received[plot] + poured + (old self).drainage(plot, kept).water
   claim if with_drainage <= @dues[plot] { @received[plot] == with_drainage }
 
-  storage = @village.holdings[plot].plot.storage()
-  room = max(@dues[plot], storage) - @received[plot] - poured + @village.channel.peak_minute()
+  room =
+    max(@dues[plot], @storage(plot)) - @received[plot] - poured + @village.channel.peak_minute()
   drainage = at_most(@drainage(plot, kept), room)
   total = @received[plot] + poured + drainage.water
-  spilled = if @village.has_outlet(plot) { max(total - storage, 0) } else { 0 }
+  spilled = if @village.has_outlet(plot) { max(total - @storage(plot), 0) } else { 0 }
   @wet.truncate(kept)
   @received[plot] = total - spilled
   @timetable.add(end, :watering(Watering { plot, poured, drainage, spilled }))

@@ -170,6 +170,51 @@ test "the pond keeps the water at dawn if the next ditch can't be filled before 
   ]
 }
 
+test "in a quiet night a pond with an outlet takes all that it has room for" {
+  var place = Village(steady_channel())
+  place.add_plot(field("Peas"), "Dolma")
+  place.add_plot(pond_with_outlet("Zing", room: 60_000), "Nunnery")
+  expect turns(place, [6000, 6000], quiet_nights: 1)
+    == ["0-10 Peas 6000", "10-20 Zing 6000", "20-840 idle", "840-930 Zing 54000", "930-1440 idle"]
+  expect turns(place, [6000, 6000]) == ["0-10 Peas 6000", "10-20 Zing 6000", "20-1440 idle"]
+}
+
+test "ponds that are short of their due go before any is filled beyond it" {
+  var place = Village(steady_channel())
+  place.add_plot(field("Peas"), "Dolma")
+  place.add_plot(pond_with_outlet("Zing", room: 60_000), "Nunnery")
+  place.add_plot(pond("Tank"), "Dolma")
+  place.add_plot(pond_with_outlet("Tso", room: 30_000), "Nunnery")
+  expect turns(place, [504_000, 6000, 6000, 6000], quiet_nights: 1) == [
+    "0-840 Peas 504000",
+    "840-850 Zing 6000",
+    "850-860 Tank 6000",
+    "860-910 Tso 30000",
+    "910-1000 Zing 54000",
+    "1000-1440 idle",
+  ]
+}
+
+test "a pond with an outlet takes all it can while the next crop, or a short pond, can't begin" {
+  var stream = steady_channel()
+  stream.flow_by_hour[8] = 0
+  var place = Village(stream)
+  place.add_ditch(ditch("Long", 120))
+  place.add_ditch(ditch("Short", 10))
+  place.add_plot(field("Peas"), "Dolma", "Long")
+  place.add_plot(pond("Tank"), "Dolma", "Long")
+  place.add_plot(pond_with_outlet("Zing", room: 600_000), "Nunnery", "Short")
+  expect turns(place, [6000, 6000, 600]) == [
+    "0-10 fill Short",
+    "10-120 Zing 66000",
+    "120-180 idle",
+    "180-300 fill Long",
+    "300-310 Peas 6000",
+    "310-320 Tank 6000",
+    "320-1440 idle",
+  ]
+}
+
 test "a pond with an outlet is given only what it lacks" {
   var place = Village(steady_channel())
   place.add_plot(pond_with_outlet("Zing", room: 9000), "Nunnery")

@@ -70,6 +70,34 @@ test "while a plot waits, water is idle only if there's no time to fill its ditc
   }
 }
 
+test "spare water is idle only if no pond with an outlet has room and can be reached" (
+  sketch: Sketch,
+) {
+  set_time_limit(120s)
+  place = sketch.village()
+  planned = rota.plan(place) catch rota.Unreachable(_) { return }
+  slots = planned.timetable.slots
+  var held = place.holdings.map(holding => Int(holding.stored))
+  for at, slot in slots {
+    if slot.use is :watering(turn) {
+      held[turn.plot] += turn.poured + turn.drainage.water - turn.spilled
+    }
+
+    if slot.use != :idle { continue }
+    crops_wait =
+      slots[at..].any(later => later.use is :watering(turn) and not place.is_pond(turn.plot))
+    for (start, end) in stretches(place, planned.arrangement) {
+      from = max(slot.start, start)
+      if from >= min(slot.end, end) { continue }
+      if not crops_wait and not is_quiet(place, planned.arrangement, from) { continue }
+      for pond, holding in place.holdings {
+        if holding.plot.outlet is none or holding.plot.need == held[pond] { continue }
+        expect filling_time(place, holding) >= end - from
+      }
+    }
+  }
+}
+
 // Whether the channel is sure to bring every plot its due at this level, by counting water alone.
 // It allows for the longest filling at both ends of each stretch, and for each plot's own filling
 // and last minute at the peak flow. With no ditches, that's only a minute for each plot.
