@@ -32,6 +32,7 @@
   cycle until the keeper changes it.
 - An outlet stays open from one crop's turn to the next, if it serves both and no ditch is filled
   between them. It's shut by the holder of the last crop that it served.
+- In a cycle whose outlets stay shut because the days are enough, nobody is called out at dusk.
 - Seepage is taken from the channel's water and from each outlet's separately, rounding down to a
   milliliter in each minute.
 - In a village with an outlet, a pond that can't begin doesn't hold up the other ponds in a quiet

@@ -48,6 +48,7 @@ pub type Slot = timetable.Slot
 pub type Use = timetable.Use
 pub type Watering = timetable.Watering
 pub type Drainage = timetable.Drainage
+pub type Release = timetable.Release
 pub type PondNight = pond_duty.PondNight
 pub type PondAccount = storage.PondAccount
 pub type Move = gates.Move

@@ -78,8 +78,7 @@ proof fn flow_is_steady(stream: Channel, start: Int, now: Int, minutes: Int) {
   if minutes > 0 { flow_is_steady(stream, start, now, minutes - 1) }
 }
 
-// The water in one minute of the highest flow. Turns are whole minutes, so this is how closely a
-// plot's share can be measured out.
+// The water in one minute of the highest flow.
 pub fn Channel.peak_minute(self) -> Milliliters {
   claim every flow in @flow_by_hour { flow * 60 <= result }
   claim any flow in @flow_by_hour { flow * 60 == result }

@@ -1,11 +1,12 @@
-import ./ground { Gate, Ground, received_by }
+import ./ground { Gate, Ground, let_out_of, received_by }
 import ./rota
 import ./samples { Sketch, ditch, field, steady_channel }
 
 test "following the moves brings each plot what the rota promises" (sketch: Sketch) {
   set_time_limit(120s)
-  place = sketch.village()
-  planned = (rota.plan(place) catch rota.Unreachable(_) { return }).timetable
+  place = each(sketch, sketch.with_useful_ponds()).village()
+  whole = rota.plan(place) catch rota.Unreachable(_) { return }
+  planned = whole.timetable
 
   var land = Ground(place)
   for move in moves(place, planned) {
@@ -14,6 +15,8 @@ test "following the moves brings each plot what the rota promises" (sketch: Sket
       :open_plot(_, _) => (Gate.plot(move.plot), true)
       :shut_ditch(ditch) => (Gate.ditch(ditch), false)
       :shut_plot(_) => (Gate.plot(move.plot), false)
+      :open_outlet(pond, _, _) => (Gate.outlet(pond), true)
+      :shut_outlet(pond) => (Gate.outlet(pond), false)
     }
 
     land.move_gate(move.minute, gate, opens)
@@ -26,6 +29,11 @@ test "following the moves brings each plot what the rota promises" (sketch: Sket
 
   for plot in 0..place.holdings.size {
     expect received_by(land.turns, plot) == planned.received_by(plot)
+  }
+
+  for account in whole.pond_accounts {
+    expect let_out_of(land.outpourings, account.pond) == account.lets_out
+    expect land.held[account.pond] / 1000 == account.ends_with() / 1000
   }
 }
 

@@ -2,7 +2,7 @@
 // channel one minute at a time, and calls none of the planner's arithmetic.
 import ./village { Village }
 
-pub type Gate = ditch(Size) | plot(Size)
+pub type Gate = ditch(Size) | plot(Size) | outlet(pond: Size)
 
 // Where the channel's water went in one minute.
 pub type Fate = ran_past | filled(ditch: Size) | watered(plot: Size)
@@ -18,6 +18,9 @@ pub data Turn {
   spilled: Int = 0,
 }
 
+// What left a pond between the opening of its outlet and the shutting.
+pub data Outpouring { pond: Size, start: Int, minutes: Int = 0, water: Int = 0 }
+
 data Filling { minutes: Int = 0, water: Int = 0 }
 data Draining { since: Int, minutes: Int, water: Int }
 
@@ -26,7 +29,9 @@ pub type Ground {
   pub readonly open: List<Gate> = [],
   pub readonly fates: List<Fate> = [],  // one for each minute so far
   pub readonly turns: List<Turn> = [],
-  pub readonly held: List<Int>,  // by each pond with an outlet
+  pub readonly outpourings: List<Outpouring> = [],
+  pub readonly withheld: List<Int> = [],  // the minutes in which a shut outlet could have served
+  pub readonly held: List<Int>,           // by each pond with an outlet
   wet: Map<Size, Filling> = Map(),
   draining: Map<Size, Draining> = Map(),  // by the plot that it runs to
   to_round: Set<Size> = Set(),
@@ -39,6 +44,11 @@ pub fn Ground.new(place: Village) -> Ground {
 // The water that the channel brings in a minute that's counted from the first dawn.
 pub fn brought(place: Village, minute: Int) -> Int {
   place.channel.flow_by_hour[(place.channel.night.dawn + minute / 60) % 24] * 60
+}
+
+pub fn minute_at_peak(place: Village) -> Int {
+  outlets = place.holdings.sum(holding => if holding.plot.outlet is some(flow) { flow } else { 0 })
+  ((place.channel.flow_by_hour.max() else 0) + outlets) * 60
 }
 
 pub fn is_dark(place: Village, minute: Int) -> Bool {
@@ -57,6 +67,7 @@ pub fn Ground.move_gate(edit self, minute: Int, gate: Gate, opens: Bool) {
   expect @open.has(gate) != opens
   if opens { @open.push(gate) } else { @open.retain(other => other != gate) }
 
+  if opens and gate is :outlet(pond) { @outpourings.push(Outpouring { pond, start: minute }) }
   :plot(plot) = gate else return
   if opens { @turns.push(Turn { plot, start: minute }) }
   if @draining.swap_remove(plot) is some(tail) {
@@ -101,14 +112,14 @@ fn Ground.run_a_minute(edit self) {
   water = brought(@place, @fates.size)
   var fed = List<Size>(), fate = Fate.ran_past
   loop {
-    ways = @open.filter(gate => @source_of(gate) == fed.last())
+    ways = @open.filter(gate => gate is not :outlet(_) and @source_of(gate) == fed.last())
     if ways.is_empty() and fed.is_empty() { break }
 
     // The water has exactly one way to go, and nobody's turn is dry.
     expect ways.size == 1 and water > 0
     match ways[0] {
       :plot(plot) => {
-        arrived = @arriving(plot, water)
+        arrived = @arriving(plot, water) + @let_out_to(plot, fed)
         edit turn = @turns.last_where(turn => turn.plot == plot) else panic("it was never opened")
         turn.minutes += 1
         turn.poured += arrived
@@ -116,6 +127,7 @@ fn Ground.run_a_minute(edit self) {
         fate = :watered(plot)
         break
       }
+      :outlet(_) => panic("no water goes in by an outlet")
       :ditch(ditch) => {
         fed.push(ditch)
         edit filling = @wet.get_or_insert(ditch, Filling {})
@@ -128,8 +140,35 @@ fn Ground.run_a_minute(edit self) {
     }
   }
 
+  expect fate is :watered(_) or not @open.any(gate => gate is :outlet(_))
   @drain_all_but(fed)
   @fates.push(fate)
+}
+
+// Runs the open outlets for a minute, and returns what reaches the plot at the end of `fed`.
+fn Ground.let_out_to(edit self, plot: Size, fed: [Size]) -> Int {
+  var arrived = 0
+  for pond, holding in @place.holdings {
+    outflow = (holding.plot.outlet else continue) * 60
+    source = @source_of(:outlet(pond))
+    can_serve = @place.holdings[plot].plot.kind != :pond
+      and (source is none or (source is some(ditch) and fed.has(ditch)))
+      and @held[pond] >= outflow
+    if not @open.has(:outlet(pond)) {
+      if can_serve { @withheld.push(@fates.size) }
+      continue
+    }
+
+    // Drainage that's still on its way can't be let out.
+    expect can_serve and not @draining.has(pond)
+    @held[pond] -= outflow
+    edit spell = @outpourings.last_where(spell => spell.pond == pond) else panic("it's open")
+    spell.minutes += 1
+    spell.water += outflow
+    arrived += @left_after(fed.filter(ditch => not holding.route.has(ditch)), outflow)
+  }
+
+  arrived
 }
 
 fn Ground.drain_all_but(edit self, fed: [Size]) {
@@ -150,7 +189,7 @@ fn Ground.drain_all_but(edit self, fed: [Size]) {
 // The ditch that a gate draws from, or none for the channel.
 fn Ground.source_of(self, gate: Gate) -> Size? {
   match gate {
-    :plot(plot) => @place.holdings[plot].route.last()
+    :plot(plot) | :outlet(plot) => @place.holdings[plot].route.last()
     :ditch(ditch) => {
       route = @place.holdings.first_where(holding => holding.route.has(ditch))?.route
         else panic("a ditch that leads nowhere was opened")
@@ -160,8 +199,12 @@ fn Ground.source_of(self, gate: Gate) -> Size? {
 }
 
 fn Ground.arriving(self, plot: Size, water: Int) -> Int {
+  @left_after(@place.holdings[plot].route, water)
+}
+
+fn Ground.left_after(self, ditches: [Size], water: Int) -> Int {
   var left = water
-  for ditch in @place.holdings[plot].route {
+  for ditch in ditches {
     left -= (left * @place.ditches[ditch].seepage).ceil_div(1000)
   }
 
@@ -170,4 +213,8 @@ fn Ground.arriving(self, plot: Size, water: Int) -> Int {
 
 pub fn received_by(turns: [Turn], plot: Size) -> Int {
   turns.sum(turn => if turn.plot == plot { turn.poured + turn.drained } else { 0 })
+}
+
+pub fn let_out_of(outpourings: [Outpouring], pond: Size) -> Int {
+  outpourings.sum(spell => if spell.pond == pond { spell.water } else { 0 })
 }

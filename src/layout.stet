@@ -5,9 +5,11 @@
 // drain into it afterward. If the channel runs dry first, the plot has another turn when the water
 // comes back.
 //
-// A pond with an outlet is due what it has to end the cycle with, so what it holds already counts.
+// A pond with an outlet is due what it has to end the cycle with. So what it holds already counts,
+// and it can fall short again by letting water out to the crops.
 import ./channel { Milliliters, minutes_per_day, minutes_per_hour, start_of_next_hour }
 import ./ditch_rules { drain_minutes, follows_the_water, given_back, is_what_drains, wet_after }
+import ./outlets { Feed }
 import ./timetable { Drainage, Slot, Timetable, Watering }
 import ./village { Village, left_after }
 
@@ -31,6 +33,9 @@ pub data Arrangement {
 
   // How long before that dusk they go ahead, so as to fill their ditches.
   hours_early: Size = 0,
+
+  // If this is false, the ponds are filled as usual, but let nothing out.
+  opens_outlets: Bool = true,
 }
 
 // A turn's poured water is what arrives in its own minutes of watering, and in no others.
@@ -67,6 +72,8 @@ type Layout {
   line: [Size],   // the plots in order, less those at the front that have had their due
   ponds: [Size],  // in the same order
   has_outlets: Bool,
+  letting_out: [Size],  // the ponds whose outlets may be opened
+  peak_minute: Milliliters,
   received: List<Milliliters>,  // For a pond with an outlet, this is what it holds.
   wet: List<WetDitch> = [],     // from the channel down
   timetable: Timetable,
@@ -129,6 +136,12 @@ pub fn lay_out(village: Village, dues: [Milliliters], arrangement: Arrangement) 
 
   dusk = arrangement.quiet_nights * minutes_per_day + village.channel.daylight_minutes()
   ponds = arrangement.order.filter(plot => village.is_pond(plot))
+  letting_out: List<Size> = if arrangement.opens_outlets {
+    village.ponds_with_outlets()
+  } else {
+    []
+  }
+
   var layout = Layout {
     village,
     dues,
@@ -138,6 +151,8 @@ pub fn lay_out(village: Village, dues: [Milliliters], arrangement: Arrangement) 
     line: arrangement.order,
     ponds,
     has_outlets: ponds.any(pond => village.has_outlet(pond)),
+    letting_out,
+    peak_minute: village.peak_minute(),
     received: village.holdings.map(holding => holding.stored),
     timetable: Timetable(),
   }
@@ -151,6 +166,7 @@ pub fn lay_out(village: Village, dues: [Milliliters], arrangement: Arrangement) 
   }
 
   if layout.line.first() is some(plot) { fail OutOfTime { plot } }
+  if letting_out.first_where(pond => layout.is_owed(pond)) is some(plot) { fail OutOfTime { plot } }
   layout.timetable
 }
 
@@ -166,13 +182,21 @@ fn Layout.is_quiet_night(self, minute: Size) -> Bool {
 
 // `after` is the plot whose turn is just ending.
 fn Layout.next_in_line(self, now: Size, after: Size?) -> Size? {
-  if @is_quiet_night(now) { return @first_owed(@ponds, after) }
-  called_out = if now >= @call_out { @first_owed(@from_dusk, after) } else { none }
-  called_out else @first_owed(@line, after)
+  if @is_quiet_night(now) { return @first_owed(@ponds, now, after) }
+  called_out = if now >= @call_out { @first_owed(@from_dusk, now, after) } else { none }
+  called_out else @first_owed(@line, now, after)
 }
 
-fn Layout.first_owed(self, plots: [Size], after: Size?) -> Size? {
-  plots.first_where(plot => plot != after and @is_owed(plot))
+fn Layout.first_owed(self, plots: [Size], now: Size, after: Size?) -> Size? {
+  plots.first_where(plot => plot != after and @has_by(plot, now, after) < @dues[plot])
+}
+
+// What a plot has at `now`. The turn that's ending isn't recorded yet, and may have drawn on it.
+fn Layout.has_by(self, plot: Size, now: Size, after: Size?) -> Milliliters {
+  held = @received[plot]
+  if @letting_out.is_empty() { return held }
+  minutes = outlets.minutes_available(@village, plot, held, after else return held)
+  held - min(minutes, now - @timetable.end) * @village.holdings[plot].plot.outflow()
 }
 
 // When a turn that's under way at `now` has to stop, even if the plot is still owed water.
@@ -204,7 +228,7 @@ fn Layout.next_turn(self, now: Size, after: Size? = none) -> Size? {
 
   if @next_in_line(now, after) is some(plot) {
     if @can_begin(plot, now) { return plot }
-    if @first_owed(@ponds, after) is some(pond) and @can_begin(pond, now) { return pond }
+    if @first_owed(@ponds, now, after) is some(pond) and @can_begin(pond, now) { return pond }
   }
 
   if @is_spare(now, after) { @pond_for_spare_water(now, after) } else { none }
@@ -224,8 +248,8 @@ fn Layout.is_spare(self, now: Size, after: Size?) -> Bool {
 fn Layout.pond_for_spare_water(self, now: Size, after: Size?) -> Size? {
   var with_room: Size? = none
   for pond in @ponds {
-    held = @received[pond]
     if pond == after { continue }
+    held = @has_by(pond, now, after)
     if held < @dues[pond] and @can_begin(pond, now) { return pond }
     if with_room is none and held < @storage(pond) and @can_begin(pond, now) { with_room = pond }
   }
@@ -285,15 +309,16 @@ fn Layout.take_turn(edit self, plot: Size) -> Size? {
 
   @fill_dry_ditches(plot)
   limit = @turn_limit(plot, @timetable.end)
+  feeds = outlets.feeds(@village, @letting_out, @received, plot)
   var wanted = @dues[plot] - @received[plot]
-  var ending = @find_ending(plot, wanted, limit)
+  var ending = @find_ending(plot, feeds, wanted, limit)
 
   // With spare water, a pond with an outlet goes on until it's full, unless another is short.
   if @village.has_outlet(plot)
       and (wanted <= 0 or @is_spare(ending.end, after: plot))
       and not @must_make_way(plot, ending.next) {
     wanted = @storage(plot) - @received[plot]
-    ending = @find_ending(plot, wanted, limit)
+    ending = @find_ending(plot, feeds, wanted, limit)
   }
 
   // A turn that stopped to make way goes on, if it turns out that nobody else can begin.
@@ -304,7 +329,7 @@ fn Layout.take_turn(edit self, plot: Size) -> Size? {
     ending.next = plot
   }
 
-  @end_turn(plot, ending.end, ending.poured, kept: @wet_on_way_to(ending.next))
+  @end_turn(plot, feeds, ending.end, ending.poured, kept: @wet_on_way_to(ending.next))
   ending.next
 }
 
@@ -327,14 +352,14 @@ fn Layout.brings(self, plot: Size, ending: Ending) -> Int {
 // just suppose that it's the next in line. A pond with an outlet has to stop at the very minute
 // that fills it, so it supposes that every ditch drains, and goes on for as long as that was too
 // hopeful. So does a turn that such a pond follows.
-fn Layout.find_ending(self, plot: Size, wanted: Int, limit: Int) -> Ending {
+fn Layout.find_ending(self, plot: Size, feeds: [Feed], wanted: Int, limit: Int) -> Ending {
   start = @timetable.end
   var is_exact = @village.has_outlet(plot)
   var expected = if is_exact { none } else { @next_in_line(start, after: plot) }
   var until = limit
   loop {
     draining = @drainage(plot, @wet_on_way_to(expected)).water
-    (end, poured) = pour(@village, @route(plot), start, until, max(wanted - draining, 1))
+    (end, poured) = pour(@village, @route(plot), feeds, start, until, max(wanted - draining, 1))
     ending = Ending { end, poured, next: @next_turn(end, after: plot) }
     is_exact = is_exact or (ending.next is some(next) and @village.has_outlet(next))
     if not is_exact or end == limit or @brings(plot, ending) >= wanted { return ending }
@@ -376,7 +401,14 @@ fn Layout.fill(edit self, plot: Size, ditch: Size) {
 }
 
 // Records the plot's watering up to `end`, and shuts all but the top `kept` of its ditches.
-fn Layout.end_turn(edit self, plot: Size, end: Size, poured: Milliliters, kept: Size) {
+fn Layout.end_turn(
+  edit self,
+  plot: Size,
+  feeds: [Feed],
+  end: Size,
+  poured: Milliliters,
+  kept: Size,
+) {
   proved require plot < @dues.size
   proved require kept <= @wet.size == @route(plot).size and leads_to(@wet, @route(plot))
   proved require @village.channel.runs(@timetable.end, end)
@@ -393,14 +425,15 @@ fn Layout.end_turn(edit self, plot: Size, end: Size, poured: Milliliters, kept: 
   spec with_drainage = old @received[plot] + poured + (old self).drainage(plot, kept).water
   claim if with_drainage <= @dues[plot] { @received[plot] == with_drainage }
 
-  room =
-    max(@dues[plot], @storage(plot)) - @received[plot] - poured + @village.channel.peak_minute()
+  room = max(@dues[plot], @storage(plot)) - @received[plot] - poured + @peak_minute
   drainage = at_most(@drainage(plot, kept), room)
   total = @received[plot] + poured + drainage.water
   spilled = if @village.has_outlet(plot) { max(total - @storage(plot), 0) } else { 0 }
   @wet.truncate(kept)
   @received[plot] = total - spilled
-  @timetable.add(end, :watering(Watering { plot, poured, drainage, spilled }))
+  releases = feeds.map(feed => feed.release(@village, end - @timetable.end))
+  for release in releases { @received[release.pond] -= release.water }
+  @timetable.add(end, :watering(Watering { plot, poured, drainage, spilled, releases }))
   @drop_those_served()
 }
 
@@ -465,6 +498,7 @@ fn part_of(amount: Int, part: Int, whole: Int) -> Int {
 fn pour(
   village: Village,
   route: [Size],
+  feeds: [Feed],
   start: Size,
   limit: Int,
   wanted: Int,
@@ -476,8 +510,15 @@ fn pour(
 
   var now = start, poured = 0
   while now < limit and poured < wanted {
-    per_minute = village.after_seepage(village.channel.water_in(now), route)
+    var per_minute = village.after_seepage(village.channel.water_in(now), route)
     var minutes = min(start_of_next_hour(now), limit) - now
+    for feed in feeds {
+      left = feed.minutes - (now - start)
+      if left <= 0 { continue }
+      per_minute += feed.arriving
+      minutes = min(minutes, left)
+    }
+
     if per_minute > 0 {
       minutes = min(minutes, (wanted - poured).ceil_div(per_minute))
     }

@@ -13,6 +13,10 @@ fn turns(place: Village, liters: [Int], quiet_nights: Size = 0) -> List<Text> {
         drained = " + {turn.drainage.water / 1000} in {turn.drainage.minutes} min"
         var text = if turn.drainage.water > 0 { poured + drained } else { poured }
         if turn.spilled > 0 { text.add(", spills {turn.spilled / 1000}") }
+        for release in turn.releases {
+          text.add(", {release.water / 1000} from {place.holdings[release.pond].plot.name}")
+        }
+
         text
       }
     }
@@ -228,7 +232,7 @@ test "a pond with an outlet keeps the drainage that it has room for, and the res
   place.add_ditch(ditch("Long", 60, drain: 50))
   place.add_plot(pond_with_outlet("Zing", room: 10_000), "Nunnery", "Long")
   expect turns(place, [100])
-    == ["0-60 fill Long", "60-61 Zing 600 + 9600 in 16 min, spills 200", "61-1440 idle"]
+    == ["0-60 fill Long", "60-61 Zing 600 + 10200 in 17 min, spills 800", "61-1440 idle"]
 }
 
 // The channel runs for two hours. Tso's ditch can be filled in time only if it's opened by 06:59.
@@ -237,7 +241,7 @@ test "a pond stops at the minute that fills it, whichever ditches turn out to dr
   stream.flow_by_hour[8] = 0
   for (room, expected) in [
     (22_800, ["0-20 fill Upper", "20-58 Zing 22800", "58-118 fill Spur"]),
-    (25_000, ["0-20 fill Upper", "20-60 Zing 24000 + 1200 in 2 min, spills 200", "60-180 idle"]),
+    (25_000, ["0-20 fill Upper", "20-60 Zing 24000 + 1800 in 3 min, spills 800", "60-180 idle"]),
     (42_000, ["0-20 fill Upper", "20-80 Zing 36000 + 6000 in 10 min", "80-180 idle"]),
   ] {
     var place = Village(stream)
@@ -247,4 +251,31 @@ test "a pond stops at the minute that fills it, whichever ditches turn out to dr
     place.add_plot(pond("Tso"), "Nunnery", "Spur")
     expect turns(place, [room, 600])[..3].join(", ") == expected.join(", ")
   }
+}
+
+test "several outlets run together, each for as long as it can, and never for a pond" {
+  var place = Village(steady_channel())
+  place.add_plot(field("Peas"), "Dolma")
+  place.add_plot(pond("Tank"), "Dolma")
+  place.add_plot(pond_with_outlet("Zing", room: 9000), "Nunnery")
+  place.add_plot(pond_with_outlet("Tso", room: 9000, outflow: 5), "Nunnery")
+  place.set_stored(2, 1_799_000)
+  place.set_stored(3, 9_000_000)
+  expect turns(place, [5700, 600, 1, 1])
+    == ["0-5 Peas 5700, 1200 from Zing, 1500 from Tso", "5-6 Tank 600", "6-1440 idle"]
+}
+
+// When the turn begins, the pond holds enough, and it looks as if the ditch will drain into Peas.
+test "a crop that leaves its pond short has its due without the ditch's drainage" {
+  var place = Village(steady_channel())
+  place.add_ditch(ditch("Upper", 20, drain: 10))
+  place.add_plot(field("Peas"), "Dolma", "Upper")
+  place.add_plot(pond_with_outlet("Zing", room: 60_000), "Nunnery", "Upper")
+  place.set_stored(1, 60_000_000)
+  expect turns(place, [60_000, 48_000]) == [
+    "0-20 fill Upper",
+    "20-70 Peas 60000, 30000 from Zing",
+    "70-90 Zing 12000 + 6000 in 10 min",
+    "90-1440 idle",
+  ]
 }

@@ -1,13 +1,20 @@
 // Reads the command's output as a villager would, and carries it out on the model of the ditches.
 // It knows the village, and nothing of the planner or its timetable.
-import ./ground { Fate, Gate, Ground, Turn, is_dark, received_by }
+import ./ground { Fate, Gate, Ground, Outpouring, Turn, is_dark, let_out_of, received_by }
 import ./village { Plot, Village }
 
 // A row of the table of gates. Its minute is counted from the first cycle's dawn.
 data Row { cycle: Size, minute: Int, who: Text, gate: Text, water: Text }
 
 // One cycle's part of the output, and what happened on the ground in that cycle.
-data Sheet { text: Str, rows: List<Row>, start: Int, fates: [Fate], turns: List<Turn> }
+data Sheet {
+  text: Str,
+  rows: List<Row>,
+  start: Int,
+  fates: [Fate],
+  turns: List<Turn>,
+  outpourings: List<Outpouring>,
+}
 
 // Moves the gates as printed, through all of the cycles without a break, and expects every printed
 // name, time and amount to be what happens.
@@ -40,6 +47,11 @@ pub fn expect_it_comes_true(place: Village, output: Str, cycles: Size) {
       start,
       fates: land.fates[start..start + length],
       turns: land.turns.filter(turn => start <= turn.start < start + length),
+      outpourings: land.outpourings.filter(spell => start <= spell.start < start + length),
+    }
+
+    if land.withheld.any(minute => start <= minute < start + length) {
+      expect_crops_do_without_outlets(place, sheet)
     }
 
     duty = sheet.duty(place, earlier)
@@ -86,6 +98,10 @@ fn read_rows(place: Village, cycle: Size, text: Str) -> List<Row> {
 fn gate_in(place: Village, row: Row) -> Gate {
   ("opens" | "shuts", some(name)) = row.gate.cut(' ') else panic("expected a move in {row}")
   if place.ditches.find_where(ditch => ditch.name == name) is some(at) { return :ditch(at) }
+  if place.holdings.find_where(holding => "{holding.plot.name} outlet" == name) is some(at) {
+    return :outlet(at)
+  }
+
   :plot(place.holdings.find_where(holding => holding.plot.name == name) else panic("no {name}"))
 }
 
@@ -136,6 +152,13 @@ fn expect_rows(place: Village, sheet: Sheet, duty: Duty) {
     expect row.water == match (gate, opens) {
       (:ditch(_), true) => "ditch fills for {span(sheet.lasts(row.minute))}"
       (:plot(_), true) => "{liters(turn.poured)} in {span(turn.minutes)}"
+      (:outlet(pond), true) => {
+        // An outlet isn't shut and opened in the same minute.
+        spells = sheet.outpourings.filter(spell => spell.pond == pond)
+        expect not spells.any(spell => spell.start + spell.minutes == row.minute)
+        spell = spells.first_where(spell => spell.start == row.minute) else panic("it was opened")
+        "{liters(spell.water)} in {span(spell.minutes)}"
+      }
       (:plot(_), false) if turn.drain_minutes > 0 =>
         "{liters(turn.drained)} drained in {span(turn.drain_minutes)}"
       (_, false) => ""
@@ -153,6 +176,7 @@ fn Sheet.turn_served_by(self, place: Village, row: Row) -> Turn {
     turn => turn.start < row.minute and match gate {
       :ditch(ditch) => place.holdings[turn.plot].route.has(ditch)
       :plot(plot) => turn.plot == plot
+      :outlet(_) => true
     }
   ) else panic("no water came through {row}")
 }
@@ -163,7 +187,7 @@ fn expect_shares(place: Village, sheet: Sheet, cycle: Size) {
   days = place.channel.days.with_noun("day")
   expect opening == "Cycle {cycle + 1}: {days} from {place.channel.night.dawn.zero_pad(2)}:00"
 
-  minute_at_peak = (place.channel.flow_by_hour.max() else 0) * 60
+  minute_at_peak = ground.minute_at_peak(place)
   var totals = List<List<Text>>()
   for at, holding in place.holdings {
     plot = holding.plot
@@ -201,7 +225,7 @@ fn expect_ponds(place: Village, sheet: Sheet, edit stored: List<Int>) {
   for at, holding in place.holdings {
     if holding.plot.outlet is none { continue }
     takes_in = received_by(sheet.turns, at)
-    lets_out = 0
+    lets_out = let_out_of(sheet.outpourings, at)
     spills = sheet.turns.sum(turn => if turn.plot == at { turn.spilled } else { 0 })
     ends_with = stored[at] + takes_in - lets_out - spills
     expect sheet.promised(holding.plot).0 <= ends_with <= (holding.plot.need else never)
@@ -215,6 +239,19 @@ fn expect_ponds(place: Village, sheet: Sheet, edit stored: List<Int>) {
   expect table_in(sheet.text, "Pond") == rows
   expect sheet.text.trim_end().ends_with(lines.trim_end())
   expect sheet.text.count("\nstored ") == rows.size
+}
+
+// An outlet that could serve is left shut only if all are, and the crops have their needs by day.
+fn expect_crops_do_without_outlets(place: Village, sheet: Sheet) {
+  expect sheet.outpourings.is_empty()
+  for at, holding in place.holdings {
+    if holding.plot.kind == :pond { continue }
+    expect holding.plot.need is some(need) and received_by(sheet.turns, at) >= need
+  }
+
+  for at, fate in sheet.fates {
+    if fate is :watered(plot) and is_dark(place, at) { expect place.is_pond(plot) }
+  }
 }
 
 fn expect_use_of_time(place: Village, sheet: Sheet) {

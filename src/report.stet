@@ -62,6 +62,12 @@ fn move_cells(village: Village, move: Move) -> List<Text> {
       "opens {holding.plot.name}",
       "{liters(poured)} in {duration(minutes)}",
     ]
+    :open_outlet(pond, minutes, let_out) => [
+      who,
+      "opens {village.holdings[pond].plot.outlet_name()}",
+      "{liters(let_out)} in {duration(minutes)}",
+    ]
+    :shut_outlet(pond) => [who, "shuts {village.holdings[pond].plot.outlet_name()}"]
     :shut_ditch(at) => [who, "shuts {village.ditches[at].name}"]
     :shut_plot(drainage) if drainage.minutes == 0 => [who, "shuts {holding.plot.name}"]
     :shut_plot(drainage) => {

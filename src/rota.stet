@@ -95,12 +95,12 @@ spec fn runs_out(village: Village, arrangement: Arrangement, level: Level) -> Bo
 // Beginning at any plot of the ring would make the crops due at most a ninth more.
 spec fn costs_at_most_a_tenth(village: Village, rota: Rota) -> Bool {
   every first in 0..ring_size(village) {
-    10 * crop_water(village, rota) >= 9 * crop_water_from(village, first)
+    10 * crop_water(village, rota) >= 9 * crop_water_from(village, first, may_open_outlets(village))
   }
 }
 
-spec fn crop_water_from(village: Village, first: Size) -> Int {
-  crop_water(village, plan_from(village, first) catch Unreachable(_) { return 0 })
+spec fn crop_water_from(village: Village, first: Size, opens_outlets: Bool) -> Int {
+  crop_water(village, plan_from(village, first, opens_outlets) catch Unreachable(_) { return 0 })
 }
 
 spec fn crop_water(village: Village, rota: Rota) -> Int {
@@ -144,14 +144,21 @@ fn choose(village: Village) -> Rota {
   claim if succeeds { holds_nothing_back(village, result) }
   claim if succeeds { costs_at_most_a_tenth(village, result) }
 
-  all_starts = starts_that_fit(village)
+  opens_outlets = may_open_outlets(village)
+  all_starts = starts_that_fit(village, opens_outlets)
   most_due = all_starts.map(start => start.outcome.due_to_crops).max() else 0
   least_due = (most_due * 9).ceil_div(10)
   starts = all_starts.filter(start => start.outcome.due_to_crops >= least_due)
-  prove every first in 0..ring_size(village) { crop_water_from(village, first) <= most_due }
+  prove every first in 0..ring_size(village) {
+    crop_water_from(village, first, opens_outlets) <= most_due
+  }
+
   prove all_starts.is_empty() or not starts.is_empty()
-  rotated = plan_from(village, best_start(starts)?.first else 0)
+  rotated = plan_from(village, best_start(starts)?.first else 0, opens_outlets)
   prove crop_water(village, rotated) >= least_due
+
+  // The outlets are kept shut only because nobody need be out at night, so nobody is called out.
+  if not opens_outlets { return rotated }
   moved = with_call_out(village, rotated, least_due) else return rotated
 
   // Beginning at another plot may even the nights out as well, and cost less water.
@@ -161,7 +168,27 @@ fn choose(village: Village) -> Rota {
   prove any other in cheaper { identical(other, instead) }
   prove any other in starts { identical(other, instead) }
   prove any other in all_starts { identical(other, instead) }
-  plan_from(village, instead.first)
+  plan_from(village, instead.first, opens_outlets)
+}
+
+// The outlets stay shut if some order of the ring gives the crops all that they need by day,
+// without them.
+fn may_open_outlets(village: Village) -> Bool {
+  if village.ponds_with_outlets().is_empty() { return true }
+  enough = level_that_satisfies_crops(village) else return true
+  for first in 0..ring_size(village) {
+    order = order_from(village, first)
+    by_day = Arrangement { order, quiet_nights: village.channel.days, opens_outlets: false }
+    _ = at_level(village, by_day, enough) catch OutOfTime(_) { continue }
+    return false
+  }
+
+  true
+}
+
+fn level_that_satisfies_crops(village: Village) -> Level? {
+  crops = village.holdings.map(holding => holding.plot).filter(plot => plot.kind != :pond)
+  shares.level_that_satisfies(crops)
 }
 
 // The rota with the overdue turns moved to dusk, if that makes the nights more even and leaves the
@@ -184,7 +211,12 @@ fn with_call_out(village: Village, rotated: Rota, least_due: Int) -> Rota? {
   // How early is early enough depends on which ditches are wet by then.
   var best: Rota? = none
   for hours_early in 0..=night_duty.most_hours_early(village, first_out) {
-    moved = plan_in_order(village, order, from_dusk, hours_early) catch OutOfTime(_) { continue }
+    moved = plan_in_order(
+      village, order, rotated.arrangement.opens_outlets, from_dusk, hours_early,
+    ) catch OutOfTime(_) {
+      continue
+    }
+
     outcome = Outcome(village, moved)
     if outcome.due_to_crops < least_due or outcome.unevenness >= unevenness { continue }
     if night_duty.minutes_by_household(village, moved.timetable)[household] > minutes_out {
@@ -211,11 +243,11 @@ fn order_from(village: Village, first: Size) -> List<Size> {
   ring[first..] + ring[..first] + ponds
 }
 
-fn plan_from(village: Village, first: Size) -> Rota {
+fn plan_from(village: Village, first: Size, opens_outlets: Bool) -> Rota {
   claim if succeeds { keeps_the_rules(village, result) }
   claim if succeeds { holds_nothing_back(village, result) }
 
-  plan_in_order(village, order_from(village, first)) catch OutOfTime(late) {
+  plan_in_order(village, order_from(village, first), opens_outlets) catch OutOfTime(late) {
     fail Unreachable { plot: village.holdings[late.plot].plot.name }
   }
 }
@@ -223,18 +255,19 @@ fn plan_from(village: Village, first: Size) -> Rota {
 // A place in the ring, and what comes of beginning the cycle there.
 type Start { first: Size, outcome: Outcome }
 
-fn starts_that_fit(village: Village) -> List<Start> {
+fn starts_that_fit(village: Village, opens_outlets: Bool) -> List<Start> {
   claim every start in result {
-    start.outcome.due_to_crops == crop_water_from(village, start.first)
+    start.outcome.due_to_crops == crop_water_from(village, start.first, opens_outlets)
   }
 
   claim every first in 0..ring_size(village) {
-    crop_water_from(village, first) == 0 or any start in result { start.first == first }
+    crop_water_from(village, first, opens_outlets) == 0
+      or any start in result { start.first == first }
   }
 
   var starts = List<Start>()
   for first in 0..ring_size(village) {
-    rota = plan_from(village, first) catch Unreachable(_) { continue }
+    rota = plan_from(village, first, opens_outlets) catch Unreachable(_) { continue }
     starts.push(Start { first, outcome: Outcome(village, rota) })
   }
 
@@ -293,6 +326,7 @@ pub fn carry_forward(edit village: Village, rota: Rota) {
 fn plan_in_order(
   village: Village,
   order: [Size],
+  opens_outlets: Bool,
   from_dusk: [Size] = [],
   hours_early: Size = 0,
 ) -> Rota {
@@ -305,10 +339,10 @@ fn plan_in_order(
     quiet_nights: 0,
     from_dusk: copy from_dusk,
     hours_early,
+    opens_outlets,
   }
 
-  crops = village.holdings.map(holding => holding.plot).filter(plot => plot.kind != :pond)
-  if shares.level_that_satisfies(crops) is some(enough) {
+  if level_that_satisfies_crops(village) is some(enough) {
     for quiet_nights in reverse 1..village.channel.days + 1 {
       arrangement.quiet_nights = quiet_nights
       return best_from(village, arrangement, enough) catch OutOfTime(_) { continue }

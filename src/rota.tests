@@ -1,5 +1,6 @@
 import ./channel { Channel }
-import ./samples { Sketch, afternoon_channel, ditch, field, pond, steady_channel }
+import ./ground
+import ./samples { Sketch, afternoon_channel, ditch, field, pond, pond_with_outlet, steady_channel }
 import ./village { Share }
 
 // What each plot receives in the village's next rota.
@@ -55,9 +56,9 @@ test "a plot that the water can't reach is named, and not left out" {
 
 test "every plot gets its due to within a minute's flow, out of water that came" (sketch: Sketch) {
   set_time_limit(120s)
-  place = sketch.village()
+  place = each(sketch, sketch.with_useful_ponds()).village()
   rota = plan(place) catch Unreachable(_) { return }
-  minute_at_peak = (place.channel.flow_by_hour.max() else 0) * 60
+  minute_at_peak = ground.minute_at_peak(place)
   var total = 0
   for at, holding in place.holdings {
     due = min(rota.level * holding.plot.share, holding.plot.need else Int.max_value())
@@ -168,7 +169,8 @@ test "no worth that's some percent higher fits with the same order and nights" (
   if not place.households.is_empty() { place.add_night_minutes(0, each(0, 6000)) }
   expect_no_higher_percent_fits(place, plan(place) catch Unreachable(_) { return })
   for first in 0..ring_size(place) {
-    expect_no_higher_percent_fits(place, plan_from(place, first) catch Unreachable(_) { continue })
+    other = plan_from(place, first, may_open_outlets(place)) catch Unreachable(_) { continue }
+    expect_no_higher_percent_fits(place, other)
   }
 }
 
@@ -267,7 +269,10 @@ test "more water is passed over only for more even nights, and never over a tent
     chosen = plan(place) catch Unreachable(_) { return }
     for first in 0..crops.size {
       order = crops[first..] + crops[..first] + copy ponds
-      other = plan_in_order(place, order) catch OutOfTime(_) { continue }
+      other = plan_in_order(place, order, chosen.arrangement.opens_outlets) catch OutOfTime(_) {
+        continue
+      }
+
       expect 10 * due_to_crops(place, chosen) >= 9 * due_to_crops(place, other)
       expect due_to_crops(place, chosen) >= due_to_crops(place, other)
         or spread_after(place, chosen) < spread_after(place, other) + rounding
@@ -302,15 +307,36 @@ test "a household far behind is out at night, however long its ditches, if the w
 
   // It stays in only if there's a way to call it out, and each way costs over a tenth of the water.
   orders: List<List<Size>> = [[0, 1, 2, 3], [1, 2, 0, 3], [2, 0, 1, 3]]
-  most = orders.map(order => due_to_crops(place, plan_in_order(place, order))).max() else never
+  most = orders
+      .map(order => due_to_crops(place, plan_in_order(place, order, opens_outlets: true)))
+      .max()
+    else never
   order = plan(place).arrangement.order.sorted_by(plot => (plot == 3, plot == 2))
   var ways = 0
   for hours_early in 0..=night_duty.most_hours_early(place, 2) {
-    moved = plan_in_order(place, order, [2], hours_early)
+    moved = plan_in_order(place, order, opens_outlets: true, [2], hours_early)
     if night_duty.minutes_by_household(place, moved.timetable)[2] == 0 { continue }
     expect 10 * due_to_crops(place, moved) < 9 * most
     ways += 1
   }
 
   expect ways > 0
+}
+
+fn lets_out(place: Village) -> Int { plan(place).pond_accounts.sum(account => account.lets_out) }
+
+// The day has just enough water if the cycle begins at Barley. From Oats, it fills Long twice.
+test "no outlet is opened if any order can do without, and it is if a liter more is needed" {
+  for (need, is_opened) in [(312_000, false), (312_001, true)] {
+    var place = Village(steady_channel())
+    place.add_ditch(ditch("Long", 120))
+    place.add_plot(field("Barley", liters: need), "Dolma")
+    place.add_plot(field("Peas", liters: 60_000), "Tashi", "Long")
+    place.add_plot(field("Oats", liters: 60_000), "Padma", "Long")
+    place.add_plot(pond_with_outlet("Zing", room: 300_000), "Nunnery")
+    place.set_stored(3, 300_000_000)
+    place.add_night_minutes(each(0..3), 6000)
+    expect (lets_out(place) > 0) == is_opened
+    expect night_duty.minutes_by_household(place, plan(place).timetable).sum() == 0
+  }
 }

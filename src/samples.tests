@@ -160,6 +160,18 @@ pub fn Sketch.on_afternoon_water(self) -> Sketch {
   Sketch { ..self, night: steady_channel().night, spells, plots }
 }
 
+// The same ditches, with shares and ponds of such sizes that the outlets make a difference.
+pub fn Sketch.with_useful_ponds(self) -> Sketch {
+  plots = @plots.map(drawn => {
+    share = drawn.share % 6 + 1
+    gate = drawn.outlet else return PlotSketch { ..drawn, share, need: min(drawn.need + 5, 9) }
+    outlet = OutletSketch { ..gate, strength: gate.strength % 5 + 2 }
+    PlotSketch { ..drawn, kind: :pond, share, need: 5 + drawn.need % 4, outlet }
+  })
+
+  Sketch { ..self, plots }
+}
+
 // One of the ditches so far, or none for the channel.
 fn source_name(choice: Small, ditches: Size) -> Text? {
   at = choice % (ditches + 1)

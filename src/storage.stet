@@ -24,7 +24,7 @@ pub fn accounts(village: Village, timetable: Timetable) -> List<PondAccount> {
     pond,
     begins_with: village.holdings[pond].stored,
     takes_in: timetable.received_by(pond),
-    lets_out: 0,
+    lets_out: timetable.let_out_of(pond),
     spills: timetable.spilled_from(pond),
   })
 }

@@ -71,7 +71,7 @@ test "nothing above the ceiling fits, in any order, unless it only meets every n
   percent: Nudge,
 ) {
   set_time_limit(120s)
-  place = each(sketch, sketch.on_afternoon_water()).village()
+  place = each(sketch, sketch.on_afternoon_water(), sketch.with_useful_ponds()).village()
   highest = ceiling(place)
   if place.holdings.all(
     holding => holding.plot.need is some(need) and need <= highest * holding.plot.share

@@ -10,12 +10,17 @@ pub data Drainage {
   water: Milliliters,
 }
 
-// The amounts are what reaches the plot, after seepage.
+// A pond's outlet is open for the first `minutes` of a crop's turn, and `water` leaves the pond.
+pub data Release { pond: Size, minutes: Size, water: Milliliters }
+
+// `poured` and the drainage are what reaches the plot, after seepage, from the channel and the
+// outlets together.
 pub data Watering {
   plot: Size,
   poured: Milliliters,
   drainage: Drainage,
   spilled: Milliliters = 0,  // the part of those that a pond with an outlet has no room for
+  releases: List<Release> = [],
 }
 
 pub type Use =
@@ -77,5 +82,12 @@ pub fn Timetable.spilled_from(self, pond: Size) -> Int {
     turn.spilled
   } else {
     0
+  })
+}
+
+pub fn Timetable.let_out_of(self, pond: Size) -> Int {
+  @slots.sum(slot => {
+    :watering(turn) = slot.use else return 0
+    turn.releases.sum(release => if release.pond == pond { release.water } else { 0 })
   })
 }

@@ -164,6 +164,18 @@ pub fn Village.ponds_with_outlets(self) -> List<Size> {
   ponds
 }
 
+// Whether this pond's outlet can water this plot. It lets out where the pond draws.
+pub fn Village.serves(self, pond: Size, plot: Size) -> Bool {
+  (above, route) = (@holdings[pond].route[..], @holdings[plot].route[..])
+  @has_outlet(pond) and not @is_pond(plot) and route.first_items(above.size) == above
+}
+
+// The water in one minute of the channel's highest flow, with every outlet open. Turns are whole
+// minutes, so this is how closely a plot's share can be measured out.
+pub fn Village.peak_minute(self) -> Milliliters {
+  @channel.peak_minute() + @holdings.sum(holding => holding.plot.outflow())
+}
+
 // What reaches the end of a route out of the channel's flow in one minute, for use in claims.
 pub spec fn Village.arriving(self, route: [Size], minute: Int) -> Int {
   left_after(@ditches, route, @channel.brings(minute))

@@ -4,7 +4,7 @@ import ./ground { brought, is_dark }
 import ./layout { Arrangement }
 import ./rota { Rota }
 import ./samples { PlotSketch, Sketch, Spell }
-import ./village { Holding, Village }
+import ./village { Holding, Plot, Village }
 
 fn filling_time(place: Village, holding: Holding) -> Int {
   holding.route.sum(ditch => place.ditches[ditch].fill_minutes)
@@ -42,6 +42,23 @@ fn with_history(take place: Village, has_history: Bool) -> Village {
   place
 }
 
+// What each plot has had by this minute, less what it has let out or spilled.
+fn held_at(place: Village, planned: Rota, minute: Int) -> List<Int> {
+  var held = place.holdings.map(holding => Int(holding.stored))
+  for slot in planned.timetable.slots {
+    :watering(turn) = slot.use else continue
+    if slot.end > minute { break }
+    held[turn.plot] += turn.poured + turn.drainage.water - turn.spilled
+    for release in turn.releases { held[release.pond] -= release.water }
+  }
+
+  held
+}
+
+fn due(planned: Rota, plot: Plot) -> Int {
+  min(planned.level * plot.share, plot.need else Int.max_value())
+}
+
 test "while a plot waits, water is idle only if there's no time to fill its ditches" (
   sketch: Sketch,
   has_history: Bool,
@@ -59,7 +76,11 @@ test "while a plot waits, water is idle only if there's no time to fill its ditc
       })
 
       // Crops keep their order, and so do ponds, so one that can't begin holds up its own kind.
-      ponds = waiting.filter(plot => place.is_pond(plot))
+      // One with an outlet may have its due for now, and its later turn only because it lets out.
+      held = held_at(place, planned, from)
+      ponds = waiting.filter(
+        plot => place.is_pond(plot) and held[plot] < due(planned, place.holdings[plot].plot)
+      )
       is_quiet_now = is_quiet(place, planned.arrangement, from)
       crops = waiting.filter(plot => not place.is_pond(plot) and not is_quiet_now)
       for line in [crops, ponds] {
@@ -74,16 +95,12 @@ test "spare water is idle only if no pond with an outlet has room and can be rea
   sketch: Sketch,
 ) {
   set_time_limit(120s)
-  place = sketch.village()
+  place = each(sketch, sketch.with_useful_ponds()).village()
   planned = rota.plan(place) catch rota.Unreachable(_) { return }
   slots = planned.timetable.slots
-  var held = place.holdings.map(holding => Int(holding.stored))
   for at, slot in slots {
-    if slot.use is :watering(turn) {
-      held[turn.plot] += turn.poured + turn.drainage.water - turn.spilled
-    }
-
     if slot.use != :idle { continue }
+    held = held_at(place, planned, slot.start)
     crops_wait =
       slots[at..].any(later => later.use is :watering(turn) and not place.is_pond(turn.plot))
     for (start, end) in stretches(place, planned.arrangement) {
@@ -113,8 +130,8 @@ fn is_sure_to_fit(place: Village, open: [(Int, Int)], level: Int) -> Bool {
   var wanted = 0.0
   for holding in place.holdings {
     arriving = flows.map(flow => F64(place.after_seepage(flow, holding.route)) / F64(flow))
-    due = min(level * holding.plot.share, holding.plot.need else Int.max_value())
-    wanted += F64(due) / (arriving.min_by(part => part) else 0.0)
+    owed = min(level * holding.plot.share, holding.plot.need else Int.max_value())
+    wanted += F64(owed) / (arriving.min_by(part => part) else 0.0)
     wanted += F64(peak * (filling_time(place, holding) + 1))
   }
 
@@ -175,10 +192,10 @@ test "drainage is let go only by a plot that has its due" (sketch: Sketch, has_h
   var received = place.holdings.map(holding => Int(holding.stored))
   for slot in planned.timetable.slots {
     :watering(turn) = slot.use else continue
-    received[turn.plot] += turn.poured + turn.drainage.water
+    received[turn.plot] += turn.poured + turn.drainage.water - turn.spilled
+    for release in turn.releases { received[release.pond] -= release.water }
     plot = place.holdings[turn.plot].plot
     draining_time = turn.drainage.ditches.sum(ditch => place.ditches[ditch].drain_minutes)
-    expect turn.drainage.minutes == draining_time
-      or received[turn.plot] >= min(planned.level * plot.share, plot.need else Int.max_value())
+    expect turn.drainage.minutes == draining_time or received[turn.plot] >= due(planned, plot)
   }
 }
