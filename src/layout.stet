@@ -188,14 +188,19 @@ fn Layout.next_in_line(self, now: Size, after: Size?) -> Size? {
 }
 
 fn Layout.first_owed(self, plots: [Size], now: Size, after: Size?) -> Size? {
-  plots.first_where(plot => plot != after and @has_by(plot, now, after) < @dues[plot])
+  crop = @drawing(after) else return plots.first_where(plot => @is_owed(plot) and plot != after)
+  plots.first_where(plot => plot != after and @has_by(plot, now, crop) < @dues[plot])
 }
 
-// What a plot has at `now`. The turn that's ending isn't recorded yet, and may have drawn on it.
-fn Layout.has_by(self, plot: Size, now: Size, after: Size?) -> Milliliters {
+// The plot whose turn is ending, if it may have drawn on the ponds.
+fn Layout.drawing(self, after: Size?) -> Size? {
+  if @letting_out.is_empty() or @village.is_pond(try after) { none } else { after }
+}
+
+// What a plot has at `now`, less what it has let out to `crop`, whose turn isn't recorded yet.
+fn Layout.has_by(self, plot: Size, now: Size, crop: Size) -> Milliliters {
   held = @received[plot]
-  if @letting_out.is_empty() { return held }
-  minutes = outlets.minutes_available(@village, plot, held, after else return held)
+  minutes = outlets.minutes_available(@village, plot, held, crop)
   held - min(minutes, now - @timetable.end) * @village.holdings[plot].plot.outflow()
 }
 
@@ -226,6 +231,7 @@ fn Layout.next_turn(self, now: Size, after: Size? = none) -> Size? {
     plot != after and plot < @dues.size and @received[plot] < @dues[plot] and @can_begin(plot, now)
   }
 
+  if @village.channel.water_in(now) == 0 { return none }
   if @next_in_line(now, after) is some(plot) {
     if @can_begin(plot, now) { return plot }
     if @first_owed(@ponds, now, after) is some(pond) and @can_begin(pond, now) { return pond }
@@ -237,7 +243,7 @@ fn Layout.next_turn(self, now: Size, after: Size? = none) -> Size? {
 // Whether the ponds with outlets may take all that they have room for. That's in a quiet night, and
 // when the next crop can't begin.
 fn Layout.is_spare(self, now: Size, after: Size?) -> Bool {
-  if not @has_outlets or @village.channel.water_in(now) == 0 { return false }
+  if not @has_outlets { return false }
   if @is_quiet_night(now) { return true }
   @next_in_line(now, after) is some(next)
     and not @village.is_pond(next)
@@ -246,10 +252,11 @@ fn Layout.is_spare(self, now: Size, after: Size?) -> Bool {
 
 // Of the ponds that can begin, the first that's short of its due, or else the first that has room.
 fn Layout.pond_for_spare_water(self, now: Size, after: Size?) -> Size? {
+  drawing = @drawing(after)
   var with_room: Size? = none
   for pond in @ponds {
     if pond == after { continue }
-    held = @has_by(pond, now, after)
+    held = if drawing is some(crop) { @has_by(pond, now, crop) } else { @received[pond] }
     if held < @dues[pond] and @can_begin(pond, now) { return pond }
     if with_room is none and held < @storage(pond) and @can_begin(pond, now) { with_room = pond }
   }

@@ -17,6 +17,7 @@ pub fn minutes_available(village: Village, pond: Size, held: Milliliters, plot: 
 // The outlets of these ponds that open for this plot. `held` has an amount for each plot.
 pub fn feeds(village: Village, ponds: [Size], held: [Milliliters], plot: Size) -> List<Feed> {
   var all = List<Feed>()
+  if village.is_pond(plot) { return all }
   for pond in ponds {
     minutes = minutes_available(village, pond, held[pond], plot)
     if minutes == 0 { continue }
