@@ -31,10 +31,36 @@ fn main() {
   for move in meltwater.moves(place, rota) {
     if move.plot == 2 { Console.print("Zing {place.households[move.household].name}") }
   }
+
+  place = Village(place.channel)
+  place.add_plot(Plot { name: "Peas", kind: :field, share: 1 }, "Dolma")
+  zing = Plot { name: "Zing", kind: :pond, share: 1, need: 600_000_000, outlet: 10_000 }
+  place.add_plot(zing, "Nunnery")
+  place.set_stored(1, 216_000_000)
+  for _ in 0..2 {
+    planned = meltwater.plan(place)
+    for move in meltwater.moves(place, planned) {
+      if move.action is :open_outlet(_, _, water) { Console.print("Let out {water}") }
+    }
+
+    meltwater.carry_forward(edit place, planned)
+    Console.print("Stored {place.holdings[1].stored}")
+  }
 }
 END
 
 # Each has half of the 1,400 minutes that the filling leaves, and they take turns to go first.
 # Then the pond is opened at 04:20 by whoever watered by day, and shut at dawn by its holder.
+# Last, a field and a pond with an outlet each have half of what's stored and what comes. In the
+# second cycle the field's turn is too short to empty the pond, which is then filled to its room.
 stet run > printed
-printf 'Peas 420000000\nOats 420000000\nZing Dolma\nZing Nunnery\n' | diff - printed
+diff - printed <<'END'
+Peas 420000000
+Oats 420000000
+Zing Dolma
+Zing Nunnery
+Let out 216000000
+Stored 540000000
+Let out 402000000
+Stored 600000000
+END
