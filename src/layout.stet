@@ -9,8 +9,9 @@
 // and it can fall short again by letting water out to the crops.
 import ./channel { Milliliters, minutes_per_day, minutes_per_hour, start_of_next_hour }
 import ./ditch_rules { drain_minutes, follows_the_water, given_back, is_what_drains, wet_after }
-import ./outlets { Feed }
-import ./timetable { Drainage, Slot, Timetable, Watering }
+import ./outlets { Feed, are_the_feeds, fed, feeding }
+import ./pond_rules { follows_the_ponds, from_outlets, held_after }
+import ./timetable { Drainage, Release, Slot, Timetable, Watering }
 import ./village { Village, left_after }
 
 // The cycle ended before this plot had its due.
@@ -38,12 +39,14 @@ pub data Arrangement {
   opens_outlets: Bool = true,
 }
 
-// A turn's poured water is what arrives in its own minutes of watering, and in no others.
+// A turn's poured water is what arrives in its own minutes of watering, from the channel and the
+// outlets, and in no others.
 pub spec fn is_charged_for_its_own_minutes(village: Village, slot: Slot) -> Bool {
   :watering(turn) = slot.use else return true
   turn.plot < village.holdings.size
     and turn.poured
       == arrives_between(village, village.holdings[turn.plot].route, slot.start, slot.end)
+        + from_outlets(village, turn.plot, turn.releases)
 }
 
 pub spec fn arrives_between(village: Village, route: [Size], start: Int, end: Int) -> Int {
@@ -68,11 +71,11 @@ type Layout {
   dues: [Milliliters],
   quiet_nights: Size,
   from_dusk: [Size],
-  call_out: Int,  // the minute from which those go ahead
-  line: [Size],   // the plots in order, less those at the front that have had their due
-  ponds: [Size],  // in the same order
-  has_outlets: Bool,
-  letting_out: [Size],  // the ponds whose outlets may be opened
+  call_out: Int,         // the minute from which those go ahead
+  line: [Size],          // the plots in order, less those at the front that have had their due
+  ponds: [Size],         // in the same order
+  with_outlets: [Size],  // those ponds that have outlets
+  opens_outlets: Bool,
   peak_minute: Milliliters,
   received: List<Milliliters>,  // For a pond with an outlet, this is what it holds.
   wet: List<WetDitch> = [],     // from the channel down
@@ -81,11 +84,24 @@ type Layout {
   claim @received.size == @dues.size == @village.holdings.size
   claim follows_the_water(@village, @timetable.slots)
   claim is_the_same(@wet, wet_after(@village, @timetable.slots))
-  claim every plot, water in @received { water == @timetable.charged_to(plot) }
-  claim every plot, water in @received { water <= @dues[plot] + @village.channel.peak_minute() }
-  claim every plot, water in @received { water >= @dues[plot] or @line.has(plot) }
+  claim @peak_minute == @village.channel.peak_minute() + @village.all_outflows()
+  claim @village.lists_the_outlets(@with_outlets)
+  claim follows_the_ponds(@village, @opens_outlets, @timetable.slots)
+  claim every plot, water in @received { water == held_after(@village, @timetable.slots, plot) }
+  claim every plot, water in @received {
+    if @village.has_outlet(plot) {
+      water <= pond_rules.room(@village, plot)
+    } else {
+      water == @timetable.charged_to(plot)
+        and water <= @dues[plot] + @peak_minute
+        and (water >= @dues[plot] or @line.has(plot))
+    }
+  }
   claim every slot in @timetable.slots { is_charged_for_its_own_minutes(@village, slot) }
   claim every method { identical(@village, old @village) and @dues == old @dues }
+  claim every method {
+    @opens_outlets == old @opens_outlets and @with_outlets == old @with_outlets
+  }
 
 spec fn is_the_same(wet: [WetDitch], really: [ditch_rules.Wet]) -> Bool {
   wet.size == really.size and every at in 0..wet.size {
@@ -111,9 +127,18 @@ spec fn can_fill(village: Village, ditches: [Size], now: Int) -> Bool {
 spec fn Layout.is_ready_for(self, next: Size?) -> Bool {
   plot = next else return @wet.size == 0
   plot < @dues.size
-    and @received[plot] < @dues[plot]
+    and (@received[plot] < @dues[plot] or @village.has_outlet(plot))
     and leads_to(@wet, @village.holdings[plot].route)
     and can_fill(@village, @village.holdings[plot].route[@wet.size..], @timetable.end)
+}
+
+// Who may have the turn that begins at `now`. A pond with an outlet may have one beyond its due.
+spec fn Layout.may_follow(self, next: Size?, now: Size, after: Size?) -> Bool {
+  plot = next else return true
+  plot != after
+    and plot < @dues.size
+    and (@received[plot] < @dues[plot] or @village.has_outlet(plot))
+    and @can_begin(plot, now)
 }
 
 // `dues` has an amount for each of the village's plots. Every ditch is dry at the start.
@@ -130,18 +155,24 @@ pub fn lay_out(village: Village, dues: [Milliliters], arrangement: Arrangement) 
   claim if succeeds { result.end == village.channel.cycle_minutes() }
   claim if succeeds {
     every plot, due in dues {
-      due <= result.charged_to(plot) <= due + village.channel.peak_minute()
+      if village.has_outlet(plot) {
+        due <= held_after(village, result.slots, plot)
+      } else {
+        due
+            <= result.charged_to(plot)
+            <= due + village.channel.peak_minute() + village.all_outflows()
+          and result.charged_to(plot) == held_after(village, result.slots, plot)
+      }
     }
+  }
+
+  claim if succeeds {
+    follows_the_ponds(village, arrangement.opens_outlets, result.slots)
   }
 
   dusk = arrangement.quiet_nights * minutes_per_day + village.channel.daylight_minutes()
   ponds = arrangement.order.filter(plot => village.is_pond(plot))
-  letting_out: List<Size> = if arrangement.opens_outlets {
-    village.ponds_with_outlets()
-  } else {
-    []
-  }
-
+  with_outlets = village.ponds_with_outlets()
   var layout = Layout {
     village,
     dues,
@@ -150,8 +181,8 @@ pub fn lay_out(village: Village, dues: [Milliliters], arrangement: Arrangement) 
     call_out: dusk - arrangement.hours_early * minutes_per_hour,
     line: arrangement.order,
     ponds,
-    has_outlets: ponds.any(pond => village.has_outlet(pond)),
-    letting_out,
+    with_outlets,
+    opens_outlets: arrangement.opens_outlets,
     peak_minute: village.peak_minute(),
     received: village.holdings.map(holding => holding.stored),
     timetable: Timetable(),
@@ -161,18 +192,27 @@ pub fn lay_out(village: Village, dues: [Milliliters], arrangement: Arrangement) 
   var next = layout.next_turn(0)
   while layout.timetable.end < village.channel.cycle_minutes() {
     invariant layout.is_ready_for(next)
+    invariant next is none or layout.timetable.end < village.channel.cycle_minutes()
 
     next = if next is some(plot) { layout.take_turn(plot) } else { layout.wait() }
   }
 
   if layout.line.first() is some(plot) { fail OutOfTime { plot } }
-  if letting_out.first_where(pond => layout.is_owed(pond)) is some(plot) { fail OutOfTime { plot } }
+  if with_outlets.first_where(pond => layout.is_owed(pond)) is some(plot) {
+    fail OutOfTime { plot }
+  }
+
   layout.timetable
 }
 
 fn Layout.is_owed(self, plot: Size) -> Bool { @received[plot] < @dues[plot] }
 
 fn Layout.storage(self, plot: Size) -> Milliliters { @village.holdings[plot].plot.storage() }
+
+// The ponds whose outlets may be opened.
+fn Layout.letting_out(self) -> [Size] {
+  if @opens_outlets { @with_outlets } else { [] }
+}
 
 fn Layout.route(self, plot: Size) -> [Size] { @village.holdings[plot].route }
 
@@ -194,7 +234,7 @@ fn Layout.first_owed(self, plots: [Size], now: Size, after: Size?) -> Size? {
 
 // The plot whose turn is ending, if it may have drawn on the ponds.
 fn Layout.drawing(self, after: Size?) -> Size? {
-  if @letting_out.is_empty() or @village.is_pond(try after) { none } else { after }
+  if @letting_out().is_empty() or @village.is_pond(try after) { none } else { after }
 }
 
 // What a plot has at `now`, less what it has let out to `crop`, whose turn isn't recorded yet.
@@ -227,9 +267,7 @@ fn Layout.turn_limit(self, plot: Size, now: Size) -> Int {
 // The plot whose turn begins at `now`. If it's too late in the day for the next in line, a pond has
 // the water meanwhile.
 fn Layout.next_turn(self, now: Size, after: Size? = none) -> Size? {
-  claim if result is some(plot) {
-    plot != after and plot < @dues.size and @received[plot] < @dues[plot] and @can_begin(plot, now)
-  }
+  claim @may_follow(result, now, after)
 
   if @village.channel.water_in(now) == 0 { return none }
   if @next_in_line(now, after) is some(plot) {
@@ -243,7 +281,7 @@ fn Layout.next_turn(self, now: Size, after: Size? = none) -> Size? {
 // Whether the ponds with outlets may take all that they have room for. That's in a quiet night, and
 // when the next crop can't begin.
 fn Layout.is_spare(self, now: Size, after: Size?) -> Bool {
-  if not @has_outlets { return false }
+  if @with_outlets.is_empty() { return false }
   if @is_quiet_night(now) { return true }
   @next_in_line(now, after) is some(next)
     and not @village.is_pond(next)
@@ -252,9 +290,13 @@ fn Layout.is_spare(self, now: Size, after: Size?) -> Bool {
 
 // Of the ponds that can begin, the first that's short of its due, or else the first that has room.
 fn Layout.pond_for_spare_water(self, now: Size, after: Size?) -> Size? {
+  claim @may_follow(result, now, after)
+
   drawing = @drawing(after)
   var with_room: Size? = none
   for pond in @ponds {
+    invariant @may_follow(with_room, now, after)
+
     if pond == after { continue }
     held = if drawing is some(crop) { @has_by(pond, now, crop) } else { @received[pond] }
     if held < @dues[pond] and @can_begin(pond, now) { return pond }
@@ -267,7 +309,8 @@ fn Layout.pond_for_spare_water(self, now: Size, after: Size?) -> Size? {
 // Whether the plot would get some water once its ditches were full.
 fn Layout.can_begin(self, plot: Size, now: Size) -> Bool {
   claim if result {
-    can_fill(@village, @route(plot)[@wet_on_way_to(plot)..], now)
+    now < @village.channel.cycle_minutes()
+      and can_fill(@village, @route(plot)[@wet_on_way_to(plot)..], now)
   }
 
   now < @too_late_for(plot, now)
@@ -300,6 +343,7 @@ fn Layout.wait(edit self) -> Size? {
   proved require @timetable.end < @village.channel.cycle_minutes() and @wet.size == 0
   claim @is_ready_for(result)
   claim @timetable.end <= @village.channel.cycle_minutes()
+  claim result is none or @timetable.end < @village.channel.cycle_minutes()
 
   cycle_end = @village.channel.cycle_minutes()
   var end = start_of_next_hour(@timetable.end)
@@ -313,10 +357,11 @@ fn Layout.take_turn(edit self, plot: Size) -> Size? {
   proved require @is_ready_for(plot)
   claim @is_ready_for(result)
   claim @timetable.end <= @village.channel.cycle_minutes()
+  claim result is none or @timetable.end < @village.channel.cycle_minutes()
 
   @fill_dry_ditches(plot)
   limit = @turn_limit(plot, @timetable.end)
-  feeds = outlets.feeds(@village, @letting_out, @received, plot)
+  feeds = outlets.feeds(@village, @letting_out(), @received, plot)
   var wanted = @dues[plot] - @received[plot]
   var ending = @find_ending(plot, feeds, wanted, limit)
 
@@ -360,6 +405,14 @@ fn Layout.brings(self, plot: Size, ending: Ending) -> Int {
 // that fills it, so it supposes that every ditch drains, and goes on for as long as that was too
 // hopeful. So does a turn that such a pond follows.
 fn Layout.find_ending(self, plot: Size, feeds: [Feed], wanted: Int, limit: Int) -> Ending {
+  claim result.end <= max(@timetable.end, limit)
+  claim result.poured
+    < max(wanted, 1) + @village.channel.peak_minute() + feeds.sum(feed => feed.arriving)
+  claim result.poured
+    == arrives_between(@village, @route(plot), @timetable.end, result.end)
+      + fed(feeds, result.end - @timetable.end)
+  claim @may_follow(result.next, result.end, plot)
+
   start = @timetable.end
   var is_exact = @village.has_outlet(plot)
   var expected = if is_exact { none } else { @next_in_line(start, after: plot) }
@@ -419,18 +472,30 @@ fn Layout.end_turn(
   proved require plot < @dues.size
   proved require kept <= @wet.size == @route(plot).size and leads_to(@wet, @route(plot))
   proved require @village.channel.runs(@timetable.end, end)
-  proved require poured == arrives_between(@village, @route(plot), @timetable.end, end)
-  proved require @received[plot] + poured <= @dues[plot] + @village.channel.peak_minute()
+  proved require are_the_feeds(@village, @letting_out(), @received, plot, feeds)
+  proved require poured
+    == arrives_between(@village, @route(plot), @timetable.end, end)
+      + fed(feeds, end - @timetable.end)
+  proved require @received[plot] + poured <= max(@dues[plot], @storage(plot)) + @peak_minute
   claim @timetable.end == end > old @timetable.end and @wet == (old @wet)[..kept]
   claim every other in 0..@dues.size {
-    if other != plot { @received[other] == old @received[other] }
+    if other != plot and not @village.has_outlet(other) { @received[other] == old @received[other] }
   }
 
-  claim if kept == old @wet.size { @received[plot] == old @received[plot] + poured }
+  claim if kept == old @wet.size and not @village.has_outlet(plot) {
+    @received[plot] == old @received[plot] + poured
+  }
 
-  // Drainage that the plot is owed is never let go.
+  // Drainage that the plot is owed, or that a pond with an outlet has room for, is never let go.
   spec with_drainage = old @received[plot] + poured + (old self).drainage(plot, kept).water
-  claim if with_drainage <= @dues[plot] { @received[plot] == with_drainage }
+  claim if with_drainage <= if @village.has_outlet(plot) { @storage(plot) } else { @dues[plot] } {
+    @received[plot] == with_drainage
+  }
+
+  minutes = end - @timetable.end
+  releases = outlets.releases(@village, feeds, minutes)
+  proof outlets.releases_arrive(@village, plot, feeds, minutes, releases)
+  proof @lets_out_as_it_should(plot, feeds, minutes, releases)
 
   room = max(@dues[plot], @storage(plot)) - @received[plot] - poured + @peak_minute
   drainage = at_most(@drainage(plot, kept), room)
@@ -438,13 +503,53 @@ fn Layout.end_turn(
   spilled = if @village.has_outlet(plot) { max(total - @storage(plot), 0) } else { 0 }
   @wet.truncate(kept)
   @received[plot] = total - spilled
-  releases = feeds.map(feed => feed.release(@village, end - @timetable.end))
-  for release in releases { @received[release.pond] -= release.water }
+  draw_down(edit @received, releases)
   @timetable.add(end, :watering(Watering { plot, poured, drainage, spilled, releases }))
   @drop_those_served()
 }
 
+proof fn Layout.lets_out_as_it_should(
+  self,
+  plot: Size,
+  feeds: [Feed],
+  minutes: Int,
+  releases: [Release],
+) {
+  require minutes >= 0 and are_the_feeds(@village, @letting_out(), @received, plot, feeds)
+  require outlets.are_the_releases(@village, feeds, minutes, releases)
+
+  claim pond_rules.lets_out_all_it_can(
+    @village, @opens_outlets, @timetable.slots, plot, releases, minutes,
+  )
+
+  prove every pond in 0..@received.size {
+    runs = min(pond_rules.can_run(@village, pond, @received[pond], plot), minutes)
+    pond_rules.let_out(releases, pond)
+      == if @opens_outlets { runs * pond_rules.outflow(@village, pond) } else { 0 }
+  } by {
+    outlets.releases_leave(
+      @village,
+      feeds,
+      minutes,
+      releases,
+      pond,
+      pond_rules.can_run(@village, pond, @received[pond], plot),
+    )
+  }
+}
+
+fn draw_down(edit held: List<Milliliters>, releases: [Release]) {
+  claim held.size == old held.size
+  claim every pond, water in held {
+    water == (old held)[pond] - pond_rules.let_out(releases, pond)
+  }
+
+  for release in releases { held[release.pond] -= release.water }
+}
+
 fn Layout.drop_those_served(edit self) {
+  claim identical(self, Layout { ..old self, line: @line })
+
   while @line.first() is some(first) and not @is_owed(first) { @line = @line[1..] }
 }
 
@@ -512,14 +617,20 @@ fn pour(
 ) -> (Size, Milliliters) {
   proved require wanted > 0
   claim result.0 <= max(start, limit)
-  claim result.1 < wanted + village.channel.peak_minute()
-  claim result.1 == arrives_between(village, route, start, result.0)
+  claim result.1 < wanted + village.channel.peak_minute() + feeds.sum(feed => feed.arriving)
+  claim result.1 == arrives_between(village, route, start, result.0) + fed(feeds, result.0 - start)
 
   var now = start, poured = 0
   while now < limit and poured < wanted {
     var per_minute = village.after_seepage(village.channel.water_in(now), route)
     var minutes = min(start_of_next_hour(now), limit) - now
-    for feed in feeds {
+    for at, feed in feeds {
+      invariant per_minute == village.arriving(route, now) + feeding(feeds[..at], now - start)
+      invariant 0 < minutes <= min(start_of_next_hour(now), limit) - now
+      invariant every earlier in feeds[..at] {
+        earlier.minutes <= now - start or earlier.minutes >= now - start + minutes
+      }
+
       left = feed.minutes - (now - start)
       if left <= 0 { continue }
       per_minute += feed.arriving
@@ -531,6 +642,7 @@ fn pour(
     }
 
     proof flow_is_steady(village, route, start, now, minutes)
+    proof outlets.feeding_is_steady(feeds, now - start, minutes)
     now += minutes
     poured += minutes * per_minute
   }

@@ -3,6 +3,7 @@ import ./ditch_rules
 import ./layout { Arrangement, OutOfTime }
 import ./night_duty
 import ./pond_duty { PondNight }
+import ./pond_rules { gained, held_after }
 import ./shares { Level, has_its_need }
 import ./storage { PondAccount }
 import ./supply
@@ -32,6 +33,8 @@ spec fn keeps_the_rules(village: Village, rota: Rota) -> Bool {
     and (every plot in 0..village.holdings.size { rota.arrangement.order.has(plot) })
     and is_fair(village, rota)
     and promises_only_what_comes(village, rota)
+    and pond_rules.follows_the_ponds(village, rota.arrangement.opens_outlets, rota.timetable.slots)
+    and pond_rules.is_never_overdrawn(village, rota.timetable.slots)
     and ditch_rules.follows_the_water(village, rota.timetable.slots)
     and ditch_rules.wet_after(village, rota.timetable.slots).size == 0
     and every slot in rota.timetable.slots { layout.is_charged_for_its_own_minutes(village, slot) }
@@ -41,18 +44,26 @@ spec fn covers_the_cycle(village: Village, rota: Rota) -> Bool {
   rota.timetable.end == village.channel.days * 24 * 60
 }
 
+// The plots and ponds together gain no more than the channel brings. A pond that ends with less
+// than it began with has a loss.
 spec fn promises_only_what_comes(village: Village, rota: Rota) -> Bool {
-  range_list(0, village.holdings.size).sum(plot => rota.timetable.charged_to(plot))
+  range_list(0, village.holdings.size).sum(plot => gained(rota.timetable.slots, plot))
     <= village.channel.brought(0, village.channel.days * 24 * 60)
 }
 
 // Each plot gets the same for each of its shares, or else all that it needs, and at most a minute
-// of the peak flow more.
+// of the peak flow more, outlets included. A pond with an outlet ends with at least that much.
 spec fn is_fair(village: Village, rota: Rota) -> Bool {
   every at, holding in village.holdings {
     entitled = rota.level * holding.plot.share
     due = min(entitled, holding.plot.need else entitled)
-    due <= rota.timetable.charged_to(at) <= due + village.channel.peak_minute()
+    charged = rota.timetable.charged_to(at)
+    if holding.plot.outlet is none {
+      due <= charged <= due + village.channel.peak_minute() + village.all_outflows()
+        and charged == gained(rota.timetable.slots, at)
+    } else {
+      due <= held_after(village, rota.timetable.slots, at)
+    }
   }
 }
 
@@ -118,6 +129,9 @@ pub fn plan(village: Village) -> Rota {
   claim if succeeds { holds_nothing_back(village, result) }
   claim if succeeds { no_higher_percent_fits(village, result) }
   claim if succeeds { costs_at_most_a_tenth(village, result) }
+  claim if succeeds {
+    storage.are_the_accounts(village, result.timetable, result.pond_accounts)
+  }
 
   chosen = choose(village)
   rota = raised(village, chosen, most_tries: none)
@@ -419,9 +433,27 @@ fn by_halves(village: Village, arrangement: Arrangement, lowest: Level) -> Rota 
 
   prove if best.level >= ceiling {
     every holding in village.holdings { has_its_need(holding.plot, best.level) }
+  } by {
+    only_needs_that_are_met_allow_it(village, best)
   }
 
   best
+}
+
+// Every pond with an outlet ends full, so none has a loss, and no plot gains more than all of them.
+proof fn only_needs_that_are_met_allow_it(village: Village, rota: Rota) {
+  require is_fair(village, rota) and promises_only_what_comes(village, rota)
+  require village.channel.brought(0, village.channel.days * 24 * 60) < rota.level
+  require every holding in village.holdings { holding.plot.storage() < rota.level }
+
+  claim every holding in village.holdings { has_its_need(holding.plot, rota.level) }
+
+  prove every plot in 0..village.holdings.size { gained(rota.timetable.slots, plot) >= 0 }
+  prove every plot in 0..village.holdings.size {
+    gained(rota.timetable.slots, plot) < rota.level
+  } by {
+    water_balance.none_gains_more_than_all(rota.timetable.slots, village.holdings.size, plot)
+  }
 }
 
 fn at_level(village: Village, arrangement: Arrangement, level: Level) -> Rota {
@@ -431,6 +463,7 @@ fn at_level(village: Village, arrangement: Arrangement, level: Level) -> Rota {
 
   dues = village.holdings.map(holding => shares.due(holding.plot, level))
   timetable = layout.lay_out(village, dues, arrangement)
-  proof water_balance.nothing_comes_from_nowhere(village, timetable)
+  proof water_balance.nothing_comes_from_nowhere(village, arrangement.opens_outlets, timetable)
+  proof pond_rules.no_pond_is_overdrawn(village, arrangement.opens_outlets, timetable.slots)
   Rota { level, arrangement, timetable }
 }

@@ -31,6 +31,9 @@ pub fn level_that_satisfies(plots: [Plot]) -> Level? {
 // spare, and no plot can get more than the channel brings. Only needs that are all met allow such a
 // level.
 pub fn most_worth_trying(village: Village) -> Int {
+  claim village.channel.brought(0, village.channel.cycle_minutes()) <= result
+  claim every holding in village.holdings { holding.plot.storage() <= result }
+
   var most = village.channel.water_between(0, village.channel.cycle_minutes())
   for holding in village.holdings { most = max(most, holding.plot.storage()) }
   most

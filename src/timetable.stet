@@ -1,6 +1,7 @@
 // What the channel's water is used for, minute by minute. Plots and ditches are given by their
 // positions in the village's lists.
 import ./channel { Milliliters }
+import ./pond_rules
 
 // What goes on draining into a plot after its turn, from the ditches that are shut then. The
 // channel has gone elsewhere, so this takes none of the cycle's time.
@@ -78,6 +79,8 @@ pub fn Timetable.received_by(self, plot: Size) -> Int {
 }
 
 pub fn Timetable.spilled_from(self, pond: Size) -> Int {
+  claim result == pond_rules.spilled_over(@slots, pond)
+
   @slots.sum(slot => if slot.use is :watering(turn) and turn.plot == pond {
     turn.spilled
   } else {
@@ -86,8 +89,18 @@ pub fn Timetable.spilled_from(self, pond: Size) -> Int {
 }
 
 pub fn Timetable.let_out_of(self, pond: Size) -> Int {
-  @slots.sum(slot => {
-    :watering(turn) = slot.use else return 0
-    turn.releases.sum(release => if release.pond == pond { release.water } else { 0 })
-  })
+  claim result == pond_rules.let_out_over(@slots, pond)
+
+  var water = 0
+  for slot in @slots {
+    if slot.use is :watering(turn) { water += turn.let_out_of(pond) }
+  }
+
+  water
+}
+
+fn Watering.let_out_of(self, pond: Size) -> Int {
+  claim result == pond_rules.let_out(@releases, pond)
+
+  @releases.sum(release => if release.pond == pond { release.water } else { 0 })
 }

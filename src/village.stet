@@ -1,6 +1,7 @@
 // A village's ditches, plots and households. Each is known by its position in its list.
 import unicode
 import ./channel { Channel, Milliliters }
+import ./pond_rules
 
 // Like the channel's limits, these only keep the arithmetic within an Int.
 pub const max_minutes = channel.max_days * channel.minutes_per_day
@@ -156,8 +157,22 @@ pub fn Village.is_pond(self, plot: Size) -> Bool { @holdings[plot].plot.kind == 
 pub fn Village.has_outlet(self, plot: Size) -> Bool { @holdings[plot].plot.outlet is not none }
 
 pub fn Village.ponds_with_outlets(self) -> List<Size> {
+  claim @lists_the_outlets(result)
+
   var ponds = List<Size>()
   for plot in 0..@holdings.size {
+    invariant ponds.sum(pond => pond_rules.outflow(self, pond))
+      == @holdings[..plot].sum(holding => if holding.plot.outlet is some(flow) {
+        flow * 60
+      } else {
+        0
+      })
+
+    invariant every other: Int {
+      ponds.count(pond => pond == other)
+        == if other < plot and pond_rules.outflow(self, other) > 0 { 1 } else { 0 }
+    }
+
     if @has_outlet(plot) { ponds.push(plot) }
   }
 
@@ -166,6 +181,8 @@ pub fn Village.ponds_with_outlets(self) -> List<Size> {
 
 // Whether this pond's outlet can water this plot. It lets out where the pond draws.
 pub fn Village.serves(self, pond: Size, plot: Size) -> Bool {
+  claim result == pond_rules.reaches(self, pond, plot)
+
   (above, route) = (@holdings[pond].route[..], @holdings[plot].route[..])
   @has_outlet(pond) and not @is_pond(plot) and route.first_items(above.size) == above
 }
@@ -173,7 +190,20 @@ pub fn Village.serves(self, pond: Size, plot: Size) -> Bool {
 // The water in one minute of the channel's highest flow, with every outlet open. Turns are whole
 // minutes, so this is how closely a plot's share can be measured out.
 pub fn Village.peak_minute(self) -> Milliliters {
+  claim result == @channel.peak_minute() + @all_outflows()
+
   @channel.peak_minute() + @holdings.sum(holding => holding.plot.outflow())
+}
+
+// Each pond with an outlet is listed once, and nothing else is.
+pub spec fn Village.lists_the_outlets(self, ponds: [Size]) -> Bool {
+  ponds.sum(pond => pond_rules.outflow(self, pond)) == @all_outflows() and every plot: Int {
+    ponds.count(pond => pond == plot) == if pond_rules.outflow(self, plot) > 0 { 1 } else { 0 }
+  }
+}
+
+pub spec fn Village.all_outflows(self) -> Int {
+  @holdings.sum(holding => if holding.plot.outlet is some(flow) { flow * 60 } else { 0 })
 }
 
 // What reaches the end of a route out of the channel's flow in one minute, for use in claims.
