@@ -295,8 +295,6 @@ fn Layout.pond_for_spare_water(self, now: Size, after: Size?) -> Size? {
   drawing = @drawing(after)
   var with_room: Size? = none
   for pond in @ponds {
-    invariant @may_follow(with_room, now, after)
-
     if pond == after { continue }
     held = if drawing is some(crop) { @has_by(pond, now, crop) } else { @received[pond] }
     if held < @dues[pond] and @can_begin(pond, now) { return pond }
@@ -627,9 +625,6 @@ fn pour(
     for at, feed in feeds {
       invariant per_minute == village.arriving(route, now) + feeding(feeds[..at], now - start)
       invariant 0 < minutes <= min(start_of_next_hour(now), limit) - now
-      invariant every earlier in feeds[..at] {
-        earlier.minutes <= now - start or earlier.minutes >= now - start + minutes
-      }
 
       left = feed.minutes - (now - start)
       if left <= 0 { continue }

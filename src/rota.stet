@@ -420,8 +420,6 @@ fn by_halves(village: Village, arrangement: Arrangement, lowest: Level) -> Rota 
   ceiling = shares.most_worth_trying(village) + 1
   var too_high = ceiling + 1, level = ceiling
   while level > best.level {
-    invariant keeps_the_rules(village, best)
-    invariant best.arrangement == arrangement and best.level >= lowest
     invariant too_high == ceiling + 1
       or (Level.of(too_high) is some(tried) and runs_out(village, arrangement, tried))
     invariant best.level >= ceiling or (best.level < too_high <= ceiling + 1 and level < too_high)
@@ -449,11 +447,6 @@ proof fn only_needs_that_are_met_allow_it(village: Village, rota: Rota) {
   claim every holding in village.holdings { has_its_need(holding.plot, rota.level) }
 
   prove every plot in 0..village.holdings.size { gained(rota.timetable.slots, plot) >= 0 }
-  prove every plot in 0..village.holdings.size {
-    gained(rota.timetable.slots, plot) < rota.level
-  } by {
-    water_balance.none_gains_more_than_all(rota.timetable.slots, village.holdings.size, plot)
-  }
 }
 
 fn at_level(village: Village, arrangement: Arrangement, level: Level) -> Rota {

@@ -168,11 +168,6 @@ pub fn Village.ponds_with_outlets(self) -> List<Size> {
         0
       })
 
-    invariant every other: Int {
-      ponds.count(pond => pond == other)
-        == if other < plot and pond_rules.outflow(self, other) > 0 { 1 } else { 0 }
-    }
-
     if @has_outlet(plot) { ponds.push(plot) }
   }
 

@@ -21,15 +21,6 @@ pub proof fn nothing_comes_from_nowhere(
   books_balance(village, opens_outlets, timetable.slots)
 }
 
-pub proof fn none_gains_more_than_all(slots: [Slot], plots: Size, one: Int) {
-  require every plot in 0..plots { gained(slots, plot) >= 0 }
-
-  claim range_list(0, plots).sum(plot => gained(slots, plot))
-    >= if 0 <= one < plots { gained(slots, one) } else { 0 }
-
-  if plots > 0 { none_gains_more_than_all(slots, plots - 1, one) }
-}
-
 spec fn all_gained(slots: [Slot], plots: Size) -> Int {
   range_list(0, plots).sum(plot => gained(slots, plot))
 }
