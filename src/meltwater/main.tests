@@ -128,12 +128,35 @@ test "moving the gates as printed, cycle after cycle, brings what's printed" (dr
 
 const example: [u8] = embed "../../examples/village.txt"
 
+// This was printed before a pond could have an outlet.
+const example_rota: [u8] = embed "../../examples/three_cycles.txt"
+
+test "a village with no outlet gets the rota that it always did" with scenarios {
+  text = example.utf8() else panic("the example is text")
+  with_tool(() => {
+    output = run_command("--cycles 3", input: text).stdout
+    expect output.bytes == example_rota and not output.contains("stored")
+  })
+}
+
 // Within these cycles, the nunnery falls behind with its nights and is called out at dusk.
 test "the example village's season comes true as printed" with scenarios {
   text = example.utf8() else panic("the example is text")
   with_tool(() => {
     output = run_command("--cycles 12", input: text).stdout
     expect output.contains("Night 1  20:00  Nunnery  opens")
+    printout.expect_it_comes_true(meltwater.parse(text), output, cycles: 12)
+  })
+}
+
+test "the example village's season comes true with an outlet on its pond" with scenarios {
+  text = (example.utf8() else panic("the example is text")).replace(
+    "room 600000 L",
+    "room 600000 L, outlet 10 L/s",
+  )
+  with_tool(() => {
+    output = run_command("--cycles 12", input: text).stdout
+    expect output.count("opens Zing outlet") >= 11
     printout.expect_it_comes_true(meltwater.parse(text), output, cycles: 12)
   })
 }
