@@ -37,7 +37,13 @@
   milliliter in each minute.
 - In a village with an outlet, a pond that can't begin doesn't hold up the other ponds in a quiet
   night, or when the next crop can't begin.
-- A pond with an outlet keeps all the drainage that it has room for, even beyond its share.
+- A pond with an outlet keeps all the drainage that it has room for, even beyond its share. If no
+  crop is waiting, a turn that's filling it beyond its share goes on past dawn.
+- A pond with an outlet that the water can't reach has no turn, so a share is worth no more than
+  that pond already holds for each of its own, unless it's full.
+- In the library too, a pond with an outlet has to have a room.
+- Outlets add turns, so the slowest villages of 300 plots take 10 to 15 seconds, as when 150 of them
+  are small ponds that are emptied each day and filled each night.
 - The whole channel goes to one plot at a time, so the whole village bears seepage and filling.
 - Turns go from head to tail, one branch at a time, in the file's order. Ponds come last.
 - The keeper gives each ditch's draining time, beside its filling time.
