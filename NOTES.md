@@ -81,7 +81,8 @@
 - The chosen order has every percent tried, so it's slow where the worth is under a thousandth of
   what a count of the water allows. That's 10 to 20 seconds for 300 plots that lose most of their
   water to filling and nearly all have a `need`. It's minutes for any village whose filling swallows
-  a flood a million times the rest of its flow.
+  a flood a million times the rest of its flow, or whose outlets drain a pond thousands of times
+  faster than the channel can refill it.
 - "The first pond whose gates move that night" is the one with the earliest move, and not the one
   that's listed first.
 - Pond nights are handed out once the turns are settled, and change no time or amount in their own

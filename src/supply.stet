@@ -3,7 +3,7 @@
 // and the closer it is, the sooner the search ends.
 import ./channel { Channel, minutes_per_day, minutes_per_hour }
 import ./shares { Level }
-import ./village { Village }
+import ./village { Ditch, Village }
 
 // A higher level is either too high to fit, or gives the plots no more, since they have their
 // needs.
@@ -23,36 +23,52 @@ pub fn ceiling(village: Village) -> Int {
 
 // Once this is false, it's false for every higher level.
 fn might_fit(village: Village, level: Level, brought: Int, carried: [Int]) -> Bool {
-  // What has to come down to each place where plots draw, once the ponds there and below have given
-  // all that they can spare.
-  var wanted = List.filled(village.ditches.size + 1, 0)
+  var wanted = List.filled(village.ditches.size + 1, Wanted {})
   all_water = brought + village.holdings.sum(holding => holding.stored)
   hours_running = village.channel.flow_by_hour.count(flow => flow > 0) * village.channel.days
   for holding in village.holdings {
     most_let_out = holding.plot.outflow() * hours_running * minutes_per_hour
+    lacking = max(shares.due(holding.plot, level) - holding.stored, -most_let_out)
     edit there = wanted[place_at_end(holding.route)]
-    there += max(shares.due(holding.plot, level) - holding.stored, -most_let_out)
-    if there > all_water { return false }
+    if holding.plot.kind == :pond and lacking > 0 {
+      there.by_ponds += lacking
+    } else {
+      there.by_crops += lacking
+    }
+
+    if there.total() > all_water { return false }
   }
 
   // Each filling takes some minutes of the water, less those that drain back. A branch is listed
   // after its source, so this goes up toward the channel.
   var lost_minutes = 0
   for at, route in reverse village.ditch_routes {
-    (ditch, through) = (village.ditches[at], wanted[place_at_end(route)])
-    if through <= 0 { continue }
+    (ditch, below) = (village.ditches[at], wanted[place_at_end(route)])
+    if below.total() == 0 { continue }
     if carried[at] == 0 { return false }
-    fillings = through.ceil_div(carried[at])
+    fillings = below.total().ceil_div(carried[at])
     if fillings > village.channel.cycle_minutes() / ditch.fill_minutes { return false }
     lost_minutes += fillings * (ditch.fill_minutes - ditch.drain_minutes)
 
-    entering = through.mul_div(1000, 1000 - ditch.seepage, :ceiling) else return false
     edit above = wanted[place_at_end(route[..route.size - 1])]
-    if entering > all_water - above { return false }
-    above += entering
+    above.by_crops += before_seepage(max(below.by_crops, 0), ditch, all_water) else return false
+    above.by_ponds += before_seepage(below.by_ponds, ditch, all_water) else return false
+    if above.total() > all_water { return false }
   }
 
-  wanted[place_at_end([])] <= water_less_weakest(village.channel, lost_minutes)
+  wanted[place_at_end([])].total() <= water_less_weakest(village.channel, lost_minutes)
+}
+
+// What has to come down to a place where plots draw. What the ponds there and below can spare is
+// taken off the crops' part, which it can make negative. It never serves another pond.
+type Wanted { by_crops: Int = 0, by_ponds: Int = 0 }
+
+fn Wanted.total(self) -> Int { max(@by_crops, 0) + @by_ponds }
+
+// How much has to enter this ditch for `water` to come out, unless that's more than `limit`.
+fn before_seepage(water: Int, ditch: Ditch, limit: Int) -> Int? {
+  entering = try water.mul_div(1000, 1000 - ditch.seepage, :ceiling)
+  if entering > limit { none } else { entering }
 }
 
 // Numbers the places where plots draw: the channel, and then each ditch's lower end.

@@ -62,6 +62,14 @@ test "the ceiling allows for a ditch carrying the water of an outlet above it" {
   expect ceiling(place) == 600 * 900_000
 }
 
+test "the ceiling doesn't count one pond's water toward another" {
+  var place = Village(steady_channel())
+  place.add_plot(pond_with_outlet("Zing", room: 100_000_000_000, outflow: 10_000), "Nunnery")
+  place.add_plot(pond_with_outlet("Tso", room: 100_000_000_000), "Nunnery")
+  place.set_stored(0, 100_000_000_000_000)
+  expect ceiling(place) == 864_000_000
+}
+
 type Nudge = Int where 0 <= it <= 100
 
 test "nothing above the ceiling fits, in any order, unless it only meets every need" (
