@@ -1,15 +1,13 @@
 # Notes
 
 ## Open questions
-- **May a pond with an outlet have the water that's left when every crop has had its turn?** The
-  ticket gives it more than its share only in quiet nights, and when the next crop can't begin. So
-  here it doesn't, and minutes that are too few to share stay idle.
-- **What does "the crops can have all that they need by day" allow for?** Here it means that some
-  order of the ring does it with every night quiet and every outlet shut, while each pond still has
-  its share and its quiet nights. So a pond with a very large share can cause the outlets to open.
-- **Which pond fills first, once none is short of its due?** Here a pond that has just reached its
-  due goes on until it's full, and the rest follow from head to tail. That's so even if a later one
-  would be of more use to the crops that are waiting.
+- **Should the first crop go first even when that stops the night work going round?** The ticket
+  says "in every cycle", and doesn't mention rule 6. But a crop that always begins at dawn always
+  has the same hours. In the ticket's village J with no needs, Dolma would be out every night of the
+  season and the Nunnery never, and in the example the garden would never take a night. Rule 6 must
+  always hold, so it wins here, and the `first` line is set aside in some cycles (rule 10). To have
+  it hold in all of them, say that rule 6 gives way to it, or that one household may stand another's
+  night.
 
 ## Rules that must always hold
 1. Every minute of the cycle belongs to exactly one turn, filling or idle spell.
@@ -25,11 +23,21 @@
 8. Whoever gets up for the pond is credited for it, and that duty goes round.
 9. A pond never lets out water that it doesn't hold. It ends with what it began with, plus what came
    in, less what went out or spilled.
+10. The crop that we name as first has had its turn before any other crop is watered, in every cycle
+    but those in which that would break rule 6. Going first brings it no extra water: rule 3 holds
+    for it too.
 
 ## Other rules
 - Shares divide the water that arrives, and no plot is due more than it needs.
 - A pond with no outlet has its share in a shortage, like any plot, and its room is the same in each
   cycle until the keeper changes it.
+- A pond with an outlet has more than its share only in quiet nights, and when the next crop can't
+  begin. So minutes that are left when every crop has had its turn stay idle.
+- "The crops can have all that they need by day" means that some order of the ring does it, behind
+  any first crop, with every night quiet and every outlet shut, while each pond still has its share
+  and its quiet nights. So a pond with a very large share can cause the outlets to open.
+- Once no pond is short of its due, the one that has just reached it goes on until it's full, and
+  the rest follow from head to tail.
 - An outlet stays open from one crop's turn to the next, if it serves both and no ditch is filled
   between them. It's shut by the holder of the last crop that it served.
 - In a cycle whose outlets stay shut because the days are enough, nobody is called out at dusk.
@@ -46,6 +54,19 @@
   are small ponds that are emptied each day and filled each night.
 - The whole channel goes to one plot at a time, so the whole village bears seepage and filling.
 - Turns go from head to tail, one branch at a time, in the file's order. Ponds come last.
+- A first crop is taken out of the ring, and the rest may begin at any plot. Rule 7's tenth is
+  measured against those orders, so going first may itself cost more than a tenth.
+- The first crop's turn is over when the channel goes elsewhere for good. Its ditches may still be
+  draining into it while the next crop is watered.
+- If the water can't reach the first crop before the first dusk, it doesn't wait for another day.
+  The nights that it takes to reach it are worked, and any quiet nights come after them.
+- The first crop is never called out, and never makes way for a household that is. Those who are
+  called out go ahead of the rest in any worked night, once its turn is over.
+- The `first` line is set aside for a cycle only if all of these hold. By the `worked` lines, its
+  holder and the rest of the village are more than a night apart, share for share, counted for
+  whichever has fewer shares. Going first would widen that gap. The rota with no `first` line would
+  widen it less or narrow it, make the nights more even, and keep rule 7. That rota is then used. A
+  holder whose turns are too short ever to catch up can lose its place in every such cycle.
 - The keeper gives each ditch's draining time, beside its filling time.
 - A ditch takes its stated time to fill at any flow. It's dry once the water has left it, and when a
   cycle begins, even if the last cycle ended on it.
