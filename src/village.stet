@@ -63,6 +63,7 @@ pub type Village {
   pub readonly holdings: List<Holding> = [],
   pub readonly households: List<Household> = [],
   pub readonly ditch_routes: List<List<Size>> = [],  // Each ends with the ditch itself.
+  pub readonly first_crop: Size? = none,             // the field or garden that has the first water
 }
 
 pub type Problem =
@@ -70,6 +71,7 @@ pub type Problem =
   | name_is_an_outlets(Text)
   | outlet_name_is_taken(Text)
   | unknown_ditch(Text)
+  | not_a_crop(Text)
 
 Problem is Shown {
   fn text(self) -> Text {
@@ -78,6 +80,7 @@ Problem is Shown {
       :name_is_an_outlets(name) => "there's already an outlet named {name}"
       :outlet_name_is_taken(name) => "this pond's outlet needs the name {name}, which is taken"
       :unknown_ditch(name) => "no ditch named {name} has been listed yet"
+      :not_a_crop(name) => "no field or garden named {name} has been listed yet"
     }
   }
 }
@@ -119,6 +122,13 @@ pub fn Village.set_stored(edit self, pond: Size, water: Milliliters) {
   require water <= @holdings[pond].plot.storage()
 
   @holdings[pond].stored = water
+}
+
+// Names the field or garden that has the first water from now on, in place of any other.
+pub fn Village.set_first_crop(edit self, name: Str) fails Problem {
+  plot = @find_plot(name) else fail Problem.not_a_crop(name)
+  if @is_pond(plot) { fail Problem.not_a_crop(name) }
+  @first_crop = plot
 }
 
 pub fn is_same_name(a: Str, b: Str) -> Bool { unicode.name_key(a) == unicode.name_key(b) }

@@ -64,3 +64,15 @@ test "an outlet's name can't be a ditch's or a plot's, whichever is added first"
   )
   expect place == before
 }
+
+test "a field or a garden can be named as the first crop, and nothing else can" {
+  var place = branching()
+  place.add_plot(pond_with_outlet("Zing", room: 600), "Nunnery")
+  place.set_first_crop("Peas")
+  place.set_first_crop("wheat")
+  for name in ["Zing", "Spur", "Oats", ""] {
+    expect place.set_first_crop(name) fails :not_a_crop(_)
+  }
+
+  expect place.first_crop == 2
+}

@@ -138,9 +138,10 @@ fn add_entry(edit place: Village, entry: Entry) {
     "ditch" => add_ditch(edit place, entry)
     "worked" => add_worked(edit place, entry)
     "stored" => set_stored(edit place, entry)
+    "first" => set_first_crop(edit place, entry)
     else => {
       kind = Kind.from_name(entry.keyword) else fail entry.mistake(
-        "expected cycle, night, flow, ditch, field, garden, pond, worked or stored"
+        "expected cycle, night, flow, ditch, field, garden, pond, first, worked or stored"
       )
       add_plot(edit place, entry, kind)
     }
@@ -207,6 +208,16 @@ fn set_stored(edit place: Village, entry: Entry) {
   }
 
   fail entry.mistake("{entry.name} isn't a pond with an outlet that's listed above")
+}
+
+fn set_first_crop(edit place: Village, entry: Entry) {
+  if not entry.name.is_empty() { fail entry.mistake("expected a colon after first") }
+  if place.first_crop is not none { fail entry.mistake("first is given twice") }
+  if entry.rest.is_empty() {
+    fail entry.mistake("expected a field or a garden after `first:`")
+  }
+
+  place.set_first_crop(entry.rest)
 }
 
 fn add_worked(edit place: Village, entry: Entry) {

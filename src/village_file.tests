@@ -16,6 +16,7 @@ const sample = """
   pond Tso: holder Dolma, from Spur, share 1, room 5000 L, outlet 2.5 L/s
   stored Tso: 5000 L
   stored tso: 70 L
+  first: hERBS
   """
 
 test "every kind of line is read" {
@@ -31,6 +32,7 @@ test "every kind of line is read" {
   place.add_night_minutes(0, 340)
   place.add_plot(Plot { ..pond("Tso", liters: 5000), outlet: 2500 }, "Dolma", "Spur")
   place.set_stored(3, 70_000)
+  place.set_first_crop("Herbs")
   expect parse(sample) == place
   expect parse("\u{feff}" + sample.replace("\n", "\r\n")) == place
 }
@@ -83,7 +85,7 @@ test "a mistake is reported with its line" {
     (
       "field",
       "feld",
-      "line 8: expected cycle, night, flow, ditch, field, garden, pond, worked or stored",
+      "line 8: expected cycle, night, flow, ditch, field, garden, pond, first, worked or stored",
     ),
     ("holder Dolma", "holder A: B", "line 8: a name can't have a colon in it"),
     ("share 3", "share 0", "line 8: expected share as a whole number from 1 to 10000"),
@@ -132,6 +134,25 @@ test "a mistake in an outlet or in what's stored is reported with its line" {
       "stored tso: 70 L",
       "ditch tso outlet: from channel, fill 1 min, drain 0 min, seepage 0%",
       "line 14: there's already an outlet named tso outlet",
+    ),
+  ] {
+    expect complaint(from, to) == message
+  }
+}
+
+test "a mistake in the first crop is reported with its line" {
+  for (from, to, message) in [
+    ("hERBS", "Peas", "accepted"),
+    ("hERBS", "Oats", "line 15: no field or garden named Oats has been listed yet"),
+    ("hERBS", "Spur", "line 15: no field or garden named Spur has been listed yet"),
+    ("hERBS", "Zing", "line 15: no field or garden named Zing has been listed yet"),
+    ("hERBS", "", "line 15: expected a field or a garden after `first:`"),
+    ("first: hERBS", "first Herbs:", "line 15: expected a colon after first"),
+    ("worked Dolma: 340 min", "first: Herbs", "line 15: first is given twice"),
+    (
+      "garden",
+      "first: Herbs\ngarden",
+      "line 9: no field or garden named Herbs has been listed yet",
     ),
   ] {
     expect complaint(from, to) == message

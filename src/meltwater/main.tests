@@ -501,3 +501,40 @@ test "a night's water is let out in the same cycle, and spares the crops their n
     expect lines_of(village_f.replace(", outlet 10 L/s", "")).last() == "worked Dolma: 660 min"
   })
 }
+
+const village_j = channel_lines + """
+  field Barley: holder Dolma, from channel, share 1, need 180000 L
+  garden Herbs: holder Nunnery, from channel, share 1, need 72000 L
+  first: Herbs
+
+  """
+
+const j_with_no_needs = village_j.replace(", need 180000 L", "").replace(", need 72000 L", "")
+
+const j_with_spur = village_j
+  .replace("field", "ditch Spur: from channel, fill 30 min, drain 0 min, seepage 20%\nfield")
+  .replace("Nunnery, from channel", "Nunnery, from Spur")
+
+const j_with_pond = j_with_no_needs + """
+  pond Zing: holder Nunnery, from channel, share 1, room 600000 L, outlet 10 L/s
+  stored Zing: 216000 L
+
+  """
+
+test "a mistake about the first crop names its line" with scenarios {
+  with_tool(() => {
+    for (input, line) in [
+      (village_j.replace("first: Herbs", "first: Oats"), 6),
+      (village_j.replace("first: Herbs", "first:"), 6),
+      (village_j.replace("first: Herbs\n", "").replace("garden", "first: Herbs\ngarden"), 5),
+      (village_j + "first: Barley", 7),
+      (village_j + "first: Herbs", 7),
+      (j_with_spur.replace("first: Herbs", "first: Spur"), 7),
+      (j_with_pond.replace("first: Herbs\n", "") + "first: Zing", 8),
+    ] {
+      ran = run_command("", input: input)
+      expect ran.exit_code == 1 and ran.stdout == ""
+      expect ran.stderr.starts_with("meltwater: line {line}: ")
+    }
+  })
+}
