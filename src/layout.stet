@@ -23,13 +23,16 @@ type WetDitch { ditch: Size, water: Milliliters }
 pub data Arrangement {
   order: List<Size>,  // the plots in the order of their turns, with any ponds last
 
+  // A crop at the front of the order that has all of its due before any other crop is watered.
+  first_crop: Size? = none,
+
   // How many nights aren't worked, from the first on. In those, a turn stops at dusk and goes on at
   // dawn, and the water goes to the ponds, which need nobody to stand by. They come first so that
   // the days are used up first, and what's left for the night falls to whoever goes last.
   quiet_nights: Size,
 
   // Plots that go ahead of the rest from the first dusk that's worked, if they're still waiting
-  // then.
+  // then. A first crop may take that night, so behind one they go ahead in every worked night.
   from_dusk: List<Size> = [],
 
   // How long before that dusk they go ahead, so as to fill their ditches.
@@ -69,9 +72,10 @@ proof fn flow_is_steady(village: Village, route: [Size], start: Int, now: Int, m
 type Layout {
   village: read Village,
   dues: [Milliliters],
+  first_crop: Size?,
   quiet_nights: Size,
   from_dusk: [Size],
-  call_out: Int,         // the minute from which those go ahead
+  call_out: Int,         // the first minute from which those go ahead
   line: [Size],          // the plots in order, less those at the front that have had their due
   ponds: [Size],         // in the same order
   with_outlets: [Size],  // those ponds that have outlets
@@ -176,6 +180,7 @@ pub fn lay_out(village: Village, dues: [Milliliters], arrangement: Arrangement) 
   var layout = Layout {
     village,
     dues,
+    first_crop: arrangement.first_crop,
     quiet_nights: arrangement.quiet_nights,
     from_dusk: arrangement.from_dusk,
     call_out: dusk - arrangement.hours_early * minutes_per_hour,
@@ -220,10 +225,17 @@ fn Layout.is_quiet_night(self, minute: Size) -> Bool {
   @village.channel.is_night(minute) and minute / minutes_per_day < @quiet_nights
 }
 
+// The minute from which those who are called out go ahead, as it stands on the day of `now`.
+fn Layout.call_out_on(self, now: Size) -> Int {
+  if @first_crop is none { return @call_out }
+  max(@call_out, now - now % minutes_per_day + @call_out % minutes_per_day)
+}
+
 // `after` is the plot whose turn is just ending.
 fn Layout.next_in_line(self, now: Size, after: Size?) -> Size? {
   if @is_quiet_night(now) { return @first_owed(@ponds, now, after) }
-  called_out = if now >= @call_out { @first_owed(@from_dusk, now, after) } else { none }
+  if @first_crop is some(first) and @is_owed(first) and first != after { return first }
+  called_out = if now >= @call_out_on(now) { @first_owed(@from_dusk, now, after) } else { none }
   called_out else @first_owed(@line, now, after)
 }
 
@@ -251,9 +263,12 @@ fn Layout.turn_limit(self, plot: Size, now: Size) -> Int {
   today = now / minutes_per_day
   flow_ends = @village.channel.flows_until(now)
   if today >= @quiet_nights {
-    gives_way =
-      now < @call_out and not @from_dusk.has(plot) and @from_dusk.any(other => @is_owed(other))
-    return if gives_way { min(flow_ends, @call_out) } else { flow_ends }
+    call_out = @call_out_on(now)
+    gives_way = now < call_out
+      and plot != @first_crop
+      and not @from_dusk.has(plot)
+      and @from_dusk.any(other => @is_owed(other))
+    return if gives_way { min(flow_ends, call_out) } else { flow_ends }
   }
 
   if not @village.is_pond(plot) {
@@ -401,7 +416,8 @@ fn Layout.brings(self, plot: Size, ending: Ending) -> Int {
 // What drains depends on whose turn is next, and that depends on when this one ends. Most turns
 // just suppose that it's the next in line. A pond with an outlet has to stop at the very minute
 // that fills it, so it supposes that every ditch drains, and goes on for as long as that was too
-// hopeful. So does a turn that such a pond follows.
+// hopeful. So does a turn that such a pond follows, and the first crop's, which can't make up a
+// shortfall after the next crop.
 fn Layout.find_ending(self, plot: Size, feeds: [Feed], wanted: Int, limit: Int) -> Ending {
   claim result.end <= max(@timetable.end, limit)
   claim result.poured
@@ -412,7 +428,7 @@ fn Layout.find_ending(self, plot: Size, feeds: [Feed], wanted: Int, limit: Int) 
   claim @may_follow(result.next, result.end, plot)
 
   start = @timetable.end
-  var is_exact = @village.has_outlet(plot)
+  var is_exact = @village.has_outlet(plot) or plot == @first_crop
   var expected = if is_exact { none } else { @next_in_line(start, after: plot) }
   var until = limit
   loop {

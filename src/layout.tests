@@ -279,3 +279,21 @@ test "a crop that leaves its pond short has its due without the ditch's drainage
     "90-1440 idle",
   ]
 }
+
+// When the turn begins, it looks as if Barley will follow, and the ditch will drain into Herbs.
+test "the first crop has all of its due before one that's called out" {
+  var place = Village(steady_channel())
+  place.add_ditch(ditch("Long", 60, drain: 30))
+  place.add_plot(field("Herbs"), "Nunnery", "Long")
+  place.add_plot(field("Barley"), "Dolma")
+  place.add_plot(field("Peas"), "Tashi", "Long")
+  arrangement = Arrangement { order: [0, 1, 2], first_crop: 0, quiet_nights: 0, from_dusk: [2] }
+  slots = lay_out(place, [540_000_000, 6_000_000, 60_000_000], arrangement).slots
+  ends = slots.filter_map(slot => if slot.use is :watering(turn) {
+    some((turn.plot, slot.end))
+  } else {
+    none
+  })
+
+  expect ends == [(0, 960), (2, 1030), (1, 1040)]
+}

@@ -61,8 +61,8 @@ pub fn shares_by_household(village: Village) -> List<Int> {
 
 // The fields and gardens of households that are more than a night behind, and whose turns this
 // timetable keeps mostly out of the night. It lists those furthest behind first, and stops when
-// they would fill a night.
-pub fn overdue_plots(village: Village, timetable: Timetable) -> List<Size> {
+// they would fill a night. A crop that goes first can't be moved, so it's left out.
+pub fn overdue_plots(village: Village, timetable: Timetable, first_crop: Size?) -> List<Size> {
   night = minutes_per_day - village.channel.daylight_minutes()
   shares = shares_by_household(village)
   per_share = List.filled_by(shares.size, at => {
@@ -78,7 +78,7 @@ pub fn overdue_plots(village: Village, timetable: Timetable) -> List<Size> {
   for plot in crops {
     holding = village.holdings[plot]
     behind = (most - per_share[holding.household]) * F64(shares[holding.household])
-    if behind <= F64(night) or taken >= night { continue }
+    if behind <= F64(night) or taken >= night or plot == first_crop { continue }
 
     turns = timetable.slots.filter(slot => slot.use is :watering(turn) and turn.plot == plot)
     minutes = turns.sum(slot => slot.end - slot.start)

@@ -103,15 +103,23 @@ spec fn runs_out(village: Village, arrangement: Arrangement, level: Level) -> Bo
     and at_level(village, arrangement, level) fails OutOfTime
 }
 
-// Beginning at any plot of the ring would make the crops due at most a ninth more.
-spec fn costs_at_most_a_tenth(village: Village, rota: Rota) -> Bool {
+// Beginning at any plot of the ring, behind any first crop, would make the crops due at most a
+// ninth more.
+spec fn costs_at_most_a_tenth(village: Village, first_crop: Size?, rota: Rota) -> Bool {
   every first in 0..ring_size(village) {
-    10 * crop_water(village, rota) >= 9 * crop_water_from(village, first, may_open_outlets(village))
+    10 * crop_water(village, rota)
+      >= 9 * crop_water_from(village, first_crop, first, may_open_outlets(village, first_crop))
   }
 }
 
-spec fn crop_water_from(village: Village, first: Size, opens_outlets: Bool) -> Int {
-  crop_water(village, plan_from(village, first, opens_outlets) catch Unreachable(_) { return 0 })
+spec fn crop_water_from(
+  village: Village,
+  first_crop: Size?,
+  first: Size,
+  opens_outlets: Bool,
+) -> Int {
+  rota = plan_from(village, first_crop, first, opens_outlets) catch Unreachable(_) { return 0 }
+  crop_water(village, rota)
 }
 
 spec fn crop_water(village: Village, rota: Rota) -> Int {
@@ -128,12 +136,12 @@ pub fn plan(village: Village) -> Rota {
   claim if succeeds { keeps_the_rules(village, result) }
   claim if succeeds { holds_nothing_back(village, result) }
   claim if succeeds { no_higher_percent_fits(village, result) }
-  claim if succeeds { costs_at_most_a_tenth(village, result) }
+  claim if succeeds { costs_at_most_a_tenth(village, village.first_crop, result) }
   claim if succeeds {
     storage.are_the_accounts(village, result.timetable, result.pond_accounts)
   }
 
-  chosen = choose(village)
+  chosen = choose(village, village.first_crop)
   rota = raised(village, chosen, most_tries: none)
   proof a_higher_level_brings_no_less(village, chosen, rota)
   Rota {
@@ -152,23 +160,23 @@ proof fn a_higher_level_brings_no_less(village: Village, low: Rota, high: Rota) 
 // The plots keep their order from head to tail, as a ring, and the cycle begins at whichever of
 // them spreads the night work most evenly. If that still leaves households well behind with their
 // nights, their turns are moved to dusk. Neither may cost the crops more than a tenth of the most
-// that any beginning would bring them.
-fn choose(village: Village) -> Rota {
+// that any beginning would bring them. A first crop stays ahead of all that.
+fn choose(village: Village, first_crop: Size?) -> Rota {
   claim if succeeds { keeps_the_rules(village, result) }
   claim if succeeds { holds_nothing_back(village, result) }
-  claim if succeeds { costs_at_most_a_tenth(village, result) }
+  claim if succeeds { costs_at_most_a_tenth(village, first_crop, result) }
 
-  opens_outlets = may_open_outlets(village)
-  all_starts = starts_that_fit(village, opens_outlets)
+  opens_outlets = may_open_outlets(village, first_crop)
+  all_starts = starts_that_fit(village, first_crop, opens_outlets)
   most_due = all_starts.map(start => start.outcome.due_to_crops).max() else 0
   least_due = (most_due * 9).ceil_div(10)
   starts = all_starts.filter(start => start.outcome.due_to_crops >= least_due)
   prove every first in 0..ring_size(village) {
-    crop_water_from(village, first, opens_outlets) <= most_due
+    crop_water_from(village, first_crop, first, opens_outlets) <= most_due
   }
 
   prove all_starts.is_empty() or not starts.is_empty()
-  rotated = plan_from(village, best_start(starts)?.first else 0, opens_outlets)
+  rotated = plan_from(village, first_crop, best_start(starts)?.first else 0, opens_outlets)
   prove crop_water(village, rotated) >= least_due
 
   // The outlets are kept shut only because nobody need be out at night, so nobody is called out.
@@ -182,17 +190,23 @@ fn choose(village: Village) -> Rota {
   prove any other in cheaper { identical(other, instead) }
   prove any other in starts { identical(other, instead) }
   prove any other in all_starts { identical(other, instead) }
-  plan_from(village, instead.first, opens_outlets)
+  plan_from(village, first_crop, instead.first, opens_outlets)
 }
 
 // The outlets stay shut if some order of the ring gives the crops all that they need by day,
 // without them.
-fn may_open_outlets(village: Village) -> Bool {
+fn may_open_outlets(village: Village, first_crop: Size?) -> Bool {
   if village.ponds_with_outlets().is_empty() { return true }
   enough = level_that_satisfies_crops(village) else return true
   for first in 0..ring_size(village) {
-    order = order_from(village, first)
-    by_day = Arrangement { order, quiet_nights: village.channel.days, opens_outlets: false }
+    order = order_from(village, first_crop, first)
+    by_day = Arrangement {
+      order,
+      first_crop,
+      quiet_nights: village.channel.days,
+      opens_outlets: false,
+    }
+
     _ = at_level(village, by_day, enough) catch OutOfTime(_) { continue }
     return false
   }
@@ -213,7 +227,8 @@ fn with_call_out(village: Village, rotated: Rota, least_due: Int) -> Rota? {
   claim if result is some(rota) { holds_nothing_back(village, rota) }
   claim if result is some(rota) { crop_water(village, rota) >= least_due }
 
-  from_dusk = night_duty.overdue_plots(village, rotated.timetable)
+  first_crop = rotated.arrangement.first_crop
+  from_dusk = night_duty.overdue_plots(village, rotated.timetable, first_crop)
   first_out = try from_dusk.first()
   household = village.holdings[first_out].household
   minutes_out = night_duty.minutes_by_household(village, rotated.timetable)[household]
@@ -226,7 +241,7 @@ fn with_call_out(village: Village, rotated: Rota, least_due: Int) -> Rota? {
   var best: Rota? = none
   for hours_early in 0..=night_duty.most_hours_early(village, first_out) {
     moved = plan_in_order(
-      village, order, rotated.arrangement.opens_outlets, from_dusk, hours_early,
+      village, order, rotated.arrangement.opens_outlets, from_dusk, hours_early, first_crop,
     ) catch OutOfTime(_) {
       continue
     }
@@ -247,21 +262,22 @@ fn ring_size(village: Village) -> Size {
   village.holdings.count(holding => holding.plot.kind != :pond)
 }
 
-// The order of a cycle that begins at this place in the ring.
-fn order_from(village: Village, first: Size) -> List<Size> {
+// The order of a cycle that begins at this place in the ring, once any first crop has had its turn.
+fn order_from(village: Village, first_crop: Size?, first: Size) -> List<Size> {
   claim every plot in 0..village.holdings.size { result.has(plot) }
 
   plots = village.plots_head_to_tail()
   ring = plots.filter(plot => not village.is_pond(plot))
   ponds = plots.filter(plot => village.is_pond(plot))
-  ring[first..] + ring[..first] + ponds
+  (ring[first..] + ring[..first]).sorted_by(plot => plot != first_crop) + ponds
 }
 
-fn plan_from(village: Village, first: Size, opens_outlets: Bool) -> Rota {
+fn plan_from(village: Village, first_crop: Size?, first: Size, opens_outlets: Bool) -> Rota {
   claim if succeeds { keeps_the_rules(village, result) }
   claim if succeeds { holds_nothing_back(village, result) }
 
-  plan_in_order(village, order_from(village, first), opens_outlets) catch OutOfTime(late) {
+  order = order_from(village, first_crop, first)
+  plan_in_order(village, order, opens_outlets, first_crop: first_crop) catch OutOfTime(late) {
     fail Unreachable { plot: village.holdings[late.plot].plot.name }
   }
 }
@@ -269,19 +285,19 @@ fn plan_from(village: Village, first: Size, opens_outlets: Bool) -> Rota {
 // A place in the ring, and what comes of beginning the cycle there.
 type Start { first: Size, outcome: Outcome }
 
-fn starts_that_fit(village: Village, opens_outlets: Bool) -> List<Start> {
+fn starts_that_fit(village: Village, first_crop: Size?, opens_outlets: Bool) -> List<Start> {
   claim every start in result {
-    start.outcome.due_to_crops == crop_water_from(village, start.first, opens_outlets)
+    start.outcome.due_to_crops == crop_water_from(village, first_crop, start.first, opens_outlets)
   }
 
   claim every first in 0..ring_size(village) {
-    crop_water_from(village, first, opens_outlets) == 0
+    crop_water_from(village, first_crop, first, opens_outlets) == 0
       or any start in result { start.first == first }
   }
 
   var starts = List<Start>()
   for first in 0..ring_size(village) {
-    rota = plan_from(village, first, opens_outlets) catch Unreachable(_) { continue }
+    rota = plan_from(village, first_crop, first, opens_outlets) catch Unreachable(_) { continue }
     starts.push(Start { first, outcome: Outcome(village, rota) })
   }
 
@@ -343,6 +359,7 @@ fn plan_in_order(
   opens_outlets: Bool,
   from_dusk: [Size] = [],
   hours_early: Size = 0,
+  first_crop: Size? = none,
 ) -> Rota {
   proved require every plot in 0..village.holdings.size { order.has(plot) }
   claim if succeeds { keeps_the_rules(village, result) }
@@ -350,6 +367,7 @@ fn plan_in_order(
 
   var arrangement = Arrangement {
     order: copy order,
+    first_crop,
     quiet_nights: 0,
     from_dusk: copy from_dusk,
     hours_early,

@@ -169,7 +169,15 @@ test "no worth that's some percent higher fits with the same order and nights" (
   if not place.households.is_empty() { place.add_night_minutes(0, each(0, 6000)) }
   expect_no_higher_percent_fits(place, plan(place) catch Unreachable(_) { return })
   for first in 0..ring_size(place) {
-    other = plan_from(place, first, may_open_outlets(place)) catch Unreachable(_) { continue }
+    other = plan_from(
+      place,
+      place.first_crop,
+      first,
+      may_open_outlets(place, place.first_crop),
+    ) catch Unreachable(_) {
+      continue
+    }
+
     expect_no_higher_percent_fits(place, other)
   }
 }
@@ -339,4 +347,44 @@ test "no outlet is opened if any order can do without, and it is if a liter more
     expect (lets_out(place) > 0) == is_opened
     expect night_duty.minutes_by_household(place, plan(place).timetable).sum() == 0
   }
+}
+
+test "the other crops follow the first as a ring, and take the nights in turn" {
+  var place = Village(steady_channel())
+  for name in ["Barley", "Herbs", "Peas", "Oats"] { place.add_plot(field(name), "{name}'s holder") }
+  place.set_first_crop("Herbs")
+  for expected in [[1, 0, 2, 3], [1, 2, 3, 0], [1, 3, 0, 2]] {
+    rota = plan(place)
+    expect spans(place).map(span => span.0) == expected
+    carry_forward(edit place, rota)
+  }
+}
+
+// Herbs has the whole of the first night, and in the ring's orders Barley has the second.
+test "a household that's called out waits for the first crop, and has the next night" {
+  var place = Village(steady_channel(days: 3))
+  place.add_plot(field("Barley", share: 7), "Dolma")
+  place.add_plot(field("Peas", share: 1), "Tashi")
+  place.add_plot(field("Herbs", share: 7), "Nunnery")
+  place.add_plot(pond("Zing", share: 3), "Nunnery")
+  place.set_first_crop("Herbs")
+  place.add_night_minutes(0, 6000)
+  place.add_night_minutes(2, 5600)
+  expect spans(place)
+    == [(2, 0, 1680), (0, 1680, 2280), (1, 2280, 2520), (0, 2520, 3600), (3, 3600, 4320)]
+}
+
+// The water runs for three hours and then for one, and only the three can fill Long.
+test "there's no rota if the plots can't all be reached behind the first crop" {
+  var stream = Channel { ..steady_channel(), flow_by_hour: [0; 24] }
+  for hour in [6, 7, 8, 12] { stream.flow_by_hour[hour] = 10_000 }
+  var place = Village(stream)
+  place.add_ditch(ditch("Long", 170))
+  place.add_ditch(ditch("Short", 20))
+  place.add_plot(field("Barley"), "Dolma", "Long")
+  place.add_plot(field("Herbs"), "Nunnery", "Short")
+  expect liters(place) == [6000, 6000]
+
+  place.set_first_crop("Herbs")
+  expect plan(place) fails Unreachable { plot: "Barley" }
 }

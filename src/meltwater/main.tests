@@ -538,3 +538,106 @@ test "a mistake about the first crop names its line" with scenarios {
     }
   })
 }
+
+test "the first crop has the first water in each cycle" with scenarios {
+  moves: List<Text> = [
+    "Day 1 06:00 Nunnery opens Herbs 72,000 L in 2 h",
+    "Day 1 08:00 Nunnery shuts Herbs",
+    "Day 1 08:00 Dolma opens Barley 180,000 L in 5 h",
+    "Day 1 13:00 Dolma shuts Barley",
+    "Day 1 13:00 idle for 17 h",
+  ]
+  with_tool(() => {
+    lines = lines_of(village_j, cycles: 3)
+    expect moves_in(lines) == moves + moves + moves
+    expect lines.count(line => line == "Nobody waters at night.") == 3
+    expect lines_of(village_j.replace("first: Herbs", "first: herbs"), cycles: 3) == lines
+
+    unnamed = lines_of(village_j.replace("first: Herbs", ""))
+    expect unnamed.has("Day 1 06:00 Dolma opens Barley 180,000 L in 5 h")
+    expect unnamed.has("Day 1 11:00 Nunnery opens Herbs 72,000 L in 2 h")
+  })
+}
+
+test "in a shortage, the first crop has the same for each share as the rest" with scenarios {
+  with_tool(() => {
+    lines = lines_of(j_with_no_needs)
+    expect lines[0].ends_with("One share is worth 432,000 L.")
+    expect moves_in(lines) == [
+      "Day 1 06:00 Nunnery opens Herbs 432,000 L in 12 h",
+      "Day 1 18:00 Nunnery shuts Herbs",
+      "Day 1 18:00 Dolma opens Barley 432,000 L in 12 h",
+      "Day 2 06:00 Dolma shuts Barley",
+    ]
+    expect lines.filter(line => line.starts_with("worked")) == ["worked Dolma: 600 min"]
+  })
+}
+
+// The rows in which a gate is opened, or the water is idle.
+fn openings_in(lines: [Text]) -> List<Text> {
+  moves_in(lines).filter(line => not line.contains("shuts"))
+}
+
+test "the first crop begins as soon as the water can reach it" with scenarios {
+  late_water = village_j.replace("flow: 10 10 10 10 10 10 10 10", "flow: 10 10 10 10 10 10 0 0")
+  with_tool(() => {
+    expect openings_in(lines_of(j_with_spur)) == [
+      "Day 1 06:00 Nunnery opens Spur ditch fills for 30 min",
+      "Day 1 06:30 Nunnery opens Herbs 72,000 L in 2 h 30 min",
+      "Day 1 09:00 Dolma opens Barley 180,000 L in 5 h",
+      "Day 1 14:00 idle for 16 h",
+    ]
+    expect openings_in(lines_of(late_water)) == [
+      "Day 1 06:00 idle for 2 h",
+      "Day 1 08:00 Nunnery opens Herbs 72,000 L in 2 h",
+      "Day 1 10:00 Dolma opens Barley 180,000 L in 5 h",
+      "Day 1 15:00 idle for 15 h",
+    ]
+  })
+}
+
+test "the first crop goes on after a quiet night, still ahead of the others" with scenarios {
+  with_tool(() => {
+    lines = lines_of(village_j.replace("1 day", "2 days").replace("72000 L", "576000 L"))
+    expect openings_in(lines) == [
+      "Day 1 06:00 Nunnery opens Herbs 504,000 L in 14 h",
+      "Night 1 20:00 idle for 10 h",
+      "Day 2 06:00 Nunnery opens Herbs 72,000 L in 2 h",
+      "Day 2 08:00 Dolma opens Barley 180,000 L in 5 h",
+      "Day 2 13:00 idle for 17 h",
+    ]
+    expect lines.last() == "Nobody waters at night."
+  })
+}
+
+test "an outlet counts toward the first crop's share" with scenarios {
+  with_tool(() => {
+    lines = lines_of(j_with_pond)
+    expect lines[0].ends_with("One share is worth 360,000 L.")
+    expect moves_in(lines) == [
+      "Day 1 06:00 Nunnery opens Herbs 360,000 L in 5 h",
+      "Day 1 06:00 Nunnery opens Zing outlet 216,000 L in 6 h",
+      "Day 1 11:00 Nunnery shuts Herbs",
+      "Day 1 11:00 Dolma opens Barley 360,000 L in 9 h",
+      "Day 1 12:00 Dolma shuts Zing outlet",
+      "Night 1 20:00 Dolma shuts Barley",
+      "Night 1 20:00 Dolma opens Zing 360,000 L in 10 h",
+      "Day 2 06:00 Nunnery shuts Zing",
+    ]
+    expect lines.last_items(2) == ["worked Dolma: 60 min", "stored Zing: 360000 L"]
+  })
+}
+
+test "the example's garden can go first" with scenarios {
+  text = (example.utf8() else panic("the example is text")) + "first: Nunnery garden\n"
+  with_tool(() => {
+    expect moves_in(lines_of(text))[..3].map(line => line.words().list()[..7].join(" ")) == [
+      "Day 1 06:00 Nunnery opens Upper yura",
+      "Day 1 06:25 Nunnery opens Nunnery spur",
+      "Day 1 06:35 Nunnery opens Nunnery garden",
+    ]
+  })
+
+  received = meltwater.plan(meltwater.parse(text)).timetable.received_by(1)
+  expect 250_000_000 <= received <= 250_000_000 + 24 * 60_000
+}
