@@ -31,6 +31,9 @@ pub data Arrangement {
   // the days are used up first, and what's left for the night falls to whoever goes last.
   quiet_nights: Size,
 
+  // How many of those are worked after all, from the first on, to bring the water to a first crop.
+  early_nights: Size = 0,
+
   // Plots that go ahead of the rest from the first dusk that's worked, if they're still waiting
   // then. A first crop may take that night, so behind one they go ahead in every worked night.
   from_dusk: List<Size> = [],
@@ -74,6 +77,7 @@ type Layout {
   dues: [Milliliters],
   first_crop: Size?,
   quiet_nights: Size,
+  early_nights: Size,
   from_dusk: [Size],
   call_out: Int,         // the first minute from which those go ahead
   line: [Size],          // the plots in order, less those at the front that have had their due
@@ -182,6 +186,7 @@ pub fn lay_out(village: Village, dues: [Milliliters], arrangement: Arrangement) 
     dues,
     first_crop: arrangement.first_crop,
     quiet_nights: arrangement.quiet_nights,
+    early_nights: arrangement.early_nights,
     from_dusk: arrangement.from_dusk,
     call_out: dusk - arrangement.hours_early * minutes_per_hour,
     line: arrangement.order,
@@ -222,7 +227,7 @@ fn Layout.letting_out(self) -> [Size] {
 fn Layout.route(self, plot: Size) -> [Size] { @village.holdings[plot].route }
 
 fn Layout.is_quiet_night(self, minute: Size) -> Bool {
-  @village.channel.is_night(minute) and minute / minutes_per_day < @quiet_nights
+  @village.channel.is_night(minute) and @early_nights <= minute / minutes_per_day < @quiet_nights
 }
 
 // The minute from which those who are called out go ahead, as it stands on the day of `now`.
@@ -272,7 +277,8 @@ fn Layout.turn_limit(self, plot: Size, now: Size) -> Int {
   }
 
   if not @village.is_pond(plot) {
-    return min(flow_ends, today * minutes_per_day + @village.channel.daylight_minutes())
+    quiet_from = max(today, @early_nights) * minutes_per_day + @village.channel.daylight_minutes()
+    return min(flow_ends, quiet_from)
   }
 
   others_are_waiting = @line.first() is some(first) and not @village.is_pond(first)

@@ -101,6 +101,19 @@ pub fn most_hours_early(village: Village, plot: Size) -> Size {
   if stops_too_soon { min(filling, dusk) / minutes_per_hour } else { 0 }
 }
 
+// How many nights have begun by the first minute in which the water can reach this plot.
+pub fn nights_to_reach(village: Village, plot: Size) -> Size {
+  filling = filling_time(village, plot)
+
+  // Every day has the same flows, so a plot that can't be begun on the first is never reached.
+  for start in 0..minutes_per_day by minutes_per_hour {
+    if start + filling >= village.channel.flows_until(start) { continue }
+    return (start + filling - village.channel.daylight_minutes()).floor_div(minutes_per_day) + 1
+  }
+
+  0
+}
+
 fn filling_time(village: Village, plot: Size) -> Int {
   village.holdings[plot].route.sum(ditch => village.ditches[ditch].fill_minutes)
 }

@@ -198,6 +198,7 @@ fn choose(village: Village, first_crop: Size?) -> Rota {
 fn may_open_outlets(village: Village, first_crop: Size?) -> Bool {
   if village.ponds_with_outlets().is_empty() { return true }
   enough = level_that_satisfies_crops(village) else return true
+  if early_nights(village, first_crop) > 0 { return true }
   for first in 0..ring_size(village) {
     order = order_from(village, first_crop, first)
     by_day = Arrangement {
@@ -212,6 +213,11 @@ fn may_open_outlets(village: Village, first_crop: Size?) -> Bool {
   }
 
   true
+}
+
+// A first crop begins as soon as the water can reach it, so the nights until then can't be quiet.
+fn early_nights(village: Village, first_crop: Size?) -> Size {
+  night_duty.nights_to_reach(village, first_crop else return 0)
 }
 
 fn level_that_satisfies_crops(village: Village) -> Level? {
@@ -369,13 +375,14 @@ fn plan_in_order(
     order: copy order,
     first_crop,
     quiet_nights: 0,
+    early_nights: early_nights(village, first_crop),
     from_dusk: copy from_dusk,
     hours_early,
     opens_outlets,
   }
 
   if level_that_satisfies_crops(village) is some(enough) {
-    for quiet_nights in reverse 1..village.channel.days + 1 {
+    for quiet_nights in reverse arrangement.early_nights + 1..village.channel.days + 1 {
       arrangement.quiet_nights = quiet_nights
       return best_from(village, arrangement, enough) catch OutOfTime(_) { continue }
     }

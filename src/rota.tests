@@ -388,3 +388,15 @@ test "there's no rota if the plots can't all be reached behind the first crop" {
   place.set_first_crop("Herbs")
   expect plan(place) fails Unreachable { plot: "Barley" }
 }
+
+// The water runs from 18:00 to 02:00, and Long is full at 20:30 at the earliest.
+test "the first crop doesn't wait out a quiet night to begin, and the nights after it are quiet" {
+  var stream = Channel { ..steady_channel(days: 3), flow_by_hour: [0; 24] }
+  for hour in 18..26 { stream.flow_by_hour[hour % 24] = 10_000 }
+  var place = Village(stream)
+  place.add_ditch(ditch("Long", 150))
+  place.add_plot(field("Barley", liters: 450 * 600), "Dolma")
+  place.add_plot(field("Herbs", liters: 60 * 600), "Nunnery", "Long")
+  place.set_first_crop("Herbs")
+  expect spans(place) == [(1, 870, 930), (0, 930, 1200), (0, 2160, 2280), (0, 3600, 3660)]
+}

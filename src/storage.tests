@@ -79,7 +79,8 @@ test "a pond is filled beyond its due only from a quiet night, and when no pond 
   for filling in pond_turns(place, planned) {
     if filling.a_minute_earlier(place) < dues[filling.turn.plot] { continue }
     expect any minute in filling.slot.start..filling.slot.end {
-      is_dark(place, minute) and minute / 1440 < planned.arrangement.quiet_nights
+      is_dark(place, minute)
+        and planned.arrangement.early_nights <= minute / 1440 < planned.arrangement.quiet_nights
     }
 
     for other, held in filling.held {

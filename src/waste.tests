@@ -11,7 +11,7 @@ fn filling_time(place: Village, holding: Holding) -> Int {
 }
 
 fn is_quiet(place: Village, plan: Arrangement, minute: Int) -> Bool {
-  is_dark(place, minute) and minute / 1440 < plan.quiet_nights
+  is_dark(place, minute) and plan.early_nights <= minute / 1440 < plan.quiet_nights
 }
 
 // The cycle, cut wherever a turn may have to stop: at a dry hour, at each end of a quiet night, and
