@@ -4,10 +4,12 @@
 - **Should the first crop go first even when that stops the night work going round?** The ticket
   says "in every cycle", and doesn't mention rule 6. But a crop that always begins at dawn always
   has the same hours. In the ticket's village J with no needs, Dolma would be out every night of the
-  season and the Nunnery never, and in the example the garden would never take a night. Rule 6 must
-  always hold, so it wins here, and the `first` line is set aside in some cycles (rule 10). To have
-  it hold in all of them, say that rule 6 gives way to it, or that one household may stand another's
-  night.
+  season and the Nunnery never. Rule 6 must always hold, so it wins here, and that village's `first`
+  line is set aside in cycles 3, 5, 7 and so on. To have it hold in all of them, say that rule 6
+  gives way to it, or that one household may stand another's night.
+- **Is an hour of night duty in a cycle enough to say that it goes round?** Here it is, so as to set
+  the `first` line aside as seldom as possible. In the example, the garden then goes first in every
+  cycle, and the Nunnery has one pond night of 60 minutes, where its shares would give it about 265.
 
 ## Rules that must always hold
 1. Every minute of the cycle belongs to exactly one turn, filling or idle spell.
@@ -61,12 +63,13 @@
 - If the water can't reach the first crop before the first dusk, it doesn't wait for another day.
   The nights that it takes to reach it are worked, and any quiet nights come after them.
 - The first crop is never called out, and never makes way for a household that is. Those who are
-  called out go ahead of the rest in any worked night, once its turn is over.
+  called out go ahead of the rest once its turn is over, in any night after the quiet ones.
 - The `first` line is set aside for a cycle only if all of these hold. By the `worked` lines, its
   holder and the rest of the village are more than a night apart, share for share, counted for
-  whichever has fewer shares. Going first would widen that gap. The rota with no `first` line would
-  widen it less or narrow it, make the nights more even, and keep rule 7. That rota is then used. A
-  holder whose turns are too short ever to catch up can lose its place in every such cycle.
+  whichever has fewer shares. Going first would widen that gap, and leave whichever is behind less
+  than an hour of night duty, counting pond nights. The rota with no `first` line would widen it less
+  or narrow it, make the nights more even, and keep rule 7. That rota is then used. A holder whose
+  turns are too short ever to catch up can lose its place in every such cycle.
 - The keeper gives each ditch's draining time, beside its filling time.
 - A ditch takes its stated time to fill at any flow. It's dry once the water has left it, and when a
   cycle begins, even if the last cycle ended on it.

@@ -59,6 +59,47 @@ pub fn shares_by_household(village: Village) -> List<Int> {
   shares
 }
 
+// Whether night work has stopped going round between this household and the rest of the village.
+// They're more than a night apart, the timetable widens that, and it leaves whichever is behind
+// less than an hour of `duty`, which counts the pond's nights too.
+pub fn is_stuck(village: Village, household: Size, timetable: Timetable, duty: [Size]) -> Bool {
+  ahead = lead_so_far(village, household)
+  (own, others) = beside_the_rest(village, household, duty)
+  ahead.abs() > F64(minutes_per_day - village.channel.daylight_minutes())
+    and widening(village, household, timetable) > 0.0
+    and (if ahead < 0.0 { own } else { others }) < minutes_per_hour
+}
+
+// What this timetable adds to the gap between a household's night work and the rest's.
+pub fn widening(village: Village, household: Size, timetable: Timetable) -> F64 {
+  gain = lead(village, household, minutes_by_household(village, timetable))
+  if lead_so_far(village, household) < 0.0 { -gain } else { gain }
+}
+
+fn lead_so_far(village: Village, household: Size) -> F64 {
+  lead(village, household, village.households.map(each => each.night_minutes))
+}
+
+// How far these minutes put a household ahead of the rest, share for share, counted for whichever
+// has fewer shares.
+fn lead(village: Village, household: Size, minutes: [Size]) -> F64 {
+  shares = shares_by_household(village)
+  (own_shares, other_shares) = (shares[household], shares.sum() - shares[household])
+  (own, others) = beside_the_rest(village, household, minutes)
+  (F64(own) * F64(other_shares) - F64(others) * F64(own_shares))
+    / F64(max(own_shares, other_shares))
+}
+
+// A household's minutes, and those of all the others that have a field or a garden.
+fn beside_the_rest(village: Village, household: Size, minutes: [Size]) -> (Int, Int) {
+  var others = 0
+  for at, held in shares_by_household(village) {
+    if held > 0 and at != household { others += minutes[at] }
+  }
+
+  (minutes[household], others)
+}
+
 // The fields and gardens of households that are more than a night behind, and whose turns this
 // timetable keeps mostly out of the night. It lists those furthest behind first, and stops when
 // they would fill a night. A crop that goes first can't be moved, so it's left out.

@@ -168,3 +168,68 @@ test "night work never stays with one household" (sketch: Sketch) {
     expect worked.count(minutes => minutes > 0) > 1
   }
 }
+
+// Plans some cycles, and lists those in which the first crop was set aside, counting from 1.
+fn cycles_set_aside(edit place: Village, cycles: Size) -> List<Int> {
+  var found = List<Int>()
+  for cycle in 1..=cycles {
+    planned = rota.plan(place)
+    if planned.arrangement.first_crop is none { found.push(cycle) }
+    rota.carry_forward(edit place, planned)
+  }
+
+  found
+}
+
+fn behind_herbs(take place: Village, share: Share = 1, liters: Int? = none) -> Village {
+  place.add_plot(field("Barley", liters: liters), "Dolma")
+  place.add_plot(field("Herbs", share, liters), "Nunnery")
+  place.set_first_crop("Herbs")
+  place
+}
+
+test "a first crop doesn't keep its holder in for good" {
+  var place = behind_herbs(Village(steady_channel()))
+  expect cycles_set_aside(edit place, 10) == [3, 5, 7, 9]
+  expect place.households.map(household => household.night_minutes) == [3600, 2400]
+}
+
+// Herbs has the first night, and the pond has the second.
+test "a first crop doesn't keep its holder out for good" {
+  var place = behind_herbs(Village(steady_channel(days: 2)), share: 6)
+  place.add_plot(pond("Zing", share: 3), "Nunnery")
+  expect cycles_set_aside(edit place, 11) == [8, 11]
+  expect place.households.map(household => household.night_minutes) == [2 * 288, 11 * 600 - 2 * 288]
+}
+
+test "a first crop keeps its place while everybody has some of the nights" {
+  var place = behind_herbs(Village(steady_channel()), share: 2)
+  expect cycles_set_aside(edit place, 20) == []
+  expect place.households.map(household => household.night_minutes) == [20 * 480, 20 * 120]
+}
+
+test "a first crop keeps its place while nobody works at night, however far behind its holder is" {
+  var place = behind_herbs(Village(steady_channel()), liters: 60_000)
+  place.add_night_minutes(each(0, 1), 6000)
+  expect cycles_set_aside(edit place, 3) == []
+}
+
+test "a first crop keeps its place if its holder's other plots can take the nights" {
+  var place = behind_herbs(Village(steady_channel()))
+  place.add_plot(field("Oats"), "Nunnery")
+  place.add_night_minutes(0, 6000)
+  expect cycles_set_aside(edit place, 20) == []
+}
+
+// The morning's water is too brief to fill Long, so it's idle if Barley goes first.
+test "a first crop keeps its place if setting it aside would cost a tenth of the water" {
+  var stream = afternoon_channel()
+  for hour in 6..10 { stream.flow_by_hour[hour] = 10_000 }
+  var place = Village(stream)
+  place.add_ditch(ditch("Long", 240))
+  place.add_plot(field("Barley"), "Dolma", "Long")
+  place.add_plot(field("Herbs"), "Nunnery")
+  place.set_first_crop("Herbs")
+  expect cycles_set_aside(edit place, 30) == []
+  expect place.households.map(household => household.night_minutes) == [30 * 60, 0]
+}

@@ -104,10 +104,10 @@ spec fn runs_out(village: Village, arrangement: Arrangement, level: Level) -> Bo
 }
 
 // Beginning at any plot of the ring, behind any first crop, would make the crops due at most a
-// ninth more.
-spec fn costs_at_most_a_tenth(village: Village, first_crop: Size?, rota: Rota) -> Bool {
+// ninth more than this.
+spec fn costs_at_most_a_tenth(village: Village, first_crop: Size?, due: Int) -> Bool {
   every first in 0..ring_size(village) {
-    10 * crop_water(village, rota)
+    10 * due
       >= 9 * crop_water_from(village, first_crop, first, may_open_outlets(village, first_crop))
   }
 }
@@ -136,12 +136,20 @@ pub fn plan(village: Village) -> Rota {
   claim if succeeds { keeps_the_rules(village, result) }
   claim if succeeds { holds_nothing_back(village, result) }
   claim if succeeds { no_higher_percent_fits(village, result) }
-  claim if succeeds { costs_at_most_a_tenth(village, village.first_crop, result) }
+  claim if succeeds {
+    costs_at_most_a_tenth(village, village.first_crop, crop_water(village, result))
+  }
+
+  claim if succeeds {
+    costs_at_most_a_tenth(village, result.arrangement.first_crop, crop_water(village, result))
+  }
+
   claim if succeeds {
     storage.are_the_accounts(village, result.timetable, result.pond_accounts)
   }
 
-  chosen = choose(village, village.first_crop)
+  (agreed, least_due) = choose(village, village.first_crop)
+  chosen = with_first_crop_set_aside(village, agreed, least_due) else agreed
   rota = raised(village, chosen, most_tries: none)
   proof a_higher_level_brings_no_less(village, chosen, rota)
   Rota {
@@ -157,14 +165,43 @@ proof fn a_higher_level_brings_no_less(village: Village, low: Rota, high: Rota) 
   claim crop_water(village, low) <= crop_water(village, high)
 }
 
+// A crop that always goes first always has the same hours, which can leave the nights with the same
+// households for good. Night work has to go round, so then this is the rota as if no crop had been
+// named, if that helps and leaves the crops due at least `least_due`.
+fn with_first_crop_set_aside(village: Village, agreed: Rota, least_due: Int) -> Rota? {
+  claim if result is some(rota) { keeps_the_rules(village, rota) }
+  claim if result is some(rota) { holds_nothing_back(village, rota) }
+  claim if result is some(rota) { crop_water(village, rota) >= least_due }
+  claim if result is some(rota) { rota.arrangement.first_crop is none }
+  claim if result is some(rota) {
+    costs_at_most_a_tenth(village, none, crop_water(village, rota))
+  }
+
+  holder = village.holdings[try village.first_crop].household
+  pond_nights = pond_duty.hand_out(village, agreed.timetable)
+  duty = pond_duty.total_minutes(village, agreed.timetable, pond_nights)
+  if not night_duty.is_stuck(village, holder, agreed.timetable, duty) { return none }
+
+  (rota, _) = choose(village, none) catch Unreachable(_) { return none }
+  outcome = Outcome(village, rota)
+  helps = outcome.unevenness < night_duty.unevenness(village, agreed.timetable)
+    and night_duty.widening(village, holder, rota.timetable)
+      < night_duty.widening(village, holder, agreed.timetable)
+  if helps and outcome.due_to_crops >= least_due { rota } else { none }
+}
+
 // The plots keep their order from head to tail, as a ring, and the cycle begins at whichever of
 // them spreads the night work most evenly. If that still leaves households well behind with their
 // nights, their turns are moved to dusk. Neither may cost the crops more than a tenth of the most
 // that any beginning would bring them. A first crop stays ahead of all that.
-fn choose(village: Village, first_crop: Size?) -> Rota {
-  claim if succeeds { keeps_the_rules(village, result) }
-  claim if succeeds { holds_nothing_back(village, result) }
-  claim if succeeds { costs_at_most_a_tenth(village, first_crop, result) }
+//
+// Returns the rota, and the least that the crops may be due.
+fn choose(village: Village, first_crop: Size?) -> (Rota, Int) {
+  claim if succeeds { keeps_the_rules(village, result.0) }
+  claim if succeeds { holds_nothing_back(village, result.0) }
+  claim if succeeds { result.0.arrangement.first_crop == first_crop }
+  claim if succeeds { crop_water(village, result.0) >= result.1 }
+  claim if succeeds { costs_at_most_a_tenth(village, first_crop, result.1) }
 
   opens_outlets = may_open_outlets(village, first_crop)
   all_starts = starts_that_fit(village, first_crop, opens_outlets)
@@ -180,17 +217,17 @@ fn choose(village: Village, first_crop: Size?) -> Rota {
   prove crop_water(village, rotated) >= least_due
 
   // The outlets are kept shut only because nobody need be out at night, so nobody is called out.
-  if not opens_outlets { return rotated }
-  moved = with_call_out(village, rotated, least_due) else return rotated
+  if not opens_outlets { return (rotated, least_due) }
+  moved = with_call_out(village, rotated, least_due) else return (rotated, least_due)
 
   // Beginning at another plot may even the nights out as well, and cost less water.
   by_moving = Outcome(village, moved)
   cheaper = starts.filter(start => start.outcome.outdoes(by_moving))
-  instead = best_start(cheaper) else return moved
+  instead = best_start(cheaper) else return (moved, least_due)
   prove any other in cheaper { identical(other, instead) }
   prove any other in starts { identical(other, instead) }
   prove any other in all_starts { identical(other, instead) }
-  plan_from(village, first_crop, instead.first, opens_outlets)
+  (plan_from(village, first_crop, instead.first, opens_outlets), least_due)
 }
 
 // The outlets stay shut if some order of the ring gives the crops all that they need by day,

@@ -33,6 +33,11 @@ fn run(options: Options) {
       fail Failure.output_lost("the output is incomplete: {e}")
     }
 
+    if village.first_crop is some(crop) and planned.arrangement.first_crop is none {
+      line = system.unquoted_line("first: {village.holdings[crop].plot.name}")
+      Log.line("meltwater: cycle {cycle} sets `{line}` aside, so that night work goes round")
+    }
+
     meltwater.carry_forward(edit village, planned)
   }
 }

@@ -641,3 +641,26 @@ test "the example's garden can go first" with scenarios {
   received = meltwater.plan(meltwater.parse(text)).timetable.received_by(1)
   expect 250_000_000 <= received <= 250_000_000 + 24 * 60_000
 }
+
+// The Nunnery has a pond night in each cycle, so the nights go round without moving its garden.
+test "the example's garden goes first all through a season" with scenarios {
+  text = (example.utf8() else panic("the example is text")) + "first: Nunnery garden\n"
+  with_tool(() => {
+    lines = lines_of(text, cycles: 12)
+    openings = lines.filter(line => line.contains("opens Nunnery garden"))
+    expect openings.size == 12 and openings.all(line => line.starts_with("Day 1 06:35"))
+    expect lines.count(line => line.starts_with("worked Nunnery")) == 12
+  })
+}
+
+test "the keeper is told of a cycle that sets the first crop aside" with scenarios {
+  with_tool(() => {
+    expect run_command("--cycles 2", input: j_with_no_needs).stderr == ""
+
+    behind = j_with_no_needs + "worked Dolma: 601 min\n"
+    expect run_command("", input: behind) == CommandResult {
+      stdout: run_command("", input: behind.replace("first: Herbs", "")).stdout,
+      stderr: "meltwater: cycle 1 sets `first: Herbs` aside, so that night work goes round\n",
+    }
+  })
+}
