@@ -74,8 +74,10 @@ test "every plot gets its due to within a minute's flow, out of water that came"
   expect total <= place.channel.flow_by_hour.sum() * 3600 * place.channel.days
 }
 
-fn spans(place: Village) -> List<(Size, Size, Size)> {
-  plan(place).timetable.slots.filter_map(slot => {
+fn spans(place: Village) -> List<(Size, Size, Size)> { spans_in(plan(place)) }
+
+fn spans_in(rota: Rota) -> List<(Size, Size, Size)> {
+  rota.timetable.slots.filter_map(slot => {
     if slot.use is :watering(turn) { some((turn.plot, slot.start, slot.end)) } else { none }
   })
 }
@@ -276,8 +278,17 @@ test "more water is passed over only for more even nights, and never over a tent
   for _ in 0..3 {
     chosen = plan(place) catch Unreachable(_) { return }
     for first in 0..crops.size {
-      order = crops[first..] + crops[..first] + copy ponds
-      other = plan_in_order(place, order, chosen.arrangement.opens_outlets) catch OutOfTime(_) {
+      first_crop = chosen.arrangement.first_crop
+      ring = crops[first..] + crops[..first]
+      order = ring.filter(plot => plot == first_crop)
+        + ring.filter(plot => plot != first_crop)
+        + copy ponds
+      other = plan_in_order(
+        place,
+        order,
+        chosen.arrangement.opens_outlets,
+        first_crop: first_crop,
+      ) catch OutOfTime(_) {
         continue
       }
 
@@ -399,4 +410,51 @@ test "the first crop doesn't wait out a quiet night to begin, and the nights aft
   place.add_plot(field("Herbs", liters: 60 * 600), "Nunnery", "Long")
   place.set_first_crop("Herbs")
   expect spans(place) == [(1, 870, 930), (0, 930, 1200), (0, 2160, 2280), (0, 3600, 3660)]
+}
+
+// The first minute in which the plot can be watered, found a minute at a time.
+fn soonest_water(place: Village, plot: Size) -> Int? {
+  filling = place.holdings[plot].route.sum(ditch => place.ditches[ditch].fill_minutes)
+  var running = 0
+  for minute in 0..place.channel.days * 1440 {
+    running = if ground.brought(place, minute) > 0 { running + 1 } else { 0 }
+    if running > filling { return minute }
+  }
+
+  none
+}
+
+test "the first crop begins as soon as it can, and is done before any other crop" (
+  drawn: Sketch,
+  choice: samples.Small,
+) {
+  set_time_limit(120s)
+  sketch = Sketch { ..drawn, first_crop: choice }
+  var place = each(sketch, sketch.on_afternoon_water(), sketch.with_useful_ponds()).village()
+  first = place.first_crop else return
+  holder = place.holdings[first].household
+  if place.households.size > 1 {
+    place.add_night_minutes((holder + 1) % place.households.size, each(0, 6000))
+  }
+
+  rota = plan(place) catch Unreachable(_) { return }
+  if rota.arrangement.first_crop is none {
+    // It's set aside only after some night work, and for nights that are more even.
+    expect place.households.any(household => household.night_minutes > 0)
+    expect spread_after(place, rota) < spread_after(place, choose(place, first).0) + 1e-6
+    return
+  }
+
+  turns = spans_in(rota).filter(span => not place.is_pond(span.0))
+  expect turns[0].0 == first and turns[0].1 == soonest_water(place, first)
+  expect turns.map(span => span.0 != first).is_sorted()
+  dusks = List.filled_by(place.channel.days, day => day * 1440 + place.channel.daylight_minutes())
+  expect rota.arrangement.early_nights == dusks.count(dusk => dusk <= turns[0].1)
+
+  // Apart from any that are called out, the rest go once round the ring from head to tail.
+  ring = place.plots_head_to_tail().filter(plot => plot != first and not place.is_pond(plot))
+  if not rota.arrangement.from_dusk.is_empty() or ring.is_empty() { return }
+  var followed = turns.filter_map(span => ring.find(span.0))
+  followed.dedup()
+  expect followed == List.filled_by(ring.size, at => (followed[0] + at) % ring.size)
 }

@@ -57,6 +57,7 @@ pub data Sketch {
   spells: List<Spell>,
   ditches: List<DitchSketch>,
   plots: List<PlotSketch>,
+  first_crop: Small?,  // It's left out if there's no field or garden.
 }
 
 pub type SketchDays = Int where 1 <= it <= 3
@@ -109,6 +110,11 @@ pub fn Sketch.village(self) -> Village {
     }
   }
 
+  crops = place.holdings.map(holding => holding.plot).filter(plot => plot.kind != :pond)
+  if @first_crop is some(choice) and not crops.is_empty() {
+    place.set_first_crop(crops[choice % crops.size].name) catch e { panic("{e}") }
+  }
+
   place
 }
 
@@ -137,6 +143,7 @@ pub fn Sketch.file_text(self) -> Text {
     if holding.stored > 0 { text.add("stored {plot.name}: {holding.stored / 1000} L\n") }
   }
 
+  if place.first_crop is some(crop) { text.add("first: {place.holdings[crop].plot.name}\n") }
   text
 }
 

@@ -23,7 +23,9 @@ fn stretches(place: Village, plan: Arrangement) -> List<(Int, Int)> {
     if edit all.last() is some(last) and last.1 == start {
       due_out = start + plan.hours_early * 60
       is_dusk = is_dark(place, due_out) and not is_dark(place, due_out - 1)
-      is_call_out = is_dusk and start / 1440 == plan.quiet_nights and not plan.from_dusk.is_empty()
+      is_the_day = start / 1440 == plan.quiet_nights
+        or (start / 1440 > plan.quiet_nights and plan.first_crop is not none)
+      is_call_out = is_dusk and is_the_day and not plan.from_dusk.is_empty()
       if not is_call_out and is_quiet(place, plan, start) == is_quiet(place, plan, start - 1) {
         last.1 += 60
         continue
@@ -95,7 +97,8 @@ test "spare water is idle only if no pond with an outlet has room and can be rea
   sketch: Sketch,
 ) {
   set_time_limit(120s)
-  place = each(sketch, sketch.with_useful_ponds()).village()
+  useful = sketch.with_useful_ponds()
+  place = each(sketch, useful, in_drought(useful)).village()
   planned = rota.plan(place) catch rota.Unreachable(_) { return }
   slots = planned.timetable.slots
   for at, slot in slots {
@@ -175,9 +178,12 @@ test "a night is worked only if the crops couldn't do without it" (sketch: Sketc
   crops = sketch.plots.map(drawn => PlotSketch { ..drawn, kind: :field })
   place = Sketch { ..sketch, plots: crops }.village()
   planned = rota.plan(place) catch rota.Unreachable(_) { return }
-  if planned.arrangement.quiet_nights == place.channel.days { return }
 
-  fewer = Arrangement { ..planned.arrangement, quiet_nights: planned.arrangement.quiet_nights + 1 }
+  // The nights that it takes to reach a first crop are always worked.
+  worked_from = max(planned.arrangement.quiet_nights, planned.arrangement.early_nights)
+  if worked_from >= place.channel.days { return }
+
+  fewer = Arrangement { ..planned.arrangement, quiet_nights: worked_from + 1 }
   open = stretches(place, fewer).filter(((start, _)) => not is_quiet(place, fewer, start))
 
   // No need is above this level, and a plot with no need would take more than the channel brings.
