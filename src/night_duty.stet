@@ -1,5 +1,6 @@
 // Counts who is out at night, and measures how evenly that falls.
 import ./channel { minutes_per_day, minutes_per_hour }
+import ./pond_duty
 import ./timetable { Timetable }
 import ./village { Village }
 
@@ -60,14 +61,20 @@ pub fn shares_by_household(village: Village) -> List<Int> {
 }
 
 // Whether night work has stopped going round between this household and the rest of the village.
-// They're more than a night apart, the timetable widens that, and it leaves whichever is behind
-// less than an hour of `duty`, which counts the pond's nights too.
+// They're more than a night apart, the timetable widens that, and whoever is behind has less than
+// an hour of `duty`, which counts the pond's nights too. Of the rest, that's the one furthest
+// behind.
 pub fn is_stuck(village: Village, household: Size, timetable: Timetable, duty: [Size]) -> Bool {
   ahead = lead_so_far(village, household)
-  (own, others) = beside_the_rest(village, household, duty)
+  behind = if ahead < 0.0 { household } else { furthest_behind(village) else return false }
   ahead.abs() > F64(minutes_per_day - village.channel.daylight_minutes())
     and widening(village, household, timetable) > 0.0
-    and (if ahead < 0.0 { own } else { others }) < minutes_per_hour
+    and duty[behind] < minutes_per_hour
+}
+
+fn furthest_behind(village: Village) -> Size? {
+  worked = village.households.map(household => household.night_minutes)
+  pond_duty.least_for_each_share(worked, shares_by_household(village))
 }
 
 // What this timetable adds to the gap between a household's night work and the rest's.
@@ -85,19 +92,13 @@ fn lead_so_far(village: Village, household: Size) -> F64 {
 fn lead(village: Village, household: Size, minutes: [Size]) -> F64 {
   shares = shares_by_household(village)
   (own_shares, other_shares) = (shares[household], shares.sum() - shares[household])
-  (own, others) = beside_the_rest(village, household, minutes)
-  (F64(own) * F64(other_shares) - F64(others) * F64(own_shares))
-    / F64(max(own_shares, other_shares))
-}
-
-// A household's minutes, and those of all the others that have a field or a garden.
-fn beside_the_rest(village: Village, household: Size, minutes: [Size]) -> (Int, Int) {
   var others = 0
-  for at, held in shares_by_household(village) {
+  for at, held in shares {
     if held > 0 and at != household { others += minutes[at] }
   }
 
-  (minutes[household], others)
+  gap = F64(minutes[household]) * F64(other_shares) - F64(others) * F64(own_shares)
+  gap / F64(max(own_shares, other_shares))
 }
 
 // The fields and gardens of households that are more than a night behind, and whose turns this

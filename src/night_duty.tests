@@ -233,3 +233,18 @@ test "a first crop keeps its place if setting it aside would cost a tenth of the
   expect cycles_set_aside(edit place, 30) == []
   expect place.households.map(household => household.night_minutes) == [30 * 60, 0]
 }
+
+// Herbs has most of the first night, and Barley the rest. If Peas followed Herbs, the ditches
+// wouldn't drain into Herbs, and its holder would be out for longer still.
+test "a first crop doesn't keep a third household in for good" {
+  var place = Village(steady_channel(days: 2))
+  place.add_ditch(ditch("Side", 68, drain: 57, seepage: 140))
+  place.add_ditch(ditch("Upper", 53, drain: 41, seepage: 120))
+  place.add_ditch(ditch("Spur", 49, drain: 17, seepage: 210), "Upper")
+  place.add_plot(field("Barley", share: 6, liters: 287_167), "Dolma", "Upper")
+  place.add_plot(field("Herbs", share: 4, liters: 538_620), "Nunnery", "Spur")
+  place.add_plot(field("Peas", liters: 181_624), "Tashi", "Spur")
+  place.add_plot(pond("Zing", share: 3, liters: 446_981), "Nunnery", "Side")
+  place.set_first_crop("Herbs")
+  expect season(place, cycles: 20).all(minutes => minutes > 0)
+}

@@ -38,7 +38,7 @@ fn night_of(village: Village, move: Move) -> Size? {
 }
 
 // Of the households that have shares, the first that has worked the least for each of them.
-fn least_for_each_share(worked: [Size], shares: [Int]) -> Size? {
+pub fn least_for_each_share(worked: [Size], shares: [Int]) -> Size? {
   require worked.size == shares.size
   claim (result is none) == every held in shares { held <= 0 }
   claim if result is some(least) {
