@@ -68,9 +68,9 @@
   holder and the rest of the village are more than a night apart, share for share, counted for
   whichever has fewer shares. Going first would widen that gap, and leave whoever is behind (the
   holder, or else the household furthest behind) less than an hour of night duty, counting pond
-  nights. The rota with no `first` line would widen it less or narrow it, make the nights more even,
-  and keep rule 7. That rota is then used. A holder whose turns are too short ever to catch up can
-  lose its place in every such cycle.
+  nights. The rota with no `first` line would make the nights more even, and keep rule 7. That rota
+  is then used. A holder whose turns are too short ever to catch up can lose its place in every such
+  cycle.
 - The keeper gives each ditch's draining time, beside its filling time.
 - A ditch takes its stated time to fill at any flow. It's dry once the water has left it, and when a
   cycle begins, even if the last cycle ended on it.

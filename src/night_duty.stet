@@ -65,26 +65,14 @@ pub fn shares_by_household(village: Village) -> List<Int> {
 // an hour of `duty`, which counts the pond's nights too. Of the rest, that's the one furthest
 // behind.
 pub fn is_stuck(village: Village, household: Size, timetable: Timetable, duty: [Size]) -> Bool {
-  ahead = lead_so_far(village, household)
-  behind = if ahead < 0.0 { household } else { furthest_behind(village) else return false }
-  ahead.abs() > F64(minutes_per_day - village.channel.daylight_minutes())
-    and widening(village, household, timetable) > 0.0
-    and duty[behind] < minutes_per_hour
-}
-
-fn furthest_behind(village: Village) -> Size? {
-  worked = village.households.map(household => household.night_minutes)
-  pond_duty.least_for_each_share(worked, shares_by_household(village))
-}
-
-// What this timetable adds to the gap between a household's night work and the rest's.
-pub fn widening(village: Village, household: Size, timetable: Timetable) -> F64 {
+  worked = village.households.map(each => each.night_minutes)
+  ahead = lead(village, household, worked)
   gain = lead(village, household, minutes_by_household(village, timetable))
-  if lead_so_far(village, household) < 0.0 { -gain } else { gain }
-}
-
-fn lead_so_far(village: Village, household: Size) -> F64 {
-  lead(village, household, village.households.map(each => each.night_minutes))
+  furthest_behind = pond_duty.least_for_each_share(worked, shares_by_household(village))
+  behind = if ahead < 0.0 { household } else { furthest_behind else return false }
+  ahead.abs() > F64(minutes_per_day - village.channel.daylight_minutes())
+    and ahead * gain > 0.0
+    and duty[behind] < minutes_per_hour
 }
 
 // How far these minutes put a household ahead of the rest, share for share, counted for whichever

@@ -248,3 +248,24 @@ test "a first crop doesn't keep a third household in for good" {
   place.set_first_crop("Herbs")
   expect season(place, cycles: 20).all(minutes => minutes > 0)
 }
+
+// Behind Herbs, only Oats can use the night's brief water. The usual rota puts Tashi out before the
+// Nunnery, since they're as far behind as each other.
+test "a first crop is set aside for others who are behind, as well as for its holder" {
+  var stream = steady_channel()
+  for hour, flow in [
+    0, 0, 8, 5, 3, 16, 12, 10, 15, 9, 20, 10, 17, 7, 10, 10, 12, 0, 0, 0, 0, 0, 0, 0,
+  ] {
+    stream.flow_by_hour[hour] = flow * 1000
+  }
+
+  var place = Village(stream)
+  place.add_ditch(ditch("Upper", 44, drain: 39, seepage: 130))
+  place.add_ditch(ditch("Spur", 57, drain: 5, seepage: 30), "Upper")
+  place.add_plot(field("Barley", share: 3), "Dolma", "Spur")
+  place.add_plot(field("Oats", share: 2), "Dolma")
+  place.add_plot(field("Peas", share: 6, liters: 109_639), "Tashi", "Spur")
+  place.add_plot(field("Herbs", share: 6, liters: 95_585), "Nunnery", "Spur")
+  place.set_first_crop("Herbs")
+  expect season(place, cycles: 20).all(minutes => minutes > 0)
+}

@@ -185,8 +185,6 @@ fn with_first_crop_set_aside(village: Village, agreed: Rota, least_due: Int) -> 
   (rota, _) = choose(village, none) catch Unreachable(_) { return none }
   outcome = Outcome(village, rota)
   helps = outcome.unevenness < night_duty.unevenness(village, agreed.timetable)
-    and night_duty.widening(village, holder, rota.timetable)
-      < night_duty.widening(village, holder, agreed.timetable)
   if helps and outcome.due_to_crops >= least_due { rota } else { none }
 }
 
