@@ -86,6 +86,15 @@ pub fn Channel.peak_minute(self) -> Milliliters {
   (@flow_by_hour.max() else panic("a day has hours")) * 60
 }
 
+pub proof fn brings_at_most_the_peak(stream: Channel, start: Int, end: Int) {
+  require start <= end
+  decreases end - start
+
+  claim stream.brought(start, end) <= (end - start) * stream.peak_minute()
+
+  if start < end { brings_at_most_the_peak(stream, start, end - 1) }
+}
+
 pub fn Channel.daylight_minutes(self) -> Int {
   (@night.dusk - @night.dawn).floor_mod(24) * minutes_per_hour
 }
@@ -111,6 +120,7 @@ pub fn start_of_next_hour(minute: Int) -> Int {
 pub fn Channel.flows_until(self, start: Int) -> Int {
   claim result <= @cycle_minutes()
   claim @runs(start, result)
+  claim result == @cycle_minutes() or @brings(result) == 0
 
   // Every day has the same flows, so a dry hour comes later today, or else it's tomorrow's first.
   now = @clock_hour(start)

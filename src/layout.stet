@@ -9,6 +9,7 @@
 // and it can fall short again by letting water out to the crops.
 import ./channel { Milliliters, minutes_per_day, minutes_per_hour, start_of_next_hour }
 import ./ditch_rules { drain_minutes, follows_the_water, given_back, is_what_drains, wet_after }
+import ./first_crop_rules { comes_after, goes_first, has_watered_another }
 import ./outlets { Feed, are_the_feeds, fed, feeding }
 import ./pond_rules { follows_the_ponds, from_outlets, held_after }
 import ./timetable { Drainage, Release, Slot, Timetable, Watering }
@@ -106,6 +107,15 @@ type Layout {
     }
   }
   claim every slot in @timetable.slots { is_charged_for_its_own_minutes(@village, slot) }
+  claim every pond in @ponds { not @village.is_crop(pond) }
+  claim every wet in @wet {
+    wet.water <= filling_time(@village, wet.ditch) * @village.channel.peak_minute()
+  }
+  claim goes_first(@village, @first_crop, @timetable.slots)
+  claim if has_watered_another(@village, @first_crop, @timetable.slots) {
+    not @owes_the_first_crop()
+  }
+  claim every method { @first_crop == old @first_crop }
   claim every method { identical(@village, old @village) and @dues == old @dues }
   claim every method {
     @opens_outlets == old @opens_outlets and @with_outlets == old @with_outlets
@@ -131,11 +141,23 @@ spec fn can_fill(village: Village, ditches: [Size], now: Int) -> Bool {
   village.channel.runs(now, now + ditches.sum(ditch => filling_time(village, ditch)))
 }
 
+spec fn Layout.owes_the_first_crop(self) -> Bool {
+  @first_crop is some(first)
+    and first < @received.size
+    and first < @dues.size
+    and @received[first] < @dues[first]
+}
+
+spec fn Layout.would_jump_ahead(self, plot: Size) -> Bool {
+  @owes_the_first_crop() and comes_after(@village, @first_crop, plot)
+}
+
 // The plot's turn can begin at once. With no plot, all of the ditches are shut.
 spec fn Layout.is_ready_for(self, next: Size?) -> Bool {
   plot = next else return @wet.size == 0
   plot < @dues.size
     and (@received[plot] < @dues[plot] or @village.has_outlet(plot))
+    and not @would_jump_ahead(plot)
     and leads_to(@wet, @village.holdings[plot].route)
     and can_fill(@village, @village.holdings[plot].route[@wet.size..], @timetable.end)
 }
@@ -147,6 +169,14 @@ spec fn Layout.may_follow(self, next: Size?, now: Size, after: Size?) -> Bool {
     and plot < @dues.size
     and (@received[plot] < @dues[plot] or @village.has_outlet(plot))
     and @can_begin(plot, now)
+    and (not @would_jump_ahead(plot) or (after == @first_crop and not @stops_every_crop(now)))
+}
+
+spec fn Layout.stops_every_crop(self, minute: Int) -> Bool {
+  minute >= @village.channel.days * 1440
+    or @village.channel.brings(minute) == 0
+    or (minute % 1440 >= @village.channel.daylight_minutes()
+      and @early_nights <= minute / 1440 < @quiet_nights)
 }
 
 // `dues` has an amount for each of the village's plots. Every ditch is dry at the start.
@@ -160,6 +190,7 @@ pub fn lay_out(village: Village, dues: [Milliliters], arrangement: Arrangement) 
 
   claim if succeeds { follows_the_water(village, result.slots) }
   claim if succeeds { wet_after(village, result.slots).size == 0 }
+  claim if succeeds { goes_first(village, arrangement.first_crop, result.slots) }
   claim if succeeds { result.end == village.channel.cycle_minutes() }
   claim if succeeds {
     every plot, due in dues {
@@ -264,10 +295,11 @@ fn Layout.has_by(self, plot: Size, now: Size, crop: Size) -> Milliliters {
 // When a turn that's under way at `now` has to stop, even if the plot is still owed water.
 fn Layout.turn_limit(self, plot: Size, now: Size) -> Int {
   claim result <= @village.channel.cycle_minutes() and @village.channel.runs(now, result)
+  claim if plot == @first_crop and @village.is_crop(plot) { @stops_every_crop(result) }
 
   today = now / minutes_per_day
   flow_ends = @village.channel.flows_until(now)
-  if today >= @quiet_nights {
+  if max(today, @early_nights) >= @quiet_nights {
     call_out = @call_out_on(now)
     gives_way = now < call_out
       and plot != @first_crop
@@ -432,12 +464,15 @@ fn Layout.find_ending(self, plot: Size, feeds: [Feed], wanted: Int, limit: Int) 
     == arrives_between(@village, @route(plot), @timetable.end, result.end)
       + fed(feeds, result.end - @timetable.end)
   claim @may_follow(result.next, result.end, plot)
+  claim if plot == @first_crop { result.end == limit or @brings(plot, result) >= wanted }
 
   start = @timetable.end
   var is_exact = @village.has_outlet(plot) or plot == @first_crop
   var expected = if is_exact { none } else { @next_in_line(start, after: plot) }
   var until = limit
   loop {
+    invariant is_exact or plot != @first_crop
+
     draining = @drainage(plot, @wet_on_way_to(expected)).water
     (end, poured) = pour(@village, @route(plot), feeds, start, until, max(wanted - draining, 1))
     ending = Ending { end, poured, next: @next_turn(end, after: plot) }
@@ -476,6 +511,7 @@ fn Layout.fill(edit self, plot: Size, ditch: Size) {
 
   start = @timetable.end
   end = start + @village.ditches[ditch].fill_minutes
+  proof channel.brings_at_most_the_peak(@village.channel, start, end)
   @timetable.add(end, :filling(plot, ditch))
   @wet.push(WetDitch { ditch, water: @village.channel.water_between(start, end) })
 }
@@ -496,6 +532,8 @@ fn Layout.end_turn(
   proved require poured
     == arrives_between(@village, @route(plot), @timetable.end, end)
       + fed(feeds, end - @timetable.end)
+  proved require not @would_jump_ahead(plot)
+  proved require plot != @first_crop or not @village.is_crop(plot) or @owes_the_first_crop()
   proved require @received[plot] + poured <= max(@dues[plot], @storage(plot)) + @peak_minute
   claim @timetable.end == end > old @timetable.end and @wet == (old @wet)[..kept]
   claim every other in 0..@dues.size {
@@ -512,6 +550,11 @@ fn Layout.end_turn(
     @received[plot] == with_drainage
   }
 
+  // Shutting its gate early never leaves a crop short.
+  claim if @village.is_crop(plot) and with_drainage >= @dues[plot] {
+    @received[plot] >= @dues[plot]
+  }
+
   minutes = end - @timetable.end
   releases = outlets.releases(@village, feeds, minutes)
   proof outlets.releases_arrive(@village, plot, feeds, minutes, releases)
@@ -519,6 +562,13 @@ fn Layout.end_turn(
 
   room = max(@dues[plot], @storage(plot)) - @received[plot] - poured + @peak_minute
   drainage = at_most(@drainage(plot, kept), room)
+  spec whole = @drainage(plot, kept)
+  prove drainage.water >= min(whole.water, room - @village.channel.peak_minute()) by {
+    if whole.water > room {
+      loses_at_most_a_minute(whole.water, whole.minutes, room, @village.channel.peak_minute())
+    }
+  }
+
   total = @received[plot] + poured + drainage.water
   spilled = if @village.has_outlet(plot) { max(total - @storage(plot), 0) } else { 0 }
   @wet.truncate(kept)
@@ -582,6 +632,7 @@ fn Layout.drainage(self, plot: Size, kept: Size) -> Drainage {
   proved require kept <= @wet.size
   claim result.ditches == @wet[kept..].map(wet => wet.ditch)
   claim if kept == @wet.size { result.water == 0 }
+  claim result.water <= result.minutes * @village.channel.peak_minute()
   claim result.minutes == shut.sum(wet => drain_minutes(@village, wet))
   claim result.water
     == left_after(@village.ditches, @route(plot), shut.sum(wet => given_back(@village, wet)))
@@ -590,14 +641,27 @@ fn Layout.drainage(self, plot: Size, kept: Size) -> Drainage {
   for at, wet in @wet[kept..] {
     invariant minutes == shut[..at].sum(each => drain_minutes(@village, each))
     invariant water == shut[..at].sum(each => given_back(@village, each))
+    invariant water <= minutes * @village.channel.peak_minute()
 
     ditch = @village.ditches[wet.ditch]
+    proof drains_no_faster_than_it_filled(
+      wet.water,
+      ditch.drain_minutes,
+      ditch.fill_minutes,
+      @village.channel.peak_minute(),
+    )
     ditches.push(wet.ditch)
     minutes += ditch.drain_minutes
     water += part_of(wet.water, ditch.drain_minutes, ditch.fill_minutes)
   }
 
   Drainage { ditches, minutes, water: @village.after_seepage(water, @route(plot)) }
+}
+
+proof fn drains_no_faster_than_it_filled(water: Int, drain: Int, fill: Int, peak: Int) {
+  require 0 <= water <= fill * peak and drain >= 0 and fill > 0
+
+  claim water * drain / fill <= drain * peak
 }
 
 // Shuts the plot's gate early if it would otherwise take more than `room`. Without that, a small
@@ -613,9 +677,22 @@ fn at_most(take drainage: Drainage, room: Int) -> Drainage {
       and result.water == (old drainage).water * result.minutes / (old drainage).minutes
   }
 
+  claim if (old drainage).water > room {
+    result.minutes == (old drainage).minutes * room / (old drainage).water
+  }
+
   if drainage.water <= room { return drainage }
   minutes = part_of(drainage.minutes, room, drainage.water)
   Drainage { ..drainage, minutes, water: part_of(drainage.water, minutes, drainage.minutes) }
+}
+
+// Rounding down to whole minutes of drainage loses no more than one of them brings.
+proof fn loses_at_most_a_minute(water: Int, minutes: Int, room: Int, peak: Int) {
+  require 0 <= room < water <= minutes * peak and minutes >= 0
+
+  claim minutes > 0 and water * (minutes * room / water) / minutes >= room - peak
+
+  prove water * (minutes * room / water) >= minutes * (room - peak)
 }
 
 fn part_of(amount: Int, part: Int, whole: Int) -> Int {

@@ -52,6 +52,8 @@ pub fn unevenness(village: Village, timetable: Timetable) -> F64 {
 
 // A pond's share brings no night duty.
 pub fn shares_by_household(village: Village) -> List<Int> {
+  claim every held in result { held >= 0 }
+
   var shares = List.filled(village.households.size, 0)
   for plot, holding in village.holdings {
     if not village.is_pond(plot) { shares[holding.household] += holding.plot.share }
@@ -65,28 +67,36 @@ pub fn shares_by_household(village: Village) -> List<Int> {
 // an hour of `duty`, which counts the pond's nights too. Of the rest, that's the one furthest
 // behind.
 pub fn is_stuck(village: Village, household: Size, timetable: Timetable, duty: [Size]) -> Bool {
-  worked = village.households.map(each => each.night_minutes)
-  ahead = lead(village, household, worked)
-  gain = lead(village, household, minutes_by_household(village, timetable))
-  furthest_behind = pond_duty.least_for_each_share(worked, shares_by_household(village))
-  behind = if ahead < 0.0 { household } else { furthest_behind else return false }
-  ahead.abs() > F64(minutes_per_day - village.channel.daylight_minutes())
-    and ahead * gain > 0.0
-    and duty[behind] < minutes_per_hour
-}
-
-// How far these minutes put a household ahead of the rest, share for share, counted for whichever
-// has fewer shares.
-fn lead(village: Village, household: Size, minutes: [Size]) -> F64 {
-  shares = shares_by_household(village)
-  (own_shares, other_shares) = (shares[household], shares.sum() - shares[household])
-  var others = 0
-  for at, held in shares {
-    if held > 0 and at != household { others += minutes[at] }
+  claim if result {
+    any each in village.households { each.night_minutes > 0 }
   }
 
-  gap = F64(minutes[household]) * F64(other_shares) - F64(others) * F64(own_shares)
-  gap / F64(max(own_shares, other_shares))
+  shares = shares_by_household(village)
+  worked = village.households.map(each => each.night_minutes)
+  ahead = lead(shares, household, worked)
+  gain = lead(shares, household, minutes_by_household(village, timetable))
+  furthest_behind = pond_duty.least_for_each_share(worked, shares) else return false
+  behind = if ahead < 0 { household } else { furthest_behind }
+
+  // The gap is counted in the minutes of whichever side has fewer shares.
+  night = minutes_per_day - village.channel.daylight_minutes()
+  a_night_apart = i128(night * max(shares[household], shares.sum() - shares[household]))
+  is_widened = (ahead > a_night_apart and gain > 0) or (ahead < -a_night_apart and gain < 0)
+  is_widened and duty[behind] < minutes_per_hour
+}
+
+// How many more of these minutes a household has for each share than the rest do, times the shares
+// of both.
+fn lead(shares: [Int], household: Size, minutes: [Size]) -> i128 {
+  claim if minutes.all(each => each == 0) { result == 0 }
+
+  var ahead: i128 = 0
+  for other, held in shares {
+    if held == 0 { continue }
+    ahead += i128(minutes[household]) * i128(held) - i128(minutes[other]) * i128(shares[household])
+  }
+
+  ahead
 }
 
 // The fields and gardens of households that are more than a night behind, and whose turns this

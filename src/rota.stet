@@ -1,5 +1,6 @@
 // Plans a cycle: chooses who goes first, and finds the most that a share can be worth.
 import ./ditch_rules
+import ./first_crop_rules { goes_first }
 import ./layout { Arrangement, OutOfTime }
 import ./night_duty
 import ./pond_duty { PondNight }
@@ -31,6 +32,7 @@ Unreachable is Shown {
 spec fn keeps_the_rules(village: Village, rota: Rota) -> Bool {
   covers_the_cycle(village, rota)
     and (every plot in 0..village.holdings.size { rota.arrangement.order.has(plot) })
+    and goes_first(village, rota.arrangement.first_crop, rota.timetable.slots)
     and is_fair(village, rota)
     and promises_only_what_comes(village, rota)
     and pond_rules.follows_the_ponds(village, rota.arrangement.opens_outlets, rota.timetable.slots)
@@ -38,6 +40,14 @@ spec fn keeps_the_rules(village: Village, rota: Rota) -> Bool {
     and ditch_rules.follows_the_water(village, rota.timetable.slots)
     and ditch_rules.wet_after(village, rota.timetable.slots).size == 0
     and every slot in rota.timetable.slots { layout.is_charged_for_its_own_minutes(village, slot) }
+}
+
+// The rota's first crop is the village's. It can be set aside, but only once some night work has
+// been recorded, and then no other takes its place.
+spec fn keeps_the_agreement(village: Village, rota: Rota) -> Bool {
+  rota.arrangement.first_crop == village.first_crop
+    or (rota.arrangement.first_crop is none
+      and any household in village.households { household.night_minutes > 0 })
 }
 
 spec fn covers_the_cycle(village: Village, rota: Rota) -> Bool {
@@ -136,6 +146,7 @@ pub fn plan(village: Village) -> Rota {
   claim if succeeds { keeps_the_rules(village, result) }
   claim if succeeds { holds_nothing_back(village, result) }
   claim if succeeds { no_higher_percent_fits(village, result) }
+  claim if succeeds { keeps_the_agreement(village, result) }
   claim if succeeds {
     costs_at_most_a_tenth(village, village.first_crop, crop_water(village, result))
   }
@@ -172,7 +183,10 @@ fn with_first_crop_set_aside(village: Village, agreed: Rota, least_due: Int) -> 
   claim if result is some(rota) { keeps_the_rules(village, rota) }
   claim if result is some(rota) { holds_nothing_back(village, rota) }
   claim if result is some(rota) { crop_water(village, rota) >= least_due }
-  claim if result is some(rota) { rota.arrangement.first_crop is none }
+  claim if result is some(rota) {
+    rota.arrangement.first_crop is none and keeps_the_agreement(village, rota)
+  }
+
   claim if result is some(rota) {
     costs_at_most_a_tenth(village, none, crop_water(village, rota))
   }
@@ -267,6 +281,9 @@ fn with_call_out(village: Village, rotated: Rota, least_due: Int) -> Rota? {
   claim if result is some(rota) { keeps_the_rules(village, rota) }
   claim if result is some(rota) { holds_nothing_back(village, rota) }
   claim if result is some(rota) { crop_water(village, rota) >= least_due }
+  claim if result is some(rota) {
+    rota.arrangement.first_crop == rotated.arrangement.first_crop
+  }
 
   first_crop = rotated.arrangement.first_crop
   from_dusk = night_duty.overdue_plots(village, rotated.timetable, first_crop)
@@ -316,6 +333,7 @@ fn order_from(village: Village, first_crop: Size?, first: Size) -> List<Size> {
 fn plan_from(village: Village, first_crop: Size?, first: Size, opens_outlets: Bool) -> Rota {
   claim if succeeds { keeps_the_rules(village, result) }
   claim if succeeds { holds_nothing_back(village, result) }
+  claim if succeeds { result.arrangement.first_crop == first_crop }
 
   order = order_from(village, first_crop, first)
   plan_in_order(village, order, opens_outlets, first_crop: first_crop) catch OutOfTime(late) {
@@ -405,6 +423,7 @@ fn plan_in_order(
   proved require every plot in 0..village.holdings.size { order.has(plot) }
   claim if succeeds { keeps_the_rules(village, result) }
   claim if succeeds { holds_nothing_back(village, result) }
+  claim if succeeds { result.arrangement.first_crop == first_crop }
 
   var arrangement = Arrangement {
     order: copy order,

@@ -65,6 +65,7 @@ pub type Village {
   pub readonly ditch_routes: List<List<Size>> = [],  // Each ends with the ditch itself.
   pub readonly first_crop: Size? = none,             // the field or garden that has the first water
 }
+  claim if @first_crop is some(plot) { @is_crop(plot) }
 
 pub type Problem =
   | name_is_taken(Text)
@@ -163,6 +164,10 @@ fn Village.route_through(self, source: Str?) -> List<Size> {
 }
 
 pub fn Village.is_pond(self, plot: Size) -> Bool { @holdings[plot].plot.kind == :pond }
+
+pub spec fn Village.is_crop(self, plot: Int) -> Bool {
+  0 <= plot < @holdings.size and @holdings[plot].plot.kind != :pond
+}
 
 pub fn Village.has_outlet(self, plot: Size) -> Bool { @holdings[plot].plot.outlet is not none }
 
