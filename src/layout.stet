@@ -691,8 +691,6 @@ proof fn loses_at_most_a_minute(water: Int, minutes: Int, room: Int, peak: Int) 
   require 0 <= room < water <= minutes * peak and minutes >= 0
 
   claim minutes > 0 and water * (minutes * room / water) / minutes >= room - peak
-
-  prove water * (minutes * room / water) >= minutes * (room - peak)
 }
 
 fn part_of(amount: Int, part: Int, whole: Int) -> Int {

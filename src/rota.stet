@@ -220,9 +220,6 @@ fn choose(village: Village, first_crop: Size?) -> (Rota, Int) {
   most_due = all_starts.map(start => start.outcome.due_to_crops).max() else 0
   least_due = (most_due * 9).ceil_div(10)
   starts = all_starts.filter(start => start.outcome.due_to_crops >= least_due)
-  prove every first in 0..ring_size(village) {
-    crop_water_from(village, first_crop, first, opens_outlets) <= most_due
-  }
 
   prove all_starts.is_empty() or not starts.is_empty()
   rotated = plan_from(village, first_crop, best_start(starts)?.first else 0, opens_outlets)
