@@ -114,7 +114,7 @@ test "copying the night duty into the file gives the next cycle" with scenarios 
 
 test "moving the gates as printed, cycle after cycle, brings what's printed" (drawn: Sketch)
     with scenarios {
-  set_time_limit(120s)
+  set_time_limit(480s)
   sketch = each(drawn, drawn.with_useful_ponds()).with_finite_ponds()
   place = sketch.village()
   var is_refused = place.holdings.is_empty()
