@@ -46,13 +46,23 @@ fn main() {
     meltwater.carry_forward(edit place, planned)
     Console.print("Stored {place.holdings[1].stored}")
   }
+
+  place.add_plot(Plot { name: "Herbs", kind: :garden, share: 1 }, "Nunnery")
+  place.set_first_crop("Herbs")
+  place.set_first_crop("Zing") catch e { Console.print("{e}") }
+  for _ in 0..2 {
+    planned = meltwater.plan(place)
+    Console.print("First {place.holdings[meltwater.moves(place, planned)[0].plot].plot.name}")
+    meltwater.carry_forward(edit place, planned)
+  }
 }
 END
 
 # Each has half of the 1,400 minutes that the filling leaves, and they take turns to go first.
 # Then the pond is opened at 04:20 by whoever watered by day, and shut at dawn by its holder.
-# Last, a field and a pond with an outlet each have half of what's stored and what comes. In the
+# Next, a field and a pond with an outlet each have half of what's stored and what comes. In the
 # second cycle the field's turn is too short to empty the pond, which is then filled to its room.
+# Last, a garden is named to go first, and the pond can't be.
 stet run > printed
 diff - printed <<'END'
 Peas 420000000
@@ -63,4 +73,7 @@ Let out 216000000
 Stored 540000000
 Let out 402000000
 Stored 600000000
+no field or garden named Zing has been listed yet
+First Herbs
+First Herbs
 END
