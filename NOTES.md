@@ -53,7 +53,8 @@
   that pond already holds for each of its own, unless it's full.
 - In the library too, a pond with an outlet has to have a room.
 - Outlets add turns, so the slowest villages of 300 plots take 10 to 15 seconds, as when 150 of them
-  are small ponds that are emptied each day and filled each night.
+  are small ponds that are emptied each day and filled each night. A cycle that may set the first
+  crop aside is planned both ways, which takes twice as long.
 - The whole channel goes to one plot at a time, so the whole village bears seepage and filling.
 - Turns go from head to tail, one branch at a time, in the file's order. Ponds come last.
 - A first crop is taken out of the ring, and the rest may begin at any plot. Rule 7's tenth is
@@ -111,7 +112,8 @@
 - "The first pond whose gates move that night" is the one with the earliest move, and not the one
   that's listed first.
 - Pond nights are handed out once the turns are settled, and change no time or amount in their own
-  cycle. Once they're in the `worked` lines, later rotas make up for them like any night work.
+  cycle, except that one can let a first crop keep its place. Once they're in the `worked` lines,
+  later rotas make up for them like any night work.
 - If a pond's ditches drain for so long that a gate is moved in a night after the cycle's end, it's
   a pond night of the older cycle. The next rota may name another household for its own moves then.
 - Crops keep their order, so if the next can't fill its ditches before the water stops, those behind
