@@ -107,7 +107,30 @@ test "in a shortage the pond has its share, in the last night" {
 
 // Giving everybody almost nothing would be fair too, and so would refusing to plan.
 test "in a shortage, a steady channel is idle only for minutes too few to share" (sketch: Sketch) {
-  place = Sketch { ..sketch, days: 3, spells: [] }.village()
+  expect_too_few_idle_minutes_to_share(Sketch { ..sketch, days: 3, spells: [] }.village())
+}
+
+// A minute more for Herbs lets out 1,153 L, which takes seven to put back, and only six are left.
+test "a few minutes are idle if they're too few to put back what an outlet would let out" {
+  var place =
+    Village(Channel { ..steady_channel(days: 3), night: channel.Night { dusk: 0, dawn: 1 } })
+  place.add_ditch(ditch("Upper", 1))
+  place.add_ditch(ditch("Leaky", 2, seepage: 584), "Upper")
+  place.add_ditch(ditch("Long", 67, seepage: 292), "Leaky")
+  place.add_plot(
+    village.Plot { ..pond("Zing", share: 2, liters: 266_512), outlet: 19_224 },
+    "Nunnery",
+    "Long",
+  )
+  place.set_stored(0, 118_449_000)
+  place.add_plot(field("Herbs", liters: 143_857), "Nunnery", "Long")
+  place.add_plot(pond("Tank", liters: 1777), "Nunnery", "Upper")
+  place.add_plot(pond("Tso", share: 4, liters: 454_657), "Nunnery", "Long")
+  expect plan(place).timetable.slots.last()?.start == 3 * 1440 - 6
+  expect_too_few_idle_minutes_to_share(place)
+}
+
+fn expect_too_few_idle_minutes_to_share(place: Village) {
   rota = plan(place)
 
   // If only a pond is short, nights may be quiet, and one that's too brief to fill its ditch is
@@ -116,9 +139,22 @@ test "in a shortage, a steady channel is idle only for minutes too few to share"
   if crops.all(plot => plot.need == shares.due(plot, rota.level)) { return }
 
   // One more milliliter for each share would take at most this long.
-  var step = place.holdings.sum(
+  extra = place.holdings.map(
     holding => holding.plot.share.ceil_div(place.after_seepage(600_000, holding.route))
   )
+  var step = extra.sum()
+
+  // What a pond lets out in the crops' extra minutes has to be put back.
+  for account in rota.pond_accounts {
+    if account.lets_out == 0 { continue }
+    pond = place.holdings[account.pond]
+    var let_out = 0
+    for plot, minutes in extra {
+      if place.serves(account.pond, plot) { let_out += minutes * pond.plot.outflow() }
+    }
+
+    step += let_out.ceil_div(place.after_seepage(600_000, pond.route))
+  }
 
   // A pond that holds just enough has no turn, and its ditches would have to be filled for one.
   for account in rota.pond_accounts {
