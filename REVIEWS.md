@@ -102,3 +102,88 @@ README.md or NOTES.md allows each of these, but they could hurt.
 6. **A small village can be slow.** One of four plots took 36 seconds. It had shares of 1 and
    10,000, and a ditch that fills in 400 minutes and loses 90%. NOTES.md gives the rule, but none of
    its examples is like that.
+
+## 2027-01-08, a second look
+
+I looked where the review above didn't, with about 150,000 generated villages through the command. I
+followed night duty over seasons of 40 to 60 cycles. I changed one thing at a time (more flow, a
+fuller pond, a smaller need, a shorter filling, another day, the order of the lines, an outlet) and
+compared the water and the nights. I looked for a refusal partway through a season, and timed long
+chains of ditches and cycles of up to 120 days. I saw no panic and no such refusal. With no `first`
+line, 20,000 villages with five different nights printed just what they did before the ticket. The
+library's own calls I only read. I found two more bugs. The code hasn't changed since the two above.
+
+### Bug 3: one household is out every night, though sharing the nights would cost no water
+
+    cycle: 1 day
+    night: 20:00 to 06:00
+    flow: 0 0 0 0 0 0 0 0 6 7 9 12 15 18 21 23 24 23 21 18 15 13 0 0
+    ditch Yura: from channel, fill 90 min, drain 0 min, seepage 0%
+    field Barley: holder Stanzin, from Yura, share 5
+    field Oats: holder Stanzin, from channel, share 3
+    field Mustard: holder Dolma, from channel, share 4
+
+**Right answer:** with `--cycles 60`, Stanzin has some of the nights, and by his shares two in three.
+Rule 6, which must always hold, is that night work goes round as far as rule 7's tenth allows. Here
+it's free: Barley, Mustard and then Oats puts Stanzin out, and a share is worth the same 64,524 L.
+With the last two lines swapped, the program prints that very rota, and gives him 40 of the 60 nights.
+
+**It printed** `worked Dolma: 119 min` in all 60 cycles, and never a minute for Stanzin, with no
+warning. NOTES.md admits that a call-out "isn't tried again with fewer plots", but rule 6 and
+README.md excuse this only where it would cost water. It's rare: 8 of 12,000 generated villages kept
+a household in for 30 cycles while another was out, and rule 7 may excuse some of those.
+
+### Bug 4: a second outlet puts a household out for five whole nights
+
+    cycle: 7 days
+    night: 20:00 to 06:00
+    flow: 10 10 10 10 10 10 10 10 10 10 10 10 10 10 10 10 10 10 10 10 10 10 10 10
+    ditch Yura: from channel, fill 60 min, drain 0 min, seepage 0%
+    field Barley: holder Dolma, from Yura, share 3, need 4400000 L
+    pond Zing: holder Nunnery, from Yura, share 1, room 2000000 L, outlet 10 L/s
+    pond Tso: holder Nunnery, from channel, share 1, room 100000 L, outlet 10 L/s
+
+**Right answer:** Barley has all that it needs by day, and the only night duty is five pond nights,
+`worked Dolma: 300 min`. That's the rota with Tso's `outlet 10 L/s` taken away, and it still works
+with that outlet left shut. NOTES.md says that crops which can get all that they need "work as few
+nights as that takes", and the ticket that "nobody is called out when the days are enough".
+
+**It printed** one turn of 122 hours for Barley, through five nights, with neither outlet ever
+opened: `worked Dolma: 3000 min`. All that it gains is 600 L in Zing. Later cycles are fine. This is
+kin to bug 2, but costs nights and not water, and needs no dry hours. The better rota keeps one
+outlet shut while another runs, which README.md's rule for outlets doesn't allow, so the owner may
+have to choose between the two rules. It's rare among 40,000 generated villages of all kinds (one),
+but not among those of this shape (291 of 8,000).
+
+### For the owner to decide
+
+README.md or NOTES.md allows each of these, or nearly, but they could hurt.
+
+7. **With a first crop, a pond can keep the nights uneven for good.** This is NOTES.md's second
+   question. Take village J with no needs, and add
+   `pond Zing: holder Nunnery, from channel, share 1, room 100000 L, outlet 10 L/s`. Over 40 cycles
+   Dolma works 17,358 minutes and the Nunnery 2,400, on equal shares, and nothing warns of it.
+   Without `first: Herbs` it's 9,880 and 9,878.
+8. **Sharing the nights can cost one field far more than a tenth.** Rule 7 counts the crops together,
+   and those that have their need bear little of it. Here Barley gets 72,390 L in cycles 1 and 2,
+   and 49,020 L in cycle 3, which is a third less, just when Dolma is also out at night:
+
+       cycle: 1 day
+       night: 20:00 to 06:00
+       flow: 10 10 0 0 0 0 0 0 0 0 10 10 10 10 10 10 10 10 10 10 10 10 10 10
+       ditch Yura: from channel, fill 45 min, drain 0 min, seepage 5%
+       field Barley: holder Dolma, from Yura, share 1
+       field Peas: holder Tashi, from channel, share 4, need 184000 L
+       field Oats: holder Stanzin, from Yura, share 2, need 86000 L
+       field Mustard: holder Stanzin, from channel, share 4, need 198000 L
+
+9. **In a shortage, a crop is watered all night while a pond fills all day.** Take 2 days at a steady
+   10 L/s, with one field that has no `need` and one pond with room for 900,000 L, a share each.
+   The field has the first 24 hours, for `worked Dolma: 600 min`, and the pond the second. If the
+   pond took the nights, the field could have the same water by day.
+10. **Getting up to shut a gate after drainage earns nothing.** At a steady 10 L/s, a field that needs
+    500,000 L behind a ditch with `fill 240 min, drain 240 min` has its gate shut at 23:54. The rota
+    ends "Nobody waters at night". The same move for a pond would count as an hour.
+11. **300 plots along one ditch are slower than NOTES.md's "10 to 15 seconds".** README.md says to
+    list such a ditch as stretches. I gave each plot its own stretch of 2 minutes, with 30 days and
+    nine dry hours in each. A cycle took 23 seconds, and 41 when it set a first crop aside.
