@@ -664,3 +664,62 @@ test "the keeper is told of a cycle that sets the first crop aside" with scenari
     }
   })
 }
+
+const village_l = channel_lines + """
+  ditch Yura: from channel, fill 60 min, drain 0 min, seepage 0%
+  field Barley: holder Dolma, from Yura, share 1, need 144000 L
+  field Peas: holder Tashi, from Yura, share 1, need 144000 L
+  field Oats: holder Stanzin, from channel, share 1, need 180000 L
+  worked Dolma: 1000 min
+
+  """
+
+test "a `worked` line sends nobody out when the days are enough" with scenarios {
+  behind_barley = village_l + "first: Barley\nworked Stanzin: 1000 min\n"
+  openings: List<Text> = [
+    "Day 1 06:00 Dolma opens Yura ditch fills for 1 h",
+    "Day 1 07:00 Dolma opens Barley 144,000 L in 4 h",
+    "Day 1 11:00 Tashi opens Peas 144,000 L in 4 h",
+    "Day 1 15:00 Stanzin opens Oats 180,000 L in 5 h",
+    "Night 1 20:00 idle for 10 h",
+  ]
+  with_tool(() => {
+    for input in [village_l, behind_barley] {
+      lines = lines_of(input, cycles: 3)
+      expect lines.count(line => line.ends_with("Every plot gets what it needs.")) == 3
+      expect lines.count(line => line == "Nobody waters at night.") == 3
+    }
+
+    expect openings_in(lines_of(behind_barley, cycles: 3)) == openings + openings + openings
+  })
+}
+
+test "nor does it when the days are enough only with an outlet" with scenarios {
+  village_m = """
+    cycle: 2 days
+    night: 20:00 to 06:00
+    flow: 9 8 7 6 0 0 0 0 0 7 9 12 15 18 21 23 24 23 21 18 15 13 11 10
+    ditch Upper: from channel, fill 45 min, drain 45 min, seepage 5%
+    ditch Lower: from channel, fill 45 min, drain 22 min, seepage 10%
+    ditch Spur: from Upper, fill 20 min, drain 0 min, seepage 20%
+    field Barley: holder Dolma, from Upper, share 3, need 410000 L
+    field Mustard: holder Dolma, from Spur, share 2, need 399000 L
+    field Peas: holder Tashi, from Lower, share 3, need 132000 L
+    field Oats: holder Stanzin, from Upper, share 3, need 355000 L
+    pond Zing: holder Dolma, from channel, share 2, room 675000 L, outlet 10 L/s
+    worked Dolma: 3000 min
+    """
+  timetable = meltwater.plan(meltwater.parse(village_m)).timetable
+  for plot, need in [410_000, 399_000, 132_000, 355_000] {
+    expect timetable.received_by(plot) >= need * 1000
+  }
+
+  with_tool(() => {
+    lines = lines_of(village_m)
+    expect openings_in(lines)
+      .filter(line => line.starts_with("Night"))
+      .all(line => line.contains("opens Zing") or line.contains("idle"))
+    expect lines.filter(line => line.starts_with("worked"))
+      == ["worked Tashi: 60 min", "worked Stanzin: 60 min"]
+  })
+}
