@@ -303,7 +303,6 @@ test "more water is passed over only for more even nights, and never over a tent
   set_time_limit(120s)
   var place = each(sketch, sketch.on_afternoon_water()).village()
   crops = place.plots_head_to_tail().filter(plot => not place.is_pond(plot))
-  ponds = place.plots_head_to_tail().filter(plot => place.is_pond(plot))
   rounding = 1e-6
 
   // If one household has been out far more than the rest, some of them are called out at dusk.
@@ -313,21 +312,9 @@ test "more water is passed over only for more even nights, and never over a tent
 
   for _ in 0..3 {
     chosen = plan(place) catch Unreachable(_) { return }
-    for first in 0..crops.size {
-      first_crop = chosen.arrangement.first_crop
-      ring = crops[first..] + crops[..first]
-      order = ring.filter(plot => plot == first_crop)
-        + ring.filter(plot => plot != first_crop)
-        + copy ponds
-      other = plan_in_order(
-        place,
-        order,
-        chosen.arrangement.opens_outlets,
-        first_crop: first_crop,
-      ) catch OutOfTime(_) {
-        continue
-      }
-
+    for other in ring_rotas(
+      place, chosen.arrangement.first_crop, chosen.arrangement.opens_outlets,
+    ) {
       expect 10 * due_to_crops(place, chosen) >= 9 * due_to_crops(place, other)
       expect due_to_crops(place, chosen) >= due_to_crops(place, other)
         or spread_after(place, chosen) < spread_after(place, other) + rounding
@@ -493,4 +480,57 @@ test "the first crop begins as soon as it can, and is done before any other crop
   var followed = turns.filter_map(span => ring.find(span.0))
   followed.dedup()
   expect followed == List.filled_by(ring.size, at => (followed[0] + at) % ring.size)
+}
+
+// The rota for each order of the ring, behind any first crop, in which every plot is reached.
+fn ring_rotas(place: Village, first_crop: Size?, opens_outlets: Bool) -> List<Rota> {
+  crops = place.plots_head_to_tail().filter(plot => not place.is_pond(plot))
+  ponds = place.plots_head_to_tail().filter(plot => place.is_pond(plot))
+  var rotas = List<Rota>()
+  for first in 0..crops.size {
+    ring = crops[first..] + crops[..first]
+    order =
+      ring.filter(plot => plot == first_crop) + ring.filter(plot => plot != first_crop) + copy ponds
+    rota = plan_in_order(place, order, opens_outlets, first_crop: first_crop) catch OutOfTime(_) {
+      continue
+    }
+
+    rotas.push(rota)
+  }
+
+  rotas
+}
+
+fn meets_every_need(place: Village, rota: Rota) -> Bool {
+  place.holdings.all(
+    holding => holding.plot.kind == :pond
+      or holding.plot.need == shares.due(holding.plot, rota.level)
+  )
+}
+
+// The nights in which a crop is watered, or a ditch is filled for one, found a minute at a time.
+fn nights_out(place: Village, rota: Rota) -> Size {
+  var nights = Set<Int>()
+  for slot in rota.timetable.slots {
+    plot = match slot.use {
+      :idle => continue
+      :filling(plot, _) => plot
+      :watering(turn) => turn.plot
+    }
+
+    for minute in slot.start..slot.end {
+      if not place.is_pond(plot) and ground.is_dark(place, minute) { nights.add(minute / 1440) }
+    }
+  }
+
+  nights.size
+}
+
+test "if any order meets every need by day, nobody waters at night" {
+  set_time_limit(120s)
+  place = samples.everyday_village(each(0..1500))
+  others = ring_rotas(place, place.first_crop, true) + ring_rotas(place, place.first_crop, false)
+  if others.any(other => meets_every_need(place, other) and nights_out(place, other) == 0) {
+    expect meets_every_need(place, plan(place)) and nights_out(place, plan(place)) == 0
+  }
 }

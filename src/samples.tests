@@ -1,4 +1,5 @@
 // Small villages for the tests of every module.
+import random
 import ./channel { Channel, Days, Flow, Hour, Night }
 import ./village { Ditch, FillMinutes, Kind, Outflow, Plot, Seepage, Share, Village }
 
@@ -183,4 +184,57 @@ pub fn Sketch.with_useful_ponds(self) -> Sketch {
 fn source_name(choice: Small, ditches: Size) -> Text? {
   at = choice % (ditches + 1)
   if at == ditches { none } else { "ditch {at}" }
+}
+
+// A village of everyday sizes, partway through a season. Unlike a sketch's, its needs are near what
+// the days can bring, so the order, the outlets and the `worked` lines often decide the nights.
+pub fn everyday_village(seed: Int) -> Village {
+  var rng = random.new(u64(seed))
+  days = Days(1 + rng.below(3))
+  var stream = match rng.below(4) {
+    0 => steady_channel(days)
+    1 => afternoon_channel(days)
+    else => melting_channel(days, freezes: rng.below(2) == 0)
+  }
+
+  if rng.below(3) == 0 {
+    dry_from = rng.below(24)
+    for hour in dry_from..dry_from + 4 { stream.flow_by_hour[hour % 24] = 0 }
+  }
+
+  var place = Village(stream)
+  for at in 0..rng.below(4) {
+    fill = 10 + rng.below(120)
+    dug = ditch("ditch {at}", fill, rng.below(2) * rng.below(fill), rng.below(300))
+    place.add_ditch(dug, source_name(rng.below(10), at)) catch e { panic("{e}") }
+  }
+
+  (crops, ponds, is_short) = (1 + rng.below(5), rng.below(3), rng.below(3) == 0)
+  liters_each = stream.water_between(0, days * 1440) / 1000 / (crops + ponds)
+  for at in 0..crops + ponds {
+    (share, liters) = (1 + rng.below(5), liters_each * (10 + rng.below(110)) / 100)
+    plot = if at < crops {
+      field("plot {at}", share, if is_short { none } else { some(liters) })
+    } else if rng.below(4) == 0 {
+      pond("plot {at}", share, liters)
+    } else {
+      pond_with_outlet("plot {at}", liters, 1 + rng.below(15), share)
+    }
+
+    source = source_name(rng.below(10), place.ditches.size)
+    place.add_plot(plot, "house {rng.below(3)}", source) catch e { panic("{e}") }
+    if place.has_outlet(at) {
+      place.set_stored(at, rng.below(2) * rng.below(liters) * 1000)
+    }
+  }
+
+  for household in 0..place.households.size {
+    place.add_night_minutes(household, rng.below(2) * rng.below(6000))
+  }
+
+  if rng.below(4) == 0 {
+    place.set_first_crop("plot {rng.below(crops)}") catch e { panic("{e}") }
+  }
+
+  place
 }
