@@ -28,6 +28,8 @@
 10. The crop that we name as first has had its turn before any other crop is watered, in every cycle
     but those in which that would break rule 6. Going first brings it no extra water: rule 3 holds
     for it too.
+11. If some order of the ring, behind any first crop, gives every crop its need by day, nobody waters
+    at night, whatever the `worked` lines say.
 
 ## Other rules
 - Shares divide the water that arrives, and no plot is due more than it needs.
@@ -42,7 +44,6 @@
   the rest follow from head to tail.
 - An outlet stays open from one crop's turn to the next, if it serves both and no ditch is filled
   between them. It's shut by the holder of the last crop that it served.
-- In a cycle whose outlets stay shut because the days are enough, nobody is called out at dusk.
 - Seepage is taken from the channel's water and from each outlet's separately, rounding down to a
   milliliter in each minute.
 - In a village with an outlet, a pond that can't begin doesn't hold up the other ponds in a quiet

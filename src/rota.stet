@@ -225,8 +225,8 @@ fn choose(village: Village, first_crop: Size?) -> (Rota, Int) {
   rotated = plan_from(village, first_crop, best_start(starts)?.first else 0, opens_outlets)
   prove crop_water(village, rotated) >= least_due
 
-  // The outlets are kept shut only because nobody need be out at night, so nobody is called out.
-  if not opens_outlets { return (rotated, least_due) }
+  // A call-out shares the nights that have to be worked, so there's none if the days are enough.
+  if Outcome(village, rotated).is_done_by_day { return (rotated, least_due) }
   moved = with_call_out(village, rotated, least_due) else return (rotated, least_due)
 
   // Beginning at another plot may even the nights out as well, and cost less water.
@@ -360,8 +360,9 @@ fn starts_that_fit(village: Village, first_crop: Size?, opens_outlets: Bool) -> 
   starts
 }
 
-// Night work comes first, and where that's equal, more water is better. But wasting the night's
-// water would ease the strain too, so a start that's outdone is never chosen.
+// A start that meets every need by day is best. Otherwise night work comes first, and where that's
+// equal, more water is better. But wasting the night's water would ease the strain too, so a start
+// that's outdone is never chosen.
 fn best_start(starts: [Start]) -> Start? {
   claim if result is some(best) {
     any start in starts { identical(start, best) }
@@ -375,21 +376,32 @@ fn best_start(starts: [Start]) -> Start? {
   }
 
   worthwhile = starts.filter(start => not starts.any(other => other.outcome.outdoes(start.outcome)))
-  worthwhile.min_by(start => (start.outcome.strain, -start.outcome.level))
+  worthwhile.min_by(start => {
+    (not start.outcome.is_done_by_day, start.outcome.strain, -start.outcome.level)
+  })
 }
 
 // What rotas are compared by.
-type Outcome { level: Level, due_to_crops: Int, strain: F64, unevenness: F64 }
+type Outcome {
+  level: Level,
+  due_to_crops: Int,
+  is_done_by_day: Bool,  // Every crop has its need, with no night work.
+  strain: F64,
+  unevenness: F64,
+}
 
 fn Outcome.new(village: Village, rota: Rota) -> Outcome {
   claim result.due_to_crops == crop_water(village, rota)
 
+  minutes = night_duty.minutes_by_household(village, rota.timetable)
+  meets_needs = level_that_satisfies_crops(village) is some(enough) and rota.level >= enough
   Outcome {
     level: rota.level,
     due_to_crops: village.holdings.sum(holding => {
       if holding.plot.kind == :pond { 0 } else { shares.due(holding.plot, rota.level) }
     }),
-    strain: night_duty.strain(village, night_duty.minutes_by_household(village, rota.timetable)),
+    is_done_by_day: meets_needs and minutes.sum() == 0,
+    strain: night_duty.strain(village, minutes),
     unevenness: night_duty.unevenness(village, rota.timetable),
   }
 }
