@@ -723,3 +723,31 @@ test "nor does it when the days are enough only with an outlet" with scenarios {
       == ["worked Tashi: 60 min", "worked Stanzin: 60 min"]
   })
 }
+
+test "a small first crop keeps its place if its holder would fall behind anyway" with scenarios {
+  lines = (example.utf8() else panic("the example is text")).lines()
+  village_k = lines
+      .filter(line => not line.starts_with("pond"))
+      .join("\n")
+      .replace("need 250000 L", "need 40000 L")
+    + "\nfirst: Nunnery garden\n"
+  with_tool(() => {
+    openings = lines_of(village_k, cycles: 16).filter(line => line.contains("opens Nunnery garden"))
+    expect openings.size == 16 and openings.all(line => line.starts_with("Day 1 06:35 Nunnery"))
+    expect run_command("--cycles 16", input: village_k).stderr == ""
+  })
+}
+
+test "it keeps its place even if its holder then has no nights" with scenarios {
+  village_r = village_j.replace("1 day", "3 days").replace(", need 180000 L", "")
+  with_tool(() => {
+    lines = lines_of(village_r, cycles: 12)
+    expect lines.count(line => line == "Day 1 06:00 Nunnery opens Herbs 72,000 L in 2 h") == 12
+    expect lines.filter(line => line.starts_with("worked"))
+      == List.filled(12, "worked Dolma: 1800 min")
+
+    // With one day and no need, the usual rota lets the Nunnery catch up.
+    told = run_command("--cycles 12", input: j_with_no_needs).stderr.lines()
+    expect told.map(line => line.words().get(2)?.to_int()) == [3, 5, 7, 9, 11]
+  })
+}
