@@ -269,3 +269,31 @@ test "a first crop is set aside for others who are behind, as well as for its ho
   place.set_first_crop("Herbs")
   expect season(place, cycles: 20).all(minutes => minutes > 0)
 }
+
+// By the `worked` lines, how many more minutes this household has for each share than the rest do,
+// times the shares of both.
+fn ahead_of_the_rest(place: Village, household: Size) -> Int {
+  crops = place.holdings.filter(holding => holding.plot.kind != :pond)
+  ours = crops.sum(crop => if crop.household == household { crop.plot.share } else { 0 })
+  theirs = crops.sum(crop => crop.plot.share) - ours
+  var others = Set.of(crops.map(crop => crop.household))
+  others.retain(other => other != household)
+  place.households[household].night_minutes * theirs
+    - others.keys().sum(other => place.households[other].night_minutes) * ours
+}
+
+test "a holder who's behind never loses the first water only to fall further behind" {
+  set_time_limit(120s)
+  var place = samples.everyday_village(each(0..1000))
+  place.set_first_crop("plot 0")
+  holder = place.holdings[0].household
+  for household in 0..place.households.size {
+    if household != holder { place.add_night_minutes(household, 6000) }
+  }
+
+  for _ in 0..3 {
+    before = ahead_of_the_rest(place, holder)
+    set_aside = cycles_set_aside(edit place, 1) catch rota.Unreachable(_) { return }
+    if before < 0 and set_aside == [1] { expect ahead_of_the_rest(place, holder) >= before }
+  }
+}
