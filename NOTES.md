@@ -1,15 +1,11 @@
 # Notes
 
 ## Open questions
-- **Should the first crop go first even when that stops the night work going round?** The ticket
-  says "in every cycle", and doesn't mention rule 6. But a crop that always begins at dawn always
-  has the same hours. In the ticket's village J with no needs, Dolma would be out every night of the
-  season and the Nunnery never. Rule 6 must always hold, so it wins here, and that village's `first`
-  line is set aside in cycles 3, 5, 7 and so on. To have it hold in all of them, say that rule 6
-  gives way to it, or that one household may stand another's night.
-- **Is an hour of night duty in a cycle enough to say that it goes round?** Here it is, so as to set
-  the `first` line aside as seldom as possible. In the example, the garden then goes first in every
-  cycle, and the Nunnery has one pond night of 60 minutes, where its shares would give it about 265.
+- **Should the first crop be set aside for a third household that's as far behind as its holder?**
+  Here it isn't, since the ticket says that a holder who's behind loses its place only if that stops
+  it falling further behind. But if going first keeps both of them in, and the usual rota would put
+  the other out first, neither ever has a night, although they could take turns. The ticket accepts
+  that only of the holder in so many words. It's rare, and src/night_duty.tests has such a village.
 
 ## Rules that must always hold
 1. Every minute of the cycle belongs to exactly one turn, filling or idle spell.
@@ -20,7 +16,8 @@
 4. Water that drains into my plot after the gate closes counts toward my share, and the rota never
    promises water that the channel didn't bring or a pond didn't hold.
 5. If we open and shut the gates as printed, each plot and pond gets what's printed.
-6. Night work goes round as far as rule 7 allows. Where they clash, the water wins.
+6. Night work goes round as far as rule 7 allows. Where they clash, the water wins. It outranks the
+   first crop, unless that crop's holder is behind and would fall further behind anyway.
 7. Sparing or sharing the nights never costs the crops more than a tenth of their water.
 8. Whoever gets up for the pond is credited for it, and that duty goes round.
 9. A pond never lets out water that it doesn't hold. It ends with what it began with, plus what came
@@ -70,9 +67,9 @@
   holder and the rest of the village are more than a night apart, share for share, counted for
   whichever has fewer shares. Going first would widen that gap, and leave whoever is behind (the
   holder, or else the household furthest behind) less than an hour of night duty, counting pond
-  nights. The rota with no `first` line would make the nights more even, and keep rule 7. That rota
-  is then used. A holder whose turns are too short ever to catch up can lose its place in every such
-  cycle.
+  nights. The rota with no `first` line would make the nights more even, and keep rule 7. If it's
+  the holder who's behind, that rota's `worked` lines, pond nights included, would give it at least
+  as many minutes for each share as the rest of the village together. That rota is then used.
 - The keeper gives each ditch's draining time, beside its filling time.
 - A ditch takes its stated time to fill at any flow. It's dry once the water has left it, and when a
   cycle begins, even if the last cycle ended on it.
@@ -113,7 +110,7 @@
 - "The first pond whose gates move that night" is the one with the earliest move, and not the one
   that's listed first.
 - Pond nights are handed out once the turns are settled, and change no time or amount in their own
-  cycle, except that one can let a first crop keep its place. Once they're in the `worked` lines,
+  cycle, except that one can decide whether a first crop keeps its place. Once they're in the `worked` lines,
   later rotas make up for them like any night work.
 - If a pond's ditches drain for so long that a gate is moved in a night after the cycle's end, it's
   a pond night of the older cycle. The next rota may name another household for its own moves then.

@@ -85,6 +85,14 @@ pub fn is_stuck(village: Village, household: Size, timetable: Timetable, duty: [
   is_widened and duty[behind] < minutes_per_hour
 }
 
+// Whether this household is behind the rest of the village, share for share, and would be further
+// behind after a cycle with this `duty`.
+pub fn falls_further_behind(village: Village, household: Size, duty: [Size]) -> Bool {
+  shares = shares_by_household(village)
+  worked = village.households.map(each => each.night_minutes)
+  lead(shares, household, worked) < 0 and lead(shares, household, duty) < 0
+}
+
 // How many more of these minutes a household has for each share than the rest do, times the shares
 // of both.
 fn lead(shares: [Int], household: Size, minutes: [Size]) -> i128 {

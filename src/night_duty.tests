@@ -250,8 +250,8 @@ test "a first crop doesn't keep a third household in for good" {
 }
 
 // Behind Herbs, only Oats can use the night's brief water. The usual rota puts Tashi out before the
-// Nunnery, since they're as far behind as each other.
-test "a first crop is set aside for others who are behind, as well as for its holder" {
+// Nunnery while they're as far behind as each other.
+test "a first crop whose holder is behind is set aside for that holder, and not for another" {
   var stream = steady_channel()
   for hour, flow in [
     0, 0, 8, 5, 3, 16, 12, 10, 15, 9, 20, 10, 17, 7, 10, 10, 12, 0, 0, 0, 0, 0, 0, 0,
@@ -267,7 +267,12 @@ test "a first crop is set aside for others who are behind, as well as for its ho
   place.add_plot(field("Peas", share: 6, liters: 109_639), "Tashi", "Spur")
   place.add_plot(field("Herbs", share: 6, liters: 95_585), "Nunnery", "Spur")
   place.set_first_crop("Herbs")
-  expect season(place, cycles: 20).all(minutes => minutes > 0)
+  expect cycles_set_aside(edit place, 20) == []
+  expect place.households.map(household => household.night_minutes) == [20 * 235, 0, 0]
+
+  place.add_night_minutes(1, 1000)
+  expect cycles_set_aside(edit place, 1) == [1]
+  expect place.households[2].night_minutes == 222
 }
 
 // By the `worked` lines, how many more minutes this household has for each share than the rest do,

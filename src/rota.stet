@@ -178,7 +178,8 @@ proof fn a_higher_level_brings_no_less(village: Village, low: Rota, high: Rota) 
 
 // A crop that always goes first always has the same hours, which can leave the nights with the same
 // households for good. Night work has to go round, so then this is the rota as if no crop had been
-// named, if that helps and leaves the crops due at least `least_due`.
+// named, if that helps and leaves the crops due at least `least_due`. It doesn't help a holder
+// who's behind, and whose turns are too short to keep up even then.
 fn with_first_crop_set_aside(village: Village, agreed: Rota, least_due: Int) -> Rota? {
   claim if result is some(rota) { keeps_the_rules(village, rota) }
   claim if result is some(rota) { holds_nothing_back(village, rota) }
@@ -192,14 +193,21 @@ fn with_first_crop_set_aside(village: Village, agreed: Rota, least_due: Int) -> 
   }
 
   holder = village.holdings[try village.first_crop].household
-  pond_nights = pond_duty.hand_out(village, agreed.timetable)
-  duty = pond_duty.total_minutes(village, agreed.timetable, pond_nights)
-  if not night_duty.is_stuck(village, holder, agreed.timetable, duty) { return none }
+  if not night_duty.is_stuck(village, holder, agreed.timetable, duty_in(village, agreed)) {
+    return none
+  }
 
   (rota, _) = choose(village, none) catch Unreachable(_) { return none }
+  if night_duty.falls_further_behind(village, holder, duty_in(village, rota)) { return none }
   outcome = Outcome(village, rota)
   helps = outcome.unevenness < night_duty.unevenness(village, agreed.timetable)
   if helps and outcome.due_to_crops >= least_due { rota } else { none }
+}
+
+// What this rota would add to each household's `worked` lines, once its pond nights were handed
+// out.
+fn duty_in(village: Village, rota: Rota) -> List<Size> {
+  pond_duty.total_minutes(village, rota.timetable, pond_duty.hand_out(village, rota.timetable))
 }
 
 // The plots keep their order from head to tail, as a ring, and the cycle begins at whichever of
