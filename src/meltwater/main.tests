@@ -751,3 +751,28 @@ test "it keeps its place even if its holder then has no nights" with scenarios {
     expect told.map(line => line.words().get(2)?.to_int()) == [3, 5, 7, 9, 11]
   })
 }
+
+test "the nights are shared when one plot can be called out, though two cost too much"
+    with scenarios {
+  head = """
+    cycle: 1 day
+    night: 20:00 to 06:00
+    flow: 0 0 0 0 0 0 0 0 6 7 9 12 15 18 21 23 24 23 21 18 15 13 0 0
+    ditch Yura: from channel, fill 90 min, drain 0 min, seepage 0%
+    field Barley: holder Stanzin, from Yura, share 5
+
+    """
+  oats = "field Oats: holder Stanzin, from channel, share 3\n"
+  mustard = "field Mustard: holder Dolma, from channel, share 4\n"
+  with_tool(() => {
+    for village_n in [head + oats + mustard, head + mustard + oats] {
+      lines = lines_of(village_n, cycles: 60)
+      expect lines.count(line => line.starts_with("worked Stanzin")) >= 30
+      expect lines.count(line => line.starts_with("worked Dolma")) >= 10
+      worths = lines.filter_map(
+        line => (try line.cut_text("is worth ").1).trim_suffix(" L.").replace(",", "").to_int()
+      )
+      expect worths.size == 60 and worths.all(worth => worth >= 58_071)
+    }
+  })
+}
