@@ -534,3 +534,62 @@ test "if any order meets every need by day, nobody waters at night" {
     expect meets_every_need(place, plan(place)) and nights_out(place, plan(place)) == 0
   }
 }
+
+// The crops of households that are over a night behind the busiest, share for share.
+fn crops_far_behind(place: Village) -> List<Size> {
+  held = night_duty.shares_by_household(place)
+  night = 1440 - place.channel.daylight_minutes()
+  List.filled_by(place.holdings.size, plot => Size(plot)).filter(plot => {
+    ours = place.holdings[plot].household
+    not place.is_pond(plot) and any other, household in place.households {
+      held[other] > 0
+        and household.night_minutes * held[ours]
+          > (place.households[ours].night_minutes + night) * held[other]
+    }
+  })
+}
+
+test "a household far behind isn't spared if calling out one of its plots would do better" {
+  set_time_limit(120s)
+  var place = samples.everyday_village(each(0..500))
+  for _ in 0..4 {
+    chosen = plan(place) catch Unreachable(_) { return }
+    if meets_every_need(place, chosen) and nights_out(place, chosen) == 0 { return }
+    (first_crop, opens_outlets) = (chosen.arrangement.first_crop, chosen.arrangement.opens_outlets)
+    minutes = night_duty.minutes_by_household(place, chosen.timetable)
+
+    // Call-outs are made from the best order of the ring.
+    ring = ring_rotas(place, first_crop, opens_outlets)
+    most = ring.map(rota => due_to_crops(place, rota)).max() else never
+    affordable = ring.filter(rota => 10 * due_to_crops(place, rota) >= 9 * most)
+    starts = List.filled_by(affordable.size, at => {
+      Start { first: at, outcome: Outcome(place, affordable[at]) }
+    })
+
+    usual = affordable[best_start(starts)?.first else never].arrangement.order
+    for plot in crops_far_behind(place) {
+      household = place.holdings[plot].household
+      if plot == first_crop or minutes[household] >= 60 { continue }
+      order = usual.sorted_by(other => (place.is_pond(other), other == plot))
+      for hours_early in 0..=night_duty.most_hours_early(place, plot) {
+        moved = plan_in_order(
+          place,
+          order,
+          opens_outlets,
+          [plot],
+          hours_early,
+          first_crop,
+        ) catch OutOfTime(_) {
+          continue
+        }
+
+        if night_duty.minutes_by_household(place, moved.timetable)[household] > minutes[household] {
+          expect 10 * due_to_crops(place, moved) < 9 * most
+            or spread_after(place, chosen) < spread_after(place, moved) + 1e-6
+        }
+      }
+    }
+
+    carry_forward(edit place, chosen)
+  }
+}
