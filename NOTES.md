@@ -16,8 +16,9 @@
 4. Water that drains into my plot after the gate closes counts toward my share, and the rota never
    promises water that the channel didn't bring or a pond didn't hold.
 5. If we open and shut the gates as printed, each plot and pond gets what's printed.
-6. Night work goes round as far as rule 7 allows. Where they clash, the water wins. It outranks the
-   first crop, unless that crop's holder is behind and would fall further behind anyway.
+6. Night work goes round as far as rule 7 allows, among the orders and call-outs that are tried.
+   Where they clash, the water wins. It outranks the first crop, unless that crop's holder is behind
+   and would fall further behind anyway.
 7. Sparing or sharing the nights never costs the crops more than a tenth of their water.
 8. Whoever gets up for the pond is credited for it, and that duty goes round.
 9. A pond never lets out water that it doesn't hold. It ends with what it began with, plus what came
@@ -97,8 +98,10 @@
   add nothing. It's evened out in proportion to field and garden shares, as far as the turns allow,
   so a household whose turns are short has less of it, and may have none. Being "a night behind" is
   measured from dusk to dawn, so if the water stops soon after dusk, a call-out is slow to come.
-- A call-out that costs too much isn't tried again with fewer plots. So a household whose call-out
-  always breaks rule 7 can keep another in with it.
+- A household that's more than a night behind is "spared" if it still has under an hour of night
+  work on its crops, whatever its pond nights. Each of its plots is then called out alone, from the
+  best order of the ring. That takes the place of any other call-out if it gives the household more
+  of the night, makes the nights more even, and keeps rule 7. Of several, the most even is used.
 - While orders are compared, the search for a share's worth gives up on one after 10 million ÷
   plots² percents in a row don't fit, or 100 if that's more. An order that fitted only beyond there
   is undervalued, for rule 7 too.

@@ -107,10 +107,9 @@ fn lead(shares: [Int], household: Size, minutes: [Size]) -> i128 {
   ahead
 }
 
-// The fields and gardens of households that are more than a night behind, and whose turns this
-// timetable keeps mostly out of the night. It lists those furthest behind first, and stops when
-// they would fill a night. A crop that goes first can't be moved, so it's left out.
-pub fn overdue_plots(village: Village, timetable: Timetable, first_crop: Size?) -> List<Size> {
+// The fields and gardens of households that are more than a night behind the busiest, with those
+// furthest behind first. A crop that goes first can't be moved, so it's left out.
+pub fn plots_behind(village: Village, first_crop: Size?) -> List<Size> {
   night = minutes_per_day - village.channel.daylight_minutes()
   shares = shares_by_household(village)
   per_share = List.filled_by(shares.size, at => {
@@ -120,13 +119,21 @@ pub fn overdue_plots(village: Village, timetable: Timetable, first_crop: Size?) 
   most = per_share.max_by(minutes => minutes) else return []
   var crops = village.plots_head_to_tail().filter(plot => not village.is_pond(plot))
   crops.sort_by(plot => per_share[village.holdings[plot].household])
+  crops.filter(plot => {
+    household = village.holdings[plot].household
+    plot != first_crop and (most - per_share[household]) * F64(shares[household]) > F64(night)
+  })
+}
+
+// Those of the plots that are behind whose turns this timetable keeps mostly out of the night. It
+// stops when they would fill a night.
+pub fn overdue_plots(village: Village, timetable: Timetable, first_crop: Size?) -> List<Size> {
+  night = minutes_per_day - village.channel.daylight_minutes()
 
   // A household with a very short turn may never catch up, so calling out only one isn't enough.
   var overdue = List<Size>(), taken = 0
-  for plot in crops {
-    holding = village.holdings[plot]
-    behind = (most - per_share[holding.household]) * F64(shares[holding.household])
-    if behind <= F64(night) or taken >= night or plot == first_crop { continue }
+  for plot in plots_behind(village, first_crop) {
+    if taken >= night { break }
 
     turns = timetable.slots.filter(slot => slot.use is :watering(turn) and turn.plot == plot)
     minutes = turns.sum(slot => slot.end - slot.start)

@@ -1,4 +1,6 @@
 // Plans a cycle: chooses who goes first, and finds the most that a share can be worth.
+import parallel
+import ./channel { minutes_per_hour }
 import ./ditch_rules
 import ./first_crop_rules { goes_first }
 import ./layout { Arrangement, OutOfTime }
@@ -235,16 +237,49 @@ fn choose(village: Village, first_crop: Size?) -> (Rota, Int) {
 
   // A call-out shares the nights that have to be worked, so there's none if the days are enough.
   if Outcome(village, rotated).is_done_by_day { return (rotated, least_due) }
-  moved = with_call_out(village, rotated, least_due) else return (rotated, least_due)
+  (with_call_outs(village, rotated, starts, least_due), least_due)
+}
 
-  // Beginning at another plot may even the nights out as well, and cost less water.
+// Calls the overdue plots out together. That may cost too much, or not reach them all, so a
+// household that's left with under an hour of the night then has each of its plots tried alone.
+fn with_call_outs(village: Village, rotated: Rota, starts: [Start], least_due: Int) -> Rota {
+  first_crop = rotated.arrangement.first_crop
+  overdue = night_duty.overdue_plots(village, rotated.timetable, first_crop)
+  var best = copy rotated
+  if with_call_out(village, rotated, overdue, least_due, to_beat: rotated) is some(moved) {
+    best = unless_outdone(village, moved, starts)
+  }
+
+  // Calling one household out can spare another, so this goes on until none is left to try.
+  var untried = night_duty.plots_behind(village, first_crop)
+  loop {
+    spared = untried.filter(plot => minutes_out(village, best, plot) < minutes_per_hour)
+    untried.retain(plot => not spared.has(plot))
+    tried = parallel.map(spared, plot => {
+      moved = try with_call_out(village, rotated, [plot], least_due, to_beat: best)
+      is_out = minutes_out(village, moved, plot) > minutes_out(village, best, plot)
+      if is_out { some(moved) } else { none }
+    })
+
+    better = tried.filter_map(moved => moved)
+    evenest = better.min_by(moved => night_duty.unevenness(village, moved.timetable)) else break
+    best = unless_outdone(village, evenest, starts)
+  }
+
+  best
+}
+
+// Beginning at another plot may even the nights out as well as a call-out, and cost less water.
+fn unless_outdone(village: Village, moved: Rota, starts: [Start]) -> Rota {
   by_moving = Outcome(village, moved)
   cheaper = starts.filter(start => start.outcome.outdoes(by_moving))
-  instead = best_start(cheaper) else return (moved, least_due)
-  prove any other in cheaper { identical(other, instead) }
-  prove any other in starts { identical(other, instead) }
-  prove any other in all_starts { identical(other, instead) }
-  (plan_from(village, first_crop, instead.first, opens_outlets), least_due)
+  instead = best_start(cheaper) else return moved
+  plan_from(village, moved.arrangement.first_crop, instead.first, moved.arrangement.opens_outlets)
+}
+
+// The night work on crops that a rota gives to this plot's holder.
+fn minutes_out(village: Village, rota: Rota, plot: Size) -> Size {
+  night_duty.minutes_by_household(village, rota.timetable)[village.holdings[plot].household]
 }
 
 // The outlets stay shut if some order of the ring gives the crops all that they need by day,
@@ -279,9 +314,15 @@ fn level_that_satisfies_crops(village: Village) -> Level? {
   shares.level_that_satisfies(crops)
 }
 
-// The rota with the overdue turns moved to dusk, if that makes the nights more even and leaves the
-// crops due at least `least_due`.
-fn with_call_out(village: Village, rotated: Rota, least_due: Int) -> Rota? {
+// The rota with these plots' turns moved to dusk, if that makes the nights more even than in
+// `to_beat` and leaves the crops due at least `least_due`.
+fn with_call_out(
+  village: Village,
+  rotated: Rota,
+  from_dusk: [Size],
+  least_due: Int,
+  to_beat: Rota,
+) -> Rota? {
   proved require every plot in 0..village.holdings.size { rotated.arrangement.order.has(plot) }
   claim if result is some(rota) { keeps_the_rules(village, rota) }
   claim if result is some(rota) { holds_nothing_back(village, rota) }
@@ -291,11 +332,8 @@ fn with_call_out(village: Village, rotated: Rota, least_due: Int) -> Rota? {
   }
 
   first_crop = rotated.arrangement.first_crop
-  from_dusk = night_duty.overdue_plots(village, rotated.timetable, first_crop)
   first_out = try from_dusk.first()
-  household = village.holdings[first_out].household
-  minutes_out = night_duty.minutes_by_household(village, rotated.timetable)[household]
-  unevenness = night_duty.unevenness(village, rotated.timetable)
+  unevenness = night_duty.unevenness(village, to_beat.timetable)
 
   // They wait behind the other crops, so that they don't have their water before dusk.
   order = rotated.arrangement.order.sorted_by(plot => (village.is_pond(plot), from_dusk.has(plot)))
@@ -311,7 +349,7 @@ fn with_call_out(village: Village, rotated: Rota, least_due: Int) -> Rota? {
 
     outcome = Outcome(village, moved)
     if outcome.due_to_crops < least_due or outcome.unevenness >= unevenness { continue }
-    if night_duty.minutes_by_household(village, moved.timetable)[household] > minutes_out {
+    if minutes_out(village, moved, first_out) > minutes_out(village, to_beat, first_out) {
       return moved
     }
 
