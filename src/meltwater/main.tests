@@ -776,3 +776,50 @@ test "the nights are shared when one plot can be called out, though two cost too
     }
   })
 }
+
+test "an outlet is left shut if using it would take water from the crops" with scenarios {
+  village_p = """
+    cycle: 1 day
+    night: 20:00 to 06:00
+    flow: 10 10 10 10 10 10 10 10 0 0 0 0 10 10 10 10 10 10 10 10 10 10 10 10
+    ditch Yura: from channel, fill 180 min, drain 0 min, seepage 20%
+    ditch Spur: from Yura, fill 90 min, drain 0 min, seepage 40%
+    field Barley: holder Dolma, from Spur, share 2
+    field Peas: holder Tashi, from Yura, share 1
+    pond Zing: holder Dolma, from channel, share 1, room 600000 L, outlet 10 L/s
+    pond Tail: holder Dolma, from Spur, share 1, room 600000 L
+    """
+  planned = meltwater.plan(meltwater.parse(village_p))
+  expect planned.level >= 64_800_000
+  for (plot, liters) in [(0, 129_600), (1, 64_800), (3, 64_800)] {
+    expect planned.timetable.received_by(plot) >= liters * 1000
+  }
+
+  expect planned.pond_accounts[0].ends_with() >= 64_800_000
+  with_tool(() => {
+    expect not lines_of(village_p).any(line => line.contains("outlet"))
+  })
+}
+
+test "the outlets are left shut if the crops then have their needs in fewer nights" with scenarios {
+  village_q = channel_lines.replace("1 day", "7 days") + """
+    ditch Yura: from channel, fill 60 min, drain 0 min, seepage 0%
+    field Barley: holder Dolma, from Yura, share 3, need 4400000 L
+    pond Zing: holder Nunnery, from Yura, share 1, room 2000000 L, outlet 10 L/s
+    pond Tso: holder Nunnery, from channel, share 1, room 100000 L, outlet 10 L/s
+    """
+  planned = meltwater.plan(meltwater.parse(village_q))
+  expect planned.timetable.received_by(0) >= 4_400_000_000
+  for slot in planned.timetable.slots {
+    if slot.use is :watering(turn) and turn.plot == 0 and slot.start < 4 * 1440 {
+      expect slot.end <= slot.start / 1440 * 1440 + 840
+    }
+  }
+
+  expect planned.pond_accounts[0].ends_with() >= 1_466_666_000
+  expect planned.pond_accounts[1].ends_with() == 100_000_000
+  with_tool(() => {
+    expect lines_of(village_q).filter(line => line.starts_with("worked"))
+      == ["worked Dolma: 1814 min"]
+  })
+}
