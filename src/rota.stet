@@ -115,12 +115,12 @@ spec fn runs_out(village: Village, arrangement: Arrangement, level: Level) -> Bo
     and at_level(village, arrangement, level) fails OutOfTime
 }
 
-// Beginning at any plot of the ring, behind any first crop, would make the crops due at most a
-// ninth more than this.
+// Beginning at any plot of the ring, behind any first crop, with the outlets or with all of them
+// shut, would make the crops due at most a ninth more than this.
 spec fn costs_at_most_a_tenth(village: Village, first_crop: Size?, due: Int) -> Bool {
   every first in 0..ring_size(village) {
-    10 * due
-      >= 9 * crop_water_from(village, first_crop, first, may_open_outlets(village, first_crop))
+    10 * due >= 9 * crop_water_from(village, first_crop, first, opens_outlets: true)
+      and 10 * due >= 9 * crop_water_from(village, first_crop, first, opens_outlets: false)
   }
 }
 

@@ -593,3 +593,37 @@ test "a household far behind isn't spared if calling out one of its plots would 
     carry_forward(edit place, chosen)
   }
 }
+
+// The most water that any of these rotas brings the crops, and if that's all that they need, the
+// fewest nights that it takes, negated so that more is better.
+fn best_of(place: Village, rotas: [Rota]) -> (Int, Int) {
+  rotas
+      .map(rota => {
+        (
+          due_to_crops(place, rota),
+          if meets_every_need(place, rota) { -nights_out(place, rota) } else { 0 },
+        )
+      })
+      .max()
+    else (0, 0)
+}
+
+test "the outlets are left shut just when that brings more water or fewer nights, or the days do" {
+  set_time_limit(120s)
+  place = samples.everyday_village(each(0..4000))
+  if place.ponds_with_outlets().is_empty() { return }
+  chosen = plan(place) catch Unreachable(_) {
+    expect ring_rotas(place, place.first_crop, opens_outlets: false).is_empty()
+    return
+  }
+
+  open = ring_rotas(place, chosen.arrangement.first_crop, opens_outlets: true)
+  shut = ring_rotas(place, chosen.arrangement.first_crop, opens_outlets: false)
+  days_are_enough = shut.any(rota => {
+    rota.arrangement.quiet_nights == place.channel.days and rota.arrangement.early_nights == 0
+  })
+
+  is_better_shut = best_of(place, shut) > best_of(place, open)
+  expect chosen.arrangement.opens_outlets == not (is_better_shut or days_are_enough)
+  expect 10 * due_to_crops(place, chosen) >= 9 * best_of(place, open + shut).0
+}
