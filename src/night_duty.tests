@@ -157,16 +157,30 @@ test "with ditches, needs, a pond and a daily rise, every household takes some n
   expect worked[0] * 5 <= worked.sum() * 4
 }
 
-// Without ditches, moving a turn costs no filling, so there's no excuse.
+// Without ditches, moving a turn costs no filling. So the only excuse is a first crop whose holder
+// is behind, and would fall further behind without it too.
 test "night work never stays with one household" (sketch: Sketch) {
   set_time_limit(120s)
   plots = sketch.plots.map(drawn => samples.PlotSketch { ..drawn, share: drawn.share % 3 + 1 })
-  place = Sketch { ..sketch, ditches: [], plots }.village()
-  worked = season(place, cycles: 20) catch rota.Unreachable(_) { return }
+  drawn = Sketch { ..sketch, ditches: [], plots }
+  var place = drawn.village()
+  _ = cycles_set_aside(edit place, 19) catch rota.Unreachable(_) { return }
+  worked = season(place, cycles: 1) catch rota.Unreachable(_) { return }
   night = 1440 - place.channel.daylight_minutes()
-  if worked.size > 1 and worked.sum() > 15 * night {
+  if worked.size <= 1 or worked.sum() <= 15 * night { return }
+  first = place.first_crop else {
     expect worked.count(minutes => minutes > 0) > 1
+    return
   }
+
+  // This is the last cycle again, with no `first` line.
+  var usual = Sketch { ..drawn, first_crop: none }.village()
+  for at, household in place.households { usual.add_night_minutes(at, household.night_minutes) }
+  for at, holding in place.holdings { usual.set_stored(at, holding.stored) }
+  _ = work_a_cycle(edit usual)
+  holder = place.holdings[first].household
+  expect worked.count(minutes => minutes > 0) > 1
+    or ahead_of_the_rest(usual, holder) < ahead_of_the_rest(place, holder) < 0
 }
 
 // Plans some cycles, and lists those in which the first crop was set aside, counting from 1.
