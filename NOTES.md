@@ -19,7 +19,8 @@
 6. Night work goes round as far as rule 7 allows, among the orders and call-outs that are tried.
    Where they clash, the water wins. It outranks the first crop, unless that crop's holder is behind
    and would fall further behind anyway.
-7. Sparing or sharing the nights never costs the crops more than a tenth of their water.
+7. Sparing or sharing the nights never costs the crops more than a tenth of their water. That's of
+   the ring's best, with the outlets or with every outlet shut, whichever is more.
 8. Whoever gets up for the pond is credited for it, and that duty goes round.
 9. A pond never lets out water that it doesn't hold. It ends with what it began with, plus what came
    in, less what went out or spilled.
@@ -35,9 +36,14 @@
   cycle until the keeper changes it.
 - A pond with an outlet has more than its share only in quiet nights, and when the next crop can't
   begin. So minutes that are left when every crop has had its turn stay idle.
-- "The crops can have all that they need by day" means that some order of the ring does it, behind
-  any first crop, with every night quiet and every outlet shut, while each pond still has its share
-  and its quiet nights. So a pond with a very large share can cause the outlets to open.
+- In choosing whether to use the outlets, the best order is the one that makes the crops due the
+  most, even by a milliliter, and then the one that meets their needs in the fewest nights. A night
+  counts if a crop is watered in it, or a ditch is filled for one, however briefly. Pond nights and
+  the `worked` lines don't count, and the order that's then used may be another.
+- If the two are equal, the outlets are used, unless some order of the ring, behind any first crop,
+  meets the crops' needs with every night quiet and every outlet shut.
+- An order meets the crops' needs by day only if each pond still has its share. So a pond with a
+  very large share can cause the outlets to open, or a night to be worked.
 - Once no pond is short of its due, the one that has just reached it goes on until it's full, and
   the rest follow from head to tail.
 - An outlet stays open from one crop's turn to the next, if it serves both and no ditch is filled

@@ -1,7 +1,7 @@
 // Counts who is out at night, and measures how evenly that falls.
 import ./channel { minutes_per_day, minutes_per_hour }
 import ./pond_duty
-import ./timetable { Timetable }
+import ./timetable { Slot, Timetable }
 import ./village { Village }
 
 // Each household's minutes of filling and watering between dusk and dawn. A pond fills unattended,
@@ -9,18 +9,35 @@ import ./village { Village }
 pub fn minutes_by_household(village: Village, timetable: Timetable) -> List<Size> {
   var minutes = List.filled(village.households.size, Size(0))
   for slot in timetable.slots {
-    plot = match slot.use {
-      :idle => continue
-      :filling(plot, _) => plot
-      :watering(turn) => turn.plot
-    }
-
-    if village.is_pond(plot) { continue }
-    household = village.holdings[plot].household
+    household = village.holdings[crop_in(village, slot) else continue].household
     minutes[household] += village.channel.night_minutes_between(slot.start, slot.end)
   }
 
   minutes
+}
+
+// How many nights have any of those minutes.
+pub fn nights_worked(village: Village, timetable: Timetable) -> Size {
+  var nights = Set<Int>()
+  for slot in timetable.slots {
+    if crop_in(village, slot) is none { continue }
+    for day in slot.start / minutes_per_day..slot.end.ceil_div(minutes_per_day) {
+      if slot.end > day * minutes_per_day + village.channel.daylight_minutes() { nights.add(day) }
+    }
+  }
+
+  nights.size
+}
+
+// The field or garden that's watered in this slot, or whose ditch is filled.
+fn crop_in(village: Village, slot: Slot) -> Size? {
+  plot = match slot.use {
+    :idle => return none
+    :filling(plot, _) => plot
+    :watering(turn) => turn.plot
+  }
+
+  if village.is_pond(plot) { none } else { plot }
 }
 
 // How hard the nights would have fallen on the village if these minutes were added to those already

@@ -50,8 +50,9 @@ pub fn expect_it_comes_true(place: Village, output: Str, cycles: Size) {
       outpourings: land.outpourings.filter(spell => start <= spell.start < start + length),
     }
 
+    // An outlet that could serve is left shut only if all are.
     if land.withheld.any(minute => start <= minute < start + length) {
-      expect_crops_do_without_outlets(place, sheet)
+      expect sheet.outpourings.is_empty()
     }
 
     duty = sheet.duty(place, earlier)
@@ -239,19 +240,6 @@ fn expect_ponds(place: Village, sheet: Sheet, edit stored: List<Int>) {
   expect table_in(sheet.text, "Pond") == rows
   expect sheet.text.trim_end().ends_with(lines.trim_end())
   expect sheet.text.count("\nstored ") == rows.size
-}
-
-// An outlet that could serve is left shut only if all are, and the crops have their needs by day.
-fn expect_crops_do_without_outlets(place: Village, sheet: Sheet) {
-  expect sheet.outpourings.is_empty()
-  for at, holding in place.holdings {
-    if holding.plot.kind == :pond { continue }
-    expect holding.plot.need is some(need) and received_by(sheet.turns, at) >= need
-  }
-
-  for at, fate in sheet.fates {
-    if fate is :watered(plot) and is_dark(place, at) { expect place.is_pond(plot) }
-  }
 }
 
 fn expect_use_of_time(place: Village, sheet: Sheet) {

@@ -120,7 +120,8 @@ spec fn runs_out(village: Village, arrangement: Arrangement, level: Level) -> Bo
 spec fn costs_at_most_a_tenth(village: Village, first_crop: Size?, due: Int) -> Bool {
   every first in 0..ring_size(village) {
     10 * due >= 9 * crop_water_from(village, first_crop, first, opens_outlets: true)
-      and 10 * due >= 9 * crop_water_from(village, first_crop, first, opens_outlets: false)
+      and (village.ponds_with_outlets().is_empty()
+        or 10 * due >= 9 * crop_water_from(village, first_crop, first, opens_outlets: false))
   }
 }
 
@@ -225,8 +226,7 @@ fn choose(village: Village, first_crop: Size?) -> (Rota, Int) {
   claim if succeeds { crop_water(village, result.0) >= result.1 }
   claim if succeeds { costs_at_most_a_tenth(village, first_crop, result.1) }
 
-  opens_outlets = may_open_outlets(village, first_crop)
-  all_starts = starts_that_fit(village, first_crop, opens_outlets)
+  (opens_outlets, all_starts) = with_outlets_or_without(village, first_crop)
   most_due = all_starts.map(start => start.outcome.due_to_crops).max() else 0
   least_due = (most_due * 9).ceil_div(10)
   starts = all_starts.filter(start => start.outcome.due_to_crops >= least_due)
@@ -236,7 +236,7 @@ fn choose(village: Village, first_crop: Size?) -> (Rota, Int) {
   prove crop_water(village, rotated) >= least_due
 
   // A call-out shares the nights that have to be worked, so there's none if the days are enough.
-  if Outcome(village, rotated).is_done_by_day { return (rotated, least_due) }
+  if Outcome(village, rotated).is_done_by_day() { return (rotated, least_due) }
   (with_call_outs(village, rotated, starts, least_due), least_due)
 }
 
@@ -282,12 +282,33 @@ fn minutes_out(village: Village, rota: Rota, plot: Size) -> Size {
   night_duty.minutes_by_household(village, rota.timetable)[village.holdings[plot].household]
 }
 
-// The outlets stay shut if some order of the ring gives the crops all that they need by day,
-// without them.
-fn may_open_outlets(village: Village, first_crop: Size?) -> Bool {
-  if village.ponds_with_outlets().is_empty() { return true }
-  enough = level_that_satisfies_crops(village) else return true
-  if early_nights(village, first_crop) > 0 { return true }
+// Whether the outlets are used, and the starts that fit that way. An outlet can do harm, since its
+// pond has to be refilled, so they're all left shut if the best order does better without them.
+fn with_outlets_or_without(village: Village, first_crop: Size?) -> (Bool, List<Start>) {
+  open = starts_that_fit(village, first_crop, opens_outlets: true)
+  if village.ponds_with_outlets().is_empty() { return (true, open) }
+
+  shut = starts_that_fit(village, first_crop, opens_outlets: false)
+  (best_open, best_shut) = (best_for_crops(open), best_for_crops(shut))
+  stay_shut = best_shut > best_open
+    or (best_shut == best_open and days_are_enough_without_outlets(village, first_crop))
+  if stay_shut { (false, shut) } else { (true, open) }
+}
+
+// The most that any of these starts makes the crops due. If that's all that they need, the second
+// number is higher the fewer nights it takes.
+fn best_for_crops(starts: [Start]) -> (Int, Int) {
+  starts
+      .map(start => (start.outcome.due_to_crops, -(start.outcome.nights_to_meet_needs else 0)))
+      .max()
+    else (0, 0)
+}
+
+// Whether some order of the ring gives the crops all that they need, with every night quiet and
+// every outlet shut.
+fn days_are_enough_without_outlets(village: Village, first_crop: Size?) -> Bool {
+  enough = level_that_satisfies_crops(village) else return false
+  if early_nights(village, first_crop) > 0 { return false }
   for first in 0..ring_size(village) {
     order = order_from(village, first_crop, first)
     by_day = Arrangement {
@@ -298,10 +319,10 @@ fn may_open_outlets(village: Village, first_crop: Size?) -> Bool {
     }
 
     _ = at_level(village, by_day, enough) catch OutOfTime(_) { continue }
-    return false
+    return true
   }
 
-  true
+  false
 }
 
 // A first crop begins as soon as the water can reach it, so the nights until then can't be quiet.
@@ -423,7 +444,7 @@ fn best_start(starts: [Start]) -> Start? {
 
   worthwhile = starts.filter(start => not starts.any(other => other.outcome.outdoes(start.outcome)))
   worthwhile.min_by(start => {
-    (not start.outcome.is_done_by_day, start.outcome.strain, -start.outcome.level)
+    (not start.outcome.is_done_by_day(), start.outcome.strain, -start.outcome.level)
   })
 }
 
@@ -431,7 +452,7 @@ fn best_start(starts: [Start]) -> Start? {
 type Outcome {
   level: Level,
   due_to_crops: Int,
-  is_done_by_day: Bool,  // Every crop has its need, with no night work.
+  nights_to_meet_needs: Size?,  // the nights that are worked, unless a crop goes short
   strain: F64,
   unevenness: F64,
 }
@@ -439,18 +460,23 @@ type Outcome {
 fn Outcome.new(village: Village, rota: Rota) -> Outcome {
   claim result.due_to_crops == crop_water(village, rota)
 
-  minutes = night_duty.minutes_by_household(village, rota.timetable)
   meets_needs = level_that_satisfies_crops(village) is some(enough) and rota.level >= enough
   Outcome {
     level: rota.level,
     due_to_crops: village.holdings.sum(holding => {
       if holding.plot.kind == :pond { 0 } else { shares.due(holding.plot, rota.level) }
     }),
-    is_done_by_day: meets_needs and minutes.sum() == 0,
-    strain: night_duty.strain(village, minutes),
+    nights_to_meet_needs: if meets_needs {
+      night_duty.nights_worked(village, rota.timetable)
+    } else {
+      none
+    },
+    strain: night_duty.strain(village, night_duty.minutes_by_household(village, rota.timetable)),
     unevenness: night_duty.unevenness(village, rota.timetable),
   }
 }
+
+fn Outcome.is_done_by_day(self) -> Bool { @nights_to_meet_needs == 0 }
 
 fn Outcome.outdoes(self, other: Outcome) -> Bool {
   @due_to_crops > other.due_to_crops and @unevenness <= other.unevenness

@@ -107,7 +107,8 @@ test "in a shortage the pond has its share, in the last night" {
 
 // Giving everybody almost nothing would be fair too, and so would refusing to plan.
 test "in a shortage, a steady channel is idle only for minutes too few to share" (sketch: Sketch) {
-  expect_too_few_idle_minutes_to_share(Sketch { ..sketch, days: 3, spells: [] }.village())
+  place = Sketch { ..sketch, days: 3, spells: [] }.village()
+  expect_too_few_idle_minutes_to_share(place, plan(place))
 }
 
 // A minute more for Herbs lets out 1,153 L, which takes seven to put back, and only six are left.
@@ -126,13 +127,13 @@ test "a few minutes are idle if they're too few to put back what an outlet would
   place.add_plot(field("Herbs", liters: 143_857), "Nunnery", "Long")
   place.add_plot(pond("Tank", liters: 1777), "Nunnery", "Upper")
   place.add_plot(pond("Tso", share: 4, liters: 454_657), "Nunnery", "Long")
-  expect plan(place).timetable.slots.last()?.start == 3 * 1440 - 6
-  expect_too_few_idle_minutes_to_share(place)
+  with_outlet = plan_from(place, first_crop: none, first: 0, opens_outlets: true)
+  expect with_outlet.timetable.slots.last()?.start == 3 * 1440 - 6
+  expect_too_few_idle_minutes_to_share(place, with_outlet)
+  expect_too_few_idle_minutes_to_share(place, plan(place))
 }
 
-fn expect_too_few_idle_minutes_to_share(place: Village) {
-  rota = plan(place)
-
+fn expect_too_few_idle_minutes_to_share(place: Village, rota: Rota) {
   // If only a pond is short, nights may be quiet, and one that's too brief to fill its ditch is
   // idle.
   crops = place.holdings.map(holding => holding.plot).filter(plot => plot.kind != :pond)
@@ -145,7 +146,8 @@ fn expect_too_few_idle_minutes_to_share(place: Village) {
   var step = extra.sum()
 
   // What a pond lets out in the crops' extra minutes has to be put back.
-  for account in rota.pond_accounts {
+  accounts = storage.accounts(place, rota.timetable)
+  for account in accounts {
     if account.lets_out == 0 { continue }
     pond = place.holdings[account.pond]
     var let_out = 0
@@ -157,7 +159,7 @@ fn expect_too_few_idle_minutes_to_share(place: Village) {
   }
 
   // A pond that holds just enough has no turn, and its ditches would have to be filled for one.
-  for account in rota.pond_accounts {
+  for account in accounts {
     pond = place.holdings[account.pond]
     if account.takes_in == 0 and account.ends_with() < shares.due(pond.plot, rota.level + 1) {
       step += pond.route.sum(ditch => place.ditches[ditch].fill_minutes)
@@ -206,16 +208,8 @@ test "no worth that's some percent higher fits with the same order and nights" (
   if pond_share > 0 { place.add_plot(pond("Zing", pond_share), "Nunnery") }
   if not place.households.is_empty() { place.add_night_minutes(0, each(0, 6000)) }
   expect_no_higher_percent_fits(place, plan(place) catch Unreachable(_) { return })
-  for first in 0..ring_size(place) {
-    other = plan_from(
-      place,
-      place.first_crop,
-      first,
-      may_open_outlets(place, place.first_crop),
-    ) catch Unreachable(_) {
-      continue
-    }
-
+  (opens_outlets, _) = with_outlets_or_without(place, place.first_crop)
+  for other in ring_rotas(place, place.first_crop, opens_outlets) {
     expect_no_higher_percent_fits(place, other)
   }
 }
@@ -610,7 +604,15 @@ fn best_of(place: Village, rotas: [Rota]) -> (Int, Int) {
 
 test "the outlets are left shut just when that brings more water or fewer nights, or the days do" {
   set_time_limit(120s)
-  place = samples.everyday_village(each(0..4000))
+  expect_the_better_use_of_outlets(samples.everyday_village(each(0..4000)))
+}
+
+test "so they are in villages of any size" (sketch: Sketch) {
+  set_time_limit(120s)
+  expect_the_better_use_of_outlets(each(sketch, sketch.with_useful_ponds()).village())
+}
+
+fn expect_the_better_use_of_outlets(place: Village) {
   if place.ponds_with_outlets().is_empty() { return }
   chosen = plan(place) catch Unreachable(_) {
     expect ring_rotas(place, place.first_crop, opens_outlets: false).is_empty()
