@@ -418,13 +418,12 @@ fn starts_that_fit(village: Village, first_crop: Size?, opens_outlets: Bool) -> 
       or any start in result { start.first == first }
   }
 
-  var starts = List<Start>()
-  for first in 0..ring_size(village) {
-    rota = plan_from(village, first_crop, first, opens_outlets) catch Unreachable(_) { continue }
-    starts.push(Start { first, outcome: Outcome(village, rota) })
-  }
+  tried = parallel.filled_by(ring_size(village), first => {
+    rota = plan_from(village, first_crop, first, opens_outlets) catch Unreachable(_) { return none }
+    some(Start { first, outcome: Outcome(village, rota) })
+  })
 
-  starts
+  tried.filter_map(start => start)
 }
 
 // A start that meets every need by day is best. Otherwise night work comes first, and where that's
