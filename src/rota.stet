@@ -243,6 +243,10 @@ fn choose(village: Village, first_crop: Size?) -> (Rota, Int) {
 // Calls the overdue plots out together. That may cost too much, or not reach them all, so a
 // household that's left with under an hour of the night then has each of its plots tried alone.
 fn with_call_outs(village: Village, rotated: Rota, starts: [Start], least_due: Int) -> Rota {
+  proved require may_replace(village, rotated, rotated, least_due)
+  proved require are_affordable(village, rotated, starts, least_due)
+  claim if succeeds { may_replace(village, result, rotated, least_due) }
+
   first_crop = rotated.arrangement.first_crop
   overdue = night_duty.overdue_plots(village, rotated.timetable, first_crop)
   var best = copy rotated
@@ -253,6 +257,8 @@ fn with_call_outs(village: Village, rotated: Rota, starts: [Start], least_due: I
   // Calling one household out can spare another, so this goes on until none is left to try.
   var untried = night_duty.plots_behind(village, first_crop)
   loop {
+    invariant may_replace(village, best, rotated, least_due)
+
     spared = untried.filter(plot => minutes_out(village, best, plot) < minutes_per_hour)
     untried.retain(plot => not spared.has(plot))
     tried = parallel.map(spared, plot => {
@@ -269,11 +275,41 @@ fn with_call_outs(village: Village, rotated: Rota, starts: [Start], least_due: I
   best
 }
 
+// The rota keeps every rule, with the same first crop and outlets as `rotated`.
+spec fn may_replace(village: Village, rota: Rota, rotated: Rota, least_due: Int) -> Bool {
+  keeps_the_rules(village, rota)
+    and holds_nothing_back(village, rota)
+    and crop_water(village, rota) >= least_due
+    and rota.arrangement.first_crop == rotated.arrangement.first_crop
+    and rota.arrangement.opens_outlets == rotated.arrangement.opens_outlets
+}
+
+// With this rota's first crop and outlets, each start makes the crops due at least `least_due`.
+spec fn are_affordable(village: Village, rota: Rota, starts: [Start], least_due: Int) -> Bool {
+  every start in starts {
+    crop_water_from(
+      village, rota.arrangement.first_crop, start.first, rota.arrangement.opens_outlets,
+    ) >= least_due
+  }
+}
+
 // Beginning at another plot may even the nights out as well as a call-out, and cost less water.
 fn unless_outdone(village: Village, moved: Rota, starts: [Start]) -> Rota {
+  proved require keeps_the_rules(village, moved) and holds_nothing_back(village, moved)
+  claim if succeeds {
+    every least_due: Int {
+      if crop_water(village, moved) >= least_due
+          and are_affordable(village, moved, starts, least_due) {
+        may_replace(village, result, moved, least_due)
+      }
+    }
+  }
+
   by_moving = Outcome(village, moved)
   cheaper = starts.filter(start => start.outcome.outdoes(by_moving))
   instead = best_start(cheaper) else return moved
+  prove any other in cheaper { identical(other, instead) }
+  prove any other in starts { identical(other, instead) }
   plan_from(village, moved.arrangement.first_crop, instead.first, moved.arrangement.opens_outlets)
 }
 
@@ -285,6 +321,16 @@ fn minutes_out(village: Village, rota: Rota, plot: Size) -> Size {
 // Whether the outlets are used, and the starts that fit that way. An outlet can do harm, since its
 // pond has to be refilled, so they're all left shut if the best order does better without them.
 fn with_outlets_or_without(village: Village, first_crop: Size?) -> (Bool, List<Start>) {
+  claim every start in result.1 {
+    start.outcome.due_to_crops == crop_water_from(village, first_crop, start.first, result.0)
+  }
+
+  claim every due: Int {
+    if due >= 0 and every start in result.1 { 10 * due >= 9 * start.outcome.due_to_crops } {
+      costs_at_most_a_tenth(village, first_crop, due)
+    }
+  }
+
   open = starts_that_fit(village, first_crop, opens_outlets: true)
   if village.ponds_with_outlets().is_empty() { return (true, open) }
 
@@ -298,6 +344,9 @@ fn with_outlets_or_without(village: Village, first_crop: Size?) -> (Bool, List<S
 // The most that any of these starts makes the crops due. If that's all that they need, the second
 // number is higher the fewer nights it takes.
 fn best_for_crops(starts: [Start]) -> (Int, Int) {
+  claim every start in starts { start.outcome.due_to_crops <= result.0 }
+  claim result.0 == 0 or any start in starts { start.outcome.due_to_crops == result.0 }
+
   starts
       .map(start => (start.outcome.due_to_crops, -(start.outcome.nights_to_meet_needs else 0)))
       .max()
@@ -345,12 +394,7 @@ fn with_call_out(
   to_beat: Rota,
 ) -> Rota? {
   proved require every plot in 0..village.holdings.size { rotated.arrangement.order.has(plot) }
-  claim if result is some(rota) { keeps_the_rules(village, rota) }
-  claim if result is some(rota) { holds_nothing_back(village, rota) }
-  claim if result is some(rota) { crop_water(village, rota) >= least_due }
-  claim if result is some(rota) {
-    rota.arrangement.first_crop == rotated.arrangement.first_crop
-  }
+  claim if result is some(rota) { may_replace(village, rota, rotated, least_due) }
 
   first_crop = rotated.arrangement.first_crop
   first_out = try from_dusk.first()
@@ -398,6 +442,7 @@ fn plan_from(village: Village, first_crop: Size?, first: Size, opens_outlets: Bo
   claim if succeeds { keeps_the_rules(village, result) }
   claim if succeeds { holds_nothing_back(village, result) }
   claim if succeeds { result.arrangement.first_crop == first_crop }
+  claim if succeeds { result.arrangement.opens_outlets == opens_outlets }
 
   order = order_from(village, first_crop, first)
   plan_in_order(village, order, opens_outlets, first_crop: first_crop) catch OutOfTime(late) {
@@ -504,6 +549,7 @@ fn plan_in_order(
   claim if succeeds { keeps_the_rules(village, result) }
   claim if succeeds { holds_nothing_back(village, result) }
   claim if succeeds { result.arrangement.first_crop == first_crop }
+  claim if succeeds { result.arrangement.opens_outlets == opens_outlets }
 
   var arrangement = Arrangement {
     order: copy order,
