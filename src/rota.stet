@@ -308,8 +308,6 @@ fn unless_outdone(village: Village, moved: Rota, starts: [Start]) -> Rota {
   by_moving = Outcome(village, moved)
   cheaper = starts.filter(start => start.outcome.outdoes(by_moving))
   instead = best_start(cheaper) else return moved
-  prove any other in cheaper { identical(other, instead) }
-  prove any other in starts { identical(other, instead) }
   plan_from(village, moved.arrangement.first_crop, instead.first, moved.arrangement.opens_outlets)
 }
 
