@@ -6,6 +6,11 @@
   it falling further behind. But if going first keeps both of them in, and the usual rota would put
   the other out first, neither ever has a night, although they could take turns. The ticket accepts
   that only of the holder in so many words. It's rare, and src/night_duty.tests has such a village.
+- **Should the outlets be left shut for any gain in water, however small?** Here they are, as the
+  ticket says, and that can cost sleep. Give the example's pond `outlet 10 L/s`. In cycle 3 it stays
+  shut for about 27 L more a share, and the village works 2,445 minutes at night in place of 1,800.
+- **Is a household "spared" if it has a few minutes of the night?** Here it is, up to an hour, since
+  an hour of night duty is enough. Its pond nights aren't counted, as in any call-out.
 
 ## Rules that must always hold
 1. Every minute of the cycle belongs to exactly one turn, filling or idle spell.
@@ -27,8 +32,8 @@
 10. The crop that we name as first has had its turn before any other crop is watered, in every cycle
     but those in which that would break rule 6. Going first brings it no extra water: rule 3 holds
     for it too.
-11. If some order of the ring, behind any first crop, gives every crop its need by day, nobody waters
-    at night, whatever the `worked` lines say.
+11. If some order of the ring, behind any first crop, gives every crop its need by day, nobody
+waters at night, whatever the `worked` lines say.
 
 ## Other rules
 - Shares divide the water that arrives, and no plot is due more than it needs.
@@ -43,7 +48,9 @@
 - If the two are equal, the outlets are used, unless some order of the ring, behind any first crop,
   meets the crops' needs with every night quiet and every outlet shut.
 - An order meets the crops' needs by day only if each pond still has its share. So a pond with a
-  very large share can cause the outlets to open, or a night to be worked.
+  very large share can cause the outlets to open, or a night to be worked. Each number of quiet
+  nights is tried at the lowest worth that meets the crops' needs. Very rarely, the ponds would fit
+  only at a higher one, and a night is worked that could have been quiet.
 - Once no pond is short of its due, the one that has just reached it goes on until it's full, and
   the rest follow from head to tail.
 - An outlet stays open from one crop's turn to the next, if it serves both and no ditch is filled
@@ -57,9 +64,11 @@
 - A pond with an outlet that the water can't reach has no turn, so a share is worth no more than
   that pond already holds for each of its own, unless it's full.
 - In the library too, a pond with an outlet has to have a room.
-- Outlets add turns, so the slowest villages of 300 plots take 10 to 15 seconds, as when 150 of them
-  are small ponds that are emptied each day and filled each night. A cycle that may set the first
-  crop aside is planned both ways, which takes twice as long.
+- A village with an outlet is planned both ways, and so is a cycle that may set the first crop
+  aside. Calling plots out alone can take five times the work of the ring, if the water stops soon
+  after dusk. With four cores, hard villages of 300 plots take about 10 seconds, and 300 plots that
+  each have their own stretch of one ditch take up to about 30. One core takes up to four times as
+  long.
 - The whole channel goes to one plot at a time, so the whole village bears seepage and filling.
 - Turns go from head to tail, one branch at a time, in the file's order. Ponds come last.
 - A first crop is taken out of the ring, and the rest may begin at any plot. Rule 7's tenth is
@@ -91,7 +100,8 @@
 - If the fields and gardens can get all that they need, they work as few nights as that takes, and
   those are the cycle's last. The pond has the other nights, and any time when the next plot can't
   begin.
-- Among the rotas that keep rule 7, even nights come first, and no night work counts as even.
+- Among the rotas that keep rule 7, even nights come first, and no night work counts as even. But
+  while a crop goes short, a household that's far behind can be called out though nobody else is.
   Beginning at another plot changes the gap between a plot's turns, which can be nearly two cycles.
 - No rota is used if simply beginning at another plot would bring the crops more water, with nights
   that are at least as even.
@@ -119,8 +129,8 @@
 - "The first pond whose gates move that night" is the one with the earliest move, and not the one
   that's listed first.
 - Pond nights are handed out once the turns are settled, and change no time or amount in their own
-  cycle, except that one can decide whether a first crop keeps its place. Once they're in the `worked` lines,
-  later rotas make up for them like any night work.
+  cycle, except that one can decide whether a first crop keeps its place. Once they're in the
+  `worked` lines, later rotas make up for them like any night work.
 - If a pond's ditches drain for so long that a gate is moved in a night after the cycle's end, it's
   a pond night of the older cycle. The next rota may name another household for its own moves then.
 - Crops keep their order, so if the next can't fill its ditches before the water stops, those behind

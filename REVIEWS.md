@@ -1,5 +1,8 @@
 # Reviews
 
+Bugs 1 to 4 below have been fixed. The owner has chosen to leave the other points as they are, apart
+from a small first crop that lost its place for good.
+
 ## 2027-01-08, after the first crop was added
 
 I read the code and ran about 80,000 generated villages through the command, for up to 60 cycles,
