@@ -93,30 +93,66 @@ type Minutes = Int where 1 <= it <= 900
 type Outflow = Int where 1 <= it <= 20
 type Extra = Int where 0 <= it <= 40
 
-// Goes through the ticket's rules a minute at a time, in liters, for one field and one pond on a
-// steady channel. It says whether the field has its need with this many quiet nights, and the pond
-// its share.
-fn is_enough(
-  days: Int,
-  quiet_nights: Int,
-  need: Int,
-  room: Int,
-  outflow: Int,
-  stored: Int,
-) -> Bool {
-  var watered = 0, held = stored
-  for minute in 0..days * 1440 {
-    if watered >= need or (minute % 1440 >= 840 and minute / 1440 < quiet_nights) {
-      held = min(held + 600, room)
+// One field with ten shares and one pond with one, on a steady channel. The amounts are in liters.
+data Model { days: Int, room: Int, outflow: Int, stored: Int }
+
+// Goes through the ticket's rules a minute at a time. If the field and the pond can both have their
+// shares at this worth, in milliliters, it says how many nights the field is watered in.
+fn Model.nights_for(self, worth: Int, quiet_nights: Int) -> Int? {
+  var watered = 0, held = @stored, nights = Set<Int>()
+  for minute in 0..@days * 1440 {
+    is_night = minute % 1440 >= 840
+    if watered * 100 >= worth or (is_night and minute / 1440 < quiet_nights) {
+      held = min(held + 600, @room)
       continue
     }
 
-    let_out = if held >= outflow * 60 { outflow * 60 } else { 0 }
+    let_out = if held >= @outflow * 60 { @outflow * 60 } else { 0 }
     held -= let_out
     watered += 600 + let_out
+    if is_night { nights.add(minute / 1440) }
   }
 
-  watered >= need and held * 10 >= min(need, room * 10)
+  if watered * 100 >= worth and held * 1000 >= min(worth, @room * 1000) {
+    nights.size
+  } else {
+    none
+  }
+}
+
+// The most nights that can be quiet at this worth, and how many are then worked.
+fn Model.quietest(self, worth: Int) -> (Int, Int)? {
+  for quiet_nights in reverse 0..@days + 1 {
+    if @nights_for(worth, quiet_nights) is some(worked) { return (quiet_nights, worked) }
+  }
+
+  none
+}
+
+fn expect_it_follows_the_model(open: Model, need: Int) {
+  var place = Village(steady_channel(open.days))
+  place.add_plot(field("Barley", share: 10, liters: need), "Dolma")
+  place.add_plot(pond_with_outlet("Zing", open.room, open.outflow), "Nunnery")
+  place.set_stored(1, open.stored * 1000)
+  planned = rota.plan(place)
+
+  shut = Model { ..open, outflow: 0 }
+  (with_outlet, without) = (open.quietest(need * 100), shut.quietest(need * 100))
+  stays_shut = match (with_outlet, without) {
+    (some((_, nights)), some((quiet, fewer))) => fewer < nights or quiet == open.days
+    (some(_), none) => false
+    (none, some(_)) => true
+
+    // The field goes short either way, so the outlet is used unless it would bring less.
+    (none, none) => {
+      expect shut.nights_for(planned.level + 1, quiet_nights: 0) is none
+      open.nights_for(planned.level, quiet_nights: 0) is none
+    }
+  }
+
+  expect planned.arrangement.opens_outlets == not stays_shut
+  chosen = if stays_shut { without } else { with_outlet }
+  expect planned.arrangement.quiet_nights == (chosen?.0 else 0)
 }
 
 test "the crops work as few nights as the pond's water allows" (
@@ -127,19 +163,10 @@ test "the crops work as few nights as the pond's water allows" (
 ) {
   days = each(1..4)
   (need, room) = (days * (480_000 + extra * 9000), minutes_of_room * 601)
-  stored = room * ninths_full / 9
-  var place = Village(steady_channel(days))
-  place.add_plot(field("Barley", share: 10, liters: need), "Dolma")
-  place.add_plot(pond_with_outlet("Zing", room, outflow), "Nunnery")
-  place.set_stored(1, stored * 1000)
+  expect_it_follows_the_model(Model { days, room, outflow, stored: room * ninths_full / 9 }, need)
+}
 
-  var most = 0
-  for quiet_nights in 1..=days {
-    if is_enough(days, quiet_nights, need, room, outflow, stored) { most = quiet_nights }
-  }
-
-  planned = rota.plan(place)
-  expect planned.arrangement.quiet_nights == most
-  does_without = is_enough(days, days, need, room, outflow: 0, stored)
-  expect planned.arrangement.opens_outlets == not does_without
+// The outlet would save 14 minutes of the field's turn, and take 15 to make up.
+test "an outlet is left shut if rounding to whole minutes would leave the field short with it" {
+  expect_it_follows_the_model(Model { days: 1, room: 77_529, outflow: 11, stored: 8614 }, 795_000)
 }
