@@ -337,6 +337,20 @@ fn lines_of(input: Str, cycles: Size = 1) -> List<Text> {
   ran.stdout.lines().map(line => line.words().list().join(" "))
 }
 
+// The liters that a share is worth in each cycle.
+fn worths_in(lines: [Text]) -> List<Int> {
+  lines.filter_map(
+    line => (try line.cut_text("is worth ").1).trim_suffix(" L.").replace(",", "").to_int()
+  )
+}
+
+fn worked_in(lines: [Text]) -> List<Text> { lines.filter(line => line.starts_with("worked")) }
+
+// The minutes of each `worked` line.
+fn minutes_in(lines: [Text]) -> List<Int> {
+  worked_in(lines).filter_map(line => (try line.cut_text(": ").1).trim_suffix(" min").to_int())
+}
+
 // The rows of the tables of gates.
 fn moves_in(lines: [Text]) -> List<Text> {
   lines
@@ -769,9 +783,7 @@ test "the nights are shared when one plot can be called out, though two cost too
       lines = lines_of(village_n, cycles: 60)
       expect lines.count(line => line.starts_with("worked Stanzin")) >= 30
       expect lines.count(line => line.starts_with("worked Dolma")) >= 10
-      worths = lines.filter_map(
-        line => (try line.cut_text("is worth ").1).trim_suffix(" L.").replace(",", "").to_int()
-      )
+      worths = worths_in(lines)
       expect worths.size == 60 and worths.all(worth => worth >= 58_071)
     }
   })
@@ -797,7 +809,10 @@ test "an outlet is left shut if using it would take water from the crops" with s
 
   expect planned.pond_accounts[0].ends_with() >= 64_800_000
   with_tool(() => {
-    expect not lines_of(village_p).any(line => line.contains("outlet"))
+    lines = lines_of(village_p)
+    expect not lines.any(line => line.contains("outlet"))
+    expect worths_in(lines) == [64_800]
+    expect worked_in(lines) == ["worked Dolma: 375 min", "worked Tashi: 60 min"]
   })
 }
 
@@ -819,7 +834,57 @@ test "the outlets are left shut if the crops then have their needs in fewer nigh
   expect planned.pond_accounts[0].ends_with() >= 1_466_666_000
   expect planned.pond_accounts[1].ends_with() == 100_000_000
   with_tool(() => {
-    expect lines_of(village_q).filter(line => line.starts_with("worked"))
-      == ["worked Dolma: 1814 min"]
+    lines = lines_of(village_q)
+    expect worths_in(lines) == [1_475_400] and worked_in(lines) == ["worked Dolma: 1814 min"]
+  })
+}
+
+test "a village with no outlet has the season that it always did" with scenarios {
+  text = example.utf8() else panic("the example is text")
+  with_tool(() => {
+    lines = lines_of(text, cycles: 12)
+    expect worths_in(lines) == [
+      242_668, 244_014, 242_668, 242_668, 242_503, 242_618,
+      244_014, 241_243, 244_014, 241_243, 242_618, 244_014,
+    ]
+    expect minutes_in(lines).sum() == 22_080
+  })
+}
+
+const village_s = """
+  cycle: 1 day
+  night: 20:00 to 06:00
+  flow: 9 8 7 6 6 5 5 5 6 7 9 12 15 18 21 23 24 23 21 18 15 13 11 10
+  field Barley: holder Dolma, from channel, share 1
+  field Peas: holder Tashi, from channel, share 1
+  pond Zing: holder Nunnery, from channel, share 1, room 360000 L, outlet 10 L/s
+  stored Zing: 360000 L
+  """
+
+test "an outlet that would save only 57 minutes of the night stays shut" with scenarios {
+  with_tool(() => {
+    lines = lines_of(village_s.replace("360000 L", "17400 L"))
+    expect not lines.any(line => line.contains("outlet"))
+    expect worths_in(lines) == [534_420] and worked_in(lines) == ["worked Tashi: 599 min"]
+  })
+}
+
+const village_t = """
+  cycle: 1 day
+  night: 20:00 to 06:00
+  flow: 10 10 10 10 10 10 10 10 0 0 0 0 10 10 10 10 10 10 10 10 10 10 10 10
+  ditch Yura: from channel, fill 120 min, drain 0 min, seepage 20%
+  ditch Spur: from Yura, fill 10 min, drain 0 min, seepage 40%
+  field Barley: holder Dolma, from Spur, share 2
+  field Peas: holder Tashi, from Yura, share 1
+  pond Zing: holder Dolma, from channel, share 1, room 600000 L, outlet 10 L/s
+  pond Tail: holder Dolma, from Spur, share 1, room 600000 L
+  """
+
+test "an outlet that would cost 12% of the water stays shut, whatever it saves" with scenarios {
+  with_tool(() => {
+    lines = lines_of(village_t.replace("fill 10 min", "fill 30 min"))
+    expect not lines.any(line => line.contains("outlet"))
+    expect worths_in(lines) == [72_000]
   })
 }
