@@ -861,6 +861,28 @@ const village_s = """
   stored Zing: 360000 L
   """
 
+test "an outlet isn't left shut for a few liters at the price of the night" with scenarios {
+  with_tool(() => {
+    lines = lines_of(village_s, cycles: 6)
+    expect worths_in(lines) == List.filled(6, 533_520)
+    openings = lines.filter(line => line.contains("opens Zing outlet 360,000 L"))
+    expect openings.size == 6 and openings.all(line => line.starts_with("Day 1 06:00"))
+    expect lines.count(line => line.starts_with("Day 1 19:26") and line.contains("opens Zing")) == 6
+    expect lines.count(line => line == "stored Zing: 360000 L") == 6
+
+    by_turns: List<Text> = ["worked Dolma: 60 min", "worked Tashi: 60 min"]
+    expect worked_in(lines) == by_turns + by_turns + by_turns
+  })
+}
+
+test "an outlet that saves 61 minutes of the night is used" with scenarios {
+  with_tool(() => {
+    lines = lines_of(village_s.replace("360000 L", "18000 L"))
+    expect lines.any(line => line.contains("opens Zing outlet"))
+    expect worths_in(lines) == [534_240] and lines.has("worked Tashi: 538 min")
+  })
+}
+
 test "an outlet that would save only 57 minutes of the night stays shut" with scenarios {
   with_tool(() => {
     lines = lines_of(village_s.replace("360000 L", "17400 L"))
@@ -881,10 +903,35 @@ const village_t = """
   pond Tail: holder Dolma, from Spur, share 1, room 600000 L
   """
 
+test "an outlet that costs 8% of the water and saves hours of the night is used" with scenarios {
+  with_tool(() => {
+    lines = lines_of(village_t)
+    expect lines.any(line => line.contains("opens Zing outlet"))
+    expect worths_in(lines) == [66_240]
+    expect worked_in(lines) == ["worked Dolma: 128 min", "worked Tashi: 60 min"]
+  })
+}
+
 test "an outlet that would cost 12% of the water stays shut, whatever it saves" with scenarios {
   with_tool(() => {
     lines = lines_of(village_t.replace("fill 10 min", "fill 30 min"))
     expect not lines.any(line => line.contains("outlet"))
     expect worths_in(lines) == [72_000]
+  })
+}
+
+test "the example's outlet isn't left shut for 27 L a share" with scenarios {
+  text = (example.utf8() else panic("the example is text")).replace(
+    "room 600000 L",
+    "room 600000 L, outlet 10 L/s",
+  )
+  with_tool(() => {
+    (two, three) = (lines_of(text, cycles: 2), lines_of(text, cycles: 3))
+    expect worths_in(two) == [242_668, 275_598]
+    expect minutes_in(two) == [510, 150, 600, 600, 561, 271, 428, 600]
+
+    third = three[two.size..]
+    expect third.any(line => line.contains("opens Zing outlet"))
+    expect worths_in(third) == [286_512] and minutes_in(third).sum() == 1800
   })
 }
