@@ -144,6 +144,81 @@ spec fn crop_water(village: Village, rota: Rota) -> Int {
   })
 }
 
+// In a shortage, the best order with the outlets is set against the best without. They're left shut
+// just if using them costs over a tenth of the water, or costs some and saves at most an hour of
+// the night.
+spec fn weighs_water_against_sleep(
+  village: Village,
+  first_crop: Size?,
+  opens_outlets: Bool,
+) -> Bool {
+  if village.ponds_with_outlets().is_empty() or not is_shortage(village, first_crop) { return true }
+  every open in 0..ring_size(village) {
+    every shut in 0..ring_size(village) {
+      if is_best_order(village, first_crop, open, opens_outlets: true)
+          and is_best_order(village, first_crop, shut, opens_outlets: false) {
+        water = crop_water_from(village, first_crop, open, opens_outlets: true)
+        water_if_shut = crop_water_from(village, first_crop, shut, opens_outlets: false)
+        saved = night_work_from(village, first_crop, shut, opens_outlets: false)
+          - night_work_from(village, first_crop, open, opens_outlets: true)
+        opens_outlets
+          == (water >= water_if_shut or (10 * water >= 9 * water_if_shut and saved > 60))
+      }
+    }
+  }
+}
+
+// No order of the ring gives the crops all that they need, with the outlets or without.
+spec fn is_shortage(village: Village, first_crop: Size?) -> Bool {
+  every first in 0..ring_size(village) {
+    goes_short_from(village, first_crop, first, opens_outlets: true)
+      and goes_short_from(village, first_crop, first, opens_outlets: false)
+  }
+}
+
+spec fn goes_short_from(
+  village: Village,
+  first_crop: Size?,
+  first: Size,
+  opens_outlets: Bool,
+) -> Bool {
+  rota = plan_from(village, first_crop, first, opens_outlets) catch Unreachable(_) { return true }
+  goes_short(village, rota)
+}
+
+spec fn goes_short(village: Village, rota: Rota) -> Bool {
+  any holding in village.holdings {
+    holding.plot.kind != :pond and not has_its_need(holding.plot, rota.level)
+  }
+}
+
+// This beginning fits, and no other brings the crops more water, or as much with less night work.
+spec fn is_best_order(
+  village: Village,
+  first_crop: Size?,
+  first: Size,
+  opens_outlets: Bool,
+) -> Bool {
+  water = crop_water_from(village, first_crop, first, opens_outlets)
+  minutes = night_work_from(village, first_crop, first, opens_outlets)
+  water > 0 and every other in 0..ring_size(village) {
+    other_water = crop_water_from(village, first_crop, other, opens_outlets)
+    other_water < water
+      or (other_water == water
+        and night_work_from(village, first_crop, other, opens_outlets) >= minutes)
+  }
+}
+
+spec fn night_work_from(
+  village: Village,
+  first_crop: Size?,
+  first: Size,
+  opens_outlets: Bool,
+) -> Int {
+  rota = plan_from(village, first_crop, first, opens_outlets) catch Unreachable(_) { return 0 }
+  night_duty.minutes_by_household(village, rota.timetable).sum()
+}
+
 // Plans the village's next cycle.
 pub fn plan(village: Village) -> Rota {
   claim if succeeds { keeps_the_rules(village, result) }
@@ -156,6 +231,12 @@ pub fn plan(village: Village) -> Rota {
 
   claim if succeeds {
     costs_at_most_a_tenth(village, result.arrangement.first_crop, crop_water(village, result))
+  }
+
+  claim if succeeds {
+    weighs_water_against_sleep(
+      village, result.arrangement.first_crop, result.arrangement.opens_outlets,
+    )
   }
 
   claim if succeeds {
@@ -193,6 +274,7 @@ fn with_first_crop_set_aside(village: Village, agreed: Rota, least_due: Int) -> 
 
   claim if result is some(rota) {
     costs_at_most_a_tenth(village, none, crop_water(village, rota))
+      and weighs_water_against_sleep(village, none, rota.arrangement.opens_outlets)
   }
 
   holder = village.holdings[try village.first_crop].household
@@ -225,6 +307,9 @@ fn choose(village: Village, first_crop: Size?) -> (Rota, Int) {
   claim if succeeds { result.0.arrangement.first_crop == first_crop }
   claim if succeeds { crop_water(village, result.0) >= result.1 }
   claim if succeeds { costs_at_most_a_tenth(village, first_crop, result.1) }
+  claim if succeeds {
+    weighs_water_against_sleep(village, first_crop, result.0.arrangement.opens_outlets)
+  }
 
   (opens_outlets, all_starts) = with_outlets_or_without(village, first_crop)
   most_due = all_starts.map(start => start.outcome.due_to_crops).max() else 0

@@ -502,9 +502,9 @@ fn meets_every_need(place: Village, rota: Rota) -> Bool {
   )
 }
 
-// The nights in which a crop is watered, or a ditch is filled for one, found a minute at a time.
-fn nights_out(place: Village, rota: Rota) -> Size {
-  var nights = Set<Int>()
+// The night's minutes in which a crop is watered, or a ditch is filled for one.
+fn dark_minutes(place: Village, rota: Rota) -> List<Int> {
+  var minutes = List<Int>()
   for slot in rota.timetable.slots {
     plot = match slot.use {
       :idle => continue
@@ -513,11 +513,15 @@ fn nights_out(place: Village, rota: Rota) -> Size {
     }
 
     for minute in slot.start..slot.end {
-      if not place.is_pond(plot) and ground.is_dark(place, minute) { nights.add(minute / 1440) }
+      if not place.is_pond(plot) and ground.is_dark(place, minute) { minutes.push(minute) }
     }
   }
 
-  nights.size
+  minutes
+}
+
+fn nights_out(place: Village, rota: Rota) -> Size {
+  Set.of(dark_minutes(place, rota).map(minute => minute / 1440)).size
 }
 
 test "if any order meets every need by day, nobody waters at night" {
@@ -602,7 +606,25 @@ fn best_of(place: Village, rotas: [Rota]) -> (Int, Int) {
     else (0, 0)
 }
 
-test "the outlets are left shut just when that brings more water or fewer nights, or the days do" {
+// Whether the crops go short both ways, and the best order with the outlets has nine tenths of the
+// water of the best without, and over an hour less of the night.
+fn outlets_save_sleep(place: Village, open: [Rota], shut: [Rota]) -> Bool {
+  if open.is_empty() or shut.is_empty() { return false }
+  if open.any(rota => meets_every_need(place, rota)) { return false }
+  if shut.any(rota => meets_every_need(place, rota)) { return false }
+
+  (water, water_if_shut) = (best_of(place, open).0, best_of(place, shut).0)
+  10 * water >= 9 * water_if_shut
+    and fewest_minutes(place, shut, water_if_shut) > fewest_minutes(place, open, water) + 60
+}
+
+// The least night work among the rotas that bring the crops this much water.
+fn fewest_minutes(place: Village, rotas: [Rota], water: Int) -> Size {
+  tied = rotas.filter(rota => due_to_crops(place, rota) == water)
+  tied.map(rota => dark_minutes(place, rota).size).min() else never
+}
+
+test "the outlets are left shut just when that's better for the crops, and doesn't cost sleep" {
   set_time_limit(120s)
   expect_the_better_use_of_outlets(samples.everyday_village(each(0..4000)))
 }
@@ -625,7 +647,8 @@ fn expect_the_better_use_of_outlets(place: Village) {
     rota.arrangement.quiet_nights == place.channel.days and rota.arrangement.early_nights == 0
   })
 
-  is_better_shut = best_of(place, shut) > best_of(place, open)
+  is_better_shut =
+    best_of(place, shut) > best_of(place, open) and not outlets_save_sleep(place, open, shut)
   expect chosen.arrangement.opens_outlets == not (is_better_shut or days_are_enough)
   expect 10 * due_to_crops(place, chosen) >= 9 * best_of(place, open + shut).0
 }

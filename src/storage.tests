@@ -96,10 +96,13 @@ type Extra = Int where 0 <= it <= 40
 // One field with ten shares and one pond with one, on a steady channel. The amounts are in liters.
 data Model { days: Int, room: Int, outflow: Int, stored: Int }
 
-// Goes through the ticket's rules a minute at a time. If the field and the pond can both have their
-// shares at this worth, in milliliters, it says how many nights the field is watered in.
-fn Model.nights_for(self, worth: Int, quiet_nights: Int) -> Int? {
-  var watered = 0, held = @stored, nights = Set<Int>()
+// The nights in which the field is watered, and how many minutes of them.
+data NightWork { nights: Size, minutes: Size }
+
+// Goes through the ticket's rules a minute at a time. It's none unless the field and the pond can
+// both have their shares at this worth, in milliliters.
+fn Model.work_for(self, worth: Int, quiet_nights: Int) -> NightWork? {
+  var watered = 0, held = @stored, nights = Set<Int>(), minutes = 0
   for minute in 0..@days * 1440 {
     is_night = minute % 1440 >= 840
     if watered * 100 >= worth or (is_night and minute / 1440 < quiet_nights) {
@@ -110,11 +113,14 @@ fn Model.nights_for(self, worth: Int, quiet_nights: Int) -> Int? {
     let_out = if held >= @outflow * 60 { @outflow * 60 } else { 0 }
     held -= let_out
     watered += 600 + let_out
-    if is_night { nights.add(minute / 1440) }
+    if is_night {
+      nights.add(minute / 1440)
+      minutes += 1
+    }
   }
 
   if watered * 100 >= worth and held * 1000 >= min(worth, @room * 1000) {
-    nights.size
+    NightWork { nights: nights.size, minutes }
   } else {
     none
   }
@@ -123,10 +129,21 @@ fn Model.nights_for(self, worth: Int, quiet_nights: Int) -> Int? {
 // The most nights that can be quiet at this worth, and how many are then worked.
 fn Model.quietest(self, worth: Int) -> (Int, Int)? {
   for quiet_nights in reverse 0..@days + 1 {
-    if @nights_for(worth, quiet_nights) is some(worked) { return (quiet_nights, worked) }
+    if @work_for(worth, quiet_nights) is some(work) { return (quiet_nights, work.nights) }
   }
 
   none
+}
+
+// The highest worth that fits, given one that doesn't, and the night's minutes that it takes.
+fn Model.best_below(self, too_much: Int) -> (Int, Size) {
+  var low = 1, high = too_much
+  while high > low + 1 {
+    middle = (low + high) / 2
+    if @work_for(middle, quiet_nights: 0) is none { high = middle } else { low = middle }
+  }
+
+  (low, @work_for(low, quiet_nights: 0)?.minutes else never)
 }
 
 fn expect_it_follows_the_model(open: Model, need: Int) {
@@ -143,10 +160,15 @@ fn expect_it_follows_the_model(open: Model, need: Int) {
     (some(_), none) => false
     (none, some(_)) => true
 
-    // The field goes short either way, so the outlet is used unless it would bring less.
+    // The field goes short either way. The outlet is used unless it would bring less, and even
+    // then if it brings nine tenths as much and saves over an hour of the night.
     (none, none) => {
-      expect shut.nights_for(planned.level + 1, quiet_nights: 0) is none
-      open.nights_for(planned.level, quiet_nights: 0) is none
+      (worth, minutes) = open.best_below(need * 100)
+      (worth_if_shut, minutes_if_shut) = shut.best_below(need * 100)
+      saves_sleep = 10 * worth >= 9 * worth_if_shut and minutes_if_shut > minutes + 60
+      is_better_shut = worth_if_shut > worth and not saves_sleep
+      expect planned.level == if is_better_shut { worth_if_shut } else { worth }
+      is_better_shut
     }
   }
 
