@@ -298,7 +298,8 @@ fn duty_in(village: Village, rota: Rota) -> List<Size> {
 // The plots keep their order from head to tail, as a ring, and the cycle begins at whichever of
 // them spreads the night work most evenly. If that still leaves households well behind with their
 // nights, their turns are moved to dusk. Neither may cost the crops more than a tenth of the most
-// that any beginning would bring them. A first crop stays ahead of all that.
+// that any beginning would bring them, with the outlets or without. A first crop stays ahead of all
+// that.
 //
 // Returns the rota, and the least that the crops may be due.
 fn choose(village: Village, first_crop: Size?) -> (Rota, Int) {
@@ -311,9 +312,7 @@ fn choose(village: Village, first_crop: Size?) -> (Rota, Int) {
     weighs_water_against_sleep(village, first_crop, result.0.arrangement.opens_outlets)
   }
 
-  (opens_outlets, all_starts) = with_outlets_or_without(village, first_crop)
-  most_due = all_starts.map(start => start.outcome.due_to_crops).max() else 0
-  least_due = (most_due * 9).ceil_div(10)
+  (opens_outlets, all_starts, least_due) = with_outlets_or_without(village, first_crop)
   starts = all_starts.filter(start => start.outcome.due_to_crops >= least_due)
 
   prove all_starts.is_empty() or not starts.is_empty()
@@ -401,39 +400,62 @@ fn minutes_out(village: Village, rota: Rota, plot: Size) -> Size {
   night_duty.minutes_by_household(village, rota.timetable)[village.holdings[plot].household]
 }
 
-// Whether the outlets are used, and the starts that fit that way. An outlet can do harm, since its
-// pond has to be refilled, so they're all left shut if the best order does better without them.
-fn with_outlets_or_without(village: Village, first_crop: Size?) -> (Bool, List<Start>) {
+// Whether the outlets are used, the starts that fit that way, and the least that the crops may be
+// due. That's nine tenths of the better way's best, even if the other way is used.
+fn with_outlets_or_without(village: Village, first_crop: Size?) -> (Bool, List<Start>, Int) {
   claim every start in result.1 {
     start.outcome.due_to_crops == crop_water_from(village, first_crop, start.first, result.0)
   }
 
-  claim every due: Int {
-    if due >= 0 and every start in result.1 { 10 * due >= 9 * start.outcome.due_to_crops } {
-      costs_at_most_a_tenth(village, first_crop, due)
-    }
-  }
+  claim costs_at_most_a_tenth(village, first_crop, result.2)
+  claim result.2 == 0 or any start in result.1 { start.outcome.due_to_crops >= result.2 }
+  claim weighs_water_against_sleep(village, first_crop, result.0)
 
   open = starts_that_fit(village, first_crop, opens_outlets: true)
-  if village.ponds_with_outlets().is_empty() { return (true, open) }
+  shut = if village.ponds_with_outlets().is_empty() {
+    List<Start>()
+  } else {
+    starts_that_fit(village, first_crop, opens_outlets: false)
+  }
 
-  shut = starts_that_fit(village, first_crop, opens_outlets: false)
   (best_open, best_shut) = (best_for_crops(open), best_for_crops(shut))
-  stay_shut = best_shut > best_open
-    or (best_shut == best_open and days_are_enough_without_outlets(village, first_crop))
-  if stay_shut { (false, shut) } else { (true, open) }
+  most_due = max(best_open?.due_to_crops else 0, best_shut?.due_to_crops else 0)
+  least_due = (most_due * 9).ceil_div(10)
+  if stay_shut(village, first_crop, best_open, best_shut, least_due) {
+    (false, shut, least_due)
+  } else {
+    (true, open, least_due)
+  }
 }
 
-// The most that any of these starts makes the crops due. If that's all that they need, the second
-// number is higher the fewer nights it takes.
-fn best_for_crops(starts: [Start]) -> (Int, Int) {
-  claim every start in starts { start.outcome.due_to_crops <= result.0 }
-  claim result.0 == 0 or any start in starts { start.outcome.due_to_crops == result.0 }
+// An outlet can do harm, since its pond has to be refilled, so they all stay shut if the best order
+// does better without them. But in a shortage, up to a tenth of the water is given up to save over
+// an hour of the night.
+fn stay_shut(
+  village: Village,
+  first_crop: Size?,
+  best_open: Outcome?,
+  best_shut: Outcome?,
+  least_due: Int,
+) -> Bool {
+  shut = best_shut else return false
+  open = best_open else return true
+  if open.goes_short() and shut.goes_short() {
+    saves_sleep = shut.night_minutes - open.night_minutes > minutes_per_hour
+    is_worth_it = saves_sleep and open.due_to_crops >= least_due
+    return shut.due_to_crops > open.due_to_crops and not is_worth_it
+  }
 
+  shut.for_crops() > open.for_crops()
+    or (shut.for_crops() == open.for_crops()
+      and days_are_enough_without_outlets(village, first_crop))
+}
+
+// What comes of the start that does best for the crops. Of several, it has the least night work.
+fn best_for_crops(starts: [Start]) -> Outcome? {
   starts
-      .map(start => (start.outcome.due_to_crops, -(start.outcome.nights_to_meet_needs else 0)))
-      .max()
-    else (0, 0)
+    .map(start => start.outcome)
+    .max_by(outcome => (outcome.for_crops(), -outcome.night_minutes))
 }
 
 // Whether some order of the ring gives the crops all that they need, with every night quiet and
@@ -580,6 +602,7 @@ type Outcome {
   level: Level,
   due_to_crops: Int,
   nights_to_meet_needs: Size?,  // the nights that are worked, unless a crop goes short
+  night_minutes: Int,           // on crops, for all households together
   strain: F64,
   unevenness: F64,
 }
@@ -588,6 +611,7 @@ fn Outcome.new(village: Village, rota: Rota) -> Outcome {
   claim result.due_to_crops == crop_water(village, rota)
 
   meets_needs = level_that_satisfies_crops(village) is some(enough) and rota.level >= enough
+  minutes = night_duty.minutes_by_household(village, rota.timetable)
   Outcome {
     level: rota.level,
     due_to_crops: village.holdings.sum(holding => {
@@ -598,10 +622,16 @@ fn Outcome.new(village: Village, rota: Rota) -> Outcome {
     } else {
       none
     },
-    strain: night_duty.strain(village, night_duty.minutes_by_household(village, rota.timetable)),
+    night_minutes: minutes.sum(),
+    strain: night_duty.strain(village, minutes),
     unevenness: night_duty.unevenness(village, rota.timetable),
   }
 }
+
+fn Outcome.goes_short(self) -> Bool { @nights_to_meet_needs is none }
+
+// Higher is better: more water, and if that's all that the crops need, fewer nights.
+fn Outcome.for_crops(self) -> (Int, Int) { (@due_to_crops, -(@nights_to_meet_needs else 0)) }
 
 fn Outcome.is_done_by_day(self) -> Bool { @nights_to_meet_needs == 0 }
 

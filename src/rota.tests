@@ -208,7 +208,7 @@ test "no worth that's some percent higher fits with the same order and nights" (
   if pond_share > 0 { place.add_plot(pond("Zing", pond_share), "Nunnery") }
   if not place.households.is_empty() { place.add_night_minutes(0, each(0, 6000)) }
   expect_no_higher_percent_fits(place, plan(place) catch Unreachable(_) { return })
-  (opens_outlets, _) = with_outlets_or_without(place, place.first_crop)
+  (opens_outlets, _, _) = with_outlets_or_without(place, place.first_crop)
   for other in ring_rotas(place, place.first_crop, opens_outlets) {
     expect_no_higher_percent_fits(place, other)
   }
@@ -556,9 +556,9 @@ test "a household far behind isn't spared if calling out one of its plots would 
     (first_crop, opens_outlets) = (chosen.arrangement.first_crop, chosen.arrangement.opens_outlets)
     minutes = night_duty.minutes_by_household(place, chosen.timetable)
 
-    // Call-outs are made from the best order of the ring.
+    // Call-outs are made from the best order of the ring, and the tenth is of the better way.
     ring = ring_rotas(place, first_crop, opens_outlets)
-    most = ring.map(rota => due_to_crops(place, rota)).max() else never
+    most = best_of(place, ring_rotas(place, first_crop, not opens_outlets) + copy ring).0
     affordable = ring.filter(rota => 10 * due_to_crops(place, rota) >= 9 * most)
     starts = List.filled_by(affordable.size, at => {
       Start { first: at, outcome: Outcome(place, affordable[at]) }
