@@ -453,6 +453,23 @@ fn stay_shut(
 
 // What comes of the start that does best for the crops. Of several, it has the least night work.
 fn best_for_crops(starts: [Start]) -> Outcome? {
+  claim starts.is_empty() == (result is none)
+  claim if result is some(best) {
+    any start in starts { identical(start.outcome, best) }
+  }
+
+  claim if result is some(best) {
+    every start in starts { start.outcome.due_to_crops <= best.due_to_crops }
+  }
+
+  claim if result is some(best) and best.goes_short() {
+    every start in starts {
+      start.outcome.due_to_crops < best.due_to_crops
+        or not start.outcome.goes_short()
+        or start.outcome.night_minutes >= best.night_minutes
+    }
+  }
+
   starts
     .map(start => start.outcome)
     .max_by(outcome => (outcome.for_crops(), -outcome.night_minutes))
@@ -563,6 +580,14 @@ fn starts_that_fit(village: Village, first_crop: Size?, opens_outlets: Bool) -> 
     start.outcome.due_to_crops == crop_water_from(village, first_crop, start.first, opens_outlets)
   }
 
+  claim every start in result {
+    start.first < ring_size(village)
+      and start.outcome.night_minutes
+        == night_work_from(village, first_crop, start.first, opens_outlets)
+      and (start.outcome.goes_short()
+        or not goes_short_from(village, first_crop, start.first, opens_outlets))
+  }
+
   claim every first in 0..ring_size(village) {
     crop_water_from(village, first_crop, first, opens_outlets) == 0
       or any start in result { start.first == first }
@@ -609,6 +634,8 @@ type Outcome {
 
 fn Outcome.new(village: Village, rota: Rota) -> Outcome {
   claim result.due_to_crops == crop_water(village, rota)
+  claim result.night_minutes == night_duty.minutes_by_household(village, rota.timetable).sum()
+  claim if goes_short(village, rota) { result.goes_short() }
 
   meets_needs = level_that_satisfies_crops(village) is some(enough) and rota.level >= enough
   minutes = night_duty.minutes_by_household(village, rota.timetable)
