@@ -1,16 +1,12 @@
 # Notes
 
 ## Open questions
-- **Should the first crop be set aside for a third household that's as far behind as its holder?**
-  Here it isn't, since the ticket says that a holder who's behind loses its place only if that stops
-  it falling further behind. But if going first keeps both of them in, and the usual rota would put
-  the other out first, neither ever has a night, although they could take turns. The ticket accepts
-  that only of the holder in so many words. It's rare, and src/night_duty.tests has such a village.
-- **Should the outlets be left shut for any gain in water, however small?** Here they are, as the
-  ticket says, and that can cost sleep. Give the example's pond `outlet 10 L/s`. In cycle 3 it stays
-  shut for about 27 L more a share, and the village works 2,445 minutes at night in place of 1,800.
-- **Is a household "spared" if it has a few minutes of the night?** Here it is, up to an hour, since
-  an hour of night duty is enough. Its pond nights aren't counted, as in any call-out.
+- **Should the hour that the outlets save be counted between the two best orders, or between the two
+  rotas that would be printed?** Here it's the best orders, since the ticket defines those and says
+  that `worked` lines don't count. But the printed rota may begin elsewhere, or call somebody out,
+  to share the nights. Of 20,000 generated villages, 23 keep their outlets shut though the rota with
+  them would print over an hour less in its `worked` lines. Of the 1,764 whose rota rule 12 changes,
+  15 have more in those lines than they would without it, by up to 62 minutes.
 
 ## Rules that must always hold
 1. Every minute of the cycle belongs to exactly one turn, filling or idle spell.
@@ -25,7 +21,8 @@
    Where they clash, the water wins. It outranks the first crop, unless that crop's holder is behind
    and would fall further behind anyway.
 7. Sparing or sharing the nights never costs the crops more than a tenth of their water. That's of
-   the ring's best, with the outlets or with every outlet shut, whichever is more.
+   the ring's best, with the outlets or with every outlet shut, whichever is more, even when the
+   other way is used.
 8. Whoever gets up for the pond is credited for it, and that duty goes round.
 9. A pond never lets out water that it doesn't hold. It ends with what it began with, plus what came
    in, less what went out or spilled.
@@ -33,7 +30,11 @@
     but those in which that would break rule 6. Going first brings it no extra water: rule 3 holds
     for it too.
 11. If some order of the ring, behind any first crop, gives every crop its need by day, nobody
-waters at night, whatever the `worked` lines say.
+    waters at night, whatever the `worked` lines say. The owner accepts the one very rare miss
+    that's described below.
+12. In a shortage, the outlets aren't left shut at the price of over an hour's night work, unless
+    using them costs over a tenth of the water. Both are measured between the best order with the
+    outlets and the best without.
 
 ## Other rules
 - Shares divide the water that arrives, and no plot is due more than it needs.
@@ -45,8 +46,10 @@ waters at night, whatever the `worked` lines say.
   most, even by a milliliter, and then the one that meets their needs in the fewest nights. A night
   counts if a crop is watered in it, or a ditch is filled for one, however briefly. Pond nights and
   the `worked` lines don't count, and the order that's then used may be another.
-- If the two are equal, the outlets are used, unless some order of the ring, behind any first crop,
-  meets the crops' needs with every night quiet and every outlet shut.
+- Water is given up for sleep only if the crops go short both ways. If shutting the outlets meets
+  every need and using them doesn't, they stay shut, however much of the night that takes.
+- If the two best orders are equal, the outlets are used, unless some order of the ring, behind any
+  first crop, meets the crops' needs with every night quiet and every outlet shut.
 - An order meets the crops' needs by day only if each pond still has its share. So a pond with a
   very large share can cause the outlets to open, or a night to be worked. Each number of quiet
   nights is tried at the lowest worth that meets the crops' needs. Very rarely, the ponds would fit
@@ -86,6 +89,7 @@ waters at night, whatever the `worked` lines say.
   nights. The rota with no `first` line would make the nights more even, and keep rule 7. If it's
   the holder who's behind, that rota's `worked` lines, pond nights included, would give it at least
   as many minutes for each share as the rest of the village together. That rota is then used.
+  Otherwise the crop keeps its place, even if that keeps a third household in too.
 - The keeper gives each ditch's draining time, beside its filling time.
 - A ditch takes its stated time to fill at any flow. It's dry once the water has left it, and when a
   cycle begins, even if the last cycle ended on it.
