@@ -1,13 +1,5 @@
 # Notes
 
-## Open questions
-- **Should the hour that the outlets save be counted between the two best orders, or between the two
-  rotas that would be printed?** Here it's the best orders, since the ticket defines those and says
-  that `worked` lines don't count. But the printed rota may begin elsewhere, or call somebody out,
-  to share the nights. Of 20,000 generated villages, 23 keep their outlets shut though the rota with
-  them would print over an hour less in its `worked` lines. Of the 1,764 whose rota rule 12 changes,
-  15 have more in those lines than they would without it, by up to 62 minutes.
-
 ## Rules that must always hold
 1. Every minute of the cycle belongs to exactly one turn, filling or idle spell.
 2. Nobody is charged for the time that it takes to fill a dry ditch.
@@ -34,7 +26,7 @@
     that's described below.
 12. In a shortage, the outlets aren't left shut at the price of over an hour's night work, unless
     using them costs over a tenth of the water. Both are measured between the best order with the
-    outlets and the best without.
+    outlets and the best without, and not between the rotas that would be printed.
 
 ## Other rules
 - Shares divide the water that arrives, and no plot is due more than it needs.
