@@ -377,6 +377,40 @@ test "no outlet is opened if any order can do without, and it is if a liter more
   }
 }
 
+test "an outlet has to save more than 60 minutes of the night to be worth any water" {
+  var stream = samples.melting_channel(days: 1)
+  stream.flow_by_hour[6] = 4000
+  var place = Village(stream)
+  place.add_plot(field("Barley"), "Dolma")
+  place.add_plot(field("Peas"), "Tashi")
+  place.add_plot(pond_with_outlet("Zing", room: 18_000), "Nunnery")
+  place.set_stored(2, 18_000_000)
+  for (opens_outlets, level, minutes) in [(true, 532_080_000, 536), (false, 532_200_000, 596)] {
+    expect ring_rotas(place, none, opens_outlets)
+        .map(rota => (Int(rota.level), Int(dark_minutes(place, rota).size)))
+      == [(level, minutes); 2]
+  }
+
+  expect not plan(place).arrangement.opens_outlets
+}
+
+// The water runs from 04:00 to 08:00 and from 10:00 to 20:00. Far can be filled only across dawn,
+// which a pond may not do in a quiet night while a crop waits.
+test "a tie goes to the outlets if the crops are done by day, but not with every night quiet" {
+  var stream = steady_channel(days: 2)
+  for hour in [0, 1, 2, 3, 8, 9, 20, 21, 22, 23] { stream.flow_by_hour[hour] = 0 }
+  var place = Village(stream)
+  place.add_ditch(ditch("Long", 300))
+  place.add_ditch(ditch("Far", 180))
+  place.add_plot(field("Barley", liters: 360_000), "Dolma", "Long")
+  place.add_plot(pond("Tank", liters: 6000), "Dolma", "Far")
+  place.add_plot(pond_with_outlet("Zing", room: 6000), "Nunnery")
+  [shut] = ring_rotas(place, none, opens_outlets: false) else panic("there's one order")
+  expect meets_every_need(place, shut) and nights_out(place, shut) == 0
+  expect shut.arrangement.quiet_nights == 0
+  expect lets_out(place) == 12_000_000
+}
+
 test "the other crops follow the first as a ring, and take the nights in turn" {
   var place = Village(steady_channel())
   for name in ["Barley", "Herbs", "Peas", "Oats"] { place.add_plot(field(name), "{name}'s holder") }

@@ -935,3 +935,93 @@ test "the example's outlet isn't left shut for 27 L a share" with scenarios {
     expect worths_in(third) == [286_512] and minutes_in(third).sum() == 1800
   })
 }
+
+test "going first can cost more than a tenth of the water" with scenarios {
+  unnamed = """
+    cycle: 1 day
+    night: 20:00 to 06:00
+    flow: 0 0 0 0 0 0 0 0 10 10 10 10 10 0 0 0 0 0 0 0 0 0 0 0
+    ditch Yura: from channel, fill 180 min, drain 90 min, seepage 0%
+    ditch Spur: from Yura, fill 90 min, drain 45 min, seepage 0%
+    field Barley: holder Dolma, from Spur, share 1
+    garden Herbs: holder Nunnery, from Yura, share 1
+
+    """
+  with_tool(() => {
+    expect worths_in(lines_of(unnamed)) == [44_400]
+
+    lines = lines_of(unnamed + "first: Herbs")
+    expect worths_in(lines) == [17_400]
+    expect moves_in(lines).filter(line => line.contains("Herbs"))
+      == ["Day 1 11:00 Nunnery opens Herbs 17,400 L in 29 min", "Day 1 11:29 Nunnery shuts Herbs"]
+  })
+}
+
+test "a pond that the water can't reach limits a share to what it holds" with scenarios {
+  empty = """
+    cycle: 1 day
+    night: 20:00 to 06:00
+    flow: 0 0 0 0 0 0 0 0 10 10 10 10 0 0 0 0 0 0 0 0 0 0 0 0
+    ditch Yura: from channel, fill 240 min, drain 0 min, seepage 0%
+    field Barley: holder Dolma, from channel, share 1
+    pond Zing: holder Nunnery, from Yura, share 1, room 600000 L, outlet 10 L/s
+
+    """
+  with_tool(() => {
+    lines = lines_of(empty + "stored Zing: 6000 L")
+    expect worths_in(lines) == [6000] and lines.last() == "stored Zing: 6000 L"
+    expect moves_in(lines).filter(line => line.contains("Barley"))
+      == ["Day 1 08:00 Dolma opens Barley 6,000 L in 10 min", "Day 1 08:10 Dolma shuts Barley"]
+    expect run_command("", input: empty)
+      == refusal(1, "the water doesn't run long enough to reach Zing as well as the rest")
+  })
+}
+
+test "shutting a crop's gate after its drainage isn't night work" with scenarios {
+  input = channel_lines + """
+    ditch Yura: from channel, fill 240 min, drain 240 min, seepage 0%
+    field Barley: holder Dolma, from Yura, share 1, need 500000 L
+    """
+  with_tool(() => {
+    lines = lines_of(input)
+    expect moves_in(lines).filter(line => line.contains("shuts")) == [
+      "Day 1 19:54 Dolma shuts Yura",
+      "Night 1 23:54 Dolma shuts Barley 144,000 L drained in 4 h",
+    ]
+    expect lines.has("Barley Dolma 1 500,000 L 500,400 L 500,400 L")
+    expect lines.last() == "Nobody waters at night." and worked_in(lines) == []
+  })
+}
+
+test "the tenth that sharing the nights may cost is of the crops together, and not of each"
+    with scenarios {
+  input = """
+    cycle: 1 day
+    night: 20:00 to 06:00
+    flow: 10 10 0 0 0 0 0 0 0 0 10 10 10 10 10 10 10 10 10 10 10 10 10 10
+    ditch Yura: from channel, fill 45 min, drain 0 min, seepage 5%
+    field Barley: holder Dolma, from Yura, share 1
+    field Peas: holder Tashi, from channel, share 4, need 184000 L
+    field Oats: holder Stanzin, from Yura, share 2, need 86000 L
+    field Mustard: holder Stanzin, from channel, share 4, need 198000 L
+    """
+  with_tool(() => {
+    (two, three) = (lines_of(input, cycles: 2), lines_of(input, cycles: 3))
+    expect worths_in(three) == [72_390, 72_390, 48_900]
+    expect not two.any(line => line.starts_with("worked Dolma"))
+
+    third = three[two.size..]
+    expect third.has("Barley Dolma 1 49,020 L 49,020 L") and third.has("worked Dolma: 131 min")
+    expect third.has("Peas Tashi 4 184,000 L 184,200 L 46,050 L")
+    expect third.has("Oats Stanzin 2 86,000 L 86,070 L 43,035 L")
+  })
+}
+
+test "an outlet that costs water, and would save exactly 60 minutes, stays shut" with scenarios {
+  input = village_s.replace("360000 L", "18000 L").replace("6 6 5 5 5", "6 6 5 4 5")
+  with_tool(() => {
+    lines = lines_of(input)
+    expect not lines.any(line => line.contains("outlet"))
+    expect worths_in(lines) == [532_200] and worked_in(lines) == ["worked Tashi: 596 min"]
+  })
+}
