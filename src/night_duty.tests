@@ -1,5 +1,6 @@
 import ./rota
 import ./samples { Sketch, afternoon_channel, ditch, field, melting_channel, pond, steady_channel }
+import ./tally
 import ./village { Share }
 
 // Plans one cycle and records it. Returns each household's night minutes on crops in it.
@@ -123,7 +124,7 @@ test "nobody is called out if that would only add to the night work" {
 fn season(take place: Village, cycles: Size) -> List<Size> {
   for _ in 0..cycles { _ = work_a_cycle(edit place) }
   var worked = List<Size>()
-  for at, shares in shares_by_household(place) {
+  for at, shares in tally.crop_shares(place) {
     if shares > 0 { worked.push(place.households[at].night_minutes) }
   }
 
@@ -292,13 +293,14 @@ test "a first crop whose holder is behind is set aside for that holder, and not 
 // By the `worked` lines, how many more minutes this household has for each share than the rest do,
 // times the shares of both.
 fn ahead_of_the_rest(place: Village, household: Size) -> Int {
-  crops = place.holdings.filter(holding => holding.plot.kind != :pond)
-  ours = crops.sum(crop => if crop.household == household { crop.plot.share } else { 0 })
-  theirs = crops.sum(crop => crop.plot.share) - ours
-  var others = Set.of(crops.map(crop => crop.household))
-  others.retain(other => other != household)
-  place.households[household].night_minutes * theirs
-    - others.keys().sum(other => place.households[other].night_minutes) * ours
+  shares = tally.crop_shares(place)
+  var their_minutes = 0
+  for other, held in shares {
+    if other != household and held > 0 { their_minutes += place.households[other].night_minutes }
+  }
+
+  their_shares = shares.sum() - shares[household]
+  place.households[household].night_minutes * their_shares - their_minutes * shares[household]
 }
 
 test "a holder who's behind never loses the first water only to fall further behind" {

@@ -1,6 +1,7 @@
 // Reads the command's output as a villager would, and carries it out on the model of the ditches.
 // It knows the village, and nothing of the planner or its timetable.
 import ./ground { Fate, Gate, Ground, Outpouring, Turn, is_dark, let_out_of, received_by }
+import ./tally
 import ./village { Plot, Village }
 
 // A row of the table of gates. Its minute is counted from the first cycle's dawn.
@@ -215,8 +216,7 @@ fn Sheet.promised(self, plot: Plot) -> (Int, Int) {
 
   // The worth is printed rounded down to a liter.
   worth = number(promise.trim_prefix("One share is worth ").trim_suffix(".")) * 1000
-  most = plot.need else Int.max_value()
-  (min(worth * plot.share, most), min((worth + 999) * plot.share, most))
+  (tally.due(plot, worth), tally.due(plot, worth + 999))
 }
 
 // Each pond with an outlet keeps its share, and its figures are what happened. `stored` goes from
@@ -266,6 +266,7 @@ fn Sheet.duty(self, place: Village, earlier: [Int]) -> Duty {
     if not is_pond(place, turn) { minutes[place.holdings[turn.plot].household] += 1 }
   }
 
+  shares = tally.crop_shares(place)
   var pond_nights = Map<Int, Size>()
   for row in @rows {
     night = row.minute / 1440
@@ -276,19 +277,14 @@ fn Sheet.duty(self, place: Village, earlier: [Int]) -> Duty {
     // The holders, in the order that the file names them.
     holders = place.holdings.map(holding => holding.household)
     who = holders
-        .filter(at => crop_shares(place, at) > 0)
-        .min_by(at => F64(earlier[at] + minutes[at]) / F64(crop_shares(place, at)))
+        .filter(at => shares[at] > 0)
+        .min_by(at => F64(earlier[at] + minutes[at]) / F64(shares[at]))
       else holders[turn.plot]
     pond_nights[night] = who
     minutes[who] += 60
   }
 
   Duty { minutes, pond_nights }
-}
-
-fn crop_shares(place: Village, household: Size) -> Int {
-  crops = place.holdings.filter(holding => holding.plot.kind != :pond)
-  crops.sum(crop => if crop.household == household { crop.plot.share } else { 0 })
 }
 
 fn expect_night_duty(place: Village, sheet: Sheet, duty: Duty) {

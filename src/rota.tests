@@ -1,6 +1,7 @@
 import ./channel { Channel }
 import ./ground
 import ./samples { Sketch, afternoon_channel, ditch, field, pond, pond_with_outlet, steady_channel }
+import ./tally { crops_have_their_needs, dark_minutes, due_to_crops, nights_out, spread_after }
 import ./village { Share }
 
 // What each plot receives in the village's next rota.
@@ -61,7 +62,7 @@ test "every plot gets its due to within a minute's flow, out of water that came"
   minute_at_peak = ground.minute_at_peak(place)
   var total = 0
   for at, holding in place.holdings {
-    due = min(rota.level * holding.plot.share, holding.plot.need else Int.max_value())
+    due = tally.due(holding.plot, rota.level)
     if rota.pond_accounts.first_where(account => account.pond == at) is some(account) {
       expect due <= account.ends_with() <= (holding.plot.need else never)
       total += account.ends_with() + account.spills - holding.stored
@@ -136,8 +137,7 @@ test "a few minutes are idle if they're too few to put back what an outlet would
 fn expect_too_few_idle_minutes_to_share(place: Village, rota: Rota) {
   // If only a pond is short, nights may be quiet, and one that's too brief to fill its ditch is
   // idle.
-  crops = place.holdings.map(holding => holding.plot).filter(plot => plot.kind != :pond)
-  if crops.all(plot => plot.need == shares.due(plot, rota.level)) { return }
+  if crops_have_their_needs(place, rota) { return }
 
   // One more milliliter for each share would take at most this long.
   extra = place.holdings.map(
@@ -161,8 +161,8 @@ fn expect_too_few_idle_minutes_to_share(place: Village, rota: Rota) {
   // A pond that holds just enough has no turn, and its ditches would have to be filled for one.
   for account in accounts {
     pond = place.holdings[account.pond]
-    if account.takes_in == 0 and account.ends_with() < shares.due(pond.plot, rota.level + 1) {
-      step += pond.route.sum(ditch => place.ditches[ditch].fill_minutes)
+    if account.takes_in == 0 and account.ends_with() < tally.due(pond.plot, rota.level + 1) {
+      step += tally.minutes_to_reach(place, account.pond)
     }
   }
 
@@ -185,15 +185,13 @@ test "a worth that fits is found beyond some that don't" {
 
 // Tries each percent up to ten times the worth, or until the plots are due more than ever comes.
 fn expect_no_higher_percent_fits(place: Village, rota: Rota) {
-  if place.holdings.all(holding => holding.plot.need == shares.due(holding.plot, rota.level)) {
-    return
-  }
+  if place.holdings.all(holding => tally.has_its_need(holding.plot, rota.level)) { return }
 
   brought = place.channel.flow_by_hour.sum() * 3600 * place.channel.days
     + place.holdings.sum(holding => holding.stored)
   for percent in 101..=1000 {
     higher = max(rota.level * percent / 100, rota.level + 1)
-    if place.holdings.sum(holding => shares.due(holding.plot, higher)) > brought { return }
+    if place.holdings.sum(holding => tally.due(holding.plot, higher)) > brought { return }
     expect at_level(place, rota.arrangement, higher) fails OutOfTime { .. }
   }
 }
@@ -268,27 +266,6 @@ test "over a season, the nights go round without costing a tenth of the water" {
   }
 
   expect place.households.all(household => household.night_minutes > 0)
-}
-
-fn due_to_crops(place: Village, rota: Rota) -> Int {
-  crops = place.holdings.map(holding => holding.plot).filter(plot => plot.kind != :pond)
-  crops.sum(plot => min(rota.level * plot.share, plot.need else Int.max_value()))
-}
-
-// How far the households would be from having worked the same for each share, after this rota's
-// work on crops. Its pond nights have no part in choosing it.
-fn spread_after(take place: Village, rota: Rota) -> F64 {
-  carry_forward(edit place, Rota { ..rota, pond_nights: [] })
-  crops = place.holdings.filter(holding => holding.plot.kind != :pond)
-  worked = place.households.map(household => household.night_minutes)
-  mean = F64(worked.sum()) / F64(crops.sum(crop => crop.plot.share))
-  var spread = 0.0
-  for crop in crops {
-    held = crops.sum(other => if other.household == crop.household { other.plot.share } else { 0 })
-    spread += (F64(worked[crop.household]) / F64(held) - mean).powi(2) * F64(crop.plot.share)
-  }
-
-  spread
 }
 
 test "more water is passed over only for more even nights, and never over a tenth of it" (
@@ -406,7 +383,7 @@ test "a tie goes to the outlets if the crops are done by day, but not with every
   place.add_plot(pond("Tank", liters: 6000), "Dolma", "Far")
   place.add_plot(pond_with_outlet("Zing", room: 6000), "Nunnery")
   [shut] = ring_rotas(place, none, opens_outlets: false) else panic("there's one order")
-  expect meets_every_need(place, shut) and nights_out(place, shut) == 0
+  expect crops_have_their_needs(place, shut) and nights_out(place, shut) == 0
   expect shut.arrangement.quiet_nights == 0
   expect lets_out(place) == 12_000_000
 }
@@ -465,7 +442,7 @@ test "the first crop doesn't wait out a quiet night to begin, and the nights aft
 
 // The first minute in which the plot can be watered, found a minute at a time.
 fn soonest_water(place: Village, plot: Size) -> Int? {
-  filling = place.holdings[plot].route.sum(ditch => place.ditches[ditch].fill_minutes)
+  filling = tally.minutes_to_reach(place, plot)
   var running = 0
   for minute in 0..place.channel.days * 1440 {
     running = if ground.brought(place, minute) > 0 { running + 1 } else { 0 }
@@ -529,47 +506,18 @@ fn ring_rotas(place: Village, first_crop: Size?, opens_outlets: Bool) -> List<Ro
   rotas
 }
 
-fn meets_every_need(place: Village, rota: Rota) -> Bool {
-  place.holdings.all(
-    holding => holding.plot.kind == :pond
-      or holding.plot.need == shares.due(holding.plot, rota.level)
-  )
-}
-
-// The night's minutes in which a crop is watered, or a ditch is filled for one.
-fn dark_minutes(place: Village, rota: Rota) -> List<Int> {
-  var minutes = List<Int>()
-  for slot in rota.timetable.slots {
-    plot = match slot.use {
-      :idle => continue
-      :filling(plot, _) => plot
-      :watering(turn) => turn.plot
-    }
-
-    for minute in slot.start..slot.end {
-      if not place.is_pond(plot) and ground.is_dark(place, minute) { minutes.push(minute) }
-    }
-  }
-
-  minutes
-}
-
-fn nights_out(place: Village, rota: Rota) -> Size {
-  Set.of(dark_minutes(place, rota).map(minute => minute / 1440)).size
-}
-
 test "if any order meets every need by day, nobody waters at night" {
   set_time_limit(120s)
   place = samples.everyday_village(each(0..1500))
   others = ring_rotas(place, place.first_crop, true) + ring_rotas(place, place.first_crop, false)
-  if others.any(other => meets_every_need(place, other) and nights_out(place, other) == 0) {
-    expect meets_every_need(place, plan(place)) and nights_out(place, plan(place)) == 0
+  if others.any(other => crops_have_their_needs(place, other) and nights_out(place, other) == 0) {
+    expect crops_have_their_needs(place, plan(place)) and nights_out(place, plan(place)) == 0
   }
 }
 
 // The crops of households that are over a night behind the busiest, share for share.
 fn crops_far_behind(place: Village) -> List<Size> {
-  held = night_duty.shares_by_household(place)
+  held = tally.crop_shares(place)
   night = 1440 - place.channel.daylight_minutes()
   List.filled_by(place.holdings.size, plot => Size(plot)).filter(plot => {
     ours = place.holdings[plot].household
@@ -586,7 +534,7 @@ test "a household far behind isn't spared if calling out one of its plots would 
   var place = samples.everyday_village(each(0..500))
   for _ in 0..4 {
     chosen = plan(place) catch Unreachable(_) { return }
-    if meets_every_need(place, chosen) and nights_out(place, chosen) == 0 { return }
+    if crops_have_their_needs(place, chosen) and nights_out(place, chosen) == 0 { return }
     (first_crop, opens_outlets) = (chosen.arrangement.first_crop, chosen.arrangement.opens_outlets)
     minutes = night_duty.minutes_by_household(place, chosen.timetable)
 
@@ -633,7 +581,7 @@ fn best_of(place: Village, rotas: [Rota]) -> (Int, Int) {
       .map(rota => {
         (
           due_to_crops(place, rota),
-          if meets_every_need(place, rota) { -nights_out(place, rota) } else { 0 },
+          if crops_have_their_needs(place, rota) { -nights_out(place, rota) } else { 0 },
         )
       })
       .max()
@@ -644,8 +592,8 @@ fn best_of(place: Village, rotas: [Rota]) -> (Int, Int) {
 // water of the best without, and over an hour less of the night.
 fn outlets_save_sleep(place: Village, open: [Rota], shut: [Rota]) -> Bool {
   if open.is_empty() or shut.is_empty() { return false }
-  if open.any(rota => meets_every_need(place, rota)) { return false }
-  if shut.any(rota => meets_every_need(place, rota)) { return false }
+  if open.any(rota => crops_have_their_needs(place, rota)) { return false }
+  if shut.any(rota => crops_have_their_needs(place, rota)) { return false }
 
   (water, water_if_shut) = (best_of(place, open).0, best_of(place, shut).0)
   10 * water >= 9 * water_if_shut

@@ -1,7 +1,7 @@
 import ./ground { brought, is_dark }
 import ./report
 import ./rota { Rota }
-import ./shares
+import ./tally
 import ./timetable { Slot, Watering }
 import ./samples { Sketch, ditch, field, pond_with_outlet, steady_channel }
 
@@ -32,12 +32,12 @@ test "a pond that holds more than the channel brings has its share's worth count
 data PondTurn { slot: Slot, turn: Watering, held: List<Int> }
 
 fn pond_turns(place: Village, planned: Rota) -> List<PondTurn> {
-  var all = List<PondTurn>(), held = place.holdings.map(holding => Int(holding.stored))
-  for slot in planned.timetable.slots {
-    :watering(turn) = slot.use else continue
-    if place.has_outlet(turn.plot) { all.push(PondTurn { slot, turn, held }) }
-    held[turn.plot] += turn.poured + turn.drainage.water - turn.spilled
-    for release in turn.releases { held[release.pond] -= release.water }
+  slots = planned.timetable.slots
+  var all = List<PondTurn>()
+  for at, slot in slots {
+    if slot.use is :watering(turn) and place.has_outlet(turn.plot) {
+      all.push(PondTurn { slot, turn, held: tally.held_after(place, slots[..at]) })
+    }
   }
 
   all
@@ -75,7 +75,7 @@ test "a pond is filled beyond its due only from a quiet night, and when no pond 
   set_time_limit(120s)
   place = Sketch { ..sketch.with_useful_ponds(), ditches: [] }.village()
   planned = rota.plan(place) catch rota.Unreachable(_) { return }
-  dues = place.holdings.map(holding => shares.due(holding.plot, planned.level))
+  dues = place.holdings.map(holding => tally.due(holding.plot, planned.level))
   for filling in pond_turns(place, planned) {
     if filling.a_minute_earlier(place) < dues[filling.turn.plot] { continue }
     expect any minute in filling.slot.start..filling.slot.end {
@@ -99,8 +99,9 @@ data Model { days: Int, room: Int, outflow: Int, stored: Int }
 // The nights in which the field is watered, and how many minutes of them.
 data NightWork { nights: Size, minutes: Size }
 
-// Goes through the ticket's rules a minute at a time. It's none unless the field and the pond can
-// both have their shares at this worth, in milliliters.
+// Goes through the cycle a minute at a time. The field is watered, with the outlet open while the
+// pond holds enough, and the pond fills in quiet nights and afterward. It's none unless both have
+// their shares at this worth, in milliliters.
 fn Model.work_for(self, worth: Int, quiet_nights: Int) -> NightWork? {
   var watered = 0, held = @stored, nights = Set<Int>(), minutes = 0
   for minute in 0..@days * 1440 {

@@ -1,5 +1,6 @@
 import ./layout { Arrangement, OutOfTime }
 import ./samples { Sketch, afternoon_channel, ditch, field, pond_with_outlet, steady_channel }
+import ./tally
 
 test "the ceiling allows for seepage" {
   var place = Village(steady_channel())
@@ -81,11 +82,7 @@ test "nothing above the ceiling fits, in any order, unless it only meets every n
   set_time_limit(120s)
   place = each(sketch, sketch.on_afternoon_water(), sketch.with_useful_ponds()).village()
   highest = ceiling(place)
-  if place.holdings.all(
-    holding => holding.plot.need is some(need) and need <= highest * holding.plot.share
-  ) {
-    return
-  }
+  if place.holdings.all(holding => tally.has_its_need(holding.plot, highest)) { return }
 
   plots = place.plots_head_to_tail()
   order = plots[first % plots.size..] + plots[..first % plots.size]

@@ -4,11 +4,8 @@ import ./ground { brought, is_dark }
 import ./layout { Arrangement }
 import ./rota { Rota }
 import ./samples { PlotSketch, Sketch, Spell }
-import ./village { Holding, Plot, Village }
-
-fn filling_time(place: Village, holding: Holding) -> Int {
-  holding.route.sum(ditch => place.ditches[ditch].fill_minutes)
-}
+import ./tally { due, held_after, minutes_to_reach }
+import ./village { Holding, Village }
 
 fn is_quiet(place: Village, plan: Arrangement, minute: Int) -> Bool {
   is_dark(place, minute) and plan.early_nights <= minute / 1440 < plan.quiet_nights
@@ -44,23 +41,6 @@ fn with_history(take place: Village, has_history: Bool) -> Village {
   place
 }
 
-// What each plot has had by this minute, less what it has let out or spilled.
-fn held_at(place: Village, planned: Rota, minute: Int) -> List<Int> {
-  var held = place.holdings.map(holding => Int(holding.stored))
-  for slot in planned.timetable.slots {
-    :watering(turn) = slot.use else continue
-    if slot.end > minute { break }
-    held[turn.plot] += turn.poured + turn.drainage.water - turn.spilled
-    for release in turn.releases { held[release.pond] -= release.water }
-  }
-
-  held
-}
-
-fn due(planned: Rota, plot: Plot) -> Int {
-  min(planned.level * plot.share, plot.need else Int.max_value())
-}
-
 test "while a plot waits, water is idle only if there's no time to fill its ditches" (
   sketch: Sketch,
   has_history: Bool,
@@ -70,7 +50,7 @@ test "while a plot waits, water is idle only if there's no time to fill its ditc
   planned = rota.plan(place) catch rota.Unreachable(_) { return }
   slots = planned.timetable.slots
   for (start, end) in stretches(place, planned.arrangement) {
-    for idle in slots {
+    for at, idle in slots {
       from = max(idle.start, start)
       if idle.use != :idle or from >= min(idle.end, end) { continue }
       waiting = slots.filter_map(slot => {
@@ -79,14 +59,14 @@ test "while a plot waits, water is idle only if there's no time to fill its ditc
 
       // Crops keep their order, and so do ponds, so one that can't begin holds up its own kind.
       // One with an outlet may have its due for now, and its later turn only because it lets out.
-      held = held_at(place, planned, from)
+      held = held_after(place, slots[..at])
       ponds = waiting.filter(
-        plot => place.is_pond(plot) and held[plot] < due(planned, place.holdings[plot].plot)
+        plot => place.is_pond(plot) and held[plot] < due(place.holdings[plot].plot, planned.level)
       )
       is_quiet_now = is_quiet(place, planned.arrangement, from)
       crops = waiting.filter(plot => not place.is_pond(plot) and not is_quiet_now)
       for line in [crops, ponds] {
-        longest = line.map(plot => filling_time(place, place.holdings[plot])).max() else continue
+        longest = line.map(plot => minutes_to_reach(place, plot)).max() else continue
         expect longest >= end - from
       }
     }
@@ -103,7 +83,7 @@ test "spare water is idle only if no pond with an outlet has room and can be rea
   slots = planned.timetable.slots
   for at, slot in slots {
     if slot.use != :idle { continue }
-    held = held_at(place, planned, slot.start)
+    held = held_after(place, slots[..at])
     crops_wait =
       slots[at..].any(later => later.use is :watering(turn) and not place.is_pond(turn.plot))
     for (start, end) in stretches(place, planned.arrangement) {
@@ -112,7 +92,7 @@ test "spare water is idle only if no pond with an outlet has room and can be rea
       if not crops_wait and not is_quiet(place, planned.arrangement, from) { continue }
       for pond, holding in place.holdings {
         if holding.plot.outlet is none or holding.plot.need == held[pond] { continue }
-        expect filling_time(place, holding) >= end - from
+        expect minutes_to_reach(place, pond) >= end - from
       }
     }
   }
@@ -122,7 +102,7 @@ test "spare water is idle only if no pond with an outlet has room and can be rea
 // It allows for the longest filling at both ends of each stretch, and for each plot's own filling
 // and last minute at the peak flow. With no ditches, that's only a minute for each plot.
 fn is_sure_to_fit(place: Village, open: [(Int, Int)], level: Int) -> Bool {
-  longest = place.holdings.map(holding => filling_time(place, holding)).max() else 0
+  longest = List.filled_by(place.holdings.size, plot => minutes_to_reach(place, plot)).max() else 0
   var usable = 0
   for (start, end) in open {
     for minute in start + longest..end - longest { usable += brought(place, minute) }
@@ -131,11 +111,10 @@ fn is_sure_to_fit(place: Village, open: [(Int, Int)], level: Int) -> Bool {
   flows = place.channel.flow_by_hour.filter(flow => flow > 0).map(flow => flow * 60)
   peak = flows.max() else return false
   var wanted = 0.0
-  for holding in place.holdings {
+  for plot, holding in place.holdings {
     arriving = flows.map(flow => F64(place.after_seepage(flow, holding.route)) / F64(flow))
-    owed = min(level * holding.plot.share, holding.plot.need else Int.max_value())
-    wanted += F64(owed) / (arriving.min_by(part => part) else 0.0)
-    wanted += F64(peak * (filling_time(place, holding) + 1))
+    wanted += F64(due(holding.plot, level)) / (arriving.min_by(part => part) else 0.0)
+    wanted += F64(peak * (minutes_to_reach(place, plot) + 1))
   }
 
   wanted <= F64(usable)
@@ -195,13 +174,12 @@ test "drainage is let go only by a plot that has its due" (sketch: Sketch, has_h
   set_time_limit(120s)
   place = with_history(each(sketch, sketch.on_afternoon_water()).village(), has_history)
   planned = rota.plan(place) catch rota.Unreachable(_) { return }
-  var received = place.holdings.map(holding => Int(holding.stored))
-  for slot in planned.timetable.slots {
+  slots = planned.timetable.slots
+  for at, slot in slots {
     :watering(turn) = slot.use else continue
-    received[turn.plot] += turn.poured + turn.drainage.water - turn.spilled
-    for release in turn.releases { received[release.pond] -= release.water }
+    held = held_after(place, slots[..at + 1])[turn.plot]
     plot = place.holdings[turn.plot].plot
     draining_time = turn.drainage.ditches.sum(ditch => place.ditches[ditch].drain_minutes)
-    expect turn.drainage.minutes == draining_time or received[turn.plot] >= due(planned, plot)
+    expect turn.drainage.minutes == draining_time or held >= due(plot, planned.level)
   }
 }
