@@ -2,23 +2,18 @@
 # Runs the built program, $PROGRAM, on 300 plots with a first crop at the tail of a branch, for
 # cycles of 30 days. A cycle that sets it aside is the slowest, since it's planned both ways.
 set -eu
+. test/large_village
 
 scratch=$(mktemp -d)
 trap 'rm -rf "$scratch"' EXIT
 cd "$scratch"
 
-awk 'BEGIN {
-  print "cycle: 30 days"
-  print "night: 20:00 to 06:00"
-  print "flow: 9 8 7 6 0 0 5 5 6 7 9 12 15 18 21 23 24 23 21 18 15 13 11 10"
-  for (d = 0; d < 60; d++) {
-    source = d < 4 ? "channel" : "ditch " int(d / 4) - 1
-    printf "ditch ditch %d: from %s, fill %d min, drain %d min, seepage %d%%\n", d, source, 8 + d % 9, d % 8, d % 13
-  }
-  for (p = 0; p < 299; p++)
-    printf "field plot %d: holder house %d, from ditch %d, share %d\n", p, p % 70, p % 60, 1 + p % 5
-  print "garden Herbs: holder Nunnery, from ditch 59, share 3"
-}' > village
+{
+  thirty_days "$freezing_flow"
+  ditches
+  fields 299
+  echo "garden Herbs: holder Nunnery, from ditch 59, share 3"
+} > village
 
 # Its three ditches take 35 minutes to fill, and it has one turn in each cycle.
 echo "first: Herbs" | cat village - | timeout 60 "$PROGRAM" --cycles 2 | awk '

@@ -3,23 +3,18 @@
 # most of the water, and of 300 plots only the pond can use much more, so each order has thousands of
 # percents to try. It takes a few seconds, and trying them all for every order would take minutes.
 set -eu
+. test/large_village
 
 scratch=$(mktemp -d)
 trap 'rm -rf "$scratch"' EXIT
 cd "$scratch"
 
-awk 'BEGIN {
-  print "cycle: 30 days"
-  print "night: 20:00 to 06:00"
-  print "flow: 0 0 0 0 0 0 0 0 0 0 0 10 10 10 10 10 10 10 10 10 10 0 0 0"
-  for (d = 0; d < 60; d++) {
-    source = d < 4 ? "channel" : "ditch " int(d / 4) - 1
-    printf "ditch ditch %d: from %s, fill 120 min, drain 0 min, seepage %d%%\n", d, source, d % 13
-  }
-  for (p = 0; p < 299; p++)
-    printf "field plot %d: holder house %d, from ditch %d, share %d, need %d L\n", p, p % 70, p % 60, 1 + p % 5, 1500 * (1 + p % 5)
-  print "pond Zing: holder Nunnery, from ditch 7, share 2, room 90000000 L"
-}' > village
+{
+  thirty_days "$afternoon_flow"
+  ditches 120 0 "d % 13"
+  fields 299 1500
+  echo "pond Zing: holder Nunnery, from ditch 7, share 2, room 90000000 L"
+} > village
 
 meets_every_need() {
   timeout 60 "$PROGRAM" village > rota

@@ -2,23 +2,20 @@
 # Runs the built program, $PROGRAM, on 300 plots of which 30 are ponds with outlets, for two cycles
 # of 30 days. Three of the ponds draw from the channel, and so serve every crop.
 set -eu
+. test/large_village
 
-awk 'BEGIN {
-  print "cycle: 30 days"
-  print "night: 20:00 to 06:00"
-  print "flow: 9 8 7 6 0 0 5 5 6 7 9 12 15 18 21 23 24 23 21 18 15 13 11 10"
-  for (d = 0; d < 60; d++) {
-    source = d < 4 ? "channel" : "ditch " int(d / 4) - 1
-    printf "ditch ditch %d: from %s, fill %d min, drain %d min, seepage %d%%\n", d, source, 8 + d % 9, d % 8, d % 13
-  }
-  for (p = 0; p < 270; p++)
-    printf "field plot %d: holder house %d, from ditch %d, share %d\n", p, p % 70, p % 60, 1 + p % 5
-  for (p = 0; p < 30; p++) {
-    source = p < 3 ? "channel" : "ditch " 2 * p
-    printf "pond zing %d: holder Nunnery, from %s, share 2, room 400000 L, outlet 2 L/s\n", p, source
-    printf "stored zing %d: %d L\n", p, 10000 * p
-  }
-}' | timeout 60 "$PROGRAM" --cycles 2 | tr -d , | awk '
+{
+  thirty_days "$freezing_flow"
+  ditches
+  fields 270
+  awk 'BEGIN {
+    for (p = 0; p < 30; p++) {
+      source = p < 3 ? "channel" : "ditch " 2 * p
+      printf "pond zing %d: holder Nunnery, from %s, share 2, room 400000 L, outlet 2 L/s\n", p, source
+      printf "stored zing %d: %d L\n", p, 10000 * p
+    }
+  }'
+} | timeout 60 "$PROGRAM" --cycles 2 | tr -d , | awk '
   /^Cycle/ { worth = $(NF - 1) }
 
   # Every crop gets the same for each share, to within a minute of the channel and all the outlets.

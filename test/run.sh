@@ -2,22 +2,17 @@
 # Runs the built program, $PROGRAM, on a village far larger than a real one: 300 plots on 60
 # branching ditches, through a cycle of 30 days.
 set -eu
+. test/large_village
 
 scratch=$(mktemp -d)
 trap 'rm -rf "$scratch"' EXIT
 cd "$scratch"
 
-awk 'BEGIN {
-  print "cycle: 30 days"
-  print "night: 20:00 to 06:00"
-  print "flow: 9 8 7 6 0 0 5 5 6 7 9 12 15 18 21 23 24 23 21 18 15 13 11 10"
-  for (d = 0; d < 60; d++) {
-    source = d < 4 ? "channel" : "ditch " int(d / 4) - 1
-    printf "ditch ditch %d: from %s, fill %d min, drain %d min, seepage %d%%\n", d, source, 8 + d % 9, d % 8, d % 13
-  }
-  for (p = 0; p < 300; p++)
-    printf "field plot %d: holder house %d, from ditch %d, share %d\n", p, p % 70, p % 60, 1 + p % 5
-}' > village
+{
+  thirty_days "$freezing_flow"
+  ditches
+  fields 300
+} > village
 "$PROGRAM" village > rota
 
 # The kinds of time add up to the cycle.
