@@ -9,6 +9,7 @@ pub module
 import ./src/channel
 import ./src/gates
 import ./src/layout
+import ./src/planner
 import ./src/pond_duty
 import ./src/report
 import ./src/rota
@@ -63,7 +64,7 @@ pub type Unreachable = rota.Unreachable
 pub fn parse(text: Str) -> Village fails Mistake { village_file.parse(text) }
 
 // Plans the village's next cycle. README.md says what's proved of it.
-pub fn plan(place: Village) -> Rota fails Unreachable { rota.plan(place) }
+pub fn plan(place: Village) -> Rota fails Unreachable { planner.plan(place) }
 
 // Who opens and shuts which gate, in order of time.
 pub fn moves(place: Village, planned: Rota) -> List<Move> {

@@ -1,11 +1,12 @@
 import ./ground { Gate, Ground, let_out_of, received_by }
+import ./planner
 import ./rota
 import ./samples { Sketch, ditch, field, steady_channel }
 
 test "following the moves brings each plot what the rota promises" (sketch: Sketch) {
   set_time_limit(120s)
   place = each(sketch, sketch.with_useful_ponds()).village()
-  whole = rota.plan(place) catch rota.Unreachable(_) { return }
+  whole = planner.plan(place) catch rota.Unreachable(_) { return }
   planned = whole.timetable
 
   var land = Ground(place)
@@ -43,7 +44,7 @@ test "gates are shut from the top down, as each ditch drains" {
   place.add_ditch(ditch("Spur", 5, drain: 4), "Upper")
   place.add_plot(field("Peas", liters: 14_400), "Dolma", "Spur")
   drainage = Drainage { ditches: [0, 1], minutes: 14, water: 8_400_000 }
-  expect moves(place, rota.plan(place).timetable).map(move => (move.minute, move.action)) == [
+  expect moves(place, planner.plan(place).timetable).map(move => (move.minute, move.action)) == [
     (0, :open_ditch(0)),
     (20, :open_ditch(1)),
     (25, :open_plot(10, 6_000_000)),

@@ -1,3 +1,4 @@
+import ./planner
 import ./rota
 import ./samples { Sketch, afternoon_channel, ditch, field, melting_channel, pond, steady_channel }
 import ./tally
@@ -5,7 +6,7 @@ import ./village { Share }
 
 // Plans one cycle and records it. Returns each household's night minutes on crops in it.
 fn work_a_cycle(edit place: Village) -> List<Size> {
-  planned = rota.plan(place)
+  planned = planner.plan(place)
   rota.carry_forward(edit place, planned)
   minutes_by_household(place, planned.timetable)
 }
@@ -117,7 +118,7 @@ test "nobody is called out if that would only add to the night work" {
   place.add_plot(field("Herbs", liters: 600), "Nunnery")
   place.add_plot(pond("Zing", liters: 120_000), "Dolma")
   place.add_night_minutes(0, 6000)
-  expect rota.plan(place).arrangement.from_dusk.is_empty()
+  expect planner.plan(place).arrangement.from_dusk.is_empty()
 }
 
 // The night minutes of each household that has a field or a garden, after some cycles.
@@ -188,7 +189,7 @@ test "night work never stays with one household" (sketch: Sketch) {
 fn cycles_set_aside(edit place: Village, cycles: Size) -> List<Int> {
   var found = List<Int>()
   for cycle in 1..=cycles {
-    planned = rota.plan(place)
+    planned = planner.plan(place)
     if planned.arrangement.first_crop is none { found.push(cycle) }
     rota.carry_forward(edit place, planned)
   }

@@ -1,3 +1,4 @@
+import ./planner
 import ./report
 import ./rota
 import ./samples { ditch, field, pond, steady_channel }
@@ -5,7 +6,7 @@ import ./village { Share }
 
 // The night and the household of each of the next rota's pond nights.
 fn pond_nights(place: Village) -> List<(Size, Size)> {
-  rota.plan(place).pond_nights.map(duty => (duty.night, duty.household))
+  planner.plan(place).pond_nights.map(duty => (duty.night, duty.household))
 }
 
 // The pond is shut this many minutes after dawn, when its ditch has drained.
@@ -40,7 +41,7 @@ test "with only ponds, the holder of the one that moves first makes the night's 
   place.add_ditch(ditch("Long", 10))
   place.add_plot(pond("Far", liters: 60_000), "Tashi", "Long")
   place.add_plot(pond("Near", liters: 540_000), "Nunnery")
-  planned = rota.plan(place)
+  planned = planner.plan(place)
   expect moves(place, planned.timetable, planned.pond_nights).map(move => move.household)
     == [1, 1, 1, 1, 1, 1]
   expect total_minutes(place, planned.timetable, planned.pond_nights) == [0, 60]
@@ -56,7 +57,7 @@ test "the pond's nights are all credited, and nobody gets more than one ahead" (
 
   place.add_plot(pond("Zing", liters: 600_000), "Nunnery")
   for cycles in 1..=12 {
-    rota.carry_forward(edit place, rota.plan(place))
+    rota.carry_forward(edit place, planner.plan(place))
     worked = place.households.map(household => household.night_minutes)
     expect worked[..shares.size].sum() == 60 * cycles and worked[shares.size] == 0
     for one, ours in shares {
@@ -68,7 +69,7 @@ test "the pond's nights are all credited, and nobody gets more than one ahead" (
 test "a rota names the same households after its duty has been carried forward" {
   var place = shut_after(1000)
   place.add_plot(field("Oats", liters: 600), "Tashi")
-  planned = rota.plan(place)
+  planned = planner.plan(place)
   before = report.render(place, planned)
   rota.carry_forward(edit place, planned)
   expect report.render(place, planned) == before

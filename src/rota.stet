@@ -1,18 +1,11 @@
-// Plans a cycle: chooses who goes first, and finds the most that a share can be worth.
-import parallel
-import ./channel { minutes_per_hour }
-import ./ditch_rules
-import ./first_crop_rules { goes_first }
-import ./layout { Arrangement, OutOfTime }
-import ./night_duty
+// A cycle's rota, and what it leaves for the next cycle. planner.stet makes one, and
+// rota_rules.stet says what's true of it.
+import ./layout { Arrangement }
 import ./pond_duty { PondNight }
-import ./pond_rules { gained, held_after }
-import ./shares { Level, has_its_need }
+import ./shares { Level }
 import ./storage { PondAccount }
-import ./supply
 import ./timetable { Timetable }
 import ./village { Village }
-import ./water_balance
 
 pub data Rota {
   level: Level,
@@ -31,641 +24,6 @@ Unreachable is Shown {
   }
 }
 
-spec fn keeps_the_rules(village: Village, rota: Rota) -> Bool {
-  covers_the_cycle(village, rota)
-    and (every plot in 0..village.holdings.size { rota.arrangement.order.has(plot) })
-    and goes_first(village, rota.arrangement.first_crop, rota.timetable.slots)
-    and is_fair(village, rota)
-    and promises_only_what_comes(village, rota)
-    and pond_rules.follows_the_ponds(village, rota.arrangement.opens_outlets, rota.timetable.slots)
-    and pond_rules.is_never_overdrawn(village, rota.timetable.slots)
-    and ditch_rules.follows_the_water(village, rota.timetable.slots)
-    and ditch_rules.wet_after(village, rota.timetable.slots).size == 0
-    and every slot in rota.timetable.slots { layout.is_charged_for_its_own_minutes(village, slot) }
-}
-
-// The rota's first crop is the village's. It can be set aside, but only once some night work has
-// been recorded, and then no other takes its place.
-spec fn keeps_the_agreement(village: Village, rota: Rota) -> Bool {
-  rota.arrangement.first_crop == village.first_crop
-    or (rota.arrangement.first_crop is none
-      and any household in village.households { household.night_minutes > 0 })
-}
-
-spec fn covers_the_cycle(village: Village, rota: Rota) -> Bool {
-  rota.timetable.end == village.channel.days * 24 * 60
-}
-
-// The plots and ponds together gain no more than the channel brings. A pond that ends with less
-// than it began with has a loss.
-spec fn promises_only_what_comes(village: Village, rota: Rota) -> Bool {
-  range_list(0, village.holdings.size).sum(plot => gained(rota.timetable.slots, plot))
-    <= village.channel.brought(0, village.channel.days * 24 * 60)
-}
-
-// Each plot gets the same for each of its shares, or else all that it needs, and at most a minute
-// of the peak flow more, outlets included. A pond with an outlet ends with at least that much.
-spec fn is_fair(village: Village, rota: Rota) -> Bool {
-  every at, holding in village.holdings {
-    entitled = rota.level * holding.plot.share
-    due = min(entitled, holding.plot.need else entitled)
-    charged = rota.timetable.charged_to(at)
-    if holding.plot.outlet is none {
-      due <= charged <= due + village.channel.peak_minute() + village.all_outflows()
-        and charged == gained(rota.timetable.slots, at)
-    } else {
-      due <= held_after(village, rota.timetable.slots, at)
-    }
-  }
-}
-
-// Fairness alone would allow a share to be worth almost nothing.
-spec fn holds_nothing_back(village: Village, rota: Rota) -> Bool {
-  is_as_high_as_fits(village, rota)
-    and (rota.arrangement.quiet_nights == 0 or every holding in village.holdings {
-      holding.plot.kind == :pond or has_its_need(holding.plot, rota.level)
-    })
-}
-
-// Unless every need is met, a milliliter more for each share wouldn't fit in the cycle.
-spec fn is_as_high_as_fits(village: Village, rota: Rota) -> Bool {
-  (every holding in village.holdings { has_its_need(holding.plot, rota.level) })
-    or (Level.of(rota.level + 1) is some(higher) and runs_out(village, rota.arrangement, higher))
-}
-
-// Nor would any whole number of percent more, as far as a count of the water says is worth trying.
-spec fn no_higher_percent_fits(village: Village, rota: Rota) -> Bool {
-  every more: Int {
-    if more >= 1 and plus_percent(rota.level, more) <= supply.ceiling(village) {
-      is_ruled_out(village, rota, more)
-    }
-  }
-}
-
-spec fn plus_percent(level: Int, more: Int) -> Int { level * (100 + more) / 100 }
-
-// Rounding down can leave a tiny level as it was.
-spec fn is_ruled_out(village: Village, rota: Rota, more: Int) -> Bool {
-  Level.of(plus_percent(rota.level, more)) is some(higher)
-    and (higher == rota.level or runs_out(village, rota.arrangement, higher))
-}
-
-spec fn runs_out(village: Village, arrangement: Arrangement, level: Level) -> Bool {
-  (every plot in 0..village.holdings.size { arrangement.order.has(plot) })
-    and at_level(village, arrangement, level) fails OutOfTime
-}
-
-// Beginning at any plot of the ring, behind any first crop, with the outlets or with all of them
-// shut, would make the crops due at most a ninth more than this.
-spec fn costs_at_most_a_tenth(village: Village, first_crop: Size?, due: Int) -> Bool {
-  every first in 0..ring_size(village) {
-    10 * due >= 9 * crop_water_from(village, first_crop, first, opens_outlets: true)
-      and (village.ponds_with_outlets().is_empty()
-        or 10 * due >= 9 * crop_water_from(village, first_crop, first, opens_outlets: false))
-  }
-}
-
-spec fn crop_water_from(
-  village: Village,
-  first_crop: Size?,
-  first: Size,
-  opens_outlets: Bool,
-) -> Int {
-  rota = plan_from(village, first_crop, first, opens_outlets) catch Unreachable(_) { return 0 }
-  crop_water(village, rota)
-}
-
-spec fn crop_water(village: Village, rota: Rota) -> Int {
-  claim result >= 0
-
-  village.holdings.sum(holding => {
-    entitled = rota.level * holding.plot.share
-    if holding.plot.kind == :pond { 0 } else { min(entitled, holding.plot.need else entitled) }
-  })
-}
-
-// In a shortage, the best order with the outlets is set against the best without. They're left shut
-// just if using them costs over a tenth of the water, or costs some and saves at most an hour of
-// the night.
-spec fn weighs_water_against_sleep(
-  village: Village,
-  first_crop: Size?,
-  opens_outlets: Bool,
-) -> Bool {
-  if village.ponds_with_outlets().is_empty() or not is_shortage(village, first_crop) { return true }
-  every open in 0..ring_size(village) {
-    every shut in 0..ring_size(village) {
-      if is_best_order(village, first_crop, open, opens_outlets: true)
-          and is_best_order(village, first_crop, shut, opens_outlets: false) {
-        water = crop_water_from(village, first_crop, open, opens_outlets: true)
-        water_if_shut = crop_water_from(village, first_crop, shut, opens_outlets: false)
-        saved = night_work_from(village, first_crop, shut, opens_outlets: false)
-          - night_work_from(village, first_crop, open, opens_outlets: true)
-        opens_outlets
-          == (water >= water_if_shut or (10 * water >= 9 * water_if_shut and saved > 60))
-      }
-    }
-  }
-}
-
-// No order of the ring gives the crops all that they need, with the outlets or without.
-spec fn is_shortage(village: Village, first_crop: Size?) -> Bool {
-  every first in 0..ring_size(village) {
-    goes_short_from(village, first_crop, first, opens_outlets: true)
-      and goes_short_from(village, first_crop, first, opens_outlets: false)
-  }
-}
-
-spec fn goes_short_from(
-  village: Village,
-  first_crop: Size?,
-  first: Size,
-  opens_outlets: Bool,
-) -> Bool {
-  rota = plan_from(village, first_crop, first, opens_outlets) catch Unreachable(_) { return true }
-  goes_short(village, rota)
-}
-
-spec fn goes_short(village: Village, rota: Rota) -> Bool {
-  any holding in village.holdings {
-    holding.plot.kind != :pond and not has_its_need(holding.plot, rota.level)
-  }
-}
-
-// This beginning fits, and no other brings the crops more water, or as much with less night work.
-spec fn is_best_order(
-  village: Village,
-  first_crop: Size?,
-  first: Size,
-  opens_outlets: Bool,
-) -> Bool {
-  water = crop_water_from(village, first_crop, first, opens_outlets)
-  minutes = night_work_from(village, first_crop, first, opens_outlets)
-  water > 0 and every other in 0..ring_size(village) {
-    other_water = crop_water_from(village, first_crop, other, opens_outlets)
-    other_water < water
-      or (other_water == water
-        and night_work_from(village, first_crop, other, opens_outlets) >= minutes)
-  }
-}
-
-spec fn night_work_from(
-  village: Village,
-  first_crop: Size?,
-  first: Size,
-  opens_outlets: Bool,
-) -> Int {
-  rota = plan_from(village, first_crop, first, opens_outlets) catch Unreachable(_) { return 0 }
-  night_duty.minutes_by_household(village, rota.timetable).sum()
-}
-
-// Plans the village's next cycle.
-pub fn plan(village: Village) -> Rota {
-  claim if succeeds { keeps_the_rules(village, result) }
-  claim if succeeds { holds_nothing_back(village, result) }
-  claim if succeeds { no_higher_percent_fits(village, result) }
-  claim if succeeds { keeps_the_agreement(village, result) }
-  claim if succeeds {
-    costs_at_most_a_tenth(village, village.first_crop, crop_water(village, result))
-  }
-
-  claim if succeeds {
-    costs_at_most_a_tenth(village, result.arrangement.first_crop, crop_water(village, result))
-  }
-
-  claim if succeeds {
-    weighs_water_against_sleep(
-      village, result.arrangement.first_crop, result.arrangement.opens_outlets,
-    )
-  }
-
-  claim if succeeds {
-    storage.are_the_accounts(village, result.timetable, result.pond_accounts)
-  }
-
-  (agreed, least_due) = choose(village, village.first_crop)
-  chosen = with_first_crop_set_aside(village, agreed, least_due) else agreed
-  rota = raised(village, chosen, most_tries: none)
-  proof a_higher_level_brings_no_less(village, chosen, rota)
-  Rota {
-    ..rota,
-    pond_nights: pond_duty.hand_out(village, rota.timetable),
-    pond_accounts: storage.accounts(village, rota.timetable),
-  }
-}
-
-proof fn a_higher_level_brings_no_less(village: Village, low: Rota, high: Rota) {
-  require low.level <= high.level
-
-  claim crop_water(village, low) <= crop_water(village, high)
-}
-
-// A crop that always goes first always has the same hours, which can leave the nights with the same
-// households for good. Night work has to go round, so then this is the rota as if no crop had been
-// named, if that helps and leaves the crops due at least `least_due`. It doesn't help a holder
-// who's behind, and whose turns are too short to keep up even then.
-fn with_first_crop_set_aside(village: Village, agreed: Rota, least_due: Int) -> Rota? {
-  claim if result is some(rota) { keeps_the_rules(village, rota) }
-  claim if result is some(rota) { holds_nothing_back(village, rota) }
-  claim if result is some(rota) { crop_water(village, rota) >= least_due }
-  claim if result is some(rota) {
-    rota.arrangement.first_crop is none and keeps_the_agreement(village, rota)
-  }
-
-  claim if result is some(rota) {
-    costs_at_most_a_tenth(village, none, crop_water(village, rota))
-      and weighs_water_against_sleep(village, none, rota.arrangement.opens_outlets)
-  }
-
-  holder = village.holdings[try village.first_crop].household
-  if not night_duty.is_stuck(village, holder, agreed.timetable, duty_in(village, agreed)) {
-    return none
-  }
-
-  (rota, _) = choose(village, none) catch Unreachable(_) { return none }
-  if night_duty.falls_further_behind(village, holder, duty_in(village, rota)) { return none }
-  outcome = Outcome(village, rota)
-  helps = outcome.unevenness < night_duty.unevenness(village, agreed.timetable)
-  if helps and outcome.due_to_crops >= least_due { rota } else { none }
-}
-
-// What this rota would add to each household's `worked` lines, once its pond nights were handed
-// out.
-fn duty_in(village: Village, rota: Rota) -> List<Size> {
-  pond_duty.total_minutes(village, rota.timetable, pond_duty.hand_out(village, rota.timetable))
-}
-
-// The plots keep their order from head to tail, as a ring, and the cycle begins at whichever of
-// them spreads the night work most evenly. If that still leaves households well behind with their
-// nights, their turns are moved to dusk. Neither may cost the crops more than a tenth of the most
-// that any beginning would bring them, with the outlets or without. A first crop stays ahead of all
-// that.
-//
-// Returns the rota, and the least that the crops may be due.
-fn choose(village: Village, first_crop: Size?) -> (Rota, Int) {
-  claim if succeeds { keeps_the_rules(village, result.0) }
-  claim if succeeds { holds_nothing_back(village, result.0) }
-  claim if succeeds { result.0.arrangement.first_crop == first_crop }
-  claim if succeeds { crop_water(village, result.0) >= result.1 }
-  claim if succeeds { costs_at_most_a_tenth(village, first_crop, result.1) }
-  claim if succeeds {
-    weighs_water_against_sleep(village, first_crop, result.0.arrangement.opens_outlets)
-  }
-
-  (opens_outlets, all_starts, least_due) = with_outlets_or_without(village, first_crop)
-  starts = all_starts.filter(start => start.outcome.due_to_crops >= least_due)
-
-  prove all_starts.is_empty() or not starts.is_empty()
-  rotated = plan_from(village, first_crop, best_start(starts)?.first else 0, opens_outlets)
-  prove crop_water(village, rotated) >= least_due
-
-  // A call-out shares the nights that have to be worked, so there's none if the days are enough.
-  if Outcome(village, rotated).is_done_by_day() { return (rotated, least_due) }
-  (with_call_outs(village, rotated, starts, least_due), least_due)
-}
-
-// Calls the overdue plots out together. That may cost too much, or not reach them all, so a
-// household that's left with under an hour of the night then has each of its plots tried alone.
-fn with_call_outs(village: Village, rotated: Rota, starts: [Start], least_due: Int) -> Rota {
-  proved require may_replace(village, rotated, rotated, least_due)
-  proved require are_affordable(village, rotated, starts, least_due)
-  claim if succeeds { may_replace(village, result, rotated, least_due) }
-
-  first_crop = rotated.arrangement.first_crop
-  overdue = night_duty.overdue_plots(village, rotated.timetable, first_crop)
-  var best = copy rotated
-  if with_call_out(village, rotated, overdue, least_due, to_beat: rotated) is some(moved) {
-    best = unless_outdone(village, moved, starts)
-  }
-
-  // Calling one household out can spare another, so this goes on until none is left to try.
-  var untried = night_duty.plots_behind(village, first_crop)
-  loop {
-    invariant may_replace(village, best, rotated, least_due)
-
-    spared = untried.filter(plot => minutes_out(village, best, plot) < minutes_per_hour)
-    untried.retain(plot => not spared.has(plot))
-    tried = parallel.map(spared, plot => {
-      moved = try with_call_out(village, rotated, [plot], least_due, to_beat: best)
-      is_out = minutes_out(village, moved, plot) > minutes_out(village, best, plot)
-      if is_out { some(moved) } else { none }
-    })
-
-    better = tried.filter_map(moved => moved)
-    evenest = better.min_by(moved => night_duty.unevenness(village, moved.timetable)) else break
-    best = unless_outdone(village, evenest, starts)
-  }
-
-  best
-}
-
-// The rota keeps every rule, with the same first crop and outlets as `rotated`.
-spec fn may_replace(village: Village, rota: Rota, rotated: Rota, least_due: Int) -> Bool {
-  keeps_the_rules(village, rota)
-    and holds_nothing_back(village, rota)
-    and crop_water(village, rota) >= least_due
-    and rota.arrangement.first_crop == rotated.arrangement.first_crop
-    and rota.arrangement.opens_outlets == rotated.arrangement.opens_outlets
-}
-
-// With this rota's first crop and outlets, each start makes the crops due at least `least_due`.
-spec fn are_affordable(village: Village, rota: Rota, starts: [Start], least_due: Int) -> Bool {
-  every start in starts {
-    crop_water_from(
-      village, rota.arrangement.first_crop, start.first, rota.arrangement.opens_outlets,
-    ) >= least_due
-  }
-}
-
-// Beginning at another plot may even the nights out as well as a call-out, and cost less water.
-fn unless_outdone(village: Village, moved: Rota, starts: [Start]) -> Rota {
-  proved require keeps_the_rules(village, moved) and holds_nothing_back(village, moved)
-  claim if succeeds {
-    every least_due: Int {
-      if crop_water(village, moved) >= least_due
-          and are_affordable(village, moved, starts, least_due) {
-        may_replace(village, result, moved, least_due)
-      }
-    }
-  }
-
-  by_moving = Outcome(village, moved)
-  cheaper = starts.filter(start => start.outcome.outdoes(by_moving))
-  instead = best_start(cheaper) else return moved
-  plan_from(village, moved.arrangement.first_crop, instead.first, moved.arrangement.opens_outlets)
-}
-
-// The night work on crops that a rota gives to this plot's holder.
-fn minutes_out(village: Village, rota: Rota, plot: Size) -> Size {
-  night_duty.minutes_by_household(village, rota.timetable)[village.holdings[plot].household]
-}
-
-// Whether the outlets are used, the starts that fit that way, and the least that the crops may be
-// due. That's nine tenths of the better way's best, even if the other way is used.
-fn with_outlets_or_without(village: Village, first_crop: Size?) -> (Bool, List<Start>, Int) {
-  claim every start in result.1 {
-    start.outcome.due_to_crops == crop_water_from(village, first_crop, start.first, result.0)
-  }
-
-  claim costs_at_most_a_tenth(village, first_crop, result.2)
-  claim result.2 == 0 or any start in result.1 { start.outcome.due_to_crops >= result.2 }
-  claim weighs_water_against_sleep(village, first_crop, result.0)
-
-  open = starts_that_fit(village, first_crop, opens_outlets: true)
-  shut = if village.ponds_with_outlets().is_empty() {
-    List<Start>()
-  } else {
-    starts_that_fit(village, first_crop, opens_outlets: false)
-  }
-
-  (best_open, best_shut) = (best_for_crops(open), best_for_crops(shut))
-  most_due = max(best_open?.due_to_crops else 0, best_shut?.due_to_crops else 0)
-  least_due = (most_due * 9).ceil_div(10)
-  if stay_shut(village, first_crop, best_open, best_shut, least_due) {
-    (false, shut, least_due)
-  } else {
-    (true, open, least_due)
-  }
-}
-
-// An outlet can do harm, since its pond has to be refilled, so they all stay shut if the best order
-// does better without them. But in a shortage, up to a tenth of the water is given up to save over
-// an hour of the night.
-fn stay_shut(
-  village: Village,
-  first_crop: Size?,
-  best_open: Outcome?,
-  best_shut: Outcome?,
-  least_due: Int,
-) -> Bool {
-  shut = best_shut else return false
-  open = best_open else return true
-  if open.goes_short() and shut.goes_short() {
-    saves_sleep = shut.night_minutes - open.night_minutes > minutes_per_hour
-    is_worth_it = saves_sleep and open.due_to_crops >= least_due
-    return shut.due_to_crops > open.due_to_crops and not is_worth_it
-  }
-
-  shut.for_crops() > open.for_crops()
-    or (shut.for_crops() == open.for_crops()
-      and days_are_enough_without_outlets(village, first_crop))
-}
-
-// What comes of the start that does best for the crops. Of several, it has the least night work.
-fn best_for_crops(starts: [Start]) -> Outcome? {
-  claim starts.is_empty() == (result is none)
-  claim if result is some(best) {
-    any start in starts { identical(start.outcome, best) }
-  }
-
-  claim if result is some(best) {
-    every start in starts { start.outcome.due_to_crops <= best.due_to_crops }
-  }
-
-  claim if result is some(best) and best.goes_short() {
-    every start in starts {
-      start.outcome.due_to_crops < best.due_to_crops
-        or not start.outcome.goes_short()
-        or start.outcome.night_minutes >= best.night_minutes
-    }
-  }
-
-  starts
-    .map(start => start.outcome)
-    .max_by(outcome => (outcome.for_crops(), -outcome.night_minutes))
-}
-
-// Whether some order of the ring gives the crops all that they need, with every night quiet and
-// every outlet shut.
-fn days_are_enough_without_outlets(village: Village, first_crop: Size?) -> Bool {
-  enough = level_that_satisfies_crops(village) else return false
-  if early_nights(village, first_crop) > 0 { return false }
-  for first in 0..ring_size(village) {
-    order = order_from(village, first_crop, first)
-    by_day = Arrangement {
-      order,
-      first_crop,
-      quiet_nights: village.channel.days,
-      opens_outlets: false,
-    }
-
-    _ = at_level(village, by_day, enough) catch OutOfTime(_) { continue }
-    return true
-  }
-
-  false
-}
-
-// A first crop begins as soon as the water can reach it, so the nights until then can't be quiet.
-fn early_nights(village: Village, first_crop: Size?) -> Size {
-  night_duty.nights_to_reach(village, first_crop else return 0)
-}
-
-fn level_that_satisfies_crops(village: Village) -> Level? {
-  crops = village.holdings.map(holding => holding.plot).filter(plot => plot.kind != :pond)
-  shares.level_that_satisfies(crops)
-}
-
-// The rota with these plots' turns moved to dusk, if that makes the nights more even than in
-// `to_beat` and leaves the crops due at least `least_due`.
-fn with_call_out(
-  village: Village,
-  rotated: Rota,
-  from_dusk: [Size],
-  least_due: Int,
-  to_beat: Rota,
-) -> Rota? {
-  proved require every plot in 0..village.holdings.size { rotated.arrangement.order.has(plot) }
-  claim if result is some(rota) { may_replace(village, rota, rotated, least_due) }
-
-  first_crop = rotated.arrangement.first_crop
-  first_out = try from_dusk.first()
-  unevenness = night_duty.unevenness(village, to_beat.timetable)
-
-  // They wait behind the other crops, so that they don't have their water before dusk.
-  order = rotated.arrangement.order.sorted_by(plot => (village.is_pond(plot), from_dusk.has(plot)))
-
-  // How early is early enough depends on which ditches are wet by then.
-  var best: Rota? = none
-  for hours_early in 0..=night_duty.most_hours_early(village, first_out) {
-    moved = plan_in_order(
-      village, order, rotated.arrangement.opens_outlets, from_dusk, hours_early, first_crop,
-    ) catch OutOfTime(_) {
-      continue
-    }
-
-    outcome = Outcome(village, moved)
-    if outcome.due_to_crops < least_due or outcome.unevenness >= unevenness { continue }
-    if minutes_out(village, moved, first_out) > minutes_out(village, to_beat, first_out) {
-      return moved
-    }
-
-    best = best else moved
-  }
-
-  best
-}
-
-fn ring_size(village: Village) -> Size {
-  village.holdings.count(holding => holding.plot.kind != :pond)
-}
-
-// The order of a cycle that begins at this place in the ring, once any first crop has had its turn.
-fn order_from(village: Village, first_crop: Size?, first: Size) -> List<Size> {
-  claim every plot in 0..village.holdings.size { result.has(plot) }
-
-  plots = village.plots_head_to_tail()
-  ring = plots.filter(plot => not village.is_pond(plot))
-  ponds = plots.filter(plot => village.is_pond(plot))
-  (ring[first..] + ring[..first]).sorted_by(plot => plot != first_crop) + ponds
-}
-
-fn plan_from(village: Village, first_crop: Size?, first: Size, opens_outlets: Bool) -> Rota {
-  claim if succeeds { keeps_the_rules(village, result) }
-  claim if succeeds { holds_nothing_back(village, result) }
-  claim if succeeds { result.arrangement.first_crop == first_crop }
-  claim if succeeds { result.arrangement.opens_outlets == opens_outlets }
-
-  order = order_from(village, first_crop, first)
-  plan_in_order(village, order, opens_outlets, first_crop: first_crop) catch OutOfTime(late) {
-    fail Unreachable { plot: village.holdings[late.plot].plot.name }
-  }
-}
-
-// A place in the ring, and what comes of beginning the cycle there.
-type Start { first: Size, outcome: Outcome }
-
-fn starts_that_fit(village: Village, first_crop: Size?, opens_outlets: Bool) -> List<Start> {
-  claim every start in result {
-    start.outcome.due_to_crops == crop_water_from(village, first_crop, start.first, opens_outlets)
-  }
-
-  claim every start in result {
-    start.first < ring_size(village)
-      and start.outcome.night_minutes
-        == night_work_from(village, first_crop, start.first, opens_outlets)
-      and (start.outcome.goes_short()
-        or not goes_short_from(village, first_crop, start.first, opens_outlets))
-  }
-
-  claim every first in 0..ring_size(village) {
-    crop_water_from(village, first_crop, first, opens_outlets) == 0
-      or any start in result { start.first == first }
-  }
-
-  tried = parallel.filled_by(ring_size(village), first => {
-    rota = plan_from(village, first_crop, first, opens_outlets) catch Unreachable(_) { return none }
-    some(Start { first, outcome: Outcome(village, rota) })
-  })
-
-  tried.filter_map(start => start)
-}
-
-// A start that meets every need by day is best. Otherwise night work comes first, and where that's
-// equal, more water is better. But wasting the night's water would ease the strain too, so a start
-// that's outdone is never chosen.
-fn best_start(starts: [Start]) -> Start? {
-  claim if result is some(best) {
-    any start in starts { identical(start, best) }
-  }
-
-  claim starts.is_empty() or result is not none
-
-  // Nothing outdoes the start with the most water.
-  prove if starts.max_by(start => start.outcome.due_to_crops) is some(richest) {
-    not starts.any(other => other.outcome.outdoes(richest.outcome))
-  }
-
-  worthwhile = starts.filter(start => not starts.any(other => other.outcome.outdoes(start.outcome)))
-  worthwhile.min_by(start => {
-    (not start.outcome.is_done_by_day(), start.outcome.strain, -start.outcome.level)
-  })
-}
-
-// What rotas are compared by.
-type Outcome {
-  level: Level,
-  due_to_crops: Int,
-  nights_to_meet_needs: Size?,  // the nights that are worked, unless a crop goes short
-  night_minutes: Int,           // on crops, for all households together
-  strain: F64,
-  unevenness: F64,
-}
-
-fn Outcome.new(village: Village, rota: Rota) -> Outcome {
-  claim result.due_to_crops == crop_water(village, rota)
-  claim result.night_minutes == night_duty.minutes_by_household(village, rota.timetable).sum()
-  claim if goes_short(village, rota) { result.goes_short() }
-
-  meets_needs = level_that_satisfies_crops(village) is some(enough) and rota.level >= enough
-  minutes = night_duty.minutes_by_household(village, rota.timetable)
-  Outcome {
-    level: rota.level,
-    due_to_crops: village.holdings.sum(holding => {
-      if holding.plot.kind == :pond { 0 } else { shares.due(holding.plot, rota.level) }
-    }),
-    nights_to_meet_needs: if meets_needs {
-      night_duty.nights_worked(village, rota.timetable)
-    } else {
-      none
-    },
-    night_minutes: minutes.sum(),
-    strain: night_duty.strain(village, minutes),
-    unevenness: night_duty.unevenness(village, rota.timetable),
-  }
-}
-
-fn Outcome.goes_short(self) -> Bool { @nights_to_meet_needs is none }
-
-// Higher is better: more water, and if that's all that the crops need, fewer nights.
-fn Outcome.for_crops(self) -> (Int, Int) { (@due_to_crops, -(@nights_to_meet_needs else 0)) }
-
-fn Outcome.is_done_by_day(self) -> Bool { @nights_to_meet_needs == 0 }
-
-fn Outcome.outdoes(self, other: Outcome) -> Bool {
-  @due_to_crops > other.due_to_crops and @unevenness <= other.unevenness
-}
-
 // Records a cycle's night duty, so that the next plan makes up for it, and what the ponds hold.
 pub fn carry_forward(edit village: Village, rota: Rota) {
   for household, minutes in pond_duty.total_minutes(village, rota.timetable, rota.pond_nights) {
@@ -673,135 +31,4 @@ pub fn carry_forward(edit village: Village, rota: Rota) {
   }
 
   for account in rota.pond_accounts { village.set_stored(account.pond, account.carried_forward()) }
-}
-
-// Works as few nights as it takes to give the fields and gardens all that they need, or every night
-// if they go short even so.
-fn plan_in_order(
-  village: Village,
-  order: [Size],
-  opens_outlets: Bool,
-  from_dusk: [Size] = [],
-  hours_early: Size = 0,
-  first_crop: Size? = none,
-) -> Rota {
-  proved require every plot in 0..village.holdings.size { order.has(plot) }
-  claim if succeeds { keeps_the_rules(village, result) }
-  claim if succeeds { holds_nothing_back(village, result) }
-  claim if succeeds { result.arrangement.first_crop == first_crop }
-  claim if succeeds { result.arrangement.opens_outlets == opens_outlets }
-
-  var arrangement = Arrangement {
-    order: copy order,
-    first_crop,
-    quiet_nights: 0,
-    early_nights: early_nights(village, first_crop),
-    from_dusk: copy from_dusk,
-    hours_early,
-    opens_outlets,
-  }
-
-  if level_that_satisfies_crops(village) is some(enough) {
-    for quiet_nights in reverse arrangement.early_nights + 1..village.channel.days + 1 {
-      arrangement.quiet_nights = quiet_nights
-      return best_from(village, arrangement, enough) catch OutOfTime(_) { continue }
-    }
-  }
-
-  arrangement.quiet_nights = 0
-  best_from(village, arrangement, 1)
-}
-
-// About how many turns may be laid out in trying percents for the orders that are compared. If
-// nearly every plot has its need, each order has thousands to try, which for hundreds of plots
-// would take minutes. The order that's chosen has all of its own tried.
-const turns_for_comparing = 10_000_000
-
-// The rota by which this arrangement is compared with others. It fails if `lowest` doesn't fit.
-fn best_from(village: Village, arrangement: Arrangement, lowest: Level) -> Rota {
-  proved require every plot in 0..village.holdings.size { arrangement.order.has(plot) }
-  claim if succeeds { keeps_the_rules(village, result) }
-  claim if succeeds { result.arrangement == arrangement and result.level >= lowest }
-  claim if succeeds { is_as_high_as_fits(village, result) }
-
-  most_tries = max(turns_for_comparing / max(village.holdings.size, 1).pow(2), 100)
-  raised(village, by_halves(village, arrangement, lowest), most_tries)
-}
-
-// Raises the level until no whole number of percent more fits. One can fit above some that don't,
-// as when a longer turn leaves the evening to a pond, and so saves a filling.
-fn raised(village: Village, rota: Rota, most_tries: Int?) -> Rota {
-  proved require keeps_the_rules(village, rota) and is_as_high_as_fits(village, rota)
-  claim keeps_the_rules(village, result) and is_as_high_as_fits(village, result)
-  claim result.arrangement == rota.arrangement and result.level >= rota.level
-  claim if most_tries is none { no_higher_percent_fits(village, result) }
-
-  ceiling = supply.ceiling(village)
-  var best = copy rota, more = 1
-  loop {
-    invariant best.arrangement == rota.arrangement and best.level >= rota.level and more >= 1
-    invariant every tried in 1..more { is_ruled_out(village, best, tried) }
-
-    level = best.level * (100 + more) / 100
-    if level > ceiling or (most_tries is some(most) and more > most) { return best }
-    more += 1
-    if level == best.level { continue }
-    best = by_halves(village, rota.arrangement, level) catch OutOfTime(_) { continue }
-    more = 1
-  }
-}
-
-// Searches by halves for a level that fits in the cycle, where the next one up doesn't. It fails if
-// `lowest` doesn't fit.
-fn by_halves(village: Village, arrangement: Arrangement, lowest: Level) -> Rota {
-  proved require every plot in 0..village.holdings.size { arrangement.order.has(plot) }
-  claim if succeeds { keeps_the_rules(village, result) }
-  claim if succeeds { result.arrangement == arrangement and result.level >= lowest }
-  claim if succeeds { is_as_high_as_fits(village, result) }
-  claim if fails { runs_out(village, arrangement, lowest) }
-
-  var best = at_level(village, arrangement, lowest)
-
-  ceiling = shares.most_worth_trying(village) + 1
-  var too_high = ceiling + 1, level = ceiling
-  while level > best.level {
-    invariant too_high == ceiling + 1
-      or (Level.of(too_high) is some(tried) and runs_out(village, arrangement, tried))
-    invariant best.level >= ceiling or (best.level < too_high <= ceiling + 1 and level < too_high)
-    invariant best.level >= ceiling or level > best.level or too_high == best.level + 1
-
-    { best = at_level(village, arrangement, level) } catch OutOfTime(_) { too_high = level }
-    level = (best.level + too_high) / 2
-  }
-
-  prove if best.level >= ceiling {
-    every holding in village.holdings { has_its_need(holding.plot, best.level) }
-  } by {
-    only_needs_that_are_met_allow_it(village, best)
-  }
-
-  best
-}
-
-// Every pond with an outlet ends full, so none has a loss, and no plot gains more than all of them.
-proof fn only_needs_that_are_met_allow_it(village: Village, rota: Rota) {
-  require is_fair(village, rota) and promises_only_what_comes(village, rota)
-  require village.channel.brought(0, village.channel.days * 24 * 60) < rota.level
-  require every holding in village.holdings { holding.plot.storage() < rota.level }
-
-  claim every holding in village.holdings { has_its_need(holding.plot, rota.level) }
-
-  prove every plot in 0..village.holdings.size { gained(rota.timetable.slots, plot) >= 0 }
-}
-
-fn at_level(village: Village, arrangement: Arrangement, level: Level) -> Rota {
-  proved require every plot in 0..village.holdings.size { arrangement.order.has(plot) }
-  claim if succeeds { keeps_the_rules(village, result) }
-  claim if succeeds { result.arrangement == arrangement and result.level == level }
-
-  dues = village.holdings.map(holding => shares.due(holding.plot, level))
-  timetable = layout.lay_out(village, dues, arrangement)
-  proof water_balance.nothing_comes_from_nowhere(village, arrangement.opens_outlets, timetable)
-  proof pond_rules.no_pond_is_overdrawn(village, arrangement.opens_outlets, timetable.slots)
-  Rota { level, arrangement, timetable }
 }

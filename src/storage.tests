@@ -1,15 +1,16 @@
 import ./ground { brought, is_dark }
+import ./planner
 import ./report
 import ./rota { Rota }
+import ./samples { Sketch, ditch, field, pond_with_outlet, steady_channel }
 import ./tally
 import ./timetable { Slot, Watering }
-import ./samples { Sketch, ditch, field, pond_with_outlet, steady_channel }
 
 test "the next cycle begins from the whole liters that the rota prints" {
   var place = Village(steady_channel())
   place.add_ditch(ditch("Long", 30, drain: 7, seepage: 1))
   place.add_plot(pond_with_outlet("Zing", room: 9_000_000), "Nunnery", "Long")
-  planned = rota.plan(place)
+  planned = planner.plan(place)
   printed = report.render(place, planned)
 
   // That's 1,410 minutes of filling, and 7 of drainage after the cycle's end.
@@ -25,7 +26,7 @@ test "a pond that holds more than the channel brings has its share's worth count
   place.add_plot(field("Herbs", liters: 600), "Dolma")
   place.add_plot(pond_with_outlet("Zing", room: 100_000_000_000), "Nunnery")
   place.set_stored(1, 9_000_000_000)
-  expect rota.plan(place).level == 9_863_400_000
+  expect planner.plan(place).level == 9_863_400_000
 }
 
 // A turn of a pond with an outlet, and what each plot held as it began.
@@ -55,7 +56,7 @@ test "a pond's turn stops at the first minute that fills it" (sketch: Sketch) {
   crops = drawn.plots.filter(plot => plot.kind != :pond)
   one_pond = drawn.plots.filter(plot => plot.outlet is not none).first_items(1) + crops
   place = each(drawn, Sketch { ..drawn, plots: one_pond }).village()
-  planned = rota.plan(place) catch rota.Unreachable(_) { return }
+  planned = planner.plan(place) catch rota.Unreachable(_) { return }
   for filling in pond_turns(place, planned) {
     room = place.holdings[filling.turn.plot].plot.storage()
     expect filling.a_minute_earlier(place) < room
@@ -74,7 +75,7 @@ test "a pond is filled beyond its due only from a quiet night, and when no pond 
 ) {
   set_time_limit(120s)
   place = Sketch { ..sketch.with_useful_ponds(), ditches: [] }.village()
-  planned = rota.plan(place) catch rota.Unreachable(_) { return }
+  planned = planner.plan(place) catch rota.Unreachable(_) { return }
   dues = place.holdings.map(holding => tally.due(holding.plot, planned.level))
   for filling in pond_turns(place, planned) {
     if filling.a_minute_earlier(place) < dues[filling.turn.plot] { continue }
@@ -152,7 +153,7 @@ fn expect_it_follows_the_model(open: Model, need: Int) {
   place.add_plot(field("Barley", share: 10, liters: need), "Dolma")
   place.add_plot(pond_with_outlet("Zing", open.room, open.outflow), "Nunnery")
   place.set_stored(1, open.stored * 1000)
-  planned = rota.plan(place)
+  planned = planner.plan(place)
 
   shut = Model { ..open, outflow: 0 }
   (with_outlet, without) = (open.quietest(need * 100), shut.quietest(need * 100))

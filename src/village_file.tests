@@ -1,3 +1,4 @@
+import ./planner
 import ./rota
 import ./samples { Sketch, ditch, field, pond, steady_channel }
 
@@ -172,5 +173,5 @@ test "what's missing from the file is named" {
 test "a damaged file is refused or planned, and never crashes" (position: u16, inserted: Text) {
   at = Int(position) % sample.size
   place = parse(sample[..at] + inserted + sample[at + 1..]) catch Mistake(_) { return }
-  _ = rota.plan(place) catch rota.Unreachable(_) { return }
+  _ = planner.plan(place) catch rota.Unreachable(_) { return }
 }

@@ -2,6 +2,7 @@
 // that the water is used, whatever the flow does and whether or not the nights are quiet.
 import ./ground { brought, is_dark }
 import ./layout { Arrangement }
+import ./planner
 import ./rota { Rota }
 import ./samples { PlotSketch, Sketch, Spell }
 import ./tally { due, held_after, minutes_to_reach }
@@ -47,7 +48,7 @@ test "while a plot waits, water is idle only if there's no time to fill its ditc
 ) {
   set_time_limit(120s)
   place = with_history(sketch.village(), has_history)
-  planned = rota.plan(place) catch rota.Unreachable(_) { return }
+  planned = planner.plan(place) catch rota.Unreachable(_) { return }
   slots = planned.timetable.slots
   for (start, end) in stretches(place, planned.arrangement) {
     for at, idle in slots {
@@ -79,7 +80,7 @@ test "spare water is idle only if no pond with an outlet has room and can be rea
   set_time_limit(120s)
   useful = sketch.with_useful_ponds()
   place = each(sketch, useful, in_drought(useful)).village()
-  planned = rota.plan(place) catch rota.Unreachable(_) { return }
+  planned = planner.plan(place) catch rota.Unreachable(_) { return }
   slots = planned.timetable.slots
   for at, slot in slots {
     if slot.use != :idle { continue }
@@ -139,7 +140,7 @@ test "a plot goes short, or a village is refused, only if the water isn't there"
   set_time_limit(120s)
   drawn = each(sketch, Sketch { ..sketch, ditches: [] }, in_drought(sketch))
   place = with_history(drawn.village(), has_history)
-  planned = rota.plan(place) catch rota.Unreachable(_) {
+  planned = planner.plan(place) catch rota.Unreachable(_) {
     every_night = Arrangement { order: [], quiet_nights: 0 }
     expect not is_sure_to_fit(place, stretches(place, every_night), level: 1)
     return
@@ -156,7 +157,7 @@ test "a night is worked only if the crops couldn't do without it" (sketch: Sketc
   set_time_limit(120s)
   crops = sketch.plots.map(drawn => PlotSketch { ..drawn, kind: :field })
   place = Sketch { ..sketch, plots: crops }.village()
-  planned = rota.plan(place) catch rota.Unreachable(_) { return }
+  planned = planner.plan(place) catch rota.Unreachable(_) { return }
 
   // The nights that it takes to reach a first crop are always worked.
   worked_from = max(planned.arrangement.quiet_nights, planned.arrangement.early_nights)
@@ -173,7 +174,7 @@ test "a night is worked only if the crops couldn't do without it" (sketch: Sketc
 test "drainage is let go only by a plot that has its due" (sketch: Sketch, has_history: Bool) {
   set_time_limit(120s)
   place = with_history(each(sketch, sketch.on_afternoon_water()).village(), has_history)
-  planned = rota.plan(place) catch rota.Unreachable(_) { return }
+  planned = planner.plan(place) catch rota.Unreachable(_) { return }
   slots = planned.timetable.slots
   for at, slot in slots {
     :watering(turn) = slot.use else continue

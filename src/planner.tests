@@ -1,5 +1,6 @@
 import ./channel { Channel }
 import ./ground
+import ./rota { carry_forward }
 import ./samples { Sketch, afternoon_channel, ditch, field, pond, pond_with_outlet, steady_channel }
 import ./tally { crops_have_their_needs, dark_minutes, due_to_crops, nights_out, spread_after }
 import ./village { Share }
