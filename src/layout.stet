@@ -30,7 +30,7 @@ pub data Arrangement {
   // How many nights aren't worked, from the first on. In those, a turn stops at dusk and goes on at
   // dawn, and the water goes to the ponds, which need nobody to stand by. They come first so that
   // the days are used up first, and what's left for the night falls to whoever goes last.
-  quiet_nights: Size,
+  quiet_nights: Size = 0,
 
   // How many of those are worked after all, from the first on, to bring the water to a first crop.
   early_nights: Size = 0,

@@ -1,53 +1,15 @@
-// Plans a cycle: chooses who goes first, and finds the most that a share can be worth.
+// Plans a cycle: chooses who goes first.
 import parallel
 import ./channel { minutes_per_hour }
 import ./layout { Arrangement, OutOfTime }
 import ./night_duty
 import ./pond_duty
-import ./pond_rules
 import ./rota { Rota, Unreachable }
 import ./rota_rules { crop_water, goes_short, keeps_the_agreement, keeps_the_rules }
-import ./shares { Level, has_its_need }
+import ./shares { Level }
 import ./storage
-import ./supply
 import ./village { Village }
-import ./water_balance
-
-// Fairness alone would allow a share to be worth almost nothing.
-spec fn holds_nothing_back(village: Village, rota: Rota) -> Bool {
-  is_as_high_as_fits(village, rota)
-    and (rota.arrangement.quiet_nights == 0 or every holding in village.holdings {
-      holding.plot.kind == :pond or has_its_need(holding.plot, rota.level)
-    })
-}
-
-// Unless every need is met, a milliliter more for each share wouldn't fit in the cycle.
-spec fn is_as_high_as_fits(village: Village, rota: Rota) -> Bool {
-  (every holding in village.holdings { has_its_need(holding.plot, rota.level) })
-    or (Level.of(rota.level + 1) is some(higher) and runs_out(village, rota.arrangement, higher))
-}
-
-// Nor would any whole number of percent more, as far as a count of the water says is worth trying.
-spec fn no_higher_percent_fits(village: Village, rota: Rota) -> Bool {
-  every more: Int {
-    if more >= 1 and plus_percent(rota.level, more) <= supply.ceiling(village) {
-      is_ruled_out(village, rota, more)
-    }
-  }
-}
-
-spec fn plus_percent(level: Int, more: Int) -> Int { level * (100 + more) / 100 }
-
-// Rounding down can leave a tiny level as it was.
-spec fn is_ruled_out(village: Village, rota: Rota, more: Int) -> Bool {
-  Level.of(plus_percent(rota.level, more)) is some(higher)
-    and (higher == rota.level or runs_out(village, rota.arrangement, higher))
-}
-
-spec fn runs_out(village: Village, arrangement: Arrangement, level: Level) -> Bool {
-  (every plot in 0..village.holdings.size { arrangement.order.has(plot) })
-    and at_level(village, arrangement, level) fails OutOfTime
-}
+import ./worth { holds_nothing_back, no_higher_percent_fits }
 
 // Beginning at any plot of the ring, behind any first crop, with the outlets or with all of them
 // shut, would make the crops due at most a ninth more than this.
@@ -164,7 +126,7 @@ pub fn plan(village: Village) -> Rota {
 
   (agreed, least_due) = choose(village, village.first_crop)
   chosen = with_first_crop_set_aside(village, agreed, least_due) else agreed
-  rota = raised(village, chosen, most_tries: none)
+  rota = worth.raised(village, chosen, most_tries: none)
   proof rota_rules.a_higher_level_brings_no_less(village, chosen, rota)
   Rota {
     ..rota,
@@ -315,7 +277,7 @@ fn minutes_out(village: Village, rota: Rota, plot: Size) -> Size {
 
 // Whether the outlets are used, the starts that fit that way, and the least that the crops may be
 // due. That's nine tenths of the better way's best, even if the other way is used.
-fn with_outlets_or_without(village: Village, first_crop: Size?) -> (Bool, List<Start>, Int) {
+pub fn with_outlets_or_without(village: Village, first_crop: Size?) -> (Bool, List<Start>, Int) {
   claim every start in result.1 {
     start.outcome.due_to_crops == crop_water_from(village, first_crop, start.first, result.0)
   }
@@ -391,8 +353,8 @@ fn best_for_crops(starts: [Start]) -> Outcome? {
 // Whether some order of the ring gives the crops all that they need, with every night quiet and
 // every outlet shut.
 fn days_are_enough_without_outlets(village: Village, first_crop: Size?) -> Bool {
-  enough = level_that_satisfies_crops(village) else return false
-  if early_nights(village, first_crop) > 0 { return false }
+  enough = worth.level_that_satisfies_crops(village) else return false
+  if worth.early_nights(village, first_crop) > 0 { return false }
   for first in 0..ring_size(village) {
     order = order_from(village, first_crop, first)
     by_day = Arrangement {
@@ -402,21 +364,11 @@ fn days_are_enough_without_outlets(village: Village, first_crop: Size?) -> Bool 
       opens_outlets: false,
     }
 
-    _ = at_level(village, by_day, enough) catch OutOfTime(_) { continue }
+    _ = worth.at_level(village, by_day, enough) catch OutOfTime(_) { continue }
     return true
   }
 
   false
-}
-
-// A first crop begins as soon as the water can reach it, so the nights until then can't be quiet.
-fn early_nights(village: Village, first_crop: Size?) -> Size {
-  night_duty.nights_to_reach(village, first_crop else return 0)
-}
-
-fn level_that_satisfies_crops(village: Village) -> Level? {
-  crops = village.holdings.map(holding => holding.plot).filter(plot => plot.kind != :pond)
-  shares.level_that_satisfies(crops)
 }
 
 // The rota with these plots' turns moved to dusk, if that makes the nights more even than in
@@ -431,7 +383,6 @@ fn with_call_out(
   proved require every plot in 0..village.holdings.size { rotated.arrangement.order.has(plot) }
   claim if result is some(rota) { may_replace(village, rota, rotated, least_due) }
 
-  first_crop = rotated.arrangement.first_crop
   first_out = try from_dusk.first()
   unevenness = night_duty.unevenness(village, to_beat.timetable)
 
@@ -441,12 +392,8 @@ fn with_call_out(
   // How early is early enough depends on which ditches are wet by then.
   var best: Rota? = none
   for hours_early in 0..=night_duty.most_hours_early(village, first_out) {
-    moved = plan_in_order(
-      village, order, rotated.arrangement.opens_outlets, from_dusk, hours_early, first_crop,
-    ) catch OutOfTime(_) {
-      continue
-    }
-
+    proposed = Arrangement { ..rotated.arrangement, order, from_dusk: copy from_dusk, hours_early }
+    moved = worth.plan_in_order(village, proposed) catch OutOfTime(_) { continue }
     outcome = Outcome(village, moved)
     if outcome.due_to_crops < least_due or outcome.unevenness >= unevenness { continue }
     if minutes_out(village, moved, first_out) > minutes_out(village, to_beat, first_out) {
@@ -480,13 +427,17 @@ fn plan_from(village: Village, first_crop: Size?, first: Size, opens_outlets: Bo
   claim if succeeds { result.arrangement.opens_outlets == opens_outlets }
 
   order = order_from(village, first_crop, first)
-  plan_in_order(village, order, opens_outlets, first_crop: first_crop) catch OutOfTime(late) {
+  worth.plan_in_order(village, Arrangement {
+    order,
+    first_crop,
+    opens_outlets,
+  }) catch OutOfTime(late) {
     fail Unreachable { plot: village.holdings[late.plot].plot.name }
   }
 }
 
 // A place in the ring, and what comes of beginning the cycle there.
-type Start { first: Size, outcome: Outcome }
+pub data Start { first: Size, outcome: Outcome }
 
 fn starts_that_fit(village: Village, first_crop: Size?, opens_outlets: Bool) -> List<Start> {
   claim every start in result {
@@ -536,7 +487,7 @@ fn best_start(starts: [Start]) -> Start? {
 }
 
 // What rotas are compared by.
-type Outcome {
+pub data Outcome {
   level: Level,
   due_to_crops: Int,
   nights_to_meet_needs: Size?,  // the nights that are worked, unless a crop goes short
@@ -550,7 +501,7 @@ fn Outcome.new(village: Village, rota: Rota) -> Outcome {
   claim result.night_minutes == night_duty.minutes_by_household(village, rota.timetable).sum()
   claim if goes_short(village, rota) { result.goes_short() }
 
-  meets_needs = level_that_satisfies_crops(village) is some(enough) and rota.level >= enough
+  meets_needs = worth.level_that_satisfies_crops(village) is some(enough) and rota.level >= enough
   minutes = night_duty.minutes_by_household(village, rota.timetable)
   Outcome {
     level: rota.level,
@@ -577,124 +528,4 @@ fn Outcome.is_done_by_day(self) -> Bool { @nights_to_meet_needs == 0 }
 
 fn Outcome.outdoes(self, other: Outcome) -> Bool {
   @due_to_crops > other.due_to_crops and @unevenness <= other.unevenness
-}
-
-// Works as few nights as it takes to give the fields and gardens all that they need, or every night
-// if they go short even so.
-fn plan_in_order(
-  village: Village,
-  order: [Size],
-  opens_outlets: Bool,
-  from_dusk: [Size] = [],
-  hours_early: Size = 0,
-  first_crop: Size? = none,
-) -> Rota {
-  proved require every plot in 0..village.holdings.size { order.has(plot) }
-  claim if succeeds { keeps_the_rules(village, result) }
-  claim if succeeds { holds_nothing_back(village, result) }
-  claim if succeeds { result.arrangement.first_crop == first_crop }
-  claim if succeeds { result.arrangement.opens_outlets == opens_outlets }
-
-  var arrangement = Arrangement {
-    order: copy order,
-    first_crop,
-    quiet_nights: 0,
-    early_nights: early_nights(village, first_crop),
-    from_dusk: copy from_dusk,
-    hours_early,
-    opens_outlets,
-  }
-
-  if level_that_satisfies_crops(village) is some(enough) {
-    for quiet_nights in reverse arrangement.early_nights + 1..village.channel.days + 1 {
-      arrangement.quiet_nights = quiet_nights
-      return best_from(village, arrangement, enough) catch OutOfTime(_) { continue }
-    }
-  }
-
-  arrangement.quiet_nights = 0
-  best_from(village, arrangement, 1)
-}
-
-// About how many turns may be laid out in trying percents for the orders that are compared. If
-// nearly every plot has its need, each order has thousands to try, which for hundreds of plots
-// would take minutes. The order that's chosen has all of its own tried.
-const turns_for_comparing = 10_000_000
-
-// The rota by which this arrangement is compared with others. It fails if `lowest` doesn't fit.
-fn best_from(village: Village, arrangement: Arrangement, lowest: Level) -> Rota {
-  proved require every plot in 0..village.holdings.size { arrangement.order.has(plot) }
-  claim if succeeds { keeps_the_rules(village, result) }
-  claim if succeeds { result.arrangement == arrangement and result.level >= lowest }
-  claim if succeeds { is_as_high_as_fits(village, result) }
-
-  most_tries = max(turns_for_comparing / max(village.holdings.size, 1).pow(2), 100)
-  raised(village, by_halves(village, arrangement, lowest), most_tries)
-}
-
-// Raises the level until no whole number of percent more fits. One can fit above some that don't,
-// as when a longer turn leaves the evening to a pond, and so saves a filling.
-fn raised(village: Village, rota: Rota, most_tries: Int?) -> Rota {
-  proved require keeps_the_rules(village, rota) and is_as_high_as_fits(village, rota)
-  claim keeps_the_rules(village, result) and is_as_high_as_fits(village, result)
-  claim result.arrangement == rota.arrangement and result.level >= rota.level
-  claim if most_tries is none { no_higher_percent_fits(village, result) }
-
-  ceiling = supply.ceiling(village)
-  var best = copy rota, more = 1
-  loop {
-    invariant best.arrangement == rota.arrangement and best.level >= rota.level and more >= 1
-    invariant every tried in 1..more { is_ruled_out(village, best, tried) }
-
-    level = best.level * (100 + more) / 100
-    if level > ceiling or (most_tries is some(most) and more > most) { return best }
-    more += 1
-    if level == best.level { continue }
-    best = by_halves(village, rota.arrangement, level) catch OutOfTime(_) { continue }
-    more = 1
-  }
-}
-
-// Searches by halves for a level that fits in the cycle, where the next one up doesn't. It fails if
-// `lowest` doesn't fit.
-fn by_halves(village: Village, arrangement: Arrangement, lowest: Level) -> Rota {
-  proved require every plot in 0..village.holdings.size { arrangement.order.has(plot) }
-  claim if succeeds { keeps_the_rules(village, result) }
-  claim if succeeds { result.arrangement == arrangement and result.level >= lowest }
-  claim if succeeds { is_as_high_as_fits(village, result) }
-  claim if fails { runs_out(village, arrangement, lowest) }
-
-  var best = at_level(village, arrangement, lowest)
-
-  ceiling = shares.most_worth_trying(village) + 1
-  var too_high = ceiling + 1, level = ceiling
-  while level > best.level {
-    invariant too_high == ceiling + 1
-      or (Level.of(too_high) is some(tried) and runs_out(village, arrangement, tried))
-    invariant best.level >= ceiling or (best.level < too_high <= ceiling + 1 and level < too_high)
-    invariant best.level >= ceiling or level > best.level or too_high == best.level + 1
-
-    { best = at_level(village, arrangement, level) } catch OutOfTime(_) { too_high = level }
-    level = (best.level + too_high) / 2
-  }
-
-  prove if best.level >= ceiling {
-    every holding in village.holdings { has_its_need(holding.plot, best.level) }
-  } by {
-    rota_rules.only_needs_that_are_met_allow_it(village, best)
-  }
-
-  best
-}
-
-fn at_level(village: Village, arrangement: Arrangement, level: Level) -> Rota {
-  proved require every plot in 0..village.holdings.size { arrangement.order.has(plot) }
-  claim if succeeds { keeps_the_rules(village, result) }
-  claim if succeeds { result.arrangement == arrangement and result.level == level }
-
-  dues = village.holdings.map(holding => shares.due(holding.plot, level))
-  timetable = layout.lay_out(village, dues, arrangement)
-  proof water_balance.nothing_comes_from_nowhere(village, arrangement.opens_outlets, timetable)
-  proof pond_rules.no_pond_is_overdrawn(village, arrangement.opens_outlets, timetable.slots)
-  Rota { level, arrangement, timetable }
 }

@@ -1,15 +1,10 @@
 import ./channel { Channel }
 import ./ground
+import ./plans { best_of, liters, ring_rotas, spans, spans_in }
 import ./rota { carry_forward }
 import ./samples { Sketch, afternoon_channel, ditch, field, pond, pond_with_outlet, steady_channel }
 import ./tally { crops_have_their_needs, dark_minutes, due_to_crops, nights_out, spread_after }
 import ./village { Share }
-
-// What each plot receives in the village's next rota.
-fn liters(place: Village) -> List<Int> {
-  rota = plan(place)
-  List.filled_by(place.holdings.size, plot => rota.timetable.received_by(plot) / 1000)
-}
 
 test "a shortage is shared by the weights" {
   var place = Village(steady_channel())
@@ -74,143 +69,6 @@ test "every plot gets its due to within a minute's flow, out of water that came"
   }
 
   expect total <= place.channel.flow_by_hour.sum() * 3600 * place.channel.days
-}
-
-fn spans(place: Village) -> List<(Size, Size, Size)> { spans_in(plan(place)) }
-
-fn spans_in(rota: Rota) -> List<(Size, Size, Size)> {
-  rota.timetable.slots.filter_map(slot => {
-    if slot.use is :watering(turn) { some((turn.plot, slot.start, slot.end)) } else { none }
-  })
-}
-
-test "nights are worked only when the days aren't enough" {
-  var place = Village(steady_channel(days: 3))
-  place.add_plot(field("Barley", liters: 3 * 840 * 600), "Dolma")
-  expect spans(place) == [(0, 0, 840), (0, 1440, 2280), (0, 2880, 3720)]
-
-  place.add_plot(field("Peas", liters: 600), "Tashi")
-  expect spans(place) == [(0, 0, 840), (0, 1440, 2280), (0, 2880, 3720), (1, 3720, 3721)]
-}
-
-test "a large pond takes the nights and what's left of the days" {
-  var place = Village(steady_channel(days: 2))
-  place.add_plot(pond("Zing", liters: 9_000_000), "Nunnery")
-  place.add_plot(field("Barley", share: 5, liters: 900 * 600), "Dolma")
-  expect spans(place) == [(1, 0, 840), (0, 840, 1440), (1, 1440, 1500), (0, 1500, 2880)]
-}
-
-test "in a shortage the pond has its share, in the last night" {
-  var place = Village(steady_channel())
-  place.add_plot(pond("Zing", liters: 9_000_000), "Nunnery")
-  place.add_plot(field("Barley", share: 2, liters: 9_000_000), "Dolma")
-  expect spans(place) == [(1, 0, 960), (0, 960, 1440)]
-}
-
-// Giving everybody almost nothing would be fair too, and so would refusing to plan.
-test "in a shortage, a steady channel is idle only for minutes too few to share" (sketch: Sketch) {
-  place = Sketch { ..sketch, days: 3, spells: [] }.village()
-  expect_too_few_idle_minutes_to_share(place, plan(place))
-}
-
-// A minute more for Herbs lets out 1,153 L, which takes seven to put back, and only six are left.
-test "a few minutes are idle if they're too few to put back what an outlet would let out" {
-  var place =
-    Village(Channel { ..steady_channel(days: 3), night: channel.Night { dusk: 0, dawn: 1 } })
-  place.add_ditch(ditch("Upper", 1))
-  place.add_ditch(ditch("Leaky", 2, seepage: 584), "Upper")
-  place.add_ditch(ditch("Long", 67, seepage: 292), "Leaky")
-  place.add_plot(
-    village.Plot { ..pond("Zing", share: 2, liters: 266_512), outlet: 19_224 },
-    "Nunnery",
-    "Long",
-  )
-  place.set_stored(0, 118_449_000)
-  place.add_plot(field("Herbs", liters: 143_857), "Nunnery", "Long")
-  place.add_plot(pond("Tank", liters: 1777), "Nunnery", "Upper")
-  place.add_plot(pond("Tso", share: 4, liters: 454_657), "Nunnery", "Long")
-  with_outlet = plan_from(place, first_crop: none, first: 0, opens_outlets: true)
-  expect with_outlet.timetable.slots.last()?.start == 3 * 1440 - 6
-  expect_too_few_idle_minutes_to_share(place, with_outlet)
-  expect_too_few_idle_minutes_to_share(place, plan(place))
-}
-
-fn expect_too_few_idle_minutes_to_share(place: Village, rota: Rota) {
-  // If only a pond is short, nights may be quiet, and one that's too brief to fill its ditch is
-  // idle.
-  if crops_have_their_needs(place, rota) { return }
-
-  // One more milliliter for each share would take at most this long.
-  extra = place.holdings.map(
-    holding => holding.plot.share.ceil_div(place.after_seepage(600_000, holding.route))
-  )
-  var step = extra.sum()
-
-  // What a pond lets out in the crops' extra minutes has to be put back.
-  accounts = storage.accounts(place, rota.timetable)
-  for account in accounts {
-    if account.lets_out == 0 { continue }
-    pond = place.holdings[account.pond]
-    var let_out = 0
-    for plot, minutes in extra {
-      if place.serves(account.pond, plot) { let_out += minutes * pond.plot.outflow() }
-    }
-
-    step += let_out.ceil_div(place.after_seepage(600_000, pond.route))
-  }
-
-  // A pond that holds just enough has no turn, and its ditches would have to be filled for one.
-  for account in accounts {
-    pond = place.holdings[account.pond]
-    if account.takes_in == 0 and account.ends_with() < tally.due(pond.plot, rota.level + 1) {
-      step += tally.minutes_to_reach(place, account.pond)
-    }
-  }
-
-  idle = rota.timetable.slots.sum(slot => if slot.use is :idle { slot.end - slot.start } else { 0 })
-  expect idle < step
-}
-
-// With a little more than 108,000 L a share, Tashi fills his ditch for a few minutes' water. With a
-// tenth more, it's too late for that, and the pond has the evening instead.
-test "a worth that fits is found beyond some that don't" {
-  var place = Village(afternoon_channel(days: 2))
-  place.add_ditch(ditch("Long", 90))
-  place.add_ditch(ditch("Spur", 120))
-  place.add_plot(field("Barley", share: 2), "Dolma", "Spur")
-  place.add_plot(field("Peas", share: 2), "Tashi", "Long")
-  place.add_plot(pond("Zing", liters: 600_000), "Nunnery")
-  expect plan(place).level == 118_800_000
-  expect liters(place) == [237_600, 237_600, 118_800]
-}
-
-// Tries each percent up to ten times the worth, or until the plots are due more than ever comes.
-fn expect_no_higher_percent_fits(place: Village, rota: Rota) {
-  if place.holdings.all(holding => tally.has_its_need(holding.plot, rota.level)) { return }
-
-  brought = place.channel.flow_by_hour.sum() * 3600 * place.channel.days
-    + place.holdings.sum(holding => holding.stored)
-  for percent in 101..=1000 {
-    higher = max(rota.level * percent / 100, rota.level + 1)
-    if place.holdings.sum(holding => tally.due(holding.plot, higher)) > brought { return }
-    expect at_level(place, rota.arrangement, higher) fails OutOfTime { .. }
-  }
-}
-
-// A higher worth can fit where a lower one doesn't if a pond can use the end of a day.
-test "no worth that's some percent higher fits with the same order and nights" (
-  sketch: Sketch,
-  pond_share: samples.Small,
-) {
-  set_time_limit(120s)
-  var place = each(sketch, Sketch { ..sketch.on_afternoon_water(), days: 2 }).village()
-  if pond_share > 0 { place.add_plot(pond("Zing", pond_share), "Nunnery") }
-  if not place.households.is_empty() { place.add_night_minutes(0, each(0, 6000)) }
-  expect_no_higher_percent_fits(place, plan(place) catch Unreachable(_) { return })
-  (opens_outlets, _, _) = with_outlets_or_without(place, place.first_crop)
-  for other in ring_rotas(place, place.first_crop, opens_outlets) {
-    expect_no_higher_percent_fits(place, other)
-  }
 }
 
 test "a channel that never runs is reported" {
@@ -322,13 +180,13 @@ test "a household far behind is out at night, however long its ditches, if the w
   // It stays in only if there's a way to call it out, and each way costs over a tenth of the water.
   orders: List<List<Size>> = [[0, 1, 2, 3], [1, 2, 0, 3], [2, 0, 1, 3]]
   most = orders
-      .map(order => due_to_crops(place, plan_in_order(place, order, opens_outlets: true)))
+      .map(order => due_to_crops(place, worth.plan_in_order(place, Arrangement { order })))
       .max()
     else never
   order = plan(place).arrangement.order.sorted_by(plot => (plot == 3, plot == 2))
   var ways = 0
   for hours_early in 0..=night_duty.most_hours_early(place, 2) {
-    moved = plan_in_order(place, order, opens_outlets: true, [2], hours_early)
+    moved = worth.plan_in_order(place, Arrangement { order, from_dusk: [2], hours_early })
     if night_duty.minutes_by_household(place, moved.timetable)[2] == 0 { continue }
     expect 10 * due_to_crops(place, moved) < 9 * most
     ways += 1
@@ -488,25 +346,6 @@ test "the first crop begins as soon as it can, and is done before any other crop
   expect followed == List.filled_by(ring.size, at => (followed[0] + at) % ring.size)
 }
 
-// The rota for each order of the ring, behind any first crop, in which every plot is reached.
-fn ring_rotas(place: Village, first_crop: Size?, opens_outlets: Bool) -> List<Rota> {
-  crops = place.plots_head_to_tail().filter(plot => not place.is_pond(plot))
-  ponds = place.plots_head_to_tail().filter(plot => place.is_pond(plot))
-  var rotas = List<Rota>()
-  for first in 0..crops.size {
-    ring = crops[first..] + crops[..first]
-    order =
-      ring.filter(plot => plot == first_crop) + ring.filter(plot => plot != first_crop) + copy ponds
-    rota = plan_in_order(place, order, opens_outlets, first_crop: first_crop) catch OutOfTime(_) {
-      continue
-    }
-
-    rotas.push(rota)
-  }
-
-  rotas
-}
-
 test "if any order meets every need by day, nobody waters at night" {
   set_time_limit(120s)
   place = samples.everyday_village(each(0..1500))
@@ -553,17 +392,8 @@ test "a household far behind isn't spared if calling out one of its plots would 
       if plot == first_crop or minutes[household] >= 60 { continue }
       order = usual.sorted_by(other => (place.is_pond(other), other == plot))
       for hours_early in 0..=night_duty.most_hours_early(place, plot) {
-        moved = plan_in_order(
-          place,
-          order,
-          opens_outlets,
-          [plot],
-          hours_early,
-          first_crop,
-        ) catch OutOfTime(_) {
-          continue
-        }
-
+        proposed = Arrangement { order, first_crop, from_dusk: [plot], hours_early, opens_outlets }
+        moved = worth.plan_in_order(place, proposed) catch OutOfTime(_) { continue }
         if night_duty.minutes_by_household(place, moved.timetable)[household] > minutes[household] {
           expect 10 * due_to_crops(place, moved) < 9 * most
             or spread_after(place, chosen) < spread_after(place, moved) + 1e-6
@@ -573,20 +403,6 @@ test "a household far behind isn't spared if calling out one of its plots would 
 
     carry_forward(edit place, chosen)
   }
-}
-
-// The most water that any of these rotas brings the crops, and if that's all that they need, the
-// fewest nights that it takes, negated so that more is better.
-fn best_of(place: Village, rotas: [Rota]) -> (Int, Int) {
-  rotas
-      .map(rota => {
-        (
-          due_to_crops(place, rota),
-          if crops_have_their_needs(place, rota) { -nights_out(place, rota) } else { 0 },
-        )
-      })
-      .max()
-    else (0, 0)
 }
 
 // Whether the crops go short both ways, and the best order with the outlets has nine tenths of the
