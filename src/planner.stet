@@ -3,10 +3,10 @@ import parallel
 import ./channel { minutes_per_hour }
 import ./layout { Arrangement, OutOfTime }
 import ./night_duty
+import ./outcome { Outcome }
 import ./pond_duty
 import ./rota { Rota, Unreachable }
 import ./rota_rules { crop_water, goes_short, keeps_the_agreement, keeps_the_rules }
-import ./shares { Level }
 import ./storage
 import ./village { Village }
 import ./worth { holds_nothing_back, no_higher_percent_fits }
@@ -296,7 +296,7 @@ pub fn with_outlets_or_without(village: Village, first_crop: Size?) -> (Bool, Li
   (best_open, best_shut) = (best_for_crops(open), best_for_crops(shut))
   most_due = max(best_open?.due_to_crops else 0, best_shut?.due_to_crops else 0)
   least_due = (most_due * 9).ceil_div(10)
-  if stay_shut(village, first_crop, best_open, best_shut, least_due) {
+  if stay_shut(best_open, best_shut, shut, least_due) {
     (false, shut, least_due)
   } else {
     (true, open, least_due)
@@ -307,10 +307,9 @@ pub fn with_outlets_or_without(village: Village, first_crop: Size?) -> (Bool, Li
 // does better without them. But in a shortage, up to a tenth of the water is given up to save over
 // an hour of the night.
 fn stay_shut(
-  village: Village,
-  first_crop: Size?,
   best_open: Outcome?,
   best_shut: Outcome?,
+  shut_starts: [Start],
   least_due: Int,
 ) -> Bool {
   shut = best_shut else return false
@@ -321,9 +320,10 @@ fn stay_shut(
     return shut.due_to_crops > open.due_to_crops and not is_worth_it
   }
 
-  shut.for_crops() > open.for_crops()
-    or (shut.for_crops() == open.for_crops()
-      and days_are_enough_without_outlets(village, first_crop))
+  if open.is_better_for_crops(shut) { return false }
+
+  // A tie goes to the outlets, unless every night can be quiet without them.
+  shut.is_better_for_crops(open) or shut_starts.any(start => start.outcome.is_every_night_quiet)
 }
 
 // What comes of the start that does best for the crops. Of several, it has the least night work.
@@ -345,30 +345,15 @@ fn best_for_crops(starts: [Start]) -> Outcome? {
     }
   }
 
-  starts
-    .map(start => start.outcome)
-    .max_by(outcome => (outcome.for_crops(), -outcome.night_minutes))
-}
-
-// Whether some order of the ring gives the crops all that they need, with every night quiet and
-// every outlet shut.
-fn days_are_enough_without_outlets(village: Village, first_crop: Size?) -> Bool {
-  enough = worth.level_that_satisfies_crops(village) else return false
-  if worth.early_nights(village, first_crop) > 0 { return false }
-  for first in 0..ring_size(village) {
-    order = order_from(village, first_crop, first)
-    by_day = Arrangement {
-      order,
-      first_crop,
-      quiet_nights: village.channel.days,
-      opens_outlets: false,
+  var best = (try starts.first()).outcome
+  for start in starts {
+    if best.is_better_for_crops(start.outcome) { continue }
+    if start.outcome.is_better_for_crops(best) or start.outcome.night_minutes < best.night_minutes {
+      best = start.outcome
     }
-
-    _ = worth.at_level(village, by_day, enough) catch OutOfTime(_) { continue }
-    return true
   }
 
-  false
+  best
 }
 
 // The rota with these plots' turns moved to dusk, if that makes the nights more even than in
@@ -484,48 +469,4 @@ fn best_start(starts: [Start]) -> Start? {
   worthwhile.min_by(start => {
     (not start.outcome.is_done_by_day(), start.outcome.strain, -start.outcome.level)
   })
-}
-
-// What rotas are compared by.
-pub data Outcome {
-  level: Level,
-  due_to_crops: Int,
-  nights_to_meet_needs: Size?,  // the nights that are worked, unless a crop goes short
-  night_minutes: Int,           // on crops, for all households together
-  strain: F64,
-  unevenness: F64,
-}
-
-fn Outcome.new(village: Village, rota: Rota) -> Outcome {
-  claim result.due_to_crops == crop_water(village, rota)
-  claim result.night_minutes == night_duty.minutes_by_household(village, rota.timetable).sum()
-  claim if goes_short(village, rota) { result.goes_short() }
-
-  meets_needs = worth.level_that_satisfies_crops(village) is some(enough) and rota.level >= enough
-  minutes = night_duty.minutes_by_household(village, rota.timetable)
-  Outcome {
-    level: rota.level,
-    due_to_crops: village.holdings.sum(holding => {
-      if holding.plot.kind == :pond { 0 } else { shares.due(holding.plot, rota.level) }
-    }),
-    nights_to_meet_needs: if meets_needs {
-      night_duty.nights_worked(village, rota.timetable)
-    } else {
-      none
-    },
-    night_minutes: minutes.sum(),
-    strain: night_duty.strain(village, minutes),
-    unevenness: night_duty.unevenness(village, rota.timetable),
-  }
-}
-
-fn Outcome.goes_short(self) -> Bool { @nights_to_meet_needs is none }
-
-// Higher is better: more water, and if that's all that the crops need, fewer nights.
-fn Outcome.for_crops(self) -> (Int, Int) { (@due_to_crops, -(@nights_to_meet_needs else 0)) }
-
-fn Outcome.is_done_by_day(self) -> Bool { @nights_to_meet_needs == 0 }
-
-fn Outcome.outdoes(self, other: Outcome) -> Bool {
-  @due_to_crops > other.due_to_crops and @unevenness <= other.unevenness
 }

@@ -72,7 +72,7 @@ pub fn plan_in_order(village: Village, proposed: Arrangement) -> Rota {
 }
 
 // A first crop begins as soon as the water can reach it, so the nights until then can't be quiet.
-pub fn early_nights(village: Village, first_crop: Size?) -> Size {
+fn early_nights(village: Village, first_crop: Size?) -> Size {
   night_duty.nights_to_reach(village, first_crop else return 0)
 }
 
@@ -152,7 +152,7 @@ fn by_halves(village: Village, arrangement: Arrangement, lowest: Level) -> Rota 
   best
 }
 
-pub fn at_level(village: Village, arrangement: Arrangement, level: Level) -> Rota {
+fn at_level(village: Village, arrangement: Arrangement, level: Level) -> Rota {
   proved require every plot in 0..village.holdings.size { arrangement.order.has(plot) }
   claim if succeeds { keeps_the_rules(village, result) }
   claim if succeeds { result.arrangement == arrangement and result.level == level }
