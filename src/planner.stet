@@ -5,50 +5,46 @@ import ./layout { Arrangement, OutOfTime }
 import ./night_duty
 import ./outcome { Outcome }
 import ./pond_duty
+import ./ring {
+  Start, Terms, best_start, crop_water_from, goes_short_from, night_work_from, plan_from, ring_size,
+  starts_that_fit, terms_of,
+}
 import ./rota { Rota, Unreachable }
-import ./rota_rules { crop_water, goes_short, keeps_the_agreement, keeps_the_rules }
+import ./rota_rules { crop_water, keeps_the_agreement, keeps_the_rules }
 import ./storage
 import ./village { Village }
 import ./worth { holds_nothing_back, no_higher_percent_fits }
 
+spec fn with_outlets(first_crop: Size?) -> Terms { Terms { first_crop, opens_outlets: true } }
+spec fn without_outlets(first_crop: Size?) -> Terms { Terms { first_crop, opens_outlets: false } }
+
 // Beginning at any plot of the ring, behind any first crop, with the outlets or with all of them
 // shut, would make the crops due at most a ninth more than this.
 spec fn costs_at_most_a_tenth(village: Village, first_crop: Size?, due: Int) -> Bool {
-  every first in 0..ring_size(village) {
-    10 * due >= 9 * crop_water_from(village, first_crop, first, opens_outlets: true)
+  every place in 0..ring_size(village) {
+    10 * due >= 9 * crop_water_from(village, with_outlets(first_crop), place)
       and (village.ponds_with_outlets().is_empty()
-        or 10 * due >= 9 * crop_water_from(village, first_crop, first, opens_outlets: false))
+        or 10 * due >= 9 * crop_water_from(village, without_outlets(first_crop), place))
   }
-}
-
-spec fn crop_water_from(
-  village: Village,
-  first_crop: Size?,
-  first: Size,
-  opens_outlets: Bool,
-) -> Int {
-  rota = plan_from(village, first_crop, first, opens_outlets) catch Unreachable(_) { return 0 }
-  crop_water(village, rota)
 }
 
 // In a shortage, the best order with the outlets is set against the best without. They're left shut
 // just if using them costs over a tenth of the water, or costs some and saves at most an hour of
 // the night.
-spec fn weighs_water_against_sleep(
-  village: Village,
-  first_crop: Size?,
-  opens_outlets: Bool,
-) -> Bool {
-  if village.ponds_with_outlets().is_empty() or not is_shortage(village, first_crop) { return true }
-  every open in 0..ring_size(village) {
-    every shut in 0..ring_size(village) {
-      if is_best_order(village, first_crop, open, opens_outlets: true)
-          and is_best_order(village, first_crop, shut, opens_outlets: false) {
-        water = crop_water_from(village, first_crop, open, opens_outlets: true)
-        water_if_shut = crop_water_from(village, first_crop, shut, opens_outlets: false)
-        saved = night_work_from(village, first_crop, shut, opens_outlets: false)
-          - night_work_from(village, first_crop, open, opens_outlets: true)
-        opens_outlets
+spec fn weighs_water_against_sleep(village: Village, chosen: Terms) -> Bool {
+  if village.ponds_with_outlets().is_empty() or not is_shortage(village, chosen.first_crop) {
+    return true
+  }
+
+  (open, shut) = (with_outlets(chosen.first_crop), without_outlets(chosen.first_crop))
+  every best_open in 0..ring_size(village) {
+    every best_shut in 0..ring_size(village) {
+      if is_best_order(village, open, best_open) and is_best_order(village, shut, best_shut) {
+        water = crop_water_from(village, open, best_open)
+        water_if_shut = crop_water_from(village, shut, best_shut)
+        saved =
+          night_work_from(village, shut, best_shut) - night_work_from(village, open, best_open)
+        chosen.opens_outlets
           == (water >= water_if_shut or (10 * water >= 9 * water_if_shut and saved > 60))
       }
     }
@@ -57,47 +53,21 @@ spec fn weighs_water_against_sleep(
 
 // No order of the ring gives the crops all that they need, with the outlets or without.
 spec fn is_shortage(village: Village, first_crop: Size?) -> Bool {
-  every first in 0..ring_size(village) {
-    goes_short_from(village, first_crop, first, opens_outlets: true)
-      and goes_short_from(village, first_crop, first, opens_outlets: false)
+  every place in 0..ring_size(village) {
+    goes_short_from(village, with_outlets(first_crop), place)
+      and goes_short_from(village, without_outlets(first_crop), place)
   }
-}
-
-spec fn goes_short_from(
-  village: Village,
-  first_crop: Size?,
-  first: Size,
-  opens_outlets: Bool,
-) -> Bool {
-  rota = plan_from(village, first_crop, first, opens_outlets) catch Unreachable(_) { return true }
-  goes_short(village, rota)
 }
 
 // This beginning fits, and no other brings the crops more water, or as much with less night work.
-spec fn is_best_order(
-  village: Village,
-  first_crop: Size?,
-  first: Size,
-  opens_outlets: Bool,
-) -> Bool {
-  water = crop_water_from(village, first_crop, first, opens_outlets)
-  minutes = night_work_from(village, first_crop, first, opens_outlets)
+spec fn is_best_order(village: Village, terms: Terms, place: Size) -> Bool {
+  water = crop_water_from(village, terms, place)
+  minutes = night_work_from(village, terms, place)
   water > 0 and every other in 0..ring_size(village) {
-    other_water = crop_water_from(village, first_crop, other, opens_outlets)
+    other_water = crop_water_from(village, terms, other)
     other_water < water
-      or (other_water == water
-        and night_work_from(village, first_crop, other, opens_outlets) >= minutes)
+      or (other_water == water and night_work_from(village, terms, other) >= minutes)
   }
-}
-
-spec fn night_work_from(
-  village: Village,
-  first_crop: Size?,
-  first: Size,
-  opens_outlets: Bool,
-) -> Int {
-  rota = plan_from(village, first_crop, first, opens_outlets) catch Unreachable(_) { return 0 }
-  night_duty.minutes_by_household(village, rota.timetable).sum()
 }
 
 // Plans the village's next cycle.
@@ -114,12 +84,7 @@ pub fn plan(village: Village) -> Rota {
     costs_at_most_a_tenth(village, result.arrangement.first_crop, crop_water(village, result))
   }
 
-  claim if succeeds {
-    weighs_water_against_sleep(
-      village, result.arrangement.first_crop, result.arrangement.opens_outlets,
-    )
-  }
-
+  claim if succeeds { weighs_water_against_sleep(village, terms_of(result)) }
   claim if succeeds {
     storage.are_the_accounts(village, result.timetable, result.pond_accounts)
   }
@@ -149,7 +114,7 @@ fn with_first_crop_set_aside(village: Village, agreed: Rota, least_due: Int) -> 
 
   claim if result is some(rota) {
     costs_at_most_a_tenth(village, none, crop_water(village, rota))
-      and weighs_water_against_sleep(village, none, rota.arrangement.opens_outlets)
+      and weighs_water_against_sleep(village, terms_of(rota))
   }
 
   holder = village.holdings[try village.first_crop].household
@@ -183,15 +148,13 @@ fn choose(village: Village, first_crop: Size?) -> (Rota, Int) {
   claim if succeeds { result.0.arrangement.first_crop == first_crop }
   claim if succeeds { crop_water(village, result.0) >= result.1 }
   claim if succeeds { costs_at_most_a_tenth(village, first_crop, result.1) }
-  claim if succeeds {
-    weighs_water_against_sleep(village, first_crop, result.0.arrangement.opens_outlets)
-  }
+  claim if succeeds { weighs_water_against_sleep(village, terms_of(result.0)) }
 
-  (opens_outlets, all_starts, least_due) = with_outlets_or_without(village, first_crop)
+  (terms, all_starts, least_due) = with_outlets_or_without(village, first_crop)
   starts = all_starts.filter(start => start.outcome.due_to_crops >= least_due)
 
   prove all_starts.is_empty() or not starts.is_empty()
-  rotated = plan_from(village, first_crop, best_start(starts)?.first else 0, opens_outlets)
+  rotated = plan_from(village, terms, best_start(starts)?.place else 0)
   prove crop_water(village, rotated) >= least_due
 
   // A call-out shares the nights that have to be worked, so there's none if the days are enough.
@@ -239,16 +202,13 @@ spec fn may_replace(village: Village, rota: Rota, rotated: Rota, least_due: Int)
   keeps_the_rules(village, rota)
     and holds_nothing_back(village, rota)
     and crop_water(village, rota) >= least_due
-    and rota.arrangement.first_crop == rotated.arrangement.first_crop
-    and rota.arrangement.opens_outlets == rotated.arrangement.opens_outlets
+    and terms_of(rota) == terms_of(rotated)
 }
 
 // With this rota's first crop and outlets, each start makes the crops due at least `least_due`.
 spec fn are_affordable(village: Village, rota: Rota, starts: [Start], least_due: Int) -> Bool {
   every start in starts {
-    crop_water_from(
-      village, rota.arrangement.first_crop, start.first, rota.arrangement.opens_outlets,
-    ) >= least_due
+    crop_water_from(village, terms_of(rota), start.place) >= least_due
   }
 }
 
@@ -267,7 +227,7 @@ fn unless_outdone(village: Village, moved: Rota, starts: [Start]) -> Rota {
   by_moving = Outcome(village, moved)
   cheaper = starts.filter(start => start.outcome.outdoes(by_moving))
   instead = best_start(cheaper) else return moved
-  plan_from(village, moved.arrangement.first_crop, instead.first, moved.arrangement.opens_outlets)
+  plan_from(village, terms_of(moved), instead.place)
 }
 
 // The night work on crops that a rota gives to this plot's holder.
@@ -277,29 +237,30 @@ fn minutes_out(village: Village, rota: Rota, plot: Size) -> Size {
 
 // Whether the outlets are used, the starts that fit that way, and the least that the crops may be
 // due. That's nine tenths of the better way's best, even if the other way is used.
-pub fn with_outlets_or_without(village: Village, first_crop: Size?) -> (Bool, List<Start>, Int) {
+pub fn with_outlets_or_without(village: Village, first_crop: Size?) -> (Terms, List<Start>, Int) {
+  claim result.0.first_crop == first_crop
   claim every start in result.1 {
-    start.outcome.due_to_crops == crop_water_from(village, first_crop, start.first, result.0)
+    start.outcome.due_to_crops == crop_water_from(village, result.0, start.place)
   }
 
   claim costs_at_most_a_tenth(village, first_crop, result.2)
   claim result.2 == 0 or any start in result.1 { start.outcome.due_to_crops >= result.2 }
-  claim weighs_water_against_sleep(village, first_crop, result.0)
+  claim weighs_water_against_sleep(village, result.0)
 
-  open = starts_that_fit(village, first_crop, opens_outlets: true)
+  open = starts_that_fit(village, Terms { first_crop, opens_outlets: true })
   shut = if village.ponds_with_outlets().is_empty() {
     List<Start>()
   } else {
-    starts_that_fit(village, first_crop, opens_outlets: false)
+    starts_that_fit(village, Terms { first_crop, opens_outlets: false })
   }
 
   (best_open, best_shut) = (best_for_crops(open), best_for_crops(shut))
   most_due = max(best_open?.due_to_crops else 0, best_shut?.due_to_crops else 0)
   least_due = (most_due * 9).ceil_div(10)
   if stay_shut(best_open, best_shut, shut, least_due) {
-    (false, shut, least_due)
+    (Terms { first_crop, opens_outlets: false }, shut, least_due)
   } else {
-    (true, open, least_due)
+    (Terms { first_crop, opens_outlets: true }, open, least_due)
   }
 }
 
@@ -389,84 +350,4 @@ fn with_call_out(
   }
 
   best
-}
-
-fn ring_size(village: Village) -> Size {
-  village.holdings.count(holding => holding.plot.kind != :pond)
-}
-
-// The order of a cycle that begins at this place in the ring, once any first crop has had its turn.
-fn order_from(village: Village, first_crop: Size?, first: Size) -> List<Size> {
-  claim every plot in 0..village.holdings.size { result.has(plot) }
-
-  plots = village.plots_head_to_tail()
-  ring = plots.filter(plot => not village.is_pond(plot))
-  ponds = plots.filter(plot => village.is_pond(plot))
-  (ring[first..] + ring[..first]).sorted_by(plot => plot != first_crop) + ponds
-}
-
-fn plan_from(village: Village, first_crop: Size?, first: Size, opens_outlets: Bool) -> Rota {
-  claim if succeeds { keeps_the_rules(village, result) }
-  claim if succeeds { holds_nothing_back(village, result) }
-  claim if succeeds { result.arrangement.first_crop == first_crop }
-  claim if succeeds { result.arrangement.opens_outlets == opens_outlets }
-
-  order = order_from(village, first_crop, first)
-  worth.plan_in_order(village, Arrangement {
-    order,
-    first_crop,
-    opens_outlets,
-  }) catch OutOfTime(late) {
-    fail Unreachable { plot: village.holdings[late.plot].plot.name }
-  }
-}
-
-// A place in the ring, and what comes of beginning the cycle there.
-pub data Start { first: Size, outcome: Outcome }
-
-fn starts_that_fit(village: Village, first_crop: Size?, opens_outlets: Bool) -> List<Start> {
-  claim every start in result {
-    start.outcome.due_to_crops == crop_water_from(village, first_crop, start.first, opens_outlets)
-  }
-
-  claim every start in result {
-    start.first < ring_size(village)
-      and start.outcome.night_minutes
-        == night_work_from(village, first_crop, start.first, opens_outlets)
-      and (start.outcome.goes_short()
-        or not goes_short_from(village, first_crop, start.first, opens_outlets))
-  }
-
-  claim every first in 0..ring_size(village) {
-    crop_water_from(village, first_crop, first, opens_outlets) == 0
-      or any start in result { start.first == first }
-  }
-
-  tried = parallel.filled_by(ring_size(village), first => {
-    rota = plan_from(village, first_crop, first, opens_outlets) catch Unreachable(_) { return none }
-    some(Start { first, outcome: Outcome(village, rota) })
-  })
-
-  tried.filter_map(start => start)
-}
-
-// A start that meets every need by day is best. Otherwise night work comes first, and where that's
-// equal, more water is better. But wasting the night's water would ease the strain too, so a start
-// that's outdone is never chosen.
-fn best_start(starts: [Start]) -> Start? {
-  claim if result is some(best) {
-    any start in starts { identical(start, best) }
-  }
-
-  claim starts.is_empty() or result is not none
-
-  // Nothing outdoes the start with the most water.
-  prove if starts.max_by(start => start.outcome.due_to_crops) is some(richest) {
-    not starts.any(other => other.outcome.outdoes(richest.outcome))
-  }
-
-  worthwhile = starts.filter(start => not starts.any(other => other.outcome.outdoes(start.outcome)))
-  worthwhile.min_by(start => {
-    (not start.outcome.is_done_by_day(), start.outcome.strain, -start.outcome.level)
-  })
 }

@@ -129,8 +129,8 @@ test "no worth that's some percent higher fits with the same order and nights" (
   if pond_share > 0 { place.add_plot(pond("Zing", pond_share), "Nunnery") }
   if not place.households.is_empty() { place.add_night_minutes(0, each(0, 6000)) }
   expect_no_higher_percent_fits(place, plan(place) catch Unreachable(_) { return })
-  (opens_outlets, _, _) = planner.with_outlets_or_without(place, place.first_crop)
-  for other in ring_rotas(place, place.first_crop, opens_outlets) {
+  (terms, _, _) = planner.with_outlets_or_without(place, place.first_crop)
+  for other in ring_rotas(place, place.first_crop, terms.opens_outlets) {
     expect_no_higher_percent_fits(place, other)
   }
 }
