@@ -4,71 +4,14 @@ import ./channel { minutes_per_hour }
 import ./layout { Arrangement, OutOfTime }
 import ./night_duty
 import ./outcome { Outcome }
+import ./outlet_choice { OutletChoice, costs_at_most_a_tenth, weighs_water_against_sleep }
 import ./pond_duty
-import ./ring {
-  Start, Terms, best_start, crop_water_from, goes_short_from, night_work_from, plan_from, ring_size,
-  starts_that_fit, terms_of,
-}
+import ./ring { Start, best_start, crop_water_from, plan_from, terms_of }
 import ./rota { Rota, Unreachable }
 import ./rota_rules { crop_water, keeps_the_agreement, keeps_the_rules }
 import ./storage
 import ./village { Village }
 import ./worth { holds_nothing_back, no_higher_percent_fits }
-
-spec fn with_outlets(first_crop: Size?) -> Terms { Terms { first_crop, opens_outlets: true } }
-spec fn without_outlets(first_crop: Size?) -> Terms { Terms { first_crop, opens_outlets: false } }
-
-// Beginning at any plot of the ring, behind any first crop, with the outlets or with all of them
-// shut, would make the crops due at most a ninth more than this.
-spec fn costs_at_most_a_tenth(village: Village, first_crop: Size?, due: Int) -> Bool {
-  every place in 0..ring_size(village) {
-    10 * due >= 9 * crop_water_from(village, with_outlets(first_crop), place)
-      and (village.ponds_with_outlets().is_empty()
-        or 10 * due >= 9 * crop_water_from(village, without_outlets(first_crop), place))
-  }
-}
-
-// In a shortage, the best order with the outlets is set against the best without. They're left shut
-// just if using them costs over a tenth of the water, or costs some and saves at most an hour of
-// the night.
-spec fn weighs_water_against_sleep(village: Village, chosen: Terms) -> Bool {
-  if village.ponds_with_outlets().is_empty() or not is_shortage(village, chosen.first_crop) {
-    return true
-  }
-
-  (open, shut) = (with_outlets(chosen.first_crop), without_outlets(chosen.first_crop))
-  every best_open in 0..ring_size(village) {
-    every best_shut in 0..ring_size(village) {
-      if is_best_order(village, open, best_open) and is_best_order(village, shut, best_shut) {
-        water = crop_water_from(village, open, best_open)
-        water_if_shut = crop_water_from(village, shut, best_shut)
-        saved =
-          night_work_from(village, shut, best_shut) - night_work_from(village, open, best_open)
-        chosen.opens_outlets
-          == (water >= water_if_shut or (10 * water >= 9 * water_if_shut and saved > 60))
-      }
-    }
-  }
-}
-
-// No order of the ring gives the crops all that they need, with the outlets or without.
-spec fn is_shortage(village: Village, first_crop: Size?) -> Bool {
-  every place in 0..ring_size(village) {
-    goes_short_from(village, with_outlets(first_crop), place)
-      and goes_short_from(village, without_outlets(first_crop), place)
-  }
-}
-
-// This beginning fits, and no other brings the crops more water, or as much with less night work.
-spec fn is_best_order(village: Village, terms: Terms, place: Size) -> Bool {
-  water = crop_water_from(village, terms, place)
-  minutes = night_work_from(village, terms, place)
-  water > 0 and every other in 0..ring_size(village) {
-    other_water = crop_water_from(village, terms, other)
-    other_water < water
-      or (other_water == water and night_work_from(village, terms, other) >= minutes)
-  }
-}
 
 // Plans the village's next cycle.
 pub fn plan(village: Village) -> Rota {
@@ -150,7 +93,7 @@ fn choose(village: Village, first_crop: Size?) -> (Rota, Int) {
   claim if succeeds { costs_at_most_a_tenth(village, first_crop, result.1) }
   claim if succeeds { weighs_water_against_sleep(village, terms_of(result.0)) }
 
-  (terms, all_starts, least_due) = with_outlets_or_without(village, first_crop)
+  OutletChoice { terms, starts: all_starts, least_due } = outlet_choice.choose(village, first_crop)
   starts = all_starts.filter(start => start.outcome.due_to_crops >= least_due)
 
   prove all_starts.is_empty() or not starts.is_empty()
@@ -233,88 +176,6 @@ fn unless_outdone(village: Village, moved: Rota, starts: [Start]) -> Rota {
 // The night work on crops that a rota gives to this plot's holder.
 fn minutes_out(village: Village, rota: Rota, plot: Size) -> Size {
   night_duty.minutes_by_household(village, rota.timetable)[village.holdings[plot].household]
-}
-
-// Whether the outlets are used, the starts that fit that way, and the least that the crops may be
-// due. That's nine tenths of the better way's best, even if the other way is used.
-pub fn with_outlets_or_without(village: Village, first_crop: Size?) -> (Terms, List<Start>, Int) {
-  claim result.0.first_crop == first_crop
-  claim every start in result.1 {
-    start.outcome.due_to_crops == crop_water_from(village, result.0, start.place)
-  }
-
-  claim costs_at_most_a_tenth(village, first_crop, result.2)
-  claim result.2 == 0 or any start in result.1 { start.outcome.due_to_crops >= result.2 }
-  claim weighs_water_against_sleep(village, result.0)
-
-  open = starts_that_fit(village, Terms { first_crop, opens_outlets: true })
-  shut = if village.ponds_with_outlets().is_empty() {
-    List<Start>()
-  } else {
-    starts_that_fit(village, Terms { first_crop, opens_outlets: false })
-  }
-
-  (best_open, best_shut) = (best_for_crops(open), best_for_crops(shut))
-  most_due = max(best_open?.due_to_crops else 0, best_shut?.due_to_crops else 0)
-  least_due = (most_due * 9).ceil_div(10)
-  if stay_shut(best_open, best_shut, shut, least_due) {
-    (Terms { first_crop, opens_outlets: false }, shut, least_due)
-  } else {
-    (Terms { first_crop, opens_outlets: true }, open, least_due)
-  }
-}
-
-// An outlet can do harm, since its pond has to be refilled, so they all stay shut if the best order
-// does better without them. But in a shortage, up to a tenth of the water is given up to save over
-// an hour of the night.
-fn stay_shut(
-  best_open: Outcome?,
-  best_shut: Outcome?,
-  shut_starts: [Start],
-  least_due: Int,
-) -> Bool {
-  shut = best_shut else return false
-  open = best_open else return true
-  if open.goes_short() and shut.goes_short() {
-    saves_sleep = shut.night_minutes - open.night_minutes > minutes_per_hour
-    is_worth_it = saves_sleep and open.due_to_crops >= least_due
-    return shut.due_to_crops > open.due_to_crops and not is_worth_it
-  }
-
-  if open.is_better_for_crops(shut) { return false }
-
-  // A tie goes to the outlets, unless every night can be quiet without them.
-  shut.is_better_for_crops(open) or shut_starts.any(start => start.outcome.is_every_night_quiet)
-}
-
-// What comes of the start that does best for the crops. Of several, it has the least night work.
-fn best_for_crops(starts: [Start]) -> Outcome? {
-  claim starts.is_empty() == (result is none)
-  claim if result is some(best) {
-    any start in starts { identical(start.outcome, best) }
-  }
-
-  claim if result is some(best) {
-    every start in starts { start.outcome.due_to_crops <= best.due_to_crops }
-  }
-
-  claim if result is some(best) and best.goes_short() {
-    every start in starts {
-      start.outcome.due_to_crops < best.due_to_crops
-        or not start.outcome.goes_short()
-        or start.outcome.night_minutes >= best.night_minutes
-    }
-  }
-
-  var best = (try starts.first()).outcome
-  for start in starts {
-    if best.is_better_for_crops(start.outcome) { continue }
-    if start.outcome.is_better_for_crops(best) or start.outcome.night_minutes < best.night_minutes {
-      best = start.outcome
-    }
-  }
-
-  best
 }
 
 // The rota with these plots' turns moved to dusk, if that makes the nights more even than in

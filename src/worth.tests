@@ -1,4 +1,5 @@
 import ./channel { Channel }
+import ./outlet_choice
 import ./planner { plan }
 import ./plans { liters, ring_rotas, spans }
 import ./rota { Unreachable }
@@ -129,7 +130,7 @@ test "no worth that's some percent higher fits with the same order and nights" (
   if pond_share > 0 { place.add_plot(pond("Zing", pond_share), "Nunnery") }
   if not place.households.is_empty() { place.add_night_minutes(0, each(0, 6000)) }
   expect_no_higher_percent_fits(place, plan(place) catch Unreachable(_) { return })
-  (terms, _, _) = planner.with_outlets_or_without(place, place.first_crop)
+  terms = outlet_choice.choose(place, place.first_crop).terms
   for other in ring_rotas(place, place.first_crop, terms.opens_outlets) {
     expect_no_higher_percent_fits(place, other)
   }
