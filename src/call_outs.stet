@@ -1,7 +1,6 @@
 // Moves the turns of households that are behind with their nights to dusk. `rotated` is the rota
 // for the best order of the ring, which every call-out begins from.
 import parallel
-import ./channel { minutes_per_hour }
 import ./layout { Arrangement, OutOfTime }
 import ./night_duty
 import ./outcome { Outcome }
@@ -45,7 +44,7 @@ pub fn with_call_outs(village: Village, rotated: Rota, starts: [Start], least_du
   loop {
     invariant may_replace(village, best, rotated, least_due)
 
-    spared = untried.filter(plot => minutes_out(village, best, plot) < minutes_per_hour)
+    spared = untried.filter(plot => minutes_out(village, best, plot) < night_duty.enough_minutes)
     untried.retain(plot => not spared.has(plot))
     tried = parallel.map(spared, plot => {
       moved = try with_call_out(village, rotated, [plot], least_due, to_beat: best)

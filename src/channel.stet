@@ -99,6 +99,9 @@ pub fn Channel.daylight_minutes(self) -> Int {
   (@night.dusk - @night.dawn).floor_mod(24) * minutes_per_hour
 }
 
+// From dusk to dawn, in minutes.
+internal fn Channel.night_length(self) -> Int { minutes_per_day - @daylight_minutes() }
+
 pub fn Channel.is_night(self, minute: Int) -> Bool {
   minute.floor_mod(minutes_per_day) >= @daylight_minutes()
 }
@@ -108,7 +111,7 @@ pub fn Channel.night_minutes_between(self, start: Size, end: Size) -> Int {
 }
 
 fn Channel.night_minutes_before(self, minute: Size) -> Int {
-  whole_nights = minute / minutes_per_day * (minutes_per_day - @daylight_minutes())
+  whole_nights = minute / minutes_per_day * @night_length()
   whole_nights + max(minute % minutes_per_day - @daylight_minutes(), 0)
 }
 

@@ -1,8 +1,10 @@
 // Counts who is out at night, and measures how evenly that falls.
 import ./channel { minutes_per_day, minutes_per_hour }
-import ./pond_duty
 import ./timetable { Slot, Timetable }
 import ./village { Village }
+
+// A household that's behind has been spared by a cycle that gives it less of the night than this.
+pub const enough_minutes = 60
 
 // Each household's minutes of filling and watering between dusk and dawn. A pond fills unattended,
 // so its turns aren't counted here. Moving its gates is pond_duty's business.
@@ -79,10 +81,52 @@ pub fn shares_by_household(village: Village) -> List<Int> {
   shares
 }
 
+// Of the households that have shares, the first that has worked the least for each of them.
+pub fn least_for_each_share(worked: [Size], shares: [Int]) -> Size? {
+  require worked.size == shares.size
+  claim (result is none) == every held in shares { held <= 0 }
+  claim if result is some(least) {
+    least < shares.size and shares[least] > 0 and every other in 0..shares.size {
+      ours = worked[least] * shares[other]
+      theirs = worked[other] * shares[least]
+      shares[other] <= 0 or ours < theirs or (ours == theirs and least <= other)
+    }
+  }
+
+  var least: Size? = none
+  for at, held in shares {
+    if held <= 0 { continue }
+    if least is some(other)
+        and i128(worked[other]) * i128(held) <= i128(worked[at]) * i128(shares[other]) {
+      continue
+    }
+
+    least = at
+  }
+
+  least
+}
+
+// "More than a night" has two measures, and that's meant, since they answer different questions.
+//
+// This one decides whether a first crop may be set aside. It's between one household and the rest
+// together, and either may be ahead. The gap is counted in the minutes of whichever side has fewer
+// shares, so that one night's work for a small holder isn't taken for many.
+fn is_over_a_night_apart(village: Village, shares: [Int], household: Size, ahead: i128) -> Bool {
+  more_shares = max(shares[household], shares.sum() - shares[household])
+  a_night = i128(village.channel.night_length() * more_shares)
+  ahead > a_night or ahead < -a_night
+}
+
+// This one decides who may be called out. It's between a household and the busiest, and is counted
+// in the minutes that the household itself would have to work to catch up.
+fn is_over_a_night_behind(village: Village, own_shares: Int, gap_for_each_share: F64) -> Bool {
+  gap_for_each_share * F64(own_shares) > F64(village.channel.night_length())
+}
+
 // Whether night work has stopped going round between this household and the rest of the village.
-// They're more than a night apart, the timetable widens that, and whoever is behind has less than
-// an hour of `duty`, which counts the pond's nights too. Of the rest, that's the one furthest
-// behind.
+// They're more than a night apart, the timetable widens that, and whoever is behind hasn't enough
+// `duty`, which counts the pond's nights too. Of the rest, that's the one furthest behind.
 pub fn is_stuck(village: Village, household: Size, timetable: Timetable, duty: [Size]) -> Bool {
   claim if result {
     any each in village.households { each.night_minutes > 0 }
@@ -92,14 +136,12 @@ pub fn is_stuck(village: Village, household: Size, timetable: Timetable, duty: [
   worked = village.households.map(each => each.night_minutes)
   ahead = lead(shares, household, worked)
   gain = lead(shares, household, minutes_by_household(village, timetable))
-  furthest_behind = pond_duty.least_for_each_share(worked, shares) else return false
+  furthest_behind = least_for_each_share(worked, shares) else return false
   behind = if ahead < 0 { household } else { furthest_behind }
-
-  // The gap is counted in the minutes of whichever side has fewer shares.
-  night = minutes_per_day - village.channel.daylight_minutes()
-  a_night_apart = i128(night * max(shares[household], shares.sum() - shares[household]))
-  is_widened = (ahead > a_night_apart and gain > 0) or (ahead < -a_night_apart and gain < 0)
-  is_widened and duty[behind] < minutes_per_hour
+  is_widened = (ahead > 0 and gain > 0) or (ahead < 0 and gain < 0)
+  is_over_a_night_apart(village, shares, household, ahead)
+    and is_widened
+    and duty[behind] < enough_minutes
 }
 
 // Whether this household is behind the rest of the village, share for share, and would be further
@@ -127,7 +169,6 @@ fn lead(shares: [Int], household: Size, minutes: [Size]) -> i128 {
 // The fields and gardens of households that are more than a night behind the busiest, with those
 // furthest behind first. A crop that goes first can't be moved, so it's left out.
 pub fn plots_behind(village: Village, first_crop: Size?) -> List<Size> {
-  night = minutes_per_day - village.channel.daylight_minutes()
   shares = shares_by_household(village)
   per_share = List.filled_by(shares.size, at => {
     if shares[at] > 0 { F64(village.households[at].night_minutes) / F64(shares[at]) } else { 0.0 }
@@ -138,14 +179,15 @@ pub fn plots_behind(village: Village, first_crop: Size?) -> List<Size> {
   crops.sort_by(plot => per_share[village.holdings[plot].household])
   crops.filter(plot => {
     household = village.holdings[plot].household
-    plot != first_crop and (most - per_share[household]) * F64(shares[household]) > F64(night)
+    plot != first_crop
+      and is_over_a_night_behind(village, shares[household], most - per_share[household])
   })
 }
 
 // Those of the plots that are behind whose turns this timetable keeps mostly out of the night. It
 // stops when they would fill a night.
 pub fn overdue_plots(village: Village, timetable: Timetable, first_crop: Size?) -> List<Size> {
-  night = minutes_per_day - village.channel.daylight_minutes()
+  night = village.channel.night_length()
 
   // A household with a very short turn may never catch up, so calling out only one isn't enough.
   var overdue = List<Size>(), taken = 0

@@ -23,7 +23,7 @@ pub fn hand_out(village: Village, timetable: Timetable) -> List<PondNight> {
   for move in gates.moves(village, timetable) {
     night = night_of(village, move) else continue
     if nights.last()?.night == night { continue }
-    household = least_for_each_share(worked, shares) else move.household
+    household = night_duty.least_for_each_share(worked, shares) else move.household
     worked[household] += minutes_credited
     nights.push(PondNight { night, household })
   }
@@ -35,32 +35,6 @@ pub fn hand_out(village: Village, timetable: Timetable) -> List<PondNight> {
 fn night_of(village: Village, move: Move) -> Size? {
   is_duty = village.is_pond(move.plot) and village.channel.is_night(move.minute)
   if is_duty { move.minute / minutes_per_day } else { none }
-}
-
-// Of the households that have shares, the first that has worked the least for each of them.
-pub fn least_for_each_share(worked: [Size], shares: [Int]) -> Size? {
-  require worked.size == shares.size
-  claim (result is none) == every held in shares { held <= 0 }
-  claim if result is some(least) {
-    least < shares.size and shares[least] > 0 and every other in 0..shares.size {
-      ours = worked[least] * shares[other]
-      theirs = worked[other] * shares[least]
-      shares[other] <= 0 or ours < theirs or (ours == theirs and least <= other)
-    }
-  }
-
-  var least: Size? = none
-  for at, held in shares {
-    if held <= 0 { continue }
-    if least is some(other)
-        and i128(worked[other]) * i128(held) <= i128(worked[at]) * i128(shares[other]) {
-      continue
-    }
-
-    least = at
-  }
-
-  least
 }
 
 // The timetable's moves, with those of each pond night given to its household.
