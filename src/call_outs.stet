@@ -4,6 +4,7 @@ import parallel
 import ./layout { Arrangement, OutOfTime }
 import ./night_duty
 import ./outcome { Outcome }
+import ./reach
 import ./ring { Start, best_start, crop_water_from, plan_from, terms_of }
 import ./rota { Rota }
 import ./rota_rules { crop_water, keeps_the_rules }
@@ -80,7 +81,7 @@ fn with_call_out(
 
   // How early is early enough depends on which ditches are wet by then.
   var best: Rota? = none
-  for hours_early in 0..=night_duty.most_hours_early(village, first_out) {
+  for hours_early in 0..=reach.most_hours_early(village, first_out) {
     proposed = Arrangement { ..rotated.arrangement, order, from_dusk: copy from_dusk, hours_early }
     moved = worth.plan_in_order(village, proposed) catch OutOfTime(_) { continue }
     outcome = Outcome(village, moved)

@@ -36,7 +36,7 @@ test "a household far behind is out at night, however long its ditches, if the w
     else never
   order = plan(place).arrangement.order.sorted_by(plot => (plot == 3, plot == 2))
   var ways = 0
-  for hours_early in 0..=night_duty.most_hours_early(place, 2) {
+  for hours_early in 0..=reach.most_hours_early(place, 2) {
     moved = worth.plan_in_order(place, Arrangement { order, from_dusk: [2], hours_early })
     if night_duty.minutes_by_household(place, moved.timetable)[2] == 0 { continue }
     expect 10 * due_to_crops(place, moved) < 9 * most
@@ -96,7 +96,7 @@ test "a household far behind isn't spared if calling out one of its plots would 
       household = place.holdings[plot].household
       if plot == first_crop or minutes[household] >= 60 { continue }
       order = usual.sorted_by(other => (place.is_pond(other), other == plot))
-      for hours_early in 0..=night_duty.most_hours_early(place, plot) {
+      for hours_early in 0..=reach.most_hours_early(place, plot) {
         proposed = Arrangement { order, first_crop, from_dusk: [plot], hours_early, opens_outlets }
         moved = worth.plan_in_order(place, proposed) catch OutOfTime(_) { continue }
         if night_duty.minutes_by_household(place, moved.timetable)[household] > minutes[household] {

@@ -75,6 +75,10 @@ pub spec fn is_what_drains(
   }
 }
 
+pub spec fn fill_minutes(village: Village, ditch: Size) -> Int {
+  if ditch < village.ditches.size { village.ditches[ditch].fill_minutes } else { 0 }
+}
+
 pub spec fn drain_minutes(village: Village, wet: Wet) -> Int {
   ditch = village.ditches.get(wet.ditch) else return 0
   ditch.drain_minutes

@@ -8,10 +8,13 @@
 // A pond with an outlet is due what it has to end the cycle with. So what it holds already counts,
 // and it can fall short again by letting water out to the crops.
 import ./channel { Milliliters, minutes_per_day, minutes_per_hour, start_of_next_hour }
-import ./ditch_rules { drain_minutes, follows_the_water, given_back, is_what_drains, wet_after }
+import ./ditch_rules {
+  drain_minutes, fill_minutes, follows_the_water, given_back, is_what_drains, wet_after,
+}
 import ./first_crop_rules { comes_after, goes_first, has_watered_another }
 import ./outlets { Feed, are_the_feeds, fed, feeding }
 import ./pond_rules { follows_the_ponds, from_outlets, held_after }
+import ./reach
 import ./timetable { Drainage, Release, Slot, Timetable, Watering }
 import ./village { Village, left_after }
 
@@ -109,7 +112,7 @@ type Layout {
   claim every slot in @timetable.slots { is_charged_for_its_own_minutes(@village, slot) }
   claim every pond in @ponds { not @village.is_crop(pond) }
   claim every wet in @wet {
-    wet.water <= filling_time(@village, wet.ditch) * @village.channel.peak_minute()
+    wet.water <= fill_minutes(@village, wet.ditch) * @village.channel.peak_minute()
   }
   claim goes_first(@village, @first_crop, @timetable.slots)
   claim if has_watered_another(@village, @first_crop, @timetable.slots) {
@@ -132,13 +135,9 @@ spec fn leads_to(wet: [WetDitch], route: [Size]) -> Bool {
   wet.size <= route.size and every at in 0..wet.size { wet[at].ditch == route[at] }
 }
 
-spec fn filling_time(village: Village, ditch: Size) -> Int {
-  if ditch < village.ditches.size { village.ditches[ditch].fill_minutes } else { 0 }
-}
-
 // From `now`, the channel runs for long enough to fill all of these ditches.
 spec fn can_fill(village: Village, ditches: [Size], now: Int) -> Bool {
-  village.channel.runs(now, now + ditches.sum(ditch => filling_time(village, ditch)))
+  village.channel.runs(now, now + ditches.sum(ditch => fill_minutes(village, ditch)))
 }
 
 spec fn Layout.owes_the_first_crop(self) -> Bool {
@@ -369,7 +368,7 @@ fn Layout.can_begin(self, plot: Size, now: Size) -> Bool {
 
 // The first minute at which the plot's ditches would be full only when its turn had to stop.
 fn Layout.too_late_for(self, plot: Size, now: Size) -> Int {
-  filling = @route(plot)[@wet_on_way_to(plot)..].sum(ditch => @village.ditches[ditch].fill_minutes)
+  filling = reach.minutes_to_fill(@village, @route(plot)[@wet_on_way_to(plot)..])
   @turn_limit(plot, now) - filling
 }
 
@@ -502,9 +501,9 @@ fn Layout.fill_dry_ditches(edit self, plot: Size) {
 fn Layout.fill(edit self, plot: Size, ditch: Size) {
   proved require @village.channel.runs(
     @timetable.end,
-    @timetable.end + filling_time(@village, ditch),
+    @timetable.end + fill_minutes(@village, ditch),
   )
-  claim @timetable.end == old @timetable.end + filling_time(@village, ditch)
+  claim @timetable.end == old @timetable.end + fill_minutes(@village, ditch)
   claim @received == old @received
   claim @wet.size == old @wet.size + 1 and @wet[..@wet.size - 1] == old @wet
   claim @wet[@wet.size - 1].ditch == ditch

@@ -1,5 +1,6 @@
 // Counts who is out at night, and measures how evenly that falls.
-import ./channel { minutes_per_day, minutes_per_hour }
+import ./channel { minutes_per_day }
+import ./reach
 import ./timetable { Slot, Timetable }
 import ./village { Village }
 
@@ -175,7 +176,7 @@ pub fn plots_behind(village: Village, first_crop: Size?) -> List<Size> {
   })
 
   most = per_share.max_by(minutes => minutes) else return []
-  var crops = village.plots_head_to_tail().filter(plot => not village.is_pond(plot))
+  var crops = village.crops_head_to_tail()
   crops.sort_by(plot => per_share[village.holdings[plot].household])
   crops.filter(plot => {
     household = village.holdings[plot].household
@@ -200,34 +201,8 @@ pub fn overdue_plots(village: Village, timetable: Timetable, first_crop: Size?) 
     if at_night * 2 >= min(minutes, night) { continue }
 
     overdue.push(plot)
-    taken += minutes + filling_time(village, plot)
+    taken += minutes + reach.minutes_to_fill(village, village.holdings[plot].route)
   }
 
   overdue
-}
-
-// How long before dusk this plot may have to be called out, if the water would stop before its
-// ditches were full. Even if all are dry, that fills them within the night's first hour.
-pub fn most_hours_early(village: Village, plot: Size) -> Size {
-  dusk = village.channel.daylight_minutes()
-  filling = filling_time(village, plot)
-  stops_too_soon = dusk < village.channel.flows_until(dusk) <= dusk + filling
-  if stops_too_soon { min(filling, dusk) / minutes_per_hour } else { 0 }
-}
-
-// How many nights have begun by the first minute in which the water can reach this plot.
-pub fn nights_to_reach(village: Village, plot: Size) -> Size {
-  filling = filling_time(village, plot)
-
-  // Every day has the same flows, so a plot that can't be begun on the first is never reached.
-  for start in 0..minutes_per_day by minutes_per_hour {
-    if start + filling >= village.channel.flows_until(start) { continue }
-    return (start + filling - village.channel.daylight_minutes()).floor_div(minutes_per_day) + 1
-  }
-
-  0
-}
-
-fn filling_time(village: Village, plot: Size) -> Int {
-  village.holdings[plot].route.sum(ditch => village.ditches[ditch].fill_minutes)
 }

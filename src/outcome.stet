@@ -4,7 +4,6 @@ import ./rota { Rota }
 import ./rota_rules { crop_water, goes_short }
 import ./shares { Level }
 import ./village { Village }
-import ./worth
 
 pub data Outcome {
   level: Level,
@@ -21,13 +20,12 @@ pub fn Outcome.new(village: Village, rota: Rota) -> Outcome {
   claim result.night_minutes == night_duty.minutes_by_household(village, rota.timetable).sum()
   claim if goes_short(village, rota) { result.goes_short() }
 
-  meets_needs = worth.level_that_satisfies_crops(village) is some(enough) and rota.level >= enough
+  crops = village.crops()
+  meets_needs = shares.level_that_satisfies(crops) is some(enough) and rota.level >= enough
   minutes = night_duty.minutes_by_household(village, rota.timetable)
   Outcome {
     level: rota.level,
-    due_to_crops: village.holdings.sum(holding => {
-      if holding.plot.kind == :pond { 0 } else { shares.due(holding.plot, rota.level) }
-    }),
+    due_to_crops: crops.sum(crop => shares.due(crop, rota.level)),
     nights_to_meet_needs: if meets_needs {
       night_duty.nights_worked(village, rota.timetable)
     } else {

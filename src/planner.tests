@@ -154,9 +154,9 @@ test "the first crop begins as soon as it can, and is done before any other crop
   expect rota.arrangement.early_nights == dusks.count(dusk => dusk <= turns[0].1)
 
   // Apart from any that are called out, the rest go once round the ring from head to tail.
-  ring = place.plots_head_to_tail().filter(plot => plot != first and not place.is_pond(plot))
-  if not rota.arrangement.from_dusk.is_empty() or ring.is_empty() { return }
-  var followed = turns.filter_map(span => ring.find(span.0))
+  others = tally.ring_of(place).filter(plot => plot != first)
+  if not rota.arrangement.from_dusk.is_empty() or others.is_empty() { return }
+  var followed = turns.filter_map(span => others.find(span.0))
   followed.dedup()
-  expect followed == List.filled_by(ring.size, at => (followed[0] + at) % ring.size)
+  expect followed == List.filled_by(others.size, at => (followed[0] + at) % others.size)
 }

@@ -23,7 +23,7 @@ pub fn spans_in(rota: Rota) -> List<(Size, Size, Size)> {
 
 // The rota for each order of the ring, behind any first crop, in which every plot is reached.
 pub fn ring_rotas(place: Village, first_crop: Size?, opens_outlets: Bool) -> List<Rota> {
-  crops = place.plots_head_to_tail().filter(plot => not place.is_pond(plot))
+  crops = tally.ring_of(place)
   ponds = place.plots_head_to_tail().filter(plot => place.is_pond(plot))
   var rotas = List<Rota>()
   for first in 0..crops.size {

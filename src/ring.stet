@@ -35,17 +35,13 @@ pub spec fn night_work_from(village: Village, terms: Terms, place: Size) -> Int 
   night_duty.minutes_by_household(village, rota.timetable).sum()
 }
 
-pub fn ring_size(village: Village) -> Size {
-  village.holdings.count(holding => holding.plot.kind != :pond)
-}
+pub fn ring_size(village: Village) -> Size { village.crops().size }
 
 // The order of a cycle that begins at this place in the ring, once any first crop has had its turn.
 fn order_from(village: Village, first_crop: Size?, place: Size) -> List<Size> {
   claim every plot in 0..village.holdings.size { result.has(plot) }
 
-  plots = village.plots_head_to_tail()
-  crops = plots.filter(plot => not village.is_pond(plot))
-  ponds = plots.filter(plot => village.is_pond(plot))
+  (crops, ponds) = (village.crops_head_to_tail(), village.ponds_head_to_tail())
   (crops[place..] + crops[..place]).sorted_by(plot => plot != first_crop) + ponds
 }
 

@@ -59,7 +59,7 @@ test "more water is passed over only for more even nights, and never over a tent
 ) {
   set_time_limit(120s)
   var place = each(sketch, sketch.on_afternoon_water()).village()
-  crops = place.plots_head_to_tail().filter(plot => not place.is_pond(plot))
+  crops = tally.ring_of(place)
   rounding = 1e-6
 
   // If one household has been out far more than the rest, some of them are called out at dusk.

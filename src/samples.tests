@@ -111,7 +111,7 @@ pub fn Sketch.village(self) -> Village {
     }
   }
 
-  crops = place.holdings.map(holding => holding.plot).filter(plot => plot.kind != :pond)
+  crops = place.crops()
   if @first_crop is some(choice) and not crops.is_empty() {
     place.set_first_crop(crops[choice % crops.size].name) catch e { panic("{e}") }
   }

@@ -2,6 +2,7 @@
 // tells the search for a share's worth where it may stop. The count errs only on the hopeful side,
 // and the closer it is, the sooner the search ends.
 import ./channel { Channel, minutes_per_day, minutes_per_hour }
+import ./reach
 import ./shares { Level }
 import ./village { Ditch, Village }
 
@@ -92,7 +93,7 @@ fn most_from_one_filling(village: Village) -> List<Int> {
     end = stream.flows_until(start)
     spell = stream.water_between(start, end)
     for at, route in village.ditch_routes {
-      full = start + route.sum(ditch => village.ditches[ditch].fill_minutes)
+      full = start + reach.minutes_to_fill(village, route)
       if full >= end { continue }
       draining = route.sum(ditch => village.ditches[ditch].drain_minutes) * stream.peak_minute()
       water = spell - stream.water_between(start, full) + draining

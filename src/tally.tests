@@ -16,6 +16,11 @@ fn crops(place: Village) -> List<village.Holding> {
   place.holdings.filter(holding => holding.plot.kind != :pond)
 }
 
+// The fields and gardens from head to tail.
+pub fn ring_of(place: Village) -> List<Size> {
+  place.plots_head_to_tail().filter(plot => place.holdings[plot].plot.kind != :pond)
+}
+
 pub fn due_to_crops(place: Village, planned: Rota) -> Int {
   crops(place).sum(crop => due(crop.plot, planned.level))
 }

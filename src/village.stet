@@ -169,6 +169,11 @@ pub spec fn Village.is_crop(self, plot: Int) -> Bool {
   0 <= plot < @holdings.size and @holdings[plot].plot.kind != :pond
 }
 
+// The fields and gardens, in the order that they were added.
+internal fn Village.crops(self) -> List<Plot> {
+  @holdings.map(holding => holding.plot).filter(plot => plot.kind != :pond)
+}
+
 pub fn Village.has_outlet(self, plot: Size) -> Bool { @holdings[plot].plot.outlet is not none }
 
 pub fn Village.ponds_with_outlets(self) -> List<Size> {
@@ -249,4 +254,12 @@ pub fn Village.plots_head_to_tail(self) -> List<Size> {
   for plot in 0..@holdings.size { plots.push(plot) }
   plots.sort_with((a, b) => @holdings[a].route < @holdings[b].route)
   plots
+}
+
+internal fn Village.crops_head_to_tail(self) -> List<Size> {
+  @plots_head_to_tail().filter(plot => not @is_pond(plot))
+}
+
+internal fn Village.ponds_head_to_tail(self) -> List<Size> {
+  @plots_head_to_tail().filter(plot => @is_pond(plot))
 }

@@ -1,8 +1,8 @@
 // Finds the most that a share can be worth, and the fewest nights that it takes, once the order of
 // the turns is settled.
 import ./layout { Arrangement, OutOfTime }
-import ./night_duty
 import ./pond_rules
+import ./reach
 import ./rota { Rota }
 import ./rota_rules { keeps_the_rules }
 import ./shares { Level, has_its_need }
@@ -60,7 +60,7 @@ pub fn plan_in_order(village: Village, proposed: Arrangement) -> Rota {
     early_nights: early_nights(village, proposed.first_crop),
   }
 
-  if level_that_satisfies_crops(village) is some(enough) {
+  if shares.level_that_satisfies(village.crops()) is some(enough) {
     for quiet_nights in reverse arrangement.early_nights + 1..village.channel.days + 1 {
       arrangement.quiet_nights = quiet_nights
       return best_from(village, arrangement, enough) catch OutOfTime(_) { continue }
@@ -73,12 +73,7 @@ pub fn plan_in_order(village: Village, proposed: Arrangement) -> Rota {
 
 // A first crop begins as soon as the water can reach it, so the nights until then can't be quiet.
 fn early_nights(village: Village, first_crop: Size?) -> Size {
-  night_duty.nights_to_reach(village, first_crop else return 0)
-}
-
-pub fn level_that_satisfies_crops(village: Village) -> Level? {
-  crops = village.holdings.map(holding => holding.plot).filter(plot => plot.kind != :pond)
-  shares.level_that_satisfies(crops)
+  reach.nights_to_reach(village, first_crop else return 0)
 }
 
 // About how many turns may be laid out in trying percents for the orders that are compared. If
