@@ -8,14 +8,15 @@
 // A pond with an outlet is due what it has to end the cycle with. So what it holds already counts,
 // and it can fall short again by letting water out to the crops.
 import ./channel { Milliliters, minutes_per_day, minutes_per_hour, start_of_next_hour }
+import ./charge_rules { arrives_between, is_charged_for_its_own_minutes }
 import ./ditch_rules {
   drain_minutes, fill_minutes, follows_the_water, given_back, is_what_drains, wet_after,
 }
 import ./first_crop_rules { comes_after, goes_first, has_watered_another }
 import ./outlets { Feed, are_the_feeds, fed, feeding }
-import ./pond_rules { follows_the_ponds, from_outlets, held_after }
+import ./pond_rules { follows_the_ponds, held_after }
 import ./reach
-import ./timetable { Drainage, Release, Slot, Timetable, Watering }
+import ./timetable { Drainage, Release, Timetable, Watering }
 import ./village { Village, left_after }
 
 // The cycle ended before this plot had its due.
@@ -49,58 +50,30 @@ pub data Arrangement {
   opens_outlets: Bool = true,
 }
 
-// A turn's poured water is what arrives in its own minutes of watering, from the channel and the
-// outlets, and in no others.
-pub spec fn is_charged_for_its_own_minutes(village: Village, slot: Slot) -> Bool {
-  :watering(turn) = slot.use else return true
-  turn.plot < village.holdings.size
-    and turn.poured
-      == arrives_between(village, village.holdings[turn.plot].route, slot.start, slot.end)
-        + from_outlets(village, turn.plot, turn.releases)
-}
-
-pub spec fn arrives_between(village: Village, route: [Size], start: Int, end: Int) -> Int {
-  decreases max(end - start, 0)
-
-  if end <= start { return 0 }
-  arrives_between(village, route, start, end - 1) + village.arriving(route, end - 1)
-}
-
-// The flow is the same all through an hour, so `pour` can take an hour's minutes together.
-proof fn flow_is_steady(village: Village, route: [Size], start: Int, now: Int, minutes: Int) {
-  require 0 <= start <= now and 0 <= minutes <= 60 - now % 60
-
-  claim arrives_between(village, route, start, now + minutes)
-    == arrives_between(village, route, start, now) + minutes * village.arriving(route, now)
-
-  if minutes > 0 { flow_is_steady(village, route, start, now, minutes - 1) }
-}
-
 type Layout {
   village: read Village,
   dues: [Milliliters],
-  first_crop: Size?,
-  quiet_nights: Size,
-  early_nights: Size,
-  from_dusk: [Size],
-  call_out: Int,         // the first minute from which those go ahead
+  arrangement: read Arrangement,
+  call_out: Int,         // the first minute from which those who are called out go ahead
   line: [Size],          // the plots in order, less those at the front that have had their due
   ponds: [Size],         // in the same order
   with_outlets: [Size],  // those ponds that have outlets
-  opens_outlets: Bool,
   peak_minute: Milliliters,
-  received: List<Milliliters>,  // For a pond with an outlet, this is what it holds.
-  wet: List<WetDitch> = [],     // from the channel down
+  wet: List<WetDitch> = [],  // from the channel down
   timetable: Timetable,
+
+  // What each plot holds toward its due: what it began with and took in, less what it has let out
+  // or spilled.
+  held: List<Milliliters>,
 }
-  claim @received.size == @dues.size == @village.holdings.size
+  claim @held.size == @dues.size == @village.holdings.size
   claim follows_the_water(@village, @timetable.slots)
   claim is_the_same(@wet, wet_after(@village, @timetable.slots))
   claim @peak_minute == @village.channel.peak_minute() + @village.all_outflows()
   claim @village.lists_the_outlets(@with_outlets)
-  claim follows_the_ponds(@village, @opens_outlets, @timetable.slots)
-  claim every plot, water in @received { water == held_after(@village, @timetable.slots, plot) }
-  claim every plot, water in @received {
+  claim follows_the_ponds(@village, @arrangement.opens_outlets, @timetable.slots)
+  claim every plot, water in @held { water == held_after(@village, @timetable.slots, plot) }
+  claim every plot, water in @held {
     if @village.has_outlet(plot) {
       water <= pond_rules.room(@village, plot)
     } else {
@@ -114,15 +87,13 @@ type Layout {
   claim every wet in @wet {
     wet.water <= fill_minutes(@village, wet.ditch) * @village.channel.peak_minute()
   }
-  claim goes_first(@village, @first_crop, @timetable.slots)
-  claim if has_watered_another(@village, @first_crop, @timetable.slots) {
+  claim goes_first(@village, @arrangement.first_crop, @timetable.slots)
+  claim if has_watered_another(@village, @arrangement.first_crop, @timetable.slots) {
     not @owes_the_first_crop()
   }
-  claim every method { @first_crop == old @first_crop }
   claim every method { identical(@village, old @village) and @dues == old @dues }
-  claim every method {
-    @opens_outlets == old @opens_outlets and @with_outlets == old @with_outlets
-  }
+  claim every method { identical(@arrangement, old @arrangement) }
+  claim every method { @with_outlets == old @with_outlets }
 
 spec fn is_the_same(wet: [WetDitch], really: [ditch_rules.Wet]) -> Bool {
   wet.size == really.size and every at in 0..wet.size {
@@ -141,21 +112,21 @@ spec fn can_fill(village: Village, ditches: [Size], now: Int) -> Bool {
 }
 
 spec fn Layout.owes_the_first_crop(self) -> Bool {
-  @first_crop is some(first)
-    and first < @received.size
+  @arrangement.first_crop is some(first)
+    and first < @held.size
     and first < @dues.size
-    and @received[first] < @dues[first]
+    and @held[first] < @dues[first]
 }
 
 spec fn Layout.would_jump_ahead(self, plot: Size) -> Bool {
-  @owes_the_first_crop() and comes_after(@village, @first_crop, plot)
+  @owes_the_first_crop() and comes_after(@village, @arrangement.first_crop, plot)
 }
 
 // The plot's turn can begin at once. With no plot, all of the ditches are shut.
 spec fn Layout.is_ready_for(self, next: Size?) -> Bool {
   plot = next else return @wet.size == 0
   plot < @dues.size
-    and (@received[plot] < @dues[plot] or @village.has_outlet(plot))
+    and (@held[plot] < @dues[plot] or @village.has_outlet(plot))
     and not @would_jump_ahead(plot)
     and leads_to(@wet, @village.holdings[plot].route)
     and can_fill(@village, @village.holdings[plot].route[@wet.size..], @timetable.end)
@@ -166,16 +137,17 @@ spec fn Layout.may_follow(self, next: Size?, now: Size, after: Size?) -> Bool {
   plot = next else return true
   plot != after
     and plot < @dues.size
-    and (@received[plot] < @dues[plot] or @village.has_outlet(plot))
+    and (@held[plot] < @dues[plot] or @village.has_outlet(plot))
     and @can_begin(plot, now)
-    and (not @would_jump_ahead(plot) or (after == @first_crop and not @stops_every_crop(now)))
+    and (not @would_jump_ahead(plot)
+      or (after == @arrangement.first_crop and not @stops_every_crop(now)))
 }
 
 spec fn Layout.stops_every_crop(self, minute: Int) -> Bool {
   minute >= @village.channel.days * 1440
     or @village.channel.brings(minute) == 0
     or (minute % 1440 >= @village.channel.daylight_minutes()
-      and @early_nights <= minute / 1440 < @quiet_nights)
+      and @arrangement.early_nights <= minute / 1440 < @arrangement.quiet_nights)
 }
 
 // `dues` has an amount for each of the village's plots. Every ditch is dry at the start.
@@ -214,18 +186,14 @@ pub fn lay_out(village: Village, dues: [Milliliters], arrangement: Arrangement) 
   var layout = Layout {
     village,
     dues,
-    first_crop: arrangement.first_crop,
-    quiet_nights: arrangement.quiet_nights,
-    early_nights: arrangement.early_nights,
-    from_dusk: arrangement.from_dusk,
+    arrangement,
     call_out: dusk - arrangement.hours_early * minutes_per_hour,
     line: arrangement.order,
     ponds,
     with_outlets,
-    opens_outlets: arrangement.opens_outlets,
     peak_minute: village.peak_minute(),
-    received: village.holdings.map(holding => holding.stored),
     timetable: Timetable(),
+    held: village.holdings.map(holding => holding.stored),
   }
 
   layout.drop_those_served()
@@ -245,38 +213,44 @@ pub fn lay_out(village: Village, dues: [Milliliters], arrangement: Arrangement) 
   layout.timetable
 }
 
-fn Layout.is_owed(self, plot: Size) -> Bool { @received[plot] < @dues[plot] }
+fn Layout.is_owed(self, plot: Size) -> Bool { @held[plot] < @dues[plot] }
 
 fn Layout.storage(self, plot: Size) -> Milliliters { @village.holdings[plot].plot.storage() }
 
 // The ponds whose outlets may be opened.
 fn Layout.letting_out(self) -> [Size] {
-  if @opens_outlets { @with_outlets } else { [] }
+  if @arrangement.opens_outlets { @with_outlets } else { [] }
 }
 
 fn Layout.route(self, plot: Size) -> [Size] { @village.holdings[plot].route }
 
 fn Layout.is_quiet_night(self, minute: Size) -> Bool {
-  @village.channel.is_night(minute) and @early_nights <= minute / minutes_per_day < @quiet_nights
+  @village.channel.is_night(minute)
+    and @arrangement.early_nights <= minute / minutes_per_day < @arrangement.quiet_nights
 }
 
 // The minute from which those who are called out go ahead, as it stands on the day of `now`.
 fn Layout.call_out_on(self, now: Size) -> Int {
-  if @first_crop is none { return @call_out }
+  if @arrangement.first_crop is none { return @call_out }
   max(@call_out, now - now % minutes_per_day + @call_out % minutes_per_day)
 }
 
 // `after` is the plot whose turn is just ending.
 fn Layout.next_in_line(self, now: Size, after: Size?) -> Size? {
   if @is_quiet_night(now) { return @first_owed(@ponds, now, after) }
-  if @first_crop is some(first) and @is_owed(first) and first != after { return first }
-  called_out = if now >= @call_out_on(now) { @first_owed(@from_dusk, now, after) } else { none }
+  if @arrangement.first_crop is some(first) and @is_owed(first) and first != after { return first }
+  called_out = if now >= @call_out_on(now) {
+    @first_owed(@arrangement.from_dusk, now, after)
+  } else {
+    none
+  }
+
   called_out else @first_owed(@line, now, after)
 }
 
 fn Layout.first_owed(self, plots: [Size], now: Size, after: Size?) -> Size? {
   crop = @drawing(after) else return plots.first_where(plot => @is_owed(plot) and plot != after)
-  plots.first_where(plot => plot != after and @has_by(plot, now, crop) < @dues[plot])
+  plots.first_where(plot => plot != after and @held_at(plot, now, crop) < @dues[plot])
 }
 
 // The plot whose turn is ending, if it may have drawn on the ponds.
@@ -284,9 +258,9 @@ fn Layout.drawing(self, after: Size?) -> Size? {
   if @letting_out().is_empty() or @village.is_pond(try after) { none } else { after }
 }
 
-// What a plot has at `now`, less what it has let out to `crop`, whose turn isn't recorded yet.
-fn Layout.has_by(self, plot: Size, now: Size, crop: Size) -> Milliliters {
-  held = @received[plot]
+// What a plot holds at `now`, less what it has let out to `crop`, whose turn isn't recorded yet.
+fn Layout.held_at(self, plot: Size, now: Size, crop: Size) -> Milliliters {
+  held = @held[plot]
   minutes = outlets.minutes_available(@village, plot, held, crop)
   held - min(minutes, now - @timetable.end) * @village.holdings[plot].plot.outflow()
 }
@@ -294,21 +268,22 @@ fn Layout.has_by(self, plot: Size, now: Size, crop: Size) -> Milliliters {
 // When a turn that's under way at `now` has to stop, even if the plot is still owed water.
 fn Layout.turn_limit(self, plot: Size, now: Size) -> Int {
   claim result <= @village.channel.cycle_minutes() and @village.channel.runs(now, result)
-  claim if plot == @first_crop and @village.is_crop(plot) { @stops_every_crop(result) }
+  claim if plot == @arrangement.first_crop and @village.is_crop(plot) { @stops_every_crop(result) }
 
   today = now / minutes_per_day
   flow_ends = @village.channel.flows_until(now)
-  if max(today, @early_nights) >= @quiet_nights {
+  if max(today, @arrangement.early_nights) >= @arrangement.quiet_nights {
     call_out = @call_out_on(now)
     gives_way = now < call_out
-      and plot != @first_crop
-      and not @from_dusk.has(plot)
-      and @from_dusk.any(other => @is_owed(other))
+      and plot != @arrangement.first_crop
+      and not @arrangement.from_dusk.has(plot)
+      and @arrangement.from_dusk.any(other => @is_owed(other))
     return if gives_way { min(flow_ends, call_out) } else { flow_ends }
   }
 
   if not @village.is_pond(plot) {
-    quiet_from = max(today, @early_nights) * minutes_per_day + @village.channel.daylight_minutes()
+    quiet_from =
+      max(today, @arrangement.early_nights) * minutes_per_day + @village.channel.daylight_minutes()
     return min(flow_ends, quiet_from)
   }
 
@@ -348,7 +323,7 @@ fn Layout.pond_for_spare_water(self, now: Size, after: Size?) -> Size? {
   var with_room: Size? = none
   for pond in @ponds {
     if pond == after { continue }
-    held = if drawing is some(crop) { @has_by(pond, now, crop) } else { @received[pond] }
+    held = if drawing is some(crop) { @held_at(pond, now, crop) } else { @held[pond] }
     if held < @dues[pond] and @can_begin(pond, now) { return pond }
     if with_room is none and held < @storage(pond) and @can_begin(pond, now) { with_room = pond }
   }
@@ -411,15 +386,15 @@ fn Layout.take_turn(edit self, plot: Size) -> Size? {
 
   @fill_dry_ditches(plot)
   limit = @turn_limit(plot, @timetable.end)
-  feeds = outlets.feeds(@village, @letting_out(), @received, plot)
-  var wanted = @dues[plot] - @received[plot]
+  feeds = outlets.feeds(@village, @letting_out(), @held, plot)
+  var wanted = @dues[plot] - @held[plot]
   var ending = @find_ending(plot, feeds, wanted, limit)
 
   // With spare water, a pond with an outlet goes on until it's full, unless another is short.
   if @village.has_outlet(plot)
       and (wanted <= 0 or @is_spare(ending.end, after: plot))
       and not @must_make_way(plot, ending.next) {
-    wanted = @storage(plot) - @received[plot]
+    wanted = @storage(plot) - @held[plot]
     ending = @find_ending(plot, feeds, wanted, limit)
   }
 
@@ -463,14 +438,16 @@ fn Layout.find_ending(self, plot: Size, feeds: [Feed], wanted: Int, limit: Int) 
     == arrives_between(@village, @route(plot), @timetable.end, result.end)
       + fed(feeds, result.end - @timetable.end)
   claim @may_follow(result.next, result.end, plot)
-  claim if plot == @first_crop { result.end == limit or @brings(plot, result) >= wanted }
+  claim if plot == @arrangement.first_crop {
+    result.end == limit or @brings(plot, result) >= wanted
+  }
 
   start = @timetable.end
-  var is_exact = @village.has_outlet(plot) or plot == @first_crop
+  var is_exact = @village.has_outlet(plot) or plot == @arrangement.first_crop
   var expected = if is_exact { none } else { @next_in_line(start, after: plot) }
   var until = limit
   loop {
-    invariant is_exact or plot != @first_crop
+    invariant is_exact or plot != @arrangement.first_crop
 
     draining = @drainage(plot, @wet_on_way_to(expected)).water
     (end, poured) = pour(@village, @route(plot), feeds, start, until, max(wanted - draining, 1))
@@ -487,12 +464,12 @@ fn Layout.find_ending(self, plot: Size, feeds: [Feed], wanted: Int, limit: Int) 
 
 fn Layout.fill_dry_ditches(edit self, plot: Size) {
   proved require @is_ready_for(plot)
-  claim @received == old @received
+  claim @held == old @held
   claim @wet.size == @route(plot).size and leads_to(@wet, @route(plot))
 
   route = @village.holdings[plot].route
   while @wet.size < route.size {
-    invariant @is_ready_for(plot) and @received == old @received
+    invariant @is_ready_for(plot) and @held == old @held
 
     @fill(plot, route[@wet.size])
   }
@@ -504,7 +481,7 @@ fn Layout.fill(edit self, plot: Size, ditch: Size) {
     @timetable.end + fill_minutes(@village, ditch),
   )
   claim @timetable.end == old @timetable.end + fill_minutes(@village, ditch)
-  claim @received == old @received
+  claim @held == old @held
   claim @wet.size == old @wet.size + 1 and @wet[..@wet.size - 1] == old @wet
   claim @wet[@wet.size - 1].ditch == ditch
 
@@ -527,39 +504,39 @@ fn Layout.end_turn(
   proved require plot < @dues.size
   proved require kept <= @wet.size == @route(plot).size and leads_to(@wet, @route(plot))
   proved require @village.channel.runs(@timetable.end, end)
-  proved require are_the_feeds(@village, @letting_out(), @received, plot, feeds)
+  proved require are_the_feeds(@village, @letting_out(), @held, plot, feeds)
   proved require poured
     == arrives_between(@village, @route(plot), @timetable.end, end)
       + fed(feeds, end - @timetable.end)
   proved require not @would_jump_ahead(plot)
-  proved require plot != @first_crop or not @village.is_crop(plot) or @owes_the_first_crop()
-  proved require @received[plot] + poured <= max(@dues[plot], @storage(plot)) + @peak_minute
+  proved require plot != @arrangement.first_crop
+    or not @village.is_crop(plot)
+    or @owes_the_first_crop()
+  proved require @held[plot] + poured <= max(@dues[plot], @storage(plot)) + @peak_minute
   claim @timetable.end == end > old @timetable.end and @wet == (old @wet)[..kept]
   claim every other in 0..@dues.size {
-    if other != plot and not @village.has_outlet(other) { @received[other] == old @received[other] }
+    if other != plot and not @village.has_outlet(other) { @held[other] == old @held[other] }
   }
 
   claim if kept == old @wet.size and not @village.has_outlet(plot) {
-    @received[plot] == old @received[plot] + poured
+    @held[plot] == old @held[plot] + poured
   }
 
   // Drainage that the plot is owed, or that a pond with an outlet has room for, is never let go.
-  spec with_drainage = old @received[plot] + poured + (old self).drainage(plot, kept).water
+  spec with_drainage = old @held[plot] + poured + (old self).drainage(plot, kept).water
   claim if with_drainage <= if @village.has_outlet(plot) { @storage(plot) } else { @dues[plot] } {
-    @received[plot] == with_drainage
+    @held[plot] == with_drainage
   }
 
   // Shutting its gate early never leaves a crop short.
-  claim if @village.is_crop(plot) and with_drainage >= @dues[plot] {
-    @received[plot] >= @dues[plot]
-  }
+  claim if @village.is_crop(plot) and with_drainage >= @dues[plot] { @held[plot] >= @dues[plot] }
 
   minutes = end - @timetable.end
   releases = outlets.releases(@village, feeds, minutes)
   proof outlets.releases_arrive(@village, plot, feeds, minutes, releases)
   proof @lets_out_as_it_should(plot, feeds, minutes, releases)
 
-  room = max(@dues[plot], @storage(plot)) - @received[plot] - poured + @peak_minute
+  room = max(@dues[plot], @storage(plot)) - @held[plot] - poured + @peak_minute
   drainage = at_most(@drainage(plot, kept), room)
   spec whole = @drainage(plot, kept)
   prove drainage.water >= min(whole.water, room - @village.channel.peak_minute()) by {
@@ -568,11 +545,11 @@ fn Layout.end_turn(
     }
   }
 
-  total = @received[plot] + poured + drainage.water
+  total = @held[plot] + poured + drainage.water
   spilled = if @village.has_outlet(plot) { max(total - @storage(plot), 0) } else { 0 }
   @wet.truncate(kept)
-  @received[plot] = total - spilled
-  draw_down(edit @received, releases)
+  @held[plot] = total - spilled
+  draw_down(edit @held, releases)
   @timetable.add(end, :watering(Watering { plot, poured, drainage, spilled, releases }))
   @drop_those_served()
 }
@@ -584,17 +561,17 @@ proof fn Layout.lets_out_as_it_should(
   minutes: Int,
   releases: [Release],
 ) {
-  require minutes >= 0 and are_the_feeds(@village, @letting_out(), @received, plot, feeds)
+  require minutes >= 0 and are_the_feeds(@village, @letting_out(), @held, plot, feeds)
   require outlets.are_the_releases(@village, feeds, minutes, releases)
 
   claim pond_rules.lets_out_all_it_can(
-    @village, @opens_outlets, @timetable.slots, plot, releases, minutes,
+    @village, @arrangement.opens_outlets, @timetable.slots, plot, releases, minutes,
   )
 
-  prove every pond in 0..@received.size {
-    runs = min(pond_rules.can_run(@village, pond, @received[pond], plot), minutes)
+  prove every pond in 0..@held.size {
+    runs = min(pond_rules.can_run(@village, pond, @held[pond], plot), minutes)
     pond_rules.let_out(releases, pond)
-      == if @opens_outlets { runs * pond_rules.outflow(@village, pond) } else { 0 }
+      == if @arrangement.opens_outlets { runs * pond_rules.outflow(@village, pond) } else { 0 }
   } by {
     outlets.releases_leave(
       @village,
@@ -602,7 +579,7 @@ proof fn Layout.lets_out_as_it_should(
       minutes,
       releases,
       pond,
-      pond_rules.can_run(@village, pond, @received[pond], plot),
+      pond_rules.can_run(@village, pond, @held[pond], plot),
     )
   }
 }
@@ -732,7 +709,7 @@ fn pour(
       minutes = min(minutes, (wanted - poured).ceil_div(per_minute))
     }
 
-    proof flow_is_steady(village, route, start, now, minutes)
+    proof charge_rules.flow_is_steady(village, route, start, now, minutes)
     proof outlets.feeding_is_steady(feeds, now - start, minutes)
     now += minutes
     poured += minutes * per_minute

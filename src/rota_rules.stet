@@ -1,8 +1,8 @@
 // What every rota has to do, for use in claims. It reads only the village and the rota, and calls
 // none of the planner's code.
+import ./charge_rules { is_charged_for_its_own_minutes }
 import ./ditch_rules
 import ./first_crop_rules { goes_first }
-import ./layout
 import ./pond_rules { gained, held_after }
 import ./rota { Rota }
 import ./shares { has_its_need }
@@ -18,7 +18,7 @@ pub spec fn keeps_the_rules(village: Village, rota: Rota) -> Bool {
     and pond_rules.is_never_overdrawn(village, rota.timetable.slots)
     and ditch_rules.follows_the_water(village, rota.timetable.slots)
     and ditch_rules.wet_after(village, rota.timetable.slots).size == 0
-    and every slot in rota.timetable.slots { layout.is_charged_for_its_own_minutes(village, slot) }
+    and every slot in rota.timetable.slots { is_charged_for_its_own_minutes(village, slot) }
 }
 
 // The rota's first crop is the village's. It can be set aside, but only once some night work has

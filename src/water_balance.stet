@@ -1,7 +1,7 @@
 // Shows that a timetable which keeps the rules promises no more water than the channel brings and
 // the ponds give up.
+import ./charge_rules { arrives_between, is_charged_for_its_own_minutes }
 import ./ditch_rules { Wet, end_of, follows_the_water, given_back, is_what_drains, wet_after }
-import ./layout { arrives_between, is_charged_for_its_own_minutes }
 import ./pond_rules { follows_the_ponds, from_outlets, gain, gained, let_out, outflow }
 import ./timetable { Drainage, Release, Slot, Timetable }
 import ./village { Village, left_after }
