@@ -270,25 +270,40 @@ fn Layout.turn_limit(self, plot: Size, now: Size) -> Int {
   claim result <= @village.channel.cycle_minutes() and @village.channel.runs(now, result)
   claim if plot == @arrangement.first_crop and @village.is_crop(plot) { @stops_every_crop(result) }
 
-  today = now / minutes_per_day
+  interruption = if @next_quiet_night(now) is some(night) {
+    if @village.is_pond(plot) { @dawn_for_waiting_crops(now) } else { some(@dusk_of(night)) }
+  } else {
+    @call_out_ahead_of(plot, now)
+  }
+
   flow_ends = @village.channel.flows_until(now)
-  if max(today, @arrangement.early_nights) >= @arrangement.quiet_nights {
-    call_out = @call_out_on(now)
-    gives_way = now < call_out
-      and plot != @arrangement.first_crop
-      and not @arrangement.from_dusk.has(plot)
-      and @arrangement.from_dusk.any(other => @is_owed(other))
-    return if gives_way { min(flow_ends, call_out) } else { flow_ends }
-  }
+  min(flow_ends, interruption else flow_ends)
+}
 
-  if not @village.is_pond(plot) {
-    quiet_from =
-      max(today, @arrangement.early_nights) * minutes_per_day + @village.channel.daylight_minutes()
-    return min(flow_ends, quiet_from)
-  }
+// The quiet night that's under way at `now`, or else the next one, if any is left.
+fn Layout.next_quiet_night(self, now: Size) -> Size? {
+  night = max(now / minutes_per_day, @arrangement.early_nights)
+  if night < @arrangement.quiet_nights { night } else { none }
+}
 
-  others_are_waiting = @line.first() is some(first) and not @village.is_pond(first)
-  if others_are_waiting { min(flow_ends, (today + 1) * minutes_per_day) } else { flow_ends }
+fn Layout.dusk_of(self, night: Size) -> Int {
+  night * minutes_per_day + @village.channel.daylight_minutes()
+}
+
+// While there are quiet nights, a pond hands the water back at dawn if a crop is waiting.
+fn Layout.dawn_for_waiting_crops(self, now: Size) -> Int? {
+  if @village.is_pond(try @line.first()) { return none }
+  (now / minutes_per_day + 1) * minutes_per_day
+}
+
+// When this plot has to make way for those who are called out. A first crop never does.
+fn Layout.call_out_ahead_of(self, plot: Size, now: Size) -> Int? {
+  call_out = @call_out_on(now)
+  gives_way = now < call_out
+    and plot != @arrangement.first_crop
+    and not @arrangement.from_dusk.has(plot)
+    and @arrangement.from_dusk.any(other => @is_owed(other))
+  if gives_way { call_out } else { none }
 }
 
 // The plot whose turn begins at `now`. If it's too late in the day for the next in line, a pond has
@@ -377,6 +392,22 @@ fn Layout.wait(edit self) -> Size? {
   @next_turn(end)
 }
 
+// A turn whose ditches are full. It has to stop at `limit`, even without the water that's `wanted`.
+type Turn { plot: Size, feeds: [Feed], limit: Int, wanted: Int }
+
+// When a turn would end, what would have been poured by then, and whose turn would follow.
+type Ending { end: Size, poured: Milliliters, next: Size? }
+
+spec fn Layout.may_end(self, turn: Turn, ending: Ending) -> Bool {
+  ending.end <= max(@timetable.end, turn.limit)
+    and ending.poured
+      < max(turn.wanted, 1) + @village.channel.peak_minute() + turn.feeds.sum(feed => feed.arriving)
+    and ending.poured
+      == arrives_between(@village, @route(turn.plot), @timetable.end, ending.end)
+        + fed(turn.feeds, ending.end - @timetable.end)
+    and @may_follow(ending.next, ending.end, turn.plot)
+}
+
 // Adds one turn, and returns whose is next.
 fn Layout.take_turn(edit self, plot: Size) -> Size? {
   proved require @is_ready_for(plot)
@@ -385,29 +416,37 @@ fn Layout.take_turn(edit self, plot: Size) -> Size? {
   claim result is none or @timetable.end < @village.channel.cycle_minutes()
 
   @fill_dry_ditches(plot)
-  limit = @turn_limit(plot, @timetable.end)
   feeds = outlets.feeds(@village, @letting_out(), @held, plot)
-  var wanted = @dues[plot] - @held[plot]
-  var ending = @find_ending(plot, feeds, wanted, limit)
-
-  // With spare water, a pond with an outlet goes on until it's full, unless another is short.
-  if @village.has_outlet(plot)
-      and (wanted <= 0 or @is_spare(ending.end, after: plot))
-      and not @must_make_way(plot, ending.next) {
-    wanted = @storage(plot) - @held[plot]
-    ending = @find_ending(plot, feeds, wanted, limit)
-  }
-
-  // A turn that stopped to make way goes on, if it turns out that nobody else can begin.
-  if ending.end == limit
-      and not @must_make_way(plot, ending.next)
-      and @brings(plot, ending) < wanted
-      and @can_begin(plot, limit) {
-    ending.next = plot
-  }
-
+  limit = @turn_limit(plot, @timetable.end)
+  ending = @choose_ending(Turn { plot, feeds, limit, wanted: @dues[plot] - @held[plot] })
   @end_turn(plot, feeds, ending.end, ending.poured, kept: @wet_on_way_to(ending.next))
   ending.next
+}
+
+// A turn is for the plot's due, unless it's for a pond that goes on until it's full.
+fn Layout.choose_ending(self, for_due: Turn) -> Ending {
+  at_due = @find_ending(for_due)
+  if not @goes_on_until_full(for_due, at_due) { return @with_resumption(for_due, at_due) }
+
+  for_room = Turn { ..for_due, wanted: @storage(for_due.plot) - @held[for_due.plot] }
+  @with_resumption(for_room, @find_ending(for_room))
+}
+
+// With spare water, a pond with an outlet goes on beyond its due, unless another is short.
+fn Layout.goes_on_until_full(self, turn: Turn, at_due: Ending) -> Bool {
+  @village.has_outlet(turn.plot)
+    and (turn.wanted <= 0 or @is_spare(at_due.end, after: turn.plot))
+    and not @must_make_way(turn.plot, at_due.next)
+}
+
+// A plot that stopped to make way has the next turn too, if it turns out that nobody else can
+// begin.
+fn Layout.with_resumption(self, turn: Turn, ending: Ending) -> Ending {
+  resumes = ending.end == turn.limit
+    and not @must_make_way(turn.plot, ending.next)
+    and @falls_short(turn, ending)
+    and @can_begin(turn.plot, turn.limit)
+  if resumes { Ending { ..ending, next: turn.plot } } else { ending }
 }
 
 // A pond doesn't make way for another that has its due already.
@@ -415,51 +454,67 @@ fn Layout.must_make_way(self, plot: Size, next: Size?) -> Bool {
   next is some(other) and (@is_owed(other) or not @village.is_pond(plot))
 }
 
-// When a turn would end, what would have been poured by then, and whose turn would follow.
-type Ending { end: Size, poured: Milliliters, next: Size? }
-
-// What a turn brings, with the drainage of the ditches that the next one doesn't use.
-fn Layout.brings(self, plot: Size, ending: Ending) -> Int {
-  ending.poured + @drainage(plot, @wet_on_way_to(ending.next)).water
+// This counts the drainage of the ditches that the next turn doesn't use.
+fn Layout.falls_short(self, turn: Turn, ending: Ending) -> Bool {
+  ending.poured + @drainage(turn.plot, @wet_on_way_to(ending.next)).water < turn.wanted
 }
 
-// Waters the plot until it has what's wanted, counting drainage, or else until `limit`.
+// Waters the plot until it has what's wanted, counting drainage, or else until the turn's limit.
 //
 // What drains depends on whose turn is next, and that depends on when this one ends. Most turns
-// just suppose that it's the next in line. A pond with an outlet has to stop at the very minute
-// that fills it, so it supposes that every ditch drains, and goes on for as long as that was too
-// hopeful. So does a turn that such a pond follows, and the first crop's, which can't make up a
-// shortfall after the next crop.
-fn Layout.find_ending(self, plot: Size, feeds: [Feed], wanted: Int, limit: Int) -> Ending {
-  claim result.end <= max(@timetable.end, limit)
-  claim result.poured
-    < max(wanted, 1) + @village.channel.peak_minute() + feeds.sum(feed => feed.arriving)
-  claim result.poured
-    == arrives_between(@village, @route(plot), @timetable.end, result.end)
-      + fed(feeds, result.end - @timetable.end)
-  claim @may_follow(result.next, result.end, plot)
-  claim if plot == @arrangement.first_crop {
-    result.end == limit or @brings(plot, result) >= wanted
+// just suppose that it's the next in line. If that was too hopeful, the plot has another turn.
+fn Layout.find_ending(self, turn: Turn) -> Ending {
+  claim @may_end(turn, result)
+  claim if turn.plot == @arrangement.first_crop {
+    result.end == turn.limit or not @falls_short(turn, result)
   }
 
-  start = @timetable.end
-  var is_exact = @village.has_outlet(plot) or plot == @arrangement.first_crop
-  var expected = if is_exact { none } else { @next_in_line(start, after: plot) }
-  var until = limit
-  loop {
-    invariant is_exact or plot != @arrangement.first_crop
+  // Supposing that every ditch drains gives the soonest that the turn could end.
+  if @has_to_end_exactly(turn.plot) {
+    return @made_up(turn, @ending_before(turn, expected: none, until: turn.limit))
+  }
 
-    draining = @drainage(plot, @wet_on_way_to(expected)).water
-    (end, poured) = pour(@village, @route(plot), feeds, start, until, max(wanted - draining, 1))
-    ending = Ending { end, poured, next: @next_turn(end, after: plot) }
-    is_exact = is_exact or (ending.next is some(next) and @village.has_outlet(next))
-    if not is_exact or end == limit or @brings(plot, ending) >= wanted { return ending }
+  // A pond with an outlet may come next only because of what it lets out during this turn, which
+  // the next in line at its start doesn't allow for.
+  usual = @ending_before(turn, @next_in_line(@timetable.end, after: turn.plot), until: turn.limit)
+  if usual.next is some(next) and @village.has_outlet(next) { @made_up(turn, usual) } else { usual }
+}
+
+// A pond with an outlet has to stop at the very minute that fills it, and the first crop can't make
+// up a shortfall after the next crop.
+fn Layout.has_to_end_exactly(self, plot: Size) -> Bool {
+  @village.has_outlet(plot) or plot == @arrangement.first_crop
+}
+
+// How the turn ends, by `until` at the latest, if it counts on the drainage that there would be
+// before the `expected` plot's turn.
+fn Layout.ending_before(self, turn: Turn, expected: Size?, until: Int) -> Ending {
+  proved require until <= turn.limit
+  claim @may_end(turn, result)
+
+  draining = @drainage(turn.plot, @wet_on_way_to(expected)).water
+  to_pour = max(turn.wanted - draining, 1)
+  (end, poured) = pour(@village, @route(turn.plot), turn.feeds, @timetable.end, until, to_pour)
+  Ending { end, poured, next: @next_turn(end, after: turn.plot) }
+}
+
+// Lengthens a turn for as long as its ending counted on more drainage than there would be.
+fn Layout.made_up(self, turn: Turn, hopeful: Ending) -> Ending {
+  proved require @may_end(turn, hopeful)
+  claim @may_end(turn, result)
+  claim result.end == turn.limit or not @falls_short(turn, result)
+
+  var ending = hopeful
+  while ending.end != turn.limit and @falls_short(turn, ending) {
+    invariant @may_end(turn, ending)
 
     // Until then, nobody else can become the next.
-    expected = ending.next
-    until = min(limit, start_of_next_hour(end))
-    if expected is some(next) { until = min(until, @too_late_for(next, end)) }
+    var until = min(turn.limit, start_of_next_hour(ending.end))
+    if ending.next is some(next) { until = min(until, @too_late_for(next, ending.end)) }
+    ending = @ending_before(turn, ending.next, until)
   }
+
+  ending
 }
 
 fn Layout.fill_dry_ditches(edit self, plot: Size) {
