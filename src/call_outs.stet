@@ -78,11 +78,12 @@ fn with_call_out(
 
   // They wait behind the other crops, so that they don't have their water before dusk.
   order = rotated.arrangement.order.sorted_by(plot => (village.is_pond(plot), from_dusk.has(plot)))
+  var proposed = Arrangement { ..rotated.arrangement, order, from_dusk: copy from_dusk }
 
   // How early is early enough depends on which ditches are wet by then.
   var best: Rota? = none
   for hours_early in 0..=reach.most_hours_early(village, first_out) {
-    proposed = Arrangement { ..rotated.arrangement, order, from_dusk: copy from_dusk, hours_early }
+    proposed.hours_early = hours_early
     moved = worth.plan_in_order(village, proposed) catch OutOfTime(_) { continue }
     outcome = Outcome(village, moved)
     if outcome.due_to_crops < least_due or outcome.unevenness >= unevenness { continue }

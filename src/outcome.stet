@@ -49,9 +49,9 @@ pub fn Outcome.is_done_by_day(self) -> Bool { @nights_to_meet_needs == 0 }
 // More water is better, and if that's all that the crops need, so are fewer nights.
 pub fn Outcome.is_better_for_crops(self, other: Outcome) -> Bool {
   if @due_to_crops != other.due_to_crops { return @due_to_crops > other.due_to_crops }
-  @nights_to_meet_needs is some(ours)
-    and other.nights_to_meet_needs is some(theirs)
-    and ours < theirs
+
+  // With the same water, both meet the needs or neither does.
+  (@nights_to_meet_needs else 0) < (other.nights_to_meet_needs else 0)
 }
 
 // It brings the crops more water, with nights that are at least as even.

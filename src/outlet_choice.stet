@@ -141,12 +141,16 @@ fn best_for_crops(starts: [Start]) -> Outcome? {
   }
 
   var best = (try starts.first()).outcome
-  for start in starts {
-    if best.is_better_for_crops(start.outcome) { continue }
-    if start.outcome.is_better_for_crops(best) or start.outcome.night_minutes < best.night_minutes {
-      best = start.outcome
-    }
+  for at, start in starts {
+    invariant every earlier in starts[..at] { not beats(earlier.outcome, best) }
+
+    if beats(start.outcome, best) { best = start.outcome }
   }
 
   best
+}
+
+fn beats(one: Outcome, other: Outcome) -> Bool {
+  if other.is_better_for_crops(one) { return false }
+  one.is_better_for_crops(other) or one.night_minutes < other.night_minutes
 }
