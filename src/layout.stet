@@ -760,9 +760,7 @@ fn pour(
       minutes = min(minutes, left)
     }
 
-    if per_minute > 0 {
-      minutes = min(minutes, (wanted - poured).ceil_div(per_minute))
-    }
+    if poured + minutes * per_minute > wanted { minutes = (wanted - poured).ceil_div(per_minute) }
 
     proof charge_rules.flow_is_steady(village, route, start, now, minutes)
     proof outlets.feeding_is_steady(feeds, now - start, minutes)
