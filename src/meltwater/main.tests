@@ -1,29 +1,21 @@
 // These tests run the real command on a simulated machine.
 import server/scenarios { CommandResult, run_command, start_command, write_file }
+import ./running {
+  example, example_with_outlet, lines_of, minutes_in, moves_in, nights_of, openings_in, refusal,
+  steady_day, worked_in, worths_in,
+}
 import ../printout
 import ../samples { Sketch }
 
-// The channel brings 600 liters in every minute.
-const channel_lines = """
-  cycle: 1 day
-  night: 20:00 to 06:00
-  flow: 10 10 10 10 10 10 10 10 10 10 10 10 10 10 10 10 10 10 10 10 10 10 10 10
-
-  """
-
-const short_of_water = channel_lines + """
+const short_of_water = steady_day + """
   ditch Upper: from channel, fill 60 min, drain 30 min, seepage 50%
   field Peas: holder Dolma, from channel, share 1
   garden Herbs: holder Nunnery, from Upper, share 1, need 300000 L
 
   """
 
-fn with_tool(scene: fn()) {
+pub fn with_tool(scene: fn()) {
   scenarios.run(main, autostart: false, files: [("village", short_of_water)], scene)
-}
-
-fn refusal(exit_code: u8, message: Str) -> CommandResult {
-  CommandResult { exit_code, stderr: "meltwater: {message}\n" }
 }
 
 // The filling costs 60 minutes and gives 30 back. Of the other 1,410, the garden needs two for each
@@ -63,7 +55,7 @@ test "a rota for a shortage" with scenarios {
 }
 
 test "a rota with water to spare" with scenarios {
-  input = channel_lines + """
+  input = steady_day + """
     field Peas: holder Dolma, from channel, share 2, need 60000 L
     pond Zing: holder Nunnery, from channel, share 1, room 540000 L
     """
@@ -126,45 +118,36 @@ test "moving the gates as printed, cycle after cycle, brings what's printed" (dr
   })
 }
 
-const example: [u8] = embed "../../examples/village.txt"
+const example_output: [u8] = embed "../../examples/three_cycles.txt"
 
-// This was printed before a pond could have an outlet.
-const example_rota: [u8] = embed "../../examples/three_cycles.txt"
-
-test "a village with no outlet gets the rota that it always did" with scenarios {
-  text = example.utf8() else panic("the example is text")
+test "the example's first three cycles are those in examples/three_cycles.txt" with scenarios {
   with_tool(() => {
-    output = run_command("--cycles 3", input: text).stdout
-    expect output.bytes == example_rota and not output.contains("stored")
+    output = run_command("--cycles 3", input: example).stdout
+    expect output.bytes == example_output and not output.contains("stored")
   })
 }
 
 // Within these cycles, the nunnery falls behind with its nights and is called out at dusk.
 test "the example village's season comes true as printed" with scenarios {
-  text = example.utf8() else panic("the example is text")
   with_tool(() => {
-    output = run_command("--cycles 12", input: text).stdout
+    output = run_command("--cycles 12", input: example).stdout
     expect output.contains("Night 1  20:00  Nunnery  opens")
-    printout.expect_it_comes_true(meltwater.parse(text), output, cycles: 12)
+    printout.expect_it_comes_true(meltwater.parse(example), output, cycles: 12)
   })
 }
 
 test "the example village's season comes true with an outlet on its pond" with scenarios {
-  text = (example.utf8() else panic("the example is text")).replace(
-    "room 600000 L",
-    "room 600000 L, outlet 10 L/s",
-  )
   with_tool(() => {
-    output = run_command("--cycles 12", input: text).stdout
+    output = run_command("--cycles 12", input: example_with_outlet).stdout
     expect output.count("opens Zing outlet") >= 11
-    printout.expect_it_comes_true(meltwater.parse(text), output, cycles: 12)
+    printout.expect_it_comes_true(meltwater.parse(example_with_outlet), output, cycles: 12)
   })
 }
 
 // Each ditch drains for as long as it fills, so a gate is shut in the very minute that the next
 // cycle opens it again.
 test "a cycle's last ditches drain while the next cycle fills them" with scenarios {
-  input = channel_lines + """
+  input = steady_day + """
     ditch Upper: from channel, fill 30 min, drain 30 min, seepage 10%
     ditch Spur: from Upper, fill 20 min, drain 20 min, seepage 5%
     field Peas: holder Dolma, from Spur, share 1
@@ -192,28 +175,19 @@ test "each way of failing has its message and exit code" with scenarios {
   })
 }
 
-const afternoon_lines = """
+const afternoon_water = """
   night: 20:00 to 06:00
   flow: 0 0 0 0 0 0 0 0 0 0 0 10 10 10 10 10 10 10 10 10 10 0 0 0
 
   """
 
 // The fields are done by 16:00, and the pond is full at 02:00.
-const pond_until_two = channel_lines + """
+const pond_until_two = steady_day + """
   field Barley: holder Dolma, from channel, share 2, need 180000 L
   field Peas: holder Tashi, from channel, share 1, need 180000 L
   pond Zing: holder Nunnery, from channel, share 1, room 360000 L
 
   """
-
-// The moves that the command prints for the night, without their amounts, and its `worked` lines.
-fn nights_of(input: Str, cycles: Size = 1) -> List<Text> {
-  run_command("--cycles {cycles}", input: input).stdout.lines().filter_map(line => {
-    words = line.words().list()
-    is_move = words.get(0) == "Night" and words.get(4) is some("opens" | "shuts")
-    if is_move or words.get(0) == "worked" { some(words.first_items(6).join(" ")) } else { none }
-  })
-}
 
 test "the pond's nights go round the households, by their shares" with scenarios {
   var expected = List<Text>()
@@ -238,15 +212,14 @@ test "a pond night falls to the fewest minutes for each share" with scenarios {
 
 test "with no field or garden, the pond's holder has its night" with scenarios {
   with_tool(() => {
-    expect nights_of(
-      channel_lines + "pond Zing: holder Nunnery, from channel, share 1, room 720000 L"
-    ) == ["Night 1 02:00 Nunnery shuts Zing", "worked Nunnery: 60 min"]
+    expect nights_of(steady_day + "pond Zing: holder Nunnery, from channel, share 1, room 720000 L")
+      == ["Night 1 02:00 Nunnery shuts Zing", "worked Nunnery: 60 min"]
   })
 }
 
 test "one household makes all of a night's moves for the pond, for an hour's credit"
     with scenarios {
-  input = afternoon_lines + """
+  input = afternoon_water + """
     cycle: 1 day
     ditch Long: from channel, fill 120 min, drain 0 min, seepage 0%
     ditch Spur: from Long, fill 120 min, drain 0 min, seepage 0%
@@ -269,7 +242,7 @@ test "one household makes all of a night's moves for the pond, for an hour's cre
 }
 
 test "a cycle's earlier pond nights count toward its later ones" with scenarios {
-  input = afternoon_lines + """
+  input = afternoon_water + """
     cycle: 2 days
     ditch Long: from channel, fill 90 min, drain 0 min, seepage 0%
     ditch Spur: from channel, fill 120 min, drain 0 min, seepage 0%
@@ -289,10 +262,9 @@ test "a cycle's earlier pond nights count toward its later ones" with scenarios 
 
 // Another order would make a share worth 244,014 L.
 test "in the example, shutting a ditch a minute before dawn is a pond night" with scenarios {
-  text = example.utf8() else panic("the example is text")
   with_tool(() => {
-    expect run_command("", input: text).stdout.contains("One share is worth 242,668 L.")
-    expect nights_of(text).last_items(5) == [
+    expect run_command("", input: example).stdout.contains("One share is worth 242,668 L.")
+    expect nights_of(example).last_items(5) == [
       "Night 4 05:59 Nunnery shuts Upper",
       "worked Dolma: 510 min",
       "worked Nunnery: 150 min",
@@ -302,7 +274,7 @@ test "in the example, shutting a ditch a minute before dawn is a pond night" wit
   })
 }
 
-const village_e = channel_lines + """
+const fields_and_outlet = steady_day + """
   field Barley: holder Dolma, from channel, share 1
   field Peas: holder Tashi, from channel, share 1
   pond Zing: holder Nunnery, from channel, share 1, room 600000 L, outlet 10 L/s
@@ -313,14 +285,14 @@ test "a mistake about an outlet names its line" with scenarios {
   namesake = "field Zing outlet: holder Tashi, from channel, share 1\n"
   with_tool(() => {
     for (input, line) in [
-      (village_e + "stored Zing: 600001 L", 7),
-      (village_e + "stored Barley: 0 L", 7),
-      (village_e.replace("pond Zing", "stored Zing: 0 L\npond Zing"), 6),
-      (village_e.replace(", outlet 10 L/s", "") + "stored Zing: 0 L", 7),
-      (village_e.replace("outlet 10", "outlet 0"), 6),
-      (village_e.replace("Tashi,", "Tashi, outlet 10 L/s,"), 5),
-      (village_e.replace("pond Zing", namesake + "pond Zing"), 7),
-      (village_e + namesake, 7),
+      (fields_and_outlet + "stored Zing: 600001 L", 7),
+      (fields_and_outlet + "stored Barley: 0 L", 7),
+      (fields_and_outlet.replace("pond Zing", "stored Zing: 0 L\npond Zing"), 6),
+      (fields_and_outlet.replace(", outlet 10 L/s", "") + "stored Zing: 0 L", 7),
+      (fields_and_outlet.replace("outlet 10", "outlet 0"), 6),
+      (fields_and_outlet.replace("Tashi,", "Tashi, outlet 10 L/s,"), 5),
+      (fields_and_outlet.replace("pond Zing", namesake + "pond Zing"), 7),
+      (fields_and_outlet + namesake, 7),
     ] {
       ran = run_command("", input: input)
       expect ran.exit_code == 1 and ran.stdout == ""
@@ -329,38 +301,9 @@ test "a mistake about an outlet names its line" with scenarios {
   })
 }
 
-// The lines of the command's output, with single spaces between their words.
-fn lines_of(input: Str, cycles: Size = 1) -> List<Text> {
-  ran = run_command("--cycles {cycles}", input: input)
-  expect ran.exit_code == 0
-  printout.expect_it_comes_true(meltwater.parse(input), ran.stdout, cycles)
-  ran.stdout.lines().map(line => line.words().list().join(" "))
-}
-
-// The liters that a share is worth in each cycle.
-fn worths_in(lines: [Text]) -> List<Int> {
-  lines.filter_map(
-    line => (try line.cut_text("is worth ").1).trim_suffix(" L.").replace(",", "").to_int()
-  )
-}
-
-fn worked_in(lines: [Text]) -> List<Text> { lines.filter(line => line.starts_with("worked")) }
-
-// The minutes of each `worked` line.
-fn minutes_in(lines: [Text]) -> List<Int> {
-  worked_in(lines).filter_map(line => (try line.cut_text(": ").1).trim_suffix(" min").to_int())
-}
-
-// The rows of the tables of gates.
-fn moves_in(lines: [Text]) -> List<Text> {
-  lines
-    .filter(line => line.words().get(2)?.has(':') else false)
-    .filter(line => line.starts_with("Day") or line.starts_with("Night"))
-}
-
 test "less than a minute's outflow stays in the pond, and counts toward its share" with scenarios {
   with_tool(() => {
-    lines = lines_of(village_e + "stored Zing: 216000 L\nstored Zing: 599 L")
+    lines = lines_of(fields_and_outlet + "stored Zing: 216000 L\nstored Zing: 599 L")
     expect lines[0].ends_with("One share is worth 288,000 L.")
     expect not lines.any(line => line.contains("outlet"))
     expect lines.last() == "stored Zing: 288599 L"
@@ -368,7 +311,7 @@ test "less than a minute's outflow stays in the pond, and counts toward its shar
 }
 
 test "a pond fills up once, and stays full while the crops don't need it" with scenarios {
-  village_h = channel_lines + """
+  input = steady_day + """
     field Barley: holder Dolma, from channel, share 1, need 180000 L
     field Peas: holder Tashi, from channel, share 1, need 180000 L
     pond Zing: holder Nunnery, from channel, share 1, room 100000 L, outlet 10 L/s
@@ -385,7 +328,7 @@ test "a pond fills up once, and stays full while the crops don't need it" with s
     "Day 1 18:47 idle for 11 h 13 min",
   ]
   with_tool(() => {
-    lines = lines_of(village_h, cycles: 2)
+    lines = lines_of(input, cycles: 2)
     expect moves_in(lines) == crops + pond + crops + ["Day 1 16:00 idle for 14 h"]
     expect lines.filter(line => line.starts_with("Zing") or line.starts_with("stored")) == [
       "Zing 0 L 100,200 L 0 L 200 L 100,000 L",
@@ -397,7 +340,7 @@ test "a pond fills up once, and stays full while the crops don't need it" with s
 }
 
 test "the night's water is let out to the crops in the morning" with scenarios {
-  input = village_e + "stored Zing: 216000 L\n"
+  input = fields_and_outlet + "stored Zing: 216000 L\n"
   expected = """
     Cycle 1: 1 day from 06:00. One share is worth 360,000 L.
 
@@ -431,7 +374,8 @@ test "the night's water is let out to the crops in the morning" with scenarios {
 
     """
   with_tool(() => {
-    expect lines_of(village_e.replace(", outlet 10 L/s", ""))[0].ends_with("worth 288,000 L.")
+    expect lines_of(fields_and_outlet.replace(", outlet 10 L/s", ""))[0]
+      .ends_with("worth 288,000 L.")
     expect run_command("", input: input) == CommandResult { stdout: expected }
 
     second = run_command("", input: input + "worked Dolma: 60 min\nstored Zing: 360000 L").stdout
@@ -445,7 +389,7 @@ test "the night's water is let out to the crops in the morning" with scenarios {
 
 test "a pond that still holds its share after letting out has no turn" with scenarios {
   with_tool(() => {
-    lines = lines_of(village_e.replace("10 L/s", "1 L/s") + "stored Zing: 600000 L")
+    lines = lines_of(fields_and_outlet.replace("10 L/s", "1 L/s") + "stored Zing: 600000 L")
     expect lines[0].ends_with("One share is worth 475,200 L.")
     expect moves_in(lines) == [
       "Day 1 06:00 Dolma opens Barley 475,200 L in 12 h",
@@ -461,7 +405,7 @@ test "a pond that still holds its share after letting out has no turn" with scen
 }
 
 test "an outlet serves only the crops below it, and those above gain as much" with scenarios {
-  village_g = channel_lines + """
+  input = steady_day + """
     ditch Upper: from channel, fill 50 min, drain 0 min, seepage 50%
     ditch Spur: from Upper, fill 30 min, drain 0 min, seepage 20%
     field Barley: holder Dolma, from channel, share 1
@@ -470,7 +414,7 @@ test "an outlet serves only the crops below it, and those above gain as much" wi
     stored Zing: 120000 L
     """
   with_tool(() => {
-    lines = lines_of(village_g)
+    lines = lines_of(input)
     expect lines[0].ends_with("One share is worth 192,000 L.")
     expect moves_in(lines) == [
       "Day 1 06:00 Dolma opens Barley 192,000 L in 5 h 20 min",
@@ -496,12 +440,12 @@ test "an outlet serves only the crops below it, and those above gain as much" wi
 
 test "a night's water is let out in the same cycle, and spares the crops their nights"
     with scenarios {
-  village_f = channel_lines.replace("1 day", "2 days") + """
+  input = steady_day.replace("1 day", "2 days") + """
     field Barley: holder Dolma, from channel, share 10, need 1368000 L
     pond Zing: holder Nunnery, from channel, share 1, room 360000 L, outlet 10 L/s
     """
   with_tool(() => {
-    lines = lines_of(village_f)
+    lines = lines_of(input)
     expect moves_in(lines).filter(line => line.contains("opens") or line.contains("outlet")) == [
       "Day 1 06:00 Dolma opens Barley 504,000 L in 14 h",
       "Night 1 20:00 Dolma opens Zing 360,000 L in 10 h",
@@ -512,39 +456,42 @@ test "a night's water is let out in the same cycle, and spares the crops their n
     ]
     expect lines.has("Zing 0 L 720,000 L 360,000 L 0 L 360,000 L")
     expect lines.filter(line => line.starts_with("worked")) == ["worked Dolma: 120 min"]
-    expect lines_of(village_f.replace(", outlet 10 L/s", "")).last() == "worked Dolma: 660 min"
+    expect lines_of(input.replace(", outlet 10 L/s", "")).last() == "worked Dolma: 660 min"
   })
 }
 
-const village_j = channel_lines + """
+const herbs_first = steady_day + """
   field Barley: holder Dolma, from channel, share 1, need 180000 L
   garden Herbs: holder Nunnery, from channel, share 1, need 72000 L
   first: Herbs
 
   """
 
-const j_with_no_needs = village_j.replace(", need 180000 L", "").replace(", need 72000 L", "")
+const herbs_first_in_shortage =
+  herbs_first.replace(", need 180000 L", "").replace(", need 72000 L", "")
 
-const j_with_spur = village_j
+const herbs_first_on_spur = herbs_first
   .replace("field", "ditch Spur: from channel, fill 30 min, drain 0 min, seepage 20%\nfield")
   .replace("Nunnery, from channel", "Nunnery, from Spur")
 
-const j_with_pond = j_with_no_needs + """
+const herbs_first_with_outlet = herbs_first_in_shortage + """
   pond Zing: holder Nunnery, from channel, share 1, room 600000 L, outlet 10 L/s
   stored Zing: 216000 L
 
   """
 
+const example_with_garden_first = example + "first: Nunnery garden\n"
+
 test "a mistake about the first crop names its line" with scenarios {
   with_tool(() => {
     for (input, line) in [
-      (village_j.replace("first: Herbs", "first: Oats"), 6),
-      (village_j.replace("first: Herbs", "first:"), 6),
-      (village_j.replace("first: Herbs\n", "").replace("garden", "first: Herbs\ngarden"), 5),
-      (village_j + "first: Barley", 7),
-      (village_j + "first: Herbs", 7),
-      (j_with_spur.replace("first: Herbs", "first: Spur"), 7),
-      (j_with_pond.replace("first: Herbs\n", "") + "first: Zing", 8),
+      (herbs_first.replace("first: Herbs", "first: Oats"), 6),
+      (herbs_first.replace("first: Herbs", "first:"), 6),
+      (herbs_first.replace("first: Herbs\n", "").replace("garden", "first: Herbs\ngarden"), 5),
+      (herbs_first + "first: Barley", 7),
+      (herbs_first + "first: Herbs", 7),
+      (herbs_first_on_spur.replace("first: Herbs", "first: Spur"), 7),
+      (herbs_first_with_outlet.replace("first: Herbs\n", "") + "first: Zing", 8),
     ] {
       ran = run_command("", input: input)
       expect ran.exit_code == 1 and ran.stdout == ""
@@ -562,12 +509,12 @@ test "the first crop has the first water in each cycle" with scenarios {
     "Day 1 13:00 idle for 17 h",
   ]
   with_tool(() => {
-    lines = lines_of(village_j, cycles: 3)
+    lines = lines_of(herbs_first, cycles: 3)
     expect moves_in(lines) == moves + moves + moves
     expect lines.count(line => line == "Nobody waters at night.") == 3
-    expect lines_of(village_j.replace("first: Herbs", "first: herbs"), cycles: 3) == lines
+    expect lines_of(herbs_first.replace("first: Herbs", "first: herbs"), cycles: 3) == lines
 
-    unnamed = lines_of(village_j.replace("first: Herbs", ""))
+    unnamed = lines_of(herbs_first.replace("first: Herbs", ""))
     expect unnamed.has("Day 1 06:00 Dolma opens Barley 180,000 L in 5 h")
     expect unnamed.has("Day 1 11:00 Nunnery opens Herbs 72,000 L in 2 h")
   })
@@ -575,7 +522,7 @@ test "the first crop has the first water in each cycle" with scenarios {
 
 test "in a shortage, the first crop has the same for each share as the rest" with scenarios {
   with_tool(() => {
-    lines = lines_of(j_with_no_needs)
+    lines = lines_of(herbs_first_in_shortage)
     expect lines[0].ends_with("One share is worth 432,000 L.")
     expect moves_in(lines) == [
       "Day 1 06:00 Nunnery opens Herbs 432,000 L in 12 h",
@@ -587,15 +534,10 @@ test "in a shortage, the first crop has the same for each share as the rest" wit
   })
 }
 
-// The rows in which a gate is opened, or the water is idle.
-fn openings_in(lines: [Text]) -> List<Text> {
-  moves_in(lines).filter(line => not line.contains("shuts"))
-}
-
 test "the first crop begins as soon as the water can reach it" with scenarios {
-  late_water = village_j.replace("flow: 10 10 10 10 10 10 10 10", "flow: 10 10 10 10 10 10 0 0")
+  late_water = herbs_first.replace("flow: 10 10 10 10 10 10 10 10", "flow: 10 10 10 10 10 10 0 0")
   with_tool(() => {
-    expect openings_in(lines_of(j_with_spur)) == [
+    expect openings_in(lines_of(herbs_first_on_spur)) == [
       "Day 1 06:00 Nunnery opens Spur ditch fills for 30 min",
       "Day 1 06:30 Nunnery opens Herbs 72,000 L in 2 h 30 min",
       "Day 1 09:00 Dolma opens Barley 180,000 L in 5 h",
@@ -612,7 +554,7 @@ test "the first crop begins as soon as the water can reach it" with scenarios {
 
 test "the first crop goes on after a quiet night, still ahead of the others" with scenarios {
   with_tool(() => {
-    lines = lines_of(village_j.replace("1 day", "2 days").replace("72000 L", "576000 L"))
+    lines = lines_of(herbs_first.replace("1 day", "2 days").replace("72000 L", "576000 L"))
     expect openings_in(lines) == [
       "Day 1 06:00 Nunnery opens Herbs 504,000 L in 14 h",
       "Night 1 20:00 idle for 10 h",
@@ -626,7 +568,7 @@ test "the first crop goes on after a quiet night, still ahead of the others" wit
 
 test "an outlet counts toward the first crop's share" with scenarios {
   with_tool(() => {
-    lines = lines_of(j_with_pond)
+    lines = lines_of(herbs_first_with_outlet)
     expect lines[0].ends_with("One share is worth 360,000 L.")
     expect moves_in(lines) == [
       "Day 1 06:00 Nunnery opens Herbs 360,000 L in 5 h",
@@ -643,24 +585,24 @@ test "an outlet counts toward the first crop's share" with scenarios {
 }
 
 test "the example's garden can go first" with scenarios {
-  text = (example.utf8() else panic("the example is text")) + "first: Nunnery garden\n"
   with_tool(() => {
-    expect moves_in(lines_of(text))[..3].map(line => line.words().list()[..7].join(" ")) == [
-      "Day 1 06:00 Nunnery opens Upper yura",
-      "Day 1 06:25 Nunnery opens Nunnery spur",
-      "Day 1 06:35 Nunnery opens Nunnery garden",
-    ]
+    expect moves_in(lines_of(example_with_garden_first))[..3]
+        .map(line => line.words().list()[..7].join(" "))
+      == [
+        "Day 1 06:00 Nunnery opens Upper yura",
+        "Day 1 06:25 Nunnery opens Nunnery spur",
+        "Day 1 06:35 Nunnery opens Nunnery garden",
+      ]
   })
 
-  received = meltwater.plan(meltwater.parse(text)).timetable.received_by(1)
+  received = meltwater.plan(meltwater.parse(example_with_garden_first)).timetable.received_by(1)
   expect 250_000_000 <= received <= 250_000_000 + 24 * 60_000
 }
 
 // The Nunnery has a pond night in each cycle, so the nights go round without moving its garden.
 test "the example's garden goes first all through a season" with scenarios {
-  text = (example.utf8() else panic("the example is text")) + "first: Nunnery garden\n"
   with_tool(() => {
-    lines = lines_of(text, cycles: 12)
+    lines = lines_of(example_with_garden_first, cycles: 12)
     openings = lines.filter(line => line.contains("opens Nunnery garden"))
     expect openings.size == 12 and openings.all(line => line.starts_with("Day 1 06:35"))
     expect lines.count(line => line.starts_with("worked Nunnery")) == 12
@@ -669,9 +611,9 @@ test "the example's garden goes first all through a season" with scenarios {
 
 test "the keeper is told of a cycle that sets the first crop aside" with scenarios {
   with_tool(() => {
-    expect run_command("--cycles 2", input: j_with_no_needs).stderr == ""
+    expect run_command("--cycles 2", input: herbs_first_in_shortage).stderr == ""
 
-    behind = j_with_no_needs + "worked Dolma: 601 min\n"
+    behind = herbs_first_in_shortage + "worked Dolma: 601 min\n"
     expect run_command("", input: behind) == CommandResult {
       stdout: run_command("", input: behind.replace("first: Herbs", "")).stdout,
       stderr: "meltwater: cycle 1 sets `first: Herbs` aside, so that night work goes round\n",
@@ -679,7 +621,8 @@ test "the keeper is told of a cycle that sets the first crop aside" with scenari
   })
 }
 
-const village_l = channel_lines + """
+// The filling and the three turns take just the 14 hours of daylight.
+const done_by_dusk = steady_day + """
   ditch Yura: from channel, fill 60 min, drain 0 min, seepage 0%
   field Barley: holder Dolma, from Yura, share 1, need 144000 L
   field Peas: holder Tashi, from Yura, share 1, need 144000 L
@@ -689,7 +632,7 @@ const village_l = channel_lines + """
   """
 
 test "a `worked` line sends nobody out when the days are enough" with scenarios {
-  behind_barley = village_l + "first: Barley\nworked Stanzin: 1000 min\n"
+  behind_barley = done_by_dusk + "first: Barley\nworked Stanzin: 1000 min\n"
   openings: List<Text> = [
     "Day 1 06:00 Dolma opens Yura ditch fills for 1 h",
     "Day 1 07:00 Dolma opens Barley 144,000 L in 4 h",
@@ -698,7 +641,7 @@ test "a `worked` line sends nobody out when the days are enough" with scenarios 
     "Night 1 20:00 idle for 10 h",
   ]
   with_tool(() => {
-    for input in [village_l, behind_barley] {
+    for input in [done_by_dusk, behind_barley] {
       lines = lines_of(input, cycles: 3)
       expect lines.count(line => line.ends_with("Every plot gets what it needs.")) == 3
       expect lines.count(line => line == "Nobody waters at night.") == 3
@@ -708,8 +651,9 @@ test "a `worked` line sends nobody out when the days are enough" with scenarios 
   })
 }
 
-test "nor does it when the days are enough only with an outlet" with scenarios {
-  village_m = """
+test "a `worked` line sends nobody out when the days are enough only with an outlet"
+    with scenarios {
+  input = """
     cycle: 2 days
     night: 20:00 to 06:00
     flow: 9 8 7 6 0 0 0 0 0 7 9 12 15 18 21 23 24 23 21 18 15 13 11 10
@@ -723,13 +667,13 @@ test "nor does it when the days are enough only with an outlet" with scenarios {
     pond Zing: holder Dolma, from channel, share 2, room 675000 L, outlet 10 L/s
     worked Dolma: 3000 min
     """
-  timetable = meltwater.plan(meltwater.parse(village_m)).timetable
+  timetable = meltwater.plan(meltwater.parse(input)).timetable
   for plot, need in [410_000, 399_000, 132_000, 355_000] {
     expect timetable.received_by(plot) >= need * 1000
   }
 
   with_tool(() => {
-    lines = lines_of(village_m)
+    lines = lines_of(input)
     expect openings_in(lines)
       .filter(line => line.starts_with("Night"))
       .all(line => line.contains("opens Zing") or line.contains("idle"))
@@ -739,29 +683,30 @@ test "nor does it when the days are enough only with an outlet" with scenarios {
 }
 
 test "a small first crop keeps its place if its holder would fall behind anyway" with scenarios {
-  lines = (example.utf8() else panic("the example is text")).lines()
-  village_k = lines
+  lines = example.lines()
+  small_garden = lines
       .filter(line => not line.starts_with("pond"))
       .join("\n")
       .replace("need 250000 L", "need 40000 L")
     + "\nfirst: Nunnery garden\n"
   with_tool(() => {
-    openings = lines_of(village_k, cycles: 16).filter(line => line.contains("opens Nunnery garden"))
+    openings =
+      lines_of(small_garden, cycles: 16).filter(line => line.contains("opens Nunnery garden"))
     expect openings.size == 16 and openings.all(line => line.starts_with("Day 1 06:35 Nunnery"))
-    expect run_command("--cycles 16", input: village_k).stderr == ""
+    expect run_command("--cycles 16", input: small_garden).stderr == ""
   })
 }
 
-test "it keeps its place even if its holder then has no nights" with scenarios {
-  village_r = village_j.replace("1 day", "3 days").replace(", need 180000 L", "")
+test "a small first crop keeps its place even if its holder then has no nights" with scenarios {
+  small_garden = herbs_first.replace("1 day", "3 days").replace(", need 180000 L", "")
   with_tool(() => {
-    lines = lines_of(village_r, cycles: 12)
+    lines = lines_of(small_garden, cycles: 12)
     expect lines.count(line => line == "Day 1 06:00 Nunnery opens Herbs 72,000 L in 2 h") == 12
     expect lines.filter(line => line.starts_with("worked"))
       == List.filled(12, "worked Dolma: 1800 min")
 
     // With one day and no need, the usual rota lets the Nunnery catch up.
-    told = run_command("--cycles 12", input: j_with_no_needs).stderr.lines()
+    told = run_command("--cycles 12", input: herbs_first_in_shortage).stderr.lines()
     expect told.map(line => line.words().get(2)?.to_int()) == [3, 5, 7, 9, 11]
   })
 }
@@ -779,8 +724,8 @@ test "the nights are shared when one plot can be called out, though two cost too
   oats = "field Oats: holder Stanzin, from channel, share 3\n"
   mustard = "field Mustard: holder Dolma, from channel, share 4\n"
   with_tool(() => {
-    for village_n in [head + oats + mustard, head + mustard + oats] {
-      lines = lines_of(village_n, cycles: 60)
+    for input in [head + oats + mustard, head + mustard + oats] {
+      lines = lines_of(input, cycles: 60)
       expect lines.count(line => line.starts_with("worked Stanzin")) >= 30
       expect lines.count(line => line.starts_with("worked Dolma")) >= 10
       worths = worths_in(lines)
@@ -790,7 +735,7 @@ test "the nights are shared when one plot can be called out, though two cost too
 }
 
 test "an outlet is left shut if using it would take water from the crops" with scenarios {
-  village_p = """
+  input = """
     cycle: 1 day
     night: 20:00 to 06:00
     flow: 10 10 10 10 10 10 10 10 0 0 0 0 10 10 10 10 10 10 10 10 10 10 10 10
@@ -801,7 +746,7 @@ test "an outlet is left shut if using it would take water from the crops" with s
     pond Zing: holder Dolma, from channel, share 1, room 600000 L, outlet 10 L/s
     pond Tail: holder Dolma, from Spur, share 1, room 600000 L
     """
-  planned = meltwater.plan(meltwater.parse(village_p))
+  planned = meltwater.plan(meltwater.parse(input))
   expect planned.level >= 64_800_000
   for (plot, liters) in [(0, 129_600), (1, 64_800), (3, 64_800)] {
     expect planned.timetable.received_by(plot) >= liters * 1000
@@ -809,7 +754,7 @@ test "an outlet is left shut if using it would take water from the crops" with s
 
   expect planned.pond_accounts[0].ends_with() >= 64_800_000
   with_tool(() => {
-    lines = lines_of(village_p)
+    lines = lines_of(input)
     expect not lines.any(line => line.contains("outlet"))
     expect worths_in(lines) == [64_800]
     expect worked_in(lines) == ["worked Dolma: 375 min", "worked Tashi: 60 min"]
@@ -817,13 +762,13 @@ test "an outlet is left shut if using it would take water from the crops" with s
 }
 
 test "the outlets are left shut if the crops then have their needs in fewer nights" with scenarios {
-  village_q = channel_lines.replace("1 day", "7 days") + """
+  input = steady_day.replace("1 day", "7 days") + """
     ditch Yura: from channel, fill 60 min, drain 0 min, seepage 0%
     field Barley: holder Dolma, from Yura, share 3, need 4400000 L
     pond Zing: holder Nunnery, from Yura, share 1, room 2000000 L, outlet 10 L/s
     pond Tso: holder Nunnery, from channel, share 1, room 100000 L, outlet 10 L/s
     """
-  planned = meltwater.plan(meltwater.parse(village_q))
+  planned = meltwater.plan(meltwater.parse(input))
   expect planned.timetable.received_by(0) >= 4_400_000_000
   for slot in planned.timetable.slots {
     if slot.use is :watering(turn) and turn.plot == 0 and slot.start < 4 * 1440 {
@@ -834,15 +779,14 @@ test "the outlets are left shut if the crops then have their needs in fewer nigh
   expect planned.pond_accounts[0].ends_with() >= 1_466_666_000
   expect planned.pond_accounts[1].ends_with() == 100_000_000
   with_tool(() => {
-    lines = lines_of(village_q)
+    lines = lines_of(input)
     expect worths_in(lines) == [1_475_400] and worked_in(lines) == ["worked Dolma: 1814 min"]
   })
 }
 
-test "a village with no outlet has the season that it always did" with scenarios {
-  text = example.utf8() else panic("the example is text")
+test "the example's season has these worths, and this much night duty" with scenarios {
   with_tool(() => {
-    lines = lines_of(text, cycles: 12)
+    lines = lines_of(example, cycles: 12)
     expect worths_in(lines) == [
       242_668, 244_014, 242_668, 242_668, 242_503, 242_618,
       244_014, 241_243, 244_014, 241_243, 242_618, 244_014,
@@ -851,7 +795,8 @@ test "a village with no outlet has the season that it always did" with scenarios
   })
 }
 
-const village_s = """
+// Left shut, the outlet would bring the crops 900 L more for each share, and cost them the night.
+const full_pond = """
   cycle: 1 day
   night: 20:00 to 06:00
   flow: 9 8 7 6 6 5 5 5 6 7 9 12 15 18 21 23 24 23 21 18 15 13 11 10
@@ -863,7 +808,7 @@ const village_s = """
 
 test "an outlet isn't left shut for a few liters at the price of the night" with scenarios {
   with_tool(() => {
-    lines = lines_of(village_s, cycles: 6)
+    lines = lines_of(full_pond, cycles: 6)
     expect worths_in(lines) == List.filled(6, 533_520)
     openings = lines.filter(line => line.contains("opens Zing outlet 360,000 L"))
     expect openings.size == 6 and openings.all(line => line.starts_with("Day 1 06:00"))
@@ -877,7 +822,7 @@ test "an outlet isn't left shut for a few liters at the price of the night" with
 
 test "an outlet that saves 61 minutes of the night is used" with scenarios {
   with_tool(() => {
-    lines = lines_of(village_s.replace("360000 L", "18000 L"))
+    lines = lines_of(full_pond.replace("360000 L", "18000 L"))
     expect lines.any(line => line.contains("opens Zing outlet"))
     expect worths_in(lines) == [534_240] and lines.has("worked Tashi: 538 min")
   })
@@ -885,13 +830,14 @@ test "an outlet that saves 61 minutes of the night is used" with scenarios {
 
 test "an outlet that would save only 57 minutes of the night stays shut" with scenarios {
   with_tool(() => {
-    lines = lines_of(village_s.replace("360000 L", "17400 L"))
+    lines = lines_of(full_pond.replace("360000 L", "17400 L"))
     expect not lines.any(line => line.contains("outlet"))
     expect worths_in(lines) == [534_420] and worked_in(lines) == ["worked Tashi: 599 min"]
   })
 }
 
-const village_t = """
+// Using the outlet costs water, and the longer Spur takes to fill, the more it costs.
+const costly_outlet = """
   cycle: 1 day
   night: 20:00 to 06:00
   flow: 10 10 10 10 10 10 10 10 0 0 0 0 10 10 10 10 10 10 10 10 10 10 10 10
@@ -905,7 +851,7 @@ const village_t = """
 
 test "an outlet that costs 8% of the water and saves hours of the night is used" with scenarios {
   with_tool(() => {
-    lines = lines_of(village_t)
+    lines = lines_of(costly_outlet)
     expect lines.any(line => line.contains("opens Zing outlet"))
     expect worths_in(lines) == [66_240]
     expect worked_in(lines) == ["worked Dolma: 128 min", "worked Tashi: 60 min"]
@@ -914,19 +860,16 @@ test "an outlet that costs 8% of the water and saves hours of the night is used"
 
 test "an outlet that would cost 12% of the water stays shut, whatever it saves" with scenarios {
   with_tool(() => {
-    lines = lines_of(village_t.replace("fill 10 min", "fill 30 min"))
+    lines = lines_of(costly_outlet.replace("fill 10 min", "fill 30 min"))
     expect not lines.any(line => line.contains("outlet"))
     expect worths_in(lines) == [72_000]
   })
 }
 
 test "the example's outlet isn't left shut for 27 L a share" with scenarios {
-  text = (example.utf8() else panic("the example is text")).replace(
-    "room 600000 L",
-    "room 600000 L, outlet 10 L/s",
-  )
   with_tool(() => {
-    (two, three) = (lines_of(text, cycles: 2), lines_of(text, cycles: 3))
+    (two, three) =
+      (lines_of(example_with_outlet, cycles: 2), lines_of(example_with_outlet, cycles: 3))
     expect worths_in(two) == [242_668, 275_598]
     expect minutes_in(two) == [510, 150, 600, 600, 561, 271, 428, 600]
 
@@ -978,7 +921,7 @@ test "a pond that the water can't reach limits a share to what it holds" with sc
 }
 
 test "shutting a crop's gate after its drainage isn't night work" with scenarios {
-  input = channel_lines + """
+  input = steady_day + """
     ditch Yura: from channel, fill 240 min, drain 240 min, seepage 0%
     field Barley: holder Dolma, from Yura, share 1, need 500000 L
     """
@@ -1018,7 +961,7 @@ test "the tenth that sharing the nights may cost is of the crops together, and n
 }
 
 test "an outlet that costs water, and would save exactly 60 minutes, stays shut" with scenarios {
-  input = village_s.replace("360000 L", "18000 L").replace("6 6 5 5 5", "6 6 5 4 5")
+  input = full_pond.replace("360000 L", "18000 L").replace("6 6 5 5 5", "6 6 5 4 5")
   with_tool(() => {
     lines = lines_of(input)
     expect not lines.any(line => line.contains("outlet"))
