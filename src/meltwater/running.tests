@@ -52,12 +52,3 @@ pub fn moves_in(lines: [Text]) -> List<Text> {
 pub fn openings_in(lines: [Text]) -> List<Text> {
   moves_in(lines).filter(line => not line.contains("shuts"))
 }
-
-// The moves that the command prints for the night, without their amounts, and its `worked` lines.
-pub fn nights_of(input: Str, cycles: Size = 1) -> List<Text> {
-  run_command("--cycles {cycles}", input: input).stdout.lines().filter_map(line => {
-    words = line.words().list()
-    is_move = words.get(0) == "Night" and words.get(4) is some("opens" | "shuts")
-    if is_move or words.get(0) == "worked" { some(words.first_items(6).join(" ")) } else { none }
-  })
-}
