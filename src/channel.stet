@@ -102,6 +102,11 @@ pub fn Channel.daylight_minutes(self) -> Int {
 // From dusk to dawn, in minutes.
 internal fn Channel.night_length(self) -> Int { minutes_per_day - @daylight_minutes() }
 
+// The minute in which this night begins. The cycle's first night is 0.
+internal fn Channel.dusk_of(self, night: Int) -> Int {
+  night * minutes_per_day + @daylight_minutes()
+}
+
 pub fn Channel.is_night(self, minute: Int) -> Bool {
   minute.floor_mod(minutes_per_day) >= @daylight_minutes()
 }

@@ -180,7 +180,7 @@ pub fn lay_out(village: Village, dues: [Milliliters], arrangement: Arrangement) 
     follows_the_ponds(village, arrangement.opens_outlets, result.slots)
   }
 
-  dusk = arrangement.quiet_nights * minutes_per_day + village.channel.daylight_minutes()
+  dusk = village.channel.dusk_of(arrangement.quiet_nights)
   ponds = arrangement.order.filter(plot => village.is_pond(plot))
   with_outlets = village.ponds_with_outlets()
   var layout = Layout {
@@ -271,7 +271,8 @@ fn Layout.turn_limit(self, plot: Size, now: Size) -> Int {
   claim if plot == @arrangement.first_crop and @village.is_crop(plot) { @stops_every_crop(result) }
 
   interruption = if @next_quiet_night(now) is some(night) {
-    if @village.is_pond(plot) { @dawn_for_waiting_crops(now) } else { some(@dusk_of(night)) }
+    dusk = @village.channel.dusk_of(night)
+    if @village.is_pond(plot) { @dawn_for_waiting_crops(now) } else { some(dusk) }
   } else {
     @call_out_ahead_of(plot, now)
   }
@@ -284,10 +285,6 @@ fn Layout.turn_limit(self, plot: Size, now: Size) -> Int {
 fn Layout.next_quiet_night(self, now: Size) -> Size? {
   night = max(now / minutes_per_day, @arrangement.early_nights)
   if night < @arrangement.quiet_nights { night } else { none }
-}
-
-fn Layout.dusk_of(self, night: Size) -> Int {
-  night * minutes_per_day + @village.channel.daylight_minutes()
 }
 
 // While there are quiet nights, a pond hands the water back at dawn if a crop is waiting.

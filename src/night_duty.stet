@@ -25,7 +25,7 @@ pub fn nights_worked(village: Village, timetable: Timetable) -> Size {
   for slot in timetable.slots {
     if crop_in(village, slot) is none { continue }
     for day in slot.start / minutes_per_day..slot.end.ceil_div(minutes_per_day) {
-      if slot.end > day * minutes_per_day + village.channel.daylight_minutes() { nights.add(day) }
+      if slot.end > village.channel.dusk_of(day) { nights.add(day) }
     }
   }
 
