@@ -35,7 +35,11 @@ pub spec fn night_work_from(village: Village, terms: Terms, place: Size) -> Int 
   night_duty.minutes_by_household(village, rota.timetable).sum()
 }
 
-pub fn ring_size(village: Village) -> Size { village.crops().size }
+pub fn ring_size(village: Village) -> Size {
+  claim result == village.holdings.count(holding => holding.plot.kind != :pond)
+
+  village.crops().size
+}
 
 // The order of a cycle that begins at this place in the ring, once any first crop has had its turn.
 fn order_from(village: Village, first_crop: Size?, place: Size) -> List<Size> {
