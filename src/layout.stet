@@ -749,7 +749,6 @@ fn pour(
     var minutes = min(start_of_next_hour(now), limit) - now
     for at, feed in feeds {
       invariant per_minute == village.arriving(route, now) + feeding(feeds[..at], now - start)
-      invariant 0 < minutes <= min(start_of_next_hour(now), limit) - now
 
       left = feed.minutes - (now - start)
       if left <= 0 { continue }

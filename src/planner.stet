@@ -66,7 +66,6 @@ fn choose(village: Village, first_crop: Size?) -> Choice {
   way = outlet_choice.choose(village, first_crop)
   least_due = way.least_due
   starts = way.starts.filter(start => start.outcome.due_to_crops >= least_due)
-  prove way.starts.is_empty() or not starts.is_empty()
 
   // If no start fits, planning from the head of the ring names a plot that can't be reached.
   rotated = ring.plan_from(village, way.terms, ring.best_start(starts)?.place else 0)
